@@ -1,0 +1,28 @@
+# Notes
+
+## Open questions
+1. **What ties a form to its instruction sheets?** The spec says only that they're coordinated. Here
+   a form is a group of files. A change replaces any of them at one moment, and shortens the reuse
+   of all of them. Forms that share a sheet have to go in one group.
+2. **May a change be scheduled before the promises already made run out?** Here it may, and the
+   editor is told when it will really have reached everyone. Until then someone may hold a new form
+   with an old sheet. A change that's given no time avoids that.
+3. **Does clearing a registered cache cover the copies that it has handed on?** It couldn't, so a
+   registered cache is allowed to reuse its copy, and those behind it are told to ask each time.
+   That takes a cache that reads `CDN-Cache-Control`. Another CDN behind it would read that header
+   too, and has to be cleared with it.
+4. **How long is a cache trusted to take?** No allowance is added for a cache that breaks HTTP's
+   rules, as by counting a copy's age from the end of a slow download, or serving it stale. The
+   machine's clock is trusted too, except that setting it back never brings an old version back.
+
+## What must always hold
+1. Once a change is scheduled, no new reuse period for that form or its sheets extends beyond it.
+2. Every reuse period that a downloader is told of has been saved first. Confirming that a copy is
+   unchanged counts as one.
+3. A promise is never forgotten or shortened. It runs out, or an editor clears the registered cache
+   that holds it.
+4. A version is never declared out of circulation while it's served, or while an uncleared promise
+   remains.
+5. A version that has been replaced or withdrawn is never served or promised again.
+6. A form and the sheets that are scheduled with it change at the same moment.
+7. Only editors publish, withdraw or clear anything.
