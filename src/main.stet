@@ -1,0 +1,40 @@
+// A download service for forms, which remembers how long it has let caches keep each file.
+// NOTES.md lists what must always hold, and `State.rules` in state.stet holds every route to it.
+import cores
+import settings
+import system
+import server/auth
+import server/config
+import server/http
+import server/saved_state
+import ./forms
+import ./state { database }
+
+fn add_routes(edit router: http.Router<Text>) {
+  forms.add_routes(edit router)
+  router.health("/healthz", () => true)
+}
+
+fn main() {
+  system.private_file_modes()  // Drafts aren't for this machine's other users.
+  host = settings.host("HOST") else "127.0.0.1"
+  port = settings.port("PORT") else 8080
+  editors = config.tokens_from_env("EDITOR_TOKENS")
+  http_config = http.Config { max_body: 65_536, logged_params: ["form"] }
+
+  // Check the settings first, since opening the data may upgrade it, and that can't be undone.
+  http_config.validate(host)
+  with saved_state.Store = database.open() {
+    cores.each(config.core_count(port), _ => {
+      http.serve(
+        host,
+        port,
+        http_config,
+        request => auth.by_token(request.bearer(), editors),
+        http.coded_errors,
+        add_routes,
+        store: database.upkeep(),
+      )
+    })
+  }
+}
