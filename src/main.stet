@@ -8,10 +8,12 @@ import server/config
 import server/http
 import server/saved_state
 import ./forms
-import ./state { database }
+import ./state { database, store_options }
+import ./versions
 
 fn add_routes(edit router: http.Router<Text>) {
   forms.add_routes(edit router)
+  versions.add_routes(edit router)
   router.health("/healthz", () => true)
 }
 
@@ -20,11 +22,11 @@ fn main() {
   host = settings.host("HOST") else "127.0.0.1"
   port = settings.port("PORT") else 8080
   editors = config.tokens_from_env("EDITOR_TOKENS")
-  http_config = http.Config { max_body: 65_536, logged_params: ["form"] }
+  http_config = http.Config { max_body: 65_536, logged_params: ["form", "file", "id"] }
 
   // Check the settings first, since opening the data may upgrade it, and that can't be undone.
   http_config.validate(host)
-  with saved_state.Store = database.open() {
+  with saved_state.Store = database.open(store_options) {
     cores.each(config.core_count(port), _ => {
       http.serve(
         host,

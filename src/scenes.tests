@@ -14,3 +14,8 @@ pub fn editor(name: Str = "ann") -> TestClient {
 pub fn set_reuse(form: Str, seconds: Int) {
   expect editor().put("/forms/{form}", "\{\"reuse_seconds\":{seconds}}").status() == 200
 }
+
+// Returns the new version's id.
+pub fn add_draft(form: Str, file: Str, content: Str) -> Text {
+  editor().post("/forms/{form}/files/{file}", content, :text).text_at("id")
+}
