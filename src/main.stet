@@ -7,6 +7,8 @@ import server/auth
 import server/config
 import server/http
 import server/saved_state
+import ./changes
+import ./downloads
 import ./forms
 import ./state { database, store_options }
 import ./versions
@@ -14,6 +16,8 @@ import ./versions
 fn add_routes(edit router: http.Router<Text>) {
   forms.add_routes(edit router)
   versions.add_routes(edit router)
+  changes.add_routes(edit router)
+  downloads.add_routes(edit router)
   router.health("/healthz", () => true)
 }
 

@@ -1,5 +1,6 @@
 // What the scenario tests share. They run the real server on a simulated network, disk and clock.
-import server/scenarios { TestClient, as_user }
+import json
+import server/scenarios { Reply, TestClient, anonymous, as_user, checkpoint }
 import ./main
 
 pub fn with_server(scene: fn()) {
@@ -18,4 +19,26 @@ pub fn set_reuse(form: Str, seconds: Int) {
 // Returns the new version's id.
 pub fn add_draft(form: Str, file: Str, content: Str) -> Text {
   editor().post("/forms/{form}/files/{file}", content, :text).text_at("id")
+}
+
+pub fn now() -> Moment { Moment.from_ms(checkpoint().at) }
+
+// `timing` is any further members of the body, each after a comma.
+pub fn post_change(form: Str, drafts: [Text], timing: Str) -> Reply {
+  editor().post("/forms/{form}/changes", "\{\"versions\":{json.encode(copy drafts)}{timing}}")
+}
+
+pub fn schedule_at(form: Str, drafts: [Text], at: Moment) -> Reply {
+  post_change(form, drafts, ",\"at\":\"{at}\"")
+}
+
+// Uploads a version, and has it served at once.
+pub fn publish(form: Str, file: Str, content: Str) -> Reply {
+  reply = post_change(form, [add_draft(form, file, content)], `,"immediately":true`)
+  expect reply.status() == 201
+  reply
+}
+
+pub fn download(path: Str, client: TestClient = anonymous()) -> Reply {
+  client.get("/files/{path}")
 }

@@ -3,6 +3,7 @@ import error
 import server/attachments
 import server/saved_state { Tx }
 import server/store
+import ./circulation { Circulation }
 
 // The name of a form, a file or a cache. It needs no escaping, so it has one spelling in a path.
 pub type Name = Text
@@ -27,11 +28,37 @@ pub data Form { reuse_seconds: ReuseSeconds }
 pub type MediaType = Text where it.size <= 255
 
 // One upload of a form's file. `file` is the name that it's downloaded by.
-pub data Version { file: Name, media_type: MediaType, content: attachments.File }
+pub data Version {
+  file: Name,
+  media_type: MediaType,
+  content: attachments.File,
+  circulation: Circulation = Circulation(),
+}
 
+pub data VersionIndexes { current: store.Index<(Text, Text)> }  // by form and file
+
+pub VersionIndexes is store.Indexes<(Text, Text), Version> {
+  fn add_keys(edit self, key: (Text, Text), version: Version) {
+    if version.circulation.stage is :current { @current.add_unique((key.0, version.file)) }
+  }
+}
+
+// From `at`, the form's `files` are served as `new_versions`.
+pub data Change { at: Moment, files: List<Name>, new_versions: List<Text>, is_pending: Bool = true }
+
+pub data ChangeIndexes { pending: store.Index<Text> }  // by form
+
+pub ChangeIndexes is store.Indexes<(Text, Text), Change> {
+  fn add_keys(edit self, key: (Text, Text), change: Change) {
+    if change.is_pending { @pending.add(key.0) }
+  }
+}
+
+// A version's key is its form and its id, and so is a change's.
 pub type State {
   pub forms: store.Table<Text, Form> = store.Table(),
-  pub versions: store.Table<(Text, Text), Version> = store.Table(),  // by form and id
+  pub versions: store.Table<(Text, Text), Version, store.InMemory, VersionIndexes> = store.Table(),
+  pub changes: store.Table<(Text, Text), Change, store.InMemory, ChangeIndexes> = store.Table(),
 }
 
 pub State is store.Tables
@@ -47,16 +74,58 @@ pub fn State.form(self, name: Str) -> Form {
   @forms.get(name) else fail error.not_found("there's no such form")
 }
 
+pub fn State.version(self, form: Str, id: Str) -> Version {
+  @versions.get((form, id)) else fail error.not_found("there's no such version")
+}
+
+pub fn State.change(self, form: Str, id: Str) -> Change {
+  @changes.get((form, id)) else fail error.not_found("there's no such change")
+}
+
+// The version of this file that's being served, and its id.
+pub fn State.current_version(self, form: Str, file: Str) -> (Text, Version)? {
+  ((_, id), version) = try @versions.find(it => it.current, (form, file))
+  (id, version)
+}
+
+pub fn State.pending_changes(self, form: Str) -> List<Change> {
+  @changes.all_with_key(it => it.pending, form).values()
+}
+
 pub State is saved_state.Stored {
   keeps_files = true
 
   fn rules(before: State, after: State, edit tx: Tx) {
-    State { forms, versions } = after  // A new table won't compile until it's listed here.
+    State { forms, versions, changes } = after  // A new table won't compile until it's listed here.
 
-    // Only editors can sign in.
+    never_served_again = versions.all_changes(before.versions, (_, old_row, new_row) => {
+      earlier = old_row else return true
+      later = new_row else return false
+      earlier.circulation.stage is not :replaced | :withdrawn
+        or later.circulation.stage == earlier.circulation.stage
+    })
+
+    tx.guard_rule("a version that has ended is never served again", never_served_again)
+
+    // Only editors can sign in. Anyone's download may apply a change that's due.
     is_editor = tx.user_id != ""
-    edits_nothing = forms.all_changes(before.forms, (_, _, _) => false)
-      and versions.all_changes(before.versions, (_, _, _) => false)
-    tx.guard_rule("only editors publish, withdraw or clear anything", is_editor or edits_nothing)
+    only_follows_schedule = forms.all_changes(before.forms, (_, _, _) => false)
+      and versions.all_changes(before.versions, (_, old_row, new_row) => {
+        old_row is some(earlier)
+          and new_row is some(later)
+          and earlier.circulation.stage is not :draft
+          and later.circulation.stage is :current | :replaced
+      })
+      and changes.all_changes(before.changes, (_, old_row, new_row) => {
+        old_row is some(earlier)
+          and new_row is some(later)
+          and earlier.at <= tx.now
+          and not later.is_pending
+      })
+
+    tx.guard_rule(
+      "only editors publish, withdraw or clear anything",
+      is_editor or only_follows_schedule,
+    )
   }
 }

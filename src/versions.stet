@@ -74,7 +74,7 @@ fn list_versions(
 
 // No cache may keep this response, so it makes no promise.
 fn preview(_: SignedIn<Text>, edit out: http.Stream, form: Name, id: Str, request: Request) {
-  version = error.found(database.state().versions.get((form, id)))
+  version = database.state().version(form, id)
   folder = database.upload_folder()
   attachments.send(request, folder, version.content, version.media_type, version.file, edit out)
 }

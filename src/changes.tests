@@ -1,0 +1,75 @@
+import server/scenarios { anonymous, kill, move_clock, start, wait }
+import ./scenes {
+  add_draft, download, editor, now, post_change, publish, schedule_at, with_server, set_reuse,
+}
+
+with scenarios
+
+test "a form and its sheet change at the scheduled moment, even if the server was down" {
+  with_server(() => {
+    set_reuse("w4", 60)
+    _ = publish("w4", "form.pdf", "old form")
+    drafts = [add_draft("w4", "form.pdf", "new form"), add_draft("w4", "sheet.pdf", "new sheet")]
+    expect schedule_at("w4", drafts, now() + 10s).status() == 201
+
+    wait(9s)
+    expect download("w4/form.pdf").body == "old form"
+    early = download("w4/sheet.pdf")
+    expect early.status() == 404 and early.header("cache-control") == "no-store"
+
+    kill()
+    wait(1s)
+    start([])
+    expect download("w4/sheet.pdf").body == "new sheet"
+    expect download("w4/form.pdf").body == "new form"
+
+    move_clock(-1h)
+    expect download("w4/form.pdf").body == "new form"
+  })
+}
+
+test "changes take effect in the order of their times" {
+  with_server(() => {
+    set_reuse("w4", 60)
+    for content, delay in Map.of_pairs([("last", 20s), ("first", 10s)]) {
+      expect schedule_at("w4", [add_draft("w4", "form.pdf", content)], now() + delay).status()
+        == 201
+    }
+
+    wait(30s)
+    expect download("w4/form.pdf").body == "last"
+  })
+}
+
+test "a change needs drafts of different files, and a free time that hasn't passed" {
+  with_server(() => {
+    set_reuse("w4", 60)
+    (first, second) = (add_draft("w4", "form.pdf", "a"), add_draft("w4", "form.pdf", "b"))
+    at = now() + 1h
+    expect schedule_at("w4", [], at).status() == 400
+    expect schedule_at("w4", ["unknown"], at).status() == 404
+    expect schedule_at("w9", [first], at).status() == 404
+    expect schedule_at("w4", [first, second], at).status() == 400
+    expect schedule_at("w4", [first, first], at).status() == 400
+    expect schedule_at("w4", [first], now() - 1s).text_at("error") == "in_the_past"
+    expect post_change("w4", [first], ",\"at\":\"{at}\",\"immediately\":true").status() == 400
+
+    expect schedule_at("w4", [first], at).status() == 201
+    expect schedule_at("w4", [first], at + 1s).text_at("error") == "not_a_draft"
+    expect schedule_at("w4", [second], at).text_at("error") == "same_time"
+    expect schedule_at("w4", [add_draft("w4", "sheet.pdf", "c")], at).status() == 201
+  })
+}
+
+test "a resumed download never joins two versions" {
+  with_server(() => {
+    set_reuse("w4", 60)
+    _ = publish("w4", "form.pdf", "old form")
+    ranged = anonymous().with_header("range", "bytes=4-")
+    resuming = ranged.with_header("if-range", download("w4/form.pdf").header("etag"))
+    expect download("w4/form.pdf", resuming).body == "form"
+
+    _ = publish("w4", "form.pdf", "new form")
+    for client in [ranged, resuming] { expect download("w4/form.pdf", client).body == "new form" }
+  })
+}

@@ -1,0 +1,91 @@
+// Scheduling changes to a form, and making them take effect.
+//
+// No timer makes a change. Whatever depends on a form's versions first calls `apply_due_changes`
+// in the same transaction, so it's never late. And since the result is saved, a clock that's set
+// back can't undo it.
+import error
+import ./circulation { Stage }
+import ./state { Change, Name, State }
+
+// Every download looks at all of its form's pending changes.
+const max_pending_changes = 100
+
+pub type Timing = at(Moment) | immediately
+
+// Schedules the drafts in `version_ids` to be served together, as the change `id`.
+pub fn add_change(
+  edit state: State,
+  form: Str,
+  id: Str,
+  version_ids: [Text],
+  timing: Timing,
+  now: Moment,
+) {
+  apply_due_changes(edit state, form, now)
+  files = files_of_drafts(state, form, version_ids)
+  at = choose_time(state, form, files, timing, now)
+  if at > now and state.pending_changes(form).size >= max_pending_changes {
+    fail error.conflict("the form has too many pending changes", code: "too_many_changes")
+  }
+
+  for version_id in version_ids { move_version(edit state, form, version_id, :scheduled) }
+  state.changes.insert((form, id), Change { at, files, new_versions: copy version_ids })
+  apply_due_changes(edit state, form, now)
+}
+
+fn files_of_drafts(state: State, form: Str, version_ids: [Text]) -> List<Name> {
+  var files = Set<Name>()
+  for id in version_ids {
+    version = state.version(form, id)
+    if version.circulation.stage is not :draft {
+      fail error.conflict("only a draft can be scheduled", code: "not_a_draft")
+    }
+
+    error.check(not files.has(version.file), "a change can have only one version of each file")
+    files.add(version.file)
+  }
+
+  files.keys()
+}
+
+fn choose_time(state: State, form: Str, files: [Name], timing: Timing, now: Moment) -> Moment {
+  at = match timing {
+    :at(chosen) => chosen
+    :immediately => now
+  }
+
+  error.check(at >= now, "that time has passed", code: "in_the_past")
+
+  // Neither of two versions that were due at once would be the newer.
+  wanted = Set.of(files)
+  for other in state.pending_changes(form) {
+    if other.at == at and other.files.any(file => wanted.has(file)) {
+      fail error.conflict("another change replaces the same file at that time", code: "same_time")
+    }
+  }
+
+  at
+}
+
+pub fn apply_due_changes(edit state: State, form: Str, now: Moment) {
+  pending = state.changes.all_with_key(it => it.pending, form).to_list()
+  for ((_, id), change) in pending.sorted_by(((_, change)) => change.at) {
+    if change.at <= now { apply_change(edit state, form, id, change) }
+  }
+}
+
+fn apply_change(edit state: State, form: Str, id: Str, change: Change) {
+  for file in change.files {
+    if state.current_version(form, file) is some((old_id, _)) {
+      move_version(edit state, form, old_id, :replaced)
+    }
+  }
+
+  for new_id in change.new_versions { move_version(edit state, form, new_id, :current) }
+  state.changes.put((form, id), Change { ..change, is_pending: false })
+}
+
+fn move_version(edit state: State, form: Str, id: Str, stage: Stage) {
+  was_found = state.versions.update((form, id), version => version.circulation.move_to(stage))
+  if not was_found { panic("a version is never removed") }
+}
