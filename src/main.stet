@@ -7,6 +7,7 @@ import server/auth
 import server/config
 import server/http
 import server/saved_state
+import ./caches
 import ./changes
 import ./downloads
 import ./forms
@@ -17,6 +18,7 @@ fn add_routes(edit router: http.Router<Text>) {
   forms.add_routes(edit router)
   versions.add_routes(edit router)
   changes.add_routes(edit router)
+  caches.add_routes(edit router)
   downloads.add_routes(edit router)
   router.health("/healthz", () => true)
 }
@@ -26,7 +28,7 @@ fn main() {
   host = settings.host("HOST") else "127.0.0.1"
   port = settings.port("PORT") else 8080
   editors = config.tokens_from_env("EDITOR_TOKENS")
-  http_config = http.Config { max_body: 65_536, logged_params: ["form", "file", "id"] }
+  http_config = http.Config { max_body: 65_536, logged_params: ["form", "file", "id", "cache"] }
 
   // Check the settings first, since opening the data may upgrade it, and that can't be undone.
   http_config.validate(host)

@@ -42,3 +42,9 @@ pub fn publish(form: Str, file: Str, content: Str) -> Reply {
 pub fn download(path: Str, client: TestClient = anonymous()) -> Reply {
   client.get("/files/{path}")
 }
+
+// Returns a client that downloads as this cache.
+pub fn register_cache(name: Str) -> TestClient {
+  body = json.object().put("name", name).put("how_to_clear", "Purge {name}").finish()
+  as_user(name).with_header("x-cache-key", editor().post("/caches", body).text_at("key"))
+}

@@ -54,11 +54,24 @@ pub ChangeIndexes is store.Indexes<(Text, Text), Change> {
   }
 }
 
+pub type Instructions = Text where not it.is_blank() and it.size <= 2000, "must be 1 to 2000 bytes"
+
+// A registered cache. It shows who it is by a secret key, or anyone could have their promise
+// counted as cleared along with the cache's.
+pub data Cache { how_to_clear: Instructions, key_hash: [u8; 32] }
+
+pub data CacheIndexes { key_hash: store.Index<[u8; 32]> }
+
+pub CacheIndexes is store.Indexes<Text, Cache> {
+  fn add_keys(edit self, _name: Text, cache: Cache) { @key_hash.add_unique(cache.key_hash) }
+}
+
 // A version's key is its form and its id, and so is a change's.
 pub type State {
   pub forms: store.Table<Text, Form> = store.Table(),
   pub versions: store.Table<(Text, Text), Version, store.InMemory, VersionIndexes> = store.Table(),
   pub changes: store.Table<(Text, Text), Change, store.InMemory, ChangeIndexes> = store.Table(),
+  pub caches: store.Table<Text, Cache, store.InMemory, CacheIndexes> = store.Table(),
 }
 
 pub State is store.Tables
@@ -82,6 +95,10 @@ pub fn State.change(self, form: Str, id: Str) -> Change {
   @changes.get((form, id)) else fail error.not_found("there's no such change")
 }
 
+pub fn State.cache(self, name: Str) -> Cache {
+  @caches.get(name) else fail error.not_found("there's no such cache")
+}
+
 // The version of this file that's being served, and its id.
 pub fn State.current_version(self, form: Str, file: Str) -> (Text, Version)? {
   ((_, id), version) = try @versions.find(it => it.current, (form, file))
@@ -96,7 +113,8 @@ pub State is saved_state.Stored {
   keeps_files = true
 
   fn rules(before: State, after: State, edit tx: Tx) {
-    State { forms, versions, changes } = after  // A new table won't compile until it's listed here.
+    // A new table won't compile until it's listed here.
+    State { forms, versions, changes, caches } = after
 
     never_served_again = versions.all_changes(before.versions, (_, old_row, new_row) => {
       earlier = old_row else return true
@@ -110,6 +128,7 @@ pub State is saved_state.Stored {
     // Only editors can sign in. Anyone's download may apply a change that's due.
     is_editor = tx.user_id != ""
     only_follows_schedule = forms.all_changes(before.forms, (_, _, _) => false)
+      and caches.all_changes(before.caches, (_, _, _) => false)
       and versions.all_changes(before.versions, (_, old_row, new_row) => {
         old_row is some(earlier)
           and new_row is some(later)

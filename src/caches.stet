@@ -1,0 +1,71 @@
+// The editors' routes for registering the caches that they can have cleared.
+import error
+import json { Json }
+import server/auth
+import server/http { Request, Response, SignedIn }
+import server/verbs { Verbs }
+import ./state { Cache, database, Instructions, Name }
+
+// A version's row has a promise for each cache that has fetched it.
+const max_caches = 1000
+
+pub fn add_routes(edit router: http.Router<Text>) {
+  router.write("POST /caches", register)
+  router.write("PUT /caches/:cache", set_instructions)
+  router.write("POST /caches/:cache/key", replace_key)
+  router.read("GET /caches", list_caches)
+}
+
+data NewCache is Json { name: Name, how_to_clear: Instructions }
+data CacheView is Json { name: Text, how_to_clear: Text }
+
+fn register(editor: SignedIn<Text>, request: Request, new: NewCache) -> Response {
+  key = auth.new_token()
+  response = database.write(request, editor, (state, _) => {
+    if state.caches.has(new.name) { fail error.conflict("that name is taken", code: "taken") }
+    if state.caches.size() >= max_caches {
+      fail error.conflict("there are too many caches", code: "too_many_caches")
+    }
+
+    state.caches.insert(new.name, Cache { how_to_clear: new.how_to_clear, key_hash: key.hash })
+    http.json_of(201, new)
+  })
+
+  response.with_token("key", key)
+}
+
+data CacheSettings is Json { how_to_clear: Instructions }
+
+fn set_instructions(
+  editor: SignedIn<Text>,
+  request: Request,
+  cache: Name,
+  settings: CacheSettings,
+) -> Response {
+  database.write(request, editor, (state, _) => {
+    state.caches.put(cache, Cache { ..state.cache(cache), how_to_clear: settings.how_to_clear })
+    http.json_of(200, CacheView { name: cache, how_to_clear: settings.how_to_clear })
+  })
+}
+
+// A cache is never removed, since it may still hold promises. To retire one, discard its new key.
+fn replace_key(editor: SignedIn<Text>, request: Request, cache: Name) -> Response {
+  key = auth.new_token()
+  response = database.write(request, editor, (state, _) => {
+    state.caches.put(cache, Cache { ..state.cache(cache), key_hash: key.hash })
+    http.empty(204)
+  })
+
+  response.with_token("key", key)
+}
+
+data CacheList is Json { caches: List<CacheView> }
+
+fn list_caches(_: SignedIn<Text>, request: Request) -> CacheList {
+  database.read(request, state => {
+    rows = state.caches.all().to_list()
+    CacheList {
+      caches: rows.map(((name, cache)) => CacheView { name, how_to_clear: cache.how_to_clear }),
+    }
+  })
+}
