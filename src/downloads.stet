@@ -1,30 +1,83 @@
-// The public route, which sends the current version of a file.
+// The public route, which sends the current version of a file and promises a period of reuse.
 import error
+import sha256
 import server/blobs
 import server/http { Anyone, NoLimit, Request }
 import server/rules
 import server/verbs { Verbs }
+import ./circulation { Holder }
+import ./reuse { Grant }
 import ./schedule
 import ./state { database, Name, State, Version }
 
 pub fn add_routes(edit router: http.Router<Text>) {
-  router.write_stream("GET HEAD /files/:form/:file", download)
+  // A cache's key isn't a sign-in, since a response to a signed-in caller can't be shared.
+  router.with(http.Options { readable_request_headers: ["x-cache-key"] }, group => {
+    group.write_stream("GET HEAD /files/:form/:file", send_file)
+  })
 }
 
 // There's no rate limit, since one cache may ask for a whole country, and asking more often doesn't
 // store more.
-fn download(_: Anyone<NoLimit>, edit out: http.Stream, form: Name, file: Name, request: Request) {
-  version = database.change(rules.no_caller(), (state, tx) => {
-    version_to_serve(edit state, form, file, tx.now).1
-  })
-
-  head = http.user_file_download(version.media_type, file, []).header("cache-control", "no-store")
+fn send_file(_: Anyone<NoLimit>, edit out: http.Stream, form: Name, file: Name, request: Request) {
+  // The request's conditions are only looked at afterward, so a 304 makes the same promise as
+  // a 200.
+  offer = save_offer(form, file, holder_of(request, form, file))
+  headers = reuse.headers_for(offer.grant, Clock.now())
+  head = http.user_file_download(offer.version.media_type, file, [])
+    .header("cache-control", headers.everyone)
+    .header("cdn-cache-control", headers.cdn)
 
   // A plain range could join the parts of two versions, so one is only sent with If-Range.
-  blobs.send_with_if_range(request, database.upload_folder(), version.content.blob, head, edit out)
+  blob = offer.version.content.blob
+  blobs.send_with_if_range(request, database.upload_folder(), blob, head, edit out)
 }
 
-fn version_to_serve(edit state: State, form: Str, file: Str, now: Moment) -> (Text, Version) {
+// Who would hold this download's promise, or none if it gets none.
+fn holder_of(request: Request, form: Str, file: Str) -> Holder? {
+  key = request.header("x-cache-key") else return :public
+  (name, _) = database.state().caches.find(it => it.key_hash, sha256.sha256(key))
+    else fail error.forbidden("no cache has that key", code: "unknown_cache_key")
+
+  // Editors clear a file by its path, which would miss a copy that's kept under another address.
+  if request.target() == path_of(form, file) { :cache(name) } else { none }
+}
+
+pub fn path_of(form: Str, file: Str) -> Text { "/files/{form}/{file}" }
+
+// What to send. Without a grant, nobody may keep it.
+data Offer { id: Text, version: Version, grant: Grant? }
+
+fn save_offer(form: Str, file: Str, holder: Holder?) -> Offer {
+  database.change(
+    rules.no_caller(),
+    (state, tx) => make_offer(edit state, form, file, holder, tx.now),
+  )
+}
+
+fn make_offer(edit state: State, form: Str, file: Str, holder: Holder?, now: Moment) -> Offer {
   schedule.apply_due_changes(edit state, form, now)
-  state.current_version(form, file) else fail error.not_found("there's no such file")
+  (id, version) =
+    state.current_version(form, file) else fail error.not_found("there's no such file")
+  promised = holder else return Offer { id, version, grant: none }
+  Offer { id, version, grant: promise(edit state, form, id, promised, now) }
+}
+
+fn promise(edit state: State, form: Str, id: Str, holder: Holder, now: Moment) -> Grant {
+  claim if succeeds {
+    state.versions.row((form, id)) is some(saved)
+      and saved.circulation.has_promised(result.holder, result.until)
+  }
+
+  claim if succeeds { result.holder == holder }
+
+  reuse_seconds = state.form(form).reuse_seconds
+  until = reuse.promised_until(now, reuse_seconds, state.pending_changes(form))
+  var version = state.version(form, id)
+  if not version.circulation.has_promised(holder, until) {
+    version.circulation.promise(holder, until)
+    state.versions.put((form, id), version)
+  }
+
+  Grant { holder, until, reuse_seconds }
 }

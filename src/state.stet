@@ -125,6 +125,30 @@ pub State is saved_state.Stored {
 
     tx.guard_rule("a version that has ended is never served again", never_served_again)
 
+    stop_at_changes = versions.all_changes(before.versions, ((form, _), old_row, new_row) => {
+      later = new_row else return true
+      later.circulation.promises.all((holder, promise) => {
+        (old_row is some(earlier) and earlier.circulation.has_promised(holder, promise.until))
+          or (later.circulation.stage is :current
+            and after.pending_changes(form).all(change => promise.until <= change.at))
+      })
+    })
+
+    tx.guard_rule(
+      "a new promise is for a current version, and ends by the next change",
+      stop_at_changes,
+    )
+
+    never_forgotten = versions.all_changes(before.versions, (_, old_row, new_row) => {
+      earlier = old_row else return true
+      later = new_row else return false
+      earlier.circulation.promises.all(
+        (holder, promise) => later.circulation.has_promised(holder, promise.until)
+      )
+    })
+
+    tx.guard_rule("a promise is never forgotten or shortened", never_forgotten)
+
     // Only editors can sign in. Anyone's download may apply a change that's due.
     is_editor = tx.user_id != ""
     only_follows_schedule = forms.all_changes(before.forms, (_, _, _) => false)

@@ -1,0 +1,66 @@
+import server/scenarios { anonymous, wait }
+import ./scenes {
+  add_draft, download, editor, now, publish, register_cache, schedule_at, set_reuse, with_server,
+}
+
+with scenarios
+
+fn reusable(seconds: Int) -> Text { "public, max-age={seconds}, must-revalidate" }
+
+test "as a change approaches, a form's period shortens, and so does its sheet's" {
+  with_server(() => {
+    for form in ["w4", "w9"] {
+      set_reuse(form, 60)
+      for file in ["form.pdf", "sheet.pdf"] { _ = publish(form, file, "old") }
+    }
+
+    expect schedule_at("w4", [add_draft("w4", "form.pdf", "new")], now() + 90_500ms).status() == 201
+    for (pause, seconds) in [(0s, 60), (40s, 50), (45s, 5), (5s, 0), (1s, 60)] {
+      wait(pause)
+      for file in ["form.pdf", "sheet.pdf"] {
+        reply = download("w4/{file}")
+        expect reply.header("cache-control") == reusable(seconds)
+        expect reply.header("cdn-cache-control") == reusable(seconds)
+      }
+
+      expect download("w9/form.pdf").header("cache-control") == reusable(60)
+    }
+  })
+}
+
+test "an unchanged copy is confirmed for the shortened period, and an old one isn't confirmed" {
+  with_server(() => {
+    set_reuse("w4", 60)
+    _ = publish("w4", "form.pdf", "same")
+    holder = anonymous().with_header("if-none-match", download("w4/form.pdf").header("etag"))
+    expect schedule_at("w4", [add_draft("w4", "form.pdf", "same")], now() + 20_500ms).status()
+      == 201
+
+    confirmed = download("w4/form.pdf", holder)
+    expect confirmed.status() == 304 and confirmed.header("cache-control") == reusable(20)
+    expect confirmed.header("cdn-cache-control") == reusable(20)
+    wait(21s)
+    expect download("w4/form.pdf", holder).status() == 200
+  })
+}
+
+test "a registered cache may reuse a copy at the file's own path, and those behind it may not" {
+  with_server(() => {
+    set_reuse("w4", 60)
+    _ = publish("w4", "form.pdf", "old")
+    edge = register_cache("edge")
+    reply = download("w4/form.pdf", edge)
+    expect reply.header("cdn-cache-control") == reusable(60)
+    expect reply.header("cache-control") == "no-cache"
+
+    for path in ["w4/form.pdf?from=mail", "w4/form.pdf?", "w4/%66orm.pdf"] {
+      other = download(path, edge)
+      expect other.body == "old" and other.header("cdn-cache-control") == "no-store"
+      expect other.header("cache-control") == "no-store"
+    }
+
+    key = editor().post("/caches/edge/key", "").text_at("key")
+    expect download("w4/form.pdf", edge).text_at("error") == "unknown_cache_key"
+    expect download("w4/form.pdf", anonymous().with_header("x-cache-key", key)).status() == 200
+  })
+}
