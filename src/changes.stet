@@ -3,24 +3,25 @@ import error
 import json { Json }
 import server/http { Request, Response, SignedIn }
 import server/verbs { Verbs }
+import ./forms { WantedPage }
+import ./reports { ChangeReport }
 import ./schedule { Timing }
-import ./state { Change, database, Name }
+import ./state { database, Name }
 
 pub fn add_routes(edit router: http.Router<Text>) {
   router.write("POST /forms/:form/changes", add_change)
-}
 
-data ChangeView is Json { id: Text, at: Moment, files: List<Name>, new_versions: List<Text> }
-
-fn view(id: Str, change: Change) -> ChangeView {
-  ChangeView { id, at: change.at, files: change.files, new_versions: change.new_versions }
+  // These are writes because they first apply any change that's due.
+  router.write("GET /forms/:form/changes", list_changes)
+  router.write("GET /forms/:form/changes/:id", show_change)
 }
 
 fn timing_of(at: Moment?, immediately: Bool) -> Timing {
   match (at, immediately) {
     (some(time), false) => :at(time)
     (none, true) => :immediately
-    else => fail error.bad_request("give either `at` or `immediately`")
+    (none, false) => :when_copies_expire
+    (some(_), true) => fail error.bad_request("give `at` or `immediately`, and not both")
   }
 }
 
@@ -32,6 +33,29 @@ fn add_change(editor: SignedIn<Text>, request: Request, form: Name, new: NewChan
   database.write(request, editor, (state, tx) => {
     id = tx.new_id()
     schedule.add_change(edit state, form, id, new.versions, timing, tx.now)
-    http.json_of(201, view(id, state.change(form, id)))
+    http.json_of(201, reports.report_on(state, form, id, tx.now))
+  })
+}
+
+fn show_change(editor: SignedIn<Text>, form: Name, id: Str) -> ChangeReport {
+  database.change(editor, (state, tx) => {
+    schedule.apply_due_changes(edit state, form, tx.now)
+    reports.report_on(state, form, id, tx.now)
+  })
+}
+
+data ChangeSummary is Json { id: Text, at: Moment, files: List<Name>, is_pending: Bool }
+data ChangePage is Json { changes: List<ChangeSummary>, next: Text? }
+
+fn list_changes(editor: SignedIn<Text>, form: Name, wanted: WantedPage) -> ChangePage {
+  database.change(editor, (state, tx) => {
+    _ = state.form(form)
+    schedule.apply_due_changes(edit state, form, tx.now)
+    newest_first = state.changes.all().under(form).reversed()
+    page = newest_first.page(wanted.from, wanted.limit, ((_, id), change) => {
+      ChangeSummary { id, at: change.at, files: change.files, is_pending: change.is_pending }
+    })
+
+    ChangePage { changes: page.items, next: page.next }
   })
 }

@@ -37,6 +37,8 @@ test "changes take effect in the order of their times" {
     }
 
     wait(30s)
+    listed = editor().get("/forms/w4/changes")
+    expect listed.int_at("changes.size") == 2 and not listed.contains(`"is_pending":true`)
     expect download("w4/form.pdf").body == "last"
   })
 }

@@ -42,3 +42,41 @@ pub fn Circulation.promise(edit self, holder: Holder, until: Moment) {
 
   if not @has_promised(holder, until) { @promises[holder] = Promise { until } }
 }
+
+// The latest moment that a copy may still be valid, or none if none was ever promised.
+pub fn Circulation.valid_until(self) -> Moment? {
+  claim (result is none) == @promises.is_empty()
+  claim if result is some(latest) {
+    (every _, promise in @promises { promise.until <= latest })
+      and any _, promise in @promises { promise.until == latest }
+  }
+
+  @promises.values().map(promise => promise.until).max()
+}
+
+pub fn Circulation.may_be_held_after(self, moment: Moment) -> Bool {
+  claim result == any _, promise in @promises { promise.until > moment }
+
+  @valid_until() is some(latest) and latest > moment
+}
+
+pub fn Circulation.is_out_of_circulation(self, now: Moment) -> Bool {
+  claim result
+    == (@stage is :replaced | :withdrawn and every _, promise in @promises { promise.until <= now })
+
+  @stage.has_ended() and not @may_be_held_after(now)
+}
+
+// The first moment, from `earliest` on, at which no copy of any of these versions is valid.
+pub fn all_gone_at(lives: [Circulation], earliest: Moment) -> Moment {
+  claim result >= earliest
+  claim every life in lives { not life.may_be_held_after(result) }
+  claim result == earliest or any life in lives { life.valid_until() == result }
+
+  var gone_at = earliest
+  for life in lives {
+    if life.valid_until() is some(latest) { gone_at = max(gone_at, latest) }
+  }
+
+  gone_at
+}

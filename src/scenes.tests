@@ -1,6 +1,7 @@
 // What the scenario tests share. They run the real server on a simulated network, disk and clock.
 import json
-import server/scenarios { Reply, TestClient, anonymous, as_user, checkpoint }
+import time
+import server/scenarios { Reply, TestClient, anonymous, as_user, checkpoint, wait }
 import ./main
 
 pub fn with_server(scene: fn()) {
@@ -48,3 +49,18 @@ pub fn register_cache(name: Str) -> TestClient {
   body = json.object().put("name", name).put("how_to_clear", "Purge {name}").finish()
   as_user(name).with_header("x-cache-key", editor().post("/caches", body).text_at("key"))
 }
+
+// Waits until just before a whole second, and returns that second. Promises are rounded up to one,
+// so the next download's period counts from there.
+pub fn align_clock() -> Moment {
+  second = now().round_up(1s) + 1s
+  wait(second - 500ms - now())
+  second
+}
+
+pub fn time_in(reply: Reply, path: Str) -> Moment {
+  time.parse(reply.text_at(path)) else panic("not a time")
+}
+
+// The latest report on a change to the form w4, given an earlier one.
+pub fn report(change: Reply) -> Reply { editor().get("/forms/w4/changes/{change.text_at("id")}") }

@@ -10,7 +10,7 @@ import ./state { Change, Name, State }
 // Every download looks at all of its form's pending changes.
 const max_pending_changes = 100
 
-pub type Timing = at(Moment) | immediately
+pub type Timing = at(Moment) | immediately | when_copies_expire
 
 // Schedules the drafts in `version_ids` to be served together, as the change `id`.
 pub fn add_change(
@@ -52,6 +52,10 @@ fn choose_time(state: State, form: Str, files: [Name], timing: Timing, now: Mome
   at = match timing {
     :at(chosen) => chosen
     :immediately => now
+    :when_copies_expire => {
+      in_use = versions_in_use(state, form, files, now)
+      circulation.all_gone_at(in_use.map(id => state.version(form, id).circulation), now)
+    }
   }
 
   error.check(at >= now, "that time has passed", code: "in_the_past")
@@ -67,6 +71,20 @@ fn choose_time(state: State, form: Str, files: [Name], timing: Timing, now: Mome
   at
 }
 
+// The versions of these files that are being served, or that a cache may hold after `moment`. That
+// can include one that was replaced several changes ago.
+pub fn versions_in_use(state: State, form: Str, files: [Name], moment: Moment) -> List<Text> {
+  var ids = List<Text>()
+  for file in files {
+    for row in state.versions.all_with_key(it => it.file, (form, file)) {
+      life = row.value().circulation
+      if life.stage is :current or life.may_be_held_after(moment) { ids.push(row.key().1) }
+    }
+  }
+
+  ids
+}
+
 pub fn apply_due_changes(edit state: State, form: Str, now: Moment) {
   pending = state.changes.all_with_key(it => it.pending, form).to_list()
   for ((_, id), change) in pending.sorted_by(((_, change)) => change.at) {
@@ -75,6 +93,7 @@ pub fn apply_due_changes(edit state: State, form: Str, now: Moment) {
 }
 
 fn apply_change(edit state: State, form: Str, id: Str, change: Change) {
+  old_versions = versions_in_use(state, form, change.files, change.at)
   for file in change.files {
     if state.current_version(form, file) is some((old_id, _)) {
       move_version(edit state, form, old_id, :replaced)
@@ -82,7 +101,7 @@ fn apply_change(edit state: State, form: Str, id: Str, change: Change) {
   }
 
   for new_id in change.new_versions { move_version(edit state, form, new_id, :current) }
-  state.changes.put((form, id), Change { ..change, is_pending: false })
+  state.changes.put((form, id), Change { ..change, old_versions, is_pending: false })
 }
 
 fn move_version(edit state: State, form: Str, id: Str, stage: Stage) {

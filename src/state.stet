@@ -35,16 +35,25 @@ pub data Version {
   circulation: Circulation = Circulation(),
 }
 
-pub data VersionIndexes { current: store.Index<(Text, Text)> }  // by form and file
+// Both are by form and file.
+pub data VersionIndexes { file: store.Index<(Text, Text)>, current: store.Index<(Text, Text)> }
 
 pub VersionIndexes is store.Indexes<(Text, Text), Version> {
   fn add_keys(edit self, key: (Text, Text), version: Version) {
+    @file.add((key.0, version.file))
     if version.circulation.stage is :current { @current.add_unique((key.0, version.file)) }
   }
 }
 
-// From `at`, the form's `files` are served as `new_versions`.
-pub data Change { at: Moment, files: List<Name>, new_versions: List<Text>, is_pending: Bool = true }
+// From `at`, the form's `files` are served as `new_versions`. As it takes effect, it notes the
+// `old_versions` of those files that anyone may still be using.
+pub data Change {
+  at: Moment,
+  files: List<Name>,
+  new_versions: List<Text>,
+  old_versions: List<Text> = [],
+  is_pending: Bool = true,
+}
 
 pub data ChangeIndexes { pending: store.Index<Text> }  // by form
 
