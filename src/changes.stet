@@ -10,6 +10,8 @@ import ./state { database, Name }
 
 pub fn add_routes(edit router: http.Router<Text>) {
   router.write("POST /forms/:form/changes", add_change)
+  router.write("PATCH /forms/:form/changes/:id", move_change)
+  router.write("DELETE /forms/:form/changes/:id", cancel_change)
 
   // These are writes because they first apply any change that's due.
   router.write("GET /forms/:form/changes", list_changes)
@@ -34,6 +36,31 @@ fn add_change(editor: SignedIn<Text>, request: Request, form: Name, new: NewChan
     id = tx.new_id()
     schedule.add_change(edit state, form, id, new.versions, timing, tx.now)
     http.json_of(201, reports.report_on(state, form, id, tx.now))
+  })
+}
+
+data NewTime is Json { at: Moment?, immediately: Bool = false }
+
+// An editor could cancel and schedule again, but a long promise might be made in between.
+fn move_change(
+  editor: SignedIn<Text>,
+  request: Request,
+  form: Name,
+  id: Str,
+  new: NewTime,
+) -> Response {
+  timing = timing_of(new.at, new.immediately)
+  database.write(request, editor, (state, tx) => {
+    drafts = schedule.cancel_change(edit state, form, id, tx.now)
+    schedule.add_change(edit state, form, id, drafts, timing, tx.now)
+    http.json_of(200, reports.report_on(state, form, id, tx.now))
+  })
+}
+
+fn cancel_change(editor: SignedIn<Text>, request: Request, form: Name, id: Str) -> Response {
+  database.write(request, editor, (state, tx) => {
+    _ = schedule.cancel_change(edit state, form, id, tx.now)
+    http.empty(204)
   })
 }
 

@@ -1,3 +1,4 @@
+import json
 import server/scenarios { anonymous, kill, move_clock, start, wait }
 import ./scenes {
   add_draft, download, editor, now, post_change, publish, schedule_at, with_server, set_reuse,
@@ -73,5 +74,54 @@ test "a resumed download never joins two versions" {
 
     _ = publish("w4", "form.pdf", "new form")
     for client in [ranged, resuming] { expect download("w4/form.pdf", client).body == "new form" }
+  })
+}
+
+test "a change that's moved earlier still accounts for the promises made before" {
+  with_server(() => {
+    set_reuse("w4", 100)
+    _ = publish("w4", "form.pdf", "old")
+    began = scenes.align_clock()
+    change = schedule_at("w4", [add_draft("w4", "form.pdf", "new")], began + 60s)
+    path = "/forms/w4/changes/{change.text_at("id")}"
+    _ = download("w4/form.pdf")
+
+    expect editor().patch(path, `{"at":"2020-01-01T00:00:00Z"}`).status() == 400
+    moved = editor().patch(path, json.object().put("at", began + 10s).finish())
+    expect scenes.time_in(moved, "reaches_everyone_at") == began + 60s
+    expect download("w4/form.pdf").header("cache-control").contains("max-age=10,")
+
+    wait(11s)
+    expect editor().patch(path, `{}`).text_at("error") == "too_late"
+    expect editor().delete(path).text_at("error") == "too_late"
+    expect download("w4/form.pdf").body == "new"
+  })
+}
+
+test "a canceled change stops shortening periods, and its draft can be used again" {
+  with_server(() => {
+    set_reuse("w4", 100)
+    _ = publish("w4", "form.pdf", "old")
+    draft = add_draft("w4", "form.pdf", "new")
+    change = schedule_at("w4", [draft], now() + 10s)
+    expect editor().delete("/forms/w4/changes/{change.text_at("id")}").status() == 204
+    expect download("w4/form.pdf").header("cache-control").contains("max-age=100,")
+
+    wait(20s)
+    expect download("w4/form.pdf").body == "old"
+    expect schedule_at("w4", [draft], now() + 10s).status() == 201
+  })
+}
+
+test "a change may be as far off as a date can be written" {
+  with_server(() => {
+    set_reuse("w4", 100)
+    _ = publish("w4", "form.pdf", "old")
+    draft = add_draft("w4", "form.pdf", "new")
+    change = post_change("w4", [draft], `,"at":"9999-12-31T23:59:59-23:00"`)
+    kill()
+    start([])
+    expect scenes.report(change).text_at("reaches_everyone_at") == "+010000-01-01T22:59:59.000Z"
+    expect download("w4/form.pdf").header("cache-control").contains("max-age=100,")
   })
 }

@@ -33,6 +33,19 @@ pub fn add_change(
   apply_due_changes(edit state, form, now)
 }
 
+// Removes a pending change, and returns its versions, which are drafts again.
+pub fn cancel_change(edit state: State, form: Str, id: Str, now: Moment) -> List<Text> {
+  apply_due_changes(edit state, form, now)
+  change = state.change(form, id)
+  if not change.is_pending {
+    fail error.conflict("the change has already taken effect", code: "too_late")
+  }
+
+  for version_id in change.new_versions { move_version(edit state, form, version_id, :draft) }
+  state.changes.remove((form, id))
+  change.new_versions
+}
+
 fn files_of_drafts(state: State, form: Str, version_ids: [Text]) -> List<Name> {
   var files = Set<Name>()
   for id in version_ids {
