@@ -4,7 +4,7 @@ import json { Json }
 import server/auth
 import server/http { Request, Response, SignedIn }
 import server/verbs { Verbs }
-import ./state { Cache, database, Instructions, Name }
+import ./state { Cache, database, Name, Remark }
 
 // A version's row has a promise for each cache that has fetched it.
 const max_caches = 1000
@@ -16,7 +16,7 @@ pub fn add_routes(edit router: http.Router<Text>) {
   router.read("GET /caches", list_caches)
 }
 
-data NewCache is Json { name: Name, how_to_clear: Instructions }
+data NewCache is Json { name: Name, how_to_clear: Remark }
 data CacheView is Json { name: Text, how_to_clear: Text }
 
 fn register(editor: SignedIn<Text>, request: Request, new: NewCache) -> Response {
@@ -34,7 +34,7 @@ fn register(editor: SignedIn<Text>, request: Request, new: NewCache) -> Response
   response.with_token("key", key)
 }
 
-data CacheSettings is Json { how_to_clear: Instructions }
+data CacheSettings is Json { how_to_clear: Remark }
 
 fn set_instructions(
   editor: SignedIn<Text>,

@@ -6,12 +6,13 @@ import server/verbs { Verbs }
 import ./forms { WantedPage }
 import ./reports { ChangeReport }
 import ./schedule { Timing }
-import ./state { database, Name }
+import ./state { database, Name, Remark }
 
 pub fn add_routes(edit router: http.Router<Text>) {
   router.write("POST /forms/:form/changes", add_change)
   router.write("PATCH /forms/:form/changes/:id", move_change)
   router.write("DELETE /forms/:form/changes/:id", cancel_change)
+  router.write("POST /forms/:form/withdrawals", withdraw)
 
   // These are writes because they first apply any change that's due.
   router.write("GET /forms/:form/changes", list_changes)
@@ -61,6 +62,18 @@ fn cancel_change(editor: SignedIn<Text>, request: Request, form: Name, id: Str) 
   database.write(request, editor, (state, tx) => {
     _ = schedule.cancel_change(edit state, form, id, tx.now)
     http.empty(204)
+  })
+}
+
+type FileNames = List<Name> where not it.is_empty(), "can't be empty"
+data Withdrawal is Json { reason: Remark, files: FileNames? }
+
+fn withdraw(editor: SignedIn<Text>, request: Request, form: Name, new: Withdrawal) -> Response {
+  database.write(request, editor, (state, tx) => {
+    tx.allow_when_full()  // It's an emergency.
+    id = tx.new_id()
+    schedule.withdraw(edit state, form, id, new.files, new.reason, tx.now)
+    http.json_of(201, reports.report_on(state, form, id, tx.now))
   })
 }
 

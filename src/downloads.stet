@@ -57,10 +57,17 @@ fn save_offer(form: Str, file: Str, holder: Holder?) -> Offer {
 
 fn make_offer(edit state: State, form: Str, file: Str, holder: Holder?, now: Moment) -> Offer {
   schedule.apply_due_changes(edit state, form, now)
-  (id, version) =
-    state.current_version(form, file) else fail error.not_found("there's no such file")
+  (id, version) = state.current_version(form, file) else fail why_missing(state, form, file)
   promised = holder else return Offer { id, version, grant: none }
   Offer { id, version, grant: promise(edit state, form, id, promised, now) }
+}
+
+fn why_missing(state: State, form: Str, file: Str) -> error.Error {
+  if state.versions.count_by(it => it.withdrawn, (form, file)) > 0 {
+    error.new(410, "this file has been withdrawn", code: "withdrawn")
+  } else {
+    error.not_found("there's no such file")
+  }
 }
 
 fn promise(edit state: State, form: Str, id: Str, holder: Holder, now: Moment) -> Grant {

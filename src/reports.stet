@@ -9,6 +9,7 @@ type Status = scheduled | old_copies_remain | complete
 pub data ChangeReport is Json {
   id: Text,
   status: Status,
+  withdrawal_reason: Text?,
   at: Moment,
   files: List<Name>,
   new_versions: List<Text>,
@@ -28,6 +29,7 @@ pub fn report_on(state: State, form: Str, id: Str, now: Moment) -> ChangeReport 
   ChangeReport {
     id,
     status: status_of(change, old_lives, now),
+    withdrawal_reason: change.withdrawal_reason,
     at: change.at,
     files: change.files,
     new_versions: change.new_versions,

@@ -64,3 +64,9 @@ pub fn time_in(reply: Reply, path: Str) -> Moment {
 
 // The latest report on a change to the form w4, given an earlier one.
 pub fn report(change: Reply) -> Reply { editor().get("/forms/w4/changes/{change.text_at("id")}") }
+
+// Withdraws these files of the form w4, or with none, all of them.
+pub fn withdraw_files(files: List<Text>? = none) -> Reply {
+  editor()
+    .post("/forms/w4/withdrawals", "\{\"reason\":\"A misprint\",\"files\":{json.encode(files)}}")
+}

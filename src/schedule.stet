@@ -5,7 +5,7 @@
 // back can't undo it.
 import error
 import ./circulation { Stage }
-import ./state { Change, Name, State }
+import ./state { Change, Name, Remark, State }
 
 // Every download looks at all of its form's pending changes.
 const max_pending_changes = 100
@@ -44,6 +44,37 @@ pub fn cancel_change(edit state: State, form: Str, id: Str, now: Moment) -> List
   for version_id in change.new_versions { move_version(edit state, form, version_id, :draft) }
   state.changes.remove((form, id))
   change.new_versions
+}
+
+// Stops serving the `named` files, or else all of the form's, as the change `id`. A file that's
+// already withdrawn may be named, so that an editor who comes second gets the same facts.
+pub fn withdraw(
+  edit state: State,
+  form: Str,
+  id: Str,
+  named: List<Name>?,
+  reason: Remark,
+  now: Moment,
+) {
+  apply_due_changes(edit state, form, now)
+  published = published_files(state, form)
+  files = Set.of(named else published.keys())
+  if files.is_empty() or not published.has_all(files) {
+    fail error.not_found("only a file that's been published can be withdrawn")
+  }
+
+  change = Change { at: now, files: files.keys(), new_versions: [], withdrawal_reason: reason }
+  apply_change(edit state, form, id, change)
+}
+
+fn published_files(state: State, form: Str) -> Set<Name> {
+  var files = Set<Name>()
+  for row in state.versions.all().under(form) {
+    version = row.value()
+    if version.circulation.stage is not :draft | :scheduled { files.add(version.file) }
+  }
+
+  files
 }
 
 fn files_of_drafts(state: State, form: Str, version_ids: [Text]) -> List<Name> {
@@ -107,9 +138,10 @@ pub fn apply_due_changes(edit state: State, form: Str, now: Moment) {
 
 fn apply_change(edit state: State, form: Str, id: Str, change: Change) {
   old_versions = versions_in_use(state, form, change.files, change.at)
+  ending: Stage = if change.withdrawal_reason is none { :replaced } else { :withdrawn }
   for file in change.files {
     if state.current_version(form, file) is some((old_id, _)) {
-      move_version(edit state, form, old_id, :replaced)
+      move_version(edit state, form, old_id, ending)
     }
   }
 

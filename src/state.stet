@@ -35,23 +35,33 @@ pub data Version {
   circulation: Circulation = Circulation(),
 }
 
-// Both are by form and file.
-pub data VersionIndexes { file: store.Index<(Text, Text)>, current: store.Index<(Text, Text)> }
+// Each is by form and file.
+pub data VersionIndexes {
+  file: store.Index<(Text, Text)>,
+  current: store.Index<(Text, Text)>,
+  withdrawn: store.Index<(Text, Text)>,
+}
 
 pub VersionIndexes is store.Indexes<(Text, Text), Version> {
   fn add_keys(edit self, key: (Text, Text), version: Version) {
     @file.add((key.0, version.file))
     if version.circulation.stage is :current { @current.add_unique((key.0, version.file)) }
+    if version.circulation.stage is :withdrawn { @withdrawn.add((key.0, version.file)) }
   }
 }
 
+// Words for other editors to read.
+pub type Remark = Text where not it.is_blank() and it.size <= 2000, "must be 1 to 2000 bytes"
+
 // From `at`, the form's `files` are served as `new_versions`. As it takes effect, it notes the
-// `old_versions` of those files that anyone may still be using.
+// `old_versions` of those files that anyone may still be using. A withdrawal is a change that has a
+// `withdrawal_reason` and no new versions.
 pub data Change {
   at: Moment,
   files: List<Name>,
   new_versions: List<Text>,
   old_versions: List<Text> = [],
+  withdrawal_reason: Remark? = none,
   is_pending: Bool = true,
 }
 
@@ -63,11 +73,9 @@ pub ChangeIndexes is store.Indexes<(Text, Text), Change> {
   }
 }
 
-pub type Instructions = Text where not it.is_blank() and it.size <= 2000, "must be 1 to 2000 bytes"
-
 // A registered cache. It shows who it is by a secret key, or anyone could have their promise
 // counted as cleared along with the cache's.
-pub data Cache { how_to_clear: Instructions, key_hash: [u8; 32] }
+pub data Cache { how_to_clear: Remark, key_hash: [u8; 32] }
 
 pub data CacheIndexes { key_hash: store.Index<[u8; 32]> }
 
