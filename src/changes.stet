@@ -13,6 +13,7 @@ pub fn add_routes(edit router: http.Router<Text>) {
   router.write("PATCH /forms/:form/changes/:id", move_change)
   router.write("DELETE /forms/:form/changes/:id", cancel_change)
   router.write("POST /forms/:form/withdrawals", withdraw)
+  router.write("POST /forms/:form/changes/:id/clearings", record_clearing)
 
   // These are writes because they first apply any change that's due.
   router.write("GET /forms/:form/changes", list_changes)
@@ -74,6 +75,21 @@ fn withdraw(editor: SignedIn<Text>, request: Request, form: Name, new: Withdrawa
     id = tx.new_id()
     schedule.withdraw(edit state, form, id, new.files, new.reason, tx.now)
     http.json_of(201, reports.report_on(state, form, id, tx.now))
+  })
+}
+
+data Clearing is Json { cache: Name }
+
+fn record_clearing(
+  editor: SignedIn<Text>,
+  request: Request,
+  form: Name,
+  id: Str,
+  clearing: Clearing,
+) -> Response {
+  database.write(request, editor, (state, tx) => {
+    schedule.record_clearing(edit state, form, id, clearing.cache, tx.now)
+    http.json_of(200, reports.report_on(state, form, id, tx.now))
   })
 }
 

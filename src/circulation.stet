@@ -16,7 +16,16 @@ table may_move(from: Stage, to: Stage) -> Bool {
 pub type Holder = public | cache(Text)
 
 // A holder's longest promise covers all its others, so only that one is kept.
-pub data Promise { until: Moment }
+pub data Promise { until: Moment, cleared_at: Moment? = none }
+
+// The first moment at which the holder has no valid copy.
+pub fn Promise.ends(self) -> Moment {
+  claim result == @until or @cleared_at == result
+  claim result <= @until
+    and (@cleared_at is none or (@cleared_at is some(cleared) and result <= cleared))
+
+  min(@until, @cleared_at else @until)
+}
 
 pub type Circulation {
   pub readonly stage: Stage = :draft,
@@ -43,26 +52,42 @@ pub fn Circulation.promise(edit self, holder: Holder, until: Moment) {
   if not @has_promised(holder, until) { @promises[holder] = Promise { until } }
 }
 
+// Records that a registered cache has dropped its copy. While a version is served that would mean
+// nothing, since the cache could have fetched it again.
+pub fn Circulation.clear(edit self, cache: Str, now: Moment) {
+  require @stage.has_ended()
+  claim if @promises.get(:cache(cache)) is some(promise) { promise.ends() <= now }
+  claim every other: Holder {
+    other == :cache(cache) or @promises.get(other) == (old @promises).get(other)
+  }
+
+  promise = @promises.get(:cache(cache)) else return
+  if promise.ends() > now {
+    @promises[:cache(cache)] = Promise { until: promise.until, cleared_at: now }
+  }
+}
+
 // The latest moment that a copy may still be valid, or none if none was ever promised.
 pub fn Circulation.valid_until(self) -> Moment? {
   claim (result is none) == @promises.is_empty()
   claim if result is some(latest) {
-    (every _, promise in @promises { promise.until <= latest })
-      and any _, promise in @promises { promise.until == latest }
+    (every _, promise in @promises { promise.ends() <= latest })
+      and any _, promise in @promises { promise.ends() == latest }
   }
 
-  @promises.values().map(promise => promise.until).max()
+  @promises.values().map(promise => promise.ends()).max()
 }
 
 pub fn Circulation.may_be_held_after(self, moment: Moment) -> Bool {
-  claim result == any _, promise in @promises { promise.until > moment }
+  claim result == any _, promise in @promises { promise.ends() > moment }
 
   @valid_until() is some(latest) and latest > moment
 }
 
 pub fn Circulation.is_out_of_circulation(self, now: Moment) -> Bool {
   claim result
-    == (@stage is :replaced | :withdrawn and every _, promise in @promises { promise.until <= now })
+    == (@stage is :replaced | :withdrawn
+      and every _, promise in @promises { promise.ends() <= now })
 
   @stage.has_ended() and not @may_be_held_after(now)
 }

@@ -1,7 +1,7 @@
 import server/scenarios { Reply, anonymous, move_clock, power_loss, start, wait }
 import ./scenes {
-  add_draft, align_clock, download, editor, now, post_change, publish, report, schedule_at,
-  set_reuse, time_in, with_server,
+  add_draft, align_clock, download, editor, now, mark_cleared, post_change, register_cache,
+  withdraw_files, publish, report, schedule_at, set_reuse, time_in, with_server,
 }
 
 with scenarios
@@ -92,5 +92,58 @@ test "a version that's been declared out stays out if the clock is set back" {
     expect is_declared_out(first)
     move_clock(-1h)
     expect download("w4/form.pdf").body == "new"
+  })
+}
+
+test "a withdrawal lists the caches that hold a copy, and is complete once they're cleared" {
+  with_server(() => {
+    set_reuse("w4", 100)
+    first = publish("w4", "form.pdf", "wrong")
+    _ = publish("w4", "sheet.pdf", "wrong")
+    (east, west, _) = (register_cache("east"), register_cache("west"), register_cache("idle"))
+    began = align_clock()
+    _ = (
+      download("w4/form.pdf", west),
+      download("w4/form.pdf", east),
+      download("w4/sheet.pdf", east),
+    )
+
+    withdrawal = withdraw_files()
+    expect withdrawal.int_at("caches_to_clear.size") == 2
+    expect withdrawal.text_at("caches_to_clear.0.how_to_clear") == "Purge east"
+    expect withdrawal.json_at("caches_to_clear.0.paths")
+      == `["/files/w4/form.pdf","/files/w4/sheet.pdf"]`
+    expect withdrawal.json_at("caches_to_clear.1.paths") == `["/files/w4/form.pdf"]`
+    expect time_in(withdrawal, "caches_to_clear.1.valid_until") == began + 100s
+
+    expect mark_cleared(withdrawal, "unknown").status() == 404
+    expect mark_cleared(withdrawal, "east").text_at("caches_to_clear.0.name") == "west"
+    expect not is_declared_out(first)
+    wait(10s)
+    done = mark_cleared(withdrawal, "west")
+    expect done.text_at("status") == "complete" and is_declared_out(first)
+    expect done.is_time_near("reaches_everyone_at", 0s)
+  })
+}
+
+test "clearing doesn't end a promise to the public, or one about a version that's still served" {
+  with_server(() => {
+    set_reuse("w4", 100)
+    _ = publish("w4", "form.pdf", "old")
+    edge = register_cache("edge")
+    began = align_clock()
+    _ = (download("w4/form.pdf"), download("w4/form.pdf", edge))
+    change = schedule_at("w4", [add_draft("w4", "form.pdf", "new")], began + 10s)
+    expect change.int_at("caches_to_clear.size") == 0
+    expect mark_cleared(change, "edge").text_at("error") == "too_early"
+
+    wait(11s)
+    _ = download("w4/form.pdf", edge)
+    cleared = mark_cleared(change, "edge")
+    expect cleared.text_at("status") == "old_copies_remain"
+      and cleared.int_at("caches_to_clear.size") == 0
+    expect time_in(cleared, "reaches_everyone_at") == began + 100s
+    expect time_in(cleared, "public_copies_valid_until") == began + 100s
+    expect withdraw_files().text_at("caches_to_clear.0.name") == "edge"
   })
 }

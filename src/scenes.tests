@@ -70,3 +70,8 @@ pub fn withdraw_files(files: List<Text>? = none) -> Reply {
   editor()
     .post("/forms/w4/withdrawals", "\{\"reason\":\"A misprint\",\"files\":{json.encode(files)}}")
 }
+
+pub fn mark_cleared(change: Reply, cache: Str) -> Reply {
+  body = json.object().put("cache", cache).finish()
+  editor().post("/forms/w4/changes/{change.text_at("id")}/clearings", body)
+}

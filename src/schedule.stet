@@ -77,6 +77,25 @@ fn published_files(state: State, form: Str) -> Set<Name> {
   files
 }
 
+// Records that `cache` has been cleared of the change's old versions.
+pub fn record_clearing(edit state: State, form: Str, id: Str, cache: Str, now: Moment) {
+  apply_due_changes(edit state, form, now)
+  change = state.change(form, id)
+  _ = state.cache(cache)
+  if change.is_pending {
+    fail error.conflict(
+      "until the change, the cache would fetch the old version again",
+      code: "too_early",
+    )
+  }
+
+  for old_id in change.old_versions {
+    var version = state.version(form, old_id)
+    version.circulation.clear(cache, now)
+    state.versions.put((form, old_id), version)
+  }
+}
+
 fn files_of_drafts(state: State, form: Str, version_ids: [Text]) -> List<Name> {
   var files = Set<Name>()
   for id in version_ids {

@@ -166,8 +166,24 @@ pub State is saved_state.Stored {
 
     tx.guard_rule("a promise is never forgotten or shortened", never_forgotten)
 
-    // Only editors can sign in. Anyone's download may apply a change that's due.
-    is_editor = tx.user_id != ""
+    is_editor = tx.user_id != ""  // Only editors can sign in.
+    rightly_cleared = versions.all_changes(before.versions, (_, old_row, new_row) => {
+      later = new_row else return true
+      later.circulation.promises.all((holder, promise) => {
+        promise.cleared_at is none
+          or (old_row is some(earlier) and earlier.circulation.promises.get(holder) == promise)
+          or (is_editor
+            and holder is :cache(_)
+            and later.circulation.stage is :replaced | :withdrawn)
+      })
+    })
+
+    tx.guard_rule(
+      "only an editor clears a promise, and only a registered cache's for an old version",
+      rightly_cleared,
+    )
+
+    // Anyone's download may apply a change that's due.
     only_follows_schedule = forms.all_changes(before.forms, (_, _, _) => false)
       and caches.all_changes(before.caches, (_, _, _) => false)
       and versions.all_changes(before.versions, (_, old_row, new_row) => {
