@@ -52,7 +52,13 @@ fn save_offer(form: Str, file: Str, holder: Holder?) -> Offer {
   database.change(
     rules.no_caller(),
     (state, tx) => make_offer(edit state, form, file, holder, tx.now),
-  )
+  ) catch error.Error { status: 503 | 507, .. } {
+    // The store is full or busy. People still need their forms, so send one that nobody may keep.
+    var unsaved = copy database.state().value
+
+    // allow(lost-edit): it only finds which version is due.
+    make_offer(edit unsaved, form, file, none, Clock.now())
+  }
 }
 
 fn make_offer(edit state: State, form: Str, file: Str, holder: Holder?, now: Moment) -> Offer {
