@@ -28,9 +28,23 @@ fn send_file(_: Anyone<NoLimit>, edit out: http.Stream, form: Name, file: Name, 
     .header("cache-control", headers.everyone)
     .header("cdn-cache-control", headers.cdn)
 
-  // A plain range could join the parts of two versions, so one is only sent with If-Range.
-  blob = offer.version.content.blob
-  blobs.send_with_if_range(request, database.upload_folder(), blob, head, edit out)
+  out.abort_unless(
+    1s,
+    () => may_finish(database.state(), form, offer),
+    stream => {
+      // A plain range could join the parts of two versions, so one is only sent with If-Range.
+      blob = offer.version.content.blob
+      blobs.send_with_if_range(request, database.upload_folder(), blob, head, edit stream)
+    },
+  )
+}
+
+// A slow download mustn't deliver a withdrawn file, or refill a cache that has been cleared.
+fn may_finish(state: State, form: Str, offer: Offer) -> Bool {
+  life = state.version(form, offer.id).circulation
+  was_cleared =
+    offer.grant is some(grant) and life.promises.get(grant.holder)?.cleared_at is not none
+  life.stage is not :withdrawn and not was_cleared
 }
 
 // Who would hold this download's promise, or none if it gets none.

@@ -1,4 +1,4 @@
-import server/scenarios { anonymous, wait }
+import server/scenarios { anonymous, wait, write }
 import ./scenes {
   add_draft, download, editor, now, publish, register_cache, schedule_at, set_reuse, with_server,
 }
@@ -62,5 +62,35 @@ test "a registered cache may reuse a copy at the file's own path, and those behi
     key = editor().post("/caches/edge/key", "").text_at("key")
     expect download("w4/form.pdf", edge).text_at("error") == "unknown_cache_key"
     expect download("w4/form.pdf", anonymous().with_header("x-cache-key", key)).status() == 200
+  })
+}
+
+type Interruption = replacement | clearing | withdrawal
+
+test "a slow download outlasts a replacement, but not a clearing or a withdrawal" {
+  with_server(() => {
+    set_reuse("w4", 60)
+    _ = publish("w4", "form.pdf", "x".repeat(400_000) + "the end")
+    key = register_cache("edge").headers[0].1
+    _ = write(
+      "slow",
+      "GET /files/w4/form.pdf HTTP/1.1\r\nhost: 127.0.0.1\r\nx-cache-key: {key}\r\n\r\n",
+      0s,
+    )
+    wait(1s)
+
+    interruption = each(Interruption.all)
+    _ = match interruption {
+      :replacement => publish("w4", "form.pdf", "new")
+      :clearing => scenes.mark_cleared(publish("w4", "form.pdf", "new"), "edge")
+      :withdrawal => scenes.withdraw_files()
+    }
+
+    wait(2s)
+    received = write("slow", "", 5s)[0]
+    match interruption {
+      :replacement => expect received.body.ends_with("the end")
+      :clearing | :withdrawal => expect received.end is :truncated
+    }
   })
 }
