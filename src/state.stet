@@ -166,6 +166,16 @@ pub State is saved_state.Stored {
 
     tx.guard_rule("a promise is never forgotten or shortened", never_forgotten)
 
+    changed_together = changes.all_changes(before.changes, ((form, _), _, new_row) => {
+      change = new_row else return true
+      change.is_pending or change.new_versions.all(id => {
+        versions.get((form, id)) is some(version)
+          and version.circulation.stage is not :draft | :scheduled
+      })
+    })
+
+    tx.guard_rule("a change that has taken effect has published all its versions", changed_together)
+
     is_editor = tx.user_id != ""  // Only editors can sign in.
     rightly_cleared = versions.all_changes(before.versions, (_, old_row, new_row) => {
       later = new_row else return true

@@ -1,0 +1,90 @@
+// These tests break each rule in `State.rules` on purpose. The routes never do, so nothing else
+// would notice if a rule were weakened or removed.
+import ./circulation { Holder, Promise, Stage }
+
+fn at(seconds: Int) -> Moment { Moment.epoch() + 1s * seconds }
+
+// A version that has been through these stages, and has promised `until` to each holder.
+fn version_after(
+  stages: [Stage],
+  until: Int = 50,
+  holders: [Holder] = [:public, :cache("edge")],
+) -> Version {
+  var life = Circulation()
+  for stage in stages {
+    life.move_to(stage)
+    if stage is :current {
+      for holder in holders { life.promise(holder, at(until)) }
+    }
+  }
+
+  Version { file: "form.pdf", media_type: "", content: attachments.fake_file(), circulation: life }
+}
+
+const served: List<Stage> = [:scheduled, :current]
+const ended: List<Stage> = [:scheduled, :current, :replaced]
+const key: (Text, Text) = ("w4", "1")
+
+// The rule that's broken if `user_id` makes this edit at second 10, to a form that has this version
+// and a change that's due at second 100.
+fn broken_rule(user_id: Str, take version: Version, make_edit: fn(edit State)) -> Text {
+  var before = State {}
+  before.versions.put(key, version)
+  before.changes.put(key, Change { at: at(100), files: ["form.pdf"], new_versions: ["2"] })
+  var after = copy before, tx = saved_state.fake_tx(user_id, at(10))
+  make_edit(edit after)
+  saved_state.run_rules(before, after, edit tx)
+  if tx.broken_rule is some(broken) { "{broken.text()}" } else { "none" }
+}
+
+fn rule_against(user_id: Str, take earlier: Version, later: Version) -> Text {
+  broken_rule(user_id, earlier, state => state.versions.put(key, later))
+}
+
+test "a version that has ended is never served again" {
+  expect rule_against("ann", version_after(ended), version_after(served)).contains("served again")
+  expect broken_rule("ann", version_after([]), state => state.versions.remove(key)) != "none"
+}
+
+test "a new promise is for a current version, and ends by the next change" {
+  expect rule_against("", version_after(served), version_after(served, 100)) == "none"
+  expect rule_against("", version_after(served), version_after(served, 101)).contains("next change")
+  expect rule_against("ann", version_after(ended), version_after(ended, 60)).contains("next change")
+}
+
+test "a promise is never forgotten or shortened" {
+  for later in [version_after(served, 49), version_after(served, 50, [:public])] {
+    expect rule_against("ann", version_after(served), later).contains("forgotten")
+  }
+}
+
+test "a change that has taken effect has published all its versions" {
+  broken = broken_rule("ann", version_after(served), state => {
+    state.versions.put(("w4", "2"), version_after([:scheduled]))
+    _ = state.changes.update(key, change => change.is_pending = false)
+  })
+
+  expect broken.contains("all its versions")
+}
+
+test "only an editor clears a promise" {
+  var cleared = version_after(ended)
+  cleared.circulation.clear("edge", at(10))
+  expect rule_against("ann", version_after(ended), cleared) == "none"
+  expect rule_against("", version_after(ended), cleared).contains("clears a promise")
+}
+
+test "only editors publish or withdraw anything" {
+  withdrawn = version_after([:scheduled, :current, :withdrawn])
+  expect rule_against("", version_after(served), withdrawn).contains("only editors")
+  expect rule_against("", version_after([]), version_after(served)).contains("only editors")
+
+  edited = each(0..3)
+  broken = broken_rule("", version_after(served), state => match edited {
+    0 => state.forms.put("w4", Form { reuse_seconds: 1 })
+    1 => state.changes.remove(key)
+    else => state.caches.put("edge", Cache { how_to_clear: "Ask", key_hash: [0; 32] })
+  })
+
+  expect broken.contains("only editors")
+}
