@@ -1,0 +1,109 @@
+// Crashes, a bad disk and requests that race.
+import tasks
+import server/scenarios { TestClient, anonymous, power_loss, set_disk_fault, start, wait }
+import ./scenes {
+  add_draft, align_clock, download, editor, now, publish, register_cache, report, schedule_at,
+  set_reuse, time_in, with_server, withdraw_files,
+}
+
+with scenarios
+
+// Downloads the form, and returns when that copy stops being valid. HTTP counts from the request.
+fn kept_until(client: TestClient) -> Moment? {
+  asked_at = now()
+  reply = download("w4/form.pdf", client)
+  if reply.end is not :status(200) { return none }
+  asked_at + 1s * (try scenes.max_age(reply))
+}
+
+test "whatever fails, each period that a downloader was told of is remembered" {
+  with_server(() => {
+    set_reuse("w4", 36_000)
+    _ = publish("w4", "form.pdf", "old")
+    edge = register_cache("edge")
+    clients = [anonymous(), anonymous(), edge]
+
+    // The server can't tell a jump of its clock from time that has passed.
+    told = simulate(except: [:clock_jump], () => tasks.map_index(3, i => kept_until(clients[i])))
+    power_loss()
+    start([])
+
+    withdrawal = withdraw_files()
+    for until in told.filter_map(until => until) {
+      expect until <= time_in(withdrawal, "reaches_everyone_at")
+    }
+
+    if told[2] is not none {
+      expect withdrawal.text_at("caches_to_clear.0.name") == "edge"
+    }
+  })
+}
+
+test "a download that races a new change either stops at it or is counted in its report" {
+  with_server(() => {
+    set_reuse("w4", 3600)
+    _ = publish("w4", "form.pdf", "old")
+    draft = add_draft("w4", "form.pdf", "new")
+    began = align_clock()
+    (change, reply) = simulate(only: [], () => {
+      tasks.all(() => schedule_at("w4", [draft], began + 60s), () => download("w4/form.pdf"))
+    })
+
+    outcome = (scenes.max_age(reply), time_in(change, "reaches_everyone_at") - began)
+    expect outcome == (some(60), 60s) or outcome == (some(3600), 3600s)
+    expect time_in(report(change), "reaches_everyone_at") - began == outcome.1
+  })
+}
+
+test "a download that races a withdrawal is either refused or counted in its report" {
+  with_server(() => {
+    set_reuse("w4", 3600)
+    _ = publish("w4", "form.pdf", "wrong")
+    edge = register_cache("edge")
+    (withdrawal, reply) = simulate(
+      only: [],
+      () => tasks.all(() => withdraw_files(), () => download("w4/form.pdf", edge)),
+    )
+    outcome = (reply.status(), withdrawal.int_at("caches_to_clear.size"))
+    expect outcome == (410, 0) or outcome == (200, 1)
+  })
+}
+
+test "whatever fails, a form and its sheet change together, and an acknowledged change is kept" {
+  with_server(() => {
+    set_reuse("w4", 60)
+    for file in ["form.pdf", "sheet.pdf"] { _ = publish("w4", file, "old") }
+    drafts = ["form.pdf", "sheet.pdf"].map(file => add_draft("w4", file, "new"))
+    change = simulate(() => scenes.post_change("w4", drafts, `,"immediately":true`))
+    served = download("w4/form.pdf").body
+    expect download("w4/sheet.pdf").body == served
+    if change.end is :status(201) { expect served == "new" }
+  })
+}
+
+test "with a full disk, the right version is still sent, and nobody may keep it" {
+  with_server(() => {
+    set_reuse("w4", 60)
+    _ = publish("w4", "form.pdf", "old")
+    _ = schedule_at("w4", [add_draft("w4", "form.pdf", "new")], now() + 10s)
+    set_disk_fault(:full)
+    for content in ["old", "new"] {
+      reply = download("w4/form.pdf")
+      expect reply.body == content and reply.header("cache-control") == "no-store"
+      expect reply.header("cdn-cache-control") == "no-store"
+      wait(10s)
+    }
+  })
+}
+
+test "the time that saving a promise takes comes off its period" {
+  with_server(() => {
+    set_reuse("w4", 60)
+    _ = publish("w4", "form.pdf", "old")
+    at = now() + 20_500ms
+    _ = schedule_at("w4", [add_draft("w4", "form.pdf", "new")], at)
+    set_disk_fault(:slow(2s))
+    reply = download("w4/form.pdf")
+    expect scenes.max_age(reply) is some(seconds) and at - 1s < now() + 1s * seconds <= at
+  })
+}

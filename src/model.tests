@@ -1,0 +1,186 @@
+// Compares the server with a plain model, which keeps every copy that was ever handed out.
+//
+// The model counts whole seconds. Each step is taken half a second before one, so that the
+// milliseconds that requests take don't matter.
+import server/scenarios { Reply, TestClient, anonymous, power_loss, start, wait }
+import ./scenes
+
+type File = form | sheet
+type Client = public | east | west
+type Seconds = Int where 0 <= it <= 12
+
+type Step =
+  | download(File, Client)
+  | revalidate(File, Client)
+  | download_all
+  | schedule(File, Seconds)
+  | schedule_both(Seconds)
+  | cancel
+  | publish(File)
+  | withdraw(File)
+  | clear(Client)
+  | set_reuse(Seconds)
+  | pause(Seconds)
+  | crash
+
+type Steps = List<Step> where it.size <= 20
+
+// `old_ids` is every version of the change's files that was served before it.
+data ModelChange { reply: Reply, at: Moment, new_ids: Map<File, Text>, old_ids: List<Text>? = none }
+data HeldCopy { id: Text, holder: Client, until: Moment }
+
+type Model {
+  reuse: Int = 10,
+  served: List<(File, Text)> = [],  // oldest first
+  current: Map<File, Text> = Map(),
+  changes: List<ModelChange> = [],
+  copies: List<HeldCopy> = [],
+}
+
+fn Model.replace(edit self, files: [File], new_ids: Map<File, Text>) -> List<Text> {
+  old_ids = @served.filter(((file, _)) => files.has(file)).map(((_, id)) => id)
+  for file in files { _ = @current.swap_remove(file) }
+  for file, id in new_ids {
+    @current[file] = id
+    @served.push((file, id))
+  }
+
+  old_ids
+}
+
+fn Model.advance_to(edit self, second: Moment) {
+  @copies.retain(held => held.until >= second)
+  @changes.sort_by(change => change.at)
+  for i in 0..@changes.size {
+    change = copy @changes[i]
+    if change.old_ids is none and change.at < second {
+      @changes[i].old_ids = @replace(change.new_ids.keys(), change.new_ids)
+    }
+  }
+}
+
+fn Model.download(edit self, file: File, holder: Client, client: TestClient, second: Moment) {
+  reply = scenes.download("w4/{file.name}", client)
+  id = @current.get(file) else {
+    expect reply.status() == 410
+    return
+  }
+
+  expect reply.status() == 304 or reply.body == file.name
+  pending = @changes.filter(change => change.old_ids is none)
+  until =
+    (pending.map(change => change.at) + [second + 1s * @reuse]).min() else panic("never empty")
+  expect scenes.max_age(reply) == (until - second).seconds()
+  @copies.push(HeldCopy { id, holder, until })
+}
+
+fn Model.schedule(edit self, files: [File], at: Moment) {
+  new_ids = Map.of(files, file => (file, scenes.add_draft("w4", file.name, file.name)))
+  reply = scenes.schedule_at("w4", new_ids.values(), at)
+  clashes = @changes.any(other => other.at == at and files.any(file => other.new_ids.has(file)))
+  expect reply.status() == if clashes { 409 } else { 201 }
+  if not clashes { @changes.push(ModelChange { reply, at, new_ids }) }
+}
+
+fn Model.publish(edit self, file: File) {
+  reply = scenes.publish("w4", file.name, file.name)
+  new_ids = Map.of_pairs([(file, reply.text_at("new_versions.0"))])
+  old_ids = @replace([file], new_ids)
+  @changes.push(ModelChange { reply, at: scenes.now(), new_ids, old_ids })
+}
+
+fn Model.take_step(edit self, step: Step, clients: [TestClient], second: Moment) {
+  match step {
+    :download(file, who) => @download(file, who, clients[Int(who)], second)
+    :revalidate(file, who) =>
+      @download(file, who, clients[Int(who)].with_header("if-none-match", "*"), second)
+    :download_all => for file in File.all {
+      for who in [Client.east, :west] { @download(file, who, clients[Int(who)], second) }
+    }
+    :schedule(file, delay) => @schedule([file], second + 1s * delay)
+    :schedule_both(delay) => @schedule(File.all, second + 1s * delay)
+    :cancel => if @changes.find_where(change => change.old_ids is none) is some(i) {
+      id = @changes.remove(i).reply.text_at("id")
+      expect scenes.editor().delete("/forms/w4/changes/{id}").status() == 204
+    }
+    :publish(file) => @publish(file)
+    :withdraw(file) => {
+      reply = scenes.withdraw_files([file.name])
+      old_ids = @replace([file], Map())
+      @changes.push(ModelChange { reply, at: scenes.now(), new_ids: Map(), old_ids })
+    }
+    :clear(who) => if @changes.last_where(change => change.old_ids is not none) is some(change) {
+      expect scenes.mark_cleared(change.reply, who.name).status()
+        == if who is :public { 404 } else { 200 }
+      old_ids = change.old_ids else []
+      if who is not :public {
+        @copies.retain(held => held.holder != who or not old_ids.has(held.id))
+      }
+    }
+    :set_reuse(seconds) => {
+      scenes.set_reuse("w4", seconds)
+      @reuse = seconds
+    }
+    :pause(seconds) => wait(1s * seconds)
+    :crash => {
+      power_loss()
+      start([])
+    }
+  }
+}
+
+fn Model.compare(self) {
+  for (_, id) in @served {
+    version = scenes.editor().get("/forms/w4/versions/{id}")
+    is_current = @current.values().has(id)
+    expect (version.text_at("stage") == "current") == is_current
+    is_out = not is_current and not @copies.any(held => held.id == id)
+    expect version.json_at("is_out_of_circulation") == "{is_out}"
+  }
+
+  for change in @changes { @compare_report(change) }
+}
+
+fn Model.compare_report(self, change: ModelChange) {
+  report = scenes.report(change.reply)
+  reached_at = scenes.time_in(report, "reaches_everyone_at")
+  old_ids = change.old_ids else {
+    ids = @served.filter(((file, _)) => change.new_ids.has(file)).map(((_, id)) => id)
+    ends = @copies.filter(held => ids.has(held.id)).map(held => held.until)
+    expect report.text_at("status") == "scheduled" and reached_at == (ends + [change.at]).max()
+    return
+  }
+
+  old_copies = @copies.filter(held => old_ids.has(held.id))
+  if old_copies.map(held => held.until).max() is some(latest) {
+    expect report.text_at("status") == "old_copies_remain" and reached_at == latest
+  } else {
+    expect report.text_at("status") == "complete" and reached_at <= scenes.now()
+  }
+
+  listed = List.filled_by(
+    Size(report.int_at("caches_to_clear.size")),
+    i => report.text_at("caches_to_clear.{i}.name"),
+  )
+  holders = [Client.east, :west].filter(who => old_copies.any(held => held.holder == who))
+  expect listed == holders.map(who => "{who.name}")
+}
+
+test "the server agrees with a list of every copy that it has handed out" (steps: Steps)
+    with scenarios {
+  set_time_limit(5m)
+  scenes.with_server(() => {
+    var model = Model {}
+    scenes.set_reuse("w4", model.reuse)
+    clients = [anonymous(), scenes.register_cache("east"), scenes.register_cache("west")]
+    for file in File.all { model.publish(file) }
+
+    for step in steps {
+      second = scenes.align_clock()
+      model.advance_to(second)
+      model.take_step(step, clients, second)
+      model.advance_to(scenes.align_clock())
+      model.compare()
+    }
+  })
+}
