@@ -28,7 +28,12 @@ pub fn add_change(
     fail error.conflict("the form has too many pending changes", code: "too_many_changes")
   }
 
-  for version_id in version_ids { move_version(edit state, form, version_id, :scheduled) }
+  for version_id in version_ids {
+    invariant only_moved_stages(state, old state)
+
+    move_version(edit state, form, version_id, :scheduled)
+  }
+
   state.changes.insert((form, id), Change { at, files, new_versions: copy version_ids })
   apply_due_changes(edit state, form, now)
 }
@@ -41,7 +46,12 @@ pub fn cancel_change(edit state: State, form: Str, id: Str, now: Moment) -> List
     fail error.conflict("the change has already taken effect", code: "too_late")
   }
 
-  for version_id in change.new_versions { move_version(edit state, form, version_id, :draft) }
+  for version_id in change.new_versions {
+    invariant only_moved_stages(state, old state)
+
+    move_version(edit state, form, version_id, :draft)
+  }
+
   state.changes.remove((form, id))
   change.new_versions
 }
@@ -90,6 +100,8 @@ pub fn record_clearing(edit state: State, form: Str, id: Str, cache: Str, now: M
   }
 
   for old_id in change.old_versions {
+    invariant has_no_new_promise(state, old state)
+
     var version = state.version(form, old_id)
     version.circulation.clear(cache, now)
     state.versions.put((form, old_id), version)
@@ -149,26 +161,67 @@ pub fn versions_in_use(state: State, form: Str, files: [Name], moment: Moment) -
 }
 
 pub fn apply_due_changes(edit state: State, form: Str, now: Moment) {
+  claim only_moved_stages(state, old state)
+
   pending = state.changes.all_with_key(it => it.pending, form).to_list()
   for ((_, id), change) in pending.sorted_by(((_, change)) => change.at) {
+    invariant only_moved_stages(state, old state)
+
     if change.at <= now { apply_change(edit state, form, id, change) }
   }
 }
 
 fn apply_change(edit state: State, form: Str, id: Str, change: Change) {
+  claim only_moved_stages(state, old state)
+
   old_versions = versions_in_use(state, form, change.files, change.at)
   ending: Stage = if change.withdrawal_reason is none { :replaced } else { :withdrawn }
   for file in change.files {
+    invariant only_moved_stages(state, old state)
+
     if state.current_version(form, file) is some((old_id, _)) {
       move_version(edit state, form, old_id, ending)
     }
   }
 
-  for new_id in change.new_versions { move_version(edit state, form, new_id, :current) }
+  for new_id in change.new_versions {
+    invariant only_moved_stages(state, old state)
+
+    move_version(edit state, form, new_id, :current)
+  }
+
   state.changes.put((form, id), Change { ..change, old_versions, is_pending: false })
 }
 
 fn move_version(edit state: State, form: Str, id: Str, stage: Stage) {
+  claim only_moved_stages(state, old state)
+
   was_found = state.versions.update((form, id), version => version.circulation.move_to(stage))
   if not was_found { panic("a version is never removed") }
+}
+
+// No version has come or gone, each has the promises that it had, and none that had ended is back.
+spec fn only_moved_stages(after: State, before: State) -> Bool {
+  every key: (Text, Text) {
+    match (before.versions.row(key), after.versions.row(key)) {
+      (some(earlier), some(later)) => identical(
+        earlier.circulation.promises, later.circulation.promises,
+      )
+        and (earlier.circulation.stage is not :replaced | :withdrawn
+          or earlier.circulation.stage == later.circulation.stage)
+      (none, none) => true
+      else => false
+    }
+  }
+}
+
+spec fn has_no_new_promise(after: State, before: State) -> Bool {
+  every key: (Text, Text) {
+    if after.versions.row(key) is some(later) {
+      before.versions.row(key) is some(earlier)
+        and every holder, promise in later.circulation.promises {
+          earlier.circulation.has_promised(holder, promise.until)
+        }
+    }
+  }
 }

@@ -123,6 +123,11 @@ pub fn State.current_version(self, form: Str, file: Str) -> (Text, Version)? {
 }
 
 pub fn State.pending_changes(self, form: Str) -> List<Change> {
+  // The code and the rules both call this, so only this claim would notice one that it missed.
+  claim every id: Text {
+    if @changes.row((form, id)) is some(change) and change.is_pending { result.has(change) }
+  }
+
   @changes.all_with_key(it => it.pending, form).values()
 }
 
@@ -140,7 +145,9 @@ pub State is saved_state.Stored {
         or later.circulation.stage == earlier.circulation.stage
     })
 
-    tx.guard_rule("a version that has ended is never served again", never_served_again)
+    kept_never_served_again =
+      tx.keeps_rule("a version that has ended is never served again", never_served_again)
+    proved require kept_never_served_again
 
     stop_at_changes = versions.all_changes(before.versions, ((form, _), old_row, new_row) => {
       later = new_row else return true
@@ -151,10 +158,11 @@ pub State is saved_state.Stored {
       })
     })
 
-    tx.guard_rule(
+    kept_stop_at_changes = tx.keeps_rule(
       "a new promise is for a current version, and ends by the next change",
       stop_at_changes,
     )
+    proved require kept_stop_at_changes
 
     never_forgotten = versions.all_changes(before.versions, (_, old_row, new_row) => {
       earlier = old_row else return true
@@ -164,7 +172,9 @@ pub State is saved_state.Stored {
       )
     })
 
-    tx.guard_rule("a promise is never forgotten or shortened", never_forgotten)
+    kept_never_forgotten =
+      tx.keeps_rule("a promise is never forgotten or shortened", never_forgotten)
+    proved require kept_never_forgotten
 
     changed_together = changes.all_changes(before.changes, ((form, _), _, new_row) => {
       change = new_row else return true
@@ -176,30 +186,30 @@ pub State is saved_state.Stored {
 
     tx.guard_rule("a change that has taken effect has published all its versions", changed_together)
 
-    is_editor = tx.user_id != ""  // Only editors can sign in.
     rightly_cleared = versions.all_changes(before.versions, (_, old_row, new_row) => {
       later = new_row else return true
       later.circulation.promises.all((holder, promise) => {
         promise.cleared_at is none
           or (old_row is some(earlier) and earlier.circulation.promises.get(holder) == promise)
-          or (is_editor
-            and holder is :cache(_)
-            and later.circulation.stage is :replaced | :withdrawn)
+          or (holder is :cache(_) and later.circulation.stage is :replaced | :withdrawn)
       })
     })
 
-    tx.guard_rule(
-      "only an editor clears a promise, and only a registered cache's for an old version",
+    kept_rightly_cleared = tx.keeps_rule(
+      "only a registered cache is cleared, and only of an old version",
       rightly_cleared,
     )
+    proved require kept_rightly_cleared
 
-    // Anyone's download may apply a change that's due.
+    // Only editors can sign in. Anyone's download may apply a change that's due.
+    is_editor = tx.user_id != ""
     only_follows_schedule = forms.all_changes(before.forms, (_, _, _) => false)
       and caches.all_changes(before.caches, (_, _, _) => false)
       and versions.all_changes(before.versions, (_, old_row, new_row) => {
         old_row is some(earlier)
           and new_row is some(later)
-          and earlier.circulation.stage is not :draft
+          and earlier.circulation.stage is :scheduled | :current
+          and later.circulation.promises.all((_, promise) => promise.cleared_at is none)
           and later.circulation.stage is :current | :replaced
       })
       and changes.all_changes(before.changes, (_, old_row, new_row) => {

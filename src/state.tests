@@ -71,7 +71,7 @@ test "only an editor clears a promise" {
   var cleared = version_after(ended)
   cleared.circulation.clear("edge", at(10))
   expect rule_against("ann", version_after(ended), cleared) == "none"
-  expect rule_against("", version_after(ended), cleared).contains("clears a promise")
+  expect rule_against("", version_after(ended), cleared).contains("only editors")
 }
 
 test "only editors publish or withdraw anything" {
