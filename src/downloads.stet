@@ -76,6 +76,10 @@ fn save_offer(form: Str, file: Str, holder: Holder?) -> Offer {
 }
 
 fn make_offer(edit state: State, form: Str, file: Str, holder: Holder?, now: Moment) -> Offer {
+  claim if succeeds {
+    result.version.circulation.stage is :current and result.version.file == file
+  }
+
   schedule.apply_due_changes(edit state, form, now)
   (id, version) = state.current_version(form, file) else fail why_missing(state, form, file)
   promised = holder else return Offer { id, version, grant: none }
@@ -97,6 +101,13 @@ fn promise(edit state: State, form: Str, id: Str, holder: Holder, now: Moment) -
   }
 
   claim if succeeds { result.holder == holder }
+
+  // `State.rules` only sees a promise that's longer than the saved one. This covers the others too.
+  claim every change_id: Text {
+    if succeeds and state.changes.row((form, change_id)) is some(change) and change.is_pending {
+      result.until <= change.at
+    }
+  }
 
   reuse_seconds = state.form(form).reuse_seconds
   until = reuse.promised_until(now, reuse_seconds, state.pending_changes(form))

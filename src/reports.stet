@@ -48,32 +48,6 @@ pub fn report_on(state: State, form: Str, id: Str, now: Moment) -> ChangeReport 
   }
 }
 
-fn caches_to_clear(state: State, form: Str, olds: [Version], now: Moment) -> List<CacheToClear> {
-  var by_name = Map<Text, CacheToClear>()
-  for version in olds {
-    for holder, promise in version.circulation.promises {
-      :cache(name) = holder else continue
-      if promise.ends() <= now { continue }
-      edit entry = by_name.get_or_insert_by(name, () => {
-        cache = state.caches.get(name) else panic("a cache is never removed")
-        CacheToClear {
-          name,
-          how_to_clear: cache.how_to_clear,
-          paths: [],
-          valid_until: promise.ends(),
-        }
-      })
-
-      // The versions of one file are next to each other.
-      path = downloads.path_of(form, version.file)
-      if entry.paths.last() != path { entry.paths.push(path) }
-      entry.valid_until = max(entry.valid_until, promise.ends())
-    }
-  }
-
-  by_name.values().sorted_by(entry => entry.name[..])
-}
-
 fn status_of(change: Change, old_lives: [Circulation], now: Moment) -> Status {
   claim (result is :complete)
     == (not change.is_pending and every life in old_lives { life.is_out_of_circulation(now) })
@@ -83,5 +57,57 @@ fn status_of(change: Change, old_lives: [Circulation], now: Moment) -> Status {
     :complete
   } else {
     :old_copies_remain
+  }
+}
+
+fn caches_to_clear(state: State, form: Str, olds: [Version], now: Moment) -> List<CacheToClear> {
+  claim every version in olds {
+    every holder, promise in version.circulation.promises {
+      if holder is :cache(name) and promise.ends() > now { result.any(entry => entry.name == name) }
+    }
+  }
+
+  holdings = olds.flat_map(version => holdings_of(version, now))
+  by_cache = holdings.group_by(holding => copy holding.cache)
+  entries = by_cache.keys().sorted().map(name => describe_cache(state, form, name, by_cache[name]))
+  prove every holding in holdings { entries.any(entry => entry.name == holding.cache) }
+  prove every version in olds {
+    every holding in holdings_of(version, now) { holdings.has(holding) }
+  }
+
+  entries
+}
+
+// A registered cache's copy of a file, which is still valid.
+data Holding { cache: Text, file: Name, until: Moment }
+
+fn holdings_of(version: Version, now: Moment) -> List<Holding> {
+  claim every holder, promise in version.circulation.promises {
+    if holder is :cache(name) and promise.ends() > now {
+      result.any(holding => holding.cache == name)
+    }
+  }
+
+  version.circulation.promises.filter_map((holder, promise) => {
+    :cache(cache) = holder else return none
+    if promise.ends() > now {
+      Holding { cache, file: version.file, until: promise.ends() }
+    } else {
+      none
+    }
+  })
+}
+
+fn describe_cache(state: State, form: Str, name: Str, holdings: [Holding]) -> CacheToClear {
+  claim result.name == name
+
+  cache = state.caches.get(name) else panic("a cache is never removed")
+  CacheToClear {
+    name,
+    how_to_clear: cache.how_to_clear,
+    paths: Set.of(holdings.map(holding => holding.file))
+      .keys()
+      .map(file => downloads.path_of(form, file)),
+    valid_until: holdings.map(holding => holding.until).max() else panic("a group is never empty"),
   }
 }

@@ -149,6 +149,15 @@ fn choose_time(state: State, form: Str, files: [Name], timing: Timing, now: Mome
 // The versions of these files that are being served, or that a cache may hold after `moment`. That
 // can include one that was replaced several changes ago.
 pub fn versions_in_use(state: State, form: Str, files: [Name], moment: Moment) -> List<Text> {
+  claim every id: Text {
+    if state.versions.row((form, id)) is some(version)
+        and files.has(version.file)
+        and (version.circulation.stage is :current
+          or version.circulation.may_be_held_after(moment)) {
+      result.has(id)
+    }
+  }
+
   var ids = List<Text>()
   for file in files {
     for row in state.versions.all_with_key(it => it.file, (form, file)) {
