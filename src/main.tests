@@ -1,4 +1,4 @@
-// Tests that find every route by themselves, including any that's added later.
+// Tests of every route. The first two find the routes by themselves, including any that's added.
 import server/access_test { Customer }
 import server/request_search
 import server/scenarios { anonymous }
@@ -37,4 +37,37 @@ test "a guest is shown no draft, and a forged token signs nobody in" {
 
 test "no sequence of requests breaks a rule" (seed: request_search.Seed) {
   request_search.run(with_server, seed, set_up)
+}
+
+test "every editors' route refuses a guest and a registered cache" {
+  with_server(() => {
+    set_reuse("w4", 60)
+    change = publish("w4", "form.pdf", "published")
+    change_path = "/forms/w4/changes/{change.text_at("id")}"
+    version_path = "/forms/w4/versions/{change.text_at("new_versions.0")}"
+    routes: List<(Text, Text)> = [
+      ("GET", "/forms"),
+      ("PUT", "/forms/w4"),
+      ("POST", "/forms/w4/files/form.pdf"),
+      ("GET", "/forms/w4/versions"),
+      ("GET", version_path),
+      ("GET", "{version_path}/content"),
+      ("GET", "/forms/w4/changes"),
+      ("POST", "/forms/w4/changes"),
+      ("GET", change_path),
+      ("PATCH", change_path),
+      ("DELETE", change_path),
+      ("POST", "{change_path}/clearings"),
+      ("POST", "/forms/w4/withdrawals"),
+      ("GET", "/caches"),
+      ("POST", "/caches"),
+      ("PUT", "/caches/edge"),
+      ("POST", "/caches/edge/key"),
+    ]
+
+    edge = register_cache("edge")
+    for client in [anonymous(), edge.with_header("authorization", "Bearer {edge.headers[0].1}")] {
+      for (method, path) in routes { expect client.call(method, path, "").status() == 401 }
+    }
+  })
 }

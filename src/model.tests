@@ -30,7 +30,7 @@ data ModelChange { reply: Reply, at: Moment, new_ids: Map<File, Text>, old_ids: 
 data HeldCopy { id: Text, holder: Client, until: Moment }
 
 type Model {
-  reuse: Int = 10,
+  reuse: Int = 20,
   served: List<(File, Text)> = [],  // oldest first
   current: Map<File, Text> = Map(),
   changes: List<ModelChange> = [],
@@ -166,16 +166,15 @@ fn Model.compare_report(self, change: ModelChange) {
   expect listed == holders.map(who => "{who.name}")
 }
 
-test "the server agrees with a list of every copy that it has handed out" (steps: Steps)
-    with scenarios {
-  set_time_limit(5m)
+fn play(steps: [Step]) {
   scenes.with_server(() => {
     var model = Model {}
     scenes.set_reuse("w4", model.reuse)
     clients = [anonymous(), scenes.register_cache("east"), scenes.register_cache("west")]
     for file in File.all { model.publish(file) }
 
-    for step in steps {
+    // Random steps seldom leave copies of two versions in use, so begin with those.
+    for step in [Step.download_all, :publish(:form), :download_all] + steps {
       second = scenes.align_clock()
       model.advance_to(second)
       model.take_step(step, clients, second)
@@ -183,4 +182,31 @@ test "the server agrees with a list of every copy that it has handed out" (steps
       model.compare()
     }
   })
+}
+
+test "the server agrees with a list of every copy that it has handed out" (steps: Steps)
+    with scenarios {
+  set_time_limit(5m)
+  play(steps)
+}
+
+test "the server agrees with that list through every kind of step" with scenarios {
+  play([
+    :schedule_both(6),
+    :revalidate(:form, :public),
+    :schedule(:sheet, 2),
+    :schedule(:form, 12),
+    :crash,
+    :clear(:east),
+    :download(:sheet, :public),
+    :cancel,
+    :set_reuse(5),
+    :download_all,
+    :withdraw(:form),
+    :download(:form, :west),
+    :clear(:west),
+    :clear(:public),
+    :publish(:form),
+    :pause(12),
+  ])
 }
