@@ -28,7 +28,14 @@ fn main() {
   host = settings.host("HOST") else "127.0.0.1"
   port = settings.port("PORT") else 8080
   editors = config.tokens_from_env("EDITOR_TOKENS")
-  http_config = http.Config { max_body: 65_536, logged_params: ["form", "file", "id", "cache"] }
+
+  // One download may have to apply changes to all 10,000 of a form's versions, which takes a good
+  // part of the usual 250 ms.
+  http_config = http.Config {
+    max_body: 65_536,
+    cpu: 2s,
+    logged_params: ["form", "file", "id", "cache"],
+  }
 
   // Check the settings first, since opening the data may upgrade it, and that can't be undone.
   http_config.validate(host)
