@@ -1,11 +1,11 @@
 // The public route, which sends the current version of a file and promises a period of reuse.
 import error
 import sha256
-import server/blobs
 import server/http { Anyone, NoLimit, Request }
 import server/rules
 import server/verbs { Verbs }
 import ./circulation { Holder }
+import ./contents
 import ./reuse { Grant }
 import ./schedule
 import ./state { database, Name, State, Version }
@@ -24,24 +24,19 @@ fn send_file(_: Anyone<NoLimit>, edit out: http.Stream, form: Name, file: Name, 
   // a 200.
   offer = save_offer(form, file, holder_of(request, form, file))
   headers = reuse.headers_for(offer.grant, Clock.now())
-  head = http.user_file_download(offer.version.media_type, file, [])
-    .header("cache-control", headers.everyone)
-    .header("cdn-cache-control", headers.cdn)
-
-  out.abort_unless(
-    1s,
+  contents.send(
+    request,
+    edit out,
+    offer.id,
+    offer.version,
+    headers,
     () => may_finish(database.state(), form, offer),
-    stream => {
-      // A plain range could join the parts of two versions, so one is only sent with If-Range.
-      blob = offer.version.content.blob
-      blobs.send_with_if_range(request, database.upload_folder(), blob, head, edit stream)
-    },
   )
 }
 
 // A slow download mustn't deliver a withdrawn file, or refill a cache that has been cleared.
 fn may_finish(state: State, form: Str, offer: Offer) -> Bool {
-  life = state.version(form, offer.id).circulation
+  life = state.versions.get((form, offer.id))?.circulation else panic("a version is never removed")
   was_cleared =
     offer.grant is some(grant) and life.promises.get(grant.holder)?.cleared_at is not none
   life.stage is not :withdrawn and not was_cleared

@@ -7,11 +7,12 @@ import server/auth
 import server/config
 import server/http
 import server/saved_state
+import server/saved_state_disk
 import ./caches
 import ./changes
 import ./downloads
 import ./forms
-import ./state { database, store_options }
+import ./state { database }
 import ./versions
 
 fn add_routes(edit router: http.Router<Text>) {
@@ -39,7 +40,7 @@ fn main() {
 
   // Check the settings first, since opening the data may upgrade it, and that can't be undone.
   http_config.validate(host)
-  with saved_state.Store = database.open(store_options) {
+  with saved_state.Store = saved_state_disk.open(database) {
     cores.each(config.core_count(port), _ => {
       http.serve(
         host,

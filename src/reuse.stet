@@ -34,8 +34,10 @@ pub fn Grant.seconds_left(self, now: Moment) -> Int {
 // any header that a 304 leaves out, and would start its old period again.
 pub data CacheHeaders { everyone: Text, cdn: Text }
 
+pub const no_reuse: CacheHeaders = CacheHeaders { everyone: "no-store", cdn: "no-store" }
+
 pub fn headers_for(grant: Grant?, now: Moment) -> CacheHeaders {
-  given = grant else return CacheHeaders { everyone: "no-store", cdn: "no-store" }
+  given = grant else return no_reuse
   reusable = "public, max-age={given.seconds_left(now)}, must-revalidate"
   match given.holder {
     :public => CacheHeaders { everyone: reusable, cdn: reusable }

@@ -1,6 +1,5 @@
 // The stored data, and the rules that every change to it has to follow.
 import error
-import server/attachments
 import server/saved_state { Tx }
 import server/store
 import ./circulation { Circulation }
@@ -31,9 +30,13 @@ pub type MediaType = Text where it.size <= 255
 pub data Version {
   file: Name,
   media_type: MediaType,
-  content: attachments.File,
+  size: Size,
+  sha256: [u8; 32],
   circulation: Circulation = Circulation(),
 }
+
+// A piece of a version's content.
+pub data Chunk { bytes: List<u8> }
 
 // Each is by form and file.
 pub data VersionIndexes {
@@ -83,22 +86,19 @@ pub CacheIndexes is store.Indexes<Text, Cache> {
   fn add_keys(edit self, _name: Text, cache: Cache) { @key_hash.add_unique(cache.key_hash) }
 }
 
-// A version's key is its form and its id, and so is a change's.
+// A version's key is its form and its id, and so is a change's. A chunk's is its version's id and
+// its number.
 pub type State {
   pub forms: store.Table<Text, Form> = store.Table(),
   pub versions: store.Table<(Text, Text), Version, store.InMemory, VersionIndexes> = store.Table(),
   pub changes: store.Table<(Text, Text), Change, store.InMemory, ChangeIndexes> = store.Table(),
+  pub chunks: store.Table<(Text, Int), Chunk, store.OnDisk> = store.Table(),
   pub caches: store.Table<Text, Cache, store.InMemory, CacheIndexes> = store.Table(),
 }
 
 pub State is store.Tables
 
 pub const database = saved_state.Database<State>.new()
-
-// The quotas on uploads are for each form.
-pub const store_options: saved_state.Options = saved_state.Options {
-  files: attachments.Options { max_bytes_per_owner: 64 << 30, max_files_per_owner: 10_000 },
-}
 
 pub fn State.form(self, name: Str) -> Form {
   @forms.get(name) else fail error.not_found("there's no such form")
@@ -132,11 +132,9 @@ pub fn State.pending_changes(self, form: Str) -> List<Change> {
 }
 
 pub State is saved_state.Stored {
-  keeps_files = true
-
   fn rules(before: State, after: State, edit tx: Tx) {
     // A new table won't compile until it's listed here.
-    State { forms, versions, changes, caches } = after
+    State { forms, versions, changes, chunks, caches } = after
 
     never_served_again = versions.all_changes(before.versions, (_, old_row, new_row) => {
       earlier = old_row else return true
@@ -204,6 +202,7 @@ pub State is saved_state.Stored {
     // Only editors can sign in. Anyone's download may apply a change that's due.
     is_editor = tx.user_id != ""
     only_follows_schedule = forms.all_changes(before.forms, (_, _, _) => false)
+      and chunks.all_changes(before.chunks, (_, _, _) => false)
       and caches.all_changes(before.caches, (_, _, _) => false)
       and versions.all_changes(before.versions, (_, old_row, new_row) => {
         old_row is some(earlier)

@@ -18,7 +18,7 @@ fn version_after(
     }
   }
 
-  Version { file: "form.pdf", media_type: "", content: attachments.fake_file(), circulation: life }
+  Version { file: "form.pdf", media_type: "", size: 0, sha256: [0; 32], circulation: life }
 }
 
 const served: List<Stage> = [:scheduled, :current]

@@ -1,20 +1,26 @@
 // The editors' routes for uploading versions of a form's files, and for looking at them.
+import codec
 import error
 import json { Json }
-import server/attachments
-import server/http { Request, SignedIn }
-import server/rules
+import sha256
+import server/http { Request, Response, SignedIn }
 import server/verbs { Verbs }
 import ./circulation { Stage }
+import ./contents
 import ./forms { WantedPage }
+import ./reuse
 import ./schedule
 import ./state { database, MediaType, Name, Version }
 
-const max_file_bytes = 100 << 20
+// An upload is saved in one change, which may write 64 MiB.
+const max_file_bytes = 50 << 20
+
+// A withdrawal looks at all of its form's versions.
+const max_versions = 10_000
 
 pub fn add_routes(edit router: http.Router<Text>) {
-  router.with(http.Options { max_body: max_file_bytes, stream_body: true }, group => {
-    group.write_stream("POST /forms/:form/files/:file", upload)
+  router.with(http.Options { max_body: max_file_bytes }, group => {
+    group.write("POST /forms/:form/files/:file", upload)
   })
 
   router.stream("GET /forms/:form/versions/:id/content", preview)
@@ -43,37 +49,38 @@ fn view(id: Str, version: Version, now: Moment) -> VersionView {
     id,
     file: version.file,
     media_type: version.media_type,
-    size: version.content.blob.size,
-    sha256: version.content.sha256,
+    size: version.size,
+    sha256: codec.hex(version.sha256),
     stage: version.circulation.stage,
     valid_until: version.circulation.valid_until(),
     is_out_of_circulation: version.circulation.is_out_of_circulation(now),
   }
 }
 
-fn upload(editor: SignedIn<Text>, edit out: http.Stream, form: Name, file: Name, request: Request) {
+fn upload(
+  editor: SignedIn<Text>,
+  request: Request,
+  form: Name,
+  file: Name,
+  body: http.Body,
+) -> Response {
+  error.check(not body.bytes.is_empty(), "the file is empty")
   media_type = MediaType.of(request.media_type() else "application/octet-stream")
     else fail error.bad_request("the content type is too long")
 
-  attachments.receive(
-    request,
-    rules.caller(editor),
-    database.upload_folder(),
-    max_file_bytes,
-    edit out,
-    database,
-    (state, _) => {
-      _ = state.form(form)
-      form  // Each form has its own quota.
-    },
-    (state, tx, content) => {
-      error.check(content.blob.size > 0, "the file is empty")
-      id = tx.new_id()
-      version = Version { file, media_type, content }
-      state.versions.insert((form, id), version)
-      http.json_of(201, view(id, version, tx.now))
-    },
-  )
+  digest = request.compute(() => sha256.sha256(body.bytes))
+  version = Version { file, media_type, size: body.bytes.size, sha256: digest }
+  database.write(request, editor, (state, tx) => {
+    _ = state.form(form)
+    if state.versions.count_under(form) >= max_versions {
+      fail error.conflict("the form has too many versions", code: "too_many_versions")
+    }
+
+    id = tx.new_id()
+    state.versions.insert((form, id), version)
+    contents.add(edit state, id, body.bytes)
+    http.json_of(201, view(id, version, tx.now))
+  })
 }
 
 fn show_version(editor: SignedIn<Text>, form: Name, id: Str) -> VersionView {
@@ -99,6 +106,5 @@ fn list_versions(editor: SignedIn<Text>, form: Name, wanted: WantedPage) -> Vers
 // No cache may keep this response, so it makes no promise.
 fn preview(_: SignedIn<Text>, edit out: http.Stream, form: Name, id: Str, request: Request) {
   version = database.state().version(form, id)
-  folder = database.upload_folder()
-  attachments.send(request, folder, version.content, version.media_type, version.file, edit out)
+  contents.send(request, edit out, id, version, reuse.no_reuse, () => true)
 }

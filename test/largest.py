@@ -11,7 +11,7 @@ from concurrent.futures import ThreadPoolExecutor
 
 TOKEN = "the-token-of-the-editor-ann"
 EDITOR = {"authorization": f"Bearer {TOKEN}", "content-type": "application/json"}
-MAX_FILE_BYTES, MAX_VERSIONS, MAX_PENDING, MAX_CACHES = 100 << 20, 10_000, 100, 1000
+MAX_FILE_BYTES, MAX_VERSIONS, MAX_PENDING, MAX_CACHES = 50 << 20, 10_000, 100, 1000
 
 local = threading.local()
 server = None
@@ -93,7 +93,7 @@ def most_versions():
     """Every version is scheduled for one moment, so a single download has to apply them all."""
     edit("PUT", "/forms/wide", 200, {"reuse_seconds": 3600})
     spare, *drafts = in_parallel(lambda n: upload("wide", f"f{n}")["id"], range(MAX_VERSIONS))
-    upload("wide", "extra", status=507)
+    upload("wide", "extra", status=409)
 
     at = time.time() + 15
     at_text = datetime.datetime.fromtimestamp(at, datetime.timezone.utc).isoformat()

@@ -1,0 +1,28 @@
+import server/scenarios { anonymous }
+import ./scenes { download, publish, set_reuse, with_server }
+
+with scenarios
+
+test "any range is sent exactly, within a chunk or across several" {
+  with_server(() => {
+    content = List.filled_by(25_000, i => i.zero_pad(6)).join("")
+    set_reuse("w4", 60)
+    _ = publish("w4", "form.pdf", content)
+    whole = download("w4/form.pdf")
+    expect whole.body == content
+
+    resuming = anonymous().with_header("if-range", whole.header("etag"))
+    for (first, last) in [(0, 0), (65_535, 65_536), (65_536, 131_071), (7, 149_999)] {
+      part = download("w4/form.pdf", resuming.with_header("range", "bytes={first}-{last}"))
+      expect part.status() == 206 and part.body == content[first..last + 1]
+    }
+
+    for (client, status) in [
+      (resuming.with_header("range", "bytes=150000-"), 416),
+      (anonymous().with_header("if-match", `"other"`), 412),
+    ] {
+      refusal = download("w4/form.pdf", client)
+      expect refusal.status() == status and refusal.header("cdn-cache-control") == "no-store"
+    }
+  })
+}
