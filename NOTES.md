@@ -26,3 +26,25 @@
 5. A version that has been replaced or withdrawn is never served or promised again.
 6. A form and the sheets that are scheduled with it change at the same moment.
 7. Only editors publish, withdraw or clear anything.
+
+## Other rules that a user would notice
+- A promise is saved rounded up to a whole second, unless a change comes first. The period that's
+  sent is rounded down, so it's 0 in the last second before a change.
+- A HEAD, a range and a request that ends in 412 or 416 each count as a promise too.
+- Lowering a form's `reuse_seconds`, or moving or canceling a change, affects only later promises.
+- A change's old versions include earlier ones of the same files that a cache may still hold.
+- Two changes can't replace the same file at the same moment.
+- A withdrawal leaves pending changes in place, so a withdrawn file comes back with its next version.
+- A version that has ended can't be scheduled again. To go back to it, upload it again.
+- A clearing is the editor's word, and counts from when it's recorded. It's refused until the change
+  has taken effect.
+- A registered cache that asks by any other address than the file's plain path, as with a query, is
+  told not to keep the copy. A key that isn't known gets 403.
+- A promise belongs to the cache whose key was sent, so a stolen key's copies would count as cleared
+  with that cache. A cache can be given a new key, but is never removed.
+- A download that's under way is cut off if its version is withdrawn, or its cache is cleared of it.
+- If the store is full or too busy to save a promise, the file is sent with `no-store`. So is every
+  refusal.
+- A range is only sent with `If-Range`. Copies are confirmed by their `ETag`, and never by date.
+- Files are sent as attachments, and HTML or scripts as plain text.
+- Every editor may do everything. Nothing that was uploaded is ever deleted.

@@ -2,3 +2,86 @@
 
 An HTTP download service that remembers how long it has allowed outside caches to keep each file,
 and calculates when a replacement will have reached everyone.
+
+A *form* is a group of files: the form itself and its instruction sheets. Editors upload drafts, and
+schedule a *change* that serves some of them from one moment on. As it approaches, all of the form's
+files are sent with shorter reuse periods. NOTES.md has the rules and the open questions.
+
+## Running it
+
+    stet build
+    EDITOR_TOKENS=ann:[REDACTED] tmp/main
+
+`EDITOR_TOKENS` lists `name:token` pairs, with commas between them. `HOST`, `PORT` and `DATA` default
+to 127.0.0.1, 8080 and data/, and `HOSTS` lists the names that it answers to. In another shell:
+
+    api() { curl -sS -H 'Authorization: Bearer [REDACTED]' "127.0.0.1:8080$@"; }
+    upload() { api /forms/w4/files/$1 -H 'Content-Type: text/plain' --data-binary "$2" | cut -d'"' -f4; }
+
+    # Publish a form and its sheet, which may be reused for an hour.
+    api /forms/w4 -X PUT --json '{"reuse_seconds": 3600}'
+    api /forms/w4/changes --json "{\"versions\": [\"$(upload form.txt 2027)\", \"$(upload sheet.txt help)\"]}"
+
+    # Register a cache, and download as it would.
+    key=$(api /caches --json '{"name": "edge", "how_to_clear": "Call the CDN desk"}' | cut -d'"' -f12)
+    curl -si -H "X-Cache-Key: $key" 127.0.0.1:8080/files/w4/form.txt
+
+    # Schedule next year's form.
+    api /forms/w4/changes --json "{\"versions\": [\"$(upload form.txt next)\"], \"at\": \"2099-01-01T00:00:00Z\"}"
+
+    # Withdraw this year's. Clear the listed cache by hand, and then say so.
+    id=$(api /forms/w4/withdrawals --json '{"reason": "A misprint"}' | cut -d'"' -f4)
+    api /forms/w4/changes/$id
+    api /forms/w4/changes/$id/clearings --json '{"cache": "edge"}'
+
+## Routes
+Anyone may `GET` or `HEAD` `/files/:form/:file`, which is 410 while the file is withdrawn. A
+registered cache sends its key in `X-Cache-Key`, and reads its period from `CDN-Cache-Control`.
+`/healthz` is public too. The rest are for editors:
+
+| Route | What it does |
+|-|-|
+| `PUT /forms/:form`, `GET /forms` | Sets a form's `reuse_seconds`, or lists the forms |
+| `POST /forms/:form/files/:file` | Uploads the body as a draft |
+| `GET /forms/:form/versions`, `…/:id`, `…/:id/content` | Shows each version's `stage`, `valid_until` and `is_out_of_circulation`, or its bytes |
+| `POST /forms/:form/changes` | Schedules the drafts in `versions`, `at` a time or `immediately`. With neither, it's for when the last old copy expires |
+| `PATCH`, `DELETE /forms/:form/changes/:id` | Moves a pending change in the same way, or cancels it |
+| `POST /forms/:form/withdrawals` | Stops serving the `files`, or else all of them, for a `reason`. That's a change too |
+| `GET /forms/:form/changes`, `…/:id` | Lists the changes, or reports on one |
+| `POST /forms/:form/changes/:id/clearings` | Records that a `cache` has been cleared of the change's old versions |
+| `POST /caches`, `GET /caches` | Registers a `name` and `how_to_clear`, and shows its `key` once, or lists the caches |
+| `PUT /caches/:cache`, `POST /caches/:cache/key` | Changes `how_to_clear`, or replaces the key |
+
+A change's report has:
+- `status`: `scheduled`, `old_copies_remain` or `complete`.
+- `reaches_everyone_at`: the latest moment that an old copy may still be valid.
+- `caches_to_clear`: once it has taken effect, each registered cache that may hold one, and its `paths`.
+- `public_copies_valid_until`: the end of the promises that no clearing reaches, if there were any.
+
+Lists of forms, versions and changes take `limit`, and `from`, which is the last page's `next`. A
+file may be 50 MiB and a reuse period a year. A form may have 10,000 versions and 100 pending
+changes, and there may be 1,000 caches.
+
+## What's proved, and what's tested
+Proved for every route, taking the store's word for its tables, and checked again at each save:
+- A new promise is only saved for a version that's being served, and ends by its form's next change.
+- No saved promise is dropped or shortened, except by clearing a registered cache of an ended version.
+- A version that has been replaced or withdrawn stays that way.
+
+Proved of the functions that decide:
+- A download is offered the current version. Its grant is covered by a promise in the same
+  transaction, and ends by every pending change. The seconds that are worked out from it don't
+  outlast it. Putting them in the headers, and sending those only after the save, is only tested.
+- A version is out of circulation exactly when it has ended, and each of its promises has run out or
+  been cleared.
+- The search for old versions misses none that's served or may be held. Given those versions, the
+  time for reaching everyone is the end of their last promise, or the change's own time if that's
+  later, and no registered cache that holds one is left off the list. Passing them from a change to
+  its report, and each cache's paths, are only tested.
+
+Checked at each save, and not proved: that only editors publish, withdraw or clear, and that a change
+publishes all its versions.
+
+Only tested: that changes take effect on time, that a 304 is a promise, sign-in, and cutting off slow
+downloads. The tests compare the server with a plain model, and try crashes, a bad disk and races.
+test/largest.py runs the built server at its limits.
