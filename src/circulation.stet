@@ -43,6 +43,9 @@ pub fn Circulation.move_to(edit self, stage: Stage) {
 }
 
 pub fn Circulation.has_promised(self, holder: Holder, until: Moment) -> Bool {
+  // The code and the rules both call this, so only this claim would notice a mistake in it.
+  claim result == any other, promise in @promises { other == holder and until <= promise.until }
+
   @promises.get(holder) is some(promise) and promise.until >= until
 }
 
