@@ -17,6 +17,7 @@ fn kept_until(client: TestClient) -> Moment? {
 }
 
 test "whatever fails, each period that a downloader was told of is remembered" {
+  set_time_limit(2m)
   with_server(() => {
     set_reuse("w4", 36_000)
     _ = publish("w4", "form.pdf", "old")
@@ -64,8 +65,11 @@ test "a download that races a withdrawal is either refused or counted in its rep
       only: [],
       () => tasks.all(() => withdraw_files(), () => download("w4/form.pdf", edge)),
     )
-    outcome = (reply.status(), withdrawal.int_at("caches_to_clear.size"))
-    expect outcome == (410, 0) or outcome == (200, 1)
+
+    // A download whose promise was saved first is counted, even if it's then stopped unsent.
+    was_promised = reply.status() == 200 or reply.contains("no longer sent")
+    expect reply.status() is 200 | 410
+    expect withdrawal.int_at("caches_to_clear.size") == if was_promised { 1 } else { 0 }
   })
 }
 

@@ -2,6 +2,7 @@
 //
 // The model counts whole seconds. Each step is taken half a second before one, so that the
 // milliseconds that requests take don't matter.
+import sim
 import server/scenarios { Reply, TestClient, anonymous, power_loss, start, wait }
 import ./scenes
 
@@ -167,6 +168,7 @@ fn Model.compare_report(self, change: ModelChange) {
 }
 
 fn play(steps: [Step]) {
+  sim.set_max_delay(0ms)  // Or the requests of a long comparison run into the next second.
   scenes.with_server(() => {
     var model = Model {}
     scenes.set_reuse("w4", model.reuse)

@@ -22,7 +22,7 @@ pub fn add_draft(form: Str, file: Str, content: Str) -> Text {
   editor().post("/forms/{form}/files/{file}", content, :text).text_at("id")
 }
 
-pub fn now() -> Moment { Moment.from_ms(checkpoint().at) }
+pub fn now() -> Moment { Clock.now().round_down(1ms) }
 
 // `timing` is any further members of the body, each after a comma.
 pub fn post_change(form: Str, drafts: [Text], timing: Str) -> Reply {
