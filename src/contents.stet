@@ -11,6 +11,12 @@ import ./state { Chunk, database, State, Version }
 const chunk_bytes = 64 << 10
 
 pub fn add(edit state: State, version_id: Str, content: [u8]) {
+  // Each byte is stored where `send` looks for it.
+  claim every at in 0..content.size {
+    state.chunks.row((version_id, at / chunk_bytes)) is some(chunk)
+      and chunk.bytes.get(at % chunk_bytes) == content[at]
+  }
+
   for number in 0..content.size.ceil_div(chunk_bytes) {
     bytes = copy content[number * chunk_bytes..].first_items(chunk_bytes)
     state.chunks.insert((version_id, number), Chunk { bytes })

@@ -209,13 +209,13 @@ fn move_version(edit state: State, form: Str, id: Str, stage: Stage) {
   if not was_found { panic("a version is never removed") }
 }
 
-// No version has come or gone, each has the promises that it had, and none that had ended is back.
+// No version has come or gone, each has the upload and the promises that it had, and none that had
+// ended is back.
 spec fn only_moved_stages(after: State, before: State) -> Bool {
   every key: (Text, Text) {
     match (before.versions.row(key), after.versions.row(key)) {
-      (some(earlier), some(later)) => identical(
-        earlier.circulation.promises, later.circulation.promises,
-      )
+      (some(earlier), some(later)) => later.is_same_upload(earlier)
+        and identical(earlier.circulation.promises, later.circulation.promises)
         and (earlier.circulation.stage is not :replaced | :withdrawn
           or earlier.circulation.stage == later.circulation.stage)
       (none, none) => true

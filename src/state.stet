@@ -35,6 +35,16 @@ pub data Version {
   circulation: Circulation = Circulation(),
 }
 
+pub fn Version.is_same_upload(self, other: Version) -> Bool {
+  // A field that's added to Version has to be compared here too.
+  claim result == identical(self, Version { ..other, circulation: @circulation })
+
+  @file == other.file
+    and @media_type == other.media_type
+    and @size == other.size
+    and @sha256 == other.sha256
+}
+
 // A piece of a version's content.
 pub data Chunk { bytes: List<u8> }
 
@@ -135,6 +145,17 @@ pub State is saved_state.Stored {
   fn rules(before: State, after: State, edit tx: Tx) {
     // A new table won't compile until it's listed here.
     State { forms, versions, changes, chunks, caches } = after
+
+    // A version's id is its ETag, so a 304 is only true if the id always means the same bytes.
+    as_uploaded = chunks.all_old_rows(before.chunks, _ => false)
+      and versions.all_changes(before.versions, (_, old_row, new_row) => {
+        earlier = old_row else return true
+        later = new_row else return false
+        later.is_same_upload(earlier)
+      })
+
+    kept_as_uploaded = tx.keeps_rule("a version stays as it was uploaded", as_uploaded)
+    proved require kept_as_uploaded
 
     never_served_again = versions.all_changes(before.versions, (_, old_row, new_row) => {
       earlier = old_row else return true

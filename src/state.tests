@@ -30,6 +30,7 @@ const key: (Text, Text) = ("w4", "1")
 fn broken_rule(user_id: Str, take version: Version, make_edit: fn(edit State)) -> Text {
   var before = State {}
   before.versions.put(key, version)
+  before.chunks.put(("1", 0), Chunk { bytes: [1] })
   before.changes.put(key, Change { at: at(100), files: ["form.pdf"], new_versions: ["2"] })
   var after = copy before, tx = saved_state.fake_tx(user_id, at(10))
   make_edit(edit after)
@@ -39,6 +40,25 @@ fn broken_rule(user_id: Str, take version: Version, make_edit: fn(edit State)) -
 
 fn rule_against(user_id: Str, take earlier: Version, later: Version) -> Text {
   broken_rule(user_id, earlier, state => state.versions.put(key, later))
+}
+
+test "a version stays as it was uploaded" {
+  uploaded = version_after(served)
+  for later in [
+    Version { ..uploaded, file: "sheet.pdf" },
+    Version { ..uploaded, media_type: "text/plain" },
+    Version { ..uploaded, size: 1 },
+    Version { ..uploaded, sha256: [1; 32] },
+  ] {
+    expect rule_against("ann", uploaded, later).contains("as it was uploaded")
+  }
+
+  for (id, rule) in [("1", "a version stays as it was uploaded"), ("2", "none")] {
+    broken = broken_rule("ann", uploaded, state => state.chunks.put((id, 0), Chunk { bytes: [2] }))
+    expect broken.contains(rule)
+  }
+
+  expect broken_rule("ann", uploaded, state => state.chunks.remove(("1", 0))).contains("uploaded")
 }
 
 test "a version that has ended is never served again" {
