@@ -74,7 +74,8 @@ pub fn withdraw(
   }
 
   change = Change { at: now, files: files.keys(), new_versions: [], withdrawal_reason: reason }
-  apply_change(edit state, form, id, change)
+  applied = take_effect(edit state, form, change)
+  state.changes.insert((form, id), applied)
 }
 
 fn published_files(state: State, form: Str) -> Set<Name> {
@@ -171,17 +172,24 @@ pub fn versions_in_use(state: State, form: Str, files: [Name], moment: Moment) -
 
 pub fn apply_due_changes(edit state: State, form: Str, now: Moment) {
   claim only_moved_stages(state, old state)
+  claim only_applied_due_changes(state, old state, form, now)
 
   pending = state.changes.all_with_key(it => it.pending, form).to_list()
   for ((_, id), change) in pending.sorted_by(((_, change)) => change.at) {
     invariant only_moved_stages(state, old state)
+    invariant only_applied_due_changes(state, old state, form, now)
 
-    if change.at <= now { apply_change(edit state, form, id, change) }
+    if change.at <= now {
+      applied = take_effect(edit state, form, change)
+      state.changes.put((form, id), applied)
+    }
   }
 }
 
-fn apply_change(edit state: State, form: Str, id: Str, change: Change) {
+// Replaces or withdraws the change's files, and returns the change as it's to be saved.
+fn take_effect(edit state: State, form: Str, change: Change) -> Change {
   claim only_moved_stages(state, old state)
+  claim result.is_applied(change)
 
   old_versions = versions_in_use(state, form, change.files, change.at)
   ending: Stage = if change.withdrawal_reason is none { :replaced } else { :withdrawn }
@@ -199,7 +207,7 @@ fn apply_change(edit state: State, form: Str, id: Str, change: Change) {
     move_version(edit state, form, new_id, :current)
   }
 
-  state.changes.put((form, id), Change { ..change, old_versions, is_pending: false })
+  Change { ..change, old_versions, is_pending: false }
 }
 
 fn move_version(edit state: State, form: Str, id: Str, stage: Stage) {
@@ -218,6 +226,21 @@ spec fn only_moved_stages(after: State, before: State) -> Bool {
         and identical(earlier.circulation.promises, later.circulation.promises)
         and (earlier.circulation.stage is not :replaced | :withdrawn
           or earlier.circulation.stage == later.circulation.stage)
+      (none, none) => true
+      else => false
+    }
+  }
+}
+
+// No change has come or gone, and each is as it was, unless it's one of this form's that was due.
+spec fn only_applied_due_changes(after: State, before: State, form: Str, now: Moment) -> Bool {
+  every key: (Text, Text) {
+    match (before.changes.row(key), after.changes.row(key)) {
+      (some(earlier), some(later)) => later == earlier
+        or (key.0 == form
+          and earlier.is_pending
+          and earlier.at <= now
+          and later.is_applied(earlier))
       (none, none) => true
       else => false
     }

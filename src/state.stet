@@ -78,6 +78,11 @@ pub data Change {
   is_pending: Bool = true,
 }
 
+// Whether this is the `planned` change once it has taken effect.
+pub fn Change.is_applied(self, planned: Change) -> Bool {
+  self == Change { ..planned, old_versions: @old_versions, is_pending: false }
+}
+
 pub data ChangeIndexes { pending: store.Index<Text> }  // by form
 
 pub ChangeIndexes is store.Indexes<(Text, Text), Change> {
@@ -194,6 +199,12 @@ pub State is saved_state.Stored {
     kept_never_forgotten =
       tx.keeps_rule("a promise is never forgotten or shortened", never_forgotten)
     proved require kept_never_forgotten
+
+    // Its report is worked out from these fields each time that an editor asks for it.
+    stays_in_effect = changes.all_old_rows(before.changes, change => change.is_pending)
+    kept_stays_in_effect =
+      tx.keeps_rule("a change that has taken effect is never edited or removed", stays_in_effect)
+    proved require kept_stays_in_effect
 
     changed_together = changes.all_changes(before.changes, ((form, _), _, new_row) => {
       change = new_row else return true

@@ -25,17 +25,21 @@ const served: List<Stage> = [:scheduled, :current]
 const ended: List<Stage> = [:scheduled, :current, :replaced]
 const key: (Text, Text) = ("w4", "1")
 
-// The rule that's broken if `user_id` makes this edit at second 10, to a form that has this version
-// and a change that's due at second 100.
+// The rule that's broken if `user_id` makes this edit at second 10.
+fn rule_broken_in(before: State, user_id: Str, make_edit: fn(edit State)) -> Text {
+  var after = copy before, tx = saved_state.fake_tx(user_id, at(10))
+  make_edit(edit after)
+  saved_state.run_rules(before, after, edit tx)
+  if tx.broken_rule is some(broken) { "{broken.text()}" } else { "none" }
+}
+
+// The same, for a form that has this version and a change that's due at second 100.
 fn broken_rule(user_id: Str, take version: Version, make_edit: fn(edit State)) -> Text {
   var before = State {}
   before.versions.put(key, version)
   before.chunks.put(("1", 0), Chunk { bytes: [1] })
   before.changes.put(key, Change { at: at(100), files: ["form.pdf"], new_versions: ["2"] })
-  var after = copy before, tx = saved_state.fake_tx(user_id, at(10))
-  make_edit(edit after)
-  saved_state.run_rules(before, after, edit tx)
-  if tx.broken_rule is some(broken) { "{broken.text()}" } else { "none" }
+  rule_broken_in(before, user_id, make_edit)
 }
 
 fn rule_against(user_id: Str, take earlier: Version, later: Version) -> Text {
@@ -76,6 +80,31 @@ test "a promise is never forgotten or shortened" {
   for later in [version_after(served, 49), version_after(served, 50, [:public])] {
     expect rule_against("ann", version_after(served), later).contains("forgotten")
   }
+}
+
+test "a change that has taken effect is never edited or removed" {
+  applied = Change {
+    at: at(5),
+    files: ["form.pdf"],
+    new_versions: [],
+    old_versions: ["1"],
+    is_pending: false,
+  }
+
+  var before = State {}
+  before.versions.put(key, version_after(ended))
+  before.changes.put(key, applied)
+  for later in [
+    Change { ..applied, at: at(4) },
+    Change { ..applied, files: [] },
+    Change { ..applied, old_versions: [] },
+    Change { ..applied, is_pending: true },
+  ] {
+    expect rule_broken_in(before, "ann", state => state.changes.put(key, later))
+      .contains("never edited")
+  }
+
+  expect rule_broken_in(before, "ann", state => state.changes.remove(key)).contains("never edited")
 }
 
 test "a change that has taken effect has published all its versions" {
