@@ -71,8 +71,37 @@ fn save_offer(form: Str, file: Str, holder: Holder?) -> Offer {
 }
 
 fn make_offer(edit state: State, form: Str, file: Str, holder: Holder?, now: Moment) -> Offer {
+  // Every change that's due has taken effect, even if the answer is that there's no such file.
+  claim state.is_up_to_date(form, now)
+
+  // It offers the version that's then being served, and the grant is for that version.
   claim if succeeds {
-    result.version.circulation.stage is :current and result.version.file == file
+    state.versions.row((form, result.id)) is some(saved)
+      and saved.circulation.stage is :current
+      and saved.file == file
+      and result.version.is_same_upload(saved)
+      and result.grant?.holder == holder
+      and (result.grant is none
+        or (result.grant is some(grant)
+          and saved.circulation.has_promised(grant.holder, grant.until)))
+  }
+
+  claim every change_id: Text {
+    if succeeds
+        and result.grant is some(grant)
+        and state.changes.row((form, change_id)) is some(change)
+        and change.is_pending {
+      grant.until <= change.at
+    }
+  }
+
+  // A file that's being served is never refused.
+  claim every id: Text {
+    if fails
+        and state.forms.row(form) is not none
+        and state.versions.row((form, id)) is some(version) {
+      version.file != file or version.circulation.stage is not :current
+    }
   }
 
   schedule.apply_due_changes(edit state, form, now)

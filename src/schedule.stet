@@ -173,11 +173,18 @@ pub fn versions_in_use(state: State, form: Str, files: [Name], moment: Moment) -
 pub fn apply_due_changes(edit state: State, form: Str, now: Moment) {
   claim only_moved_stages(state, old state)
   claim only_applied_due_changes(state, old state, form, now)
+  claim state.is_up_to_date(form, now)
+  claim if (old state).is_up_to_date(form, now) { identical(state, old state) }
 
   pending = state.changes.all_with_key(it => it.pending, form).to_list()
-  for ((_, id), change) in pending.sorted_by(((_, change)) => change.at) {
+  in_order = pending.sorted_by(((_, change)) => change.at)
+  for done, ((_, id), change) in in_order {
     invariant only_moved_stages(state, old state)
     invariant only_applied_due_changes(state, old state, form, now)
+    invariant if (old state).is_up_to_date(form, now) { identical(state, old state) }
+    invariant every i in 0..done {
+      state.changes.row(in_order[i].0) is some(saved) and not (saved.is_pending and saved.at <= now)
+    }
 
     if change.at <= now {
       applied = take_effect(edit state, form, change)

@@ -146,6 +146,13 @@ pub fn State.pending_changes(self, form: Str) -> List<Change> {
   @changes.all_with_key(it => it.pending, form).values()
 }
 
+// None of the form's changes is due and yet to take effect.
+pub spec fn State.is_up_to_date(self, form: Str, now: Moment) -> Bool {
+  every id: Text {
+    if @changes.row((form, id)) is some(change) and change.is_pending { change.at > now }
+  }
+}
+
 pub State is saved_state.Stored {
   fn rules(before: State, after: State, edit tx: Tx) {
     // A new table won't compile until it's listed here.
