@@ -5,7 +5,7 @@
 // back can't undo it.
 import error
 import ./circulation { Stage }
-import ./state { Change, Name, Remark, State }
+import ./state { accounts_for_old_versions, Change, Name, Remark, State }
 
 // Every download looks at all of its form's pending changes.
 const max_pending_changes = 100
@@ -28,8 +28,9 @@ pub fn add_change(
     fail error.conflict("the form has too many pending changes", code: "too_many_changes")
   }
 
+  spec up_to_date = state
   for version_id in version_ids {
-    invariant only_moved_stages(state, old state)
+    invariant only_moved_stages(state, up_to_date)
 
     move_version(edit state, form, version_id, :scheduled)
   }
@@ -46,8 +47,9 @@ pub fn cancel_change(edit state: State, form: Str, id: Str, now: Moment) -> List
     fail error.conflict("the change has already taken effect", code: "too_late")
   }
 
+  spec up_to_date = state
   for version_id in change.new_versions {
-    invariant only_moved_stages(state, old state)
+    invariant only_moved_stages(state, up_to_date)
 
     move_version(edit state, form, version_id, :draft)
   }
@@ -100,8 +102,12 @@ pub fn record_clearing(edit state: State, form: Str, id: Str, cache: Str, now: M
     )
   }
 
+  spec up_to_date = state
   for old_id in change.old_versions {
     invariant has_no_new_promise(state, old state)
+    invariant every key: (Text, Text) {
+      state.versions.row(key)?.circulation.stage == up_to_date.versions.row(key)?.circulation.stage
+    }
 
     var version = state.version(form, old_id)
     version.circulation.clear(cache, now)
@@ -197,19 +203,26 @@ pub fn apply_due_changes(edit state: State, form: Str, now: Moment) {
 fn take_effect(edit state: State, form: Str, change: Change) -> Change {
   claim only_moved_stages(state, old state)
   claim result.is_applied(change)
+  claim has_had_effect(state, old state, form, result)
 
   old_versions = versions_in_use(state, form, change.files, change.at)
   ending: Stage = if change.withdrawal_reason is none { :replaced } else { :withdrawn }
-  for file in change.files {
+  for done, file in change.files {
     invariant only_moved_stages(state, old state)
+    invariant every i in 0..done { not state.serves(form, change.files[i]) }
 
     if state.current_version(form, file) is some((old_id, _)) {
       move_version(edit state, form, old_id, ending)
     }
   }
 
-  for new_id in change.new_versions {
+  spec ended = state
+  for done, new_id in change.new_versions {
     invariant only_moved_stages(state, old state)
+    invariant only_moved_stages(state, ended)
+    invariant every i in 0..done {
+      state.versions.row((form, change.new_versions[i]))?.circulation.stage == :current
+    }
 
     move_version(edit state, form, new_id, :current)
   }
@@ -219,13 +232,15 @@ fn take_effect(edit state: State, form: Str, change: Change) -> Change {
 
 fn move_version(edit state: State, form: Str, id: Str, stage: Stage) {
   claim only_moved_stages(state, old state)
+  claim state.versions.row((form, id))?.circulation.stage == stage
+  claim state.versions.differs_only_at(old state.versions, (form, id))
 
   was_found = state.versions.update((form, id), version => version.circulation.move_to(stage))
   if not was_found { panic("a version is never removed") }
 }
 
 // No version has come or gone, each has the upload and the promises that it had, and none that had
-// ended is back.
+// been published has gone back a stage.
 spec fn only_moved_stages(after: State, before: State) -> Bool {
   every key: (Text, Text) {
     match (before.versions.row(key), after.versions.row(key)) {
@@ -233,6 +248,8 @@ spec fn only_moved_stages(after: State, before: State) -> Bool {
         and identical(earlier.circulation.promises, later.circulation.promises)
         and (earlier.circulation.stage is not :replaced | :withdrawn
           or earlier.circulation.stage == later.circulation.stage)
+        and (earlier.circulation.stage is not :current
+          or later.circulation.stage is not :draft | :scheduled)
       (none, none) => true
       else => false
     }
@@ -247,11 +264,20 @@ spec fn only_applied_due_changes(after: State, before: State, form: Str, now: Mo
         or (key.0 == form
           and earlier.is_pending
           and earlier.at <= now
-          and later.is_applied(earlier))
+          and later.is_applied(earlier)
+          and has_had_effect(after, before, form, later))
       (none, none) => true
       else => false
     }
   }
+}
+
+// The change has published all its new versions, and accounts for the old ones.
+spec fn has_had_effect(after: State, before: State, form: Str, change: Change) -> Bool {
+  (every id in change.new_versions {
+    after.versions.row((form, id)) is some(version)
+      and version.circulation.stage is not :draft | :scheduled
+  }) and accounts_for_old_versions(before, after, form, change)
 }
 
 spec fn has_no_new_promise(after: State, before: State) -> Bool {

@@ -146,6 +146,14 @@ pub fn State.pending_changes(self, form: Str) -> List<Change> {
   @changes.all_with_key(it => it.pending, form).values()
 }
 
+pub spec fn State.serves(self, form: Str, file: Str) -> Bool {
+  any id: Text {
+    @versions.row((form, id)) is some(version)
+      and version.file == file
+      and version.circulation.stage is :current
+  }
+}
+
 // None of the form's changes is due and yet to take effect.
 pub spec fn State.is_up_to_date(self, form: Str, now: Moment) -> Bool {
   every id: Text {
@@ -221,7 +229,22 @@ pub State is saved_state.Stored {
       })
     })
 
-    tx.guard_rule("a change that has taken effect has published all its versions", changed_together)
+    kept_changed_together = tx.keeps_rule(
+      "a change that has taken effect has published all its versions",
+      changed_together,
+    )
+    proved require kept_changed_together
+
+    // This is only proved. Checking it at each save would mean searching a file's versions twice.
+    if not tx.skips_proof {
+      proved require every key: (Text, Text) {
+        if changes.row(key) is some(change)
+            and not change.is_pending
+            and before.changes.row(key) != change {
+          accounts_for_old_versions(before, after, key.0, change)
+        }
+      }
+    }
 
     rightly_cleared = versions.all_changes(before.versions, (_, old_row, new_row) => {
       later = new_row else return true
@@ -261,5 +284,22 @@ pub State is saved_state.Stored {
       "only editors publish, withdraw or clear anything",
       is_editor or only_follows_schedule,
     )
+  }
+}
+
+// Of the versions that the change's files had `before`, none is still served, and the change has
+// noted each that a cache may hold.
+pub spec fn accounts_for_old_versions(
+  before: State,
+  after: State,
+  form: Str,
+  change: Change,
+) -> Bool {
+  every id: Text {
+    if before.versions.row((form, id)) is some(earlier) and change.files.has(earlier.file) {
+      (earlier.circulation.stage is not :current
+          or after.versions.row((form, id))?.circulation.stage is some(:replaced | :withdrawn))
+        and (change.old_versions.has(id) or not earlier.circulation.may_be_held_after(change.at))
+    }
   }
 }
