@@ -68,6 +68,26 @@ pub fn withdraw(
   reason: Remark,
   now: Moment,
 ) {
+  // None of those files is served any longer.
+  claim every file: Text {
+    if succeeds and covers(named, file) { not state.serves(form, file) }
+  }
+
+  // Each of their versions that a cache may hold is one of the withdrawal's old versions.
+  claim if succeeds {
+    state.changes.row((form, id)) is some(change)
+      and change.at == now
+      and not change.is_pending
+      and every old_id: Text {
+        if state.versions.row((form, old_id)) is some(version)
+            and covers(named, version.file)
+            and version.circulation.stage.has_ended()
+            and version.circulation.may_be_held_after(now) {
+          change.old_versions.has(old_id)
+        }
+      }
+  }
+
   apply_due_changes(edit state, form, now)
   published = published_files(state, form)
   files = Set.of(named else published.keys())
@@ -75,14 +95,41 @@ pub fn withdraw(
     fail error.not_found("only a file that's been published can be withdrawn")
   }
 
+  prove every old_id: Text {
+    if state.versions.row((form, old_id)) is some(version)
+        and covers(named, version.file)
+        and version.circulation.stage is not :draft | :scheduled {
+      files.has(version.file)
+    }
+  }
+
   change = Change { at: now, files: files.keys(), new_versions: [], withdrawal_reason: reason }
+
   applied = take_effect(edit state, form, change)
   state.changes.insert((form, id), applied)
 }
 
+spec fn covers(named: List<Name>?, file: Str) -> Bool {
+  named is none or (named is some(files) and files.any(name => name == file))
+}
+
 fn published_files(state: State, form: Str) -> Set<Name> {
+  claim every id: Text {
+    if state.versions.row((form, id)) is some(version)
+        and version.circulation.stage is not :draft | :scheduled {
+      result.has(version.file)
+    }
+  }
+
   var files = Set<Name>()
   for row in state.versions.all().under(form) {
+    invariant every id: Text {
+      if state.versions.row((form, id)) is some(version)
+          and version.circulation.stage is not :draft | :scheduled {
+        files.has(version.file) or _rest.rows_left().has((form, id))
+      }
+    }
+
     version = row.value()
     if version.circulation.stage is not :draft | :scheduled { files.add(version.file) }
   }
@@ -204,11 +251,16 @@ fn take_effect(edit state: State, form: Str, change: Change) -> Change {
   claim only_moved_stages(state, old state)
   claim result.is_applied(change)
   claim has_had_effect(state, old state, form, result)
+  claim only_moved_versions_of(change, state, old state, form)
+  claim if change.new_versions.is_empty() {
+    every file in change.files { not state.serves(form, file) }
+  }
 
   old_versions = versions_in_use(state, form, change.files, change.at)
   ending: Stage = if change.withdrawal_reason is none { :replaced } else { :withdrawn }
   for done, file in change.files {
     invariant only_moved_stages(state, old state)
+    invariant only_moved_versions_of(change, state, old state, form)
     invariant every i in 0..done { not state.serves(form, change.files[i]) }
 
     if state.current_version(form, file) is some((old_id, _)) {
@@ -220,6 +272,8 @@ fn take_effect(edit state: State, form: Str, change: Change) -> Change {
   for done, new_id in change.new_versions {
     invariant only_moved_stages(state, old state)
     invariant only_moved_stages(state, ended)
+    invariant only_moved_versions_of(change, state, old state, form)
+    invariant done > 0 or identical(state, ended)
     invariant every i in 0..done {
       state.versions.row((form, change.new_versions[i]))?.circulation.stage == :current
     }
@@ -252,6 +306,18 @@ spec fn only_moved_stages(after: State, before: State) -> Bool {
           or later.circulation.stage is not :draft | :scheduled)
       (none, none) => true
       else => false
+    }
+  }
+}
+
+// Each version is at the stage that it was, unless the change publishes or ends it.
+spec fn only_moved_versions_of(change: Change, after: State, before: State, form: Str) -> Bool {
+  every key: (Text, Text) {
+    if before.versions.row(key) is some(earlier)
+        and after.versions.row(key)?.circulation.stage != earlier.circulation.stage {
+      key.0 == form
+        and (change.new_versions.has(key.1)
+          or (earlier.circulation.stage is :current and change.files.has(earlier.file)))
     }
   }
 }

@@ -246,6 +246,19 @@ pub State is saved_state.Stored {
       }
     }
 
+    none_served = changes.all_changes(before.changes, ((form, _), old_row, new_row) => {
+      change = new_row else return true
+      is_new_withdrawal =
+        change.withdrawal_reason is not none and old_row?.withdrawal_reason is none
+      not is_new_withdrawal
+        or (not change.is_pending
+          and change.files.all(file => after.current_version(form, file) is none))
+    })
+
+    kept_none_served =
+      tx.keeps_rule("a withdrawal leaves none of its files being served", none_served)
+    proved require kept_none_served
+
     rightly_cleared = versions.all_changes(before.versions, (_, old_row, new_row) => {
       later = new_row else return true
       later.circulation.promises.all((holder, promise) => {

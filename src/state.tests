@@ -116,6 +116,30 @@ test "a change that has taken effect has published all its versions" {
   expect broken.contains("all its versions")
 }
 
+test "a withdrawal leaves none of its files being served" {
+  withdrawal = Change {
+    at: at(10),
+    files: ["sheet.pdf", "form.pdf"],
+    new_versions: [],
+    old_versions: ["1"],
+    withdrawal_reason: "A misprint",
+    is_pending: false,
+  }
+
+  for (stages, rule) in [(served + [:withdrawn], "none"), (served, "a withdrawal leaves")] {
+    broken = broken_rule("ann", version_after(served), state => {
+      state.versions.put(key, version_after(stages))
+      state.changes.put(("w4", "2"), withdrawal)
+    })
+
+    expect broken.starts_with(rule)
+  }
+
+  postponed = Change { ..withdrawal, is_pending: true }
+  expect broken_rule("ann", version_after(ended), state => state.changes.put(key, postponed))
+    .starts_with("a withdrawal leaves")
+}
+
 test "only an editor clears a promise" {
   var cleared = version_after(ended)
   cleared.circulation.clear("edge", at(10))
