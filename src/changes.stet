@@ -87,6 +87,10 @@ fn record_clearing(
   id: Str,
   clearing: Clearing,
 ) -> Response {
+  claim before schedule.record_clearing(_, cleared_form, change_id, cache, _) {
+    cleared_form == form and change_id == id and cache == clearing.cache
+  }
+
   database.write(request, editor, (state, tx) => {
     schedule.record_clearing(edit state, form, id, clearing.cache, tx.now)
     http.json_of(200, reports.report_on(state, form, id, tx.now))

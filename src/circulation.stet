@@ -59,6 +59,7 @@ pub fn Circulation.promise(edit self, holder: Holder, until: Moment) {
 // nothing, since the cache could have fetched it again.
 pub fn Circulation.clear(edit self, cache: Str, now: Moment) {
   require @stage.has_ended()
+  claim @is_cleared(old self, cache, now)
   claim if @promises.get(:cache(cache)) is some(promise) { promise.ends() <= now }
   claim every other: Holder {
     other == :cache(cache) or @promises.get(other) == (old @promises).get(other)
@@ -67,6 +68,20 @@ pub fn Circulation.clear(edit self, cache: Str, now: Moment) {
   promise = @promises.get(:cache(cache)) else return
   if promise.ends() > now {
     @promises[:cache(cache)] = Promise { until: promise.until, cleared_at: now }
+  }
+}
+
+// This is `earlier`, except that a promise to the cache that was still running is cleared at `now`.
+pub spec fn Circulation.is_cleared(self, earlier: Circulation, cache: Str, now: Moment) -> Bool {
+  @stage == earlier.stage and every holder: Holder {
+    if holder is :cache(name)
+        and name == cache
+        and earlier.promises.get(holder) is some(promise)
+        and promise.ends() > now {
+      @promises.get(holder) == Promise { until: promise.until, cleared_at: now }
+    } else {
+      @promises.get(holder) == earlier.promises.get(holder)
+    }
   }
 }
 

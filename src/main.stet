@@ -10,10 +10,16 @@ import server/saved_state
 import server/saved_state_disk
 import ./caches
 import ./changes
+import ./circulation
 import ./downloads
 import ./forms
+import ./schedule
 import ./state { database }
 import ./versions
+
+// No other route can end a promise early, so the claims on this function cover every clearing.
+claim never uses circulation.Circulation.clear except [schedule.record_clearing]
+claim never uses schedule.record_clearing except [changes.record_clearing]
 
 fn add_routes(edit router: http.Router<Text>) {
   forms.add_routes(edit router)

@@ -4,7 +4,7 @@
 // in the same transaction, so it's never late. And since the result is saved, a clock that's set
 // back can't undo it.
 import error
-import ./circulation { Stage }
+import ./circulation { Holder, Promise, Stage }
 import ./state { accounts_for_old_versions, Change, Name, Remark, State }
 
 // Every download looks at all of its form's pending changes.
@@ -139,6 +139,28 @@ fn published_files(state: State, form: Str) -> Set<Name> {
 
 // Records that `cache` has been cleared of the change's old versions.
 pub fn record_clearing(edit state: State, form: Str, id: Str, cache: Str, now: Moment) {
+  // It's accepted for any registered cache, once the change has taken effect.
+  claim succeeds
+    == (state.caches.row(cache) is not none
+      and state.changes.row((form, id)) is some(change)
+      and not change.is_pending)
+
+  // It ends that cache's promises about those versions, as of now, and touches no other promise.
+  claim every key: (Text, Text) {
+    every holder: Holder {
+      if succeeds and state.changes.row((form, id)) is some(change) {
+        is_named = key.0 == form and change.old_versions.has(key.1) and holder == :cache(cache)
+        if is_named
+            and (old state).promise_to(holder, key) is some(promise)
+            and promise.ends() > now {
+          state.promise_to(holder, key) == Promise { until: promise.until, cleared_at: now }
+        } else {
+          state.promise_to(holder, key) == (old state).promise_to(holder, key)
+        }
+      }
+    }
+  }
+
   apply_due_changes(edit state, form, now)
   change = state.change(form, id)
   _ = state.cache(cache)
@@ -150,15 +172,12 @@ pub fn record_clearing(edit state: State, form: Str, id: Str, cache: Str, now: M
   }
 
   spec up_to_date = state
-  for old_id in change.old_versions {
-    invariant has_no_new_promise(state, old state)
-    invariant every key: (Text, Text) {
-      state.versions.row(key)?.circulation.stage == up_to_date.versions.row(key)?.circulation.stage
-    }
+  for done, old_id in change.old_versions {
+    invariant only_cleared(state, up_to_date, form, change.old_versions[..done], cache, now)
 
-    var version = state.version(form, old_id)
-    version.circulation.clear(cache, now)
-    state.versions.put((form, old_id), version)
+    was_found =
+      state.versions.update((form, old_id), version => version.circulation.clear(cache, now))
+    if not was_found { panic("a version is never removed") }
   }
 }
 
@@ -346,13 +365,26 @@ spec fn has_had_effect(after: State, before: State, form: Str, change: Change) -
   }) and accounts_for_old_versions(before, after, form, change)
 }
 
-spec fn has_no_new_promise(after: State, before: State) -> Bool {
+// The versions in `ids` have been cleared from the cache, and the rest are as they were.
+spec fn only_cleared(
+  after: State,
+  before: State,
+  form: Str,
+  ids: [Text],
+  cache: Str,
+  now: Moment,
+) -> Bool {
   every key: (Text, Text) {
-    if after.versions.row(key) is some(later) {
-      before.versions.row(key) is some(earlier)
-        and every holder, promise in later.circulation.promises {
-          earlier.circulation.has_promised(holder, promise.until)
-        }
+    match (before.versions.row(key), after.versions.row(key)) {
+      (some(earlier), some(later)) => if key.0 == form and ids.has(key.1) {
+        later.is_same_upload(earlier)
+          and later.circulation.stage.has_ended()
+          and later.circulation.is_cleared(earlier.circulation, cache, now)
+      } else {
+        identical(later, earlier)
+      }
+      (none, none) => true
+      else => false
     }
   }
 }

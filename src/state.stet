@@ -2,7 +2,7 @@
 import error
 import server/saved_state { Tx }
 import server/store
-import ./circulation { Circulation }
+import ./circulation { Circulation, Holder, Promise }
 
 // The name of a form, a file or a cache. It needs no escaping, so it has one spelling in a path.
 pub type Name = Text
@@ -154,6 +154,10 @@ pub spec fn State.serves(self, form: Str, file: Str) -> Bool {
   }
 }
 
+pub spec fn State.promise_to(self, holder: Holder, version_key: (Text, Text)) -> Promise? {
+  (try @versions.row(version_key)).circulation.promises.get(holder)
+}
+
 // None of the form's changes is due and yet to take effect.
 pub spec fn State.is_up_to_date(self, form: Str, now: Moment) -> Bool {
   every id: Text {
@@ -264,15 +268,29 @@ pub State is saved_state.Stored {
       later.circulation.promises.all((holder, promise) => {
         promise.cleared_at is none
           or (old_row is some(earlier) and earlier.circulation.promises.get(holder) == promise)
-          or (holder is :cache(_) and later.circulation.stage is :replaced | :withdrawn)
+          or (holder is :cache(name)
+            and caches.has(name)
+            and later.circulation.stage is :replaced | :withdrawn
+            and promise.cleared_at == tx.now)
       })
     })
 
     kept_rightly_cleared = tx.keeps_rule(
-      "only a registered cache is cleared, and only of an old version",
+      "only a registered cache is cleared, of an ended version, and as of now",
       rightly_cleared,
     )
     proved require kept_rightly_cleared
+
+    // A rule can't see which cache and change were named. For that, see `schedule.record_clearing`.
+    tx.guard_rule(
+      "a clearing is of one cache, and of one change's old versions",
+      after.is_one_clearing(cleared_between(before, after)),
+    )
+
+    // A report has to say how to clear each cache that holds a promise.
+    caches_stay = caches.all_changes(before.caches, (_, _, new_row) => new_row is not none)
+    kept_caches_stay = tx.keeps_rule("a cache is never removed", caches_stay)
+    proved require kept_caches_stay
 
     // Only editors can sign in. Anyone's download may apply a change that's due.
     is_editor = tx.user_id != ""
@@ -315,4 +333,35 @@ pub spec fn accounts_for_old_versions(
         and (change.old_versions.has(id) or not earlier.circulation.may_be_held_after(change.at))
     }
   }
+}
+
+data ClearedPromise { form: Text, version_id: Text, holder: Holder }
+
+fn cleared_between(before: State, after: State) -> List<ClearedPromise> {
+  var cleared = List<ClearedPromise>()
+  _ = after.versions.all_changes(before.versions, ((form, version_id), old_row, new_row) => {
+    later = new_row else return true
+    for holder, promise in later.circulation.promises {
+      if promise.cleared_at is not none and old_row?.circulation.promises.get(holder) != promise {
+        cleared.push(ClearedPromise { form, version_id, holder })
+      }
+    }
+
+    true
+  })
+
+  cleared
+}
+
+fn State.is_one_clearing(self, cleared: [ClearedPromise]) -> Bool {
+  first = cleared.first() else return true
+  if cleared.any(other => other.form != first.form or other.holder != first.holder) { return false }
+
+  ids = Set.of(cleared.map(promise => promise.version_id))
+  for row in @changes.all().under(first.form).reversed() {
+    change = row.value()
+    if not change.is_pending and Set.of(change.old_versions).has_all(ids) { return true }
+  }
+
+  false
 }

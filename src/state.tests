@@ -140,11 +140,71 @@ test "a withdrawal leaves none of its files being served" {
     .starts_with("a withdrawal leaves")
 }
 
+// The form's versions "1" and "2" have ended, and each is the old version of a different change.
+// "3" is being served. Each has promised second 50 to the public and to three caches, of which
+// "stranger" isn't registered.
+fn state_to_clear() -> State {
+  var state = State {}
+  holders: List<Holder> = [:public, :cache("east"), :cache("west"), :cache("stranger")]
+  for (id, stages) in [("1", ended), ("2", ended), ("3", served)] {
+    state.versions.put(("w4", id), version_after(stages, 50, holders))
+  }
+
+  for id in ["1", "2"] {
+    change = Change {
+      at: at(5),
+      files: [],
+      new_versions: [],
+      old_versions: [id],
+      is_pending: false,
+    }
+
+    state.changes.put(("w4", id), change)
+  }
+
+  for i, name in ["east", "west"] {
+    state.caches.put(name, Cache { how_to_clear: "Ask", key_hash: [u8(i); 32] })
+  }
+
+  state
+}
+
+// The rule that's broken by clearing each holder of its version, as of this second.
+fn rule_against_clearing(user_id: Str, cleared: [(Text, Holder)], second: Int = 10) -> Text {
+  rule_broken_in(state_to_clear(), user_id, state => {
+    for (id, holder) in cleared {
+      _ = state.versions.update(("w4", id), version => {
+        version.circulation = circulation.forged(version.circulation, holder, at(second))
+      })
+    }
+  })
+}
+
+test "only a registered cache is cleared, of an ended version, and as of now" {
+  expect rule_against_clearing("ann", [("1", :cache("east"))]) == "none"
+  (id, holder, second) = each<(Text, Holder, Int)>(
+    ("1", :public, 10),
+    ("1", :cache("stranger"), 10),
+    ("3", :cache("east"), 10),
+    ("1", :cache("east"), 9),
+    ("1", :cache("east"), 11),
+  )
+  expect rule_against_clearing("ann", [(id, holder)], second).contains("only a registered cache")
+}
+
+test "a clearing is of one cache, and of one change's old versions" {
+  other = each<(Text, Holder)>(("1", :cache("west")), ("2", :cache("east")))
+  expect rule_against_clearing("ann", [other]) == "none"
+  expect rule_against_clearing("ann", [("1", :cache("east")), other]).contains("one cache")
+}
+
 test "only an editor clears a promise" {
-  var cleared = version_after(ended)
-  cleared.circulation.clear("edge", at(10))
-  expect rule_against("ann", version_after(ended), cleared) == "none"
-  expect rule_against("", version_after(ended), cleared).contains("only editors")
+  expect rule_against_clearing("", [("1", :cache("east"))]).contains("only editors")
+}
+
+test "a cache is never removed" {
+  expect rule_broken_in(state_to_clear(), "ann", state => state.caches.remove("east"))
+    .contains("never removed")
 }
 
 test "only editors publish or withdraw anything" {
