@@ -23,6 +23,80 @@ pub data ChangeReport is Json {
 data CacheToClear { name: Text, how_to_clear: Text, paths: List<Text>, valid_until: Moment }
 
 pub fn report_on(state: State, form: Str, id: Str, now: Moment) -> ChangeReport {
+  // Or it would call a change scheduled that's already in effect, and list no cache to clear.
+  proved require state.is_up_to_date(form, now)
+
+  // There's a report on every change, as long as its old versions are still stored.
+  claim succeeds
+    == (state.changes.row((form, id)) is some(change)
+      and (change.is_pending
+        or every old_id in change.old_versions { state.versions.row((form, old_id)) is not none }))
+
+  // It's about that change, and has exactly its old versions.
+  claim if succeeds {
+    state.changes.row((form, id)) is some(change)
+      and (result.id, result.at, result.files, result.new_versions)
+        == (id, change.at, change.files, change.new_versions)
+      and (result.status is :scheduled) == change.is_pending
+      and every old_id: Text {
+        result.old_versions.has(old_id) == is_old_version(state, form, change, old_id)
+      }
+  }
+
+  // No old copy is valid from `reaches_everyone_at` on, and no earlier time from `at` on would do.
+  claim if succeeds {
+    every old_id in result.old_versions {
+      state.versions.row((form, old_id)) is some(version)
+        and not version.circulation.may_be_held_after(result.reaches_everyone_at)
+    }
+  }
+
+  claim if succeeds {
+    result.reaches_everyone_at >= result.at
+      and (result.reaches_everyone_at == result.at or any old_id in result.old_versions {
+        state.versions.row((form, old_id))?.circulation.valid_until() == result.reaches_everyone_at
+      })
+  }
+
+  claim if succeeds {
+    (result.status is :complete)
+      == (result.status is not :scheduled and every old_id in result.old_versions {
+        state.versions.row((form, old_id)) is some(version)
+          and version.circulation.is_out_of_circulation(now)
+      })
+  }
+
+  // `public_copies_valid_until` is the end of the last promise to the public.
+  claim if succeeds {
+    every old_id in result.old_versions {
+      if state.promise_to(:public, (form, old_id)) is some(promise) {
+        result.public_copies_valid_until is some(latest) and promise.until <= latest
+      }
+    }
+  }
+
+  claim if succeeds and result.public_copies_valid_until is some(latest) {
+    any old_id in result.old_versions { state.promise_to(:public, (form, old_id))?.until == latest }
+  }
+
+  // Once the change is in effect, each registered cache's valid copy is on the list.
+  claim if succeeds and result.status is not :scheduled {
+    every old_id in result.old_versions {
+      state.versions.row((form, old_id)) is some(version)
+        and lists_copies_of(result.caches_to_clear, form, version, now)
+    }
+  }
+
+  // No other cache is, so one that's been cleared drops off.
+  claim if succeeds {
+    every entry in result.caches_to_clear {
+      entry.valid_until > now and any old_id in result.old_versions {
+        state.promise_to(:cache(entry.name), (form, old_id)) is some(promise)
+          and promise.ends() == entry.valid_until
+      }
+    }
+  }
+
   change = state.change(form, id)
   old_versions = if change.is_pending {
     schedule.versions_in_use(state, form, change.files, change.at)
@@ -48,7 +122,28 @@ pub fn report_on(state: State, form: Str, id: Str, now: Moment) -> ChangeReport 
   }
 }
 
+// A change that has taken effect keeps the ones that it noted then. `State.rules` proves that it
+// missed none, and that they're never edited.
+spec fn is_old_version(state: State, form: Str, change: Change, id: Str) -> Bool {
+  if not change.is_pending { return change.old_versions.has(id) }
+  schedule.is_in_use(state, form, id, change.files, change.at)
+}
+
+// Each cache that may hold the version has an entry, with the file's path and a late enough time.
+spec fn lists_copies_of(entries: [CacheToClear], form: Str, version: Version, now: Moment) -> Bool {
+  every holder, promise in version.circulation.promises {
+    if holder is :cache(name) and promise.ends() > now {
+      any entry in entries {
+        entry.name == name
+          and entry.paths.has(downloads.path_of(form, version.file))
+          and entry.valid_until >= promise.ends()
+      }
+    }
+  }
+}
+
 fn status_of(change: Change, old_lives: [Circulation], now: Moment) -> Status {
+  claim (result is :scheduled) == change.is_pending
   claim (result is :complete)
     == (not change.is_pending and every life in old_lives { life.is_out_of_circulation(now) })
 
@@ -61,18 +156,32 @@ fn status_of(change: Change, old_lives: [Circulation], now: Moment) -> Status {
 }
 
 fn caches_to_clear(state: State, form: Str, olds: [Version], now: Moment) -> List<CacheToClear> {
-  claim every version in olds {
-    every holder, promise in version.circulation.promises {
-      if holder is :cache(name) and promise.ends() > now { result.any(entry => entry.name == name) }
-    }
+  claim every version in olds { lists_copies_of(result, form, version, now) }
+  claim every entry in result {
+    entry.valid_until > now
+      and any version in olds { holds_until(version, entry.name, entry.valid_until) }
   }
 
   holdings = olds.flat_map(version => holdings_of(version, now))
   by_cache = holdings.group_by(holding => copy holding.cache)
   entries = by_cache.keys().sorted().map(name => describe_cache(state, form, name, by_cache[name]))
-  prove every holding in holdings { entries.any(entry => entry.name == holding.cache) }
+  prove every holding in holdings {
+    any entry in entries { entry.covers(form, holding) }
+  }
+
   prove every version in olds {
     every holding in holdings_of(version, now) { holdings.has(holding) }
+  }
+
+  prove every holding in holdings {
+    holding.until > now
+      and any version in olds { holds_until(version, holding.cache, holding.until) }
+  }
+
+  prove every entry in entries {
+    any holding in holdings {
+      holding.cache == entry.name and holding.until == entry.valid_until
+    }
   }
 
   entries
@@ -81,10 +190,24 @@ fn caches_to_clear(state: State, form: Str, olds: [Version], now: Moment) -> Lis
 // A registered cache's copy of a file, which is still valid.
 data Holding { cache: Text, file: Name, until: Moment }
 
+spec fn CacheToClear.covers(self, form: Str, holding: Holding) -> Bool {
+  @name == holding.cache
+    and @paths.has(downloads.path_of(form, holding.file))
+    and @valid_until >= holding.until
+}
+
+spec fn holds_until(version: Version, cache: Text, until: Moment) -> Bool {
+  version.circulation.promises.get(:cache(cache)) is some(promise) and promise.ends() == until
+}
+
 fn holdings_of(version: Version, now: Moment) -> List<Holding> {
+  claim every holding in result {
+    holding.until > now and holds_until(version, holding.cache, holding.until)
+  }
+
   claim every holder, promise in version.circulation.promises {
     if holder is :cache(name) and promise.ends() > now {
-      result.any(holding => holding.cache == name)
+      result.has(Holding { cache: name, file: version.file, until: promise.ends() })
     }
   }
 
@@ -100,6 +223,10 @@ fn holdings_of(version: Version, now: Moment) -> List<Holding> {
 
 fn describe_cache(state: State, form: Str, name: Str, holdings: [Holding]) -> CacheToClear {
   claim result.name == name
+  claim any holding in holdings { holding.until == result.valid_until }
+  claim every holding in holdings {
+    if holding.cache == name { result.covers(form, holding) }
+  }
 
   cache = state.caches.get(name) else panic("a cache is never removed")
   CacheToClear {

@@ -68,6 +68,8 @@ pub fn withdraw(
   reason: Remark,
   now: Moment,
 ) {
+  claim state.is_up_to_date(form, now)
+
   // None of those files is served any longer.
   claim every file: Text {
     if succeeds and covers(named, file) { not state.serves(form, file) }
@@ -139,6 +141,8 @@ fn published_files(state: State, form: Str) -> Set<Name> {
 
 // Records that `cache` has been cleared of the change's old versions.
 pub fn record_clearing(edit state: State, form: Str, id: Str, cache: Str, now: Moment) {
+  claim state.is_up_to_date(form, now)
+
   // It's accepted for any registered cache, once the change has taken effect.
   claim succeeds
     == (state.caches.row(cache) is not none
@@ -223,23 +227,41 @@ fn choose_time(state: State, form: Str, files: [Name], timing: Timing, now: Mome
 // can include one that was replaced several changes ago.
 pub fn versions_in_use(state: State, form: Str, files: [Name], moment: Moment) -> List<Text> {
   claim every id: Text {
-    if state.versions.row((form, id)) is some(version)
-        and files.has(version.file)
-        and (version.circulation.stage is :current
-          or version.circulation.may_be_held_after(moment)) {
-      result.has(id)
-    }
+    if is_in_use(state, form, id, files, moment) { result.has(id) }
   }
 
+  claim every id in result { is_in_use(state, form, id, files, moment) }
+
   var ids = List<Text>()
-  for file in files {
+  for done, file in files {
+    invariant every id in ids { is_in_use(state, form, id, files, moment) }
+    invariant every id: Text {
+      if is_in_use(state, form, id, files[..done], moment) { ids.has(id) }
+    }
+
+    spec earlier_ids = ids
     for row in state.versions.all_with_key(it => it.file, (form, file)) {
+      invariant every id in ids { is_in_use(state, form, id, files, moment) }
+      invariant every id in earlier_ids { ids.has(id) }
+      invariant every id: Text {
+        if is_in_use(state, form, id, files, moment)
+            and state.versions.row((form, id))?.file == file {
+          ids.has(id) or _rest.rows_left().has((form, id))
+        }
+      }
+
       life = row.value().circulation
       if life.stage is :current or life.may_be_held_after(moment) { ids.push(row.key().1) }
     }
   }
 
   ids
+}
+
+pub spec fn is_in_use(state: State, form: Str, id: Str, files: [Name], moment: Moment) -> Bool {
+  state.versions.row((form, id)) is some(version)
+    and files.has(version.file)
+    and (version.circulation.stage is :current or version.circulation.may_be_held_after(moment))
 }
 
 pub fn apply_due_changes(edit state: State, form: Str, now: Moment) {
