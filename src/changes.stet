@@ -6,7 +6,7 @@ import server/verbs { Verbs }
 import ./forms { WantedPage }
 import ./reports { ChangeReport }
 import ./schedule { Timing }
-import ./state { database, Name, Remark }
+import ./state { database, Name, Remark, State }
 
 pub fn add_routes(edit router: http.Router<Text>) {
   router.write("POST /forms/:form/changes", add_change)
@@ -73,9 +73,32 @@ fn withdraw(editor: SignedIn<Text>, request: Request, form: Name, new: Withdrawa
   database.write(request, editor, (state, tx) => {
     tx.allow_when_full()  // It's an emergency.
     id = tx.new_id()
-    schedule.withdraw(edit state, form, id, new.files, new.reason, tx.now)
-    http.json_of(201, reports.report_on(state, form, id, tx.now))
+    http.json_of(201, withdraw_and_report(edit state, form, id, new, tx.now))
   })
+}
+
+fn withdraw_and_report(
+  edit state: State,
+  form: Str,
+  id: Str,
+  new: Withdrawal,
+  now: Moment,
+) -> ChangeReport {
+  // The editor is never reassured too soon. This is about every version that those files have ever
+  // been served as, whichever ones the code takes to be old.
+  claim every version_id: Text {
+    if succeeds
+        and state.versions.row((form, version_id)) is some(version)
+        and schedule.covers(new.files, version.file)
+        and version.circulation.stage is not :draft | :scheduled {
+      version.circulation.is_out_of_circulation(result.reaches_everyone_at)
+        and (result.status is not :complete or version.circulation.is_out_of_circulation(now))
+        and reports.lists_copies_of(result.caches_to_clear, form, version, now)
+    }
+  }
+
+  schedule.withdraw(edit state, form, id, new.files, new.reason, now)
+  reports.report_on(state, form, id, now)
 }
 
 data Clearing is Json { cache: Name }

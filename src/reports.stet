@@ -5,7 +5,7 @@ import ./downloads
 import ./schedule
 import ./state { Change, Name, State, Version }
 
-type Status = scheduled | old_copies_remain | complete
+pub type Status = scheduled | old_copies_remain | complete
 
 pub data ChangeReport is Json {
   id: Text,
@@ -130,7 +130,12 @@ spec fn is_old_version(state: State, form: Str, change: Change, id: Str) -> Bool
 }
 
 // Each cache that may hold the version has an entry, with the file's path and a late enough time.
-spec fn lists_copies_of(entries: [CacheToClear], form: Str, version: Version, now: Moment) -> Bool {
+pub spec fn lists_copies_of(
+  entries: [CacheToClear],
+  form: Str,
+  version: Version,
+  now: Moment,
+) -> Bool {
   every holder, promise in version.circulation.promises {
     if holder is :cache(name) and promise.ends() > now {
       any entry in entries {

@@ -111,7 +111,8 @@ pub fn withdraw(
   state.changes.insert((form, id), applied)
 }
 
-spec fn covers(named: List<Name>?, file: Str) -> Bool {
+// Whether a withdrawal of the `named` files, or else of all, takes in this file.
+pub spec fn covers(named: List<Name>?, file: Str) -> Bool {
   named is none or (named is some(files) and files.any(name => name == file))
 }
 
