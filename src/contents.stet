@@ -33,6 +33,10 @@ pub fn send(
   headers: CacheHeaders,
   may_go_on: fn() -> Bool,
 ) {
+  // Whatever it sends, a 304 included, has those headers or allows no reuse.
+  claim before with_caching(_, used) { used == headers or used == reuse.no_reuse }
+  claim if succeeds { with_caching called }
+
   // A plain range could join the parts of two versions, so one is only sent with If-Range.
   takes_range = request.header("if-range") is not none
   current = http.Version { tag: id, size: if takes_range { version.size } else { none } }

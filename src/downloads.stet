@@ -3,6 +3,7 @@ import error
 import sha256
 import server/http { Anyone, NoLimit, Request }
 import server/rules
+import server/saved_state
 import server/verbs { Verbs }
 import ./circulation { Holder }
 import ./contents
@@ -20,6 +21,17 @@ pub fn add_routes(edit router: http.Router<Text>) {
 // There's no rate limit, since one cache may ask for a whole country, and asking more often doesn't
 // store more.
 fn send_file(_: Anyone<NoLimit>, edit out: http.Stream, form: Name, file: Name, request: Request) {
+  // Nothing is sent but the offered version, with the headers for its grant.
+  claim before contents.send(_, _, id, version, sent_headers, _) {
+    any save_offer(offered_form, offered_file, _) returned offered {
+      (offered_form, offered_file, offered.id) == (form, file, id)
+        and identical(offered.version, version)
+        and any reuse.headers_for(grant, _) returned made {
+          grant == offered.grant and made == sent_headers
+        }
+    }
+  }
+
   // The request's conditions are only looked at afterward, so a 304 makes the same promise as
   // a 200.
   offer = save_offer(form, file, holder_of(request, form, file))
@@ -58,10 +70,24 @@ pub fn path_of(form: Str, file: Str) -> Text { "/files/{form}/{file}" }
 data Offer { id: Text, version: Version, grant: Grant? }
 
 fn save_offer(form: Str, file: Str, holder: Holder?) -> Offer {
-  database.change(
-    rules.no_caller(),
-    (state, tx) => make_offer(edit state, form, file, holder, tx.now),
-  ) catch error.Error { status: 503 | 507, .. } {
+  claim if succeeds {
+    any make_offer(_, offered_form, offered_file, _, _) returned made {
+      (offered_form, offered_file) == (form, file) and identical(made, result)
+    }
+  }
+
+  // There's only a grant if its transaction was saved.
+  claim if succeeds and result.grant is not none {
+    any saved_state.Database<State>.change<Offer>(_, _, _) returned saved {
+      identical(saved, result)
+    }
+  }
+
+  database.change(rules.no_caller(), (state, tx) => {
+    claim state.is_up_to_date(form, tx.now)
+
+    make_offer(edit state, form, file, holder, tx.now)
+  }) catch error.Error { status: 503 | 507, .. } {
     // The store is full or busy. People still need their forms, so send one that nobody may keep.
     var unsaved = copy database.state().value
 

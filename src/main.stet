@@ -11,6 +11,7 @@ import server/saved_state_disk
 import ./caches
 import ./changes
 import ./circulation
+import ./contents
 import ./downloads
 import ./forms
 import ./schedule
@@ -20,6 +21,9 @@ import ./versions
 // No other route can end a promise early, so the claims on this function cover every clearing.
 claim never uses circulation.Circulation.clear except [schedule.record_clearing]
 claim never uses schedule.record_clearing except [changes.record_clearing]
+
+// Nor can another send a file, which it might do without saving a promise.
+claim never uses contents.send except [downloads.send_file, versions.preview]
 
 fn add_routes(edit router: http.Router<Text>) {
   forms.add_routes(edit router)

@@ -105,6 +105,8 @@ fn list_versions(editor: SignedIn<Text>, form: Name, wanted: WantedPage) -> Vers
 
 // No cache may keep this response, so it makes no promise.
 fn preview(_: SignedIn<Text>, edit out: http.Stream, form: Name, id: Str, request: Request) {
+  claim before contents.send(_, _, _, _, headers, _) { headers == reuse.no_reuse }
+
   version = database.state().version(form, id)
   contents.send(request, edit out, id, version, reuse.no_reuse, () => true)
 }
