@@ -5,7 +5,9 @@
 // back can't undo it.
 import error
 import ./circulation { Holder, Promise, Stage }
-import ./state { accounts_for_old_versions, Change, Name, Remark, State }
+import ./state {
+  accounts_for_old_versions, Change, Name, only_changes_move_versions, Remark, State,
+}
 
 // Every download looks at all of its form's pending changes.
 const max_pending_changes = 100
@@ -31,6 +33,7 @@ pub fn add_change(
   spec up_to_date = state
   for version_id in version_ids {
     invariant only_moved_stages(state, up_to_date)
+    invariant only_moved_drafts(state, up_to_date)
 
     move_version(edit state, form, version_id, :scheduled)
   }
@@ -50,6 +53,7 @@ pub fn cancel_change(edit state: State, form: Str, id: Str, now: Moment) -> List
   spec up_to_date = state
   for version_id in change.new_versions {
     invariant only_moved_stages(state, up_to_date)
+    invariant only_moved_drafts(state, up_to_date)
 
     move_version(edit state, form, version_id, :draft)
   }
@@ -268,6 +272,7 @@ pub spec fn is_in_use(state: State, form: Str, id: Str, files: [Name], moment: M
 pub fn apply_due_changes(edit state: State, form: Str, now: Moment) {
   claim only_moved_stages(state, old state)
   claim only_applied_due_changes(state, old state, form, now)
+  claim only_changes_move_versions(old state, state)
   claim state.is_up_to_date(form, now)
   claim if (old state).is_up_to_date(form, now) { identical(state, old state) }
 
@@ -276,6 +281,7 @@ pub fn apply_due_changes(edit state: State, form: Str, now: Moment) {
   for done, ((_, id), change) in in_order {
     invariant only_moved_stages(state, old state)
     invariant only_applied_due_changes(state, old state, form, now)
+    invariant only_changes_move_versions(old state, state)
     invariant if (old state).is_up_to_date(form, now) { identical(state, old state) }
     invariant every i in 0..done {
       state.changes.row(in_order[i].0) is some(saved) and not (saved.is_pending and saved.at <= now)
@@ -302,7 +308,7 @@ fn take_effect(edit state: State, form: Str, change: Change) -> Change {
   ending: Stage = if change.withdrawal_reason is none { :replaced } else { :withdrawn }
   for done, file in change.files {
     invariant only_moved_stages(state, old state)
-    invariant only_moved_versions_of(change, state, old state, form)
+    invariant only_moved_versions_of(Change { ..change, new_versions: [] }, state, old state, form)
     invariant every i in 0..done { not state.serves(form, change.files[i]) }
 
     if state.current_version(form, file) is some((old_id, _)) {
@@ -352,14 +358,26 @@ spec fn only_moved_stages(after: State, before: State) -> Bool {
   }
 }
 
+spec fn only_moved_drafts(after: State, before: State) -> Bool {
+  every key: (Text, Text) {
+    if after.versions.row(key) is some(later)
+        and later.circulation.stage is not :draft | :scheduled {
+      before.versions.row(key)?.circulation.stage == later.circulation.stage
+    }
+  }
+}
+
 // Each version is at the stage that it was, unless the change publishes or ends it.
 spec fn only_moved_versions_of(change: Change, after: State, before: State, form: Str) -> Bool {
   every key: (Text, Text) {
     if before.versions.row(key) is some(earlier)
         and after.versions.row(key)?.circulation.stage != earlier.circulation.stage {
       key.0 == form
-        and (change.new_versions.has(key.1)
-          or (earlier.circulation.stage is :current and change.files.has(earlier.file)))
+        and if after.versions.row(key)?.circulation.stage == :current {
+          change.new_versions.has(key.1)
+        } else {
+          earlier.circulation.stage is :current and change.files.has(earlier.file)
+        }
     }
   }
 }

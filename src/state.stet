@@ -225,6 +225,14 @@ pub State is saved_state.Stored {
       tx.keeps_rule("a change that has taken effect is never edited or removed", stays_in_effect)
     proved require kept_stays_in_effect
 
+    never_early = changes.all_changes(before.changes, (_, _, new_row) => {
+      change = new_row else return true
+      change.is_pending or change.at <= tx.now
+    })
+
+    kept_never_early = tx.keeps_rule("a change never takes effect before its time", never_early)
+    proved require kept_never_early
+
     changed_together = changes.all_changes(before.changes, ((form, _), _, new_row) => {
       change = new_row else return true
       change.is_pending or change.new_versions.all(id => {
@@ -239,8 +247,9 @@ pub State is saved_state.Stored {
     )
     proved require kept_changed_together
 
-    // This is only proved. Checking it at each save would mean searching a file's versions twice.
+    // These are only proved. Checking them at each save would take a second search of the versions.
     if not tx.skips_proof {
+      proved require only_changes_move_versions(before, after)
       proved require every key: (Text, Text) {
         if changes.row(key) is some(change)
             and not change.is_pending
@@ -308,7 +317,7 @@ pub State is saved_state.Stored {
         old_row is some(earlier)
           and new_row is some(later)
           and earlier.at <= tx.now
-          and not later.is_pending
+          and later.is_applied(earlier)
       })
 
     tx.guard_rule(
@@ -331,6 +340,27 @@ pub spec fn accounts_for_old_versions(
       (earlier.circulation.stage is not :current
           or after.versions.row((form, id))?.circulation.stage is some(:replaced | :withdrawn))
         and (change.old_versions.has(id) or not earlier.circulation.may_be_held_after(change.at))
+    }
+  }
+}
+
+// A version only starts or stops being served through a change that takes effect at the same time.
+// So a form can't go ahead of the sheets that are scheduled with it.
+pub spec fn only_changes_move_versions(before: State, after: State) -> Bool {
+  every key: (Text, Text) {
+    if after.versions.row(key) is some(later)
+        and later.circulation.stage is not :draft | :scheduled
+        and before.versions.row(key)?.circulation.stage != later.circulation.stage {
+      any id: Text {
+        after.changes.row((key.0, id)) is some(change)
+          and not change.is_pending
+          and before.changes.row((key.0, id))?.is_pending != false
+          and if later.circulation.stage is :current {
+            change.new_versions.has(key.1)
+          } else {
+            change.files.has(later.file)
+          }
+      }
     }
   }
 }

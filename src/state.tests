@@ -107,10 +107,22 @@ test "a change that has taken effect is never edited or removed" {
   expect rule_broken_in(before, "ann", state => state.changes.remove(key)).contains("never edited")
 }
 
+test "a change never takes effect before its time" {
+  for (second, rule) in [(10, "none"), (11, "a change never takes effect before")] {
+    applied = Change { at: at(second), files: [], new_versions: [], is_pending: false }
+    expect broken_rule("ann", version_after([]), state => state.changes.put(key, applied))
+      .starts_with(rule)
+  }
+}
+
 test "a change that has taken effect has published all its versions" {
   broken = broken_rule("ann", version_after(served), state => {
     state.versions.put(("w4", "2"), version_after([:scheduled]))
-    _ = state.changes.update(key, change => change.is_pending = false)
+    _ = state.changes.update(key, change => change = Change {
+      ..change,
+      at: at(10),
+      is_pending: false,
+    })
   })
 
   expect broken.contains("all its versions")
@@ -220,4 +232,16 @@ test "only editors publish or withdraw anything" {
   })
 
   expect broken.contains("only editors")
+}
+
+test "a download may apply a due change, but only as it was scheduled" {
+  due = Change { at: at(5), files: ["form.pdf"], new_versions: [] }
+  var before = State {}
+  before.changes.put(key, due)
+  applied = Change { ..due, is_pending: false }
+  expect rule_broken_in(before, "", state => state.changes.put(key, applied)) == "none"
+  for altered in [Change { ..applied, at: at(4) }, Change { ..applied, files: ["sheet.pdf"] }] {
+    expect rule_broken_in(before, "", state => state.changes.put(key, altered))
+      .contains("only editors")
+  }
 }
