@@ -10,12 +10,17 @@ type File = form | sheet
 type Client = public | east | west
 type Seconds = Int where 0 <= it <= 12
 
+type Timing = after(Seconds) | immediately | when_copies_expire
+
 type Step =
   | download(File, Client)
   | revalidate(File, Client)
   | download_all
   | schedule(File, Seconds)
   | schedule_both(Seconds)
+  | schedule_untimed(File)
+  | schedule_both_untimed
+  | move(Timing)
   | cancel
   | publish(File)
   | withdraw(File)
@@ -38,8 +43,15 @@ type Model {
   copies: List<HeldCopy> = [],
 }
 
+// Every version of these files that has been served.
+fn Model.ids_of(self, files: [File]) -> List<Text> {
+  @served.filter(((file, _)) => files.has(file)).map(((_, id)) => id)
+}
+
+fn Model.copies_of(self, ids: [Text]) -> List<HeldCopy> { @copies.filter(held => ids.has(held.id)) }
+
 fn Model.replace(edit self, files: [File], new_ids: Map<File, Text>) -> List<Text> {
-  old_ids = @served.filter(((file, _)) => files.has(file)).map(((_, id)) => id)
+  old_ids = @ids_of(files)
   for file in files { _ = @current.swap_remove(file) }
   for file, id in new_ids {
     @current[file] = id
@@ -75,19 +87,65 @@ fn Model.download(edit self, file: File, holder: Client, client: TestClient, sec
   @copies.push(HeldCopy { id, holder, until })
 }
 
-fn Model.schedule(edit self, files: [File], at: Moment) {
-  new_ids = Map.of(files, file => (file, scenes.add_draft("w4", file.name, file.name)))
-  reply = scenes.schedule_at("w4", new_ids.values(), at)
-  clashes = @changes.any(other => other.at == at and files.any(file => other.new_ids.has(file)))
-  expect reply.status() == if clashes { 409 } else { 201 }
-  if not clashes { @changes.push(ModelChange { reply, at, new_ids }) }
+// The members of a request's body that ask for this timing.
+fn Timing.members(self, second: Moment) -> List<Text> {
+  match self {
+    :after(delay) => ["\"at\":\"{second + 1s * delay}\""]
+    :immediately => [`"immediately":true`]
+    :when_copies_expire => []
+  }
 }
 
-fn Model.publish(edit self, file: File) {
-  reply = scenes.publish("w4", file.name, file.name)
-  new_ids = Map.of_pairs([(file, reply.text_at("new_versions.0"))])
-  old_ids = @replace([file], new_ids)
-  @changes.push(ModelChange { reply, at: scenes.now(), new_ids, old_ids })
+// When a change to these files would be due, or none if it would take effect at once.
+fn Model.due_at(self, files: [File], timing: Timing, second: Moment) -> Moment? {
+  match timing {
+    :after(delay) => second + 1s * delay
+    :immediately => none
+    :when_copies_expire => @copies_of(@ids_of(files)).map(held => held.until).max()
+  }
+}
+
+// Checks the reply to a request that schedules or moves a change, and returns whether it's
+// accepted.
+fn Model.add_change(
+  edit self,
+  reply: Reply,
+  status: Int,
+  new_ids: Map<File, Text>,
+  timing: Timing,
+  second: Moment,
+) -> Bool {
+  files = new_ids.keys()
+  due_at = @due_at(files, timing, second)
+  clashes = @changes.any(other => other.at == due_at and files.any(file => other.new_ids.has(file)))
+  expect reply.status() == if clashes { 409 } else { status }
+  if clashes { return false }
+
+  at = scenes.time_in(reply, "at")
+  if due_at is none {
+    expect second - 500ms <= at <= scenes.now()
+    old_ids = @replace(files, new_ids)
+    @changes.push(ModelChange { reply, at, new_ids, old_ids })
+  } else {
+    expect at == due_at
+    @changes.push(ModelChange { reply, at, new_ids })
+  }
+
+  true
+}
+
+fn Model.schedule(edit self, files: [File], timing: Timing, second: Moment) {
+  new_ids = Map.of(files, file => (file, scenes.add_draft("w4", file.name, file.name)))
+  members = timing.members(second).map(member => ",{member}").join("")
+  _ = @add_change(scenes.post_change("w4", new_ids.values(), members), 201, new_ids, timing, second)
+}
+
+// Moves the pending change that's due last.
+fn Model.move(edit self, timing: Timing, second: Moment) {
+  change = @changes.remove(@changes.find_last_where(each => each.old_ids is none) else return)
+  path = "/forms/w4/changes/{change.reply.text_at("id")}"
+  reply = scenes.editor().patch(path, "\{{timing.members(second).join(",")}}")
+  if not @add_change(reply, 200, change.new_ids, timing, second) { @changes.push(change) }
 }
 
 fn Model.take_step(edit self, step: Step, clients: [TestClient], second: Moment) {
@@ -98,13 +156,16 @@ fn Model.take_step(edit self, step: Step, clients: [TestClient], second: Moment)
     :download_all => for file in File.all {
       for who in [Client.east, :west] { @download(file, who, clients[Int(who)], second) }
     }
-    :schedule(file, delay) => @schedule([file], second + 1s * delay)
-    :schedule_both(delay) => @schedule(File.all, second + 1s * delay)
+    :schedule(file, delay) => @schedule([file], :after(delay), second)
+    :schedule_both(delay) => @schedule(File.all, :after(delay), second)
+    :schedule_untimed(file) => @schedule([file], :when_copies_expire, second)
+    :schedule_both_untimed => @schedule(File.all, :when_copies_expire, second)
+    :move(timing) => @move(timing, second)
     :cancel => if @changes.find_where(change => change.old_ids is none) is some(i) {
       id = @changes.remove(i).reply.text_at("id")
       expect scenes.editor().delete("/forms/w4/changes/{id}").status() == 204
     }
-    :publish(file) => @publish(file)
+    :publish(file) => @schedule([file], :immediately, second)
     :withdraw(file) => {
       reply = scenes.withdraw_files([file.name])
       old_ids = @replace([file], Map())
@@ -146,13 +207,12 @@ fn Model.compare_report(self, change: ModelChange) {
   report = scenes.report(change.reply)
   reached_at = scenes.time_in(report, "reaches_everyone_at")
   old_ids = change.old_ids else {
-    ids = @served.filter(((file, _)) => change.new_ids.has(file)).map(((_, id)) => id)
-    ends = @copies.filter(held => ids.has(held.id)).map(held => held.until)
+    ends = @copies_of(@ids_of(change.new_ids.keys())).map(held => held.until)
     expect report.text_at("status") == "scheduled" and reached_at == (ends + [change.at]).max()
     return
   }
 
-  old_copies = @copies.filter(held => old_ids.has(held.id))
+  old_copies = @copies_of(old_ids)
   if old_copies.map(held => held.until).max() is some(latest) {
     expect report.text_at("status") == "old_copies_remain" and reached_at == latest
   } else {
@@ -173,7 +233,7 @@ fn play(steps: [Step]) {
     var model = Model {}
     scenes.set_reuse("w4", model.reuse)
     clients = [anonymous(), scenes.register_cache("east"), scenes.register_cache("west")]
-    for file in File.all { model.publish(file) }
+    for file in File.all { model.schedule([file], :immediately, scenes.align_clock()) }
 
     // Random steps seldom leave copies of two versions in use, so begin with those.
     for step in [Step.download_all, :publish(:form), :download_all] + steps {
@@ -210,5 +270,20 @@ test "the server agrees with that list through every kind of step" with scenario
     :clear(:public),
     :publish(:form),
     :pause(12),
+  ])
+}
+
+test "the server agrees with that list as changes are moved, and given no time" with scenarios {
+  play([
+    :schedule_untimed(:form),
+    :schedule_both_untimed,  // The form already changes then.
+    :schedule(:form, 9),
+    :move(:after(12)),  // So it does then.
+    :move(:after(3)),
+    :download(:form, :public),
+    :move(:when_copies_expire),
+    :move(:immediately),
+    :pause(12),
+    :schedule_both_untimed,  // No copy is left, so this is at once.
   ])
 }
