@@ -2,6 +2,7 @@
 //
 // The model counts whole seconds. Each step is taken half a second before one, so that the
 // milliseconds that requests take don't matter.
+import json { Json }
 import sim
 import server/scenarios { Reply, TestClient, anonymous, power_loss, start, wait }
 import ./scenes
@@ -24,23 +25,31 @@ type Step =
   | cancel
   | publish(File)
   | withdraw(File)
+  | withdraw_all
   | clear(Client)
+  | clear_earlier(Client)
   | set_reuse(Seconds)
   | pause(Seconds)
   | crash
 
 type Steps = List<Step> where it.size <= 20
 
-// `old_ids` is every version of the change's files that was served before it.
-data ModelChange { reply: Reply, at: Moment, new_ids: Map<File, Text>, old_ids: List<Text>? = none }
-data HeldCopy { id: Text, holder: Client, until: Moment }
+// Once it has taken effect, it has the versions that it `replaced`.
+data ModelChange { reply: Reply, at: Moment, new_ids: Map<File, Text>, replaced: Replaced? = none }
+
+// `ids` is every version of the files that has been served. Those `in_use` were still being served
+// at the change, or had a copy that outlasted it.
+data Replaced { ids: List<Text>, in_use: List<Text> }
+data HeldCopy { id: Text, file: File, holder: Client, until: Moment }
 
 type Model {
   reuse: Int = 20,
   served: List<(File, Text)> = [],  // oldest first
   current: Map<File, Text> = Map(),
   changes: List<ModelChange> = [],
-  copies: List<HeldCopy> = [],
+  contents: Map<Text, Text> = Map(),  // by version
+  copies: List<HeldCopy> = [],        // those that are still valid
+  handed_out: List<HeldCopy> = [],    // every one, apart from those that were cleared
 }
 
 // Every version of these files that has been served.
@@ -50,15 +59,23 @@ fn Model.ids_of(self, files: [File]) -> List<Text> {
 
 fn Model.copies_of(self, ids: [Text]) -> List<HeldCopy> { @copies.filter(held => ids.has(held.id)) }
 
-fn Model.replace(edit self, files: [File], new_ids: Map<File, Text>) -> List<Text> {
-  old_ids = @ids_of(files)
+fn Model.before_change(self, files: [File], at: Moment) -> Replaced {
+  ids = @ids_of(files)
+  in_use = ids.filter(
+    id => @current.values().has(id) or @handed_out.any(held => held.id == id and held.until > at)
+  )
+  Replaced { ids, in_use }
+}
+
+fn Model.replace(edit self, files: [File], new_ids: Map<File, Text>, at: Moment) -> Replaced {
+  replaced = @before_change(files, at)
   for file in files { _ = @current.swap_remove(file) }
   for file, id in new_ids {
     @current[file] = id
     @served.push((file, id))
   }
 
-  old_ids
+  replaced
 }
 
 fn Model.advance_to(edit self, second: Moment) {
@@ -66,8 +83,8 @@ fn Model.advance_to(edit self, second: Moment) {
   @changes.sort_by(change => change.at)
   for i in 0..@changes.size {
     change = copy @changes[i]
-    if change.old_ids is none and change.at < second {
-      @changes[i].old_ids = @replace(change.new_ids.keys(), change.new_ids)
+    if change.replaced is none and change.at < second {
+      @changes[i].replaced = @replace(change.new_ids.keys(), change.new_ids, change.at)
     }
   }
 }
@@ -79,12 +96,15 @@ fn Model.download(edit self, file: File, holder: Client, client: TestClient, sec
     return
   }
 
-  expect reply.status() == 304 or reply.body == file.name
-  pending = @changes.filter(change => change.old_ids is none)
+  expect reply.header("etag") == "\"{id}\""
+  expect reply.status() == 304 or reply.body == @contents[id]
+  pending = @changes.filter(change => change.replaced is none)
   until =
     (pending.map(change => change.at) + [second + 1s * @reuse]).min() else panic("never empty")
   expect scenes.max_age(reply) == (until - second).seconds()
-  @copies.push(HeldCopy { id, holder, until })
+  held = HeldCopy { id, file, holder, until }
+  @copies.push(held)
+  @handed_out.push(held)
 }
 
 // The members of a request's body that ask for this timing.
@@ -124,8 +144,8 @@ fn Model.add_change(
   at = scenes.time_in(reply, "at")
   if due_at is none {
     expect second - 500ms <= at <= scenes.now()
-    old_ids = @replace(files, new_ids)
-    @changes.push(ModelChange { reply, at, new_ids, old_ids })
+    replaced = @replace(files, new_ids, at)
+    @changes.push(ModelChange { reply, at, new_ids, replaced })
   } else {
     expect at == due_at
     @changes.push(ModelChange { reply, at, new_ids })
@@ -135,17 +155,42 @@ fn Model.add_change(
 }
 
 fn Model.schedule(edit self, files: [File], timing: Timing, second: Moment) {
-  new_ids = Map.of(files, file => (file, scenes.add_draft("w4", file.name, file.name)))
+  var new_ids = Map<File, Text>()
+  for file in files {
+    content = "upload {@contents.size}"
+    id = scenes.add_draft("w4", file.name, content)
+    new_ids[file] = id
+    @contents[id] = content
+  }
+
   members = timing.members(second).map(member => ",{member}").join("")
   _ = @add_change(scenes.post_change("w4", new_ids.values(), members), 201, new_ids, timing, second)
 }
 
 // Moves the pending change that's due last.
 fn Model.move(edit self, timing: Timing, second: Moment) {
-  change = @changes.remove(@changes.find_last_where(each => each.old_ids is none) else return)
+  change = @changes.remove(@changes.find_last_where(each => each.replaced is none) else return)
   path = "/forms/w4/changes/{change.reply.text_at("id")}"
   reply = scenes.editor().patch(path, "\{{timing.members(second).join(",")}}")
   if not @add_change(reply, 200, change.new_ids, timing, second) { @changes.push(change) }
+}
+
+fn Model.withdraw(edit self, files: [File], reply: Reply) {
+  at = scenes.now()
+  replaced = @replace(files, Map(), at)
+  @changes.push(ModelChange { reply, at, new_ids: Map(), replaced })
+}
+
+// Clears a cache for the latest change that has taken effect, or for one `back` from that.
+fn Model.clear(edit self, who: Client, back: Int) {
+  change = @changes.filter(each => each.replaced is not none).reversed().get(back) else return
+  expect scenes.mark_cleared(change.reply, who.name).status()
+    == if who is :public { 404 } else { 200 }
+  if who is :public { return }
+  for held in @copies_of(change.replaced?.ids else []).filter(held => held.holder == who) {
+    @copies.retain(other => other != held)
+    @handed_out.retain(other => other != held)
+  }
 }
 
 fn Model.take_step(edit self, step: Step, clients: [TestClient], second: Moment) {
@@ -161,24 +206,15 @@ fn Model.take_step(edit self, step: Step, clients: [TestClient], second: Moment)
     :schedule_untimed(file) => @schedule([file], :when_copies_expire, second)
     :schedule_both_untimed => @schedule(File.all, :when_copies_expire, second)
     :move(timing) => @move(timing, second)
-    :cancel => if @changes.find_where(change => change.old_ids is none) is some(i) {
+    :cancel => if @changes.find_where(change => change.replaced is none) is some(i) {
       id = @changes.remove(i).reply.text_at("id")
       expect scenes.editor().delete("/forms/w4/changes/{id}").status() == 204
     }
     :publish(file) => @schedule([file], :immediately, second)
-    :withdraw(file) => {
-      reply = scenes.withdraw_files([file.name])
-      old_ids = @replace([file], Map())
-      @changes.push(ModelChange { reply, at: scenes.now(), new_ids: Map(), old_ids })
-    }
-    :clear(who) => if @changes.last_where(change => change.old_ids is not none) is some(change) {
-      expect scenes.mark_cleared(change.reply, who.name).status()
-        == if who is :public { 404 } else { 200 }
-      old_ids = change.old_ids else []
-      if who is not :public {
-        @copies.retain(held => held.holder != who or not old_ids.has(held.id))
-      }
-    }
+    :withdraw(file) => @withdraw([file], scenes.withdraw_files([file.name]))
+    :withdraw_all => @withdraw(File.all, scenes.withdraw_files())
+    :clear(who) => @clear(who, 0)
+    :clear_earlier(who) => @clear(who, 1)
     :set_reuse(seconds) => {
       scenes.set_reuse("w4", seconds)
       @reuse = seconds
@@ -198,33 +234,61 @@ fn Model.compare(self) {
     expect (version.text_at("stage") == "current") == is_current
     is_out = not is_current and not @copies.any(held => held.id == id)
     expect version.json_at("is_out_of_circulation") == "{is_out}"
+    if @copies_of([id]).map(held => held.until).max() is some(latest) {
+      expect scenes.time_in(version, "valid_until") == latest
+    }
   }
 
   for change in @changes { @compare_report(change) }
 }
 
+// The parts of a report that are compared as a whole.
+data ModelReport is Json {
+  old_versions: List<Text>,
+  public_copies_valid_until: Moment?,
+  caches_to_clear: List<ListedCache>,
+}
+
+data ListedCache { name: Text, how_to_clear: Text, paths: List<Text>, valid_until: Moment }
+
+fn list_caches(old_copies: [HeldCopy]) -> List<ListedCache> {
+  [Client.east, :west].filter_map(who => {
+    copies = old_copies.filter(held => held.holder == who)
+    files = File.all.filter(file => copies.any(held => held.file == file))
+    ListedCache {
+      name: who.name,
+      how_to_clear: "Purge {who.name}",
+      paths: files.map(file => "/files/w4/{file.name}"),
+      valid_until: try copies.map(held => held.until).max(),
+    }
+  })
+}
+
 fn Model.compare_report(self, change: ModelChange) {
   report = scenes.report(change.reply)
-  reached_at = scenes.time_in(report, "reaches_everyone_at")
-  old_ids = change.old_ids else {
-    ends = @copies_of(@ids_of(change.new_ids.keys())).map(held => held.until)
-    expect report.text_at("status") == "scheduled" and reached_at == (ends + [change.at]).max()
-    return
-  }
-
-  old_copies = @copies_of(old_ids)
-  if old_copies.map(held => held.until).max() is some(latest) {
-    expect report.text_at("status") == "old_copies_remain" and reached_at == latest
+  (status, reached_at) = (report.text_at("status"), scenes.time_in(report, "reaches_everyone_at"))
+  replaced = change.replaced else @before_change(change.new_ids.keys(), change.at)
+  old_copies = @copies_of(replaced.ids)
+  ends = old_copies.map(held => held.until)
+  if change.replaced is none {
+    expect status == "scheduled" and reached_at == (ends + [change.at]).max()
+  } else if ends.max() is some(latest) {
+    expect status == "old_copies_remain" and reached_at == latest
   } else {
-    expect report.text_at("status") == "complete" and reached_at <= scenes.now()
+    expect status == "complete" and reached_at <= scenes.now()
   }
 
-  listed = List.filled_by(
-    Size(report.int_at("caches_to_clear.size")),
-    i => report.text_at("caches_to_clear.{i}.name"),
-  )
-  holders = [Client.east, :west].filter(who => old_copies.any(held => held.holder == who))
-  expect listed == holders.map(who => "{who.name}")
+  // The order of versions and paths means nothing.
+  var reported = json.decode<ModelReport>(report.body)
+  reported.old_versions.sort()
+  for edit cache in reported.caches_to_clear { cache.paths.sort() }
+  public_copies =
+    @handed_out.filter(held => held.holder is :public and replaced.in_use.has(held.id))
+  expect reported == ModelReport {
+    old_versions: replaced.in_use.sorted(),
+    public_copies_valid_until: public_copies.map(held => held.until).max(),
+    caches_to_clear: if change.replaced is none { [] } else { list_caches(old_copies) },
+  }
 }
 
 fn play(steps: [Step]) {
@@ -252,7 +316,7 @@ test "the server agrees with a list of every copy that it has handed out" (steps
   play(steps)
 }
 
-test "the server agrees with that list through every kind of step" with scenarios {
+test "the server agrees with that list through downloads, changes and clearings" with scenarios {
   play([
     :schedule_both(6),
     :revalidate(:form, :public),
@@ -269,6 +333,10 @@ test "the server agrees with that list through every kind of step" with scenario
     :clear(:west),
     :clear(:public),
     :publish(:form),
+    :download_all,
+    :publish(:sheet),
+    :withdraw_all,
+    :clear_earlier(:east),
     :pause(12),
   ])
 }
@@ -278,7 +346,7 @@ test "the server agrees with that list as changes are moved, and given no time" 
     :schedule_untimed(:form),
     :schedule_both_untimed,  // The form already changes then.
     :schedule(:form, 9),
-    :move(:after(12)),  // So it does then.
+    :move(:after(7)),  // That's when the last step's change is due.
     :move(:after(3)),
     :download(:form, :public),
     :move(:when_copies_expire),
