@@ -1,7 +1,8 @@
-// Tests of every route. The first two find the routes by themselves, including any that's added.
+// Tests of every route. All but the last find the routes themselves, including any that's added.
 import server/access_test { Customer }
 import server/request_search
-import server/scenarios { anonymous }
+import server/scenarios { Reply, TestClient, anonymous }
+import server/two_worlds { Worlds }
 import ./scenes {
   add_draft, download, editor, mark_cleared, now, publish, register_cache, schedule_at, set_reuse,
   with_server, withdraw_files,
@@ -33,6 +34,45 @@ fn set_up(name: Str) -> Customer {
 test "a guest is shown no draft, and a forged token signs nobody in" {
   set_time_limit(5m)
   access_test.run(with_server, set_up, [:shared("/*")])
+}
+
+// Has the outsiders make the requests that two_worlds can't make up by itself.
+fn pry(edit worlds: Worlds, outsiders: [TestClient], change: Reply) {
+  path = "/forms/w4/changes/{change.text_at("id")}"
+  for client in outsiders { _ = (client.patch(path, "\{}"), client.delete(path)) }
+  worlds.also_get(["/files/w4/form.pdf", "/files/w4/embargoed.pdf"])
+}
+
+test "nobody but an editor can tell that there's a draft" {
+  file = each("form.pdf", "embargoed.pdf")
+  two_worlds.run(with_server, worlds => {
+    set_reuse("w4", 60)
+    published = publish("w4", "form.pdf", "published")
+    outsiders = [anonymous(), register_cache("edge")]
+    _ = worlds.secretly(
+      editor(),
+      outsiders,
+      () => editor().post("/forms/w4/files/{file}", "next year's", :text),
+    )
+    pry(edit worlds, outsiders, published)
+  })
+}
+
+// Shorter periods do tell everyone that a change is coming, and when.
+test "nobody but an editor can tell what a pending change will publish" {
+  two_worlds.run(with_server, worlds => {
+    set_reuse("w4", 3600)
+    _ = publish("w4", "form.pdf", "published")
+    outsiders = [anonymous(), register_cache("edge")]
+    at = now() + 30m
+    change = worlds.secretly_either(
+      editor(),
+      outsiders,
+      () => schedule_at("w4", [add_draft("w4", "form.pdf", "a correction")], at),
+      () => schedule_at("w4", [add_draft("w4", "embargoed.pdf", "a new sheet")], at),
+    )
+    pry(edit worlds, outsiders, change)
+  })
 }
 
 test "no sequence of requests breaks a rule" (seed: request_search.Seed) {
