@@ -110,7 +110,6 @@ pub fn withdraw(
   }
 
   change = Change { at: now, files: files.keys(), new_versions: [], withdrawal_reason: reason }
-
   applied = take_effect(edit state, form, change)
   state.changes.insert((form, id), applied)
 }
@@ -296,6 +295,11 @@ pub fn apply_due_changes(edit state: State, form: Str, now: Moment) {
 
 // Replaces or withdraws the change's files, and returns the change as it's to be saved.
 fn take_effect(edit state: State, form: Str, change: Change) -> Change {
+  // Changes take effect in the order of their times, or an older version would be left on top.
+  proved require every id: Text {
+    if state.changes.row((form, id)) is some(other) and other.is_pending { change.at <= other.at }
+  }
+
   claim only_moved_stages(state, old state)
   claim result.is_applied(change)
   claim has_had_effect(state, old state, form, result)
@@ -358,6 +362,7 @@ spec fn only_moved_stages(after: State, before: State) -> Bool {
   }
 }
 
+// No version has been published or ended.
 spec fn only_moved_drafts(after: State, before: State) -> Bool {
   every key: (Text, Text) {
     if after.versions.row(key) is some(later)
