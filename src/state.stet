@@ -192,6 +192,16 @@ pub State is saved_state.Stored {
       tx.keeps_rule("a version that has ended is never served again", never_served_again)
     proved require kept_never_served_again
 
+    // Going back to a draft would take it off the site with no change, and so with no report.
+    never_unpublished = versions.all_changes(before.versions, (_, old_row, new_row) => {
+      old_row?.circulation.stage != :current
+        or new_row?.circulation.stage is some(:current | :replaced | :withdrawn)
+    })
+
+    kept_never_unpublished =
+      tx.keeps_rule("a version that's served never becomes a draft again", never_unpublished)
+    proved require kept_never_unpublished
+
     stop_at_changes = versions.all_changes(before.versions, ((form, _), old_row, new_row) => {
       later = new_row else return true
       later.circulation.promises.all((holder, promise) => {

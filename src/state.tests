@@ -70,6 +70,12 @@ test "a version that has ended is never served again" {
   expect broken_rule("ann", version_after([]), state => state.versions.remove(key)) != "none"
 }
 
+test "a version that's served never becomes a draft again" {
+  for later in [version_after([]), version_after([:scheduled])] {
+    expect rule_against("ann", version_after(served, 50, []), later).contains("draft again")
+  }
+}
+
 test "a new promise is for a current version, and ends by the next change" {
   expect rule_against("", version_after(served), version_after(served, 100)) == "none"
   expect rule_against("", version_after(served), version_after(served, 101)).contains("next change")
