@@ -335,6 +335,8 @@ test "the server agrees with that list through downloads, changes and clearings"
     :publish(:form),
     :download_all,
     :publish(:sheet),
+    :download(:sheet, :public),
+    :download(:form, :public),
     :withdraw_all,
     :clear_earlier(:east),
     :pause(12),
