@@ -13,19 +13,27 @@
    too, and has to be cleared with it.
 4. **How long is a cache trusted to take?** No allowance is added for a cache that breaks HTTP's
    rules, as by counting a copy's age from the end of a slow download, or serving it stale. The
-   machine's clock is trusted too, except that setting it back never brings an old version back.
+   machine's clock is trusted too, except that setting it back never undoes a change that has been
+   saved as having taken effect. One that falls due while the store is full is served but can't be
+   saved, so that one could be undone.
 
 ## What must always hold
 1. Once a change is scheduled, no new reuse period for that form or its sheets extends beyond it.
 2. Every reuse period that a downloader is told of has been saved first. Confirming that a copy is
    unchanged counts as one.
 3. A promise is never forgotten or shortened. It runs out, or an editor clears the registered cache
-   that holds it.
+   that holds it. A clearing ends only the named cache's promises about that change's old versions.
 4. A version is never declared out of circulation while it's served, or while an uncleared promise
    remains.
 5. A version that has been replaced or withdrawn is never served or promised again.
 6. A form and the sheets that are scheduled with it change at the same moment.
 7. Only editors publish, withdraw or clear anything.
+8. A change takes effect no sooner than its time, and before any later download or report. From then
+   on it's fixed, and its report leaves out no old copy that may still be valid.
+9. A withdrawal leaves none of its files being served.
+10. A version keeps the file name and the bytes that it was uploaded with.
+11. Only editors can see a draft, or what a pending change will publish. Shorter periods do show
+    everyone when a change is coming.
 
 ## Other rules that a user would notice
 - A promise is saved rounded up to a whole second, unless a change comes first. The period that's

@@ -63,25 +63,54 @@ file may be 50 MiB and a reuse period a year. A form may have 10,000 versions an
 changes, and there may be 1,000 caches.
 
 ## What's proved, and what's tested
-Proved for every route, taking the store's word for its tables, and checked again at each save:
+The proofs take the store's word for its tables, and say nothing of a request that panics.
+
+**Proved of everything that any route saves,** and checked again at each save:
+- A version keeps its name, type, size and hash, and its stored bytes are never edited or removed.
 - A new promise is only saved for a version that's being served, and ends by its form's next change.
-- No saved promise is dropped or shortened, except by clearing a registered cache of an ended version.
-- A version that has been replaced or withdrawn stays that way.
+- No saved promise is dropped or shortened, except by clearing a registered cache of an ended
+  version, as of the moment that's recorded. A cache is never removed.
+- A served version never becomes a draft, and one that's been replaced or withdrawn stays that way.
+- A change never takes effect early. When it does, all its new versions have been published, and
+  from then on it's never edited or removed.
+- A withdrawal leaves none of its files being served.
 
-Proved of the functions that decide:
-- A download is offered the current version. Its grant is covered by a promise in the same
-  transaction, and ends by every pending change. The seconds that are worked out from it don't
-  outlast it. Putting them in the headers, and sending those only after the save, is only tested.
-- A version is out of circulation exactly when it has ended, and each of its promises has run out or
-  been cleared.
-- The search for old versions misses none that's served or may be held. Given those versions, the
-  time for reaching everyone is the end of their last promise, or the change's own time if that's
-  later, and no registered cache that holds one is left off the list. Passing them from a change to
-  its report, and each cache's paths, are only tested.
+Two more are proved for every route, and not checked again:
+- A version only starts or stops being served through a change that takes effect in the same save.
+- That change ends the versions that its files were served as, and notes as an old version each that
+  a cache may hold after it.
 
-Checked at each save, and not proved: that only editors publish, withdraw or clear, and that a change
-publishes all its versions.
+**Proved of a download:**
+- Every change that's due takes effect first, in the order of their times. The download is then
+  offered the version that's being served, if there is one.
+- It's only granted a period once a promise that covers it has been saved, and whether or not it
+  turns out to be a 304. The grant ends by every pending change, and the seconds that are worked out
+  from it don't outlast it.
+- The proofs stop where that version and the headers for that grant are handed to `contents.send`,
+  which only this route and the editors' preview call. The headers' text, telling which cache is
+  asking, and sending the right bytes are only tested.
 
-Only tested: that changes take effect on time, that a 304 is a promise, sign-in, and cutting off slow
-downloads. The tests compare the server with a plain model, and try crashes, a bad disk and races.
-test/largest.py runs the built server at its limits.
+**Proved of a change's report,** which is only made once the changes that are due have taken effect:
+- Its old versions are exactly those that the change noted, or while it's pending, those of its
+  files that are served or may be held after it.
+- `reaches_everyone_at` is the end of their last promise, or the change's own time if that's later.
+  `public_copies_valid_until` is the end of their last promise to the public.
+- It's `complete` exactly when the change has taken effect and each of them is out of circulation.
+  That means that it has ended, and each of its promises has run out or been cleared.
+- Once the change has taken effect, `caches_to_clear` has just the caches that may hold one, each
+  with the end of its last promise and every path that it may hold.
+- The reply to a withdrawal accounts for every version that those files have ever been served as.
+- The proofs stop at the report's fields. Its JSON, the spelling of a path, `how_to_clear`, and that
+  nothing is listed twice and no path needlessly, are only tested.
+
+**Proved of a clearing:** it's accepted for any registered cache once the change has taken effect.
+It ends the named cache's promises about the named change's old versions, and touches no other
+promise. No other route clears one.
+
+**Checked at each save, and not proved as a rule:** that only editors publish, withdraw or clear,
+and that one save clears only one cache, of one change's old versions.
+
+**Only tested:** sign-in, that valid uploads, changes and withdrawals are accepted, the time that a
+change is given, cutting off slow downloads, and that no reply to an outsider depends on a draft or
+on what a pending change will publish. The tests compare the server with a plain model, and try
+crashes, a bad disk and races. test/largest.py runs the built server at its limits.

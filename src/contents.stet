@@ -33,7 +33,7 @@ pub fn send(
   headers: CacheHeaders,
   may_go_on: fn() -> Bool,
 ) {
-  // Whatever it sends, a 304 included, has those headers or allows no reuse.
+  // Every way out, including a 304, sets those headers or ones that allow no reuse.
   claim before with_caching(_, used) { used == headers or used == reuse.no_reuse }
   claim if succeeds { with_caching called }
 
