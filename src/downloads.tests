@@ -1,4 +1,4 @@
-import server/scenarios { anonymous, wait, write }
+import server/scenarios { TestClient, anonymous, wait, write }
 import ./scenes {
   add_draft, download, editor, now, publish, register_cache, schedule_at, set_reuse, with_server,
 }
@@ -65,19 +65,33 @@ test "a registered cache may reuse a copy at the file's own path, and those behi
   })
 }
 
+// It's more than a connection's buffers hold, so the server has to wait for its reader.
+fn large_content() -> Text { "x".repeat(400_000) + "the end" }
+
+// Asks for a file, and reads none of it yet.
+fn begin_slow_download(path: Str, client: TestClient) {
+  headers = client.headers.map(((name, value)) => "{name}: {value}\r\n").join("")
+  _ = write("slow", "GET /files/{path} HTTP/1.1\r\nhost: 127.0.0.1\r\n{headers}\r\n", 0s)
+  wait(1s)
+}
+
+type Ending = whole | cut_off
+
+fn finish_slow_download() -> Ending {
+  wait(2s)
+  received = write("slow", "", 5s)[0]
+  if received.end is :truncated { return :cut_off }
+  expect received.body == large_content()
+  :whole
+}
+
 type Interruption = replacement | clearing | withdrawal
 
 test "a slow download outlasts a replacement, but not a clearing or a withdrawal" {
   with_server(() => {
     set_reuse("w4", 60)
-    _ = publish("w4", "form.pdf", "x".repeat(400_000) + "the end")
-    key = register_cache("edge").headers[0].1
-    _ = write(
-      "slow",
-      "GET /files/w4/form.pdf HTTP/1.1\r\nhost: 127.0.0.1\r\nx-cache-key: {key}\r\n\r\n",
-      0s,
-    )
-    wait(1s)
+    _ = publish("w4", "form.pdf", large_content())
+    begin_slow_download("w4/form.pdf", register_cache("edge"))
 
     interruption = each(Interruption.all)
     _ = match interruption {
@@ -86,11 +100,17 @@ test "a slow download outlasts a replacement, but not a clearing or a withdrawal
       :withdrawal => scenes.withdraw_files()
     }
 
-    wait(2s)
-    received = write("slow", "", 5s)[0]
-    match interruption {
-      :replacement => expect received.body.ends_with("the end")
-      :clearing | :withdrawal => expect received.end is :truncated
-    }
+    expect finish_slow_download() == if interruption is :replacement { :whole } else { :cut_off }
+  })
+}
+
+test "a withdrawal cuts off a download of a version that had already been replaced" {
+  with_server(() => {
+    set_reuse("w4", 60)
+    _ = publish("w4", "form.pdf", large_content())
+    begin_slow_download("w4/form.pdf", anonymous())
+    _ = publish("w4", "form.pdf", "wrong too")
+    expect scenes.withdraw_files().status() == 201
+    expect finish_slow_download() is :cut_off
   })
 }
