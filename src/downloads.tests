@@ -114,3 +114,44 @@ test "a withdrawal cuts off a download of a version that had already been replac
     expect finish_slow_download() is :cut_off
   })
 }
+
+type Downloader = public | cache | cache_with_query
+
+type Edit = replace_form | replace_sheet | withdraw_form | withdraw_sheet | withdraw_both
+
+type Edits = List<Edit> where it.size <= 4
+
+fn Edit.make(self) {
+  reply = match self {
+    :replace_form => publish("w4", "form.pdf", "new")
+    :replace_sheet => publish("w4", "sheet.pdf", "new")
+    :withdraw_form => scenes.withdraw_files(["form.pdf"])
+    :withdraw_sheet => scenes.withdraw_files(["sheet.pdf"])
+    :withdraw_both => scenes.withdraw_files()
+  }
+
+  expect reply.status() == 201
+}
+
+test "a slow download is cut off just if its file is withdrawn meanwhile" (
+  downloader: Downloader,
+  is_reusable: Bool,
+  earlier: Edits,
+  meanwhile: Edits,
+) {
+  set_time_limit(2m)
+  with_server(() => {
+    set_reuse("w4", if is_reusable { 60 } else { 0 })
+    for step in [Edit.replace_form, :replace_sheet] + earlier { step.make() }
+    _ = publish("w4", "form.pdf", large_content())
+    match downloader {
+      :public => begin_slow_download("w4/form.pdf", anonymous())
+      :cache => begin_slow_download("w4/form.pdf", register_cache("edge"))
+      :cache_with_query => begin_slow_download("w4/form.pdf?from=mail", register_cache("edge"))
+    }
+
+    for step in meanwhile { step.make() }
+    is_withdrawn = meanwhile.any(step => step is :withdraw_form | :withdraw_both)
+    expect finish_slow_download() == if is_withdrawn { :cut_off } else { :whole }
+  })
+}
