@@ -51,7 +51,10 @@ fn may_finish(state: State, form: Str, offer: Offer) -> Bool {
   life = state.versions.get((form, offer.id))?.circulation else panic("a version is never removed")
   was_cleared =
     offer.grant is some(grant) and life.promises.get(grant.holder)?.cleared_at is not none
-  life.stage is not :withdrawn and not was_cleared
+
+  // A withdrawal only marks the version that's then served, which may be a later one than this.
+  was_withdrawn = state.times_withdrawn(form, offer.version.file) > offer.times_withdrawn
+  not was_withdrawn and not was_cleared
 }
 
 // Who would hold this download's promise, or none if it gets none.
@@ -66,8 +69,9 @@ fn holder_of(request: Request, form: Str, file: Str) -> Holder? {
 
 pub fn path_of(form: Str, file: Str) -> Text { "/files/{form}/{file}" }
 
-// What to send. Without a grant, nobody may keep it.
-data Offer { id: Text, version: Version, grant: Grant? }
+// What to send, and how often its file had been withdrawn by then. Without a grant, nobody may keep
+// it.
+data Offer { id: Text, version: Version, times_withdrawn: Int, grant: Grant? }
 
 fn save_offer(form: Str, file: Str, holder: Holder?) -> Offer {
   claim if succeeds {
@@ -132,12 +136,13 @@ fn make_offer(edit state: State, form: Str, file: Str, holder: Holder?, now: Mom
 
   schedule.apply_due_changes(edit state, form, now)
   (id, version) = state.current_version(form, file) else fail why_missing(state, form, file)
-  promised = holder else return Offer { id, version, grant: none }
-  Offer { id, version, grant: promise(edit state, form, id, promised, now) }
+  times_withdrawn = state.times_withdrawn(form, file)
+  promised = holder else return Offer { id, version, times_withdrawn, grant: none }
+  Offer { id, version, times_withdrawn, grant: promise(edit state, form, id, promised, now) }
 }
 
 fn why_missing(state: State, form: Str, file: Str) -> error.Error {
-  if state.versions.count_by(it => it.withdrawn, (form, file)) > 0 {
+  if state.times_withdrawn(form, file) > 0 {
     error.new(410, "this file has been withdrawn", code: "withdrawn")
   } else {
     error.not_found("there's no such file")

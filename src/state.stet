@@ -137,6 +137,11 @@ pub fn State.current_version(self, form: Str, file: Str) -> (Text, Version)? {
   (id, version)
 }
 
+// How often a withdrawal has stopped this file from being served.
+pub fn State.times_withdrawn(self, form: Str, file: Str) -> Int {
+  @versions.count_by(it => it.withdrawn, (form, file))
+}
+
 pub fn State.pending_changes(self, form: Str) -> List<Change> {
   // The code and the rules both call this, so only this claim would notice one that it missed.
   claim every id: Text {
