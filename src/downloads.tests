@@ -115,6 +115,32 @@ test "a withdrawal cuts off a download of a version that had already been replac
   })
 }
 
+test "a cache that's been listed for clearing isn't refilled before that's recorded" {
+  with_server(() => {
+    set_reuse("w4", 60)
+    _ = publish("w4", "form.pdf", large_content())
+    begin_slow_download("w4/form.pdf", register_cache("edge"))
+    change = publish("w4", "form.pdf", "new")
+    expect change.text_at("caches_to_clear.0.name") == "edge"
+
+    // The editor clears the cache by hand here, and only then says so.
+    ending = finish_slow_download()
+    expect scenes.mark_cleared(change, "edge").text_at("status") == "complete"
+    expect ending is :cut_off
+  })
+}
+
+test "a cache whose promise has run out isn't refilled after a clearing" {
+  with_server(() => {
+    set_reuse("w4", 1)
+    _ = publish("w4", "form.pdf", large_content())
+    begin_slow_download("w4/form.pdf", register_cache("edge"))
+    wait(2s)
+    expect scenes.mark_cleared(publish("w4", "form.pdf", "new"), "edge").status() == 200
+    expect finish_slow_download() is :cut_off
+  })
+}
+
 type Downloader = public | cache | cache_with_query
 
 type Edit = replace_form | replace_sheet | withdraw_form | withdraw_sheet | withdraw_both
