@@ -143,41 +143,57 @@ test "a cache whose promise has run out isn't refilled after a clearing" {
 
 type Downloader = public | cache | cache_with_query
 
-type Edit = replace_form | replace_sheet | withdraw_form | withdraw_sheet | withdraw_both
+type Step =
+  | replace_form
+  | replace_sheet
+  | withdraw_form
+  | withdraw_sheet
+  | withdraw_both
+  | clear_latest_change
+  | pause
 
-type Edits = List<Edit> where it.size <= 4
+type Steps = List<Step> where it.size <= 4
 
-fn Edit.make(self) {
+fn Step.perform(self) {
   reply = match self {
     :replace_form => publish("w4", "form.pdf", "new")
     :replace_sheet => publish("w4", "sheet.pdf", "new")
     :withdraw_form => scenes.withdraw_files(["form.pdf"])
     :withdraw_sheet => scenes.withdraw_files(["sheet.pdf"])
     :withdraw_both => scenes.withdraw_files()
+    :clear_latest_change => {
+      id = editor().get("/forms/w4/changes").text_at("changes.0.id")
+      editor().post("/forms/w4/changes/{id}/clearings", `{"cache":"edge"}`)
+    }
+    :pause => return wait(3s)
   }
 
-  expect reply.status() == 201
+  expect reply.status() == if self is :clear_latest_change { 200 } else { 201 }
 }
 
-test "a slow download is cut off just if its file is withdrawn meanwhile" (
-  downloader: Downloader,
+test "a slow download never delivers a withdrawn file, or a copy that a cache could be cleared of" (
   is_reusable: Bool,
-  earlier: Edits,
-  meanwhile: Edits,
+  earlier: Steps,
+  meanwhile: Steps,
 ) {
   set_time_limit(2m)
+  downloader = each(Downloader.all)
   with_server(() => {
     set_reuse("w4", if is_reusable { 60 } else { 0 })
-    for step in [Edit.replace_form, :replace_sheet] + earlier { step.make() }
+    edge = register_cache("edge")
+    for step in [Step.replace_form, :replace_sheet] + earlier { step.perform() }
     _ = publish("w4", "form.pdf", large_content())
     match downloader {
       :public => begin_slow_download("w4/form.pdf", anonymous())
-      :cache => begin_slow_download("w4/form.pdf", register_cache("edge"))
-      :cache_with_query => begin_slow_download("w4/form.pdf?from=mail", register_cache("edge"))
+      :cache => begin_slow_download("w4/form.pdf", edge)
+      :cache_with_query => begin_slow_download("w4/form.pdf?from=mail", edge)
     }
 
-    for step in meanwhile { step.make() }
+    for step in meanwhile { step.perform() }
     is_withdrawn = meanwhile.any(step => step is :withdraw_form | :withdraw_both)
-    expect finish_slow_download() == if is_withdrawn { :cut_off } else { :whole }
+    may_be_cleared = downloader is :cache and meanwhile.has(:replace_form)
+
+    // Every other download has to finish.
+    expect finish_slow_download() == if is_withdrawn or may_be_cleared { :cut_off } else { :whole }
   })
 }
