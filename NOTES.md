@@ -50,7 +50,9 @@
   told not to keep the copy. A key that isn't known gets 403.
 - A promise belongs to the cache whose key was sent, so a stolen key's copies would count as cleared
   with that cache. A cache can be given a new key, but is never removed.
-- A download that's under way is cut off if its file is withdrawn, or its cache is cleared of it.
+- A download that's under way is cut off if its file is withdrawn. One that a registered cache may
+  keep is also cut off once its version has been replaced, so that it can't refill the cache after a
+  clearing.
 - If the store is full or too busy to save a promise, the file is sent with `no-store`. So is every
   refusal.
 - A range is only sent with `If-Range`. Copies are confirmed by their `ETag`, and never by date.

@@ -48,13 +48,13 @@ fn send_file(_: Anyone<NoLimit>, edit out: http.Stream, form: Name, file: Name, 
 
 // A slow download mustn't deliver a withdrawn file, or refill a cache that has been cleared.
 fn may_finish(state: State, form: Str, offer: Offer) -> Bool {
-  life = state.versions.get((form, offer.id))?.circulation else panic("a version is never removed")
-  was_cleared =
-    offer.grant is some(grant) and life.promises.get(grant.holder)?.cleared_at is not none
-
   // A withdrawal only marks the version that's then served, which may be a later one than this.
   was_withdrawn = state.times_withdrawn(form, offer.version.file) > offer.times_withdrawn
-  not was_withdrawn and not was_cleared
+
+  // An editor may clear a cache by hand as soon as the version has ended, and only says so later.
+  life = state.versions.get((form, offer.id))?.circulation else panic("a version is never removed")
+  may_be_cleared = offer.grant?.holder is some(:cache(_)) and life.stage.has_ended()
+  not was_withdrawn and not may_be_cleared
 }
 
 // Who would hold this download's promise, or none if it gets none.

@@ -87,11 +87,13 @@ fn finish_slow_download() -> Ending {
 
 type Interruption = replacement | clearing | withdrawal
 
-test "a slow download outlasts a replacement, but not a clearing or a withdrawal" {
+test "a slow download only outlasts a replacement or a clearing if it isn't a registered cache's" {
   with_server(() => {
     set_reuse("w4", 60)
     _ = publish("w4", "form.pdf", large_content())
-    begin_slow_download("w4/form.pdf", register_cache("edge"))
+    edge = register_cache("edge")
+    is_cache = each(false, true)
+    begin_slow_download("w4/form.pdf", if is_cache { edge } else { anonymous() })
 
     interruption = each(Interruption.all)
     _ = match interruption {
@@ -100,7 +102,8 @@ test "a slow download outlasts a replacement, but not a clearing or a withdrawal
       :withdrawal => scenes.withdraw_files()
     }
 
-    expect finish_slow_download() == if interruption is :replacement { :whole } else { :cut_off }
+    is_cut_off = is_cache or interruption is :withdrawal
+    expect finish_slow_download() == if is_cut_off { :cut_off } else { :whole }
   })
 }
 
