@@ -6,7 +6,8 @@
    of all of them. Forms that share a sheet have to go in one group.
 2. **May a change be scheduled before the promises already made run out?** Here it may, and the
    editor is told when it will really have reached everyone. Until then someone may hold a new form
-   with an old sheet. A change that's given no time avoids that.
+   with an old sheet. A change that's given no time avoids that for the files that it replaces. It
+   doesn't wait for old copies of a sheet that an earlier change replaced.
 3. **Does clearing a registered cache cover the copies that it has handed on?** It couldn't, so a
    registered cache is allowed to reuse its copy, and those behind it are told to ask each time.
    That takes a cache that reads `CDN-Cache-Control`. Another CDN behind it would read that header
@@ -16,6 +17,27 @@
    machine's clock is trusted too, except that setting it back never undoes a change that has been
    saved as having taken effect. One that falls due while the store is full is served but can't be
    saved, so that one could be undone.
+5. **How many files can one form really have, and how many caches?** README.md's limits can't all be
+   reached at once. If 1,000 caches have each fetched every file, withdrawing 500 files works, but
+   600 gets 413, and they have to be withdrawn in batches. If 3,000 such files fall due together,
+   that form's downloads, withdrawals and cancellations all get 413 from then on, though 2,000 work.
+   Either the limits come down, as to 50 caches or 250 files in a form, or promises need a table of
+   their own and reports need pages.
+6. **Should a withdrawal hold back the file's pending changes?** Here it leaves them in place, and
+   its reply doesn't mention them. So next year's form still goes out on time, even if it has the
+   same misprint, and replaces any correction that was published meanwhile.
+7. **Must a withdrawal work when the disk has no room at all?** It works when memory is full. But if
+   it can't be saved, it gets 507 and the file is still sent, with `no-store`. A report gets 507 too
+   while a change is due. Stopping the file without saving that would only last until a restart.
+8. **Is a cache's key proof enough of who holds a copy?** Here it is, so a stolen key's copies count
+   as cleared with that cache, and a report can say `complete` while they're valid. The alternative
+   is that replacing a key turns its promises into public ones, which no clearing ends.
+9. **Does a download that's under way count as circulation?** Here only promises do. So a public
+   download of a replaced version may finish after that's been declared out. And a download that's
+   cut off still delivers what's already on its way, which can be all of a file under about 300 KB.
+10. **Will a file be replaced thousands of times within one reuse period?** Each change keeps its own
+    list of old versions, so 10,000 such changes take about 1.5 GB. Working the lists out for each
+    report would save that.
 
 ## What must always hold
 1. Once a change is scheduled, no new reuse period for that form or its sheets extends beyond it.
@@ -42,19 +64,20 @@
 - Lowering a form's `reuse_seconds`, or moving or canceling a change, affects only later promises.
 - A change's old versions include earlier ones of the same files that a cache may still hold.
 - Two changes can't replace the same file at the same moment.
-- A withdrawal leaves pending changes in place, so a withdrawn file comes back with its next version.
+- A withdrawn file comes back with its next version.
 - A version that has ended can't be scheduled again. To go back to it, upload it again.
 - A clearing is the editor's word, and counts from when it's recorded. It's refused until the change
   has taken effect.
 - A registered cache that asks by any other address than the file's plain path, as with a query, is
   told not to keep the copy. A key that isn't known gets 403.
-- A promise belongs to the cache whose key was sent, so a stolen key's copies would count as cleared
-  with that cache. A cache can be given a new key, but is never removed.
+- A promise belongs to the cache whose key was sent. A cache can be given a new key, but is never
+  removed.
 - A download that's under way is cut off if its file is withdrawn. One that a registered cache may
   keep is also cut off once its version has been replaced, so that it can't refill the cache after a
   clearing.
 - If the store is full or too busy to save a promise, the file is sent with `no-store`. So is every
   refusal.
 - A range is only sent with `If-Range`. Copies are confirmed by their `ETag`, and never by date.
+- A request that's marked as a prefetch gets 403, since a download saves a promise.
 - Files are sent as attachments, and HTML or scripts as plain text.
 - Every editor may do everything. Nothing that was uploaded is ever deleted.
