@@ -60,7 +60,8 @@ A change's report has:
 
 Lists of forms, versions and changes take `limit`, and `from`, which is the last page's `next`. A
 file may be 50 MiB and a reuse period a year. A form may have 10,000 versions and 100 pending
-changes, and there may be 1,000 caches.
+changes, and there may be 1,000 caches. Those don't all hold at once: keep a form's files times the
+caches that fetch them under 500,000, which nothing checks (question 5 in NOTES.md).
 
 ## What's proved, and what's tested
 The proofs take the store's word for its tables, and say nothing of a request that panics.
@@ -73,7 +74,7 @@ The proofs take the store's word for its tables, and say nothing of a request th
 - A served version never becomes a draft, and one that's been replaced or withdrawn stays that way.
 - A change never takes effect early. When it does, all its new versions have been published, and
   from then on it's never edited or removed.
-- A withdrawal leaves none of its files being served.
+- A withdrawal leaves none of its files being served to new downloads.
 
 Two more are proved for every route, and not checked again:
 - A version only starts or stops being served through a change that takes effect in the same save.
@@ -87,8 +88,9 @@ Two more are proved for every route, and not checked again:
   turns out to be a 304. The grant ends by every pending change, and the seconds that are worked out
   from it don't outlast it.
 - The proofs stop where that version and the headers for that grant are handed to `contents.send`,
-  which only this route and the editors' preview call. The headers' text, telling which cache is
-  asking, and sending the right bytes are only tested.
+  which only this route and the editors' preview call. The headers' text, that their seconds are
+  counted from the time of sending, telling which cache is asking, and sending the right bytes are
+  only tested.
 
 **Proved of a change's report,** which is only made once the changes that are due have taken effect:
 - Its old versions are exactly those that the change noted, or while it's pending, those of its
@@ -113,4 +115,4 @@ and that one save clears only one cache, of one change's old versions.
 **Only tested:** sign-in, that valid uploads, changes and withdrawals are accepted, the time that a
 change is given, cutting off slow downloads, and that no reply to an outsider depends on a draft or
 on what a pending change will publish. The tests compare the server with a plain model, and try
-crashes, a bad disk and races. test/largest.py runs the built server at its limits.
+crashes, a bad disk and races. test/largest.py runs the built server at each limit in turn.
