@@ -1,58 +1,11 @@
 #!/usr/bin/env python3
 """Runs the built server at its limits, on real sockets and files, and kills it along the way."""
-import datetime
-import http.client
-import json
 import os
-import subprocess
-import threading
 import time
-from concurrent.futures import ThreadPoolExecutor
 
-TOKEN = "the-token-of-the-editor-ann"
-EDITOR = {"authorization": f"Bearer {TOKEN}", "content-type": "application/json"}
+from service import call, edit, in_parallel, kill_and_restart, running, time_text, upload
+
 MAX_FILE_BYTES, MAX_VERSIONS, MAX_PENDING, MAX_CACHES = 50 << 20, 10_000, 100, 1000
-
-local = threading.local()
-server = None
-
-
-def start():
-    global server
-    with open("server.log", "a") as log:
-        environment = {**os.environ, "EDITOR_TOKENS": f"ann:{TOKEN}"}
-        server = subprocess.Popen(
-            os.environ["PROGRAM"], env=environment, stdout=subprocess.PIPE, stderr=log
-        )
-    assert server.stdout.readline().startswith(b"ready")
-
-
-def call(method, path, status, body=None, headers={}):
-    if getattr(local, "server", None) is not server:
-        local.server = server
-        local.connection = http.client.HTTPConnection("127.0.0.1", os.environ["PORT"], timeout=120)
-    local.connection.request(method, path, body, headers)
-    response = local.connection.getresponse()
-    content = response.read()
-    assert response.status == status, (method, path, response.status, content[:200])
-    if status >= 400:
-        local.server = None  # The server may close the connection.
-    return response, content
-
-
-def edit(method, path, status, body=None):
-    encoded = None if body is None else json.dumps(body).encode()
-    return json.loads(call(method, path, status, encoded, EDITOR)[1])
-
-
-def upload(form, file, content=b"content", status=201):
-    headers = {**EDITOR, "content-type": "application/pdf"}
-    return json.loads(call("POST", f"/forms/{form}/files/{file}", status, content, headers)[1])
-
-
-def in_parallel(work, items):
-    with ThreadPoolExecutor(16) as pool:
-        return list(pool.map(work, items))
 
 
 def largest_file():
@@ -80,9 +33,7 @@ def most_caches():
     in_parallel(fetch, in_parallel(register, range(MAX_CACHES)))
     register(MAX_CACHES, 409)
 
-    server.kill()
-    server.wait()
-    start()
+    kill_and_restart()
     report = edit("POST", "/forms/popular/withdrawals", 201, {"reason": "A misprint"})
     assert len(report["caches_to_clear"]) == MAX_CACHES
     path = f"/forms/popular/changes/{report['id']}/clearings"
@@ -96,7 +47,7 @@ def most_versions():
     upload("wide", "extra", status=409)
 
     at = time.time() + 15
-    at_text = datetime.datetime.fromtimestamp(at, datetime.timezone.utc).isoformat()
+    at_text = time_text(at)
     for i in range(MAX_PENDING):
         edit("POST", "/forms/wide/changes", 201, {"versions": drafts[i::MAX_PENDING], "at": at_text})
     edit("POST", "/forms/wide/changes", 409, {"versions": [spare], "at": at_text})
@@ -108,13 +59,8 @@ def most_versions():
     assert len(report["old_versions"]) == len(drafts) and report["status"] == "old_copies_remain"
 
 
-start()
-try:
+with running():
     for check in [largest_file, most_caches, most_versions]:
         began = time.time()
         check()
         print(f"{check.__name__}: {time.time() - began:.1f} s")
-    server.terminate()
-    assert server.wait(20) == 0
-finally:
-    server.kill()
