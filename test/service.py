@@ -4,12 +4,14 @@ import datetime
 import http.client
 import json
 import os
+import socket
 import subprocess
 import threading
 from concurrent.futures import ThreadPoolExecutor
 
 TOKEN = "the-token-of-the-editor-ann"
 EDITOR = {"authorization": f"Bearer {TOKEN}", "content-type": "application/json"}
+LONGEST_REMARK = "\x01" * 2000  # JSON takes six bytes for each of these.
 
 local = threading.local()
 server = None
@@ -72,3 +74,57 @@ def in_parallel(work, items):
 
 def time_text(seconds):
     return datetime.datetime.fromtimestamp(seconds, datetime.timezone.utc).isoformat()
+
+
+def longest_name(start):
+    return f"{start}-".ljust(100, "x")
+
+
+def register_caches(count):
+    """Returns each cache's key by its name."""
+    caches = [{"name": longest_name(n), "how_to_clear": LONGEST_REMARK} for n in range(count)]
+    return {cache["name"]: edit("POST", "/caches", 201, cache)["key"] for cache in caches}
+
+
+def fetch_everywhere(form, files, keys):
+    """Has every cache take a promise about every file. To be quick, each sends many HEADs at once."""
+
+    def fetch(key):
+        with socket.create_connection(("127.0.0.1", os.environ["PORT"]), 120) as connection:
+            replies = connection.makefile("rb")
+            for first in range(0, len(files), 50):
+                batch = files[first : first + 50]
+                headers = f"host: localhost\r\nx-cache-key: {key}\r\n\r\n"
+                requests = [f"HEAD /files/{form}/{file} HTTP/1.1\r\n{headers}" for file in batch]
+                connection.sendall("".join(requests).encode())
+                for _ in batch:
+                    head = b""
+                    while (line := replies.readline()).strip():
+                        head += line
+                    assert head.startswith(b"HTTP/1.1 200") and b"max-age" in head, head
+
+    with ThreadPoolExecutor(len(keys)) as pool:
+        list(pool.map(fetch, keys.values()))
+    local.server = None  # This thread's connection may have been closed as idle.
+
+
+def check_withdrawal(form, files, keys, body={}):
+    """Withdraws a form that every cache holds, clears one cache, and returns the first report."""
+    paths = sorted(f"/files/{form}/{file}" for file in files)
+
+    def check_listed(report, names):
+        listed = report["caches_to_clear"]
+        assert [cache["name"] for cache in listed] == names
+        assert all(sorted(cache["paths"]) == paths for cache in listed)
+        assert all(cache["how_to_clear"] == LONGEST_REMARK for cache in listed)
+
+    names = sorted(keys)
+    report = edit("POST", f"/forms/{form}/withdrawals", 201, {"reason": LONGEST_REMARK, **body})
+    check_listed(report, names)
+    for path in paths:
+        call("GET", path, 410)
+
+    change = f"/forms/{form}/changes/{report['id']}"
+    check_listed(edit("POST", f"{change}/clearings", 200, {"cache": names[0]}), names[1:])
+    check_listed(edit("GET", change, 200), names[1:])
+    return report
