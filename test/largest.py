@@ -3,7 +3,10 @@
 import os
 import time
 
-from service import call, edit, in_parallel, kill_and_restart, running, time_text, upload
+from service import (
+    LONGEST_REMARK, call, edit, in_parallel, kill_and_restart, longest_name, running, time_text,
+    upload,
+)
 
 MAX_FILE_BYTES, MAX_VERSIONS, MAX_PENDING, MAX_CACHES = 50 << 20, 10_000, 100, 1000
 
@@ -59,8 +62,18 @@ def most_versions():
     assert len(report["old_versions"]) == len(drafts) and report["status"] == "old_copies_remain"
 
 
+def longest_requests():
+    """One change lists 2,000 drafts, and one withdrawal names all their files."""
+    files = [longest_name(n) for n in range(2000)]
+    edit("PUT", "/forms/long", 200, {"reuse_seconds": 3600})
+    drafts = in_parallel(lambda file: upload("long", file)["id"], files)
+    edit("POST", "/forms/long/changes", 201, {"versions": drafts, "immediately": True})
+    edit("POST", "/forms/long/withdrawals", 201, {"reason": LONGEST_REMARK, "files": files})
+    call("GET", f"/files/long/{files[-1]}", 410)
+
+
 with running():
-    for check in [largest_file, most_caches, most_versions]:
+    for check in [largest_file, longest_requests, most_caches, most_versions]:
         began = time.time()
         check()
         print(f"{check.__name__}: {time.time() - began:.1f} s")
