@@ -20,6 +20,11 @@ fn is_name(text: Str) -> Bool {
 // HTTP's caches treat a year as the longest useful period.
 pub type ReuseSeconds = Int where 0 <= it <= 31_536_000
 
+// A version's row has a promise for each cache that has fetched it, and one request may have to
+// rewrite and report on all of a form's versions. So what it needs goes by these two multiplied.
+pub const max_caches = 100
+pub const max_versions = 2000  // of one form
+
 // A form is a group of files: the form itself and its instruction sheets. `reuse_seconds` is how
 // long a copy of one may be reused while no change is near.
 pub data Form { reuse_seconds: ReuseSeconds }
@@ -315,6 +320,15 @@ pub State is saved_state.Stored {
     caches_stay = caches.all_changes(before.caches, (_, _, new_row) => new_row is not none)
     kept_caches_stay = tx.keeps_rule("a cache is never removed", caches_stay)
     proved require kept_caches_stay
+
+    // Data from when the limits were higher may be over them, and can still be edited.
+    within_limits = caches.size() <= max(max_caches, before.caches.size())
+      and versions.all_changes(before.versions, ((form, _), old_row, _) => {
+        old_row is not none or versions.count_under(form) <= max_versions
+      })
+
+    kept_within_limits = tx.keeps_rule("no cache or version is added past its limit", within_limits)
+    proved require kept_within_limits
 
     // Only editors can sign in. Anyone's download may apply a change that's due.
     is_editor = tx.user_id != ""

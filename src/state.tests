@@ -225,6 +225,31 @@ test "a cache is never removed" {
     .contains("never removed")
 }
 
+fn numbered_cache(number: Int) -> Cache {
+  Cache { how_to_clear: "Ask", key_hash: [u8(number); 32] }
+}
+
+test "no cache is added past the limit, and one that's already over it can be edited" {
+  (count, rule) = each((99, "none"), (100, "no cache or version"), (101, "no cache or version"))
+  var before = State {}
+  for i in 0..count { before.caches.put("c{i}", numbered_cache(i)) }
+  for (name, broken) in [("new", rule), ("c0", "none")] {
+    expect rule_broken_in(before, "ann", state => state.caches.put(name, numbered_cache(255)))
+      .starts_with(broken)
+  }
+}
+
+test "no version is added past its form's limit, and one that's already over it can be edited" {
+  (count, rule) = each((1999, "none"), (2000, "no cache or version"), (2001, "no cache or version"))
+  var before = State {}
+  for i in 0..count { before.versions.put(("w4", "{i}"), version_after([])) }
+  scheduled = version_after([:scheduled])
+  for (form, id, broken) in [("w4", "new", rule), ("w4", "0", "none"), ("w9", "new", "none")] {
+    expect rule_broken_in(before, "ann", state => state.versions.put((form, id), scheduled))
+      .starts_with(broken)
+  }
+}
+
 test "only editors publish or withdraw anything" {
   withdrawn = version_after([:scheduled, :current, :withdrawn])
   expect rule_against("", version_after(served), withdrawn).contains("only editors")

@@ -4,11 +4,9 @@ import os
 import time
 
 from service import (
-    LONGEST_REMARK, call, edit, in_parallel, kill_and_restart, longest_name, running, time_text,
-    upload,
+    LONGEST_REMARK, MAX_CACHES, MAX_FILE_BYTES, MAX_PENDING, MAX_VERSIONS, call, edit, in_parallel,
+    kill_and_restart, longest_name, running, time_text, upload,
 )
-
-MAX_FILE_BYTES, MAX_VERSIONS, MAX_PENDING, MAX_CACHES = 50 << 20, 10_000, 100, 1000
 
 
 def largest_file():
@@ -34,7 +32,7 @@ def most_caches():
     drafts = [upload("popular", file)["id"] for file in files]
     edit("POST", "/forms/popular/changes", 201, {"versions": drafts})
     in_parallel(fetch, in_parallel(register, range(MAX_CACHES)))
-    register(MAX_CACHES, 409)
+    assert register(MAX_CACHES, 409)["error"] == "too_many_caches"
 
     kill_and_restart()
     report = edit("POST", "/forms/popular/withdrawals", 201, {"reason": "A misprint"})
@@ -47,7 +45,8 @@ def most_versions():
     """Every version is scheduled for one moment, so a single download has to apply them all."""
     edit("PUT", "/forms/wide", 200, {"reuse_seconds": 3600})
     spare, *drafts = in_parallel(lambda n: upload("wide", f"f{n}")["id"], range(MAX_VERSIONS))
-    upload("wide", "extra", status=409)
+    assert upload("wide", "extra", status=409)["error"] == "too_many_versions"
+    upload("popular", "extra")  # Another form still has room.
 
     at = time.time() + 15
     at_text = time_text(at)
@@ -63,8 +62,8 @@ def most_versions():
 
 
 def longest_requests():
-    """One change lists 2,000 drafts, and one withdrawal names all their files."""
-    files = [longest_name(n) for n in range(2000)]
+    """One change lists all of a form's drafts, and one withdrawal names all their files."""
+    files = [longest_name(n) for n in range(MAX_VERSIONS)]
     edit("PUT", "/forms/long", 200, {"reuse_seconds": 3600})
     drafts = in_parallel(lambda file: upload("long", file)["id"], files)
     edit("POST", "/forms/long/changes", 201, {"versions": drafts, "immediately": True})

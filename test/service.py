@@ -11,6 +11,7 @@ from concurrent.futures import ThreadPoolExecutor
 
 TOKEN = "the-token-of-the-editor-ann"
 EDITOR = {"authorization": f"Bearer {TOKEN}", "content-type": "application/json"}
+MAX_FILE_BYTES, MAX_VERSIONS, MAX_PENDING, MAX_CACHES = 50 << 20, 2000, 100, 100
 LONGEST_REMARK = "\x01" * 2000  # JSON takes six bytes for each of these.
 
 local = threading.local()
@@ -80,12 +81,6 @@ def longest_name(start):
     return f"{start}-".ljust(100, "x")
 
 
-def register_caches(count):
-    """Returns each cache's key by its name."""
-    caches = [{"name": longest_name(n), "how_to_clear": LONGEST_REMARK} for n in range(count)]
-    return {cache["name"]: edit("POST", "/caches", 201, cache)["key"] for cache in caches}
-
-
 def fetch_everywhere(form, files, keys):
     """Has every cache take a promise about every file. To be quick, each sends many HEADs at once."""
 
@@ -106,25 +101,3 @@ def fetch_everywhere(form, files, keys):
     with ThreadPoolExecutor(len(keys)) as pool:
         list(pool.map(fetch, keys.values()))
     local.server = None  # This thread's connection may have been closed as idle.
-
-
-def check_withdrawal(form, files, keys, body={}):
-    """Withdraws a form that every cache holds, clears one cache, and returns the first report."""
-    paths = sorted(f"/files/{form}/{file}" for file in files)
-
-    def check_listed(report, names):
-        listed = report["caches_to_clear"]
-        assert [cache["name"] for cache in listed] == names
-        assert all(sorted(cache["paths"]) == paths for cache in listed)
-        assert all(cache["how_to_clear"] == LONGEST_REMARK for cache in listed)
-
-    names = sorted(keys)
-    report = edit("POST", f"/forms/{form}/withdrawals", 201, {"reason": LONGEST_REMARK, **body})
-    check_listed(report, names)
-    for path in paths:
-        call("GET", path, 410)
-
-    change = f"/forms/{form}/changes/{report['id']}"
-    check_listed(edit("POST", f"{change}/clearings", 200, {"cache": names[0]}), names[1:])
-    check_listed(edit("GET", change, 200), names[1:])
-    return report
