@@ -17,12 +17,6 @@
    machine's clock is trusted too, except that setting it back never undoes a change that has been
    saved as having taken effect. One that falls due while the store is full is served but can't be
    saved, so that one could be undone.
-5. **How many files can one form really have, and how many caches?** README.md's limits can't all be
-   reached at once. If 1,000 caches have each fetched every file, withdrawing 500 files works, but
-   600 gets 413, and they have to be withdrawn in batches. If 3,000 such files fall due together,
-   that form's downloads, withdrawals and cancellations all get 413 from then on, though 2,000 work.
-   Either the limits come down, as to 50 caches or 250 files in a form, or promises need a table of
-   their own and reports need pages.
 6. **Should a withdrawal hold back the file's pending changes?** Here it leaves them in place, and
    its reply doesn't mention them. So next year's form still goes out on time, even if it has the
    same misprint, and replaces any correction that was published meanwhile.
@@ -56,6 +50,8 @@
 10. A version keeps the file name and the bytes that it was uploaded with.
 11. Only editors can see a draft, or what a pending change will publish. Shorter periods do show
     everyone when a change is coming.
+12. Within the limits, a form is never too large to be downloaded, changed on time, withdrawn,
+    reported on or cleared. No cache or version is added past its limit.
 
 ## Other rules that a user would notice
 - A promise is saved rounded up to a whole second, unless a change comes first. The period that's

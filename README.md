@@ -59,9 +59,9 @@ A change's report has:
 - `public_copies_valid_until`: the end of the promises that no clearing reaches, if there were any.
 
 Lists of forms, versions and changes take `limit`, and `from`, which is the last page's `next`. A
-file may be 50 MiB and a reuse period a year. A form may have 10,000 versions and 100 pending
-changes, and there may be 1,000 caches. Those don't all hold at once: keep a form's files times the
-caches that fetch them under 500,000, which nothing checks (question 5 in NOTES.md).
+file may be 50 MiB and a reuse period a year. A form may have 2,000 versions and 100 pending
+changes, and there may be 100 caches. Those all hold at once. Data that's already over them is kept,
+and can't grow further past them.
 
 ## What's proved, and what's tested
 The proofs take the store's word for its tables, and say nothing of a request that panics.

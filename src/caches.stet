@@ -4,10 +4,7 @@ import json { Json }
 import server/auth
 import server/http { Request, Response, SignedIn }
 import server/verbs { Verbs }
-import ./state { Cache, database, Name, Remark }
-
-// A version's row has a promise for each cache that has fetched it.
-const max_caches = 1000
+import ./state { Cache, database, max_caches, Name, Remark }
 
 pub fn add_routes(edit router: http.Router<Text>) {
   router.write("POST /caches", register)

@@ -40,11 +40,14 @@ fn main() {
   port = settings.port("PORT") else 8080
   editors = config.tokens_from_env("EDITOR_TOKENS")
 
-  // One download may have to apply changes to all 10,000 of a form's versions, which takes a good
-  // part of the usual 250 ms.
+  // Any request about a form, even a download, may have to apply changes to all of its versions,
+  // and one that's stopped would be stopped again at every try. A full form takes up to about 1 s
+  // and 200 MiB, so these leave room for a slow machine, and for data from when the limits were
+  // higher.
   http_config = http.Config {
     max_body: 65_536,
-    cpu: 2s,
+    cpu: 10s,
+    memory: 1 << 30,
     logged_params: ["form", "file", "id", "cache"],
   }
 

@@ -10,13 +10,10 @@ import ./contents
 import ./forms { WantedPage }
 import ./reuse
 import ./schedule
-import ./state { database, MediaType, Name, Version }
+import ./state { database, max_versions, MediaType, Name, Version }
 
 // An upload is saved in one change, which may write 64 MiB.
 const max_file_bytes = 50 << 20
-
-// A withdrawal looks at all of its form's versions.
-const max_versions = 10_000
 
 pub fn add_routes(edit router: http.Router<Text>) {
   router.with(http.Options { max_body: max_file_bytes }, group => {
