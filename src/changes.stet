@@ -8,11 +8,17 @@ import ./reports { ChangeReport }
 import ./schedule { Timing }
 import ./state { database, Name, Remark, State }
 
+// Naming all of a full form's files takes over 200 KB, and more if the JSON is indented.
+const max_list_bytes = 1 << 20
+
 pub fn add_routes(edit router: http.Router<Text>) {
-  router.write("POST /forms/:form/changes", add_change)
+  router.with(http.Options { max_body: max_list_bytes }, group => {
+    group.write("POST /forms/:form/changes", add_change)
+    group.write("POST /forms/:form/withdrawals", withdraw)
+  })
+
   router.write("PATCH /forms/:form/changes/:id", move_change)
   router.write("DELETE /forms/:form/changes/:id", cancel_change)
-  router.write("POST /forms/:form/withdrawals", withdraw)
   router.write("POST /forms/:form/changes/:id/clearings", record_clearing)
 
   // These are writes because they first apply any change that's due.
