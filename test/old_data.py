@@ -1,0 +1,45 @@
+#!/usr/bin/env python3
+"""Opens data that's over today's limits.
+
+The program saved it when they were higher. It has the caches c0 to c100, and a form w4 with 2,001
+versions of form.pdf, of which one is served and has been fetched by every cache.
+"""
+import os
+import tarfile
+
+from service import call, edit, fetch_everywhere, kill_and_restart, running, upload
+
+
+def all_versions():
+    versions, cursor = [], ""
+    while cursor is not None:
+        page = edit("GET", f"/forms/w4/versions?limit=200&from={cursor}", 200)
+        versions += page["versions"]
+        cursor = page.get("next")
+    return versions
+
+
+with tarfile.open(os.path.join(os.path.dirname(__file__), "fixtures/over_the_limits.tar.xz")) as old:
+    old.extractall()
+
+with running():
+    names = [cache["name"] for cache in edit("GET", "/caches", 200)["caches"]]
+    assert names == sorted(f"c{n}" for n in range(101))
+    assert len({version["id"] for version in all_versions()}) == 2001
+
+    refusal = edit("POST", "/caches", 409, {"name": "extra", "how_to_clear": "Ask"})
+    assert refusal["error"] == "too_many_caches"
+    assert upload("w4", "form.pdf", status=409)["error"] == "too_many_versions"
+    edit("PUT", "/forms/w9", 200, {"reuse_seconds": 60})
+    upload("w9", "form.pdf")
+
+    # The saved promises run out one day, so every cache takes a new one.
+    keys = {name: edit("POST", f"/caches/{name}/key", 200)["key"] for name in names}
+    fetch_everywhere("w4", ["form.pdf"], keys)
+    assert call("GET", "/files/w4/form.pdf", 200)[1] == b"old"
+
+    report = edit("POST", "/forms/w4/withdrawals", 201, {"reason": "A misprint"})
+    assert [cache["name"] for cache in report["caches_to_clear"]] == names
+    kill_and_restart()
+    call("GET", "/files/w4/form.pdf", 410)
+    assert len(all_versions()) == 2001
