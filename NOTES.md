@@ -1,37 +1,7 @@
 # Notes
 
 ## Open questions
-1. **What ties a form to its instruction sheets?** The spec says only that they're coordinated. Here
-   a form is a group of files. A change replaces any of them at one moment, and shortens the reuse
-   of all of them. Forms that share a sheet have to go in one group.
-2. **May a change be scheduled before the promises already made run out?** Here it may, and the
-   editor is told when it will really have reached everyone. Until then someone may hold a new form
-   with an old sheet. A change that's given no time avoids that for the files that it replaces. It
-   doesn't wait for old copies of a sheet that an earlier change replaced.
-3. **Does clearing a registered cache cover the copies that it has handed on?** It couldn't, so a
-   registered cache is allowed to reuse its copy, and those behind it are told to ask each time.
-   That takes a cache that reads `CDN-Cache-Control`. Another CDN behind it would read that header
-   too, and has to be cleared with it.
-4. **How long is a cache trusted to take?** No allowance is added for a cache that breaks HTTP's
-   rules, as by counting a copy's age from the end of a slow download, or serving it stale. The
-   machine's clock is trusted too, except that setting it back never undoes a change that has been
-   saved as having taken effect. One that falls due while the store is full is served but can't be
-   saved, so that one could be undone.
-6. **Should a withdrawal hold back the file's pending changes?** Here it leaves them in place, and
-   its reply doesn't mention them. So next year's form still goes out on time, even if it has the
-   same misprint, and replaces any correction that was published meanwhile.
-7. **Must a withdrawal work when the disk has no room at all?** It works when memory is full. But if
-   it can't be saved, it gets 507 and the file is still sent, with `no-store`. A report gets 507 too
-   while a change is due. Stopping the file without saving that would only last until a restart.
-8. **Is a cache's key proof enough of who holds a copy?** Here it is, so a stolen key's copies count
-   as cleared with that cache, and a report can say `complete` while they're valid. The alternative
-   is that replacing a key turns its promises into public ones, which no clearing ends.
-9. **Does a download that's under way count as circulation?** Here only promises do. So a public
-   download of a replaced version may finish after that's been declared out. And a download that's
-   cut off still delivers what's already on its way, which can be all of a file under about 300 KB.
-10. **Will a file be replaced thousands of times within one reuse period?** Each change keeps its own
-    list of old versions, so 10,000 such changes take about 1.5 GB. Working the lists out for each
-    report would save that.
+None.
 
 ## What must always hold
 1. Once a change is scheduled, no new reuse period for that form or its sheets extends beyond it.
@@ -52,8 +22,28 @@
     everyone when a change is coming.
 12. Within the limits, a form is never too large to be downloaded, changed on time, withdrawn,
     reported on or cleared. No cache or version is added past its limit.
+13. A report leaves out no pending change that will later replace one of its files.
+14. A withdrawal that can't be saved is refused, and never seems to have worked.
 
 ## Other rules that a user would notice
+- A form is a group of files, so forms that share a sheet have to go in one group.
+- A change may be scheduled before the promises already made run out, and the editor is told when it
+  will really have reached everyone. Until then someone may hold a new form with an old sheet.
+- A change with no time waits only for copies of the files that it replaces, and not for those of a
+  sheet that an earlier change replaced.
+- A withdrawal or a correction leaves pending changes in place, since one may be due by law. Its
+  report lists those that will replace its files in `later_changes`.
+- Every pending change counts as later than one that has taken effect, even if the clock was set
+  back and it has an earlier time.
+- Setting the clock back never undoes a change that has been saved as having taken effect. One that
+  falls due while the store is full is served but can't be saved, so that one could be undone.
+- A withdrawal works when memory is full. With a disk that has no room at all, it gets 507, and so
+  does a report while a change is due.
+- Replacing a cache's key doesn't turn the promises made under the old one into public ones.
+- A download that's cut off still delivers what's already on its way, which can be all of a file
+  under about 300 KB.
+- Each change keeps its own list of old versions, so replacing a file 2,000 times within one reuse
+  period takes about 100 MB for those lists.
 - A promise is saved rounded up to a whole second, unless a change comes first. The period that's
   sent is rounded down, so it's 0 in the last second before a change.
 - A HEAD, a range and a request that ends in 412 or 416 each count as a promise too.

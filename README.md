@@ -5,7 +5,7 @@ and calculates when a replacement will have reached everyone.
 
 A *form* is a group of files: the form itself and its instruction sheets. Editors upload drafts, and
 schedule a *change* that serves some of them from one moment on. As it approaches, all of the form's
-files are sent with shorter reuse periods. NOTES.md has the rules and the open questions.
+files are sent with shorter reuse periods. NOTES.md has the rules.
 
 ## Running it
 
@@ -33,6 +33,18 @@ to 127.0.0.1, 8080 and data/, and `HOSTS` lists the names that it answers to. In
     id=$(api /forms/w4/withdrawals --json '{"reason": "A misprint"}' | cut -d'"' -f4)
     api /forms/w4/changes/$id
     api /forms/w4/changes/$id/clearings --json '{"cache": "edge"}'
+
+Whoever runs it should know that:
+- Those behind a registered cache are told to ask it each time, but a second CDN there would read
+  `CDN-Cache-Control` too, and has to be cleared with it.
+- HTTP's rules and the machine's clock are trusted, so a report makes no allowance for a cache that
+  serves stale copies or miscounts their age, or for a clock that's wrong.
+- A withdrawal that can't be saved, as on a full disk, is refused, and its files are still sent until
+  you make room and withdraw them again.
+- A key is taken as proof of who holds a copy, so copies fetched with a stolen key count as cleared
+  with that cache, and a report can say `complete` while they're valid.
+- Only promises count as circulation, so a download that's under way may still deliver a version
+  after it's been declared out.
 
 ## Routes
 Anyone may `GET` or `HEAD` `/files/:form/:file`, which is 410 while the file is withdrawn. A
