@@ -69,6 +69,8 @@ A change's report has:
 - `reaches_everyone_at`: the latest moment that an old copy may still be valid.
 - `caches_to_clear`: once it has taken effect, each registered cache that may hold one, and its `paths`.
 - `public_copies_valid_until`: the end of the promises that no clearing reaches, if there were any.
+- `later_changes`: the `id`, `at` and `files` of each pending change that will replace any of its
+  files afterward, earliest first. One of those would undo a withdrawal or a correction.
 
 Lists of forms, versions and changes take `limit`, and `from`, which is the last page's `next`. A
 file may be 50 MiB and a reuse period a year. A form may have 2,000 versions and 100 pending

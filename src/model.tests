@@ -35,7 +35,13 @@ type Step =
 type Steps = List<Step> where it.size <= 20
 
 // Once it has taken effect, it has the versions that it `replaced`.
-data ModelChange { reply: Reply, at: Moment, new_ids: Map<File, Text>, replaced: Replaced? = none }
+data ModelChange {
+  reply: Reply,
+  at: Moment,
+  files: List<File>,
+  new_ids: Map<File, Text>,
+  replaced: Replaced? = none,
+}
 
 // `ids` is every version of the files that has been served. Those `in_use` were still being served
 // at the change, or had a copy that outlasted it.
@@ -145,10 +151,10 @@ fn Model.add_change(
   if due_at is none {
     expect second - 500ms <= at <= scenes.now()
     replaced = @replace(files, new_ids, at)
-    @changes.push(ModelChange { reply, at, new_ids, replaced })
+    @changes.push(ModelChange { reply, at, files, new_ids, replaced })
   } else {
     expect at == due_at
-    @changes.push(ModelChange { reply, at, new_ids })
+    @changes.push(ModelChange { reply, at, files, new_ids })
   }
 
   true
@@ -178,7 +184,7 @@ fn Model.move(edit self, timing: Timing, second: Moment) {
 fn Model.withdraw(edit self, files: [File], reply: Reply) {
   at = scenes.now()
   replaced = @replace(files, Map(), at)
-  @changes.push(ModelChange { reply, at, new_ids: Map(), replaced })
+  @changes.push(ModelChange { reply, at, files, new_ids: Map(), replaced })
 }
 
 // Clears a cache for the latest change that has taken effect, or for one `back` from that.
@@ -247,9 +253,19 @@ data ModelReport is Json {
   old_versions: List<Text>,
   public_copies_valid_until: Moment?,
   caches_to_clear: List<ListedCache>,
+  later_changes: List<ListedChange>,
 }
 
 data ListedCache { name: Text, how_to_clear: Text, paths: List<Text>, valid_until: Moment }
+data ListedChange { id: Text, at: Moment, files: List<File> }
+
+fn Model.changes_after(self, change: ModelChange) -> List<ListedChange> {
+  @changes
+    .filter(other => other.replaced is none and other.at > change.at)
+    .filter(other => other.files.any(file => change.files.has(file)))
+    .map(other => ListedChange { id: other.reply.text_at("id"), at: other.at, files: other.files })
+    .sorted_by(listed => (listed.at, listed.id[..]))
+}
 
 fn list_caches(old_copies: [HeldCopy]) -> List<ListedCache> {
   [Client.east, :west].filter_map(who => {
@@ -288,6 +304,7 @@ fn Model.compare_report(self, change: ModelChange) {
     old_versions: replaced.in_use.sorted(),
     public_copies_valid_until: public_copies.map(held => held.until).max(),
     caches_to_clear: if change.replaced is none { [] } else { list_caches(old_copies) },
+    later_changes: @changes_after(change),
   }
 }
 

@@ -18,9 +18,13 @@ pub data ChangeReport is Json {
   reaches_everyone_at: Moment,
   public_copies_valid_until: Moment?,  // No clearing reaches these.
   caches_to_clear: List<CacheToClear>,
+  later_changes: List<LaterChange>,
 }
 
 data CacheToClear { name: Text, how_to_clear: Text, paths: List<Text>, valid_until: Moment }
+
+// A pending change that will replace one of the report's files, and so may undo a withdrawal.
+data LaterChange { id: Text, at: Moment, files: List<Name> }
 
 pub fn report_on(state: State, form: Str, id: Str, now: Moment) -> ChangeReport {
   // Or it would call a change scheduled that's already in effect, and list no cache to clear.
@@ -119,7 +123,25 @@ pub fn report_on(state: State, form: Str, id: Str, now: Moment) -> ChangeReport 
       .filter_map(life => life.promises.get(:public)?.until)
       .max(),
     caches_to_clear: if change.is_pending { [] } else { caches_to_clear(state, form, olds, now) },
+    later_changes: later_changes(state, form, change),
   }
+}
+
+fn later_changes(state: State, form: Str, change: Change) -> List<LaterChange> {
+  files = Set.of(change.files)
+  pending = state.changes.all_with_key(it => it.pending, form).to_list()
+  later = pending.filter_map((((_, id), other)) => {
+    // Any pending change comes after one that has taken effect, even if the clock was set back.
+    comes_after = not change.is_pending or other.at > change.at
+    if comes_after and other.files.any(file => files.has(file)) {
+      LaterChange { id, at: other.at, files: other.files }
+    } else {
+      none
+    }
+  })
+
+  // The rows come in the order of their ids, which this keeps for a tie.
+  later.sorted_by(entry => entry.at)
 }
 
 // A change that has taken effect keeps the ones that it noted then. `State.rules` proves that it

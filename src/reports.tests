@@ -1,3 +1,4 @@
+import json
 import server/scenarios { Reply, anonymous, move_clock, power_loss, start, wait }
 import ./scenes {
   add_draft, align_clock, download, editor, now, mark_cleared, post_change, register_cache,
@@ -145,5 +146,98 @@ test "clearing doesn't end a promise to the public, or one about a version that'
     expect time_in(cleared, "reaches_everyone_at") == began + 100s
     expect time_in(cleared, "public_copies_valid_until") == began + 100s
     expect withdraw_files().text_at("caches_to_clear.0.name") == "edge"
+  })
+}
+
+// Whether the report's `later_changes` are just these, given the latest replies about them.
+fn lists_later(reply: Reply, changes: [Reply]) -> Bool {
+  entries = changes.map(change => LaterChange {
+    id: change.text_at("id"),
+    at: time_in(change, "at"),
+    files: json.decode<List<Name>>(change.json_at("files")),
+  })
+
+  json.decode<ChangeReport>(reply.body).later_changes == entries
+}
+
+fn schedule_files(files: [Text], at: Moment) -> Reply {
+  schedule_at("w4", files.map(file => add_draft("w4", file, "next year's")), at)
+}
+
+fn path_of(change: Reply) -> Text { "/forms/w4/changes/{change.text_at("id")}" }
+
+// Serves a form and its sheet. Then schedules the form in two hours, and both in one.
+fn schedule_two() -> (Reply, Reply) {
+  set_reuse("w4", 100)
+  for file in ["form.pdf", "sheet.pdf"] { _ = publish("w4", file, "wrong") }
+  form_only = schedule_files(["form.pdf"], now() + 2h)
+  (form_only, schedule_files(["form.pdf", "sheet.pdf"], now() + 1h))
+}
+
+test "a report lists the pending changes that will replace its files afterward, earliest first" {
+  with_server(() => {
+    (form_only, both) = schedule_two()
+    withdrawal = withdraw_files()
+    expect lists_later(withdrawal, [both, form_only])
+    expect withdrawal.json_at("later_changes.0.files") == `["form.pdf","sheet.pdf"]`
+    expect withdrawal.text_at("status") == "complete"
+    expect lists_later(both, [form_only]) and lists_later(report(both), [form_only])
+    expect report(form_only).json_at("later_changes") == "[]"
+  })
+}
+
+test "the later changes follow a change that's moved or canceled" {
+  with_server(() => {
+    (form_only, both) = schedule_two()
+    withdrawal = withdraw_files(["sheet.pdf"])
+    expect lists_later(withdrawal, [both])
+
+    at = now() + 3h
+    moved = editor().patch(path_of(both), json.object().put("at", at).finish())
+    expect time_in(report(withdrawal), "later_changes.0.at") == at
+    expect lists_later(report(withdrawal), [moved]) and lists_later(moved, [])
+    expect lists_later(report(form_only), [moved])
+
+    expect editor().delete(path_of(both)).status() == 204
+    expect lists_later(report(withdrawal), [])
+  })
+}
+
+test "a withdrawal and its correction both warn of a pending change, until that takes effect" {
+  with_server(() => {
+    set_reuse("w4", 100)
+    _ = publish("w4", "form.pdf", "wrong")
+    pending = schedule_files(["form.pdf"], now() + 1h)
+    replies = [withdraw_files(), publish("w4", "form.pdf", "right")]
+    for reply in replies { expect lists_later(reply, [pending]) }
+
+    wait(1h)
+    for reply in replies { expect lists_later(report(reply), []) }
+    expect download("w4/form.pdf").body == "next year's"
+  })
+}
+
+test "later changes that tie go in the order of their ids, and another form's aren't listed" {
+  with_server(() => {
+    for form in ["w4", "w9"] { set_reuse(form, 100) }
+    for file in ["form.pdf", "sheet.pdf"] { _ = publish("w4", file, "wrong") }
+    at = now() + 1h
+    expect schedule_at("w9", [add_draft("w9", "form.pdf", "other")], at).status() == 201
+    first = schedule_files(["sheet.pdf"], at + 1h)
+    second = schedule_files(["form.pdf"], at)
+    moved = editor().patch(path_of(first), json.object().put("at", at).finish())
+    expect first.text_at("id") < second.text_at("id")
+    expect lists_later(withdraw_files(), [moved, second])
+  })
+}
+
+test "a withdrawal warns of a change that's scheduled for before it, after the clock is set back" {
+  with_server(() => {
+    set_reuse("w4", 100)
+    _ = publish("w4", "form.pdf", "wrong")
+    withdrawal = withdraw_files()
+    move_clock(-2h)
+    pending = schedule_files(["form.pdf"], time_in(withdrawal, "at") - 1h)
+    expect lists_later(report(withdrawal), [pending])
   })
 }
