@@ -89,6 +89,7 @@ The proofs take the store's word for its tables, and say nothing of a request th
 - A change never takes effect early. When it does, all its new versions have been published, and
   from then on it's never edited or removed.
 - A withdrawal leaves none of its files being served to new downloads.
+- No cache is added past the 100th, and no version past a form's 2,000th.
 
 Two more are proved for every route, and not checked again:
 - A version only starts or stops being served through a change that takes effect in the same save.
@@ -115,9 +116,13 @@ Two more are proved for every route, and not checked again:
   That means that it has ended, and each of its promises has run out or been cleared.
 - Once the change has taken effect, `caches_to_clear` has just the caches that may hold one, each
   with the end of its last promise and every path that it may hold.
-- The reply to a withdrawal accounts for every version that those files have ever been served as.
-- The proofs stop at the report's fields. Its JSON, the spelling of a path, `how_to_clear`, and that
-  nothing is listed twice and no path needlessly, are only tested.
+- `later_changes` has just the form's pending changes that share a file with it and, if it's pending
+  too, have a later time. Each has its own time and all its files, and the earliest is first.
+- The reply to a withdrawal accounts for every version that those files have ever been served as,
+  and lists every pending change that will replace one of them.
+- The proofs stop at the report's fields. Its JSON, the spelling of a path, `how_to_clear`, the order
+  of later changes that tie, that two pending changes never replace a file at the same moment, and
+  that nothing is listed twice and no path needlessly, are only tested.
 
 **Proved of a clearing:** it's accepted for any registered cache once the change has taken effect.
 It ends the named cache's promises about the named change's old versions, and touches no other

@@ -103,6 +103,21 @@ fn withdraw_and_report(
     }
   }
 
+  // Nor does a withdrawn file come back without warning, whatever a pending change's time is.
+  claim every version_id: Text {
+    every pending_id: Text {
+      if succeeds
+          and state.versions.row((form, version_id)) is some(version)
+          and schedule.covers(new.files, version.file)
+          and version.circulation.stage is not :draft | :scheduled
+          and state.changes.row((form, pending_id)) is some(pending)
+          and pending.is_pending
+          and pending.files.has(version.file) {
+        any entry in result.later_changes { entry.id == pending_id }
+      }
+    }
+  }
+
   schedule.withdraw(edit state, form, id, new.files, new.reason, now)
   reports.report_on(state, form, id, now)
 }

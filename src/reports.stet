@@ -24,7 +24,7 @@ pub data ChangeReport is Json {
 data CacheToClear { name: Text, how_to_clear: Text, paths: List<Text>, valid_until: Moment }
 
 // A pending change that will replace one of the report's files, and so may undo a withdrawal.
-data LaterChange { id: Text, at: Moment, files: List<Name> }
+pub data LaterChange { id: Text, at: Moment, files: List<Name> }
 
 pub fn report_on(state: State, form: Str, id: Str, now: Moment) -> ChangeReport {
   // Or it would call a change scheduled that's already in effect, and list no cache to clear.
@@ -101,6 +101,11 @@ pub fn report_on(state: State, form: Str, id: Str, now: Moment) -> ChangeReport 
     }
   }
 
+  claim if succeeds {
+    state.changes.row((form, id)) is some(change)
+      and are_later_changes(result.later_changes, state, form, change)
+  }
+
   change = state.change(form, id)
   old_versions = if change.is_pending {
     schedule.versions_in_use(state, form, change.files, change.at)
@@ -127,21 +132,58 @@ pub fn report_on(state: State, form: Str, id: Str, now: Moment) -> ChangeReport 
   }
 }
 
-fn later_changes(state: State, form: Str, change: Change) -> List<LaterChange> {
-  files = Set.of(change.files)
-  pending = state.changes.all_with_key(it => it.pending, form).to_list()
-  later = pending.filter_map((((_, id), other)) => {
-    // Any pending change comes after one that has taken effect, even if the clock was set back.
-    comes_after = not change.is_pending or other.at > change.at
-    if comes_after and other.files.any(file => files.has(file)) {
-      LaterChange { id, at: other.at, files: other.files }
-    } else {
-      none
+// The entries are just the pending changes that will replace one of this one's files after it, each
+// with its own time and all its files, and the earliest comes first.
+spec fn are_later_changes(entries: [LaterChange], state: State, form: Str, change: Change) -> Bool {
+  (every id: Text {
+    if state.changes.row((form, id)) is some(other) and will_undo(other, change) {
+      any entry in entries { entry.id == id }
     }
   })
+    and (every entry in entries {
+      state.changes.row((form, entry.id)) is some(other)
+        and will_undo(other, change)
+        and (entry.at, entry.files) == (other.at, other.files)
+    })
+    and every i in 1..entries.size { entries[i - 1].at <= entries[i].at }
+}
 
-  // The rows come in the order of their ids, which this keeps for a tie.
-  later.sorted_by(entry => entry.at)
+spec fn will_undo(other: Change, change: Change) -> Bool {
+  other.is_pending
+    and not (change.is_pending and other.at <= change.at)
+    and any file in other.files { change.files.has(file) }
+}
+
+fn later_changes(state: State, form: Str, change: Change) -> List<LaterChange> {
+  claim are_later_changes(result, state, form, change)
+
+  files = Set.of(change.files)
+  pending = state.changes.all_with_key(it => it.pending, form).to_list()
+  later = pending.filter(((_, other)) => {
+    // Any pending change comes after one that has taken effect, even if the clock was set back.
+    comes_after = not change.is_pending or other.at > change.at
+    comes_after and other.files.any(file => files.has(file))
+  })
+
+  prove every row in pending { later.has(row) == will_undo(row.1, change) }
+
+  // The rows come in the order of their ids, which the sort keeps for a tie.
+  in_order = later.sorted_by(((_, other)) => other.at)
+  prove every row in in_order {
+    row.0.0 == form and state.changes.row(row.0) == row.1 and will_undo(row.1, change)
+  }
+
+  prove every id: Text {
+    if state.changes.row((form, id)) is some(other) and other.is_pending {
+      any row in pending { row.0.1 == id and row.1 == other }
+    }
+  }
+
+  prove every row in pending {
+    if will_undo(row.1, change) { in_order.has(row) }
+  }
+
+  in_order.map((((_, id), other)) => LaterChange { id, at: other.at, files: other.files })
 }
 
 // A change that has taken effect keeps the ones that it noted then. `State.rules` proves that it

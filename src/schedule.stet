@@ -94,6 +94,16 @@ pub fn withdraw(
       }
   }
 
+  // Its files include each of those that has been published.
+  claim every version_id: Text {
+    if succeeds
+        and state.versions.row((form, version_id)) is some(version)
+        and covers(named, version.file)
+        and version.circulation.stage is not :draft | :scheduled {
+      state.changes.row((form, id)) is some(change) and change.files.has(version.file)
+    }
+  }
+
   apply_due_changes(edit state, form, now)
   published = published_files(state, form)
   files = Set.of(named else published.keys())
