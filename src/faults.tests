@@ -100,6 +100,28 @@ test "with a full disk, the right version is still sent, and nobody may keep it"
   })
 }
 
+test "whatever fails, a withdrawal that seems to have worked has been saved" {
+  with_server(() => {
+    set_reuse("w4", 60)
+    _ = publish("w4", "form.pdf", "wrong")
+    withdrawal = simulate(() => withdraw_files())
+    power_loss()
+    start([])
+    if withdrawal.end is :status(201) { expect download("w4/form.pdf").status() == 410 }
+  })
+}
+
+test "with a full disk, a withdrawal is refused, and works once there's room" {
+  with_server(() => {
+    set_reuse("w4", 60)
+    _ = publish("w4", "form.pdf", "wrong")
+    set_disk_fault(:full)
+    expect withdraw_files().status() == 507 and download("w4/form.pdf").body == "wrong"
+    set_disk_fault(:ok)
+    expect withdraw_files().status() == 201 and download("w4/form.pdf").status() == 410
+  })
+}
+
 test "the time that saving a promise takes comes off its period" {
   with_server(() => {
     set_reuse("w4", 60)
