@@ -37,8 +37,8 @@ None.
   back and it has an earlier time.
 - Setting the clock back never undoes a change that has been saved as having taken effect. One that
   falls due while the store is full is served but can't be saved, so that one could be undone.
-- A withdrawal works when memory is full. With a disk that has no room at all, it gets 507, and so
-  does a report while a change is due.
+- A withdrawal works when the store has used its share of memory, as long as the request itself
+  fits. With a disk that has no room at all, it gets 507, and so does a report while a change is due.
 - Replacing a cache's key doesn't turn the promises made under the old one into public ones.
 - A download that's cut off still delivers what's already on its way, which can be all of a file
   under about 300 KB.

@@ -75,7 +75,9 @@ A change's report has:
 Lists of forms, versions and changes take `limit`, and `from`, which is the last page's `next`. A
 file may be 50 MiB and a reuse period a year. A form may have 2,000 versions and 100 pending
 changes, and there may be 100 caches. Those all hold at once. Data that's already over them is kept,
-and can't grow further past them.
+and can't grow further past them, though a form with millions of promises may be too large to change.
+A request about a full form takes up to about 200 MiB on top of the stored data, so give the server
+at least 1 GiB.
 
 ## What's proved, and what's tested
 The proofs take the store's word for its tables, and say nothing of a request that panics.
@@ -134,4 +136,8 @@ and that one save clears only one cache, of one change's old versions.
 **Only tested:** sign-in, that valid uploads, changes and withdrawals are accepted, the time that a
 change is given, cutting off slow downloads, and that no reply to an outsider depends on a draft or
 on what a pending change will publish. The tests compare the server with a plain model, and try
-crashes, a bad disk and races. test/largest.py runs the built server at each limit in turn.
+crashes, a bad disk and races.
+
+That the limits all hold at once is only tested too. The scripts in test/ run the built server on
+full forms, and on data that's over the limits. slow/any_spread.py, which takes some minutes and
+isn't part of the gate, spreads a full form's versions over its files in drawn ways.
