@@ -8,7 +8,8 @@ None.
 2. Every reuse period that a downloader is told of has been saved first. Confirming that a copy is
    unchanged counts as one.
 3. A promise is never forgotten or shortened. It runs out, or an editor clears the registered cache
-   that holds it. A clearing ends only the named cache's promises about that change's old versions.
+   that holds it. A clearing ends only the named cache's promises about the old versions of that
+   change, or of that release's parts.
 4. A version is never declared out of circulation while it's served, or while an uncleared promise
    remains.
 5. A version that has been replaced or withdrawn is never served or promised again.
@@ -24,9 +25,27 @@ None.
     reported on or cleared. No cache or version is added past its limit.
 13. A report leaves out no pending change that will later replace one of its files.
 14. A withdrawal that can't be saved is refused, and never seems to have worked.
+15. A release's forms all change at the same moment or not at all, even across a crash. Once any part
+    has taken effect, the release keeps its time and its parts.
+16. A release is never complete while an uncleared promise about its old versions remains.
+17. No release keeps a form from being downloaded, changed on time, or withdrawn, reported on or
+    cleared by itself.
+18. A release has one part in each of 1 to 500 forms, and at most 1,000 files. That size works with
+    the longest names, 100 caches and 2,000 old versions. A request that's refused changes nothing.
 
 ## Other rules that a user would notice
-- A form is a group of files, so forms that share a sheet have to go in one group.
+- A sheet that's kept as its own form isn't linked to the forms that use it. An editor lists the ones
+  that have to change with it in each release.
+- A request about a release is checked for an empty list or a repeated form, then for its size, and
+  then part by part. When a release is moved, its parts are tried in the order of their forms' names.
+- A part's own route says `in_release` even once it has taken effect. The release's routes say 404
+  for an unknown part before `too_late`, and `too_late` before `last_part`.
+- A withdrawal of several forms counts each file once toward the 1,000. For a form with no `files`,
+  that's every file it has published, even one that's already withdrawn.
+- Each part is saved as having taken effect when its form or its release is next asked about, which
+  the list of releases doesn't do. If the clock is set back before they all have been, the rest wait
+  for the release's time again. Until then it's `old_copies_remain`, can't be edited, and can only be
+  cleared part by part.
 - A change may be scheduled before the promises already made run out, and the editor is told when it
   will really have reached everyone. Until then someone may hold a new form with an old sheet.
 - A change with no time waits only for copies of the files that it replaces, and not for those of a
