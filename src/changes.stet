@@ -9,7 +9,7 @@ import ./schedule { Timing }
 import ./state { database, Name, Remark, State }
 
 // Naming all of a full form's files takes over 200 KB, and more if the JSON is indented.
-const max_list_bytes = 1 << 20
+pub const max_list_bytes = 1 << 20
 
 pub fn add_routes(edit router: http.Router<Text>) {
   router.with(http.Options { max_body: max_list_bytes }, group => {
@@ -26,7 +26,7 @@ pub fn add_routes(edit router: http.Router<Text>) {
   router.write("GET /forms/:form/changes/:id", show_change)
 }
 
-fn timing_of(at: Moment?, immediately: Bool) -> Timing {
+pub fn timing_of(at: Moment?, immediately: Bool) -> Timing {
   match (at, immediately) {
     (some(time), false) => :at(time)
     (none, true) => :immediately
@@ -148,7 +148,14 @@ fn show_change(editor: SignedIn<Text>, form: Name, id: Str) -> ChangeReport {
   })
 }
 
-data ChangeSummary is Json { id: Text, at: Moment, files: List<Name>, is_pending: Bool }
+data ChangeSummary is Json {
+  id: Text,
+  at: Moment,
+  files: List<Name>,
+  is_pending: Bool,
+  release: Text?,
+}
+
 data ChangePage is Json { changes: List<ChangeSummary>, next: Text? }
 
 fn list_changes(editor: SignedIn<Text>, form: Name, wanted: WantedPage) -> ChangePage {
@@ -157,7 +164,13 @@ fn list_changes(editor: SignedIn<Text>, form: Name, wanted: WantedPage) -> Chang
     schedule.apply_due_changes(edit state, form, tx.now)
     newest_first = state.changes.all().under(form).reversed()
     page = newest_first.page(wanted.from, wanted.limit, ((_, id), change) => {
-      ChangeSummary { id, at: change.at, files: change.files, is_pending: change.is_pending }
+      ChangeSummary {
+        id,
+        at: change.at,
+        files: change.files,
+        is_pending: change.is_pending,
+        release: change.release,
+      }
     })
 
     ChangePage { changes: page.items, next: page.next }

@@ -14,6 +14,7 @@ import ./circulation
 import ./contents
 import ./downloads
 import ./forms
+import ./releases
 import ./schedule
 import ./state { database }
 import ./versions
@@ -29,6 +30,7 @@ fn add_routes(edit router: http.Router<Text>) {
   forms.add_routes(edit router)
   versions.add_routes(edit router)
   changes.add_routes(edit router)
+  releases.add_routes(edit router)
   caches.add_routes(edit router)
   downloads.add_routes(edit router)
   router.health("/healthz", () => true)

@@ -39,7 +39,11 @@ test "a guest is shown no draft, and a forged token signs nobody in" {
 // Has the outsiders make the requests that two_worlds can't make up by itself.
 fn pry(edit worlds: Worlds, outsiders: [TestClient], change: Reply) {
   path = "/forms/w4/changes/{change.text_at("id")}"
-  for client in outsiders { _ = (client.patch(path, "\{}"), client.delete(path)) }
+  for client in outsiders {
+    _ = (client.patch(path, "\{}"), client.delete(path))
+    _ = client.post("/releases", `{"forms":[{"form":"w4","versions":["1"]}]}`)
+  }
+
   worlds.also_get(["/files/w4/form.pdf", "/files/w4/embargoed.pdf"])
 }
 
@@ -99,6 +103,8 @@ test "every editors' route refuses a guest and a registered cache" {
       ("DELETE", change_path),
       ("POST", "{change_path}/clearings"),
       ("POST", "/forms/w4/withdrawals"),
+      ("POST", "/releases"),
+      ("GET", "/releases/1"),
       ("GET", "/caches"),
       ("POST", "/caches"),
       ("PUT", "/caches/edge"),

@@ -9,6 +9,7 @@ pub type Status = scheduled | old_copies_remain | complete
 
 pub data ChangeReport is Json {
   id: Text,
+  release: Text?,
   status: Status,
   withdrawal_reason: Text?,
   at: Moment,
@@ -24,7 +25,7 @@ pub data ChangeReport is Json {
 data CacheToClear { name: Text, how_to_clear: Text, paths: List<Text>, valid_until: Moment }
 
 // A pending change that will replace one of the report's files, and so may undo a withdrawal.
-pub data LaterChange { id: Text, at: Moment, files: List<Name> }
+pub data LaterChange { id: Text, at: Moment, files: List<Name>, release: Text? }
 
 pub fn report_on(state: State, form: Str, id: Str, now: Moment) -> ChangeReport {
   // Or it would call a change scheduled that's already in effect, and list no cache to clear.
@@ -39,8 +40,8 @@ pub fn report_on(state: State, form: Str, id: Str, now: Moment) -> ChangeReport 
   // It's about that change, and has exactly its old versions.
   claim if succeeds {
     state.changes.row((form, id)) is some(change)
-      and (result.id, result.at, result.files, result.new_versions)
-        == (id, change.at, change.files, change.new_versions)
+      and (result.id, result.release, result.at, result.files, result.new_versions)
+        == (id, change.release, change.at, change.files, change.new_versions)
       and (result.status is :scheduled) == change.is_pending
       and every old_id: Text {
         result.old_versions.has(old_id) == is_old_version(state, form, change, old_id)
@@ -117,6 +118,7 @@ pub fn report_on(state: State, form: Str, id: Str, now: Moment) -> ChangeReport 
   old_lives = olds.map(version => version.circulation)
   ChangeReport {
     id,
+    release: change.release,
     status: status_of(change, old_lives, now),
     withdrawal_reason: change.withdrawal_reason,
     at: change.at,
@@ -143,7 +145,7 @@ spec fn are_later_changes(entries: [LaterChange], state: State, form: Str, chang
     and (every entry in entries {
       state.changes.row((form, entry.id)) is some(other)
         and will_undo(other, change)
-        and (entry.at, entry.files) == (other.at, other.files)
+        and (entry.at, entry.files, entry.release) == (other.at, other.files, other.release)
     })
     and every i in 1..entries.size { entries[i - 1].at <= entries[i].at }
 }
@@ -183,7 +185,9 @@ fn later_changes(state: State, form: Str, change: Change) -> List<LaterChange> {
     if will_undo(row.1, change) { in_order.has(row) }
   }
 
-  in_order.map((((_, id), other)) => LaterChange { id, at: other.at, files: other.files })
+  in_order.map((((_, id), other)) => {
+    LaterChange { id, at: other.at, files: other.files, release: other.release }
+  })
 }
 
 // A change that has taken effect keeps the ones that it noted then. `State.rules` proves that it

@@ -155,6 +155,7 @@ fn lists_later(reply: Reply, changes: [Reply]) -> Bool {
     id: change.text_at("id"),
     at: time_in(change, "at"),
     files: json.decode<List<Name>>(change.json_at("files")),
+    release: none,
   })
 
   json.decode<ChangeReport>(reply.body).later_changes == entries

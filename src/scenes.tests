@@ -33,6 +33,12 @@ pub fn schedule_at(form: Str, drafts: [Text], at: Moment) -> Reply {
   post_change(form, drafts, ",\"at\":\"{at}\"")
 }
 
+// Schedules each form's drafts as one release. `timing` is as for `post_change`.
+pub fn post_release(drafts: [(Text, List<Text>)], timing: Str) -> Reply {
+  forms = drafts.map(((form, ids)) => json.object().put("form", form).put("versions", ids).finish())
+  editor().post("/releases", "\{\"forms\":[{forms.join(",")}]{timing}}")
+}
+
 // Uploads a version, and has it served at once.
 pub fn publish(form: Str, file: Str, content: Str) -> Reply {
   reply = post_change(form, [add_draft(form, file, content)], `,"immediately":true`)

@@ -14,7 +14,8 @@ const max_pending_changes = 100
 
 pub type Timing = at(Moment) | immediately | when_copies_expire
 
-// Schedules the drafts in `version_ids` to be served together, as the change `id`.
+// Schedules the drafts in `version_ids` to be served together, as the change `id`, which may be a
+// part of a `release`.
 pub fn add_change(
   edit state: State,
   form: Str,
@@ -22,6 +23,7 @@ pub fn add_change(
   version_ids: [Text],
   timing: Timing,
   now: Moment,
+  release: Text? = none,
 ) {
   apply_due_changes(edit state, form, now)
   files = files_of_drafts(state, form, version_ids)
@@ -38,7 +40,7 @@ pub fn add_change(
     move_version(edit state, form, version_id, :scheduled)
   }
 
-  state.changes.insert((form, id), Change { at, files, new_versions: copy version_ids })
+  state.changes.insert((form, id), Change { at, files, new_versions: copy version_ids, release })
   apply_due_changes(edit state, form, now)
 }
 
@@ -46,6 +48,10 @@ pub fn add_change(
 pub fn cancel_change(edit state: State, form: Str, id: Str, now: Moment) -> List<Text> {
   apply_due_changes(edit state, form, now)
   change = state.change(form, id)
+  if change.release is not none {
+    fail error.conflict("a part is moved or canceled through its release", code: "in_release")
+  }
+
   if not change.is_pending {
     fail error.conflict("the change has already taken effect", code: "too_late")
   }
@@ -218,10 +224,7 @@ fn choose_time(state: State, form: Str, files: [Name], timing: Timing, now: Mome
   at = match timing {
     :at(chosen) => chosen
     :immediately => now
-    :when_copies_expire => {
-      in_use = versions_in_use(state, form, files, now)
-      circulation.all_gone_at(in_use.map(id => state.version(form, id).circulation), now)
-    }
+    :when_copies_expire => copies_gone_at(state, form, files, now)
   }
 
   error.check(at >= now, "that time has passed", code: "in_the_past")
@@ -235,6 +238,12 @@ fn choose_time(state: State, form: Str, files: [Name], timing: Timing, now: Mome
   }
 
   at
+}
+
+// The first moment, from `now` on, at which no copy of these files is valid.
+pub fn copies_gone_at(state: State, form: Str, files: [Name], now: Moment) -> Moment {
+  in_use = versions_in_use(state, form, files, now)
+  circulation.all_gone_at(in_use.map(id => state.version(form, id).circulation), now)
 }
 
 // The versions of these files that are being served, or that a cache may hold after `moment`. That

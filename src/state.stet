@@ -73,7 +73,7 @@ pub type Remark = Text where not it.is_blank() and it.size <= 2000, "must be 1 t
 
 // From `at`, the form's `files` are served as `new_versions`. As it takes effect, it notes the
 // `old_versions` of those files that anyone may still be using. A withdrawal is a change that has a
-// `withdrawal_reason` and no new versions.
+// `withdrawal_reason` and no new versions. A change that has a `release` is one of its parts.
 pub data Change {
   at: Moment,
   files: List<Name>,
@@ -81,6 +81,7 @@ pub data Change {
   old_versions: List<Text> = [],
   withdrawal_reason: Remark? = none,
   is_pending: Bool = true,
+  release: Text? = none,
 }
 
 // Whether this is the `planned` change once it has taken effect.
@@ -88,13 +89,20 @@ pub fn Change.is_applied(self, planned: Change) -> Bool {
   self == Change { ..planned, old_versions: @old_versions, is_pending: false }
 }
 
-pub data ChangeIndexes { pending: store.Index<Text> }  // by form
+pub data ChangeIndexes {
+  pending: store.Index<Text>,  // by form
+  release: store.Index<Text>,
+}
 
 pub ChangeIndexes is store.Indexes<(Text, Text), Change> {
   fn add_keys(edit self, key: (Text, Text), change: Change) {
     if change.is_pending { @pending.add(key.0) }
+    if change.release is some(id) { @release.add(id) }
   }
 }
+
+// Changes to several forms, all for one time. Its parts are the changes that name it.
+pub data Release { at: Moment }
 
 // A registered cache. It shows who it is by a secret key, or anyone could have their promise
 // counted as cleared along with the cache's.
@@ -114,6 +122,7 @@ pub type State {
   pub changes: store.Table<(Text, Text), Change, store.InMemory, ChangeIndexes> = store.Table(),
   pub chunks: store.Table<(Text, Int), Chunk, store.OnDisk> = store.Table(),
   pub caches: store.Table<Text, Cache, store.InMemory, CacheIndexes> = store.Table(),
+  pub releases: store.Table<Text, Release> = store.Table(),
 }
 
 pub State is store.Tables
@@ -134,6 +143,19 @@ pub fn State.change(self, form: Str, id: Str) -> Change {
 
 pub fn State.cache(self, name: Str) -> Cache {
   @caches.get(name) else fail error.not_found("there's no such cache")
+}
+
+pub fn State.release(self, id: Str) -> Release {
+  @releases.get(id) else fail error.not_found("there's no such release")
+}
+
+// The form and the id of each of the release's parts, by form name.
+pub fn State.part_keys(self, release: Str) -> List<(Text, Text)> {
+  @changes.all_with_key(it => it.release, release).keys()
+}
+
+pub fn State.forms_in(self, release: Str) -> List<Text> {
+  @part_keys(release).map(((form, _)) => form)
 }
 
 // The version of this file that's being served, and its id.
@@ -178,7 +200,7 @@ pub spec fn State.is_up_to_date(self, form: Str, now: Moment) -> Bool {
 pub State is saved_state.Stored {
   fn rules(before: State, after: State, edit tx: Tx) {
     // A new table won't compile until it's listed here.
-    State { forms, versions, changes, chunks, caches } = after
+    State { forms, versions, changes, chunks, caches, releases } = after
 
     // A version's id is its ETag, so a 304 is only true if the id always means the same bytes.
     as_uploaded = chunks.all_old_rows(before.chunks, _ => false)
@@ -267,6 +289,12 @@ pub State is saved_state.Stored {
     )
     proved require kept_changed_together
 
+    at_one_time = edited_releases(before, after).all(id => {
+      after.parts_of(id).all(part => releases.get(id)?.at == part.at)
+    })
+
+    tx.guard_rule("a release's parts all have its time", at_one_time)
+
     // These are only proved. Checking them at each save would take a second search of the versions.
     if not tx.skips_proof {
       proved require only_changes_move_versions(before, after)
@@ -335,6 +363,7 @@ pub State is saved_state.Stored {
     only_follows_schedule = forms.all_changes(before.forms, (_, _, _) => false)
       and chunks.all_changes(before.chunks, (_, _, _) => false)
       and caches.all_changes(before.caches, (_, _, _) => false)
+      and releases.all_changes(before.releases, (_, _, _) => false)
       and versions.all_changes(before.versions, (_, old_row, new_row) => {
         old_row is some(earlier)
           and new_row is some(later)
@@ -392,6 +421,32 @@ pub spec fn only_changes_move_versions(before: State, after: State) -> Bool {
       }
     }
   }
+}
+
+fn State.parts_of(self, release: Str) -> List<Change> {
+  @changes.all_with_key(it => it.release, release).values()
+}
+
+// The releases that have been added, edited or removed, or have had that done to a part. A part's
+// taking effect doesn't count, so that a download never has to read the other forms' parts.
+fn edited_releases(before: State, after: State) -> Set<Text> {
+  var ids = Set<Text>()
+  _ = after.releases.all_changes(before.releases, (id, _, _) => {
+    ids.add(id)
+    true
+  })
+
+  _ = after.changes.all_changes(before.changes, (_, old_row, new_row) => {
+    if old_row is some(earlier) and new_row is some(later) and later.is_applied(earlier) {
+      return true
+    }
+
+    if old_row?.release is some(id) { ids.add(id) }
+    if new_row?.release is some(id) { ids.add(id) }
+    true
+  })
+
+  ids
 }
 
 data ClearedPromise { form: Text, version_id: Text, holder: Holder }

@@ -255,10 +255,11 @@ test "only editors publish or withdraw anything" {
   expect rule_against("", version_after(served), withdrawn).contains("only editors")
   expect rule_against("", version_after([]), version_after(served)).contains("only editors")
 
-  edited = each(0..3)
+  edited = each(0..4)
   broken = broken_rule("", version_after(served), state => match edited {
     0 => state.forms.put("w4", Form { reuse_seconds: 1 })
     1 => state.changes.remove(key)
+    2 => state.releases.put("r", Release { at: at(100) })
     else => state.caches.put("edge", Cache { how_to_clear: "Ask", key_hash: [0; 32] })
   })
 
@@ -275,4 +276,31 @@ test "a download may apply a due change, but only as it was scheduled" {
     expect rule_broken_in(before, "", state => state.changes.put(key, altered))
       .contains("only editors")
   }
+}
+
+fn part_at(second: Int) -> Change {
+  Change { at: at(second), files: ["form.pdf"], new_versions: [], release: "r" }
+}
+
+// The release "r" has a part in w4 and one in w9, which are due at this second.
+fn state_with_release(second: Int) -> State {
+  var state = State {}
+  state.releases.put("r", Release { at: at(second) })
+  for form in ["w4", "w9"] { state.changes.put((form, "1"), part_at(second)) }
+  state
+}
+
+test "a release's parts all have its time" {
+  edited = each(0..4)
+  broken = rule_broken_in(state_with_release(100), "ann", state => match edited {
+    0 => state.changes.put(key, part_at(101))
+    1 => state.changes.put(("w2", "1"), part_at(101))
+    2 => state.releases.put("r", Release { at: at(101) })
+    else => state.releases.remove("r")
+  })
+
+  expect broken.contains("all have its time")
+  expect rule_broken_in(state_with_release(100), "ann", state => {
+    state.changes.put(("w2", "1"), part_at(100))
+  }) == "none"
 }

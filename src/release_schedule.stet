@@ -1,0 +1,59 @@
+// Scheduling a change in each of several forms as one release.
+//
+// A part is an ordinary change, and takes effect as one does, when its own form is next asked
+// about. So a request about one form never has to touch the rest of a release, however large that
+// is.
+import error
+import ./schedule { Timing }
+import ./state { Name, Release, State }
+
+// The drafts that one form is to serve, as the change `id`.
+pub data NewPart { form: Name, id: Text, versions: List<Text> }
+
+// Schedules the parts for one time, as the release `id`.
+pub fn add_release(edit state: State, id: Str, parts: [NewPart], timing: Timing, now: Moment) {
+  apply_due_changes(edit state, parts.map(part => part.form), now)
+  at = match timing {
+    :at(chosen) => chosen
+    :immediately => now
+    :when_copies_expire => parts.map(part => copies_gone_at(state, part, now)).max() else now
+  }
+
+  state.releases.insert(id, Release { at })
+  for part in parts { add_part(edit state, id, part, at, now) }
+}
+
+// An unknown version replaces no file. It's refused when its part's turn comes, since an earlier
+// part may be refused first.
+fn copies_gone_at(state: State, part: NewPart, now: Moment) -> Moment {
+  files = Set.of(part.versions.filter_map(id => state.versions.get((part.form, id))?.file))
+  schedule.copies_gone_at(state, part.form, files.keys(), now)
+}
+
+fn add_part(edit state: State, release: Str, part: NewPart, at: Moment, now: Moment) {
+  schedule.add_change(
+    edit state,
+    part.form,
+    part.id,
+    part.versions,
+    :at(at),
+    now,
+    release,
+  ) catch e {
+    fail naming(part.form, e)
+  }
+}
+
+// The same refusal, with a message that begins with the form's name.
+pub fn naming(form: Str, take refusal: error.Error) -> error.Error {
+  error.with_field(refusal, form)
+}
+
+// Applies the changes that are due in each of the release's forms.
+pub fn bring_up_to_date(edit state: State, id: Str, now: Moment) {
+  apply_due_changes(edit state, state.forms_in(id), now)
+}
+
+fn apply_due_changes(edit state: State, forms: [Text], now: Moment) {
+  for form in forms { schedule.apply_due_changes(edit state, form, now) }
+}

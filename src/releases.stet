@@ -1,0 +1,61 @@
+// The editors' routes for changing several forms as one release.
+import error
+import json { Json }
+import server/http { Request, Response, SignedIn }
+import server/verbs { Verbs }
+import ./changes { max_list_bytes, timing_of }
+import ./release_reports { ReleaseReport }
+import ./release_schedule { NewPart }
+import ./state { database, Name }
+
+pub fn add_routes(edit router: http.Router<Text>) {
+  router.with(http.Options { max_body: max_list_bytes }, group => {
+    group.write("POST /releases", add_release)
+  })
+
+  // This is a write because it first applies any change that's due.
+  router.write("GET /releases/:id", show_release)
+}
+
+// Refuses an empty list or a repeated form, given each form and whether its own list is empty.
+fn check_lists(forms: [(Name, Bool)]) {
+  error.check(not forms.is_empty(), "a release needs at least one form")
+  var seen = Set<Name>()
+  for (form, is_empty) in forms {
+    if is_empty {
+      fail release_schedule.naming(form, error.bad_request("its list can't be empty"))
+    }
+
+    if seen.has(form) {
+      fail release_schedule.naming(form, error.bad_request("it's listed twice"))
+    }
+
+    seen.add(form)
+  }
+}
+
+data FormDrafts { form: Name, versions: List<Text> }
+data NewRelease is Json { forms: List<FormDrafts>, at: Moment?, immediately: Bool = false }
+
+fn add_release(editor: SignedIn<Text>, request: Request, new: NewRelease) -> Response {
+  timing = timing_of(new.at, new.immediately)
+  check_lists(new.forms.map(listed => (listed.form, listed.versions.is_empty())))
+  database.write(request, editor, (state, tx) => {
+    id = tx.new_id()
+    parts = new.forms.map(listed => NewPart {
+      form: listed.form,
+      id: tx.new_id(),
+      versions: listed.versions,
+    })
+
+    release_schedule.add_release(edit state, id, parts, timing, tx.now)
+    http.json_of(201, release_reports.report_on(state, id, tx.now))
+  })
+}
+
+fn show_release(editor: SignedIn<Text>, id: Str) -> ReleaseReport {
+  database.change(editor, (state, tx) => {
+    release_schedule.bring_up_to_date(edit state, id, tx.now)
+    release_reports.report_on(state, id, tx.now)
+  })
+}

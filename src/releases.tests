@@ -1,0 +1,155 @@
+import server/scenarios { Reply, TestClient, move_clock, wait }
+import ./scenes {
+  add_draft, align_clock, download, editor, max_age, now, post_release, publish, register_cache,
+  schedule_at, set_reuse, time_in, with_server,
+}
+
+with scenarios
+
+const misc = "misc/form.pdf"
+const nec = "nec/form.pdf"
+const sheet = "help/sheet.pdf"
+
+// Serves three forms, and has them fetched just before a whole second, which it returns. Their
+// promises count from there.
+fn set_up() -> Moment {
+  for (form, seconds) in [("misc", 3600), ("nec", 86_400), ("help", 7200)] {
+    set_reuse(form, seconds)
+    _ = publish(form, file_of(form), "old")
+  }
+
+  (east, west) = (register_cache("east"), register_cache("west"))
+  began = align_clock()
+  for path in [misc, nec, sheet] { _ = download(path, east) }
+  _ = (download(sheet, west), download(misc))
+  began
+}
+
+fn file_of(form: Str) -> Text {
+  if form == "help" { "sheet.pdf" } else { "form.pdf" }
+}
+
+// A new draft in each form.
+fn drafts_for(forms: [Text]) -> List<(Text, List<Text>)> {
+  forms.map(form => (form, [add_draft(form, file_of(form), "new")]))
+}
+
+fn release_at(forms: [Text], at: Moment) -> Reply {
+  post_release(drafts_for(forms), ",\"at\":\"{at}\"")
+}
+
+fn path_of(release: Reply) -> Text { "/releases/{release.text_at("id")}" }
+fn latest(release: Reply) -> Reply { editor().get(path_of(release)) }
+
+// The path of the release's `number`th part, as a change of its form.
+fn part_path(release: Reply, number: Int) -> Text {
+  "/forms/{release.text_at("parts.{number}.form")}/changes/{release.text_at("parts.{number}.id")}"
+}
+
+fn forms_of(release: Reply) -> List<Text> {
+  List.filled_by(Size(release.int_at("parts.size")), i => release.text_at("parts.{i}.form"))
+}
+
+fn stage_of(form: Str, version_id: Str) -> Text {
+  editor().get("/forms/{form}/versions/{version_id}").text_at("stage")
+}
+
+fn refusal(reply: Reply) -> (Int, Text) { (reply.status(), reply.text_at("error")) }
+
+fn names(reply: Reply, form: Str) -> Bool { reply.text_at("message").starts_with("{form}: ") }
+
+// A period is rounded down, so one that ends at a whole second is counted from just before one.
+fn wait_until_just_before(second: Moment) { wait(second - 200ms - now()) }
+
+test "a release with no time waits for the last copy of any of its files" {
+  with_server(() => {
+    began = set_up()
+    release = post_release(drafts_for(["misc", "help"]), "")
+    expect release.status() == 201 and release.text_at("status") == "scheduled"
+    expect time_in(release, "at") == began + 7200s
+    expect time_in(release, "reaches_everyone_at") == began + 7200s
+    expect time_in(release, "public_copies_valid_until") == began + 3600s
+    expect forms_of(release) == ["help", "misc"]
+    expect release.json_at("parts.0.files") == `["sheet.pdf"]`
+
+    wait_until_just_before(began + 7000s)
+    expect [misc, sheet, nec].map(path => max_age(download(path))) == [200, 200, 86_400]
+    wait_until_just_before(began + 7200s)
+    expect download(misc).body == "old" and download(sheet).body == "old"
+    wait(began + 7200s - now())
+    expect download(misc).body == "new" and download(sheet).body == "new"
+    expect latest(release).text_at("status") == "complete"
+  })
+}
+
+test "a release is refused whole if one part is, and names that part's form" {
+  with_server(() => {
+    at = set_up() + 600s
+    _ = schedule_at("nec", [add_draft("nec", "form.pdf", "other")], at)
+    drafts = drafts_for(["misc", "nec", "help"])
+    refused = post_release(drafts, ",\"at\":\"{at}\"")
+    expect refusal(refused) == (409, "same_time") and names(refused, "nec")
+    for (form, versions) in drafts { expect stage_of(form, versions[0]) == "draft" }
+    expect max_age(download(misc)) == 3600
+
+    late = post_release(drafts, ",\"at\":\"{now() - 1s}\"")
+    expect refusal(late) == (400, "in_the_past") and names(late, "misc")
+    expect post_release(drafts, ",\"at\":\"{at}\",\"immediately\":true").status() == 400
+    expect post_release([], "").status() == 400
+    expect release_at(["misc", "help", "misc"], at).status() == 400
+    empty = post_release([drafts[0], ("help", [])], "")
+    expect empty.status() == 400 and names(empty, "help")
+    expect editor().get("/releases/unknown").status() == 404
+  })
+}
+
+test "the first part that's refused is named, even if that depends on a later part's copies" {
+  with_server(() => {
+    began = set_up()
+    _ = schedule_at("misc", [add_draft("misc", "form.pdf", "other")], began + 7200s)
+    longest = "x".repeat(100)
+    unknown: List<(Text, List<Text>)> = [(longest, ["unknown"])]
+    clash = post_release(drafts_for(["misc"]) + unknown + drafts_for(["help"]), "")
+    expect refusal(clash) == (409, "same_time") and names(clash, "misc")
+
+    missing = post_release(unknown + drafts_for(["misc", "help"]), "")
+    expect refusal(missing) == (404, "not_found") and names(missing, longest)
+  })
+}
+
+test "a part counts toward its form's pending changes" {
+  with_server(() => {
+    at = set_up() + 1h
+    for i in 0..100 { expect release_at(["misc"], at + 1s * i).status() == 201 }
+    refused = release_at(["help", "misc"], at + 1h)
+    expect refusal(refused) == (409, "too_many_changes") and names(refused, "misc")
+    alone = schedule_at("misc", [add_draft("misc", "form.pdf", "other")], at + 1h)
+    expect refusal(alone) == (409, "too_many_changes")
+  })
+}
+
+test "a part says which release it's in, and no other change does" {
+  with_server(() => {
+    at = set_up() + 600s
+    release = release_at(["misc", "help"], at)
+    id = release.text_at("id")
+    expect editor().get(part_path(release, 1)).text_at("release") == id
+
+    _ = schedule_at("misc", [add_draft("misc", "form.pdf", "later")], at + 1s)
+    correction = publish("misc", "form.pdf", "right")
+    listed = editor().get("/forms/misc/changes")
+    expect correction.text_at("later_changes.0.release") == id
+    expect listed.text_at("changes.2.release") == id
+    for reply in [correction, listed] { expect reply.body.count(`"release"`) == 1 }
+  })
+}
+
+test "a part can't be moved or canceled through its form's route" {
+  with_server(() => {
+    path = part_path(release_at(["misc", "help"], set_up() + 600s), 1)
+    wait(each(0s, 1h))
+    for reply in [editor().patch(path, `{"immediately":true}`), editor().delete(path)] {
+      expect refusal(reply) == (409, "in_release")
+    }
+  })
+}
