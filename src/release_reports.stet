@@ -1,6 +1,6 @@
 // What editors are told about a release, which sums up the reports on its parts.
 import json { Json }
-import ./reports { ChangeReport, Status }
+import ./reports { CacheToClear, ChangeReport, Status }
 import ./state { Name, State }
 
 pub data ReleaseReport is Json {
@@ -9,8 +9,12 @@ pub data ReleaseReport is Json {
   at: Moment,
   reaches_everyone_at: Moment,
   public_copies_valid_until: Moment?,
+  caches_to_clear: List<CacheToClear>,
+  later_changes: List<LaterChangeOfForm>,
   parts: List<PartSummary>,
 }
+
+data LaterChangeOfForm { form: Text, id: Text, at: Moment, files: List<Name>, release: Text? }
 
 data PartSummary {
   form: Text,
@@ -37,6 +41,8 @@ pub fn report_on(state: State, id: Str, now: Moment) -> ReleaseReport {
     public_copies_valid_until: parts
       .filter_map(part => part.report.public_copies_valid_until)
       .max(),
+    caches_to_clear: caches_to_clear(parts),
+    later_changes: later_changes(parts),
     parts: parts.map(summarize),
   }
 }
@@ -44,6 +50,37 @@ pub fn report_on(state: State, id: Str, now: Moment) -> ReleaseReport {
 fn status_of(parts: [PartReport]) -> Status {
   if parts.all(part => part.report.status is :scheduled) { return :scheduled }
   if parts.all(part => part.report.status is :complete) { :complete } else { :old_copies_remain }
+}
+
+fn caches_to_clear(parts: [PartReport]) -> List<CacheToClear> {
+  var by_name = Map<Text, CacheToClear>()
+  for part in parts {
+    for entry in part.report.caches_to_clear {
+      if edit by_name.get(entry.name) is some(merged) {
+        merged.paths.extend(entry.paths)
+        merged.valid_until = max(merged.valid_until, entry.valid_until)
+      } else {
+        by_name[entry.name] = entry
+      }
+    }
+  }
+
+  by_name.keys()
+    .sorted()
+    .map(name => CacheToClear { ..by_name[name], paths: by_name[name].paths.sorted() })
+}
+
+fn later_changes(parts: [PartReport]) -> List<LaterChangeOfForm> {
+  entries = parts.flat_map(part => part.report.later_changes.map(later => LaterChangeOfForm {
+    form: part.form,
+    id: later.id,
+    at: later.at,
+    files: later.files,
+    release: later.release,
+  }))
+
+  // They come by form, and each form's ties by id, which the sort keeps.
+  entries.sorted_by(entry => entry.at)
 }
 
 fn summarize(part: PartReport) -> PartSummary {

@@ -1,4 +1,6 @@
+import json
 import server/scenarios { Reply, TestClient, move_clock, wait }
+import ./reports { CacheToClear }
 import ./scenes {
   add_draft, align_clock, download, editor, max_age, now, post_release, publish, register_cache,
   schedule_at, set_reuse, time_in, with_server,
@@ -69,7 +71,7 @@ test "a release with no time waits for the last copy of any of its files" {
     expect time_in(release, "at") == began + 7200s
     expect time_in(release, "reaches_everyone_at") == began + 7200s
     expect time_in(release, "public_copies_valid_until") == began + 3600s
-    expect forms_of(release) == ["help", "misc"]
+    expect release.json_at("caches_to_clear") == "[]" and forms_of(release) == ["help", "misc"]
     expect release.json_at("parts.0.files") == `["sheet.pdf"]`
 
     wait_until_just_before(began + 7000s)
@@ -151,5 +153,64 @@ test "a part can't be moved or canceled through its form's route" {
     for reply in [editor().patch(path, `{"immediately":true}`), editor().delete(path)] {
       expect refusal(reply) == (409, "in_release")
     }
+  })
+}
+
+fn listed_caches(reply: Reply) -> List<CacheToClear> {
+  json.decode<ReleaseReport>(reply.body).caches_to_clear
+}
+
+fn listing(name: Str, files: [Str], valid_until: Moment) -> CacheToClear {
+  paths = files.map(file => "/files/{file}")
+  CacheToClear { name, how_to_clear: "Purge {name}", paths, valid_until }
+}
+
+fn release_now(forms: [Text]) -> Reply { post_release(drafts_for(forms), `,"immediately":true`) }
+
+test "a release lists each cache once, with its paths sorted and its last promise" {
+  with_server(() => {
+    for (form, seconds) in [("w4", 200), ("w4-a", 100), ("w9", 50)] {
+      set_reuse(form, seconds)
+      _ = publish(form, "form.pdf", "old")
+    }
+
+    (east, west) = (register_cache("east"), register_cache("west"))
+    began = align_clock()
+    for form in ["w4", "w4-a", "w9"] { _ = download("{form}/form.pdf", west) }
+    _ = download("w9/form.pdf", east)
+
+    release = release_now(["w9", "w4-a", "w4"])
+    expect listed_caches(release) == [
+      listing("east", ["w9/form.pdf"], began + 50s),
+      listing("west", ["w4-a/form.pdf", "w4/form.pdf", "w9/form.pdf"], began + 200s),
+    ]
+    expect not release.contains("public_copies_valid_until")
+  })
+}
+
+test "a release's later changes go by time, form and id" {
+  with_server(() => {
+    at = set_up() + 1h
+    _ = publish("misc", "sheet.pdf", "old")
+    changes = [
+      ("misc", "form.pdf", at + 1s),
+      ("misc", "sheet.pdf", at),
+      ("misc", "form.pdf", at),
+      ("help", "sheet.pdf", at + 1s),
+      ("help", "other.pdf", at),
+      ("nec", "form.pdf", at),
+    ].map(((form, file, time)) => schedule_at(form, [add_draft(form, file, "later")], time))
+
+    misc_drafts = ["form.pdf", "sheet.pdf"].map(file => add_draft("misc", file, "new"))
+    release = post_release([("misc", misc_drafts)] + drafts_for(["help"]), `,"immediately":true`)
+    expect release.int_at("later_changes.size") == 4
+    for i, (form, number) in [("misc", 1), ("misc", 2), ("help", 3), ("misc", 0)] {
+      expect release.text_at("later_changes.{i}.form") == form
+      for field in ["id", "at", "files"] {
+        expect release.json_at("later_changes.{i}.{field}") == changes[number].json_at(field)
+      }
+    }
+
+    expect not release.contains(`"release"`)
   })
 }

@@ -22,7 +22,7 @@ pub data ChangeReport is Json {
   later_changes: List<LaterChange>,
 }
 
-data CacheToClear { name: Text, how_to_clear: Text, paths: List<Text>, valid_until: Moment }
+pub data CacheToClear { name: Text, how_to_clear: Text, paths: List<Text>, valid_until: Moment }
 
 // A pending change that will replace one of the report's files, and so may undo a withdrawal.
 pub data LaterChange { id: Text, at: Moment, files: List<Name>, release: Text? }
