@@ -103,6 +103,7 @@ test "every editors' route refuses a guest and a registered cache" {
       ("DELETE", change_path),
       ("POST", "{change_path}/clearings"),
       ("POST", "/forms/w4/withdrawals"),
+      ("GET", "/releases"),
       ("POST", "/releases"),
       ("GET", "/releases/1"),
       ("GET", "/caches"),

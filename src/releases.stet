@@ -4,6 +4,7 @@ import json { Json }
 import server/http { Request, Response, SignedIn }
 import server/verbs { Verbs }
 import ./changes { max_list_bytes, timing_of }
+import ./forms { WantedPage }
 import ./release_reports { ReleaseReport }
 import ./release_schedule { NewPart }
 import ./state { database, Name }
@@ -12,6 +13,8 @@ pub fn add_routes(edit router: http.Router<Text>) {
   router.with(http.Options { max_body: max_list_bytes }, group => {
     group.write("POST /releases", add_release)
   })
+
+  router.read("GET /releases", list_releases)
 
   // This is a write because it first applies any change that's due.
   router.write("GET /releases/:id", show_release)
@@ -57,5 +60,21 @@ fn show_release(editor: SignedIn<Text>, id: Str) -> ReleaseReport {
   database.change(editor, (state, tx) => {
     release_schedule.bring_up_to_date(edit state, id, tx.now)
     release_reports.report_on(state, id, tx.now)
+  })
+}
+
+data ReleaseSummary is Json { id: Text, at: Moment, is_pending: Bool, forms: List<Text> }
+data ReleasePage is Json { releases: List<ReleaseSummary>, next: Text? }
+
+// This applies no change, since a page's releases may be too many for one save.
+fn list_releases(_: SignedIn<Text>, request: Request, wanted: WantedPage) -> ReleasePage {
+  now = Clock.now()
+  database.read(request, state => {
+    page = state.releases.all().reversed().page(wanted.from, wanted.limit, (id, release) => {
+      is_pending = state.is_release_pending(id, now)
+      ReleaseSummary { id, at: release.at, is_pending, forms: state.forms_in(id) }
+    })
+
+    ReleasePage { releases: page.items, next: page.next }
   })
 }

@@ -92,6 +92,7 @@ test "a release is refused whole if one part is, and names that part's form" {
     refused = post_release(drafts, ",\"at\":\"{at}\"")
     expect refusal(refused) == (409, "same_time") and names(refused, "nec")
     for (form, versions) in drafts { expect stage_of(form, versions[0]) == "draft" }
+    expect editor().get("/releases").json_at("releases") == "[]"
     expect max_age(download(misc)) == 3600
 
     late = post_release(drafts, ",\"at\":\"{now() - 1s}\"")
@@ -212,5 +213,29 @@ test "a release's later changes go by time, form and id" {
     }
 
     expect not release.contains(`"release"`)
+  })
+}
+
+test "releases are listed newest first, a page at a time" {
+  with_server(() => {
+    at = set_up() + 600s
+    older = release_at(["nec", "help"], at + 1h)
+    newer = release_at(["misc", "help"], at)
+    wait(at - now())
+
+    first = editor().get("/releases?limit=1")
+    second = editor().get("/releases?limit=1&from={first.text_at("next")}")
+    for (page, release, is_pending) in [(first, newer, false), (second, older, true)] {
+      expect json.decode<ReleasePage>(page.body).releases == [
+        ReleaseSummary {
+          id: release.text_at("id"),
+          at: time_in(release, "at"),
+          is_pending,
+          forms: forms_of(release),
+        },
+      ]
+    }
+
+    expect not second.contains(`"next"`)
   })
 }

@@ -154,8 +154,17 @@ pub fn State.part_keys(self, release: Str) -> List<(Text, Text)> {
   @changes.all_with_key(it => it.release, release).keys()
 }
 
+pub fn State.parts_of(self, release: Str) -> List<Change> {
+  @changes.all_with_key(it => it.release, release).values()
+}
+
 pub fn State.forms_in(self, release: Str) -> List<Text> {
   @part_keys(release).map(((form, _)) => form)
+}
+
+// Whether none of the release's parts has taken effect, or is due to.
+pub fn State.is_release_pending(self, release: Str, now: Moment) -> Bool {
+  @parts_of(release).all(part => part.is_pending and part.at > now)
 }
 
 // The version of this file that's being served, and its id.
@@ -421,10 +430,6 @@ pub spec fn only_changes_move_versions(before: State, after: State) -> Bool {
       }
     }
   }
-}
-
-fn State.parts_of(self, release: Str) -> List<Change> {
-  @changes.all_with_key(it => it.release, release).values()
 }
 
 // The releases that have been added, edited or removed, or have had that done to a part. A part's
