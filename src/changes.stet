@@ -47,7 +47,7 @@ fn add_change(editor: SignedIn<Text>, request: Request, form: Name, new: NewChan
   })
 }
 
-data NewTime is Json { at: Moment?, immediately: Bool = false }
+pub data NewTime is Json { at: Moment?, immediately: Bool = false }
 
 // An editor could cancel and schedule again, but a long promise might be made in between.
 fn move_change(

@@ -40,7 +40,7 @@ test "a guest is shown no draft, and a forged token signs nobody in" {
 fn pry(edit worlds: Worlds, outsiders: [TestClient], change: Reply) {
   path = "/forms/w4/changes/{change.text_at("id")}"
   for client in outsiders {
-    _ = (client.patch(path, "\{}"), client.delete(path))
+    for target in [path, "/releases/1"] { _ = (client.patch(target, "\{}"), client.delete(target)) }
     _ = client.post("/releases", `{"forms":[{"form":"w4","versions":["1"]}]}`)
   }
 
@@ -106,6 +106,8 @@ test "every editors' route refuses a guest and a registered cache" {
       ("GET", "/releases"),
       ("POST", "/releases"),
       ("GET", "/releases/1"),
+      ("PATCH", "/releases/1"),
+      ("DELETE", "/releases/1"),
       ("GET", "/caches"),
       ("POST", "/caches"),
       ("PUT", "/caches/edge"),

@@ -8,7 +8,7 @@ import ./schedule { Timing }
 import ./state { Name, Release, State }
 
 // The drafts that one form is to serve, as the change `id`.
-pub data NewPart { form: Name, id: Text, versions: List<Text> }
+pub data NewPart { form: Text, id: Text, versions: List<Text> }
 
 // Schedules the parts for one time, as the release `id`.
 pub fn add_release(edit state: State, id: Str, parts: [NewPart], timing: Timing, now: Moment) {
@@ -41,6 +41,27 @@ fn add_part(edit state: State, release: Str, part: NewPart, at: Moment, now: Mom
     release,
   ) catch e {
     fail naming(part.form, e)
+  }
+}
+
+// Removes a pending release, and returns its parts, whose versions are drafts again.
+pub fn cancel_release(edit state: State, id: Str, now: Moment) -> List<NewPart> {
+  _ = state.release(id)
+  check_pending(state, id, now)
+  var parts = List<NewPart>()
+  for (form, part_id) in state.part_keys(id) {
+    versions = schedule.cancel_change(edit state, form, part_id, now, id)
+    parts.push(NewPart { form, id: part_id, versions })
+  }
+
+  state.releases.remove(id)
+  parts
+}
+
+// It asks about every part, since a clock that's set back may leave only some of them pending.
+fn check_pending(state: State, id: Str, now: Moment) {
+  if not state.is_release_pending(id, now) {
+    fail error.conflict("the release has already taken effect", code: "too_late")
   }
 }
 

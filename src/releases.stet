@@ -3,7 +3,7 @@ import error
 import json { Json }
 import server/http { Request, Response, SignedIn }
 import server/verbs { Verbs }
-import ./changes { max_list_bytes, timing_of }
+import ./changes { max_list_bytes, NewTime, timing_of }
 import ./forms { WantedPage }
 import ./release_reports { ReleaseReport }
 import ./release_schedule { NewPart }
@@ -14,6 +14,8 @@ pub fn add_routes(edit router: http.Router<Text>) {
     group.write("POST /releases", add_release)
   })
 
+  router.write("PATCH /releases/:id", move_release)
+  router.write("DELETE /releases/:id", cancel_release)
   router.read("GET /releases", list_releases)
 
   // This is a write because it first applies any change that's due.
@@ -53,6 +55,22 @@ fn add_release(editor: SignedIn<Text>, request: Request, new: NewRelease) -> Res
 
     release_schedule.add_release(edit state, id, parts, timing, tx.now)
     http.json_of(201, release_reports.report_on(state, id, tx.now))
+  })
+}
+
+fn move_release(editor: SignedIn<Text>, request: Request, id: Str, new: NewTime) -> Response {
+  timing = timing_of(new.at, new.immediately)
+  database.write(request, editor, (state, tx) => {
+    parts = release_schedule.cancel_release(edit state, id, tx.now)
+    release_schedule.add_release(edit state, id, parts, timing, tx.now)
+    http.json_of(200, release_reports.report_on(state, id, tx.now))
+  })
+}
+
+fn cancel_release(editor: SignedIn<Text>, request: Request, id: Str) -> Response {
+  database.write(request, editor, (state, tx) => {
+    _ = release_schedule.cancel_release(edit state, id, tx.now)
+    http.empty(204)
   })
 }
 

@@ -239,3 +239,68 @@ test "releases are listed newest first, a page at a time" {
     expect not second.contains(`"next"`)
   })
 }
+
+fn move_to(release: Reply, at: Moment) -> Reply {
+  editor().patch(path_of(release), json.object().put("at", at).finish())
+}
+
+test "a release is moved and canceled as a whole" {
+  with_server(() => {
+    began = set_up()
+    release = release_at(["misc", "help"], began + 600s)
+    moved = move_to(release, began + 900s)
+    expect moved.status() == 200 and time_in(moved, "at") == began + 900s
+    expect moved.json_at("parts") == release.json_at("parts")
+    for i in 0..2 {
+      expect time_in(editor().get(part_path(release, i)), "at") == began + 900s
+    }
+
+    expect editor().delete(path_of(release)).status() == 204
+    for path in [path_of(release), part_path(release, 0), part_path(release, 1)] {
+      expect editor().get(path).status() == 404
+    }
+
+    for i, form in forms_of(release) {
+      expect stage_of(form, release.text_at("parts.{i}.new_versions.0")) == "draft"
+    }
+
+    expect max_age(download(misc)) == 3600
+    expect editor().delete(path_of(release)).status() == 404
+    expect move_to(release, began + 900s).status() == 404
+  })
+}
+
+test "a release that can't be moved stays as it was" {
+  with_server(() => {
+    began = set_up()
+    release = release_at(["misc", "help"], began + 600s)
+    _ = schedule_at("misc", [add_draft("misc", "sheet.pdf", "other")], began + 600s)
+    _ = schedule_at("misc", [add_draft("misc", "form.pdf", "other")], began + 7200s)
+    before = latest(release).body
+    clash = editor().patch(path_of(release), `{}`)
+    expect refusal(clash) == (409, "same_time") and names(clash, "misc")
+    expect refusal(move_to(release, now() - 1s)) == (400, "in_the_past")
+    expect latest(release).body == before
+
+    expect editor().patch(path_of(release), `{"immediately":true}`).status() == 200
+    expect download(misc).body == "new" and download(sheet).body == "new"
+  })
+}
+
+test "it's too late to move or cancel a release that's due, even if the clock is then set back" {
+  with_server(() => {
+    release = release_at(["misc", "help"], set_up() + 600s)
+    wait(601s)
+    if each(false, true) {
+      expect download(misc).body == "new"
+      move_clock(-1h)
+    }
+
+    for reply in [move_to(release, now() + 2h), editor().delete(path_of(release))] {
+      expect refusal(reply) == (409, "too_late")
+    }
+
+    expect latest(release).text_at("status") == "old_copies_remain"
+    expect editor().get("/releases").json_at("releases.0.is_pending") == "false"
+  })
+}

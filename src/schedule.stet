@@ -44,11 +44,18 @@ pub fn add_change(
   apply_due_changes(edit state, form, now)
 }
 
-// Removes a pending change, and returns its versions, which are drafts again.
-pub fn cancel_change(edit state: State, form: Str, id: Str, now: Moment) -> List<Text> {
+// Removes a pending change, and returns its versions, which are drafts again. A part can only be
+// removed through its `release`.
+pub fn cancel_change(
+  edit state: State,
+  form: Str,
+  id: Str,
+  now: Moment,
+  release: Text? = none,
+) -> List<Text> {
   apply_due_changes(edit state, form, now)
   change = state.change(form, id)
-  if change.release is not none {
+  if change.release != release {
     fail error.conflict("a part is moved or canceled through its release", code: "in_release")
   }
 

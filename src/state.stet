@@ -298,11 +298,18 @@ pub State is saved_state.Stored {
     )
     proved require kept_changed_together
 
-    at_one_time = edited_releases(before, after).all(id => {
+    edited = edited_releases(before, after)
+    at_one_time = edited.all(id => {
       after.parts_of(id).all(part => releases.get(id)?.at == part.at)
     })
 
     tx.guard_rule("a release's parts all have its time", at_one_time)
+
+    // Or a part that's due could be put off, after another had taken effect.
+    tx.guard_rule(
+      "a release is fixed once any part is due",
+      edited.all(id => before.is_release_pending(id, tx.now)),
+    )
 
     // These are only proved. Checking them at each save would take a second search of the versions.
     if not tx.skips_proof {

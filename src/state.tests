@@ -304,3 +304,20 @@ test "a release's parts all have its time" {
     state.changes.put(("w2", "1"), part_at(100))
   }) == "none"
 }
+
+test "a release is fixed once any part is due" {
+  var begun = state_with_release(100)  // The clock has been set back since.
+  begun.changes.put(("w9", "1"), Change { ..part_at(100), is_pending: false })
+  fixed = "a release is fixed"
+  for (before, rule) in [
+    (state_with_release(11), "none"),
+    (state_with_release(10), fixed),
+    (begun, fixed),
+  ] {
+    expect rule_broken_in(before, "ann", state => state.changes.remove(key)).starts_with(rule)
+  }
+
+  applied = Change { ..part_at(10), is_pending: false }
+  expect rule_broken_in(state_with_release(10), "", state => state.changes.put(key, applied))
+    == "none"
+}
