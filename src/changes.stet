@@ -35,7 +35,7 @@ pub fn timing_of(at: Moment?, immediately: Bool) -> Timing {
   }
 }
 
-type VersionIds = List<Text> where not it.is_empty(), "can't be empty"
+pub type VersionIds = List<Text> where not it.is_empty(), "can't be empty"
 data NewChange is Json { versions: VersionIds, at: Moment?, immediately: Bool = false }
 
 fn add_change(editor: SignedIn<Text>, request: Request, form: Name, new: NewChange) -> Response {

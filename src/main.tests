@@ -1,11 +1,12 @@
 // Tests of every route. All but the last find the routes themselves, including any that's added.
+import json
 import server/access_test { Customer }
 import server/request_search
 import server/scenarios { Reply, TestClient, anonymous }
 import server/two_worlds { Worlds }
 import ./scenes {
-  add_draft, download, editor, mark_cleared, now, publish, register_cache, schedule_at, set_reuse,
-  with_server, withdraw_files,
+  add_draft, download, editor, mark_cleared, now, post_release, publish, register_cache,
+  schedule_at, set_reuse, with_server, withdraw_files,
 }
 
 with scenarios
@@ -28,7 +29,22 @@ fn set_up(name: Str) -> Customer {
     }
   }
 
+  use_releases(name)
   Customer { people: [editor("ann"), editor("bo")] }
+}
+
+// Leaves one release pending, and cancels another.
+fn use_releases(name: Str) {
+  set_reuse("w9", 60)
+  for i in 1..=2 {
+    drafts: List<(Text, List<Text>)> =
+      ["w4", "w9"].map(form => (copy form, [add_draft(form, "{name}-{i}.pdf", "draft of {name}")]))
+    path = "/releases/{post_release(drafts, `,"at":"2028-01-01T00:00:00Z"`).text_at("id")}"
+    _ = editor().patch(path, `{"at":"2029-01-01T00:00:00Z"}`)
+    _ = editor().delete("{path}/forms/w9")
+    _ = editor().put("{path}/forms/w9", json.object().put("versions", drafts[1].1).finish())
+    if i == 1 { _ = editor().delete(path) }
+  }
 }
 
 test "a guest is shown no draft, and a forged token signs nobody in" {
@@ -41,6 +57,8 @@ fn pry(edit worlds: Worlds, outsiders: [TestClient], change: Reply) {
   path = "/forms/w4/changes/{change.text_at("id")}"
   for client in outsiders {
     for target in [path, "/releases/1"] { _ = (client.patch(target, "\{}"), client.delete(target)) }
+    _ = client.put("/releases/1/forms/w4", `{"versions":["1"]}`)
+    _ = client.delete("/releases/1/forms/w4")
     _ = client.post("/releases", `{"forms":[{"form":"w4","versions":["1"]}]}`)
   }
 
@@ -108,6 +126,8 @@ test "every editors' route refuses a guest and a registered cache" {
       ("GET", "/releases/1"),
       ("PATCH", "/releases/1"),
       ("DELETE", "/releases/1"),
+      ("PUT", "/releases/1/forms/w4"),
+      ("DELETE", "/releases/1/forms/w4"),
       ("GET", "/caches"),
       ("POST", "/caches"),
       ("PUT", "/caches/edge"),

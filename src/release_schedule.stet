@@ -58,6 +58,33 @@ pub fn cancel_release(edit state: State, id: Str, now: Moment) -> List<NewPart> 
   parts
 }
 
+// Adds a part to a pending release. If its form has one, that gets its versions and keeps its id.
+pub fn put_part(edit state: State, id: Str, take part: NewPart, now: Moment) {
+  at = state.release(id).at
+  check_pending(state, id, now)
+  if part_id_in(state, id, part.form) is some(part_id) {
+    _ = schedule.cancel_change(edit state, part.form, part_id, now, id)
+    part.id = part_id
+  }
+
+  add_part(edit state, id, part, at, now)
+}
+
+pub fn cancel_part(edit state: State, id: Str, form: Str, now: Moment) {
+  _ = state.release(id)
+  part_id = part_id_in(state, id, form) else fail error.not_found("there's no such part")
+  check_pending(state, id, now)
+  if state.part_keys(id).size == 1 {
+    fail error.conflict("that's the last part, so cancel the release", code: "last_part")
+  }
+
+  _ = schedule.cancel_change(edit state, form, part_id, now, id)
+}
+
+fn part_id_in(state: State, release: Str, form: Str) -> Text? {
+  (try state.part_keys(release).first_where(key => key.0 == form)).1
+}
+
 // It asks about every part, since a clock that's set back may leave only some of them pending.
 fn check_pending(state: State, id: Str, now: Moment) {
   if not state.is_release_pending(id, now) {

@@ -3,19 +3,21 @@ import error
 import json { Json }
 import server/http { Request, Response, SignedIn }
 import server/verbs { Verbs }
-import ./changes { max_list_bytes, NewTime, timing_of }
+import ./changes { max_list_bytes, NewTime, timing_of, VersionIds }
 import ./forms { WantedPage }
 import ./release_reports { ReleaseReport }
 import ./release_schedule { NewPart }
-import ./state { database, Name }
+import ./state { database, Name, State }
 
 pub fn add_routes(edit router: http.Router<Text>) {
   router.with(http.Options { max_body: max_list_bytes }, group => {
     group.write("POST /releases", add_release)
+    group.write("PUT /releases/:id/forms/:form", put_part)
   })
 
   router.write("PATCH /releases/:id", move_release)
   router.write("DELETE /releases/:id", cancel_release)
+  router.write("DELETE /releases/:id/forms/:form", cancel_part)
   router.read("GET /releases", list_releases)
 
   // This is a write because it first applies any change that's due.
@@ -74,11 +76,36 @@ fn cancel_release(editor: SignedIn<Text>, request: Request, id: Str) -> Response
   })
 }
 
-fn show_release(editor: SignedIn<Text>, id: Str) -> ReleaseReport {
-  database.change(editor, (state, tx) => {
-    release_schedule.bring_up_to_date(edit state, id, tx.now)
-    release_reports.report_on(state, id, tx.now)
+data Drafts is Json { versions: VersionIds }
+
+fn put_part(
+  editor: SignedIn<Text>,
+  request: Request,
+  id: Str,
+  form: Name,
+  new: Drafts,
+) -> Response {
+  database.write(request, editor, (state, tx) => {
+    part = NewPart { form, id: tx.new_id(), versions: new.versions }
+    release_schedule.put_part(edit state, id, part, tx.now)
+    http.json_of(200, catch_up_and_report(edit state, id, tx.now))
   })
+}
+
+fn cancel_part(editor: SignedIn<Text>, request: Request, id: Str, form: Name) -> Response {
+  database.write(request, editor, (state, tx) => {
+    release_schedule.cancel_part(edit state, id, form, tx.now)
+    http.json_of(200, catch_up_and_report(edit state, id, tx.now))
+  })
+}
+
+fn show_release(editor: SignedIn<Text>, id: Str) -> ReleaseReport {
+  database.change(editor, (state, tx) => catch_up_and_report(edit state, id, tx.now))
+}
+
+fn catch_up_and_report(edit state: State, id: Str, now: Moment) -> ReleaseReport {
+  release_schedule.bring_up_to_date(edit state, id, now)
+  release_reports.report_on(state, id, now)
 }
 
 data ReleaseSummary is Json { id: Text, at: Moment, is_pending: Bool, forms: List<Text> }

@@ -128,6 +128,11 @@ test "a part counts toward its form's pending changes" {
     expect refusal(refused) == (409, "too_many_changes") and names(refused, "misc")
     alone = schedule_at("misc", [add_draft("misc", "form.pdf", "other")], at + 1h)
     expect refusal(alone) == (409, "too_many_changes")
+
+    // A part that's moved or edited isn't counted twice.
+    id = editor().get("/releases").text_at("releases.0.id")
+    moved = move_to(editor().get("/releases/{id}"), at + 1h)
+    expect put_in(moved, "misc", [add_draft("misc", "form.pdf", "right")]).status() == 200
   })
 }
 
@@ -287,7 +292,7 @@ test "a release that can't be moved stays as it was" {
   })
 }
 
-test "it's too late to move or cancel a release that's due, even if the clock is then set back" {
+test "it's too late to move, edit or cancel a release that's due, even if the clock is then set back" {
   with_server(() => {
     release = release_at(["misc", "help"], set_up() + 600s)
     wait(601s)
@@ -296,11 +301,75 @@ test "it's too late to move or cancel a release that's due, even if the clock is
       move_clock(-1h)
     }
 
-    for reply in [move_to(release, now() + 2h), editor().delete(path_of(release))] {
+    for reply in [
+      move_to(release, now() + 2h),
+      editor().delete(path_of(release)),
+      put_in(release, "help", [add_draft("help", "sheet.pdf", "right")]),
+      put_in(release, "nec", [add_draft("nec", "form.pdf", "new")]),
+      take_out(release, "help"),
+    ] {
       expect refusal(reply) == (409, "too_late")
     }
 
     expect latest(release).text_at("status") == "old_copies_remain"
     expect editor().get("/releases").json_at("releases.0.is_pending") == "false"
+  })
+}
+
+fn put_in(release: Reply, form: Str, versions: List<Text>) -> Reply {
+  editor().put("{path_of(release)}/forms/{form}", json.object().put("versions", versions).finish())
+}
+
+fn take_out(release: Reply, form: Str) -> Reply {
+  editor().delete("{path_of(release)}/forms/{form}")
+}
+
+test "parts are corrected, added and taken out, and the time stays" {
+  with_server(() => {
+    began = set_up()
+    release = release_at(["misc", "help"], began + 600s)
+    expect time_in(release, "reaches_everyone_at") == began + 7200s
+
+    corrected = put_in(release, "misc", [add_draft("misc", "form.pdf", "corrected")])
+    expect corrected.status() == 200 and part_path(corrected, 1) == part_path(release, 1)
+    expect stage_of("misc", release.text_at("parts.1.new_versions.0")) == "draft"
+
+    grown = put_in(release, "nec", [add_draft("nec", "form.pdf", "new")])
+    expect max_age(download(nec)) == 600 and time_in(grown, "at") == began + 600s
+    expect time_in(grown, "reaches_everyone_at") == began + 86_400s
+
+    shrunk = take_out(release, "help")
+    expect shrunk.status() == 200 and forms_of(shrunk) == ["misc", "nec"]
+    expect max_age(download(sheet)) == 7200
+
+    wait(began + 600s - now())
+    expect [misc, nec, sheet].map(path => download(path).body) == ["corrected", "new", "old"]
+    put_back = put_in(release, "help", [release.text_at("parts.0.new_versions.0")])
+    expect refusal(put_back) == (409, "too_late")
+  })
+}
+
+test "a part may keep its own versions, and stays as it was if its new ones are refused" {
+  with_server(() => {
+    at = set_up() + 600s
+    release = release_at(["misc"], at)
+    own = release.text_at("parts.0.new_versions.0")
+    grown = put_in(release, "misc", [own, add_draft("misc", "sheet.pdf", "new")])
+    expect grown.json_at("parts.0.files") == `["form.pdf","sheet.pdf"]`
+
+    taken = add_draft("misc", "other.pdf", "other")
+    _ = schedule_at("misc", [taken], at)
+    clash = put_in(release, "misc", [own, add_draft("misc", "other.pdf", "new")])
+    expect refusal(clash) == (409, "same_time") and names(clash, "misc")
+    expect refusal(put_in(release, "misc", [taken])) == (409, "not_a_draft")
+    expect put_in(release, "misc", []).status() == 400
+    expect put_in(release, "unknown", [own]).status() == 404
+    expect take_out(release, "nec").status() == 404
+    expect refusal(take_out(release, "misc")) == (409, "last_part")
+    expect latest(release).body == grown.body and stage_of("misc", own) == "scheduled"
+
+    _ = editor().delete(path_of(release))
+    expect put_in(release, "misc", [own]).status() == 404
+    expect take_out(release, "misc").status() == 404
   })
 }
