@@ -122,7 +122,7 @@ fn withdraw_and_report(
   reports.report_on(state, form, id, now)
 }
 
-data Clearing is Json { cache: Name }
+pub data Clearing is Json { cache: Name }
 
 fn record_clearing(
   editor: SignedIn<Text>,

@@ -14,14 +14,21 @@ import ./circulation
 import ./contents
 import ./downloads
 import ./forms
+import ./release_schedule
 import ./releases
 import ./schedule
 import ./state { database }
 import ./versions
 
-// No other route can end a promise early, so the claims on this function cover every clearing.
+// No other route can end a promise early, so the claims on these functions cover every clearing.
 claim never uses circulation.Circulation.clear except [schedule.record_clearing]
-claim never uses schedule.record_clearing except [changes.record_clearing]
+
+claim never uses schedule.record_clearing except [
+  changes.record_clearing,
+  release_schedule.record_clearing,
+]
+
+claim never uses release_schedule.record_clearing except [releases.record_clearing]
 
 // Nor can another send a file, which it might do without saving a promise.
 claim never uses contents.send except [downloads.send_file, versions.preview]

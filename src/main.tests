@@ -5,8 +5,8 @@ import server/request_search
 import server/scenarios { Reply, TestClient, anonymous }
 import server/two_worlds { Worlds }
 import ./scenes {
-  add_draft, download, editor, mark_cleared, now, post_release, publish, register_cache,
-  schedule_at, set_reuse, with_server, withdraw_files,
+  add_draft, download, editor, mark_cleared, mark_release_cleared, now, post_release, publish,
+  register_cache, schedule_at, set_reuse, with_server, withdraw_files,
 }
 
 with scenarios
@@ -29,12 +29,12 @@ fn set_up(name: Str) -> Customer {
     }
   }
 
-  use_releases(name)
+  use_releases(name, edge)
   Customer { people: [editor("ann"), editor("bo")] }
 }
 
-// Leaves one release pending, and cancels another.
-fn use_releases(name: Str) {
+// Cancels one release, leaves one pending, and clears one.
+fn use_releases(name: Str, edge: TestClient) {
   set_reuse("w9", 60)
   for i in 1..=2 {
     drafts: List<(Text, List<Text>)> =
@@ -45,6 +45,10 @@ fn use_releases(name: Str) {
     _ = editor().put("{path}/forms/w9", json.object().put("versions", drafts[1].1).finish())
     if i == 1 { _ = editor().delete(path) }
   }
+
+  _ = download("w4/form.pdf", edge)
+  release = post_release([("w4", [add_draft("w4", "form.pdf", "released")])], `,"immediately":true`)
+  _ = mark_release_cleared(release, edge.name)
 }
 
 test "a guest is shown no draft, and a forged token signs nobody in" {
@@ -126,6 +130,7 @@ test "every editors' route refuses a guest and a registered cache" {
       ("GET", "/releases/1"),
       ("PATCH", "/releases/1"),
       ("DELETE", "/releases/1"),
+      ("POST", "/releases/1/clearings"),
       ("PUT", "/releases/1/forms/w4"),
       ("DELETE", "/releases/1/forms/w4"),
       ("GET", "/caches"),

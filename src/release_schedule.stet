@@ -92,6 +92,14 @@ fn check_pending(state: State, id: Str, now: Moment) {
   }
 }
 
+// Records that `cache` has been cleared of every part's old versions.
+pub fn record_clearing(edit state: State, id: Str, cache: Str, now: Moment) {
+  _ = state.release(id)
+  for (form, part_id) in state.part_keys(id) {
+    schedule.record_clearing(edit state, form, part_id, cache, now)
+  }
+}
+
 // The same refusal, with a message that begins with the form's name.
 pub fn naming(form: Str, take refusal: error.Error) -> error.Error {
   error.with_field(refusal, form)

@@ -3,7 +3,7 @@ import error
 import json { Json }
 import server/http { Request, Response, SignedIn }
 import server/verbs { Verbs }
-import ./changes { max_list_bytes, NewTime, timing_of, VersionIds }
+import ./changes { Clearing, max_list_bytes, NewTime, timing_of, VersionIds }
 import ./forms { WantedPage }
 import ./release_reports { ReleaseReport }
 import ./release_schedule { NewPart }
@@ -18,6 +18,7 @@ pub fn add_routes(edit router: http.Router<Text>) {
   router.write("PATCH /releases/:id", move_release)
   router.write("DELETE /releases/:id", cancel_release)
   router.write("DELETE /releases/:id/forms/:form", cancel_part)
+  router.write("POST /releases/:id/clearings", record_clearing)
   router.read("GET /releases", list_releases)
 
   // This is a write because it first applies any change that's due.
@@ -96,6 +97,22 @@ fn cancel_part(editor: SignedIn<Text>, request: Request, id: Str, form: Name) ->
   database.write(request, editor, (state, tx) => {
     release_schedule.cancel_part(edit state, id, form, tx.now)
     http.json_of(200, catch_up_and_report(edit state, id, tx.now))
+  })
+}
+
+fn record_clearing(
+  editor: SignedIn<Text>,
+  request: Request,
+  id: Str,
+  clearing: Clearing,
+) -> Response {
+  claim before release_schedule.record_clearing(_, release, cache, _) {
+    release == id and cache == clearing.cache
+  }
+
+  database.write(request, editor, (state, tx) => {
+    release_schedule.record_clearing(edit state, id, clearing.cache, tx.now)
+    http.json_of(200, release_reports.report_on(state, id, tx.now))
   })
 }
 

@@ -2,8 +2,8 @@ import json
 import server/scenarios { Reply, TestClient, move_clock, wait }
 import ./reports { CacheToClear }
 import ./scenes {
-  add_draft, align_clock, download, editor, max_age, now, post_release, publish, register_cache,
-  schedule_at, set_reuse, time_in, with_server,
+  add_draft, align_clock, download, editor, mark_release_cleared, max_age, now, post_release,
+  publish, register_cache, schedule_at, set_reuse, time_in, with_server,
 }
 
 with scenarios
@@ -253,6 +253,7 @@ test "a release is moved and canceled as a whole" {
   with_server(() => {
     began = set_up()
     release = release_at(["misc", "help"], began + 600s)
+    expect refusal(mark_release_cleared(release, "east")) == (409, "too_early")
     moved = move_to(release, began + 900s)
     expect moved.status() == 200 and time_in(moved, "at") == began + 900s
     expect moved.json_at("parts") == release.json_at("parts")
@@ -272,6 +273,7 @@ test "a release is moved and canceled as a whole" {
     expect max_age(download(misc)) == 3600
     expect editor().delete(path_of(release)).status() == 404
     expect move_to(release, began + 900s).status() == 404
+    expect mark_release_cleared(release, "east").status() == 404
   })
 }
 
@@ -371,5 +373,36 @@ test "a part may keep its own versions, and stays as it was if its new ones are 
     _ = editor().delete(path_of(release))
     expect put_in(release, "misc", [own]).status() == 404
     expect take_out(release, "misc").status() == 404
+  })
+}
+
+test "clearing a release clears each of its parts, and nothing else" {
+  with_server(() => {
+    began = set_up()
+    ordinary = publish("nec", "form.pdf", "new")
+    release = release_now(["misc", "help"])
+    west = listing("west", [sheet], began + 7200s)
+    expect release.text_at("status") == "old_copies_remain"
+    expect time_in(release, "reaches_everyone_at") == began + 7200s
+    expect listed_caches(release) == [listing("east", [sheet, misc], began + 7200s), west]
+
+    expect mark_release_cleared(release, "unknown").status() == 404
+    cleared = mark_release_cleared(release, "east")
+    expect cleared.status() == 200 and listed_caches(cleared) == [west]
+    expect editor().get(part_path(release, 1)).json_at("caches_to_clear") == "[]"
+    nec_report = editor().get("/forms/nec/changes/{ordinary.text_at("id")}")
+    expect nec_report.text_at("caches_to_clear.0.name") == "east"
+
+    help_report = editor().post("{part_path(release, 0)}/clearings", `{"cache":"west"}`)
+    expect help_report.text_at("status") == "complete"
+    expect listed_caches(latest(release)).is_empty()
+    expect time_in(latest(release), "reaches_everyone_at") == began + 3600s
+
+    wait_until_just_before(began + 3600s)
+    almost = latest(release)
+    expect almost.text_at("status") == "old_copies_remain"
+    expect almost.text_at("parts.0.status") == "complete"
+    wait(began + 3600s - now())
+    expect latest(release).text_at("status") == "complete"
   })
 }

@@ -82,6 +82,11 @@ pub fn mark_cleared(change: Reply, cache: Str) -> Reply {
   editor().post("/forms/w4/changes/{change.text_at("id")}/clearings", body)
 }
 
+pub fn mark_release_cleared(release: Reply, cache: Str) -> Reply {
+  body = json.object().put("cache", cache).finish()
+  editor().post("/releases/{release.text_at("id")}/clearings", body)
+}
+
 // The seconds for which a reply lets its downloader reuse it, or none if it may not be kept.
 pub fn max_age(reply: Reply) -> Int? {
   (_, rest) = reply.header("cdn-cache-control").cut_text("max-age=")

@@ -356,7 +356,7 @@ pub State is saved_state.Stored {
 
     // A rule can't see which cache and change were named. For that, see `schedule.record_clearing`.
     tx.guard_rule(
-      "a clearing is of one cache, and of one change's old versions",
+      "a clearing is of one cache, and of one change's or one release's old versions",
       after.is_one_clearing(cleared_between(before, after)),
     )
 
@@ -481,13 +481,31 @@ fn cleared_between(before: State, after: State) -> List<ClearedPromise> {
 
 fn State.is_one_clearing(self, cleared: [ClearedPromise]) -> Bool {
   first = cleared.first() else return true
-  if cleared.any(other => other.form != first.form or other.holder != first.holder) { return false }
+  if cleared.any(other => other.holder != first.holder) { return false }
 
-  ids = Set.of(cleared.map(promise => promise.version_id))
+  var ids_by_form = Map<Text, Set<Text>>()
+  for promise in cleared {
+    ids_by_form.get_or_insert(promise.form, Set()).add(promise.version_id)
+  }
+
   for row in @changes.all().under(first.form).reversed() {
     change = row.value()
-    if not change.is_pending and Set.of(change.old_versions).has_all(ids) { return true }
+    if not change.has_ended_all(ids_by_form[first.form]) { continue }
+    if ids_by_form.size == 1 { return true }
+
+    part_ids = Map.of_pairs(@part_keys(change.release else continue))
+    if ids_by_form.all((form, ids) => {
+      part_ids.get(form) is some(id)
+        and @changes.get((form, id)) is some(part)
+        and part.has_ended_all(ids)
+    }) {
+      return true
+    }
   }
 
   false
+}
+
+fn Change.has_ended_all(self, version_ids: Set<Text>) -> Bool {
+  not @is_pending and Set.of(@old_versions).has_all(version_ids)
 }

@@ -216,6 +216,30 @@ test "a clearing is of one cache, and of one change's old versions" {
   expect rule_against_clearing("ann", [("1", :cache("east")), other]).contains("one cache")
 }
 
+test "a clearing in several forms is of one release's old versions" {
+  (release, old_id, rule) = each<(Text?, Text, Text)>(
+    ("r", "1", "none"),
+    ("r", "2", "a clearing is of one cache"),
+    ("other", "1", "a clearing is of one cache"),
+    (none, "1", "a clearing is of one cache"),
+  )
+
+  var before = state_to_clear()
+  _ = before.changes.update(key, change => change.release = "r")
+  before.versions.put(("w9", "1"), before.version("w4", "1"))
+  before.changes.put(("w9", "1"), Change {
+    ..before.change("w4", "1"),
+    release,
+    old_versions: [old_id],
+  })
+
+  expect rule_broken_in(before, "ann", state => {
+    for form in ["w4", "w9"] {
+      _ = state.versions.update((form, "1"), version => version.circulation.clear("east", at(10)))
+    }
+  }).starts_with(rule)
+}
+
 test "only an editor clears a promise" {
   expect rule_against_clearing("", [("1", :cache("east"))]).contains("only editors")
 }
