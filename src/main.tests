@@ -6,7 +6,7 @@ import server/scenarios { Reply, TestClient, anonymous }
 import server/two_worlds { Worlds }
 import ./scenes {
   add_draft, download, editor, mark_cleared, mark_release_cleared, now, post_release, publish,
-  register_cache, schedule_at, set_reuse, with_server, withdraw_files,
+  register_cache, schedule_at, set_reuse, with_server, withdraw_files, withdraw_forms,
 }
 
 with scenarios
@@ -33,7 +33,7 @@ fn set_up(name: Str) -> Customer {
   Customer { people: [editor("ann"), editor("bo")] }
 }
 
-// Cancels one release, leaves one pending, and clears one.
+// Cancels one release, leaves one pending, and clears a withdrawal.
 fn use_releases(name: Str, edge: TestClient) {
   set_reuse("w9", 60)
   for i in 1..=2 {
@@ -47,8 +47,8 @@ fn use_releases(name: Str, edge: TestClient) {
   }
 
   _ = download("w4/form.pdf", edge)
-  release = post_release([("w4", [add_draft("w4", "form.pdf", "released")])], `,"immediately":true`)
-  _ = mark_release_cleared(release, edge.name)
+  _ = mark_release_cleared(withdraw_forms(`{"form":"w4"}`), edge.name)
+  _ = post_release([("w4", [add_draft("w4", "form.pdf", "released")])], `,"immediately":true`)
 }
 
 test "a guest is shown no draft, and a forged token signs nobody in" {
@@ -63,6 +63,7 @@ fn pry(edit worlds: Worlds, outsiders: [TestClient], change: Reply) {
     for target in [path, "/releases/1"] { _ = (client.patch(target, "\{}"), client.delete(target)) }
     _ = client.put("/releases/1/forms/w4", `{"versions":["1"]}`)
     _ = client.delete("/releases/1/forms/w4")
+    _ = client.post("/withdrawals", `{"reason":"Prying","forms":[{"form":"w4"}]}`)
     _ = client.post("/releases", `{"forms":[{"form":"w4","versions":["1"]}]}`)
   }
 
@@ -127,6 +128,7 @@ test "every editors' route refuses a guest and a registered cache" {
       ("POST", "/forms/w4/withdrawals"),
       ("GET", "/releases"),
       ("POST", "/releases"),
+      ("POST", "/withdrawals"),
       ("GET", "/releases/1"),
       ("PATCH", "/releases/1"),
       ("DELETE", "/releases/1"),

@@ -6,6 +6,7 @@ import ./state { Name, State }
 pub data ReleaseReport is Json {
   id: Text,
   status: Status,
+  withdrawal_reason: Text?,
   at: Moment,
   reaches_everyone_at: Moment,
   public_copies_valid_until: Moment?,
@@ -35,6 +36,7 @@ pub fn report_on(state: State, id: Str, now: Moment) -> ReleaseReport {
   ReleaseReport {
     id,
     status: status_of(parts),
+    withdrawal_reason: parts[0].report.withdrawal_reason,  // Every part has the same.
     at: release.at,
     reaches_everyone_at: parts.map(part => part.report.reaches_everyone_at).max()
       else panic("a release always has a part"),

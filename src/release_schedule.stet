@@ -5,7 +5,7 @@
 // is.
 import error
 import ./schedule { Timing }
-import ./state { Name, Release, State }
+import ./state { Name, Release, Remark, State }
 
 // The drafts that one form is to serve, as the change `id`.
 pub data NewPart { form: Text, id: Text, versions: List<Text> }
@@ -89,6 +89,19 @@ fn part_id_in(state: State, release: Str, form: Str) -> Text? {
 fn check_pending(state: State, id: Str, now: Moment) {
   if not state.is_release_pending(id, now) {
     fail error.conflict("the release has already taken effect", code: "too_late")
+  }
+}
+
+// The files that one form is to stop serving, or else all of them, as the change `id`.
+pub data WithdrawnPart { form: Text, id: Text, files: List<Name>? }
+
+// Withdraws the parts' files at once, as the release `id`.
+pub fn withdraw(edit state: State, id: Str, parts: [WithdrawnPart], reason: Remark, now: Moment) {
+  state.releases.insert(id, Release { at: now })
+  for part in parts {
+    schedule.withdraw(edit state, part.form, part.id, part.files, reason, now, id) catch e {
+      fail naming(part.form, e)
+    }
   }
 }
 

@@ -1,4 +1,4 @@
-// The editors' routes for changing several forms as one release.
+// The editors' routes for changing or withdrawing several forms as one release.
 import error
 import json { Json }
 import server/http { Request, Response, SignedIn }
@@ -6,12 +6,13 @@ import server/verbs { Verbs }
 import ./changes { Clearing, max_list_bytes, NewTime, timing_of, VersionIds }
 import ./forms { WantedPage }
 import ./release_reports { ReleaseReport }
-import ./release_schedule { NewPart }
-import ./state { database, Name, State }
+import ./release_schedule { NewPart, WithdrawnPart }
+import ./state { database, Name, Remark, State }
 
 pub fn add_routes(edit router: http.Router<Text>) {
   router.with(http.Options { max_body: max_list_bytes }, group => {
     group.write("POST /releases", add_release)
+    group.write("POST /withdrawals", withdraw)
     group.write("PUT /releases/:id/forms/:form", put_part)
   })
 
@@ -57,6 +58,25 @@ fn add_release(editor: SignedIn<Text>, request: Request, new: NewRelease) -> Res
     })
 
     release_schedule.add_release(edit state, id, parts, timing, tx.now)
+    http.json_of(201, release_reports.report_on(state, id, tx.now))
+  })
+}
+
+data FormFiles { form: Name, files: List<Name>? }
+data Withdrawal is Json { reason: Remark, forms: List<FormFiles> }
+
+fn withdraw(editor: SignedIn<Text>, request: Request, new: Withdrawal) -> Response {
+  check_lists(new.forms.map(listed => (listed.form, listed.files?.size == 0)))
+  database.write(request, editor, (state, tx) => {
+    tx.allow_when_full()  // It's an emergency.
+    id = tx.new_id()
+    parts = new.forms.map(listed => WithdrawnPart {
+      form: listed.form,
+      id: tx.new_id(),
+      files: listed.files,
+    })
+
+    release_schedule.withdraw(edit state, id, parts, new.reason, tx.now)
     http.json_of(201, release_reports.report_on(state, id, tx.now))
   })
 }

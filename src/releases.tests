@@ -3,7 +3,7 @@ import server/scenarios { Reply, TestClient, move_clock, wait }
 import ./reports { CacheToClear }
 import ./scenes {
   add_draft, align_clock, download, editor, mark_release_cleared, max_age, now, post_release,
-  publish, register_cache, schedule_at, set_reuse, time_in, with_server,
+  publish, register_cache, schedule_at, set_reuse, time_in, with_server, withdraw_forms,
 }
 
 with scenarios
@@ -129,8 +129,10 @@ test "a part counts toward its form's pending changes" {
     alone = schedule_at("misc", [add_draft("misc", "form.pdf", "other")], at + 1h)
     expect refusal(alone) == (409, "too_many_changes")
 
+    expect withdraw_forms(`{"form":"misc"}`).status() == 201
+
     // A part that's moved or edited isn't counted twice.
-    id = editor().get("/releases").text_at("releases.0.id")
+    id = editor().get("/releases").text_at("releases.1.id")
     moved = move_to(editor().get("/releases/{id}"), at + 1h)
     expect put_in(moved, "misc", [add_draft("misc", "form.pdf", "right")]).status() == 200
   })
@@ -190,7 +192,9 @@ test "a release lists each cache once, with its paths sorted and its last promis
       listing("east", ["w9/form.pdf"], began + 50s),
       listing("west", ["w4-a/form.pdf", "w4/form.pdf", "w9/form.pdf"], began + 200s),
     ]
-    expect not release.contains("public_copies_valid_until")
+    for field in ["public_copies_valid_until", "withdrawal_reason"] {
+      expect not release.contains(field)
+    }
   })
 }
 
@@ -404,5 +408,53 @@ test "clearing a release clears each of its parts, and nothing else" {
     expect almost.text_at("parts.0.status") == "complete"
     wait(began + 3600s - now())
     expect latest(release).text_at("status") == "complete"
+  })
+}
+
+test "several forms are withdrawn together or not at all, with a warning of what will undo that" {
+  with_server(() => {
+    began = set_up()
+    pending = release_at(["misc", "help"], began + 600s)
+    refused = withdraw_forms(`{"form":"misc"},{"form":"nec"},{"form":"help","files":["other.pdf"]}`)
+    expect refusal(refused) == (404, "not_found") and names(refused, "help")
+    for forms in ["", `{"form":"misc"},{"form":"misc"}`, `{"form":"misc","files":[]}`] {
+      expect withdraw_forms(forms).status() == 400
+    }
+
+    for path in [misc, nec, sheet] { expect download(path).body == "old" }
+
+    withdrawal = withdraw_forms(`{"form":"misc"},{"form":"nec"},{"form":"help"}`)
+    expect withdrawal.status() == 201 and withdrawal.text_at("withdrawal_reason") == "A misprint"
+    for path in [misc, nec, sheet] { expect download(path).status() == 410 }
+    expect time_in(withdrawal, "reaches_everyone_at") == began + 86_400s
+    expect listed_caches(withdrawal) == [
+      listing("east", [sheet, misc, nec], began + 86_400s),
+      listing("west", [sheet], began + 7200s),
+    ]
+
+    expect withdrawal.int_at("later_changes.size") == 2
+    for i, form in ["help", "misc"] {
+      expect withdrawal.text_at("later_changes.{i}.form") == form
+      expect withdrawal.text_at("later_changes.{i}.id") == pending.text_at("parts.{i}.id")
+      expect withdrawal.text_at("later_changes.{i}.release") == pending.text_at("id")
+    }
+
+    part = editor().get(part_path(withdrawal, 2))
+    expect part.text_at("release") == withdrawal.text_at("id")
+    expect part.text_at("withdrawal_reason") == "A misprint"
+    expect editor().get("/releases").text_at("releases.0.id") == withdrawal.text_at("id")
+    expect refusal(editor().delete(path_of(withdrawal))) == (409, "too_late")
+  })
+}
+
+test "a form in a pending release can be withdrawn by itself, and still changes on time" {
+  with_server(() => {
+    at = set_up() + 600s
+    release = release_at(["misc", "help"], at)
+    alone = editor().post("/forms/misc/withdrawals", `{"reason":"A misprint"}`)
+    expect alone.text_at("later_changes.0.release") == release.text_at("id")
+    expect download(misc).status() == 410 and download(sheet).body == "old"
+    wait(at - now())
+    expect download(misc).body == "new" and download(sheet).body == "new"
   })
 }

@@ -77,6 +77,11 @@ pub fn withdraw_files(files: List<Text>? = none) -> Reply {
     .post("/forms/w4/withdrawals", "\{\"reason\":\"A misprint\",\"files\":{json.encode(files)}}")
 }
 
+// `forms` is the list's JSON, without its brackets.
+pub fn withdraw_forms(forms: Str) -> Reply {
+  editor().post("/withdrawals", "\{\"reason\":\"A misprint\",\"forms\":[{forms}]}")
+}
+
 pub fn mark_cleared(change: Reply, cache: Str) -> Reply {
   body = json.object().put("cache", cache).finish()
   editor().post("/forms/w4/changes/{change.text_at("id")}/clearings", body)

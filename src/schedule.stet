@@ -84,6 +84,7 @@ pub fn withdraw(
   named: List<Name>?,
   reason: Remark,
   now: Moment,
+  release: Text? = none,
 ) {
   claim state.is_up_to_date(form, now)
 
@@ -132,7 +133,14 @@ pub fn withdraw(
     }
   }
 
-  change = Change { at: now, files: files.keys(), new_versions: [], withdrawal_reason: reason }
+  change = Change {
+    at: now,
+    files: files.keys(),
+    new_versions: [],
+    withdrawal_reason: reason,
+    release,
+  }
+
   applied = take_effect(edit state, form, change)
   state.changes.insert((form, id), applied)
 }
