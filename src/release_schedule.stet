@@ -5,13 +5,14 @@
 // is.
 import error
 import ./schedule { Timing }
-import ./state { Name, Release, Remark, State }
+import ./state { max_release_files, max_release_forms, Name, Release, Remark, State }
 
 // The drafts that one form is to serve, as the change `id`.
 pub data NewPart { form: Text, id: Text, versions: List<Text> }
 
 // Schedules the parts for one time, as the release `id`.
 pub fn add_release(edit state: State, id: Str, parts: [NewPart], timing: Timing, now: Moment) {
+  check_size(parts.size, parts.sum(part => part.versions.size))
   apply_due_changes(edit state, parts.map(part => part.form), now)
   at = match timing {
     :at(chosen) => chosen
@@ -67,6 +68,8 @@ pub fn put_part(edit state: State, id: Str, take part: NewPart, now: Moment) {
     part.id = part_id
   }
 
+  others = state.parts_of(id)
+  check_size(others.size + 1, others.sum(other => other.files.size) + part.versions.size)
   add_part(edit state, id, part, at, now)
 }
 
@@ -97,6 +100,13 @@ pub data WithdrawnPart { form: Text, id: Text, files: List<Name>? }
 
 // Withdraws the parts' files at once, as the release `id`.
 pub fn withdraw(edit state: State, id: Str, parts: [WithdrawnPart], reason: Remark, now: Moment) {
+  var file_count = 0
+  for part in parts {
+    schedule.apply_due_changes(edit state, part.form, now)  // One may publish another file.
+    file_count += Set.of(part.files else schedule.published_files(state, part.form).keys()).size
+    check_size(parts.size, file_count)
+  }
+
   state.releases.insert(id, Release { at: now })
   for part in parts {
     schedule.withdraw(edit state, part.form, part.id, part.files, reason, now, id) catch e {
@@ -110,6 +120,15 @@ pub fn record_clearing(edit state: State, id: Str, cache: Str, now: Moment) {
   _ = state.release(id)
   for (form, part_id) in state.part_keys(id) {
     schedule.record_clearing(edit state, form, part_id, cache, now)
+  }
+}
+
+fn check_size(form_count: Int, file_count: Int) {
+  if form_count > max_release_forms or file_count > max_release_files {
+    fail error.conflict(
+      "a release may have {max_release_forms} forms and {max_release_files} files",
+      code: "release_too_large",
+    )
   }
 }
 

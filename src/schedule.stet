@@ -150,7 +150,7 @@ pub spec fn covers(named: List<Name>?, file: Str) -> Bool {
   named is none or (named is some(files) and files.any(name => name == file))
 }
 
-fn published_files(state: State, form: Str) -> Set<Name> {
+pub fn published_files(state: State, form: Str) -> Set<Name> {
   claim every id: Text {
     if state.versions.row((form, id)) is some(version)
         and version.circulation.stage is not :draft | :scheduled {

@@ -25,6 +25,10 @@ pub type ReuseSeconds = Int where 0 <= it <= 31_536_000
 pub const max_caches = 100
 pub const max_versions = 2000  // of one form
 
+// One request may have to do the same for all of a release's old versions.
+pub const max_release_forms = 500
+pub const max_release_files = 1000
+
 // A form is a group of files: the form itself and its instruction sheets. `reuse_seconds` is how
 // long a copy of one may be reused while no change is near.
 pub data Form { reuse_seconds: ReuseSeconds }
@@ -311,6 +315,11 @@ pub State is saved_state.Stored {
       edited.all(id => before.is_release_pending(id, tx.now)),
     )
 
+    tx.guard_rule(
+      "a release has one part in each of its forms, and is within its limits",
+      edited.all(id => not releases.has(id) or after.is_release_within_limits(id)),
+    )
+
     // These are only proved. Checking them at each save would take a second search of the versions.
     if not tx.skips_proof {
       proved require only_changes_move_versions(before, after)
@@ -459,6 +468,13 @@ fn edited_releases(before: State, after: State) -> Set<Text> {
   })
 
   ids
+}
+
+fn State.is_release_within_limits(self, id: Str) -> Bool {
+  forms = @forms_in(id)
+  1 <= forms.size <= max_release_forms
+    and Set.of(forms).size == forms.size
+    and @parts_of(id).sum(part => part.files.size) <= max_release_files
 }
 
 data ClearedPromise { form: Text, version_id: Text, holder: Holder }

@@ -283,7 +283,10 @@ test "only editors publish or withdraw anything" {
   broken = broken_rule("", version_after(served), state => match edited {
     0 => state.forms.put("w4", Form { reuse_seconds: 1 })
     1 => state.changes.remove(key)
-    2 => state.releases.put("r", Release { at: at(100) })
+    2 => {
+      state.releases.put("r", Release { at: at(100) })
+      state.changes.put(("w9", "1"), part_at(100))
+    }
     else => state.caches.put("edge", Cache { how_to_clear: "Ask", key_hash: [0; 32] })
   })
 
@@ -344,4 +347,21 @@ test "a release is fixed once any part is due" {
   applied = Change { ..part_at(10), is_pending: false }
   expect rule_broken_in(state_with_release(10), "", state => state.changes.put(key, applied))
     == "none"
+}
+
+test "a release has one part in each of its forms, and is within its limits" {
+  too_large = "a release has one part"
+  (forms, files, rule) =
+    each((500, 2, "none"), (501, 1, too_large), (7, 143, too_large), (0, 1, too_large))
+  part = Change { ..part_at(100), files: List.filled(Size(files), "form.pdf") }
+  expect rule_broken_in(State {}, "ann", state => {
+    state.releases.put("r", Release { at: at(100) })
+    for i in 0..forms { state.changes.put(("w{i}", "1"), part) }
+  }).starts_with(rule)
+
+  expect rule_broken_in(
+    state_with_release(100),
+    "ann",
+    state => state.changes.put(("w4", "2"), part_at(100)),
+  ).starts_with(too_large)
 }

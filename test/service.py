@@ -12,6 +12,7 @@ from concurrent.futures import ThreadPoolExecutor
 TOKEN = "the-token-of-the-editor-ann"
 EDITOR = {"authorization": f"Bearer {TOKEN}", "content-type": "application/json"}
 MAX_FILE_BYTES, MAX_VERSIONS, MAX_PENDING, MAX_CACHES = 50 << 20, 2000, 100, 100
+MAX_RELEASE_FORMS, MAX_RELEASE_FILES = 500, 1000
 LONGEST_REMARK = "\x01" * 2000  # JSON takes six bytes for each of these.
 
 local = threading.local()
@@ -68,6 +69,19 @@ def upload(form, file, content=b"content", status=201):
     return json.loads(call("POST", f"/forms/{form}/files/{file}", status, content, headers)[1])
 
 
+def add_forms(forms):
+    in_parallel(lambda form: edit("PUT", f"/forms/{form}", 200, {"reuse_seconds": 86_400}), forms)
+
+
+def upload_parts(forms, files, content=b"content"):
+    """Uploads these files to each form, and returns a release's `forms`."""
+
+    def upload_part(form):
+        return {"form": form, "versions": [upload(form, file, content)["id"] for file in files]}
+
+    return in_parallel(upload_part, forms)
+
+
 def in_parallel(work, items):
     with ThreadPoolExecutor(16) as pool:
         return list(pool.map(work, items))
@@ -82,15 +96,19 @@ def longest_name(start):
 
 
 def fetch_everywhere(form, files, keys):
-    """Has every cache take a promise about every file. To be quick, each sends many HEADs at once."""
+    fetch_paths_everywhere([f"/files/{form}/{file}" for file in files], keys)
+
+
+def fetch_paths_everywhere(paths, keys):
+    """Has every cache take a promise about every path. To be quick, each sends many HEADs at once."""
 
     def fetch(key):
         with socket.create_connection(("127.0.0.1", os.environ["PORT"]), 120) as connection:
             replies = connection.makefile("rb")
-            for first in range(0, len(files), 50):
-                batch = files[first : first + 50]
+            for first in range(0, len(paths), 50):
+                batch = paths[first : first + 50]
                 headers = f"host: localhost\r\nx-cache-key: {key}\r\n\r\n"
-                requests = [f"HEAD /files/{form}/{file} HTTP/1.1\r\n{headers}" for file in batch]
+                requests = [f"HEAD {path} HTTP/1.1\r\n{headers}" for path in batch]
                 connection.sendall("".join(requests).encode())
                 for _ in batch:
                     head = b""
