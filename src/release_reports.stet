@@ -5,14 +5,14 @@ import ./state { Name, State }
 
 pub data ReleaseReport is Json {
   id: Text,
-  status: Status,
-  withdrawal_reason: Text?,
+  status: Status = :scheduled,
+  withdrawal_reason: Text? = none,
   at: Moment,
   reaches_everyone_at: Moment,
-  public_copies_valid_until: Moment?,
-  caches_to_clear: List<CacheToClear>,
-  later_changes: List<LaterChangeOfForm>,
-  parts: List<PartSummary>,
+  public_copies_valid_until: Moment? = none,
+  caches_to_clear: List<CacheToClear> = [],
+  later_changes: List<LaterChangeOfForm> = [],
+  parts: List<PartSummary> = [],
 }
 
 data LaterChangeOfForm { form: Text, id: Text, at: Moment, files: List<Name>, release: Text? }
@@ -25,72 +25,60 @@ data PartSummary {
   new_versions: List<Text>,
 }
 
-data PartReport { form: Text, report: ChangeReport }
-
 pub fn report_on(state: State, id: Str, now: Moment) -> ReleaseReport {
-  release = state.release(id)
-  parts = state.part_keys(id).map(((form, part_id)) => {
-    PartReport { form, report: reports.report_on(state, form, part_id, now) }
-  })
+  at = state.release(id).at
+  var report = ReleaseReport { id, at, reaches_everyone_at: at }
 
-  ReleaseReport {
-    id,
-    status: status_of(parts),
-    withdrawal_reason: parts[0].report.withdrawal_reason,  // Every part has the same.
-    at: release.at,
-    reaches_everyone_at: parts.map(part => part.report.reaches_everyone_at).max()
-      else panic("a release always has a part"),
-    public_copies_valid_until: parts
-      .filter_map(part => part.report.public_copies_valid_until)
-      .max(),
-    caches_to_clear: caches_to_clear(parts),
-    later_changes: later_changes(parts),
-    parts: parts.map(summarize),
-  }
-}
-
-fn status_of(parts: [PartReport]) -> Status {
-  if parts.all(part => part.report.status is :scheduled) { return :scheduled }
-  if parts.all(part => part.report.status is :complete) { :complete } else { :old_copies_remain }
-}
-
-fn caches_to_clear(parts: [PartReport]) -> List<CacheToClear> {
-  var by_name = Map<Text, CacheToClear>()
-  for part in parts {
-    for entry in part.report.caches_to_clear {
-      if edit by_name.get(entry.name) is some(merged) {
-        merged.paths.extend(entry.paths)
-        merged.valid_until = max(merged.valid_until, entry.valid_until)
-      } else {
-        by_name[entry.name] = entry
-      }
-    }
+  // Each part's report repeats every cache's instructions, so only one is held at a time.
+  for (form, part_id) in state.part_keys(id) {
+    report.add(form, reports.report_on(state, form, part_id, now))
   }
 
-  by_name.keys()
-    .sorted()
-    .map(name => CacheToClear { ..by_name[name], paths: by_name[name].paths.sorted() })
+  report.sort()
+  report
 }
 
-fn later_changes(parts: [PartReport]) -> List<LaterChangeOfForm> {
-  entries = parts.flat_map(part => part.report.later_changes.map(later => LaterChangeOfForm {
-    form: part.form,
+fn ReleaseReport.add(edit self, form: Str, part: ChangeReport) {
+  @status = if @parts.is_empty() or @status == part.status {
+    part.status
+  } else {
+    :old_copies_remain
+  }
+
+  @withdrawal_reason = part.withdrawal_reason  // Every part has the same.
+  @reaches_everyone_at = max(@reaches_everyone_at, part.reaches_everyone_at)
+  if part.public_copies_valid_until is some(until) {
+    @public_copies_valid_until = max(@public_copies_valid_until else until, until)
+  }
+
+  for entry in part.caches_to_clear { add_cache(edit @caches_to_clear, entry) }
+  @later_changes.append(part.later_changes.map(later => LaterChangeOfForm {
+    form,
     id: later.id,
     at: later.at,
     files: later.files,
     release: later.release,
   }))
 
-  // They come by form, and each form's ties by id, which the sort keeps.
-  entries.sorted_by(entry => entry.at)
+  @parts.push(PartSummary {
+    form,
+    id: part.id,
+    status: part.status,
+    files: part.files,
+    new_versions: part.new_versions,
+  })
 }
 
-fn summarize(part: PartReport) -> PartSummary {
-  PartSummary {
-    form: part.form,
-    id: part.report.id,
-    status: part.report.status,
-    files: part.report.files,
-    new_versions: part.report.new_versions,
-  }
+fn add_cache(edit entries: List<CacheToClear>, added: CacheToClear) {
+  i = entries.find_where(entry => entry.name == added.name) else return entries.push(added)
+  entries[i].paths.extend(added.paths)
+  entries[i].valid_until = max(entries[i].valid_until, added.valid_until)
+}
+
+fn ReleaseReport.sort(edit self) {
+  @caches_to_clear.sort_by(entry => entry.name[..])
+  for edit entry in @caches_to_clear { entry.paths.sort() }
+
+  // They were added by form, and each form's ties by id, which the sort keeps.
+  @later_changes.sort_by(entry => entry.at)
 }
