@@ -56,8 +56,12 @@ None.
   back and it has an earlier time.
 - Setting the clock back never undoes a change that has been saved as having taken effect. One that
   falls due while the store is full is served but can't be saved, so that one could be undone.
-- A withdrawal works when the store has used its share of memory, as long as the request itself
-  fits. With a disk that has no room at all, it gets 507, and so does a report while a change is due.
+- When the store has used its share of memory, a withdrawal still works if the request itself fits,
+  and it saves at most about 1 KB for each form, such as a short reason and ten files.
+- For that, each form keeps 2 KB of padding, which a withdrawal of several forms spends. It's replaced
+  within a minute, or once there's room. Until then, a full store may need that form withdrawn alone.
+- With a disk that has no room at all, a withdrawal gets 507, and so does a report while a change is
+  due.
 - Replacing a cache's key doesn't turn the promises made under the old one into public ones.
 - A download that's cut off still delivers what's already on its way, which can be all of a file
   under about 300 KB.

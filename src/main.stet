@@ -17,6 +17,7 @@ import ./forms
 import ./release_schedule
 import ./releases
 import ./schedule
+import ./spare_room
 import ./state { database }
 import ./versions
 
@@ -40,6 +41,7 @@ fn add_routes(edit router: http.Router<Text>) {
   releases.add_routes(edit router)
   caches.add_routes(edit router)
   downloads.add_routes(edit router)
+  router.background(spare_room.keep_refilled)
   router.health("/healthz", () => true)
 }
 

@@ -7,6 +7,7 @@ import ./changes { Clearing, max_list_bytes, NewTime, timing_of, VersionIds }
 import ./forms { WantedPage }
 import ./release_reports { ReleaseReport }
 import ./release_schedule { NewPart, WithdrawnPart }
+import ./spare_room
 import ./state { database, Name, Remark, State }
 
 pub fn add_routes(edit router: http.Router<Text>) {
@@ -69,6 +70,7 @@ fn withdraw(editor: SignedIn<Text>, request: Request, new: Withdrawal) -> Respon
   check_lists(new.forms.map(listed => (listed.form, listed.files?.size == 0)))
   database.write(request, editor, (state, tx) => {
     tx.allow_when_full()  // It's an emergency.
+    for listed in new.forms { spare_room.spend(edit state, listed.form) }
     id = tx.new_id()
     parts = new.forms.map(listed => WithdrawnPart {
       form: listed.form,

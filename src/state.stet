@@ -118,6 +118,9 @@ pub CacheIndexes is store.Indexes<Text, Cache> {
   fn add_keys(edit self, _name: Text, cache: Cache) { @key_hash.add_unique(cache.key_hash) }
 }
 
+// These bytes only take up room. See spare_room.stet.
+pub data Padding { bytes: List<u8> }
+
 // A version's key is its form and its id, and so is a change's. A chunk's is its version's id and
 // its number.
 pub type State {
@@ -127,6 +130,7 @@ pub type State {
   pub chunks: store.Table<(Text, Int), Chunk, store.OnDisk> = store.Table(),
   pub caches: store.Table<Text, Cache, store.InMemory, CacheIndexes> = store.Table(),
   pub releases: store.Table<Text, Release> = store.Table(),
+  pub spare_room: store.Table<Text, Padding> = store.Table(),  // by form
 }
 
 pub State is store.Tables
@@ -213,7 +217,7 @@ pub spec fn State.is_up_to_date(self, form: Str, now: Moment) -> Bool {
 pub State is saved_state.Stored {
   fn rules(before: State, after: State, edit tx: Tx) {
     // A new table won't compile until it's listed here.
-    State { forms, versions, changes, chunks, caches, releases } = after
+    State { forms, versions, changes, chunks, caches, releases, spare_room: _ } = after
 
     // A version's id is its ETag, so a 304 is only true if the id always means the same bytes.
     as_uploaded = chunks.all_old_rows(before.chunks, _ => false)

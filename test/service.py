@@ -47,14 +47,15 @@ def running():
 
 
 def call(method, path, status, body=None, headers={}):
+    """Checks the reply's `status`, unless that's None."""
     if getattr(local, "server", None) is not server:
         local.server = server
         local.connection = http.client.HTTPConnection("127.0.0.1", os.environ["PORT"], timeout=120)
     local.connection.request(method, path, body, headers)
     response = local.connection.getresponse()
     content = response.read()
-    assert response.status == status, (method, path, response.status, content[:200])
-    if status >= 400:
+    assert status in (response.status, None), (method, path, response.status, content[:200])
+    if response.status >= 400:
         local.server = None  # The server may close the connection.
     return response, content
 
