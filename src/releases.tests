@@ -1,5 +1,6 @@
 import json
-import server/scenarios { Reply, TestClient, move_clock, wait }
+import tasks
+import server/scenarios { Reply, move_clock, power_loss, start, wait }
 import ./reports { CacheToClear }
 import ./scenes {
   add_draft, align_clock, download, editor, mark_release_cleared, max_age, now, post_release,
@@ -456,5 +457,75 @@ test "a form in a pending release can be withdrawn by itself, and still changes 
     expect download(misc).status() == 410 and download(sheet).body == "old"
     wait(at - now())
     expect download(misc).body == "new" and download(sheet).body == "new"
+  })
+}
+
+const all_forms: List<Text> = ["help", "misc", "nec"]
+
+fn served() -> List<Text> { [sheet, misc, nec].map(path => download(path).body) }
+
+test "whatever fails, a release's forms change together, and an acknowledged release is kept" {
+  set_time_limit(2m)
+  with_server(() => {
+    at = set_up() + 24h
+    drafts = drafts_for(all_forms)
+    release = simulate(() => post_release(drafts, ",\"at\":\"{at}\""))
+    power_loss()
+    wait(48h)
+    start([])
+
+    is_listed = editor().get("/releases").int_at("releases.size") == 1
+    expect served() == List.filled(3, if is_listed { "new" } else { "old" })
+    if release.end is :status(201) { expect is_listed }
+  })
+}
+
+test "whatever fails, several forms are withdrawn together or not at all" {
+  set_time_limit(2m)
+  with_server(() => {
+    _ = set_up()
+    withdrawal = simulate(() => withdraw_forms(`{"form":"misc"},{"form":"help"}`))
+    power_loss()
+    start([])
+    status = download(misc).status()
+    expect download(sheet).status() == status
+    if withdrawal.end is :status(201) { expect status == 410 }
+  })
+}
+
+test "a part that's added while its release is moved gets the new time, and counts a download" {
+  with_server(() => {
+    began = set_up()
+    set_reuse("nec", 100_000)
+    release = release_at(["misc", "help"], began + 600s)
+    draft = add_draft("nec", "form.pdf", "new")
+    (moved, grown, reply) = simulate(
+      only: [],
+      () => tasks.all(
+        () => move_to(release, began + 900s),
+        () => put_in(release, "nec", [draft]),
+        () => download(nec),
+      ),
+    )
+
+    expect moved.status() == 200 and grown.status() == 200
+    report = latest(release)
+    for i in 0..3 {
+      expect time_in(editor().get(part_path(report, i)), "at") == began + 900s
+    }
+
+    outcome = (max_age(reply), time_in(report, "reaches_everyone_at") - began)
+    expect outcome == (some(100_000), 100_000s)
+      or outcome == (some(600), 86_400s)
+      or outcome == (some(900), 86_400s)
+  })
+}
+
+test "two editors who each take out one of two parts leave one" {
+  with_server(() => {
+    release = release_at(["misc", "help"], set_up() + 600s)
+    replies = simulate(only: [], () => tasks.map_index(2, i => take_out(release, all_forms[i])))
+    expect replies.map(reply => reply.status()).sorted() == [200, 409]
+    expect forms_of(latest(release)).size == 1
   })
 }

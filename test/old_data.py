@@ -27,6 +27,11 @@ with running():
     assert names == sorted(f"c{n}" for n in range(101))
     assert len({version["id"] for version in all_versions()}) == 2001
 
+    [change] = edit("GET", "/forms/w4/changes", 200)["changes"]
+    assert "release" not in change
+    assert "release" not in edit("GET", f"/forms/w4/changes/{change['id']}", 200)
+    assert edit("GET", "/releases", 200)["releases"] == []
+
     refusal = edit("POST", "/caches", 409, {"name": "extra", "how_to_clear": "Ask"})
     assert refusal["error"] == "too_many_caches"
     assert upload("w4", "form.pdf", status=409)["error"] == "too_many_versions"
@@ -43,3 +48,6 @@ with running():
     kill_and_restart()
     call("GET", "/files/w4/form.pdf", 410)
     assert len(all_versions()) == 2001
+
+    release = edit("POST", "/withdrawals", 201, {"reason": "Again", "forms": [{"form": "w4"}]})
+    assert [cache["name"] for cache in release["caches_to_clear"]] == names

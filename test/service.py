@@ -7,6 +7,7 @@ import os
 import socket
 import subprocess
 import threading
+import time
 from concurrent.futures import ThreadPoolExecutor
 
 TOKEN = "the-token-of-the-editor-ann"
@@ -29,9 +30,10 @@ def start():
     assert server.stdout.readline().startswith(b"ready")
 
 
-def kill_and_restart():
+def kill_and_restart(not_before=0):
     server.kill()
     server.wait()
+    time.sleep(max(not_before - time.time(), 0))
     start()
 
 
