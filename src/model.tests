@@ -7,7 +7,14 @@ import sim
 import server/scenarios { Reply, TestClient, anonymous, power_loss, start, wait }
 import ./scenes
 
-type File = form | sheet
+table File | form_name: Str {
+  form     | "w4"
+  sheet    | "w4"
+  guide    | "w9"
+}
+
+const w4_files: List<File> = [:form, :sheet]
+
 type Client = public | east | west
 type Seconds = Int where 0 <= it <= 12
 
@@ -28,6 +35,13 @@ type Step =
   | withdraw_all
   | clear(Client)
   | clear_earlier(Client)
+  | release(File, Timing)
+  | move_release(Timing)
+  | cancel_release
+  | put_part(File)
+  | take_out(File)
+  | withdraw_both_forms
+  | clear_release(Client)
   | set_reuse(Seconds)
   | pause(Seconds)
   | crash
@@ -36,11 +50,21 @@ type Steps = List<Step> where it.size <= 20
 
 // Once it has taken effect, it has the versions that it `replaced`.
 data ModelChange {
-  reply: Reply,
+  id: Text,
+  release: Text?,
   at: Moment,
   files: List<File>,
   new_ids: Map<File, Text>,
   replaced: Replaced? = none,
+}
+
+fn ModelChange.form(self) -> Text { @files[0].form_name }
+fn ModelChange.path(self) -> Text { "/forms/{@form()}/changes/{@id}" }
+
+// The id of the `number`th change in a reply, and that of its release.
+fn ids_in(reply: Reply, number: Int) -> (Text, Text?) {
+  if not reply.body.contains(`"parts"`) { return (reply.text_at("id"), none) }
+  (reply.text_at("parts.{number}.id"), reply.text_at("id"))
 }
 
 // `ids` is every version of the files that has been served. Those `in_use` were still being served
@@ -49,7 +73,7 @@ data Replaced { ids: List<Text>, in_use: List<Text> }
 data HeldCopy { id: Text, file: File, holder: Client, until: Moment }
 
 type Model {
-  reuse: Int = 20,
+  reuse: Map<Text, Int> = Map.of_pairs([("w4", 20), ("w9", 15)]),
   served: List<(File, Text)> = [],  // oldest first
   current: Map<File, Text> = Map(),
   changes: List<ModelChange> = [],
@@ -96,7 +120,7 @@ fn Model.advance_to(edit self, second: Moment) {
 }
 
 fn Model.download(edit self, file: File, holder: Client, client: TestClient, second: Moment) {
-  reply = scenes.download("w4/{file.name}", client)
+  reply = scenes.download("{file.form_name}/{file.name}", client)
   id = @current.get(file) else {
     expect reply.status() == 410
     return
@@ -104,9 +128,9 @@ fn Model.download(edit self, file: File, holder: Client, client: TestClient, sec
 
   expect reply.header("etag") == "\"{id}\""
   expect reply.status() == 304 or reply.body == @contents[id]
-  pending = @changes.filter(change => change.replaced is none)
-  until =
-    (pending.map(change => change.at) + [second + 1s * @reuse]).min() else panic("never empty")
+  pending = @changes.filter(change => change.replaced is none and change.form() == file.form_name)
+  until = (pending.map(change => change.at) + [second + 1s * @reuse[file.form_name]]).min()
+    else panic("never empty")
   expect scenes.max_age(reply) == (until - second).seconds()
   held = HeldCopy { id, file, holder, until }
   @copies.push(held)
@@ -131,69 +155,158 @@ fn Model.due_at(self, files: [File], timing: Timing, second: Moment) -> Moment? 
   }
 }
 
-// Checks the reply to a request that schedules or moves a change, and returns whether it's
-// accepted.
-fn Model.add_change(
+fn Model.clashes(self, files: [File], at: Moment?) -> Bool {
+  @changes.any(other => other.at == at and files.any(file => other.new_ids.has(file)))
+}
+
+// Checks the reply to a request that schedules or moves a change or a release, and returns whether
+// it's accepted. `drafts` has those of each form.
+fn Model.add_changes(
   edit self,
   reply: Reply,
   status: Int,
-  new_ids: Map<File, Text>,
+  drafts: [Map<File, Text>],
   timing: Timing,
   second: Moment,
 ) -> Bool {
-  files = new_ids.keys()
-  due_at = @due_at(files, timing, second)
-  clashes = @changes.any(other => other.at == due_at and files.any(file => other.new_ids.has(file)))
+  all_files = drafts.flat_map(new_ids => new_ids.keys())
+  due_at = @due_at(all_files, timing, second)
+  clashes = @clashes(all_files, due_at)
   expect reply.status() == if clashes { 409 } else { status }
   if clashes { return false }
 
   at = scenes.time_in(reply, "at")
-  if due_at is none {
-    expect second - 500ms <= at <= scenes.now()
-    replaced = @replace(files, new_ids, at)
-    @changes.push(ModelChange { reply, at, files, new_ids, replaced })
-  } else {
-    expect at == due_at
-    @changes.push(ModelChange { reply, at, files, new_ids })
+  expect if due_at is none { second - 500ms <= at <= scenes.now() } else { at == due_at }
+  for i, new_ids in drafts {
+    (id, release) = ids_in(reply, i)
+    files = new_ids.keys()
+    replaced: Replaced? = if due_at is none { @replace(files, new_ids, at) } else { none }
+    @changes.push(ModelChange { id, release, at, files, new_ids, replaced })
   }
 
   true
 }
 
-fn Model.schedule(edit self, files: [File], timing: Timing, second: Moment) {
+fn Model.upload(edit self, files: [File]) -> Map<File, Text> {
   var new_ids = Map<File, Text>()
   for file in files {
     content = "upload {@contents.size}"
-    id = scenes.add_draft("w4", file.name, content)
+    id = scenes.add_draft(file.form_name, file.name, content)
     new_ids[file] = id
     @contents[id] = content
   }
 
+  new_ids
+}
+
+fn Model.schedule(edit self, files: [File], timing: Timing, second: Moment) {
+  new_ids = @upload(files)
   members = timing.members(second).map(member => ",{member}").join("")
-  _ = @add_change(scenes.post_change("w4", new_ids.values(), members), 201, new_ids, timing, second)
+  reply = scenes.post_change(files[0].form_name, new_ids.values(), members)
+  _ = @add_changes(reply, 201, [new_ids], timing, second)
 }
 
-// Moves the pending change that's due last.
+// Releases this file along with the guide.
+fn Model.release(edit self, file: File, timing: Timing, second: Moment) {
+  files = Set.of([file, File.guide]).keys()
+  drafts = files.map(each => @upload([each]))
+  members = timing.members(second).map(member => ",{member}").join("")
+  listed: List<(Text, List<Text>)> = drafts.map(ids => (copy ids.keys()[0].form_name, ids.values()))
+  _ = @add_changes(scenes.post_release(listed, members), 201, drafts, timing, second)
+}
+
+fn move_at(path: Str, timing: Timing, second: Moment) -> Reply {
+  scenes.editor().patch(path, "\{{timing.members(second).join(",")}}")
+}
+
+// Moves the pending change that's due last, of those that aren't in a release.
 fn Model.move(edit self, timing: Timing, second: Moment) {
-  change = @changes.remove(@changes.find_last_where(each => each.replaced is none) else return)
-  path = "/forms/w4/changes/{change.reply.text_at("id")}"
-  reply = scenes.editor().patch(path, "\{{timing.members(second).join(",")}}")
-  if not @add_change(reply, 200, change.new_ids, timing, second) { @changes.push(change) }
+  i = @changes.find_last_where(each => each.replaced is none and each.release is none) else return
+  change = @changes.remove(i)
+  reply = move_at(change.path(), timing, second)
+  if not @add_changes(reply, 200, [change.new_ids], timing, second) { @changes.push(change) }
 }
 
-fn Model.withdraw(edit self, files: [File], reply: Reply) {
+fn Model.parts_of(self, release: Text) -> List<ModelChange> {
+  @changes.filter(change => change.release == release).sorted_by(change => change.form())
+}
+
+// The release that's due last, of those that are pending or those that aren't.
+fn Model.last_release(self, is_pending: Bool) -> Text? {
+  @changes
+    .filter(each => (each.replaced is none) == is_pending)
+    .filter_map(each => each.release)
+    .last()
+}
+
+fn Model.move_release(edit self, timing: Timing, second: Moment) {
+  release = @last_release(true) else return
+  parts = @parts_of(release)
+  @changes.retain(change => change.release != release)
+  reply = move_at("/releases/{release}", timing, second)
+  if @add_changes(reply, 200, parts.map(part => part.new_ids), timing, second) {
+    expect @parts_of(release).map(part => part.id) == parts.map(part => part.id)
+  } else {
+    @changes.extend(parts)
+  }
+}
+
+fn Model.put_part(edit self, file: File) {
+  release = @last_release(true) else return
+  at = @parts_of(release)[0].at
+  new_ids = @upload([file])
+  body = json.object().put("versions", new_ids.values()).finish()
+  reply = scenes.editor().put("/releases/{release}/forms/{file.form_name}", body)
+
+  i = @changes.find_where(change => change.release == release and change.form() == file.form_name)
+  earlier = i.map(found => @changes.remove(found))
+  if @clashes([file], at) {
+    expect reply.status() == 409
+    if earlier is some(part) { @changes.push(part) }
+    return
+  }
+
+  number = @parts_of(release).count(part => part.form() < file.form_name)
+  id = earlier?.id else reply.text_at("parts.{number}.id")
+  @changes.push(ModelChange { id, release, at, files: [file], new_ids })
+}
+
+fn Model.take_out(edit self, form: Str) {
+  release = @last_release(true) else return
+  status = scenes.editor().delete("/releases/{release}/forms/{form}").status()
+  i = @changes.find_where(change => change.release == release and change.form() == form) else {
+    expect status == 404
+    return
+  }
+
+  expect status == if @parts_of(release).size == 1 { 409 } else { 200 }
+  if status == 200 { _ = @changes.remove(i) }
+}
+
+// `parts` has the files of each form.
+fn Model.withdraw(edit self, parts: [List<File>], reply: Reply) {
   at = scenes.now()
-  replaced = @replace(files, Map(), at)
-  @changes.push(ModelChange { reply, at, files, new_ids: Map(), replaced })
+  for i, files in parts {
+    (id, release) = ids_in(reply, i)
+    replaced = @replace(files, Map(), at)
+    @changes.push(ModelChange { id, release, at, files, new_ids: Map(), replaced })
+  }
 }
 
 // Clears a cache for the latest change that has taken effect, or for one `back` from that.
 fn Model.clear(edit self, who: Client, back: Int) {
-  change = @changes.filter(each => each.replaced is not none).reversed().get(back) else return
-  expect scenes.mark_cleared(change.reply, who.name).status()
+  change = copy @changes.filter(each => each.replaced is not none).reversed().get(back) else return
+  @clear_at(change.path(), [change], who)
+}
+
+fn Model.clear_at(edit self, path: Str, changes: [ModelChange], who: Client) {
+  expect scenes.editor()
+      .post("{path}/clearings", json.object().put("cache", who.name).finish())
+      .status()
     == if who is :public { 404 } else { 200 }
   if who is :public { return }
-  for held in @copies_of(change.replaced?.ids else []).filter(held => held.holder == who) {
+  ids = changes.flat_map(change => change.replaced?.ids else [])
+  for held in @copies_of(ids).filter(held => held.holder == who) {
     @copies.retain(other => other != held)
     @handed_out.retain(other => other != held)
   }
@@ -208,22 +321,38 @@ fn Model.take_step(edit self, step: Step, clients: [TestClient], second: Moment)
       for who in [Client.east, :west] { @download(file, who, clients[Int(who)], second) }
     }
     :schedule(file, delay) => @schedule([file], :after(delay), second)
-    :schedule_both(delay) => @schedule(File.all, :after(delay), second)
+    :schedule_both(delay) => @schedule(w4_files, :after(delay), second)
     :schedule_untimed(file) => @schedule([file], :when_copies_expire, second)
-    :schedule_both_untimed => @schedule(File.all, :when_copies_expire, second)
+    :schedule_both_untimed => @schedule(w4_files, :when_copies_expire, second)
     :move(timing) => @move(timing, second)
-    :cancel => if @changes.find_where(change => change.replaced is none) is some(i) {
-      id = @changes.remove(i).reply.text_at("id")
-      expect scenes.editor().delete("/forms/w4/changes/{id}").status() == 204
+    :cancel => if @changes.find_where(change => change.replaced is none and change.release is none)
+        is some(i) {
+      expect scenes.editor().delete(@changes.remove(i).path()).status() == 204
     }
     :publish(file) => @schedule([file], :immediately, second)
-    :withdraw(file) => @withdraw([file], scenes.withdraw_files([file.name]))
-    :withdraw_all => @withdraw(File.all, scenes.withdraw_files())
+    :withdraw(file) => {
+      body = json.object().put("reason", "A misprint").put("files", [file.name]).finish()
+      @withdraw([[file]], scenes.editor().post("/forms/{file.form_name}/withdrawals", body))
+    }
+    :withdraw_all => @withdraw([w4_files], scenes.withdraw_files())
     :clear(who) => @clear(who, 0)
     :clear_earlier(who) => @clear(who, 1)
+    :release(file, timing) => @release(file, timing, second)
+    :move_release(timing) => @move_release(timing, second)
+    :cancel_release => if @last_release(true) is some(release) {
+      expect scenes.editor().delete("/releases/{release}").status() == 204
+      @changes.retain(change => change.release != release)
+    }
+    :put_part(file) => @put_part(file)
+    :take_out(file) => @take_out(file.form_name)
+    :withdraw_both_forms =>
+      @withdraw([w4_files, [:guide]], scenes.withdraw_forms(`{"form":"w9"},{"form":"w4"}`))
+    :clear_release(who) => if @last_release(false) is some(release) {
+      @clear_at("/releases/{release}", @parts_of(release), who)
+    }
     :set_reuse(seconds) => {
       scenes.set_reuse("w4", seconds)
-      @reuse = seconds
+      @reuse["w4"] = seconds
     }
     :pause(seconds) => wait(1s * seconds)
     :crash => {
@@ -234,8 +363,8 @@ fn Model.take_step(edit self, step: Step, clients: [TestClient], second: Moment)
 }
 
 fn Model.compare(self) {
-  for (_, id) in @served {
-    version = scenes.editor().get("/forms/w4/versions/{id}")
+  for (file, id) in @served {
+    version = scenes.editor().get("/forms/{file.form_name}/versions/{id}")
     is_current = @current.values().has(id)
     expect (version.text_at("stage") == "current") == is_current
     is_out = not is_current and not @copies.any(held => held.id == id)
@@ -245,26 +374,38 @@ fn Model.compare(self) {
     }
   }
 
-  for change in @changes { @compare_report(change) }
+  for change in @changes { @compare_report(change.path(), [change]) }
+  for release in Set.of(@changes.filter_map(change => change.release)) {
+    @compare_report("/releases/{release}", @parts_of(release))
+  }
 }
 
 // The parts of a report that are compared as a whole.
 data ModelReport is Json {
-  old_versions: List<Text>,
+  release: Text?,
+  old_versions: List<Text> = [],
   public_copies_valid_until: Moment?,
   caches_to_clear: List<ListedCache>,
   later_changes: List<ListedChange>,
+  parts: List<ListedPart> = [],
 }
 
 data ListedCache { name: Text, how_to_clear: Text, paths: List<Text>, valid_until: Moment }
-data ListedChange { id: Text, at: Moment, files: List<File> }
+data ListedChange { form: Text?, id: Text, at: Moment, files: List<File>, release: Text? }
+data ListedPart { form: Text, id: Text }
 
-fn Model.changes_after(self, change: ModelChange) -> List<ListedChange> {
+fn Model.changes_after(self, changes: [ModelChange], shows_form: Bool) -> List<ListedChange> {
   @changes
-    .filter(other => other.replaced is none and other.at > change.at)
-    .filter(other => other.files.any(file => change.files.has(file)))
-    .map(other => ListedChange { id: other.reply.text_at("id"), at: other.at, files: other.files })
-    .sorted_by(listed => (listed.at, listed.id[..]))
+    .filter(other => other.replaced is none and other.at > changes[0].at)
+    .filter(other => other.files.any(file => changes.any(change => change.files.has(file))))
+    .sorted_by(other => (other.at, other.form(), other.id[..]))
+    .map(other => ListedChange {
+      form: if shows_form { other.form() } else { none },
+      id: other.id,
+      at: other.at,
+      files: other.files,
+      release: other.release,
+    })
 }
 
 fn list_caches(old_copies: [HeldCopy]) -> List<ListedCache> {
@@ -274,37 +415,48 @@ fn list_caches(old_copies: [HeldCopy]) -> List<ListedCache> {
     ListedCache {
       name: who.name,
       how_to_clear: "Purge {who.name}",
-      paths: files.map(file => "/files/w4/{file.name}"),
+      paths: files.map(file => "/files/{file.form_name}/{file.name}"),
       valid_until: try copies.map(held => held.until).max(),
     }
   })
 }
 
-fn Model.compare_report(self, change: ModelChange) {
-  report = scenes.report(change.reply)
+// Compares the report on a change, or on the release that has these parts.
+fn Model.compare_report(self, path: Str, changes: [ModelChange]) {
+  report = scenes.editor().get(path)
+  (is_release, is_pending) = (path.starts_with("/releases/"), changes[0].replaced is none)
   (status, reached_at) = (report.text_at("status"), scenes.time_in(report, "reaches_everyone_at"))
-  replaced = change.replaced else @before_change(change.new_ids.keys(), change.at)
-  old_copies = @copies_of(replaced.ids)
+  replaced = changes.map(change => change.replaced else @before_change(change.files, change.at))
+  in_use = replaced.flat_map(each => each.in_use)
+  old_copies = @copies_of(replaced.flat_map(each => each.ids))
   ends = old_copies.map(held => held.until)
-  if change.replaced is none {
-    expect status == "scheduled" and reached_at == (ends + [change.at]).max()
+  if is_pending {
+    expect status == "scheduled" and reached_at == (ends + [changes[0].at]).max()
   } else if ends.max() is some(latest) {
     expect status == "old_copies_remain" and reached_at == latest
   } else {
     expect status == "complete" and reached_at <= scenes.now()
   }
 
-  // The order of versions and paths means nothing.
+  // The order of a change's versions and paths means nothing.
   var reported = json.decode<ModelReport>(report.body)
-  reported.old_versions.sort()
-  for edit cache in reported.caches_to_clear { cache.paths.sort() }
-  public_copies =
-    @handed_out.filter(held => held.holder is :public and replaced.in_use.has(held.id))
+  if not is_release {
+    reported.old_versions.sort()
+    for edit cache in reported.caches_to_clear { cache.paths.sort() }
+  }
+
+  public_copies = @handed_out.filter(held => held.holder is :public and in_use.has(held.id))
   expect reported == ModelReport {
-    old_versions: replaced.in_use.sorted(),
+    release: if is_release { none } else { changes[0].release },
+    old_versions: if is_release { [] } else { in_use.sorted() },
     public_copies_valid_until: public_copies.map(held => held.until).max(),
-    caches_to_clear: if change.replaced is none { [] } else { list_caches(old_copies) },
-    later_changes: @changes_after(change),
+    caches_to_clear: if is_pending { [] } else { list_caches(old_copies) },
+    later_changes: @changes_after(changes, is_release),
+    parts: if is_release {
+      changes.map(part => ListedPart { form: part.form(), id: part.id })
+    } else {
+      []
+    },
   }
 }
 
@@ -312,7 +464,7 @@ fn play(steps: [Step]) {
   sim.set_max_delay(0ms)  // Or the requests of a long comparison run into the next second.
   scenes.with_server(() => {
     var model = Model {}
-    scenes.set_reuse("w4", model.reuse)
+    for form, seconds in model.reuse { scenes.set_reuse(form, seconds) }
     clients = [anonymous(), scenes.register_cache("east"), scenes.register_cache("west")]
     for file in File.all { model.schedule([file], :immediately, scenes.align_clock()) }
 
@@ -373,4 +525,37 @@ test "the server agrees with that list as changes are moved, and given no time" 
     :pause(12),
     :schedule_both_untimed,  // No copy is left, so this is at once.
   ])
+}
+
+test "the server agrees with that list as releases are edited, withdrawn and cleared"
+    with scenarios {
+  play([
+    :release(:form, :after(12)),
+    :schedule(:sheet, 10),
+    :put_part(:sheet),  // The last step's change is due with the release.
+    :take_out(:form),
+    :take_out(:guide),  // It's the last part.
+    :move_release(:after(12)),
+    :take_out(:form),
+    :put_part(:sheet),
+    :download_all,
+    :put_part(:form),
+    :move_release(:immediately),
+    :download(:guide, :public),
+    :release(:sheet, :when_copies_expire),
+    :move_release(:when_copies_expire),
+    :clear_release(:east),
+    :download_all,
+    :release(:guide, :after(12)),
+    :crash,
+    :withdraw_both_forms,
+    :clear(:west),
+    :clear_release(:east),
+    :cancel_release,
+    :pause(12),
+  ])
+}
+
+test "the server agrees with that list after the most releases that a run can have" with scenarios {
+  play(List.filled(20, Step.release(:form, :immediately)))
 }
