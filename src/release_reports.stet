@@ -26,6 +26,8 @@ data PartSummary {
 }
 
 pub fn report_on(state: State, id: Str, now: Moment) -> ReleaseReport {
+  proved require state.is_release_up_to_date(id, now)
+
   at = state.release(id).at
   var report = ReleaseReport { id, at, reaches_everyone_at: at }
 

@@ -4,7 +4,7 @@
 // about. So a request about one form never has to touch the rest of a release, however large that
 // is.
 import error
-import ./schedule { Timing }
+import ./schedule { adds_no_withdrawal, follows_in_turn, follows_schedule, Timing }
 import ./state { max_release_files, max_release_forms, Name, Release, Remark, State }
 
 // The drafts that one form is to serve, as the change `id`.
@@ -12,6 +12,11 @@ pub data NewPart { form: Text, id: Text, versions: List<Text> }
 
 // Schedules the parts for one time, as the release `id`.
 pub fn add_release(edit state: State, id: Str, parts: [NewPart], timing: Timing, now: Moment) {
+  require state.part_keys(id).is_empty()
+  claim if succeeds {
+    keeps_rules(state, old state, now) and state.is_release_up_to_date(id, now)
+  }
+
   check_size(parts.size, parts.sum(part => part.versions.size))
   apply_due_changes(edit state, parts.map(part => part.form), now)
   at = match timing {
@@ -21,7 +26,13 @@ pub fn add_release(edit state: State, id: Str, parts: [NewPart], timing: Timing,
   }
 
   state.releases.insert(id, Release { at })
-  for part in parts { add_part(edit state, id, part, at, now) }
+  for part in parts {
+    invariant keeps_rules(state, old state, now) and state.is_release_up_to_date(id, now)
+
+    spec earlier = state
+    add_part(edit state, id, part, at, now)
+    proof follows_in_turn(state, earlier, old state, now)
+  }
 }
 
 // An unknown version replaces no file. It's refused when its part's turn comes, since an earlier
@@ -32,6 +43,12 @@ fn copies_gone_at(state: State, part: NewPart, now: Moment) -> Moment {
 }
 
 fn add_part(edit state: State, release: Str, part: NewPart, at: Moment, now: Moment) {
+  proved require state.releases.row(release)?.at == at
+  claim if succeeds { keeps_rules(state, old state, now) }
+  claim if succeeds and (old state).is_release_up_to_date(release, now) {
+    state.is_release_up_to_date(release, now)
+  }
+
   schedule.add_change(
     edit state,
     part.form,
@@ -47,11 +64,21 @@ fn add_part(edit state: State, release: Str, part: NewPart, at: Moment, now: Mom
 
 // Removes a pending release, and returns its parts, whose versions are drafts again.
 pub fn cancel_release(edit state: State, id: Str, now: Moment) -> List<NewPart> {
+  claim if succeeds { keeps_rules(state, old state, now) }
+
   _ = state.release(id)
   check_pending(state, id, now)
   var parts = List<NewPart>()
-  for (form, part_id) in state.part_keys(id) {
+  keys = state.part_keys(id)
+  for done, (form, part_id) in keys {
+    invariant keeps_rules(state, old state, now)
+    invariant every key: (Text, Text) {
+      if state.is_part_of(id, key) { keys[done..].has(key) }
+    }
+
+    spec earlier = state
     versions = schedule.cancel_change(edit state, form, part_id, now, id)
+    proof follows_in_turn(state, earlier, old state, now)
     parts.push(NewPart { form, id: part_id, versions })
   }
 
@@ -61,6 +88,8 @@ pub fn cancel_release(edit state: State, id: Str, now: Moment) -> List<NewPart> 
 
 // Adds a part to a pending release. If its form has one, that gets its versions and keeps its id.
 pub fn put_part(edit state: State, id: Str, take part: NewPart, now: Moment) {
+  claim if succeeds { keeps_rules(state, old state, now) }
+
   at = state.release(id).at
   check_pending(state, id, now)
   if part_id_in(state, id, part.form) is some(part_id) {
@@ -74,6 +103,8 @@ pub fn put_part(edit state: State, id: Str, take part: NewPart, now: Moment) {
 }
 
 pub fn cancel_part(edit state: State, id: Str, form: Str, now: Moment) {
+  claim if succeeds { keeps_rules(state, old state, now) }
+
   _ = state.release(id)
   part_id = part_id_in(state, id, form) else fail error.not_found("there's no such part")
   check_pending(state, id, now)
@@ -100,25 +131,60 @@ pub data WithdrawnPart { form: Text, id: Text, files: List<Name>? }
 
 // Withdraws the parts' files at once, as the release `id`.
 pub fn withdraw(edit state: State, id: Str, parts: [WithdrawnPart], reason: Remark, now: Moment) {
+  require state.part_keys(id).is_empty()
+  claim if succeeds {
+    follows_schedule(state, old state, now) and state.is_release_up_to_date(id, now)
+  }
+
+  claim if succeeds and (old state).has_one_time_per_release() { state.has_one_time_per_release() }
+  claim if succeeds { new_withdrawals_hold(state, old state) }
+
+  // None of those files is served any longer.
+  claim if succeeds {
+    every part in parts { is_withdrawn(state, part) }
+  }
+
+  apply_due_changes(edit state, parts.map(part => part.form), now)  // One may publish another file.
   var file_count = 0
   for part in parts {
-    schedule.apply_due_changes(edit state, part.form, now)  // One may publish another file.
     file_count += Set.of(part.files else schedule.published_files(state, part.form).keys()).size
     check_size(parts.size, file_count)
   }
 
   state.releases.insert(id, Release { at: now })
-  for part in parts {
+  for done, part in parts {
+    invariant follows_schedule(state, old state, now) and state.is_release_up_to_date(id, now)
+    invariant if (old state).has_one_time_per_release() { state.has_one_time_per_release() }
+    invariant every listed in parts { state.is_up_to_date(listed.form, now) }
+    invariant new_withdrawals_hold(state, old state)
+    invariant every i in 0..done { is_withdrawn(state, parts[i]) }
+
+    spec earlier = state
     schedule.withdraw(edit state, part.form, part.id, part.files, reason, now, id) catch e {
       fail naming(part.form, e)
     }
+
+    proof follows_in_turn(state, earlier, old state, now)
   }
 }
 
 // Records that `cache` has been cleared of every part's old versions.
 pub fn record_clearing(edit state: State, id: Str, cache: Str, now: Moment) {
+  proved require state.is_release_up_to_date(id, now)
+  claim if succeeds { identical(state.changes, (old state).changes) }
+
+  // It ends that cache's promises about those versions, as of now, and touches no other promise.
+  claim if succeeds {
+    only_cleared(state, old state, state.part_keys(id), cache, now)
+  }
+
   _ = state.release(id)
-  for (form, part_id) in state.part_keys(id) {
+  keys = state.part_keys(id)
+  for done, (form, part_id) in keys {
+    invariant identical(state.changes, (old state).changes)
+    invariant only_cleared(state, old state, keys[..done], cache, now)
+    invariant done == 0 or state.caches.row(cache) is not none
+
     schedule.record_clearing(edit state, form, part_id, cache, now)
   }
 }
@@ -139,9 +205,82 @@ pub fn naming(form: Str, take refusal: error.Error) -> error.Error {
 
 // Applies the changes that are due in each of the release's forms.
 pub fn bring_up_to_date(edit state: State, id: Str, now: Moment) {
+  claim keeps_rules(state, old state, now) and only_applied(state, old state)
+  claim state.is_release_up_to_date(id, now)
+
   apply_due_changes(edit state, state.forms_in(id), now)
 }
 
 fn apply_due_changes(edit state: State, forms: [Text], now: Moment) {
-  for form in forms { schedule.apply_due_changes(edit state, form, now) }
+  claim keeps_rules(state, old state, now) and only_applied(state, old state)
+  claim every form in forms { state.is_up_to_date(form, now) }
+
+  for done, form in forms {
+    invariant keeps_rules(state, old state, now) and only_applied(state, old state)
+    invariant every i in 0..done { state.is_up_to_date(forms[i], now) }
+
+    spec earlier = state
+    schedule.apply_due_changes(edit state, form, now)
+    proof follows_in_turn(state, earlier, old state, now)
+  }
+}
+
+// What `State.rules` needs to know of a step that withdraws and clears nothing.
+spec fn keeps_rules(after: State, before: State, now: Moment) -> Bool {
+  follows_schedule(after, before, now)
+    and adds_no_withdrawal(after, before)
+    and (after.has_one_time_per_release() or not before.has_one_time_per_release())
+}
+
+spec fn only_applied(after: State, before: State) -> Bool {
+  every key: (Text, Text) {
+    schedule.is_same_or_applied(after.changes.row(key), before.changes.row(key))
+  }
+}
+
+spec fn is_withdrawn(state: State, part: WithdrawnPart) -> Bool {
+  every file: Text {
+    if schedule.covers(part.files, file) { not state.serves(part.form, file) }
+  }
+}
+
+// Each withdrawal that's been added has taken effect, and none of its files is served.
+spec fn new_withdrawals_hold(after: State, before: State) -> Bool {
+  every key: (Text, Text) {
+    if after.changes.row(key) is some(change)
+        and change.withdrawal_reason is not none
+        and before.changes.row(key)?.withdrawal_reason is none {
+      not change.is_pending and every file in change.files { not after.serves(key.0, file) }
+    }
+  }
+}
+
+// The old versions of these parts have been cleared from the cache, and the rest are as they were.
+spec fn only_cleared(
+  after: State,
+  before: State,
+  parts: [(Text, Text)],
+  cache: Str,
+  now: Moment,
+) -> Bool {
+  every key: (Text, Text) {
+    match (before.versions.row(key), after.versions.row(key)) {
+      (some(earlier), some(later)) => if any part in parts { notes_as_old(before, part, key) } {
+        later.is_same_upload(earlier)
+          and later.circulation.stage.has_ended()
+          and later.circulation.is_cleared(earlier.circulation, cache, now)
+          and after.caches.row(cache) is not none
+      } else {
+        identical(later, earlier)
+      }
+      (none, none) => true
+      else => false
+    }
+  }
+}
+
+spec fn notes_as_old(state: State, part: (Text, Text), version: (Text, Text)) -> Bool {
+  part.0 == version.0
+    and state.changes.row(part) is some(change)
+    and change.old_versions.has(version.1)
 }

@@ -70,7 +70,6 @@ fn withdraw(editor: SignedIn<Text>, request: Request, new: Withdrawal) -> Respon
   check_lists(new.forms.map(listed => (listed.form, listed.files?.size == 0)))
   database.write(request, editor, (state, tx) => {
     tx.allow_when_full()  // It's an emergency.
-    for listed in new.forms { spare_room.spend(edit state, listed.form) }
     id = tx.new_id()
     parts = new.forms.map(listed => WithdrawnPart {
       form: listed.form,
@@ -78,6 +77,7 @@ fn withdraw(editor: SignedIn<Text>, request: Request, new: Withdrawal) -> Respon
       files: listed.files,
     })
 
+    spare_room.spend(edit state, parts.map(part => part.form))
     release_schedule.withdraw(edit state, id, parts, new.reason, tx.now)
     http.json_of(201, release_reports.report_on(state, id, tx.now))
   })
@@ -133,6 +133,7 @@ fn record_clearing(
   }
 
   database.write(request, editor, (state, tx) => {
+    release_schedule.bring_up_to_date(edit state, id, tx.now)
     release_schedule.record_clearing(edit state, id, clearing.cache, tx.now)
     http.json_of(200, release_reports.report_on(state, id, tx.now))
   })

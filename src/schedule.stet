@@ -25,6 +25,21 @@ pub fn add_change(
   now: Moment,
   release: Text? = none,
 ) {
+  claim if succeeds {
+    follows_schedule(state, old state, now) and adds_no_withdrawal(state, old state)
+  }
+
+  claim if succeeds {
+    state.is_up_to_date(form, now) and only_edited(state, old state, form, id)
+  }
+
+  claim if succeeds {
+    (old state).changes.row((form, id)) is none
+      and state.changes.row((form, id)) is some(change)
+      and change.release == release
+      and (timing is not :at(_) or timing == :at(change.at))
+  }
+
   apply_due_changes(edit state, form, now)
   files = files_of_drafts(state, form, version_ids)
   at = choose_time(state, form, files, timing, now)
@@ -53,6 +68,14 @@ pub fn cancel_change(
   now: Moment,
   release: Text? = none,
 ) -> List<Text> {
+  claim if succeeds {
+    follows_schedule(state, old state, now) and adds_no_withdrawal(state, old state)
+  }
+
+  claim if succeeds {
+    state.changes.row((form, id)) is none and only_edited(state, old state, form, id)
+  }
+
   apply_due_changes(edit state, form, now)
   change = state.change(form, id)
   if change.release != release {
@@ -87,6 +110,18 @@ pub fn withdraw(
   release: Text? = none,
 ) {
   claim state.is_up_to_date(form, now)
+
+  claim if succeeds {
+    follows_schedule(state, old state, now) and only_edited(state, old state, form, id)
+  }
+
+  claim if succeeds and (old state).is_up_to_date(form, now) { publishes_nothing(state, old state) }
+  claim if succeeds {
+    (old state).changes.row((form, id)) is none
+      and state.changes.row((form, id)) is some(change)
+      and change.release == release
+      and every file in change.files { not state.serves(form, file) }
+  }
 
   // None of those files is served any longer.
   claim every file: Text {
@@ -177,6 +212,12 @@ pub fn published_files(state: State, form: Str) -> Set<Name> {
 // Records that `cache` has been cleared of the change's old versions.
 pub fn record_clearing(edit state: State, form: Str, id: Str, cache: Str, now: Moment) {
   claim state.is_up_to_date(form, now)
+
+  claim if succeeds and (old state).is_up_to_date(form, now) {
+    identical(state.changes, (old state).changes)
+      and state.changes.row((form, id)) is some(change)
+      and only_cleared(state, old state, form, change.old_versions, cache, now)
+  }
 
   // It's accepted for any registered cache, once the change has taken effect.
   claim succeeds
@@ -306,6 +347,7 @@ pub fn apply_due_changes(edit state: State, form: Str, now: Moment) {
   claim only_moved_stages(state, old state)
   claim only_applied_due_changes(state, old state, form, now)
   claim only_changes_move_versions(old state, state)
+  claim follows_schedule(state, old state, now)
   claim state.is_up_to_date(form, now)
   claim if (old state).is_up_to_date(form, now) { identical(state, old state) }
 
@@ -379,6 +421,57 @@ fn move_version(edit state: State, form: Str, id: Str, stage: Stage) {
   if not was_found { panic("a version is never removed") }
 }
 
+// What `State.rules` needs to know of a step that makes or clears no promise. It's also true of two
+// such steps in a row, so a release can take one for each of its forms.
+pub spec fn follows_schedule(after: State, before: State, now: Moment) -> Bool {
+  only_moved_stages(after, before)
+    and only_changes_move_versions(before, after)
+    and (every key: (Text, Text) {
+      if before.changes.row(key) is some(earlier) and not earlier.is_pending {
+        after.changes.row(key) == earlier
+      }
+    })
+    and every key: (Text, Text) {
+      if after.changes.row(key) is some(later)
+          and not later.is_pending
+          and before.changes.row(key) != later {
+        later.at <= now and has_had_effect(after, before, key.0, later)
+      }
+    }
+}
+
+pub proof fn follows_in_turn(last: State, middle: State, first: State, now: Moment) {
+  require follows_schedule(middle, first, now), follows_schedule(last, middle, now)
+  claim follows_schedule(last, first, now)
+}
+
+pub spec fn adds_no_withdrawal(after: State, before: State) -> Bool {
+  every key: (Text, Text) {
+    after.changes.row(key)?.withdrawal_reason is none
+      or before.changes.row(key)?.withdrawal_reason is not none
+  }
+}
+
+pub spec fn publishes_nothing(after: State, before: State) -> Bool {
+  every key: (Text, Text) {
+    after.versions.row(key)?.circulation.stage != :current
+      or before.versions.row(key)?.circulation.stage == :current
+  }
+}
+
+// Every change but this one is as it was, or has taken effect.
+pub spec fn only_edited(after: State, before: State, form: Str, id: Str) -> Bool {
+  every key: (Text, Text) {
+    (key.0 == form and key.1 == id)
+      or is_same_or_applied(after.changes.row(key), before.changes.row(key))
+  }
+}
+
+pub spec fn is_same_or_applied(after: Change?, before: Change?) -> Bool {
+  after == before
+    or (after is some(later) and before is some(earlier) and later.is_applied(earlier))
+}
+
 // No version has come or gone, each has the upload and the promises that it had, and none that had
 // been published has gone back a stage.
 spec fn only_moved_stages(after: State, before: State) -> Bool {
@@ -446,7 +539,7 @@ spec fn has_had_effect(after: State, before: State, form: Str, change: Change) -
 }
 
 // The versions in `ids` have been cleared from the cache, and the rest are as they were.
-spec fn only_cleared(
+pub spec fn only_cleared(
   after: State,
   before: State,
   form: Str,

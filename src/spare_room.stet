@@ -14,7 +14,9 @@ pub fn set_aside(edit state: State, form: Str) {
   state.spare_room.put(form, Padding { bytes: List.filled(padding_bytes, u8(0)) })
 }
 
-pub fn spend(edit state: State, form: Str) { state.spare_room.remove(form) }
+pub fn spend(edit state: State, forms: [Text]) {
+  for form in forms { state.spare_room.remove(form) }
+}
 
 // Sets room aside for each form that has spent its own, or that an earlier program saved. If the
 // store is full, this fails and is started again later.

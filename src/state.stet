@@ -159,6 +159,8 @@ pub fn State.release(self, id: Str) -> Release {
 
 // The form and the id of each of the release's parts, by form name.
 pub fn State.part_keys(self, release: Str) -> List<(Text, Text)> {
+  claim every key: (Text, Text) { result.has(key) == @is_part_of(release, key) }
+
   @changes.all_with_key(it => it.release, release).keys()
 }
 
@@ -177,6 +179,8 @@ pub fn State.is_release_pending(self, release: Str, now: Moment) -> Bool {
 
 // The version of this file that's being served, and its id.
 pub fn State.current_version(self, form: Str, file: Str) -> (Text, Version)? {
+  claim (result is not none) == @serves(form, file)
+
   ((_, id), version) = try @versions.find(it => it.current, (form, file))
   (id, version)
 }
@@ -213,6 +217,27 @@ pub spec fn State.is_up_to_date(self, form: Str, now: Moment) -> Bool {
     if @changes.row((form, id)) is some(change) and change.is_pending { change.at > now }
   }
 }
+
+pub spec fn State.is_part_of(self, release: Str, key: (Text, Text)) -> Bool {
+  @changes.row(key) is some(change) and change.release is some(id) and id == release
+}
+
+pub spec fn State.is_release_up_to_date(self, release: Str, now: Moment) -> Bool {
+  every key: (Text, Text) {
+    if @is_part_of(release, key) { @is_up_to_date(key.0, now) }
+  }
+}
+
+// Every part is in a stored release, and has its time. Data from before releases has no parts.
+pub spec fn State.has_one_time_per_release(self) -> Bool {
+  every key: (Text, Text) {
+    if @changes.row(key) is some(change) and change.release is some(id) {
+      @releases.row(id)?.at == change.at
+    }
+  }
+}
+
+pub proof fn new_state_has_one_time_per_release() { claim State {}.has_one_time_per_release() }
 
 pub State is saved_state.Stored {
   fn rules(before: State, after: State, edit tx: Tx) {
@@ -312,6 +337,9 @@ pub State is saved_state.Stored {
     })
 
     tx.guard_rule("a release's parts all have its time", at_one_time)
+    if not tx.skips_proof {
+      proved require if before.has_one_time_per_release() { after.has_one_time_per_release() }
+    }
 
     // Or a part that's due could be put off, after another had taken effect.
     tx.guard_rule(
