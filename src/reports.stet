@@ -150,7 +150,7 @@ spec fn are_later_changes(entries: [LaterChange], state: State, form: Str, chang
     and every i in 1..entries.size { entries[i - 1].at <= entries[i].at }
 }
 
-spec fn will_undo(other: Change, change: Change) -> Bool {
+pub spec fn will_undo(other: Change, change: Change) -> Bool {
   other.is_pending
     and not (change.is_pending and other.at <= change.at)
     and any file in other.files { change.files.has(file) }
@@ -192,7 +192,7 @@ fn later_changes(state: State, form: Str, change: Change) -> List<LaterChange> {
 
 // A change that has taken effect keeps the ones that it noted then. `State.rules` proves that it
 // missed none, and that they're never edited.
-spec fn is_old_version(state: State, form: Str, change: Change, id: Str) -> Bool {
+pub spec fn is_old_version(state: State, form: Str, change: Change, id: Str) -> Bool {
   if not change.is_pending { return change.old_versions.has(id) }
   schedule.is_in_use(state, form, id, change.files, change.at)
 }
