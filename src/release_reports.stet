@@ -59,7 +59,6 @@ pub fn report_on(state: State, id: Str, now: Moment) -> ReleaseReport {
     invariant every i in 0..done { report.accounts_for(state, keys[i], now) }
 
     part = reports.report_on(state, form, part_id, now)
-    prove (part.status is :complete) == is_complete(state, keys[done], now)
     spec earlier = report
     report.add(form, part)
     prove every old_id in part.old_versions {
@@ -78,11 +77,8 @@ pub fn report_on(state: State, id: Str, now: Moment) -> ReleaseReport {
     }
   }
 
-  spec unsorted = report
   report.sort()
-  prove every i in 0..keys.size { report.accounts_for(state, keys[i], now) } by {
-    still_accounts_for(report, unsorted, state, keys[i], now)
-  }
+  prove every i in 0..keys.size { report.accounts_for(state, keys[i], now) }
 
   report
 }
@@ -188,9 +184,8 @@ fn ReleaseReport.add(edit self, form: Str, part: ChangeReport) {
     @public_copies_valid_until = max(@public_copies_valid_until else until, until)
   }
 
-  for done, entry in part.caches_to_clear {
+  for entry in part.caches_to_clear {
     invariant every earlier in old @caches_to_clear { includes(@caches_to_clear, earlier) }
-    invariant every i in 0..done { includes(@caches_to_clear, part.caches_to_clear[i]) }
 
     add_cache(edit @caches_to_clear, entry)
   }

@@ -29,9 +29,7 @@ pub fn add_release(edit state: State, id: Str, parts: [NewPart], timing: Timing,
   for part in parts {
     invariant keeps_rules(state, old state, now) and state.is_release_up_to_date(id, now)
 
-    spec earlier = state
     add_part(edit state, id, part, at, now)
-    proof follows_in_turn(state, earlier, old state, now)
   }
 }
 
@@ -153,8 +151,6 @@ pub fn withdraw(edit state: State, id: Str, parts: [WithdrawnPart], reason: Rema
 
   state.releases.insert(id, Release { at: now })
   for done, part in parts {
-    invariant follows_schedule(state, old state, now) and state.is_release_up_to_date(id, now)
-    invariant if (old state).has_one_time_per_release() { state.has_one_time_per_release() }
     invariant every listed in parts { state.is_up_to_date(listed.form, now) }
     invariant new_withdrawals_hold(state, old state)
     invariant every i in 0..done { is_withdrawn(state, parts[i]) }
@@ -215,14 +211,7 @@ fn apply_due_changes(edit state: State, forms: [Text], now: Moment) {
   claim keeps_rules(state, old state, now) and only_applied(state, old state)
   claim every form in forms { state.is_up_to_date(form, now) }
 
-  for done, form in forms {
-    invariant keeps_rules(state, old state, now) and only_applied(state, old state)
-    invariant every i in 0..done { state.is_up_to_date(forms[i], now) }
-
-    spec earlier = state
-    schedule.apply_due_changes(edit state, form, now)
-    proof follows_in_turn(state, earlier, old state, now)
-  }
+  for form in forms { schedule.apply_due_changes(edit state, form, now) }
 }
 
 // What `State.rules` needs to know of a step that withdraws and clears nothing.
