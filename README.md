@@ -5,7 +5,9 @@ and calculates when a replacement will have reached everyone.
 
 A *form* is a group of files: the form itself and its instruction sheets. Editors upload drafts, and
 schedule a *change* that serves some of them from one moment on. As it approaches, all of the form's
-files are sent with shorter reuse periods. NOTES.md has the rules.
+files are sent with shorter reuse periods. A *release* has one change, a *part*, in each of several
+forms, all with one time, so a sheet that many forms share can be a form of its own. NOTES.md has the
+rules.
 
 ## Running it
 
@@ -61,6 +63,12 @@ registered cache sends its key in `X-Cache-Key`, and reads its period from `CDN-
 | `POST /forms/:form/withdrawals` | Stops serving the `files`, or else all of them, for a `reason`. That's a change too |
 | `GET /forms/:form/changes`, `…/:id` | Lists the changes, or reports on one |
 | `POST /forms/:form/changes/:id/clearings` | Records that a `cache` has been cleared of the change's old versions |
+| `POST /releases` | Schedules `forms`, each a `form` and its `versions`, for one time, which is given as for a change |
+| `POST /withdrawals` | Withdraws `forms`, each a `form` and any `files`, for a `reason`. That's a release too |
+| `PATCH`, `DELETE /releases/:id` | Moves or cancels every part of a pending release. A part's own route refuses with `in_release` |
+| `PUT`, `DELETE /releases/:id/forms/:form` | Adds that form's part or replaces its `versions`, or cancels it unless it's the last |
+| `GET /releases`, `…/:id` | Lists the releases, or reports on one |
+| `POST /releases/:id/clearings` | Records that a `cache` has been cleared of every part's old versions |
 | `POST /caches`, `GET /caches` | Registers a `name` and `how_to_clear`, and shows its `key` once, or lists the caches |
 | `PUT /caches/:cache`, `POST /caches/:cache/key` | Changes `how_to_clear`, or replaces the key |
 
@@ -72,12 +80,28 @@ A change's report has:
 - `later_changes`: the `id`, `at` and `files` of each pending change that will replace any of its
   files afterward, earliest first. One of those would undo a withdrawal or a correction.
 
-Lists of forms, versions and changes take `limit`, and `from`, which is the last page's `next`. A
-file may be 50 MiB and a reuse period a year. A form may have 2,000 versions and 100 pending
+A part has its `release` wherever it's shown. A release's report has those five fields for all its
+parts together, with each cache once and each later change's `form`, and lists the `parts`. A request
+about a release is all or nothing. If a part is refused, the message begins with its form's name.
+
+Lists of forms, versions, changes and releases take `limit`, and `from`, which is the last page's
+`next`. A file may be 50 MiB and a reuse period a year. A form may have 2,000 versions and 100 pending
 changes, and there may be 100 caches. Those all hold at once. Data that's already over them is kept,
 and can't grow further past them, though a form with millions of promises may be too large to change.
-A request about a full form takes up to about 200 MiB on top of the stored data, so give the server
-at least 1 GiB.
+A request about a full form or release takes up to about 200 MiB on top of the stored data, so give
+the server at least 1 GiB.
+
+A release may have 500 forms and 1,000 files. With the longest names, 100 caches and 2,000 old
+versions, a request about one takes about a second. With a longer history it may be refused, and then
+changes nothing:
+- A clearing gets 413 from about 5,500 old versions that 100 caches with the longest names have
+  fetched, since one save may write 64 MiB. Clear its parts one by one.
+- A request is stopped after 10 s of work, and other saves wait for it until then. It takes about 1 s
+  for each 12,000 of its forms' versions that 100 caches have fetched, so expect that at about
+  100,000 of them. Expect it too if over 50,000 changes have fallen due since their forms were last
+  asked about. Listing each form's changes applies those.
+- One that needs more than 1 GiB, or than the server has left, is stopped too. If that happens during
+  its save, the reply is a 500 that says to check whether it was done.
 
 ## What's proved, and what's tested
 The proofs take the store's word for its tables, and say nothing of a request that panics.
@@ -92,6 +116,7 @@ The proofs take the store's word for its tables, and say nothing of a request th
   from then on it's never edited or removed.
 - A withdrawal leaves none of its files being served to new downloads.
 - No cache is added past the 100th, and no version past a form's 2,000th.
+- Every part has its release's time.
 
 Two more are proved for every route, and not checked again:
 - A version only starts or stops being served through a change that takes effect in the same save.
@@ -128,16 +153,31 @@ Two more are proved for every route, and not checked again:
 
 **Proved of a clearing:** it's accepted for any registered cache once the change has taken effect.
 It ends the named cache's promises about the named change's old versions, and touches no other
-promise. No other route clears one.
+promise. Clearing a release does the same for the old versions of all its parts. No other route
+clears one.
+
+**Proved of a release,** besides all that's proved of its parts as changes:
+- Its report is only made once the changes that are due in its forms have taken effect.
+- It's `scheduled` exactly when every part is pending. Otherwise it's `complete` exactly when every
+  part has taken effect and each of their old versions is out of circulation.
+- No old copy is valid from `reaches_everyone_at` on, or a public one from
+  `public_copies_valid_until` on. `caches_to_clear` misses no cache or path of a part that has taken
+  effect, and `later_changes` misses no change that will replace one of its files.
+- A withdrawal of several forms leaves none of the files that it was given being served.
+- That those times are no later than they need be, that the lists have nothing more and are in order,
+  and the report's other fields are only tested.
 
 **Checked at each save, and not proved as a rule:** that only editors publish, withdraw or clear,
-and that one save clears only one cache, of one change's old versions.
+that one save clears only one cache, of one change's or one release's old versions, that a release is
+fixed once any part is due, and that it has one part in each of its forms and is within its limits.
 
-**Only tested:** sign-in, that valid uploads, changes and withdrawals are accepted, the time that a
-change is given, cutting off slow downloads, and that no reply to an outsider depends on a draft or
-on what a pending change will publish. The tests compare the server with a plain model, and try
-crashes, a bad disk and races.
+**Only tested:** sign-in, that valid uploads, changes, releases, withdrawals and clearings of a
+release are accepted, that a release has the parts that were asked for, which refusal a request gets,
+the time that a change or a release is given, the list of releases, cutting off slow downloads, and
+that no reply to an outsider depends on a draft or on what a pending change will publish. The tests
+compare the server with a plain model, and try crashes, a bad disk and races.
 
 That the limits all hold at once is only tested too. The scripts in test/ run the built server on
-full forms, and on data that's over the limits. slow/any_spread.py, which takes some minutes and
-isn't part of the gate, spreads a full form's versions over its files in drawn ways.
+full forms, the largest release, a full store and data that's over the limits, and kill it while it
+schedules a release. slow/any_spread.py, which takes some minutes and isn't part of the gate, spreads
+a full form's versions over its files in drawn ways.

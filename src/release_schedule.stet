@@ -12,7 +12,7 @@ pub data NewPart { form: Text, id: Text, versions: List<Text> }
 
 // Schedules the parts for one time, as the release `id`.
 pub fn add_release(edit state: State, id: Str, parts: [NewPart], timing: Timing, now: Moment) {
-  require state.part_keys(id).is_empty()
+  require state.part_keys(id).is_empty()  // The id is new, or its release has just been canceled.
   claim if succeeds {
     keeps_rules(state, old state, now) and state.is_release_up_to_date(id, now)
   }
@@ -129,7 +129,7 @@ pub data WithdrawnPart { form: Text, id: Text, files: List<Name>? }
 
 // Withdraws the parts' files at once, as the release `id`.
 pub fn withdraw(edit state: State, id: Str, parts: [WithdrawnPart], reason: Remark, now: Moment) {
-  require state.part_keys(id).is_empty()
+  require state.part_keys(id).is_empty()  // The id is new.
   claim if succeeds {
     follows_schedule(state, old state, now) and state.is_release_up_to_date(id, now)
   }
