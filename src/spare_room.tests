@@ -1,16 +1,14 @@
-import server/scenarios { wait }
-import server/scenarios_disk { disk_store_rows }
-import ./scenes { publish, set_reuse, with_server, withdraw_forms }
+import ./state { Form }
 
-test "a form has spare room from the start, and again within a minute of spending it"
-    with scenarios {
-  with_server(() => {
-    for form in ["w4", "w9"] { set_reuse(form, 60) }
-    _ = publish("w4", "form.pdf", "wrong")
-    expect disk_store_rows("spare_room").size == 2
-    expect withdraw_forms(`{"form":"w4"}`).status() == 201
-    expect disk_store_rows("spare_room").size == 1
-    wait(1m)
-    expect disk_store_rows("spare_room").size == 2
-  })
+// test/full_store.py shows that the room is enough, and that the server refills it.
+test "a form lacks room until it's set aside, and again once it's spent" {
+  var state = State {}
+  for form in ["w4", "w9"] { state.forms.put(form, Form { reuse_seconds: 60 }) }
+  expect forms_without_room(state) == ["w4", "w9"]
+
+  for form in ["w4", "w9"] { set_aside(edit state, form) }
+  expect forms_without_room(state).is_empty()
+
+  spend(edit state, ["w9", "unknown"])
+  expect forms_without_room(state) == ["w9"]
 }

@@ -3,7 +3,14 @@
 import json
 import os
 
-from service import EDITOR, LONGEST_REMARK, add_forms, call, edit, running, upload_parts
+from service import (
+    EDITOR, LONGEST_REMARK, add_forms, call, edit, kill_and_restart, running, upload_parts,
+)
+
+
+def publish(forms):
+    add_forms(forms)
+    edit("POST", "/releases", 201, {"forms": upload_parts(forms, ["form.pdf", "sheet.pdf"])})
 
 
 def withdrawal(forms, reason):
@@ -21,8 +28,12 @@ def fill_store(fillers):
 os.environ["STET_MEMORY"] = "256M"
 with running():
     forms, fillers = [f"w{n}" for n in range(300)], [f"filler-{n}" for n in range(20)]
-    add_forms(forms + fillers)
-    edit("POST", "/releases", 201, {"forms": upload_parts(forms + fillers, ["form.pdf", "sheet.pdf"])})
+
+    # Half of the forms spend their spare room, which is refilled as the server starts.
+    publish(forms[:150])
+    edit("POST", "/withdrawals", 201, withdrawal(forms[:150], "An earlier misprint"))
+    kill_and_restart()
+    publish(forms + fillers)
 
     fill_store(fillers)
     edit("POST", "/withdrawals", 201, withdrawal(forms, "A misprint"))
