@@ -43,6 +43,8 @@ Whoever runs it should know that:
   serves stale copies or miscounts their age, or for a clock that's wrong.
 - A withdrawal that can't be saved, as on a full disk, is refused, and its files are still sent until
   you make room and withdraw them again.
+- A store that has used its share of memory can still withdraw hundreds of forms at once, but has
+  little room for a long report. If that gets 507 or 503, withdraw fewer forms at a time.
 - A key is taken as proof of who holds a copy, so copies fetched with a stolen key count as cleared
   with that cache, and a report can say `complete` while they're valid.
 - Only promises count as circulation, so a download that's under way may still deliver a version
