@@ -1,7 +1,9 @@
 # Notes
 
 ## Open questions
-None.
+- Should removing a cache that may still hold a copy be refused? The ticket's cases only remove one
+  whose copies have run out. For now it's removed, and by rule 3 its promises stand, though nobody
+  can clear them any more. That can hold up a report for a year, so clear a cache before removing it.
 
 ## What must always hold
 1. Once a change is scheduled, no new reuse period for that form or its sheets extends beyond it.
@@ -9,7 +11,8 @@ None.
    unchanged counts as one.
 3. A promise is never forgotten or shortened. It runs out, or an editor clears the registered cache
    that holds it. A clearing ends only the named cache's promises about the old versions of that
-   change, or of that release's parts.
+   change, or of that release's parts. Removing a cache ends none of its promises, and nor does
+   clearing a new cache that has its name.
 4. A version is never declared out of circulation while it's served, or while an uncleared promise
    remains.
 5. A version that has been replaced or withdrawn is never served or promised again.
@@ -32,6 +35,11 @@ None.
     cleared by itself.
 18. A release has one part in each of 1 to 500 forms, and at most 1,000 files. That size works with
     the longest names, 100 caches and 2,000 old versions. A request that's refused changes nothing.
+19. Only editors can remove a cache, and its key never works again, even after a crash.
+20. Removing a cache changes nothing for any other cache.
+21. A store that has used its share of memory can still withdraw each form once, alone or with
+    others, whatever the reason and however many files it has. The request itself has to fit, and
+    README.md gives the other limits.
 
 ## Other rules that a user would notice
 - A sheet that's kept as its own form isn't linked to the forms that use it. An editor lists the ones
@@ -56,10 +64,9 @@ None.
   back and it has an earlier time.
 - Setting the clock back never undoes a change that has been saved as having taken effect. One that
   falls due while the store is full is served but can't be saved, so that one could be undone.
-- When the store has used its share of memory, a withdrawal still works if the request itself fits,
-  and it saves at most about 1 KB for each form, such as a short reason and ten files.
-- For that, each form keeps 2 KB of padding, which a withdrawal of several forms spends. It's replaced
-  within a minute, or once there's room. Until then, a full store may need that form withdrawn alone.
+- For rule 21, each form keeps padding in memory, which grows with its versions and pending changes.
+  A withdrawal only spends it if the store would otherwise refuse. It's replaced within a minute of
+  there being room.
 - With a disk that has no room at all, a withdrawal gets 507, and so does a report while a change is
   due.
 - Replacing a cache's key doesn't turn the promises made under the old one into public ones.
@@ -79,8 +86,10 @@ None.
   has taken effect.
 - A registered cache that asks by any other address than the file's plain path, as with a query, is
   told not to keep the copy. A key that isn't known gets 403.
-- A promise belongs to the cache whose key was sent. A cache can be given a new key, but is never
-  removed.
+- A promise belongs to the cache whose key was sent. A download whose key was accepted just
+  before its cache was removed still finishes, and its promise counts.
+- While a removed cache's copy may be valid, it counts in `public_copies_valid_until`, since no
+  clearing reaches it.
 - A download that's under way is cut off if its file is withdrawn. One that a registered cache may
   keep is also cut off once its version has been replaced, so that it can't refill the cache after a
   clearing.
