@@ -18,13 +18,17 @@ data CacheView is Json { name: Text, how_to_clear: Text }
 
 fn register(editor: SignedIn<Text>, request: Request, new: NewCache) -> Response {
   key = auth.new_token()
-  response = database.write(request, editor, (state, _) => {
-    if state.caches.has(new.name) { fail error.conflict("that name is taken", code: "taken") }
+  response = database.write(request, editor, (state, tx) => {
+    if state.caches.find(it => it.name, new.name) is not none {
+      fail error.conflict("that name is taken", code: "taken")
+    }
+
     if state.caches.size() >= max_caches {
       fail error.conflict("there are too many caches", code: "too_many_caches")
     }
 
-    state.caches.insert(new.name, Cache { how_to_clear: new.how_to_clear, key_hash: key.hash })
+    cache = Cache { given_name: new.name, how_to_clear: new.how_to_clear, key_hash: key.hash }
+    state.caches.insert(tx.new_id(), cache)
     http.json_of(201, new)
   })
 
@@ -40,7 +44,8 @@ fn set_instructions(
   settings: CacheSettings,
 ) -> Response {
   database.write(request, editor, (state, _) => {
-    state.caches.put(cache, Cache { ..state.cache(cache), how_to_clear: settings.how_to_clear })
+    id = state.cache_id(cache)
+    state.caches.put(id, Cache { ..state.cache(id), how_to_clear: settings.how_to_clear })
     http.json_of(200, CacheView { name: cache, how_to_clear: settings.how_to_clear })
   })
 }
@@ -49,7 +54,8 @@ fn set_instructions(
 fn replace_key(editor: SignedIn<Text>, request: Request, cache: Name) -> Response {
   key = auth.new_token()
   response = database.write(request, editor, (state, _) => {
-    state.caches.put(cache, Cache { ..state.cache(cache), key_hash: key.hash })
+    id = state.cache_id(cache)
+    state.caches.put(id, Cache { ..state.cache(id), key_hash: key.hash })
     http.empty(204)
   })
 
@@ -60,9 +66,12 @@ data CacheList is Json { caches: List<CacheView> }
 
 fn list_caches(_: SignedIn<Text>, request: Request) -> CacheList {
   database.read(request, state => {
-    rows = state.caches.all().to_list()
+    rows = state.caches.all_by(it => it.name).to_list()
     CacheList {
-      caches: rows.map(((name, cache)) => CacheView { name, how_to_clear: cache.how_to_clear }),
+      caches: rows.map(((id, cache)) => CacheView {
+        name: cache.name(id),
+        how_to_clear: cache.how_to_clear,
+      }),
     }
   })
 }

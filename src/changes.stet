@@ -131,12 +131,14 @@ fn record_clearing(
   id: Str,
   clearing: Clearing,
 ) -> Response {
-  claim before schedule.record_clearing(_, cleared_form, change_id, cache, _) {
-    cleared_form == form and change_id == id and cache == clearing.cache
+  claim before schedule.record_clearing(state, cleared_form, change_id, cache_id, _) {
+    cleared_form == form and change_id == id and state.is_cache_named(cache_id, clearing.cache)
   }
 
   database.write(request, editor, (state, tx) => {
-    schedule.record_clearing(edit state, form, id, clearing.cache, tx.now)
+    _ = state.change(form, id)
+    cache_id = state.cache_id(clearing.cache)
+    schedule.record_clearing(edit state, form, id, cache_id, tx.now)
     http.json_of(200, reports.report_on(state, form, id, tx.now))
   })
 }

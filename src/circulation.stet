@@ -12,7 +12,7 @@ table may_move(from: Stage, to: Stage) -> Bool {
   _          | _                       => false
 }
 
-// Who was promised: a registered cache, or anyone else.
+// Who was promised: a registered cache, by its id, or anyone else.
 pub type Holder = public | cache(Text)
 
 // A holder's longest promise covers all its others, so only that one is kept.
@@ -57,25 +57,25 @@ pub fn Circulation.promise(edit self, holder: Holder, until: Moment) {
 
 // Records that a registered cache has dropped its copy. While a version is served that would mean
 // nothing, since the cache could have fetched it again.
-pub fn Circulation.clear(edit self, cache: Str, now: Moment) {
+pub fn Circulation.clear(edit self, cache_id: Str, now: Moment) {
   require @stage.has_ended()
-  claim @is_cleared(old self, cache, now)
-  claim if @promises.get(:cache(cache)) is some(promise) { promise.ends() <= now }
+  claim @is_cleared(old self, cache_id, now)
+  claim if @promises.get(:cache(cache_id)) is some(promise) { promise.ends() <= now }
   claim every other: Holder {
-    other == :cache(cache) or @promises.get(other) == (old @promises).get(other)
+    other == :cache(cache_id) or @promises.get(other) == (old @promises).get(other)
   }
 
-  promise = @promises.get(:cache(cache)) else return
+  promise = @promises.get(:cache(cache_id)) else return
   if promise.ends() > now {
-    @promises[:cache(cache)] = Promise { until: promise.until, cleared_at: now }
+    @promises[:cache(cache_id)] = Promise { until: promise.until, cleared_at: now }
   }
 }
 
 // This is `earlier`, except that a promise to the cache that was still running is cleared at `now`.
-pub spec fn Circulation.is_cleared(self, earlier: Circulation, cache: Str, now: Moment) -> Bool {
+pub spec fn Circulation.is_cleared(self, earlier: Circulation, cache_id: Str, now: Moment) -> Bool {
   @stage == earlier.stage and every holder: Holder {
-    if holder is :cache(name)
-        and name == cache
+    if holder is :cache(id)
+        and id == cache_id
         and earlier.promises.get(holder) is some(promise)
         and promise.ends() > now {
       @promises.get(holder) == Promise { until: promise.until, cleared_at: now }

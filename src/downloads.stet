@@ -60,11 +60,11 @@ fn may_finish(state: State, form: Str, offer: Offer) -> Bool {
 // Who would hold this download's promise, or none if it gets none.
 fn holder_of(request: Request, form: Str, file: Str) -> Holder? {
   key = request.header("x-cache-key") else return :public
-  (name, _) = database.state().caches.find(it => it.key_hash, sha256.sha256(key))
+  (id, _) = database.state().caches.find(it => it.key_hash, sha256.sha256(key))
     else fail error.forbidden("no cache has that key", code: "unknown_cache_key")
 
   // Editors clear a file by its path, which would miss a copy that's kept under another address.
-  if request.target() == path_of(form, file) { :cache(name) } else { none }
+  if request.target() == path_of(form, file) { :cache(id) } else { none }
 }
 
 pub fn path_of(form: Str, file: Str) -> Text { "/files/{form}/{file}" }

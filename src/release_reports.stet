@@ -150,7 +150,7 @@ spec fn is_no_earlier(time: Moment?, other: Moment?) -> Bool {
 
 spec fn includes(entries: [CacheToClear], other: CacheToClear) -> Bool {
   any entry in entries {
-    entry.name == other.name
+    entry.id == other.id
       and entry.valid_until >= other.valid_until
       and every path in other.paths { entry.paths.has(path) }
   }
@@ -211,7 +211,7 @@ fn add_cache(edit entries: List<CacheToClear>, added: CacheToClear) {
   claim includes(entries, added)
   claim every entry in old entries { includes(entries, entry) }
 
-  i = entries.find_where(entry => entry.name == added.name) else return entries.push(added)
+  i = entries.find_where(entry => entry.id == added.id) else return entries.push(added)
   entries[i].paths.extend(added.paths)
   entries[i].valid_until = max(entries[i].valid_until, added.valid_until)
 }

@@ -164,24 +164,24 @@ pub fn withdraw(edit state: State, id: Str, parts: [WithdrawnPart], reason: Rema
   }
 }
 
-// Records that `cache` has been cleared of every part's old versions.
-pub fn record_clearing(edit state: State, id: Str, cache: Str, now: Moment) {
+// Records that the cache has been cleared of every part's old versions.
+pub fn record_clearing(edit state: State, id: Str, cache_id: Str, now: Moment) {
   proved require state.is_release_up_to_date(id, now)
   claim if succeeds { identical(state.changes, (old state).changes) }
 
   // It ends that cache's promises about those versions, as of now, and touches no other promise.
   claim if succeeds {
-    only_cleared(state, old state, state.part_keys(id), cache, now)
+    only_cleared(state, old state, state.part_keys(id), cache_id, now)
   }
 
   _ = state.release(id)
   keys = state.part_keys(id)
   for done, (form, part_id) in keys {
     invariant identical(state.changes, (old state).changes)
-    invariant only_cleared(state, old state, keys[..done], cache, now)
-    invariant done == 0 or state.caches.row(cache) is not none
+    invariant only_cleared(state, old state, keys[..done], cache_id, now)
+    invariant done == 0 or state.caches.row(cache_id) is not none
 
-    schedule.record_clearing(edit state, form, part_id, cache, now)
+    schedule.record_clearing(edit state, form, part_id, cache_id, now)
   }
 }
 
@@ -249,7 +249,7 @@ spec fn only_cleared(
   after: State,
   before: State,
   parts: [(Text, Text)],
-  cache: Str,
+  cache_id: Str,
   now: Moment,
 ) -> Bool {
   every key: (Text, Text) {
@@ -257,8 +257,8 @@ spec fn only_cleared(
       (some(earlier), some(later)) => if any part in parts { notes_as_old(before, part, key) } {
         later.is_same_upload(earlier)
           and later.circulation.stage.has_ended()
-          and later.circulation.is_cleared(earlier.circulation, cache, now)
-          and after.caches.row(cache) is not none
+          and later.circulation.is_cleared(earlier.circulation, cache_id, now)
+          and after.caches.row(cache_id) is not none
       } else {
         identical(later, earlier)
       }

@@ -128,13 +128,15 @@ fn record_clearing(
   id: Str,
   clearing: Clearing,
 ) -> Response {
-  claim before release_schedule.record_clearing(_, release, cache, _) {
-    release == id and cache == clearing.cache
+  claim before release_schedule.record_clearing(state, release, cache_id, _) {
+    release == id and state.is_cache_named(cache_id, clearing.cache)
   }
 
   database.write(request, editor, (state, tx) => {
+    _ = state.release(id)
     release_schedule.bring_up_to_date(edit state, id, tx.now)
-    release_schedule.record_clearing(edit state, id, clearing.cache, tx.now)
+    cache_id = state.cache_id(clearing.cache)
+    release_schedule.record_clearing(edit state, id, cache_id, tx.now)
     http.json_of(200, release_reports.report_on(state, id, tx.now))
   })
 }

@@ -22,7 +22,15 @@ pub data ChangeReport is Json {
   later_changes: List<LaterChange>,
 }
 
-pub data CacheToClear { name: Text, how_to_clear: Text, paths: List<Text>, valid_until: Moment }
+pub data CacheToClear {
+  id: Text = "",
+  name: Text,
+  how_to_clear: Text,
+  paths: List<Text>,
+  valid_until: Moment,
+}
+
+pub CacheToClear is Json { skip id }  // Editors know a cache by its name.
 
 // A pending change that will replace one of the report's files, and so may undo a withdrawal.
 pub data LaterChange { id: Text, at: Moment, files: List<Name>, release: Text? }
@@ -95,10 +103,12 @@ pub fn report_on(state: State, form: Str, id: Str, now: Moment) -> ChangeReport 
   // No other cache is, so one that's been cleared drops off.
   claim if succeeds {
     every entry in result.caches_to_clear {
-      entry.valid_until > now and any old_id in result.old_versions {
-        state.promise_to(:cache(entry.name), (form, old_id)) is some(promise)
-          and promise.ends() == entry.valid_until
-      }
+      state.is_cache_named(entry.id, entry.name)
+        and entry.valid_until > now
+        and any old_id in result.old_versions {
+          state.promise_to(:cache(entry.id), (form, old_id)) is some(promise)
+            and promise.ends() == entry.valid_until
+        }
     }
   }
 
@@ -205,9 +215,9 @@ pub spec fn lists_copies_of(
   now: Moment,
 ) -> Bool {
   every holder, promise in version.circulation.promises {
-    if holder is :cache(name) and promise.ends() > now {
+    if holder is :cache(id) and promise.ends() > now {
       any entry in entries {
-        entry.name == name
+        entry.id == id
           and entry.paths.has(downloads.path_of(form, version.file))
           and entry.valid_until >= promise.ends()
       }
@@ -231,13 +241,14 @@ fn status_of(change: Change, old_lives: [Circulation], now: Moment) -> Status {
 fn caches_to_clear(state: State, form: Str, olds: [Version], now: Moment) -> List<CacheToClear> {
   claim every version in olds { lists_copies_of(result, form, version, now) }
   claim every entry in result {
-    entry.valid_until > now
-      and any version in olds { holds_until(version, entry.name, entry.valid_until) }
+    state.is_cache_named(entry.id, entry.name)
+      and entry.valid_until > now
+      and any version in olds { holds_until(version, entry.id, entry.valid_until) }
   }
 
   holdings = olds.flat_map(version => holdings_of(version, now))
-  by_cache = holdings.group_by(holding => copy holding.cache)
-  entries = by_cache.keys().sorted().map(name => describe_cache(state, form, name, by_cache[name]))
+  by_cache = holdings.group_by(holding => copy holding.cache_id)
+  var entries = by_cache.keys().map(id => describe_cache(state, form, id, by_cache[id]))
   prove every holding in holdings {
     any entry in entries { entry.covers(form, holding) }
   }
@@ -248,62 +259,64 @@ fn caches_to_clear(state: State, form: Str, olds: [Version], now: Moment) -> Lis
 
   prove every holding in holdings {
     holding.until > now
-      and any version in olds { holds_until(version, holding.cache, holding.until) }
+      and any version in olds { holds_until(version, holding.cache_id, holding.until) }
   }
 
   prove every entry in entries {
     any holding in holdings {
-      holding.cache == entry.name and holding.until == entry.valid_until
+      holding.cache_id == entry.id and holding.until == entry.valid_until
     }
   }
 
+  entries.sort_by(entry => entry.name[..])
   entries
 }
 
 // A registered cache's copy of a file, which is still valid.
-data Holding { cache: Text, file: Name, until: Moment }
+data Holding { cache_id: Text, file: Name, until: Moment }
 
 spec fn CacheToClear.covers(self, form: Str, holding: Holding) -> Bool {
-  @name == holding.cache
+  @id == holding.cache_id
     and @paths.has(downloads.path_of(form, holding.file))
     and @valid_until >= holding.until
 }
 
-spec fn holds_until(version: Version, cache: Text, until: Moment) -> Bool {
-  version.circulation.promises.get(:cache(cache)) is some(promise) and promise.ends() == until
+spec fn holds_until(version: Version, cache_id: Text, until: Moment) -> Bool {
+  version.circulation.promises.get(:cache(cache_id)) is some(promise) and promise.ends() == until
 }
 
 fn holdings_of(version: Version, now: Moment) -> List<Holding> {
   claim every holding in result {
-    holding.until > now and holds_until(version, holding.cache, holding.until)
+    holding.until > now and holds_until(version, holding.cache_id, holding.until)
   }
 
   claim every holder, promise in version.circulation.promises {
-    if holder is :cache(name) and promise.ends() > now {
-      result.has(Holding { cache: name, file: version.file, until: promise.ends() })
+    if holder is :cache(id) and promise.ends() > now {
+      result.has(Holding { cache_id: id, file: version.file, until: promise.ends() })
     }
   }
 
   version.circulation.promises.filter_map((holder, promise) => {
-    :cache(cache) = holder else return none
+    :cache(cache_id) = holder else return none
     if promise.ends() > now {
-      Holding { cache, file: version.file, until: promise.ends() }
+      Holding { cache_id, file: version.file, until: promise.ends() }
     } else {
       none
     }
   })
 }
 
-fn describe_cache(state: State, form: Str, name: Str, holdings: [Holding]) -> CacheToClear {
-  claim result.name == name
+fn describe_cache(state: State, form: Str, id: Str, holdings: [Holding]) -> CacheToClear {
+  claim result.id == id and state.is_cache_named(id, result.name)
   claim any holding in holdings { holding.until == result.valid_until }
   claim every holding in holdings {
-    if holding.cache == name { result.covers(form, holding) }
+    if holding.cache_id == id { result.covers(form, holding) }
   }
 
-  cache = state.caches.get(name) else panic("a cache is never removed")
+  cache = state.caches.get(id) else panic("a cache is never removed")
   CacheToClear {
-    name,
+    id,
+    name: cache.name(id),
     how_to_clear: cache.how_to_clear,
     paths: Set.of(holdings.map(holding => holding.file))
       .keys()

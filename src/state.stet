@@ -110,19 +110,26 @@ pub data Release { at: Moment }
 
 // A registered cache. It shows who it is by a secret key, or anyone could have their promise
 // counted as cleared along with the cache's.
-pub data Cache { how_to_clear: Remark, key_hash: [u8; 32] }
+pub data Cache { how_to_clear: Remark, key_hash: [u8; 32], given_name: Name? = none }
 
-pub data CacheIndexes { key_hash: store.Index<[u8; 32]> }
+// Before caches had ids, each was saved under its name, which is now its id as well.
+pub fn Cache.name(self, id: Str) -> Text { @given_name else id }
+
+pub data CacheIndexes { key_hash: store.Index<[u8; 32]>, name: store.Index<Text> }
 
 pub CacheIndexes is store.Indexes<Text, Cache> {
-  fn add_keys(edit self, _name: Text, cache: Cache) { @key_hash.add_unique(cache.key_hash) }
+  fn add_keys(edit self, id: Text, cache: Cache) {
+    @key_hash.add_unique(cache.key_hash)
+    @name.add_unique(cache.name(id))
+  }
 }
 
 // These bytes only take up room. See spare_room.stet.
 pub data Padding { bytes: List<u8> }
 
 // A version's key is its form and its id, and so is a change's. A chunk's is its version's id and
-// its number.
+// its number. A cache's is its id, which its promises are kept under, so that they can't pass to
+// another cache with its name.
 pub type State {
   pub forms: store.Table<Text, Form> = store.Table(),
   pub versions: store.Table<(Text, Text), Version, store.InMemory, VersionIndexes> = store.Table(),
@@ -149,8 +156,20 @@ pub fn State.change(self, form: Str, id: Str) -> Change {
   @changes.get((form, id)) else fail error.not_found("there's no such change")
 }
 
-pub fn State.cache(self, name: Str) -> Cache {
-  @caches.get(name) else fail error.not_found("there's no such cache")
+pub fn State.cache(self, id: Str) -> Cache {
+  @caches.get(id) else fail error.not_found("there's no such cache")
+}
+
+pub fn State.cache_id(self, name: Str) -> Text {
+  claim succeeds == any id: Text { @is_cache_named(id, name) }
+  claim if succeeds { @is_cache_named(result, name) }
+
+  (id, _) = @caches.find(it => it.name, name) else fail error.not_found("there's no such cache")
+  id
+}
+
+pub spec fn State.is_cache_named(self, id: Str, name: Str) -> Bool {
+  @caches.row(id) is some(cache) and cache.name(id) == name
 }
 
 pub fn State.release(self, id: Str) -> Release {
@@ -382,8 +401,8 @@ pub State is saved_state.Stored {
       later.circulation.promises.all((holder, promise) => {
         promise.cleared_at is none
           or (old_row is some(earlier) and earlier.circulation.promises.get(holder) == promise)
-          or (holder is :cache(name)
-            and caches.has(name)
+          or (holder is :cache(id)
+            and caches.has(id)
             and later.circulation.stage is :replaced | :withdrawn
             and promise.cleared_at == tx.now)
       })
