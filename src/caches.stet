@@ -1,15 +1,16 @@
-// The editors' routes for registering the caches that they can have cleared.
+// The editors' routes for registering and removing the caches that they can have cleared.
 import error
 import json { Json }
 import server/auth
 import server/http { Request, Response, SignedIn }
 import server/verbs { Verbs }
-import ./state { Cache, database, max_caches, Name, Remark }
+import ./state { Cache, database, max_caches, Name, Remark, State }
 
 pub fn add_routes(edit router: http.Router<Text>) {
   router.write("POST /caches", register)
   router.write("PUT /caches/:cache", set_instructions)
   router.write("POST /caches/:cache/key", replace_key)
+  router.write("DELETE /caches/:cache", remove)
   router.read("GET /caches", list_caches)
 }
 
@@ -50,7 +51,6 @@ fn set_instructions(
   })
 }
 
-// A cache is never removed, since it may still hold promises. To retire one, discard its new key.
 fn replace_key(editor: SignedIn<Text>, request: Request, cache: Name) -> Response {
   key = auth.new_token()
   response = database.write(request, editor, (state, _) => {
@@ -60,6 +60,31 @@ fn replace_key(editor: SignedIn<Text>, request: Request, cache: Name) -> Respons
   })
 
   response.with_token("key", key)
+}
+
+// Its promises stand, since it may still hold those copies. No clearing reaches them any longer.
+fn remove(editor: SignedIn<Text>, request: Request, cache: Name) -> Response {
+  database.write(request, editor, (state, tx) => {
+    tx.allow_when_full()  // Its key may have been stolen.
+    remove_named(edit state, cache)
+    http.empty(204)
+  })
+}
+
+fn remove_named(edit state: State, name: Str) {
+  claim succeeds == any id: Text { (old state).is_cache_named(id, name) }
+
+  // A cache with that name is gone, and nothing else has changed.
+  claim identical(state, State { ..old state, caches: state.caches })
+  claim if succeeds {
+    any id: Text {
+      (old state).is_cache_named(id, name)
+        and state.caches.row(id) is none
+        and state.caches.differs_only_at(old state.caches, id)
+    }
+  }
+
+  state.caches.remove(state.cache_id(name))
 }
 
 data CacheList is Json { caches: List<CacheView> }

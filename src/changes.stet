@@ -99,7 +99,7 @@ fn withdraw_and_report(
         and version.circulation.stage is not :draft | :scheduled {
       version.circulation.is_out_of_circulation(result.reaches_everyone_at)
         and (result.status is not :complete or version.circulation.is_out_of_circulation(now))
-        and reports.lists_copies_of(result.caches_to_clear, form, version, now)
+        and reports.lists_copies_of(result.caches_to_clear, state, form, version, now)
     }
   }
 

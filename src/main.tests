@@ -6,7 +6,7 @@ import server/scenarios { Reply, TestClient, anonymous }
 import server/two_worlds { Worlds }
 import ./scenes {
   add_draft, download, editor, mark_cleared, mark_release_cleared, now, post_release, publish,
-  register_cache, schedule_at, set_reuse, with_server, withdraw_files, withdraw_forms,
+  register_cache, remove_cache, schedule_at, set_reuse, with_server, withdraw_files, withdraw_forms,
 }
 
 with scenarios
@@ -30,6 +30,8 @@ fn set_up(name: Str) -> Customer {
   }
 
   use_releases(name, edge)
+  _ = download("w4/form.pdf", register_cache("retired"))
+  _ = remove_cache("retired")
   Customer { people: [editor("ann"), editor("bo")] }
 }
 
@@ -63,6 +65,7 @@ fn pry(edit worlds: Worlds, outsiders: [TestClient], change: Reply) {
     for target in [path, "/releases/1"] { _ = (client.patch(target, "\{}"), client.delete(target)) }
     _ = client.put("/releases/1/forms/w4", `{"versions":["1"]}`)
     _ = client.delete("/releases/1/forms/w4")
+    _ = client.delete("/caches/edge")
     _ = client.post("/withdrawals", `{"reason":"Prying","forms":[{"form":"w4"}]}`)
     _ = client.post("/releases", `{"forms":[{"form":"w4","versions":["1"]}]}`)
   }
@@ -138,6 +141,7 @@ test "every editors' route refuses a guest and a registered cache" {
       ("GET", "/caches"),
       ("POST", "/caches"),
       ("PUT", "/caches/edge"),
+      ("DELETE", "/caches/edge"),
       ("POST", "/caches/edge/key"),
     ]
 

@@ -64,10 +64,10 @@ pub fn report_on(state: State, id: Str, now: Moment) -> ReleaseReport {
     prove every old_id in part.old_versions {
       state.versions.row((form, old_id)) is some(version)
         and (part.status is :scheduled
-          or reports.lists_copies_of(report.caches_to_clear, form, version, now))
+          or reports.lists_copies_of(report.caches_to_clear, state, form, version, now))
     } by {
       if part.status is not :scheduled and state.versions.row((form, old_id)) is some(version) {
-        still_lists_copies(report.caches_to_clear, part.caches_to_clear, form, version, now)
+        still_lists_copies(report.caches_to_clear, part.caches_to_clear, state, form, version, now)
       }
     }
 
@@ -100,11 +100,11 @@ spec fn ReleaseReport.accounts_for(self, state: State, key: (Text, Text), now: M
       if reports.is_old_version(state, key.0, part, old_id) {
         state.versions.row((key.0, old_id)) is some(version)
           and not version.circulation.may_be_held_after(@reaches_everyone_at)
-          and is_no_earlier(
-            @public_copies_valid_until,
-            version.circulation.promises.get(:public)?.until,
+          and reports.outlasts_unreachable(
+            @public_copies_valid_until, state, version.circulation, now,
           )
-          and (part.is_pending or reports.lists_copies_of(@caches_to_clear, key.0, version, now))
+          and (part.is_pending
+            or reports.lists_copies_of(@caches_to_clear, state, key.0, version, now))
       }
     })
     and every other_id: Text {
@@ -128,13 +128,14 @@ proof fn still_accounts_for(
 proof fn still_lists_copies(
   later: [CacheToClear],
   earlier: [CacheToClear],
+  state: State,
   form: Str,
   version: Version,
   now: Moment,
 ) {
-  require reports.lists_copies_of(earlier, form, version, now)
+  require reports.lists_copies_of(earlier, state, form, version, now)
   require every entry in earlier { includes(later, entry) }
-  claim reports.lists_copies_of(later, form, version, now)
+  claim reports.lists_copies_of(later, state, form, version, now)
 }
 
 spec fn ReleaseReport.says_all_of(self, earlier: ReleaseReport) -> Bool {

@@ -1,6 +1,6 @@
 // What editors are told about a change: when it reaches everyone, and which caches to clear.
 import json { Json }
-import ./circulation { Circulation }
+import ./circulation { Circulation, Holder, Promise }
 import ./downloads
 import ./schedule
 import ./state { Change, Name, State, Version }
@@ -79,24 +79,28 @@ pub fn report_on(state: State, form: Str, id: Str, now: Moment) -> ChangeReport 
       })
   }
 
-  // `public_copies_valid_until` is the end of the last promise to the public.
+  // `public_copies_valid_until` is the end of the last promise that no clearing reaches.
   claim if succeeds {
     every old_id in result.old_versions {
-      if state.promise_to(:public, (form, old_id)) is some(promise) {
-        result.public_copies_valid_until is some(latest) and promise.until <= latest
-      }
+      state.versions.row((form, old_id)) is some(version)
+        and outlasts_unreachable(result.public_copies_valid_until, state, version.circulation, now)
     }
   }
 
   claim if succeeds and result.public_copies_valid_until is some(latest) {
-    any old_id in result.old_versions { state.promise_to(:public, (form, old_id))?.until == latest }
+    any old_id in result.old_versions {
+      state.versions.row((form, old_id)) is some(version)
+        and any holder, promise in version.circulation.promises {
+          is_unreachable(state, holder, promise, now) and promise.until == latest
+        }
+    }
   }
 
   // Once the change is in effect, each registered cache's valid copy is on the list.
   claim if succeeds and result.status is not :scheduled {
     every old_id in result.old_versions {
       state.versions.row((form, old_id)) is some(version)
-        and lists_copies_of(result.caches_to_clear, form, version, now)
+        and lists_copies_of(result.caches_to_clear, state, form, version, now)
     }
   }
 
@@ -137,7 +141,7 @@ pub fn report_on(state: State, form: Str, id: Str, now: Moment) -> ChangeReport 
     old_versions,
     reaches_everyone_at: circulation.all_gone_at(old_lives, change.at),
     public_copies_valid_until: old_lives
-      .filter_map(life => life.promises.get(:public)?.until)
+      .filter_map(life => unreachable_until(state, life, now))
       .max(),
     caches_to_clear: if change.is_pending { [] } else { caches_to_clear(state, form, olds, now) },
     later_changes: later_changes(state, form, change),
@@ -207,15 +211,53 @@ pub spec fn is_old_version(state: State, form: Str, change: Change, id: Str) -> 
   schedule.is_in_use(state, form, id, change.files, change.at)
 }
 
-// Each cache that may hold the version has an entry, with the file's path and a late enough time.
+// The promise is to the public, or else to a cache that's been removed and may still hold its copy.
+spec fn is_unreachable(state: State, holder: Holder, promise: Promise, now: Moment) -> Bool {
+  holder is :public
+    or (not state.is_registered(holder) and promise.cleared_at is none and promise.until > now)
+}
+
+pub spec fn outlasts_unreachable(
+  time: Moment?,
+  state: State,
+  life: Circulation,
+  now: Moment,
+) -> Bool {
+  every holder, promise in life.promises {
+    if is_unreachable(state, holder, promise, now) {
+      time is some(latest) and promise.until <= latest
+    }
+  }
+}
+
+fn unreachable_until(state: State, life: Circulation, now: Moment) -> Moment? {
+  claim outlasts_unreachable(result, state, life, now)
+  claim if result is some(latest) {
+    any holder, promise in life.promises {
+      is_unreachable(state, holder, promise, now) and promise.until == latest
+    }
+  }
+
+  life.promises
+    .filter_map((holder, promise) => {
+      is_running = promise.cleared_at is none and promise.until > now
+      is_counted = holder is :public or (is_running and not state.is_registered(holder))
+      if is_counted { promise.until } else { none }
+    })
+    .max()
+}
+
+// Each registered cache that may hold the version has an entry, with the file's path and a late
+// enough time.
 pub spec fn lists_copies_of(
   entries: [CacheToClear],
+  state: State,
   form: Str,
   version: Version,
   now: Moment,
 ) -> Bool {
   every holder, promise in version.circulation.promises {
-    if holder is :cache(id) and promise.ends() > now {
+    if holder is :cache(id) and state.is_registered(holder) and promise.ends() > now {
       any entry in entries {
         entry.id == id
           and entry.paths.has(downloads.path_of(form, version.file))
@@ -239,7 +281,7 @@ fn status_of(change: Change, old_lives: [Circulation], now: Moment) -> Status {
 }
 
 fn caches_to_clear(state: State, form: Str, olds: [Version], now: Moment) -> List<CacheToClear> {
-  claim every version in olds { lists_copies_of(result, form, version, now) }
+  claim every version in olds { lists_copies_of(result, state, form, version, now) }
   claim every entry in result {
     state.is_cache_named(entry.id, entry.name)
       and entry.valid_until > now
@@ -248,9 +290,11 @@ fn caches_to_clear(state: State, form: Str, olds: [Version], now: Moment) -> Lis
 
   holdings = olds.flat_map(version => holdings_of(version, now))
   by_cache = holdings.group_by(holding => copy holding.cache_id)
-  var entries = by_cache.keys().map(id => describe_cache(state, form, id, by_cache[id]))
+  registered = by_cache.keys().filter(id => state.caches.has(id))
+  var entries = registered.map(id => describe_cache(state, form, id, by_cache[id]))
   prove every holding in holdings {
-    any entry in entries { entry.covers(form, holding) }
+    state.caches.row(holding.cache_id) is none
+      or any entry in entries { entry.covers(form, holding) }
   }
 
   prove every version in olds {
@@ -272,7 +316,7 @@ fn caches_to_clear(state: State, form: Str, olds: [Version], now: Moment) -> Lis
   entries
 }
 
-// A registered cache's copy of a file, which is still valid.
+// A cache's copy of a file, which is still valid.
 data Holding { cache_id: Text, file: Name, until: Moment }
 
 spec fn CacheToClear.covers(self, form: Str, holding: Holding) -> Bool {
@@ -313,7 +357,7 @@ fn describe_cache(state: State, form: Str, id: Str, holdings: [Holding]) -> Cach
     if holding.cache_id == id { result.covers(form, holding) }
   }
 
-  cache = state.caches.get(id) else panic("a cache is never removed")
+  cache = state.caches.get(id) else panic("only a registered cache is listed")
   CacheToClear {
     id,
     name: cache.name(id),

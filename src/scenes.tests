@@ -56,6 +56,8 @@ pub fn register_cache(name: Str) -> TestClient {
   as_user(name).with_header("x-cache-key", editor().post("/caches", body).text_at("key"))
 }
 
+pub fn remove_cache(name: Str) -> Reply { editor().delete("/caches/{name}") }
+
 // Waits until just before a whole second, and returns that second. Promises are rounded up to one,
 // so the next download's period counts from there.
 pub fn align_clock() -> Moment {

@@ -172,6 +172,13 @@ pub spec fn State.is_cache_named(self, id: Str, name: Str) -> Bool {
   @caches.row(id) is some(cache) and cache.name(id) == name
 }
 
+// Whether an editor can clear the holder, which can't be done once a cache has been removed.
+pub fn State.is_registered(self, holder: Holder) -> Bool {
+  claim result == (holder is :cache(id) and @caches.row(id) is not none)
+
+  holder is :cache(id) and @caches.has(id)
+}
+
 pub fn State.release(self, id: Str) -> Release {
   @releases.get(id) else fail error.not_found("there's no such release")
 }
@@ -419,11 +426,6 @@ pub State is saved_state.Stored {
       "a clearing is of one cache, and of one change's or one release's old versions",
       after.is_one_clearing(cleared_between(before, after)),
     )
-
-    // A report has to say how to clear each cache that holds a promise.
-    caches_stay = caches.all_changes(before.caches, (_, _, new_row) => new_row is not none)
-    kept_caches_stay = tx.keeps_rule("a cache is never removed", caches_stay)
-    proved require kept_caches_stay
 
     // Data from when the limits were higher may be over them, and can still be edited.
     within_limits = caches.size() <= max(max_caches, before.caches.size())

@@ -244,9 +244,11 @@ test "only an editor clears a promise" {
   expect rule_against_clearing("", [("1", :cache("east"))]).contains("only editors")
 }
 
-test "a cache is never removed" {
-  expect rule_broken_in(state_to_clear(), "ann", state => state.caches.remove("east"))
-    .contains("never removed")
+test "only an editor removes a cache" {
+  for (user_id, rule) in [("ann", "none"), ("", "only editors")] {
+    expect rule_broken_in(state_to_clear(), user_id, state => state.caches.remove("east"))
+      .starts_with(rule)
+  }
 }
 
 fn numbered_cache(number: Int) -> Cache {
