@@ -2,8 +2,8 @@
 import tasks
 import server/scenarios { TestClient, anonymous, power_loss, set_disk_fault, start, wait }
 import ./scenes {
-  add_draft, align_clock, download, editor, now, publish, register_cache, report, schedule_at,
-  set_reuse, time_in, with_server, withdraw_files,
+  add_draft, align_clock, download, editor, now, publish, register_cache, remove_cache, report,
+  schedule_at, set_reuse, time_in, with_server, withdraw_files,
 }
 
 with scenarios
@@ -119,6 +119,50 @@ test "with a full disk, a withdrawal is refused, and works once there's room" {
     expect withdraw_files().status() == 507 and download("w4/form.pdf").body == "wrong"
     set_disk_fault(:ok)
     expect withdraw_files().status() == 201 and download("w4/form.pdf").status() == 410
+  })
+}
+
+test "whatever fails, a cache whose removal seems to have worked is gone, and no other is" {
+  with_server(() => {
+    set_reuse("w4", 60)
+    _ = publish("w4", "form.pdf", "old")
+    (east, west) = (register_cache("east"), register_cache("west"))
+    removal = simulate(() => remove_cache("east"))
+    power_loss()
+    start([])
+
+    is_listed = editor().get("/caches").contains("east")
+    expect download("w4/form.pdf", east).status() == if is_listed { 200 } else { 403 }
+    expect download("w4/form.pdf", west).status() == 200
+    if removal.end is :status(204) { expect not is_listed }
+  })
+}
+
+test "a download that races its cache's removal is refused, or counted and never a new cache's" {
+  with_server(() => {
+    set_reuse("w4", 3600)
+    _ = publish("w4", "form.pdf", "old")
+    edge = register_cache("edge")
+    (removal, until) = simulate(only: [], () => {
+      tasks.all(
+        () => (remove_cache("edge").status(), register_cache("edge")).0,
+        () => kept_until(edge),
+      )
+    })
+
+    withdrawal = withdraw_files()
+    expect removal == 204 and withdrawal.int_at("caches_to_clear.size") == 0
+    cleared = scenes.mark_cleared(withdrawal, "edge")
+    expect (cleared.text_at("status") == "complete") == (until is none)
+    if until is some(end) { expect end <= time_in(cleared, "public_copies_valid_until") }
+  })
+}
+
+test "of two editors who remove one cache at once, one is told that it's gone" {
+  with_server(() => {
+    _ = register_cache("edge")
+    statuses = simulate(only: [], () => tasks.map_index(2, _ => remove_cache("edge").status()))
+    expect statuses.sorted() == [204, 404]
   })
 }
 

@@ -35,6 +35,8 @@ type Step =
   | withdraw_all
   | clear(Client)
   | clear_earlier(Client)
+  | remove_cache(Client)
+  | register_cache(Client)
   | release(File, Timing)
   | move_release(Timing)
   | cancel_release
@@ -70,9 +72,13 @@ fn ids_in(reply: Reply, number: Int) -> (Text, Text?) {
 // `ids` is every version of the files that has been served. Those `in_use` were still being served
 // at the change, or had a copy that outlasted it.
 data Replaced { ids: List<Text>, in_use: List<Text> }
-data HeldCopy { id: Text, file: File, holder: Client, until: Moment }
+
+// A copy has no `holder` once its cache has been removed.
+data HeldCopy { id: Text, file: File, holder: Client?, until: Moment }
 
 type Model {
+  clients: List<TestClient> = [anonymous(), anonymous(), anonymous()],  // each with its latest key
+  registered: Set<Client> = Set(),
   reuse: Map<Text, Int> = Map.of_pairs([("w4", 20), ("w9", 15)]),
   served: List<(File, Text)> = [],  // oldest first
   current: Map<File, Text> = Map(),
@@ -121,6 +127,11 @@ fn Model.advance_to(edit self, second: Moment) {
 
 fn Model.download(edit self, file: File, holder: Client, client: TestClient, second: Moment) {
   reply = scenes.download("{file.form_name}/{file.name}", client)
+  if holder is not :public and not @registered.has(holder) {
+    expect reply.status() == 403
+    return
+  }
+
   id = @current.get(file) else {
     expect reply.status() == 410
     return
@@ -303,8 +314,8 @@ fn Model.clear_at(edit self, path: Str, changes: [ModelChange], who: Client) {
   expect scenes.editor()
       .post("{path}/clearings", json.object().put("cache", who.name).finish())
       .status()
-    == if who is :public { 404 } else { 200 }
-  if who is :public { return }
+    == if @registered.has(who) { 200 } else { 404 }
+  if not @registered.has(who) { return }
   ids = changes.flat_map(change => change.replaced?.ids else [])
   for held in @copies_of(ids).filter(held => held.holder == who) {
     @copies.retain(other => other != held)
@@ -312,13 +323,32 @@ fn Model.clear_at(edit self, path: Str, changes: [ModelChange], who: Client) {
   }
 }
 
-fn Model.take_step(edit self, step: Step, clients: [TestClient], second: Moment) {
+fn Model.register_cache(edit self, who: Client) {
+  if who is :public or @registered.has(who) { return }
+  @clients[Int(who)] = scenes.register_cache(who.name)
+  @registered.add(who)
+}
+
+fn Model.remove_cache(edit self, who: Client) {
+  expect scenes.remove_cache(who.name).status() == if @registered.has(who) { 204 } else { 404 }
+  if not @registered.has(who) { return }
+  @registered.retain(other => other != who)
+  for edit held in @copies {
+    if held.holder == who { held.holder = none }
+  }
+
+  for edit held in @handed_out {
+    if held.holder == who { held.holder = none }
+  }
+}
+
+fn Model.take_step(edit self, step: Step, second: Moment) {
   match step {
-    :download(file, who) => @download(file, who, clients[Int(who)], second)
+    :download(file, who) => @download(file, who, @clients[Int(who)], second)
     :revalidate(file, who) =>
-      @download(file, who, clients[Int(who)].with_header("if-none-match", "*"), second)
+      @download(file, who, @clients[Int(who)].with_header("if-none-match", "*"), second)
     :download_all => for file in File.all {
-      for who in [Client.east, :west] { @download(file, who, clients[Int(who)], second) }
+      for who in [Client.east, :west] { @download(file, who, @clients[Int(who)], second) }
     }
     :schedule(file, delay) => @schedule([file], :after(delay), second)
     :schedule_both(delay) => @schedule(w4_files, :after(delay), second)
@@ -337,6 +367,8 @@ fn Model.take_step(edit self, step: Step, clients: [TestClient], second: Moment)
     :withdraw_all => @withdraw([w4_files], scenes.withdraw_files())
     :clear(who) => @clear(who, 0)
     :clear_earlier(who) => @clear(who, 1)
+    :remove_cache(who) => @remove_cache(who)
+    :register_cache(who) => @register_cache(who)
     :release(file, timing) => @release(file, timing, second)
     :move_release(timing) => @move_release(timing, second)
     :cancel_release => if @last_release(true) is some(release) {
@@ -445,7 +477,8 @@ fn Model.compare_report(self, path: Str, changes: [ModelChange]) {
     for edit cache in reported.caches_to_clear { cache.paths.sort() }
   }
 
-  public_copies = @handed_out.filter(held => held.holder is :public and in_use.has(held.id))
+  public_copies = @handed_out.filter(held => held.holder == :public and in_use.has(held.id))
+    + old_copies.filter(held => held.holder is none)
   expect reported == ModelReport {
     release: if is_release { none } else { changes[0].release },
     old_versions: if is_release { [] } else { in_use.sorted() },
@@ -465,14 +498,14 @@ fn play(steps: [Step]) {
   scenes.with_server(() => {
     var model = Model {}
     for form, seconds in model.reuse { scenes.set_reuse(form, seconds) }
-    clients = [anonymous(), scenes.register_cache("east"), scenes.register_cache("west")]
+    for who in Client.all { model.register_cache(who) }
     for file in File.all { model.schedule([file], :immediately, scenes.align_clock()) }
 
     // Random steps seldom leave copies of two versions in use, so begin with those.
     for step in [Step.download_all, :publish(:form), :download_all] + steps {
       second = scenes.align_clock()
       model.advance_to(second)
-      model.take_step(step, clients, second)
+      model.take_step(step, second)
       model.advance_to(scenes.align_clock())
       model.compare()
     }
@@ -552,6 +585,25 @@ test "the server agrees with that list as releases are edited, withdrawn and cle
     :clear(:west),
     :clear_release(:east),
     :cancel_release,
+    :pause(12),
+  ])
+}
+
+test "the server agrees with that list as caches are removed and registered again" with scenarios {
+  play([
+    :schedule(:form, 4),
+    :remove_cache(:east),
+    :remove_cache(:east),
+    :download_all,
+    :clear(:east),
+    :set_reuse(5),
+    :register_cache(:east),
+    :download_all,
+    :withdraw_both_forms,
+    :crash,
+    :clear_release(:east),
+    :clear(:west),
+    :remove_cache(:west),
     :pause(12),
   ])
 }

@@ -7,7 +7,7 @@ versions of form.pdf, of which one is served and has been fetched by every cache
 import os
 import tarfile
 
-from service import call, edit, fetch_everywhere, kill_and_restart, running, upload
+from service import EDITOR, call, edit, fetch_everywhere, kill_and_restart, running, upload
 
 
 def all_versions():
@@ -51,3 +51,16 @@ with running():
 
     release = edit("POST", "/withdrawals", 201, {"reason": "Again", "forms": [{"form": "w4"}]})
     assert [cache["name"] for cache in release["caches_to_clear"]] == names
+
+    # A cache from before they had ids is removed, and its name makes a new one, which holds nothing.
+    call("DELETE", "/caches/c0", 204, headers=EDITOR)
+    edit("POST", "/caches", 409, {"name": "c0", "how_to_clear": "Ask"})  # There are still 100.
+    path = f"/releases/{release['id']}"
+    edit("POST", f"{path}/clearings", 200, {"cache": "c1"})
+    call("DELETE", "/caches/c1", 204, headers=EDITOR)
+    edit("POST", "/caches", 201, {"name": "c0", "how_to_clear": "Ask"})
+    kill_and_restart()
+    call("GET", "/files/w4/form.pdf", 403, headers={"x-cache-key": keys["c0"]})
+    report = edit("POST", f"{path}/clearings", 200, {"cache": "c0"})
+    assert [cache["name"] for cache in report["caches_to_clear"]] == names[2:]
+    assert report["public_copies_valid_until"] >= release["caches_to_clear"][0]["valid_until"]
