@@ -1,4 +1,5 @@
 import server/scenarios { Reply, TestClient, anonymous, count_writes_containing, kill, start, wait }
+import server/scenarios_disk { disk_store_rows }
 import ./scenes {
   align_clock, download, editor, mark_cleared, mark_release_cleared, max_age, publish,
   register_cache, remove_cache, report, set_reuse, time_in, with_server, withdraw_files,
@@ -171,5 +172,27 @@ test "a cache that's cleared and then removed stays cleared" {
     cleared = mark_cleared(withdrawal, "east")
     expect remove_cache("east").status() == 204
     expect report(withdrawal).body == cleared.body and cleared.text_at("status") == "complete"
+  })
+}
+
+test "a removed cache's copy still counts after more caches have come and gone than a row holds" {
+  with_two_caches((east, west) => {
+    began = align_clock()
+    _ = fetch(east)
+    _ = remove_cache("east")
+
+    // East's promise outlasts this change, so merging it mustn't count as making a new one.
+    _ = scenes.schedule_at("w4", [scenes.add_draft("w4", "sheet.pdf", "new")], began + 1000s)
+    _ = fetch(west)
+    for _ in 0..105 {
+      expect max_age(fetch(register_cache("east"))) is not none
+      expect remove_cache("east").status() == 204
+    }
+
+    expect 3 <= disk_store_rows("versions").sum(row => row.value.count("until")) <= 102
+    withdrawal = withdraw_files()
+    expect lists_only(withdrawal, "west", began + 1000s)
+    expect time_in(withdrawal, "reaches_everyone_at") == began + 3600s
+    expect time_in(withdrawal, "public_copies_valid_until") == began + 3600s
   })
 }

@@ -12,8 +12,9 @@ table may_move(from: Stage, to: Stage) -> Bool {
   _          | _                       => false
 }
 
-// Who was promised: a registered cache, by its id, or anyone else.
-pub type Holder = public | cache(Text)
+// Who was promised: a cache, by its id, or anyone else. Once a cache has been removed, its promise
+// may be merged into the one to `removed_caches`.
+pub type Holder = public | cache(Text) | removed_caches
 
 // A holder's longest promise covers all its others, so only that one is kept.
 pub data Promise { until: Moment, cleared_at: Moment? = none }
@@ -53,6 +54,14 @@ pub fn Circulation.promise(edit self, holder: Holder, until: Moment) {
   require @stage is :current
 
   if not @has_promised(holder, until) { @promises[holder] = Promise { until } }
+}
+
+// Hands a removed cache's promise over to `removed_caches`.
+pub fn Circulation.merge_removed(edit self, cache_id: Str) {
+  require @stage is :current
+
+  promise = @promises.swap_remove(:cache(cache_id)) else return
+  @promise(:removed_caches, promise.until)
 }
 
 // Records that a registered cache has dropped its copy. While a version is served that would mean

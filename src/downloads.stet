@@ -5,11 +5,11 @@ import server/http { Anyone, NoLimit, Request }
 import server/rules
 import server/saved_state
 import server/verbs { Verbs }
-import ./circulation { Holder }
+import ./circulation { Circulation, Holder }
 import ./contents
 import ./reuse { Grant }
 import ./schedule
-import ./state { database, Name, State, Version }
+import ./state { database, max_caches, Name, State, Version }
 
 pub fn add_routes(edit router: http.Router<Text>) {
   // A cache's key isn't a sign-in, since a response to a signed-in caller can't be shared.
@@ -168,9 +168,19 @@ fn promise(edit state: State, form: Str, id: Str, holder: Holder, now: Moment) -
   until = reuse.promised_until(now, reuse_seconds, state.pending_changes(form))
   var version = state.version(form, id)
   if not version.circulation.has_promised(holder, until) {
+    merge_removed_caches(edit version.circulation, state)
     version.circulation.promise(holder, until)
     state.versions.put((form, id), version)
   }
 
   Grant { holder, until, reuse_seconds }
+}
+
+// Otherwise a version's row would grow with every cache that has come and gone, and `max_caches`
+// wouldn't bound it. Removing a cache doesn't do this, as that could take too large a save.
+fn merge_removed_caches(edit life: Circulation, state: State) {
+  if life.promises.size <= max_caches + 1 { return }  // The public has one too.
+  for holder in life.promises.keys() {
+    if holder is :cache(id) and state.is_removed(holder) { life.merge_removed(id) }
+  }
 }

@@ -1,4 +1,6 @@
 import server/scenarios { TestClient, anonymous, wait, write }
+import ./circulation { Stage }
+import ./state { Cache }
 import ./scenes {
   add_draft, download, editor, now, publish, register_cache, schedule_at, set_reuse, with_server,
 }
@@ -199,4 +201,22 @@ test "a slow download never delivers a withdrawn file, or a copy that a cache co
     // Every other download has to finish.
     expect finish_slow_download() == if is_withdrawn or may_be_cleared { :cut_off } else { :whole }
   })
+}
+
+test "a version keeps one promise for many removed caches, and loses none of their time" {
+  var state = State {}, life = Circulation()
+  for stage in [Stage.scheduled, :current] { life.move_to(stage) }
+  state.caches.put("kept", Cache { how_to_clear: "Ask", key_hash: [0; 32] })
+  others: List<Holder> = [:public, :cache("kept")]
+  for holder in others { life.promise(holder, Moment.epoch()) }
+
+  longest = each(0, 99, 250)
+  for i in 0..300 {
+    merge_removed_caches(edit life, state)
+    life.promise(:cache("c{i}"), Moment.epoch() + if i == longest { 1h } else { 1s * i })
+    expect life.promises.size <= 102
+  }
+
+  expect life.valid_until() == Moment.epoch() + 1h
+  for holder in others { expect life.promises[holder].until == Moment.epoch() }
 }

@@ -42,6 +42,6 @@ pub fn headers_for(grant: Grant?, now: Moment) -> CacheHeaders {
   match given.holder {
     :public => CacheHeaders { everyone: reusable, cdn: reusable }
     // Clearing this cache wouldn't reach the browsers behind it, so they have to ask it each time.
-    :cache(_) => CacheHeaders { everyone: "no-cache", cdn: reusable }
+    :cache(_) | :removed_caches => CacheHeaders { everyone: "no-cache", cdn: reusable }
   }
 }

@@ -179,6 +179,12 @@ pub fn State.is_registered(self, holder: Holder) -> Bool {
   holder is :cache(id) and @caches.has(id)
 }
 
+pub fn State.is_removed(self, holder: Holder) -> Bool {
+  claim result == (holder is :cache(id) and @caches.row(id) is none)
+
+  holder is :cache(id) and not @caches.has(id)
+}
+
 pub fn State.release(self, id: Str) -> Release {
   @releases.get(id) else fail error.not_found("there's no such release")
 }
@@ -306,6 +312,11 @@ pub State is saved_state.Stored {
       later = new_row else return true
       later.circulation.promises.all((holder, promise) => {
         (old_row is some(earlier) and earlier.circulation.has_promised(holder, promise.until))
+          or (holder is :removed_caches
+            and old_row is some(earlier)
+            and earlier.circulation.promises.any(
+              (cache, merged) => after.is_removed(cache) and merged.until == promise.until
+            ))
           or (later.circulation.stage is :current
             and after.pending_changes(form).all(change => promise.until <= change.at))
       })
@@ -320,9 +331,11 @@ pub State is saved_state.Stored {
     never_forgotten = versions.all_changes(before.versions, (_, old_row, new_row) => {
       earlier = old_row else return true
       later = new_row else return false
-      earlier.circulation.promises.all(
-        (holder, promise) => later.circulation.has_promised(holder, promise.until)
-      )
+      earlier.circulation.promises.all((holder, promise) => {
+        later.circulation.has_promised(holder, promise.until)
+          or (after.is_removed(holder)
+            and later.circulation.has_promised(:removed_caches, promise.until))
+      })
     })
 
     kept_never_forgotten =

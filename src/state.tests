@@ -88,6 +88,27 @@ test "a promise is never forgotten or shortened" {
   }
 }
 
+test "only a removed cache's promise is merged, and it keeps its end" {
+  (holder, until, rule) = each<(Holder, Int, Text)>(
+    (:cache("stranger"), 50, "none"),
+    (:cache("stranger"), 49, "a new promise"),
+    (:cache("stranger"), 51, "a new promise"),
+    (:cache("east"), 50, "a new promise"),
+    (:public, 50, "a new promise"),
+  )
+
+  var before = state_to_clear()
+  before.versions.put(key, version_after(ended, 50, [holder]))
+  merged = version_after(ended, until, [:removed_caches])
+  expect rule_broken_in(before, "ann", state => state.versions.put(key, merged)).starts_with(rule)
+
+  // While it's served, the merged promise would pass as a new one.
+  before.versions.put(key, version_after(served, 50, [holder]))
+  later = version_after(served, until, [:removed_caches])
+  broken = rule_broken_in(before, "", state => state.versions.put(key, later))
+  expect broken.contains("forgotten") == (holder != :cache("stranger") or until < 50)
+}
+
 test "a change that has taken effect is never edited or removed" {
   applied = Change {
     at: at(5),
