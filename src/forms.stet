@@ -2,7 +2,6 @@
 import json { Json }
 import server/http { Request, Response, SignedIn }
 import server/verbs { Verbs }
-import ./spare_room
 import ./state { database, Form, Name, ReuseSeconds }
 
 pub fn add_routes(edit router: http.Router<Text>) {
@@ -20,7 +19,6 @@ fn set_form(
   settings: FormSettings,
 ) -> Response {
   database.write(request, editor, (state, _) => {
-    if not state.forms.has(form) { spare_room.set_aside(edit state, form) }
     state.forms.put(form, Form { reuse_seconds: settings.reuse_seconds })
     http.json_of(200, FormView { name: form, reuse_seconds: settings.reuse_seconds })
   })

@@ -1,36 +1,105 @@
-// Room that's set aside for withdrawing many forms at once.
+// Room that's set aside so that a full store can still withdraw each form.
 //
 // A full store only saves a change that adds about 1 KB more than it removes, even in an emergency.
-// That's enough to withdraw one form, but not several. So each form keeps some padding, and its
-// part of a withdrawal takes that padding's place.
+// So each form keeps more padding than its withdrawal could add, and that takes the padding's
+// place.
 import tasks
 import server/rules
 import ./state { database, Padding, State }
 
-// This is more than a full store would let the form's own withdrawal add.
-const padding_bytes = 2048
+// Padding is kept in pieces, so that adding to it doesn't rewrite it.
+const piece_bytes = 2048
 
-pub fn set_aside(edit state: State, form: Str) {
-  state.spare_room.put(form, Padding { bytes: List.filled(padding_bytes, u8(0)) })
+// These are about twice what the store was measured to count. test/full_store.py tries them.
+const bytes_per_form = 4096  // for the longest reason, and the rest of the withdrawal's row
+const bytes_per_file_name = 256
+const bytes_per_version_id = 128
+
+// A form's first piece keeps the key that it had when it was the only one, since converting the
+// keys would take memory that a full store doesn't have. No name has a slash.
+fn key_of(form: Str, number: Int) -> Text {
+  if number == 0 { form } else { "{form}/{number}" }
+}
+
+fn pieces_kept(state: State, form: Str) -> Int {
+  if state.spare_room.has(form) { 1 + state.spare_room.count_prefix("{form}/") } else { 0 }
+}
+
+// A withdrawal may list a file name and an id for each version. It first applies the changes that
+// are due, and each of those may list every version of its files.
+fn pieces_needed(state: State, form: Str) -> Int {
+  versions = state.versions.count_under(form)
+  if versions == 0 { return 1 }  // There's nothing to withdraw yet.
+
+  listed_by_pending = state.pending_changes(form).sum(change => {
+    change.files.sum(file => state.versions.count_by(it => it.file, (form, file)))
+  })
+
+  bytes = bytes_per_form
+    + versions * bytes_per_file_name
+    + (versions + listed_by_pending) * bytes_per_version_id
+  bytes.ceil_div(piece_bytes)
+}
+
+// Gives the form as much padding as it needs, and no more.
+fn set_aside(edit state: State, form: Str) {
+  (kept, needed) = (pieces_kept(state, form), pieces_needed(state, form))
+  for number in needed..kept { state.spare_room.remove(key_of(form, number)) }
+  for number in kept..needed {
+    state.spare_room.put(key_of(form, number), Padding { bytes: List.filled(piece_bytes, u8(0)) })
+  }
+}
+
+// Sets room aside in the same save as whatever calls for it: a new form, an upload, or drafts that
+// are scheduled. A change that's only moved needs no more, so a full store doesn't refuse that.
+pub fn keep_up(before: State, edit after: State) {
+  var grown = Set<Text>()
+  _ = after.forms.all_changes(before.forms, (form, old_row, _) => {
+    if old_row is none { grown.add(form) }
+    true
+  })
+
+  if after.versions.size() > before.versions.size() {
+    _ = after.versions.all_changes(before.versions, ((form, _), _, _) => {
+      grown.add(form)
+      true
+    })
+  }
+
+  _ = after.changes.all_changes(before.changes, ((form, _), old_row, new_row) => {
+    change = new_row else return true
+    if change.withdrawal_reason is none and old_row?.files != change.files { grown.add(form) }
+    true
+  })
+
+  for form in grown { set_aside(edit after, form) }
 }
 
 pub fn spend(edit state: State, forms: [Text]) {
-  for form in forms { state.spare_room.remove(form) }
+  for form in forms {
+    for number in 0..pieces_kept(state, form) { state.spare_room.remove(key_of(form, number)) }
+  }
 }
 
 // Sets room aside for each form that has spent its own, or that an earlier program saved. If the
 // store is full, this fails and is started again later.
 pub fn keep_refilled() {
   while not tasks.is_canceled() {
-    for form in forms_without_room(database.state()) {
-      database.change(rules.no_caller(), (state, _) => set_aside(edit state, form))
+    var last = ""
+    loop {
+      [form] = database.state().forms.all().after(last).limit(1).keys() else break
+      if lacks_room(database.state(), form) {
+        database.change(rules.no_caller(), (state, _) => set_aside(edit state, form))
+      }
+
+      last = form
+      _ = tasks.yield_now()
     }
 
     _ = tasks.sleep(1m)
   }
 }
 
-fn forms_without_room(state: State) -> List<Text> {
-  if state.spare_room.size() == state.forms.size() { return [] }
-  state.forms.all().keys().filter(form => not state.spare_room.has(form))
+fn lacks_room(state: State, form: Str) -> Bool {
+  pieces_kept(state, form) < pieces_needed(state, form)
 }

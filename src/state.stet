@@ -3,6 +3,7 @@ import error
 import server/saved_state { Tx }
 import server/store
 import ./circulation { Circulation, Holder, Promise }
+import ./spare_room as room
 
 // The name of a form, a file or a cache. It needs no escaping, so it has one spelling in a path.
 pub type Name = Text
@@ -137,7 +138,7 @@ pub type State {
   pub chunks: store.Table<(Text, Int), Chunk, store.OnDisk> = store.Table(),
   pub caches: store.Table<Text, Cache, store.InMemory, CacheIndexes> = store.Table(),
   pub releases: store.Table<Text, Release> = store.Table(),
-  pub spare_room: store.Table<Text, Padding> = store.Table(),  // by form
+  pub spare_room: store.Table<Text, Padding> = store.Table(),  // by `spare_room.key_of`
 }
 
 pub State is store.Tables
@@ -272,6 +273,10 @@ pub spec fn State.has_one_time_per_release(self) -> Bool {
 pub proof fn new_state_has_one_time_per_release() { claim State {}.has_one_time_per_release() }
 
 pub State is saved_state.Stored {
+  fn add_to_change(before: State, edit after: State, edit _tx: Tx) {
+    room.keep_up(before, edit after)
+  }
+
   fn rules(before: State, after: State, edit tx: Tx) {
     // A new table won't compile until it's listed here.
     State { forms, versions, changes, chunks, caches, releases, spare_room: _ } = after

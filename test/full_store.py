@@ -8,9 +8,9 @@ from service import (
 )
 
 
-def publish(forms):
+def publish(forms, files=("form.pdf", "sheet.pdf")):
     add_forms(forms)
-    edit("POST", "/releases", 201, {"forms": upload_parts(forms, ["form.pdf", "sheet.pdf"])})
+    edit("POST", "/releases", 201, {"forms": upload_parts(forms, files)})
 
 
 def withdrawal(forms, reason):
@@ -34,8 +34,9 @@ with running():
     edit("POST", "/withdrawals", 201, withdrawal(forms[:150], "An earlier misprint"))
     kill_and_restart()
     publish(forms + fillers)
+    publish(forms[:1], [f"f{n}" for n in range(400)])
 
     fill_store(fillers)
-    edit("POST", "/withdrawals", 201, withdrawal(forms, "A misprint"))
+    edit("POST", "/withdrawals", 201, withdrawal(forms, LONGEST_REMARK))
     for form in forms:
         call("GET", f"/files/{form}/form.pdf", 410)
