@@ -6,6 +6,7 @@ import server/verbs { Verbs }
 import ./forms { WantedPage }
 import ./reports { ChangeReport }
 import ./schedule { Timing }
+import ./spare_room
 import ./state { database, Name, Remark, State }
 
 // Naming all of a full form's files takes over 200 KB, and more if the JSON is indented.
@@ -76,8 +77,7 @@ type FileNames = List<Name> where not it.is_empty(), "can't be empty"
 data Withdrawal is Json { reason: Remark, files: FileNames? }
 
 fn withdraw(editor: SignedIn<Text>, request: Request, form: Name, new: Withdrawal) -> Response {
-  database.write(request, editor, (state, tx) => {
-    tx.allow_when_full()  // It's an emergency.
+  spare_room.save_withdrawal(request, editor, [form], (state, tx) => {
     id = tx.new_id()
     http.json_of(201, withdraw_and_report(edit state, form, id, new, tx.now))
   })

@@ -68,8 +68,8 @@ data Withdrawal is Json { reason: Remark, forms: List<FormFiles> }
 
 fn withdraw(editor: SignedIn<Text>, request: Request, new: Withdrawal) -> Response {
   check_lists(new.forms.map(listed => (listed.form, listed.files?.size == 0)))
-  database.write(request, editor, (state, tx) => {
-    tx.allow_when_full()  // It's an emergency.
+  forms = new.forms.map(listed => copy listed.form)
+  spare_room.save_withdrawal(request, editor, forms, (state, tx) => {
     id = tx.new_id()
     parts = new.forms.map(listed => WithdrawnPart {
       form: listed.form,
@@ -77,7 +77,6 @@ fn withdraw(editor: SignedIn<Text>, request: Request, new: Withdrawal) -> Respon
       files: listed.files,
     })
 
-    spare_room.spend(edit state, parts.map(part => part.form))
     release_schedule.withdraw(edit state, id, parts, new.reason, tx.now)
     http.json_of(201, release_reports.report_on(state, id, tx.now))
   })

@@ -3,8 +3,11 @@
 // A full store only saves a change that adds about 1 KB more than it removes, even in an emergency.
 // So each form keeps more padding than its withdrawal could add, and that takes the padding's
 // place.
+import error
 import tasks
+import server/http { Request, Response, SignedIn }
 import server/rules
+import server/saved_state
 import ./state { database, Padding, State }
 
 // Padding is kept in pieces, so that adding to it doesn't rewrite it.
@@ -75,7 +78,27 @@ pub fn keep_up(before: State, edit after: State) {
   for form in grown { set_aside(edit after, form) }
 }
 
-pub fn spend(edit state: State, forms: [Text]) {
+// Saves a withdrawal of these forms. Their padding is only spent if the store refuses it otherwise,
+// so that one made just before the store fills leaves them ready for another.
+pub fn save_withdrawal(
+  request: Request,
+  editor: SignedIn<Text>,
+  forms: [Text],
+  withdraw: saved_state.Edit<State, Response>,
+) -> Response {
+  database.write(request, editor, (state, tx) => {
+    tx.allow_when_full()  // It's an emergency.
+    withdraw(edit state, edit tx)
+  }) catch error.Error { status: 507, .. } {
+    database.write(request, editor, (state, tx) => {
+      tx.allow_when_full()
+      spend(edit state, forms)
+      withdraw(edit state, edit tx)
+    })
+  }
+}
+
+fn spend(edit state: State, forms: [Text]) {
   for form in forms {
     for number in 0..pieces_kept(state, form) { state.spare_room.remove(key_of(form, number)) }
   }
