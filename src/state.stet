@@ -186,6 +186,14 @@ pub fn State.is_removed(self, holder: Holder) -> Bool {
   holder is :cache(id) and not @caches.has(id)
 }
 
+pub fn State.was_promised_to_removed(self, life: Circulation, until: Moment) -> Bool {
+  claim result == any holder, promise in life.promises {
+    holder is :cache(id) and @caches.row(id) is none and promise.until == until
+  }
+
+  life.promises.any((holder, promise) => @is_removed(holder) and promise.until == until)
+}
+
 pub fn State.release(self, id: Str) -> Release {
   @releases.get(id) else fail error.not_found("there's no such release")
 }
@@ -319,9 +327,7 @@ pub State is saved_state.Stored {
         (old_row is some(earlier) and earlier.circulation.has_promised(holder, promise.until))
           or (holder is :removed_caches
             and old_row is some(earlier)
-            and earlier.circulation.promises.any(
-              (cache, merged) => after.is_removed(cache) and merged.until == promise.until
-            ))
+            and after.was_promised_to_removed(earlier.circulation, promise.until))
           or (later.circulation.stage is :current
             and after.pending_changes(form).all(change => promise.until <= change.at))
       })
