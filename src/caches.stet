@@ -19,7 +19,7 @@ data CacheView is Json { name: Text, how_to_clear: Text }
 
 fn register(editor: SignedIn<Text>, request: Request, new: NewCache) -> Response {
   key = auth.new_token()
-  response = database.write(request, editor, (state, tx) => {
+  response = database.write(request, editor, (state, _) => {
     if state.caches.find(it => it.name, new.name) is not none {
       fail error.conflict("that name is taken", code: "taken")
     }
@@ -29,11 +29,19 @@ fn register(editor: SignedIn<Text>, request: Request, new: NewCache) -> Response
     }
 
     cache = Cache { given_name: new.name, how_to_clear: new.how_to_clear, key_hash: key.hash }
-    state.caches.insert(tx.new_id(), cache)
+    id = new_id(edit state)
+    state.caches.insert(id, cache)
     http.json_of(201, new)
   })
 
   response.with_token("key", key)
+}
+
+// An id is saved with every promise, so it's kept short. An older cache's id is its name, and no
+// name has a #.
+fn new_id(edit state: State) -> Text {
+  state.caches_ever_registered += 1
+  "#{state.caches_ever_registered}"
 }
 
 data CacheSettings is Json { how_to_clear: Remark }

@@ -143,6 +143,8 @@ test "a removed cache's copy counts until it runs out, and a new cache of that n
     _ = fetch(east)
     expect remove_cache("east").status() == 204
 
+    kill()
+    start([])
     set_reuse("w4", 60)
     later = align_clock()
     _ = fetch(register_cache("east"))

@@ -139,6 +139,7 @@ pub type State {
   pub caches: store.Table<Text, Cache, store.InMemory, CacheIndexes> = store.Table(),
   pub releases: store.Table<Text, Release> = store.Table(),
   pub spare_room: store.Table<Text, Padding> = store.Table(),  // by `spare_room.key_of`
+  pub caches_ever_registered: Int = 0,
 }
 
 pub State is store.Tables
@@ -287,7 +288,16 @@ pub State is saved_state.Stored {
 
   fn rules(before: State, after: State, edit tx: Tx) {
     // A new table won't compile until it's listed here.
-    State { forms, versions, changes, chunks, caches, releases, spare_room: _ } = after
+    State {
+      forms,
+      versions,
+      changes,
+      chunks,
+      caches,
+      releases,
+      spare_room: _,
+      caches_ever_registered: _,
+    } = after
 
     // A version's id is its ETag, so a 304 is only true if the id always means the same bytes.
     as_uploaded = chunks.all_old_rows(before.chunks, _ => false)

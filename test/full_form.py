@@ -2,7 +2,7 @@
 import time
 
 from service import (
-    LONGEST_REMARK, MAX_CACHES, MAX_PENDING, MAX_VERSIONS, call, edit, fetch_everywhere,
+    EDITOR, LONGEST_REMARK, MAX_CACHES, MAX_PENDING, MAX_VERSIONS, call, edit, fetch_everywhere,
     in_parallel, longest_name, running, time_text, upload,
 )
 
@@ -65,7 +65,7 @@ def add_change(numbers, content, timing):
 
 
 def check_withdrawal(held_files, all_files, keys, names_files):
-    """Withdraws the form, clears one cache, and returns the withdrawal's first report."""
+    """Withdraws the form, clears one cache, removes another, and returns the first report."""
     paths = sorted(f"/files/{FORM}/{file}" for file in held_files)
 
     def check_listed(report, names):
@@ -84,4 +84,9 @@ def check_withdrawal(held_files, all_files, keys, names_files):
     change = f"/forms/{FORM}/changes/{report['id']}"
     check_listed(edit("POST", f"{change}/clearings", 200, {"cache": names[0]}), names[1:])
     check_listed(edit("GET", change, 200), names[1:])
+
+    call("DELETE", f"/caches/{names[1]}", 204, headers=EDITOR)
+    after_removal = edit("GET", change, 200)
+    check_listed(after_removal, names[2:])
+    assert after_removal["public_copies_valid_until"] == report["caches_to_clear"][1]["valid_until"]
     return report
