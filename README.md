@@ -43,8 +43,8 @@ Whoever runs it should know that:
   serves stale copies or miscounts their age, or for a clock that's wrong.
 - A withdrawal that can't be saved, as on a full disk, is refused, and its files are still sent until
   you make room and withdraw them again.
-- A store that has used its share of memory can still withdraw hundreds of forms at once, but has
-  little room for a long report. If that gets 507 or 503, withdraw fewer forms at a time.
+- A removed cache can't be cleared, so a report waits for its copies to run out. If it may hold one
+  that has to go, clear it before you remove it.
 - A key is taken as proof of who holds a copy, so copies fetched with a stolen key count as cleared
   with that cache, and a report can say `complete` while they're valid.
 - Only promises count as circulation, so a download that's under way may still deliver a version
@@ -73,12 +73,14 @@ registered cache sends its key in `X-Cache-Key`, and reads its period from `CDN-
 | `POST /releases/:id/clearings` | Records that a `cache` has been cleared of every part's old versions |
 | `POST /caches`, `GET /caches` | Registers a `name` and `how_to_clear`, and shows its `key` once, or lists the caches |
 | `PUT /caches/:cache`, `POST /caches/:cache/key` | Changes `how_to_clear`, or replaces the key |
+| `DELETE /caches/:cache` | Removes the cache. Its key stops working, and its name and its place are free |
 
 A change's report has:
 - `status`: `scheduled`, `old_copies_remain` or `complete`.
 - `reaches_everyone_at`: the latest moment that an old copy may still be valid.
 - `caches_to_clear`: once it has taken effect, each registered cache that may hold one, and its `paths`.
 - `public_copies_valid_until`: the end of the promises that no clearing reaches, if there were any.
+  Those are the public's, and a removed cache's until they run out.
 - `later_changes`: the `id`, `at` and `files` of each pending change that will replace any of its
   files afterward, earliest first. One of those would undo a withdrawal or a correction.
 
@@ -96,14 +98,31 @@ the server at least 1 GiB.
 A release may have 500 forms and 1,000 files. With the longest names, 100 caches and 2,000 old
 versions, a request about one takes about a second. With a longer history it may be refused, and then
 changes nothing:
-- A clearing gets 413 from about 5,500 old versions that 100 caches with the longest names have
-  fetched, since one save may write 64 MiB. Clear its parts one by one.
+- A clearing may get 413 from about 5,500 old versions that 100 caches have fetched, since one save
+  may write 64 MiB. Clear its parts one by one.
 - A request is stopped after 10 s of work, and other saves wait for it until then. It takes about 1 s
   for each 12,000 of its forms' versions that 100 caches have fetched, so expect that at about
   100,000 of them. Expect it too if over 50,000 changes have fallen due since their forms were last
   asked about. Listing each form's changes applies those.
 - One that needs more than 1 GiB, or than the server has left, is stopped too. If that happens during
   its save, the reply is a 500 that says to check whether it was done.
+
+### A full store
+Once the data takes three quarters of the memory limit (`STET_MEMORY`), adding to it gets 507. Each
+form can still be withdrawn once, alone or with others, whatever the reason and however many files it
+has. For that it keeps 4 KB of padding in memory, 384 bytes for each version, and 128 more for each
+version of a file that a pending change will replace. These limits are left:
+- The request itself has to fit, and a full store gives one about 1/72 of the limit. At 1 GiB that's
+  enough for 2,000 files with the longest names and 5 caches, for 100 files that 100 caches hold, or
+  for 500 forms that none holds. It isn't enough for 200 files that 100 caches hold. A request that
+  doesn't fit gets 507, 503 or a 500 that says to check. Then raise the limit, or withdraw fewer
+  forms at a time.
+- A withdrawal of several forms is still a release, of at most 500 forms and 1,000 files.
+- A form that has spent its padding gets it back within a minute of there being room. Until then, a
+  withdrawal that includes it may get 507 if it saves over about 1 KB, as a long reason or more than
+  a few files do.
+- An earlier program kept 2 KB for each form at most. The rest is set aside just after this one
+  starts, which takes room. So if the store is nearly full, raise the limit before you upgrade.
 
 ## What's proved, and what's tested
 The proofs take the store's word for its tables, and say nothing of a request that panics.
@@ -112,7 +131,8 @@ The proofs take the store's word for its tables, and say nothing of a request th
 - A version keeps its name, type, size and hash, and its stored bytes are never edited or removed.
 - A new promise is only saved for a version that's being served, and ends by its form's next change.
 - No saved promise is dropped or shortened, except by clearing a registered cache of an ended
-  version, as of the moment that's recorded. A cache is never removed.
+  version, as of the moment that's recorded. Removed caches' promises about a version may be merged
+  into one, which lasts as long as any of them did, and isn't a new promise.
 - A served version never becomes a draft, and one that's been replaced or withdrawn stays that way.
 - A change never takes effect early. When it does, all its new versions have been published, and
   from then on it's never edited or removed.
@@ -140,11 +160,12 @@ Two more are proved for every route, and not checked again:
 - Its old versions are exactly those that the change noted, or while it's pending, those of its
   files that are served or may be held after it.
 - `reaches_everyone_at` is the end of their last promise, or the change's own time if that's later.
-  `public_copies_valid_until` is the end of their last promise to the public.
+  `public_copies_valid_until` is the end of their last promise that's to the public, or to a removed
+  cache and still running.
 - It's `complete` exactly when the change has taken effect and each of them is out of circulation.
   That means that it has ended, and each of its promises has run out or been cleared.
-- Once the change has taken effect, `caches_to_clear` has just the caches that may hold one, each
-  with the end of its last promise and every path that it may hold.
+- Once the change has taken effect, `caches_to_clear` has just the registered caches that may hold
+  one, each with its name, the end of its last promise and every path that it may hold.
 - `later_changes` has just the form's pending changes that share a file with it and, if it's pending
   too, have a later time. Each has its own time and all its files, and the earliest is first.
 - The reply to a withdrawal accounts for every version that those files have ever been served as,
@@ -158,20 +179,25 @@ It ends the named cache's promises about the named change's old versions, and to
 promise. Clearing a release does the same for the old versions of all its parts. No other route
 clears one.
 
+**Proved of removing a cache:** it's accepted exactly when a cache has that name. It removes that
+cache, and changes no other cache and no promise. That its key is then refused, even after a crash,
+and that a new cache with its name takes over none of its promises, are only tested.
+
 **Proved of a release,** besides all that's proved of its parts as changes:
 - Its report is only made once the changes that are due in its forms have taken effect.
 - It's `scheduled` exactly when every part is pending. Otherwise it's `complete` exactly when every
   part has taken effect and each of their old versions is out of circulation.
-- No old copy is valid from `reaches_everyone_at` on, or a public one from
-  `public_copies_valid_until` on. `caches_to_clear` misses no cache or path of a part that has taken
-  effect, and `later_changes` misses no change that will replace one of its files.
+- No old copy is valid from `reaches_everyone_at` on, or one that no clearing reaches from
+  `public_copies_valid_until` on. `caches_to_clear` misses no registered cache or path of a part that
+  has taken effect, and `later_changes` misses no change that will replace one of its files.
 - A withdrawal of several forms leaves none of the files that it was given being served.
 - That those times are no later than they need be, that the lists have nothing more and are in order,
   and the report's other fields are only tested.
 
-**Checked at each save, and not proved as a rule:** that only editors publish, withdraw or clear,
-that one save clears only one cache, of one change's or one release's old versions, that a release is
-fixed once any part is due, and that it has one part in each of its forms and is within its limits.
+**Checked at each save, and not proved as a rule:** that only editors publish, withdraw, clear or
+remove a cache, that one save clears only one cache, of one change's or one release's old versions,
+that a release is fixed once any part is due, and that it has one part in each of its forms and is
+within its limits.
 
 **Only tested:** sign-in, that valid uploads, changes, releases, withdrawals and clearings of a
 release are accepted, that a release has the parts that were asked for, which refusal a request gets,
@@ -179,7 +205,9 @@ the time that a change or a release is given, the list of releases, cutting off 
 that no reply to an outsider depends on a draft or on what a pending change will publish. The tests
 compare the server with a plain model, and try crashes, a bad disk and races.
 
-That the limits all hold at once is only tested too. The scripts in test/ run the built server on
-full forms, the largest release, a full store and data that's over the limits, and kill it while it
-schedules a release. slow/any_spread.py, which takes some minutes and isn't part of the gate, spreads
-a full form's versions over its files in drawn ways.
+That the limits all hold at once is only tested too, and so is that removed caches don't make a form
+grow, and that a full store can withdraw a form. The padding's size comes from measuring the store,
+and its refill is only tested at startup. The scripts in test/ run the built server on full forms, the
+largest release, a full store and data that's over the limits, and kill it while it schedules a
+release. slow/any_spread.py, which takes some minutes and isn't part of the gate, spreads a full
+form's versions over its files in drawn ways.
