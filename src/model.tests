@@ -478,7 +478,7 @@ fn Model.compare_report(self, path: Str, changes: [ModelChange]) {
   }
 
   public_copies = @handed_out.filter(held => held.holder == :public and in_use.has(held.id))
-    + old_copies.filter(held => held.holder is none)
+    + old_copies.filter(held => held.holder is none and in_use.has(held.id))
   expect reported == ModelReport {
     release: if is_release { none } else { changes[0].release },
     old_versions: if is_release { [] } else { in_use.sorted() },
@@ -606,6 +606,11 @@ test "the server agrees with that list as caches are removed and registered agai
     :remove_cache(:west),
     :pause(12),
   ])
+}
+
+test "a removed cache's copy doesn't count for a change that it isn't an old version of"
+    with scenarios {
+  play([:schedule_untimed(:sheet), :withdraw_all, :remove_cache(:west)])
 }
 
 test "the server agrees with that list after the most releases that a run can have" with scenarios {
