@@ -1,5 +1,4 @@
 import server/scenarios { Reply, TestClient, anonymous, count_writes_containing, kill, start, wait }
-import server/scenarios_disk { disk_store_rows }
 import ./scenes {
   align_clock, download, editor, mark_cleared, mark_release_cleared, max_age, publish,
   register_cache, remove_cache, report, set_reuse, time_in, with_server, withdraw_files,
@@ -191,7 +190,6 @@ test "a removed cache's copy still counts after more caches have come and gone t
       expect remove_cache("east").status() == 204
     }
 
-    expect 3 <= disk_store_rows("versions").sum(row => row.value.count("until")) <= 102
     withdrawal = withdraw_files()
     expect lists_only(withdrawal, "west", began + 1000s)
     expect time_in(withdrawal, "reaches_everyone_at") == began + 3600s

@@ -1,6 +1,6 @@
 import server/scenarios { TestClient, anonymous, wait, write }
 import ./circulation { Stage }
-import ./state { Cache }
+import ./state { Cache, Form }
 import ./scenes {
   add_draft, download, editor, now, publish, register_cache, schedule_at, set_reuse, with_server,
 }
@@ -204,19 +204,23 @@ test "a slow download never delivers a withdrawn file, or a copy that a cache co
 }
 
 test "a version keeps one promise for many removed caches, and loses none of their time" {
-  var state = State {}, life = Circulation()
-  for stage in [Stage.scheduled, :current] { life.move_to(stage) }
+  var state = State {}
+  var version = Version { file: "form.pdf", media_type: "", size: 0, sha256: [0; 32] }
+  for stage in [Stage.scheduled, :current] { version.circulation.move_to(stage) }
+  state.forms.put("w4", Form { reuse_seconds: 0 })
+  state.versions.put(("w4", "1"), version)
   state.caches.put("kept", Cache { how_to_clear: "Ask", key_hash: [0; 32] })
   others: List<Holder> = [:public, :cache("kept")]
-  for holder in others { life.promise(holder, Moment.epoch()) }
+  for holder in others { _ = promise(edit state, "w4", "1", holder, Moment.epoch()) }
 
   longest = each(0, 99, 250)
   for i in 0..300 {
-    merge_removed_caches(edit life, state)
-    life.promise(:cache("c{i}"), Moment.epoch() + if i == longest { 1h } else { 1s * i })
-    expect life.promises.size <= 102
+    until = Moment.epoch() + if i == longest { 1h } else { 1s * i }
+    _ = promise(edit state, "w4", "1", :cache("c{i}"), until)
+    expect state.version("w4", "1").circulation.promises.size <= 102
   }
 
+  life = state.version("w4", "1").circulation
   expect life.valid_until() == Moment.epoch() + 1h
   for holder in others { expect life.promises[holder].until == Moment.epoch() }
 }
