@@ -88,5 +88,6 @@ def check_withdrawal(held_files, all_files, keys, names_files):
     call("DELETE", f"/caches/{names[1]}", 204, headers=EDITOR)
     after_removal = edit("GET", change, 200)
     check_listed(after_removal, names[2:])
-    assert after_removal["public_copies_valid_until"] == report["caches_to_clear"][1]["valid_until"]
+    ends = [report.get("public_copies_valid_until", ""), report["caches_to_clear"][1]["valid_until"]]
+    assert after_removal["public_copies_valid_until"] == max(ends)
     return report
