@@ -125,7 +125,13 @@ version of a file that a pending change will replace. These limits are left:
   starts, which takes room. So if the store is nearly full, raise the limit before you upgrade.
 
 ## What's proved, and what's tested
-The proofs take the store's word for its tables, and say nothing of a request that panics.
+The proofs take the store's word for its tables, and say nothing of a request that panics. They also
+share two gaps:
+- They know of copies only through saved promises and recorded clearings. If a download reaches a
+  cache after it was cleared by hand, a report can say `complete` while that copy is valid. Cutting
+  such downloads off is only tested, and REVIEWS.md has a case where it fails.
+- "Accepted" means that a request isn't refused before it's saved. The save can still be refused, as
+  on a full store, and so can a report's if a change is due.
 
 **Proved of everything that any route saves,** and checked again at each save:
 - A version keeps its name, type, size and hash, and its stored bytes are never edited or removed.
@@ -149,9 +155,9 @@ Two more are proved for every route, and not checked again:
 - Every change that's due takes effect first, in the order of their times. The download is then
   offered the version that's being served, if there is one.
 - It's only granted a period once a promise that covers it has been saved, and whether or not it
-  turns out to be a 304. The grant ends by every pending change, and the seconds that are worked out
-  from it don't outlast it.
-- The proofs stop where that version and the headers for that grant are handed to `contents.send`,
+  turns out to be a 304. That promise ends by the form's next change, and the seconds that are worked
+  out from it don't outlast it.
+- The proofs stop where that version and the headers for that period are handed to `contents.send`,
   which only this route and the editors' preview call. The headers' text, that their seconds are
   counted from the time of sending, telling which cache is asking, and sending the right bytes are
   only tested.
@@ -180,19 +186,21 @@ promise. Clearing a release does the same for the old versions of all its parts.
 clears one.
 
 **Proved of removing a cache:** it's accepted exactly when a cache has that name. It removes that
-cache, and changes no other cache and no promise. That its key is then refused, even after a crash,
-and that a new cache with its name takes over none of its promises, are only tested.
+cache, and changes no other cache and no promise. These are only tested: that the route removes the
+name it was given and does nothing else, that the key is then refused, even after a crash, and that a
+new cache with that name takes over none of its promises.
 
 **Proved of a release,** besides all that's proved of its parts as changes:
 - Its report is only made once the changes that are due in its forms have taken effect.
 - It's `scheduled` exactly when every part is pending. Otherwise it's `complete` exactly when every
   part has taken effect and each of their old versions is out of circulation.
-- No old copy is valid from `reaches_everyone_at` on, or one that no clearing reaches from
-  `public_copies_valid_until` on. `caches_to_clear` misses no registered cache or path of a part that
-  has taken effect, and `later_changes` misses no change that will replace one of its files.
+- No old copy is valid from `reaches_everyone_at` on. Those that no clearing reaches have run out by
+  `public_copies_valid_until`.
+- `caches_to_clear` misses no registered cache or path of a part that has taken effect, and
+  `later_changes` misses no change that will replace one of its files afterward.
 - A withdrawal of several forms leaves none of the files that it was given being served.
 - That those times are no later than they need be, that the lists have nothing more and are in order,
-  and the report's other fields are only tested.
+  each listed cache's name, and the report's other fields are only tested.
 
 **Checked at each save, and not proved as a rule:** that only editors publish, withdraw, clear or
 remove a cache, that one save clears only one cache, of one change's or one release's old versions,
@@ -200,14 +208,16 @@ that a release is fixed once any part is due, and that it has one part in each o
 within its limits.
 
 **Only tested:** sign-in, that valid uploads, changes, releases, withdrawals and clearings of a
-release are accepted, that a release has the parts that were asked for, which refusal a request gets,
-the time that a change or a release is given, the list of releases, cutting off slow downloads, and
-that no reply to an outsider depends on a draft or on what a pending change will publish. The tests
-compare the server with a plain model, and try crashes, a bad disk and races.
+release are accepted, that a change or a release has the versions and the time that were asked for,
+that a withdrawal stops no other files than those it names, which refusal a request gets, the list of
+releases, and that no reply to an outsider depends on a draft or on what a pending change will
+publish. The tests compare the server with a plain model, and try crashes, a bad disk and races.
 
 That the limits all hold at once is only tested too, and so is that removed caches don't make a form
 grow, and that a full store can withdraw a form. The padding's size comes from measuring the store,
-and its refill is only tested at startup. The scripts in test/ run the built server on full forms, the
-largest release, a full store and data that's over the limits, and kill it while it schedules a
-release. slow/any_spread.py, which takes some minutes and isn't part of the gate, spreads a full
-form's versions over its files in drawn ways.
+and REVIEWS.md has a form whose withdrawal is refused all the same. The padding's refill is only
+tested at startup.
+
+The scripts in test/ run the built server on full forms, the largest release, a full store and data
+that's over the limits, and kill it while it schedules a release. slow/any_spread.py, which takes some
+minutes and isn't part of the gate, spreads a full form's versions over its files in drawn ways.
