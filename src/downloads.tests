@@ -146,6 +146,25 @@ test "a cache whose promise has run out isn't refilled after a clearing" {
   })
 }
 
+test "a cache isn't refilled after a scheduled replacement that nobody has asked about" {
+  with_server(() => {
+    set_reuse("w4", 3600)
+    _ = publish("w4", "form.pdf", large_content())
+    east = register_cache("east")
+    second = scenes.align_clock()
+    begin_slow_download("w4/form.pdf", east)
+    change = schedule_at("w4", [add_draft("w4", "form.pdf", "new")], second + 2s)
+    wait(2s)
+    expect finish_slow_download() is :cut_off
+
+    report = scenes.report(change)
+    expect report.text_at("status") == "old_copies_remain"
+    expect report.json_at("caches_to_clear.0.paths") == `["/files/w4/form.pdf"]`
+    expect scenes.time_in(report, "caches_to_clear.0.valid_until") == second + 3600s
+    expect scenes.mark_cleared(change, "east").text_at("status") == "complete"
+  })
+}
+
 type Downloader = public | cache | cache_with_query
 
 type Step =
