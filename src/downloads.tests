@@ -1,3 +1,4 @@
+import runtime
 import server/scenarios { TestClient, anonymous, wait, write }
 import ./circulation { Stage }
 import ./state { Cache, Form }
@@ -167,6 +168,14 @@ test "a cache isn't refilled after a scheduled replacement that nobody has asked
 
 type Downloader = public | cache | cache_with_query
 
+fn Downloader.begin(self, cache: TestClient) {
+  match self {
+    :public => begin_slow_download("w4/form.pdf", anonymous())
+    :cache => begin_slow_download("w4/form.pdf", cache)
+    :cache_with_query => begin_slow_download("w4/form.pdf?from=mail", cache)
+  }
+}
+
 type Step =
   | replace_form
   | replace_sheet
@@ -207,18 +216,75 @@ test "a slow download never delivers a withdrawn file, or a copy that a cache co
     edge = register_cache("edge")
     for step in [Step.replace_form, :replace_sheet] + earlier { step.perform() }
     _ = publish("w4", "form.pdf", large_content())
-    match downloader {
-      :public => begin_slow_download("w4/form.pdf", anonymous())
-      :cache => begin_slow_download("w4/form.pdf", edge)
-      :cache_with_query => begin_slow_download("w4/form.pdf?from=mail", edge)
-    }
-
+    downloader.begin(edge)
     for step in meanwhile { step.perform() }
     is_withdrawn = meanwhile.any(step => step is :withdraw_form | :withdraw_both)
     may_be_cleared = downloader is :cache and meanwhile.has(:replace_form)
 
     // Every other download has to finish.
     expect finish_slow_download() == if is_withdrawn or may_be_cleared { :cut_off } else { :whole }
+  })
+}
+
+type Delay = soon | much_later
+type Afterthought = keep | cancel | move(Delay)
+
+// A replacement that's scheduled, alone or as a release.
+data Plan { is_of_sheet: Bool, is_release: Bool, delay: Delay, afterthought: Afterthought }
+type Plans = List<Plan> where it.size <= 3
+
+fn Delay.after(self, start: Moment) -> Moment {
+  start + if self is :soon { 5s } else { 600s }
+}
+
+fn Plan.carry_out(self, start: Moment) {
+  drafts = [add_draft("w4", if @is_of_sheet { "sheet.pdf" } else { "form.pdf" }, "new")]
+  timing = ",\"at\":\"{@delay.after(start)}\""
+  path = if @is_release {
+    "/releases/{scenes.post_release([("w4", drafts)], timing).text_at("id")}"
+  } else {
+    "/forms/w4/changes/{scenes.post_change("w4", drafts, timing).text_at("id")}"
+  }
+
+  match @afterthought {
+    :keep => {}
+    :cancel => { expect editor().delete(path).status() == 204 }
+    :move(delay) => {
+      expect editor().patch(path, "\{\"at\":\"{delay.after(start)}\"}").status() == 200
+    }
+  }
+}
+
+fn Plan.replaces_form_soon(self) -> Bool {
+  not @is_of_sheet
+    and (@afterthought is :move(:soon) or (@afterthought is :keep and @delay is :soon))
+}
+
+test "a cache's download is cut off just if its file's replacement is due, whoever has asked" (
+  earlier: Plans,
+  meanwhile: Plans,
+  is_store_full: Bool,
+  is_asked_about: Bool,
+) {
+  set_time_limit(2m)
+  downloader = each(Downloader.all)
+  with_server(() => {
+    set_reuse("w4", 3600)
+    edge = register_cache("edge")
+    _ = (publish("w4", "form.pdf", large_content()), publish("w4", "sheet.pdf", "old"))
+
+    // No two changes may replace a file at the same moment.
+    start = now()
+    for i, plan in earlier { plan.carry_out(start + 1ms * i) }
+    downloader.begin(edge)
+    for i, plan in meanwhile { plan.carry_out(start + 100ms + 1ms * i) }
+
+    runtime.simulate_memory_shortage(is_store_full)
+    wait(6s)
+    if is_asked_about { expect download("w4/sheet.pdf").status() == 200 }
+    is_replaced = (earlier + meanwhile).any(plan => plan.replaces_form_soon())
+    expect finish_slow_download()
+      == if downloader is :cache and is_replaced { :cut_off } else { :whole }
   })
 }
 
