@@ -40,6 +40,8 @@
 21. A store that has used its share of memory can still withdraw each form once, alone or with
     others, whatever the reason and however many files it has. The request itself has to fit, and
     README.md gives the other limits.
+22. Once a version has been replaced, no download that's under way goes on refilling a registered
+    cache with it. That's from the replacement's time on, whether or not anyone asks about the form.
 
 ## Other rules that a user would notice
 - A sheet that's kept as its own form isn't linked to the forms that use it. An editor lists the ones
@@ -90,9 +92,8 @@
   before its cache was removed still finishes, and its promise counts.
 - While a removed cache's copy may be valid, it counts in `public_copies_valid_until`, since no
   clearing reaches it.
-- A download that's under way is cut off if its file is withdrawn. One that a registered cache may
-  keep is also cut off once its version has been replaced, so that it can't refill the cache after a
-  clearing.
+- Any download that's under way is cut off if its file is withdrawn. A replacement only cuts off one
+  that a registered cache may keep, and a pending or canceled change cuts off none.
 - If the store is full or too busy to save a promise, the file is sent with `no-store`. So is every
   refusal.
 - A range is only sent with `If-Range`. Copies are confirmed by their `ETag`, and never by date.

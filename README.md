@@ -128,8 +128,10 @@ version of a file that a pending change will replace. These limits are left:
 The proofs take the store's word for its tables, and say nothing of a request that panics. They also
 share two gaps:
 - They know of copies only through saved promises and recorded clearings. If a download reaches a
-  cache after it was cleared by hand, a report can say `complete` while that copy is valid. Cutting
-  such downloads off is only tested, and REVIEWS.md has a case where it fails.
+  cache after it was cleared by hand, a report can say `complete` while that copy is valid. The check
+  before each chunk is proved to stop a copy that a registered cache may keep, once its version has
+  ended or its replacement is due. That the check is made, and then cuts the download off, is only
+  tested.
 - "Accepted" means that a request isn't refused before it's saved. The save can still be refused, as
   on a full store, and so can a report's if a change is due.
 

@@ -42,18 +42,34 @@ fn send_file(_: Anyone<NoLimit>, edit out: http.Stream, form: Name, file: Name, 
     offer.id,
     offer.version,
     headers,
-    () => may_finish(database.state(), form, offer),
+    () => may_finish(database.state(), form, offer, Clock.now()),
   )
 }
 
 // A slow download mustn't deliver a withdrawn file, or refill a cache that has been cleared.
-fn may_finish(state: State, form: Str, offer: Offer) -> Bool {
+fn may_finish(state: State, form: Str, offer: Offer, now: Moment) -> Bool {
+  // A registered cache gets no more of a copy that it may keep, from its replacement's time on.
+  claim if result and offer.grant?.holder is some(:cache(_)) {
+    state.versions.row((form, offer.id)) is some(version)
+      and not version.circulation.stage.has_ended()
+      and every id: Text {
+        if state.changes.row((form, id)) is some(change)
+            and change.is_pending
+            and change.files.has(offer.version.file) {
+          now < change.at
+        }
+      }
+  }
+
   // A withdrawal only marks the version that's then served, which may be a later one than this.
   was_withdrawn = state.times_withdrawn(form, offer.version.file) > offer.times_withdrawn
 
   // An editor may clear a cache by hand as soon as the version has ended, and only says so later.
+  // They go by the change's time, whether or not anyone has asked about the form since.
   life = state.versions.get((form, offer.id))?.circulation else panic("a version is never removed")
-  may_be_cleared = offer.grant?.holder is some(:cache(_)) and life.stage.has_ended()
+  may_be_cleared = offer.grant?.holder is some(:cache(_))
+    and (life.stage.has_ended()
+      or state.due_changes(form, now).any(change => change.files.has(offer.version.file)))
   not was_withdrawn and not may_be_cleared
 }
 

@@ -89,6 +89,8 @@ pub data Change {
   release: Text? = none,
 }
 
+pub fn Change.is_due(self, now: Moment) -> Bool { @is_pending and @at <= now }
+
 // Whether this is the `planned` change once it has taken effect.
 pub fn Change.is_applied(self, planned: Change) -> Bool {
   self == Change { ..planned, old_versions: @old_versions, is_pending: false }
@@ -239,6 +241,35 @@ pub fn State.pending_changes(self, form: Str) -> List<Change> {
   }
 
   @changes.all_with_key(it => it.pending, form).values()
+}
+
+// The form's changes whose time has come, but that haven't been saved as having taken effect.
+pub fn State.due_changes(self, form: Str, now: Moment) -> List<Change> {
+  claim every id: Text {
+    if @changes.row((form, id)) is some(change) and change.is_due(now) { result.has(change) }
+  }
+
+  claim every change in result {
+    change.is_due(now) and any id: Text { @changes.row((form, id)) == change }
+  }
+
+  // A download may ask this for each chunk, so the other changes aren't copied.
+  var due = List<Change>()
+  for row in @changes.all_with_key(it => it.pending, form) {
+    invariant every id: Text {
+      if @changes.row((form, id)) is some(change) and change.is_due(now) {
+        due.has(change) or _rest.rows_left().has((form, id))
+      }
+    }
+
+    invariant every change in due {
+      change.is_due(now) and any id: Text { @changes.row((form, id)) == change }
+    }
+
+    if row.read(change => change.is_due(now)) { due.push(row.value()) }
+  }
+
+  due
 }
 
 pub spec fn State.serves(self, form: Str, file: Str) -> Bool {
