@@ -1,0 +1,44 @@
+import server/scenarios { Reply, anonymous }
+import ./scenes {
+  add_draft, download, editor, post_release, publish, register_cache, set_reuse, with_server,
+}
+
+with scenarios
+
+fn is_refused_for_query(reply: Reply) -> Bool {
+  reply.status() == 400 and reply.text_at("error") == "unknown_name"
+}
+
+test "a query doesn't publish a draft early, withdraw every file or remove a cache" {
+  with_server(() => {
+    set_reuse("w4", 3600)
+    east = register_cache("east")
+    for file in ["a.pdf", "b.pdf"] { _ = publish("w4", file, "old") }
+    drafts = "\{\"versions\":[\"{add_draft("w4", "c.pdf", "draft")}\"]}"
+    expect is_refused_for_query(editor().post("/forms/w4/changes?at=2099-01-01T00:00:00Z", drafts))
+    expect download("w4/c.pdf").status() == 404
+
+    reason = `{"reason":"A misprint"}`
+    expect is_refused_for_query(editor().post("/forms/w4/withdrawals?files=a.pdf", reason))
+    expect anonymous().post("/forms/w4/withdrawals?files=a.pdf", reason).status() == 401
+    expect is_refused_for_query(editor().delete("/caches/east?dry_run"))
+    for file in ["a.pdf", "b.pdf"] { expect download("w4/{file}", east).status() == 200 }
+
+    expect editor().get("/forms?limit=1").status() == 200
+    expect download("w4/a.pdf?v=2").status() == 200
+    expect editor().post("/forms/w4/withdrawals?", reason).status() == 201
+  })
+}
+
+test "a query doesn't cancel a whole release" {
+  with_server(() => {
+    for form in ["w4", "w9"] { set_reuse(form, 3600) }
+    drafts: List<(Text, List<Text>)> =
+      ["w4", "w9"].map(form => (copy form, [add_draft(form, "form.pdf", "draft")]))
+    path = "/releases/{post_release(drafts, `,"at":"2099-01-01T00:00:00Z"`).text_at("id")}"
+    expect is_refused_for_query(editor().delete("{path}?form=w4"))
+
+    release = editor().get(path)
+    expect release.text_at("status") == "scheduled" and release.int_at("parts.size") == 2
+  })
+}
