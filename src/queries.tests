@@ -42,3 +42,34 @@ test "a query doesn't cancel a whole release" {
     expect release.text_at("status") == "scheduled" and release.int_at("parts.size") == 2
   })
 }
+
+// It finds the routes itself, so it covers any that's added.
+test "every request to change something is refused whole if it has a query" {
+  query = each("at=2099-01-01T00:00:00Z", "dry_run", "limit=1", "=", "&", "?", "%zz")
+  with_server(() => {
+    set_reuse("w4", 3600)
+    _ = register_cache("east")
+    later = `,"at":"2099-01-01T00:00:00Z"`
+    change = scenes.post_change("w4", [add_draft("w4", "a.pdf", "draft")], later)
+    release = post_release([("w4", [add_draft("w4", "b.pdf", "draft")])], later)
+    names: List<Text> = ["w4", "east", change.text_at("id"), release.text_at("id")]
+
+    before = all_listed()
+    writes = scenarios.served_routes().filter(((method, _)) => method is not "GET" | "HEAD")
+    expect writes.size >= 18
+    for (method, pattern) in writes {
+      for path in scenarios.fill_in_path(pattern, names) {
+        expect is_refused_for_query(editor().call(method, "{path}?{query}", "\{}"))
+        expect anonymous().call(method, "{path}?{query}", "\{}").status() == 401
+      }
+    }
+
+    expect all_listed() == before
+  })
+}
+
+fn all_listed() -> List<Text> {
+  ["/forms", "/forms/w4/versions", "/forms/w4/changes", "/releases", "/caches"].map(
+    path => editor().get(path).body
+  )
+}
