@@ -42,6 +42,7 @@
     README.md gives the other limits.
 22. Once a version has been replaced, no download that's under way goes on refilling a registered
     cache with it. That's from the replacement's time on, whether or not anyone asks about the form.
+23. An editor's request to change something is refused whole if it has a query.
 
 ## Other rules that a user would notice
 - A sheet that's kept as its own form isn't linked to the forms that use it. An editor lists the ones

@@ -75,6 +75,9 @@ registered cache sends its key in `X-Cache-Key`, and reads its period from `CDN-
 | `PUT /caches/:cache`, `POST /caches/:cache/key` | Changes `how_to_clear`, or replaces the key |
 | `DELETE /caches/:cache` | Removes the cache. Its key stops working, and its name and its place are free |
 
+A `POST`, `PUT`, `PATCH` or `DELETE` takes its options in the body. With a query it gets 400
+`unknown_name`, as for a misspelled field, and changes nothing. A bare `?` is no query.
+
 A change's report has:
 - `status`: `scheduled`, `old_copies_remain` or `complete`.
 - `reaches_everyone_at`: the latest moment that an old copy may still be valid.
@@ -211,8 +214,8 @@ within its limits.
 
 **Only tested:** sign-in, that valid uploads, changes, releases, withdrawals and clearings of a
 release are accepted, that a change or a release has the versions and the time that were asked for,
-that a withdrawal stops no other files than those it names, which refusal a request gets, the list of
-releases, and that no reply to an outsider depends on a draft or on what a pending change will
+that a withdrawal stops no other files than those it names, which refusal a request gets, that a
+query is refused, the list of releases, and that no reply to an outsider depends on a draft or on what a pending change will
 publish. The tests compare the server with a plain model, and try crashes, a bad disk and races.
 
 That the limits all hold at once is only tested too, and so is that removed caches don't make a form

@@ -14,6 +14,7 @@ import ./circulation
 import ./contents
 import ./downloads
 import ./forms
+import ./queries
 import ./release_schedule
 import ./releases
 import ./schedule
@@ -74,6 +75,7 @@ fn main() {
         http.coded_errors,
         add_routes,
         store: database.upkeep(),
+        order: queries.NoQueryOnEdits {},
       )
     })
   }
