@@ -1,17 +1,15 @@
 #!/usr/bin/env python3
 """Withdraws forms of each shape, when the store has used its share of memory."""
-import itertools
 import json
 import os
 import time
 
+from filling import add_fillers, fill_store, withdrawal
 from service import (
     EDITOR, LONGEST_REMARK, MAX_PENDING, MAX_VERSIONS, add_forms, call, edit, fetch_everywhere,
     in_parallel, kill_and_restart, longest_name, running, time_text, upload, upload_parts,
 )
 
-FILLERS = [f"filler-{n}" for n in range(20)]
-extra_forms = (f"extra-{n}" for n in itertools.count())
 files_of = {}
 
 
@@ -25,23 +23,6 @@ def add_change(form, files, timing):
     drafts = in_parallel(lambda file: upload(form, file)["id"], files)
     edit("POST", f"/forms/{form}/changes", 201, {"versions": drafts, **timing})
     files_of[form] = files
-
-
-def withdrawal(forms):
-    return {"reason": LONGEST_REMARK, "forms": [{"form": form} for form in forms]}
-
-
-def repeat_until_full(method, next_path, body):
-    encoded = json.dumps(body).encode()
-    while (status := call(method, next_path(), None, encoded, EDITOR)[0].status) < 300:
-        pass
-    assert status == 507
-
-
-def fill_store():
-    """Each part of a withdrawal keeps the reason, so that's a quick way to use memory."""
-    repeat_until_full("POST", lambda: "/withdrawals", withdrawal(FILLERS))
-    repeat_until_full("PUT", lambda: f"/forms/{next(extra_forms)}", {"reuse_seconds": 60})
 
 
 def check_withdrawal(*forms):
@@ -64,7 +45,8 @@ os.environ["STET_MEMORY"] = "640M"
 with running():
     key = edit("POST", "/caches", 201, {"name": "edge", "how_to_clear": "Ask"})["key"]
     many = [f"w{n}" for n in range(300)]
-    publish(many + FILLERS)
+    add_fillers()
+    publish(many)
     publish(many[:1], [f"f{n}" for n in range(400)])
     for form, count in [("first", 2), ("second", 50), ("third", 50), ("fourth", 500)]:
         publish([form], [f"f{n}" for n in range(count)])

@@ -1,0 +1,36 @@
+#!/usr/bin/env python3
+"""Withdraws forms whose first files were published by a change that fell due on a full store."""
+import os
+import time
+
+from filling import add_fillers, overfill_store
+from service import (
+    add_forms, call, edit, in_parallel, kill_and_restart, longest_name, running, time_text, upload,
+)
+
+
+def check_withdrawn():
+    for form, files in files_of.items():
+        for file in files:
+            call("GET", f"/files/{form}/{file}", 410)
+
+
+files_of = {longest_name(size): [longest_name(n) for n in range(size)] for size in [600, 800, 2000]}
+os.environ["STET_MEMORY"] = "1G"
+with running():
+    add_fillers()
+    add_forms(files_of)
+    for form, files in files_of.items():
+        drafts = in_parallel(lambda file: upload(form, file)["id"], files)
+        due = time.time() + 10
+        edit("POST", f"/forms/{form}/changes", 201, {"versions": drafts, "at": time_text(due)})
+
+    # A change isn't saved until its form is asked about, so filling the store may outlast its time.
+    for form in files_of:
+        overfill_store()
+        time.sleep(max(due + 0.1 - time.time(), 0))
+        edit("POST", f"/forms/{form}/withdrawals", 201, {"reason": "x" * 2000})
+
+    check_withdrawn()
+    kill_and_restart()
+    check_withdrawn()
