@@ -1,0 +1,82 @@
+#!/usr/bin/env python3
+"""Has changes of drawn shapes fall due on a store that has no room at all. SEED draws others."""
+import os
+import random
+import time
+
+from filling import add_fillers, overfill_store
+from service import (
+    LONGEST_REMARK, add_forms, call, edit, fetch_everywhere, in_parallel, kill_and_restart,
+    longest_name, running, time_text, upload,
+)
+
+draw = random.Random(os.environ.get("SEED", "1"))
+
+
+class Form:
+    """It has files that are served, withdrawn or new, and changes that are about to be due."""
+
+    def __init__(self, number):
+        name_of = draw.choice([str, longest_name, longest_name])
+        self.name = name_of(number)
+        files = [name_of(n) for n in range(draw.choice([1, 2, 10, 50, draw.randint(50, 300)]))]
+        self.held = draw.choice([[], some_of(files), files])
+        self.caches = some_of(sorted(keys))
+
+        add_forms([self.name])
+        for _ in range(draw.randint(1, 3) if self.held else 0):
+            self.add_change(self.held, {"immediately": True})
+            fetch_everywhere(self.name, self.held, {name: keys[name] for name in self.caches})
+        if self.held and draw.random() < 0.3:
+            self.withdraw(some_of(self.held))
+
+        listed = [draw.choice([files, some_of(files)]) for _ in range(draw.randint(1, 3))]
+        drafts = [self.upload(each) for each in listed]
+        self.due = time.time() + 10
+        self.changes = [
+            self.schedule(ids, {"at": time_text(self.due - i / 100)}) for i, ids in enumerate(drafts)
+        ]
+        self.files = set(self.held).union(*listed)
+
+    def upload(self, files):
+        return in_parallel(lambda file: upload(self.name, file)["id"], files)
+
+    def schedule(self, drafts, timing):
+        return edit("POST", f"/forms/{self.name}/changes", 201, {"versions": drafts, **timing})
+
+    def add_change(self, files, timing):
+        self.schedule(self.upload(files), timing)
+
+    def withdraw(self, files=None):
+        body = {"reason": LONGEST_REMARK, "files": files}
+        edit("POST", f"/forms/{self.name}/withdrawals", 201, body)
+
+    def check_withdrawal(self):
+        overfill_store()
+        self.withdraw()
+        for file in self.files:
+            call("GET", f"/files/{self.name}/{file}", 410)
+
+
+def some_of(items):
+    return draw.sample(items, draw.randint(1, len(items)))
+
+
+os.environ["STET_MEMORY"] = "320M"
+with running():
+    add_fillers()
+    keys = {
+        name: edit("POST", "/caches", 201, {"name": name, "how_to_clear": "Ask"})["key"]
+        for name in ["east", "north", "west"]
+    }
+
+    # Rows that were read back from the disk may take other sizes than those that were just saved.
+    forms = [Form(number) for number in range(20)]
+    kill_and_restart()
+    forms += [Form(number) for number in range(20, 40)]
+
+    # A change isn't saved until its form is asked about, so filling the store may outlast its time.
+    overfill_store()
+    time.sleep(max(forms[-1].due + 0.1 - time.time(), 0))
+    for form in forms:
+        form.check_withdrawal()
