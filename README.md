@@ -113,8 +113,8 @@ changes nothing:
 ### A full store
 Once the data takes three quarters of the memory limit (`STET_MEMORY`), adding to it gets 507. Each
 form can still be withdrawn once, alone or with others, whatever the reason and however many files it
-has. For that it keeps 4 KB of padding in memory, 384 bytes for each version, and 128 more for each
-version of a file that a pending change will replace. These limits are left:
+has. For that it keeps 4 KB of padding in memory, 384 bytes for each version, and for each file of a
+pending change, 768 bytes and 128 for each of that file's versions. These limits are left:
 - The request itself has to fit, and a full store gives one about 1/72 of the limit. At 1 GiB that's
   enough for 2,000 files with the longest names and 5 caches, for 100 files that 100 caches hold, or
   for 500 forms that none holds. It isn't enough for 200 files that 100 caches hold. A request that
@@ -219,9 +219,8 @@ query is refused, the list of releases, and that no reply to an outsider depends
 publish. The tests compare the server with a plain model, and try crashes, a bad disk and races.
 
 That the limits all hold at once is only tested too, and so is that removed caches don't make a form
-grow, and that a full store can withdraw a form. The padding's size comes from measuring the store,
-and REVIEWS.md has a form whose withdrawal is refused all the same. The padding's refill is only
-tested at startup.
+grow, and that a full store can withdraw a form. The padding's size comes from measuring the store.
+Its refill is only tested at startup.
 
 The scripts in test/ run the built server on full forms, the largest release, a full store and data
 that's over the limits, and kill it while it schedules a release. slow/any_spread.py, which takes some

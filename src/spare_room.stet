@@ -8,15 +8,17 @@ import tasks
 import server/http { Request, Response, SignedIn }
 import server/rules
 import server/saved_state
-import ./state { database, Padding, State }
+import ./state { Change, database, Padding, State }
 
 // Padding is kept in pieces, so that adding to it doesn't rewrite it.
 const piece_bytes = 2048
 
-// These are about twice what the store was measured to count. test/full_store.py tries them.
+// These are about twice what the store was measured to count. test/full_store.py and
+// test/due_shapes.py try them.
 const bytes_per_form = 4096  // for the longest reason, and the rest of the withdrawal's row
 const bytes_per_file_name = 256
 const bytes_per_version_id = 128
+const bytes_per_served_file = 768  // for its entry in an index, which has the form's name twice
 
 // A form's first piece keeps the key that it had when it was the only one, since converting the
 // keys would take memory that a full store doesn't have. No name has a slash.
@@ -29,19 +31,22 @@ fn pieces_kept(state: State, form: Str) -> Int {
 }
 
 // A withdrawal may list a file name and an id for each version. It first applies the changes that
-// are due, and each of those may list every version of its files.
+// are due.
 fn pieces_needed(state: State, form: Str) -> Int {
   versions = state.versions.count_under(form)
   if versions == 0 { return 1 }  // There's nothing to withdraw yet.
 
-  listed_by_pending = state.pending_changes(form).sum(change => {
-    change.files.sum(file => state.versions.count_by(it => it.file, (form, file)))
-  })
-
   bytes = bytes_per_form
-    + versions * bytes_per_file_name
-    + (versions + listed_by_pending) * bytes_per_version_id
+    + versions * (bytes_per_file_name + bytes_per_version_id)
+    + state.pending_changes(form).sum(change => bytes_to_take_effect(state, form, change))
   bytes.ceil_div(piece_bytes)
+}
+
+// A change may list every version of its files. Any of those files may be one that isn't being
+// served by then, since it's new or has been withdrawn.
+fn bytes_to_take_effect(state: State, form: Str, change: Change) -> Int {
+  listed = change.files.sum(file => state.versions.count_by(it => it.file, (form, file)))
+  listed * bytes_per_version_id + change.files.size * bytes_per_served_file
 }
 
 // Gives the form as much padding as it needs, and no more.

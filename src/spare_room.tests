@@ -28,7 +28,7 @@ test "a form's room grows with its versions and pending changes, and shrinks aga
   var state = State {}
   expect pieces_after(edit state, add_forms) == 1
   expect pieces_after(edit state, add_drafts) == 32
-  expect pieces_after(edit state, each => schedule_at(edit each, 1)) == 42
+  expect pieces_after(edit state, each => schedule_at(edit each, 1)) == 43
   expect not lacks_room(state, "w4") and pieces_kept(state, "w40") == 1
 
   state.changes.remove(("w4", "1"))
