@@ -3,6 +3,7 @@
 // The model counts whole seconds. Each step is taken half a second before one, so that the
 // milliseconds that requests take don't matter.
 import json { Json }
+import runtime
 import sim
 import server/scenarios { Reply, TestClient, anonymous, power_loss, start, wait }
 import ./scenes
@@ -493,7 +494,8 @@ fn Model.compare_report(self, path: Str, changes: [ModelChange]) {
   }
 }
 
-fn play(steps: [Step]) {
+// If the store `is_full`, it only has room during the steps that need some.
+fn play(steps: [Step], is_full: Bool = false) {
   sim.set_max_delay(0ms)  // Or the requests of a long comparison run into the next second.
   scenes.with_server(() => {
     var model = Model {}
@@ -505,7 +507,11 @@ fn play(steps: [Step]) {
     for step in [Step.download_all, :publish(:form), :download_all] + steps {
       second = scenes.align_clock()
       model.advance_to(second)
+      runtime.simulate_memory_shortage(
+        is_full and step is :clear(_) | :clear_earlier(_) | :clear_release(_)
+      )
       model.take_step(step, second)
+      runtime.simulate_memory_shortage(is_full)
       model.advance_to(scenes.align_clock())
       model.compare()
     }
@@ -516,6 +522,11 @@ test "the server agrees with a list of every copy that it has handed out" (steps
     with scenarios {
   set_time_limit(5m)
   play(steps)
+}
+
+test "a full store reports and clears as it would with room" (steps: Steps) with scenarios {
+  set_time_limit(5m)
+  play(steps, is_full: true)
 }
 
 test "the server agrees with that list through downloads, changes and clearings" with scenarios {

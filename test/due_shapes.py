@@ -51,8 +51,32 @@ class Form:
         body = {"reason": LONGEST_REMARK, "files": files}
         edit("POST", f"/forms/{self.name}/withdrawals", 201, body)
 
+    def check_report(self):
+        for change in self.changes:
+            report = edit("GET", self.path_of(change), 200)
+            holders = self.caches if set(change["files"]) & set(self.held) else []
+            assert [cache["name"] for cache in report["caches_to_clear"]] == sorted(holders)
+            assert report["status"] == ("old_copies_remain" if holders else "complete")
+
+    def check_changes(self):
+        changes = edit("GET", f"/forms/{self.name}/changes", 200)["changes"]
+        assert not any(change["is_pending"] for change in changes)
+
+    def check_versions(self):
+        versions = edit("GET", f"/forms/{self.name}/versions", 200)["versions"]
+        assert all(version["stage"] != "scheduled" for version in versions)
+
+    def check_clearings(self):
+        for change in self.changes:
+            for cache in self.caches:
+                overfill_store()
+                report = edit("POST", f"{self.path_of(change)}/clearings", 200, {"cache": cache})
+            assert report["status"] == "complete"
+
+    def path_of(self, change):
+        return f"/forms/{self.name}/changes/{change['id']}"
+
     def check_withdrawal(self):
-        overfill_store()
         self.withdraw()
         for file in self.files:
             call("GET", f"/files/{self.name}/{file}", 410)
@@ -79,4 +103,7 @@ with running():
     overfill_store()
     time.sleep(max(forms[-1].due + 0.1 - time.time(), 0))
     for form in forms:
-        form.check_withdrawal()
+        checks = [form.check_changes, form.check_versions, form.check_report, form.check_clearings]
+        for check in [check for check in checks if draw.random() < 0.3] + [form.check_withdrawal]:
+            overfill_store()
+            check()
