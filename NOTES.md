@@ -43,6 +43,9 @@
 22. Once a version has been replaced, no download that's under way goes on refilling a registered
     cache with it. That's from the replacement's time on, whether or not anyone asks about the form.
 23. An editor's request to change something is refused whole if it has a query.
+24. A change that falls due never keeps any form from being downloaded, reported on, cleared or
+    withdrawn, even on a full store, if the request fits. A report, a list or a clearing doesn't use
+    up the form's one withdrawal.
 
 ## Other rules that a user would notice
 - A sheet that's kept as its own form isn't linked to the forms that use it. An editor lists the ones
@@ -66,12 +69,11 @@
 - Every pending change counts as later than one that has taken effect, even if the clock was set
   back and it has an earlier time.
 - Setting the clock back never undoes a change that has been saved as having taken effect. One that
-  falls due while the store is full is served but can't be saved, so that one could be undone.
-- For rule 21, each form keeps padding in memory, which grows with its versions and pending changes.
-  A withdrawal only spends it if the store would otherwise refuse. It's replaced within a minute of
-  there being room.
-- With a disk that has no room at all, a withdrawal gets 507, and so does a report while a change is
-  due.
+  can't be saved, as on a full disk, is still served and reported on, so that one could be undone.
+- For rule 21, each form keeps padding in memory, which grows with its versions. A withdrawal only
+  spends it if the store would otherwise refuse. It's replaced within a minute of there being room.
+- For rule 24, each pending change keeps padding of its own, until it takes effect or is canceled.
+- With a disk that has no room at all, a withdrawal or a clearing gets 507.
 - Replacing a cache's key doesn't turn the promises made under the old one into public ones.
 - A download that's cut off still delivers what's already on its way, which can be all of a file
   under about 300 KB.

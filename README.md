@@ -113,8 +113,9 @@ changes nothing:
 ### A full store
 Once the data takes three quarters of the memory limit (`STET_MEMORY`), adding to it gets 507. Each
 form can still be withdrawn once, alone or with others, whatever the reason and however many files it
-has. For that it keeps 4 KB of padding in memory, 384 bytes for each version, and for each file of a
-pending change, 768 bytes and 128 for each of that file's versions. These limits are left:
+has. For that it keeps 4 KB of padding in memory, and 384 bytes for each version. Changes still take
+effect on time, and can be reported on and cleared. For that a pending change keeps 768 bytes for each
+of its files and 128 for each of their versions, and at least 2 KB. These limits are left:
 - The request itself has to fit, and a full store gives one about 1/72 of the limit. At 1 GiB that's
   enough for 2,000 files with the longest names and 5 caches, for 100 files that 100 caches hold, or
   for 500 forms that none holds. It isn't enough for 200 files that 100 caches hold. A request that
@@ -124,8 +125,9 @@ pending change, 768 bytes and 128 for each of that file's versions. These limits
 - A form that has spent its padding gets it back within a minute of there being room. Until then, a
   withdrawal that includes it may get 507 if it saves over about 1 KB, as a long reason or more than
   a few files do.
-- An earlier program kept 2 KB for each form at most. The rest is set aside just after this one
-  starts, which takes room. So if the store is nearly full, raise the limit before you upgrade.
+- Earlier programs kept less padding. The rest is set aside just after this one starts, which takes
+  room, and until then a withdrawal or a clearing may get 507. So if the store is nearly full, raise
+  the limit before you upgrade.
 
 ## What's proved, and what's tested
 The proofs take the store's word for its tables, and say nothing of a request that panics. They also
@@ -136,7 +138,7 @@ share two gaps:
   ended or its replacement is due. That the check is made, and then cuts the download off, is only
   tested.
 - "Accepted" means that a request isn't refused before it's saved. The save can still be refused, as
-  on a full store, and so can a report's if a change is due.
+  on a full disk. A report is then made all the same, as if the changes that are due had been saved.
 
 **Proved of everything that any route saves,** and checked again at each save:
 - A version keeps its name, type, size and hash, and its stored bytes are never edited or removed.

@@ -3,6 +3,7 @@ import error
 import json { Json }
 import server/http { Request, Response, SignedIn }
 import server/verbs { Verbs }
+import ./catch_up
 import ./forms { WantedPage }
 import ./reports { ChangeReport }
 import ./schedule { Timing }
@@ -136,6 +137,7 @@ fn record_clearing(
   }
 
   database.write(request, editor, (state, tx) => {
+    tx.allow_when_full()  // It may follow an emergency.
     _ = state.change(form, id)
     cache_id = state.cache_id(clearing.cache)
     schedule.record_clearing(edit state, form, id, cache_id, tx.now)
@@ -144,7 +146,7 @@ fn record_clearing(
 }
 
 fn show_change(editor: SignedIn<Text>, form: Name, id: Str) -> ChangeReport {
-  database.change(editor, (state, tx) => {
+  catch_up.answer(editor, (state, tx) => {
     schedule.apply_due_changes(edit state, form, tx.now)
     reports.report_on(state, form, id, tx.now)
   })
@@ -161,7 +163,7 @@ data ChangeSummary is Json {
 data ChangePage is Json { changes: List<ChangeSummary>, next: Text? }
 
 fn list_changes(editor: SignedIn<Text>, form: Name, wanted: WantedPage) -> ChangePage {
-  database.change(editor, (state, tx) => {
+  catch_up.answer(editor, (state, tx) => {
     _ = state.form(form)
     schedule.apply_due_changes(edit state, form, tx.now)
     newest_first = state.changes.all().under(form).reversed()

@@ -1,6 +1,9 @@
 // Crashes, a bad disk and requests that race.
+import runtime
 import tasks
-import server/scenarios { TestClient, anonymous, power_loss, set_disk_fault, start, wait }
+import server/scenarios {
+  TestClient, anonymous, move_clock, power_loss, set_disk_fault, start, wait,
+}
 import ./scenes {
   add_draft, align_clock, download, editor, now, publish, register_cache, remove_cache, report,
   schedule_at, set_reuse, time_in, with_server, withdraw_files,
@@ -97,6 +100,49 @@ test "with a full disk, the right version is still sent, and nobody may keep it"
       expect reply.header("cdn-cache-control") == "no-store"
       wait(10s)
     }
+  })
+}
+
+// Has a cache fetch the form, and schedules its replacement for 10 s later.
+fn schedule_replacement() -> scenarios.Reply {
+  set_reuse("w4", 3600)
+  _ = publish("w4", "form.pdf", "old")
+  _ = download("w4/form.pdf", register_cache("edge"))
+  schedule_at("w4", [add_draft("w4", "form.pdf", "new")], now() + 10s)
+}
+
+test "with a full disk, a change that's due is still reported on, and cleared once there's room" {
+  with_server(() => {
+    change = schedule_replacement()
+    set_disk_fault(:full)
+    wait(11s)
+    expect report(change).text_at("caches_to_clear.0.name") == "edge"
+    expect editor().get("/forms/w4/changes").json_at("changes.0.is_pending") == "false"
+    expect editor().get("/forms/w4/versions").text_at("versions.0.stage") == "current"
+    expect scenes.mark_cleared(change, "edge").status() == 507
+    set_disk_fault(:ok)
+    expect scenes.mark_cleared(change, "edge").text_at("status") == "complete"
+  })
+}
+
+test "a change that a full store has reported on isn't undone by setting the clock back" {
+  with_server(() => {
+    change = schedule_replacement()
+    runtime.simulate_memory_shortage(true)
+    wait(11s)
+    expect report(change).text_at("status") == "old_copies_remain"
+    move_clock(-1h)
+    expect download("w4/form.pdf").body == "new"
+  })
+}
+
+test "a withdrawal on a full store leaves room for a pending change, and its clearing" {
+  with_server(() => {
+    change = schedule_replacement()
+    runtime.simulate_memory_shortage(true)
+    expect withdraw_files().status() == 201
+    wait(11s)
+    expect scenes.mark_cleared(change, "edge").text_at("status") == "complete"
   })
 }
 

@@ -3,6 +3,7 @@ import error
 import json { Json }
 import server/http { Request, Response, SignedIn }
 import server/verbs { Verbs }
+import ./catch_up
 import ./changes { Clearing, max_list_bytes, NewTime, timing_of, VersionIds }
 import ./forms { WantedPage }
 import ./release_reports { ReleaseReport }
@@ -132,6 +133,7 @@ fn record_clearing(
   }
 
   database.write(request, editor, (state, tx) => {
+    tx.allow_when_full()  // It may follow an emergency.
     _ = state.release(id)
     release_schedule.bring_up_to_date(edit state, id, tx.now)
     cache_id = state.cache_id(clearing.cache)
@@ -141,7 +143,7 @@ fn record_clearing(
 }
 
 fn show_release(editor: SignedIn<Text>, id: Str) -> ReleaseReport {
-  database.change(editor, (state, tx) => catch_up_and_report(edit state, id, tx.now))
+  catch_up.answer(editor, (state, tx) => catch_up_and_report(edit state, id, tx.now))
 }
 
 fn catch_up_and_report(edit state: State, id: Str, now: Moment) -> ReleaseReport {

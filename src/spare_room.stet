@@ -1,8 +1,9 @@
-// Room that's set aside so that a full store can still withdraw each form.
+// Room that's set aside so that a full store can still withdraw each form, and save each change
+// that falls due.
 //
 // A full store only saves a change that adds about 1 KB more than it removes, even in an emergency.
 // So each form keeps more padding than its withdrawal could add, and that takes the padding's
-// place.
+// place. Each pending change keeps its own in the same way, so that neither uses up the other's.
 import error
 import tasks
 import server/http { Request, Response, SignedIn }
@@ -20,48 +21,65 @@ const bytes_per_file_name = 256
 const bytes_per_version_id = 128
 const bytes_per_served_file = 768  // for its entry in an index, which has the form's name twice
 
+// Padding's owner is a form, or one of its pending changes. No name has a colon.
+fn owner_of_change(form: Str, id: Str) -> Text { "{form}:{id}" }
+
 // A form's first piece keeps the key that it had when it was the only one, since converting the
 // keys would take memory that a full store doesn't have. No name has a slash.
-fn key_of(form: Str, number: Int) -> Text {
-  if number == 0 { form } else { "{form}/{number}" }
+fn key_of(owner: Str, number: Int) -> Text {
+  if number == 0 { owner } else { "{owner}/{number}" }
 }
 
-fn pieces_kept(state: State, form: Str) -> Int {
-  if state.spare_room.has(form) { 1 + state.spare_room.count_prefix("{form}/") } else { 0 }
+fn pieces_kept(state: State, owner: Str) -> Int {
+  if state.spare_room.has(owner) { 1 + state.spare_room.count_prefix("{owner}/") } else { 0 }
 }
 
-// A withdrawal may list a file name and an id for each version. It first applies the changes that
-// are due.
-fn pieces_needed(state: State, form: Str) -> Int {
+fn set_pieces(edit state: State, owner: Str, count: Int) {
+  kept = pieces_kept(state, owner)
+  for number in count..kept { state.spare_room.remove(key_of(owner, number)) }
+  for number in kept..count {
+    state.spare_room.put(key_of(owner, number), Padding { bytes: List.filled(piece_bytes, u8(0)) })
+  }
+}
+
+// A withdrawal may list a file name and an id for each version.
+fn pieces_to_withdraw(state: State, form: Str) -> Int {
   versions = state.versions.count_under(form)
   if versions == 0 { return 1 }  // There's nothing to withdraw yet.
 
-  bytes = bytes_per_form
-    + versions * (bytes_per_file_name + bytes_per_version_id)
-    + state.pending_changes(form).sum(change => bytes_to_take_effect(state, form, change))
-  bytes.ceil_div(piece_bytes)
+  (bytes_per_form + versions * (bytes_per_file_name + bytes_per_version_id)).ceil_div(piece_bytes)
 }
 
 // A change may list every version of its files. Any of those files may be one that isn't being
 // served by then, since it's new or has been withdrawn.
-fn bytes_to_take_effect(state: State, form: Str, change: Change) -> Int {
+fn pieces_to_take_effect(state: State, form: Str, change: Change) -> Int {
   listed = change.files.sum(file => state.versions.count_by(it => it.file, (form, file)))
-  listed * bytes_per_version_id + change.files.size * bytes_per_served_file
+  (listed * bytes_per_version_id + change.files.size * bytes_per_served_file).ceil_div(piece_bytes)
 }
 
-// Gives the form as much padding as it needs, and no more.
+// How many pieces the form and each of its pending changes need, by owner.
+fn pieces_needed(state: State, form: Str) -> List<(Text, Int)> {
+  var needs = state.changes
+    .all_with_key(it => it.pending, form)
+    .to_list()
+    .map((((_, id), change)) => {
+      (owner_of_change(form, id), pieces_to_take_effect(state, form, change))
+    })
+
+  needs.push((form, pieces_to_withdraw(state, form)))
+  needs
+}
+
+// Gives the form and its pending changes as much padding as they need, and no more.
 fn set_aside(edit state: State, form: Str) {
-  (kept, needed) = (pieces_kept(state, form), pieces_needed(state, form))
-  for number in needed..kept { state.spare_room.remove(key_of(form, number)) }
-  for number in kept..needed {
-    state.spare_room.put(key_of(form, number), Padding { bytes: List.filled(piece_bytes, u8(0)) })
-  }
+  for (owner, needed) in pieces_needed(state, form) { set_pieces(edit state, owner, needed) }
 }
 
 // Sets room aside in the same save as whatever calls for it: a new form, an upload, or drafts that
-// are scheduled. A change that's only moved needs no more, so a full store doesn't refuse that.
+// are scheduled. A change that's only moved needs no more, so a full store doesn't refuse that. One
+// that takes effect or is canceled gives its room up in that save.
 pub fn keep_up(before: State, edit after: State) {
-  var grown = Set<Text>()
+  var grown = Set<Text>(), settled = List<(Text, Text)>()
   _ = after.forms.all_changes(before.forms, (form, old_row, _) => {
     if old_row is none { grown.add(form) }
     true
@@ -74,13 +92,25 @@ pub fn keep_up(before: State, edit after: State) {
     })
   }
 
-  _ = after.changes.all_changes(before.changes, ((form, _), old_row, new_row) => {
+  _ = after.changes.all_changes(before.changes, ((form, id), old_row, new_row) => {
+    if old_row?.is_pending == true and new_row?.is_pending != true { settled.push((form, id)) }
     change = new_row else return true
     if change.withdrawal_reason is none and old_row?.files != change.files { grown.add(form) }
     true
   })
 
+  for (form, id) in settled { give_up_room(edit after, form, id) }
   for form in grown { set_aside(edit after, form) }
+}
+
+fn give_up_room(edit state: State, form: Str, change_id: Str) {
+  set_pieces(edit state, owner_of_change(form, change_id), 0)
+
+  // An earlier program kept its changes' room with the form's, and a full store can't move it.
+  needed = pieces_to_withdraw(state, form)
+  if pieces_kept(state, form) > needed and state.changes.count_by(it => it.pending, form) == 0 {
+    set_pieces(edit state, form, needed)
+  }
 }
 
 // Saves a withdrawal of these forms. Their padding is only spent if the store refuses it otherwise,
@@ -104,9 +134,7 @@ pub fn save_withdrawal(
 }
 
 fn spend(edit state: State, forms: [Text]) {
-  for form in forms {
-    for number in 0..pieces_kept(state, form) { state.spare_room.remove(key_of(form, number)) }
-  }
+  for form in forms { set_pieces(edit state, form, 0) }
 }
 
 // Sets room aside for each form that has spent its own, or that an earlier program saved. If the
@@ -129,5 +157,5 @@ pub fn keep_refilled() {
 }
 
 fn lacks_room(state: State, form: Str) -> Bool {
-  pieces_kept(state, form) < pieces_needed(state, form)
+  pieces_needed(state, form).any(((owner, needed)) => pieces_kept(state, owner) < needed)
 }

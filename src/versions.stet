@@ -5,6 +5,7 @@ import json { Json }
 import sha256
 import server/http { Request, Response, SignedIn }
 import server/verbs { Verbs }
+import ./catch_up
 import ./circulation { Stage }
 import ./contents
 import ./forms { WantedPage }
@@ -81,7 +82,7 @@ fn upload(
 }
 
 fn show_version(editor: SignedIn<Text>, form: Name, id: Str) -> VersionView {
-  database.change(editor, (state, tx) => {
+  catch_up.answer(editor, (state, tx) => {
     schedule.apply_due_changes(edit state, form, tx.now)
     view(id, state.version(form, id), tx.now)
   })
@@ -90,7 +91,7 @@ fn show_version(editor: SignedIn<Text>, form: Name, id: Str) -> VersionView {
 data VersionPage is Json { versions: List<VersionView>, next: Text? }
 
 fn list_versions(editor: SignedIn<Text>, form: Name, wanted: WantedPage) -> VersionPage {
-  database.change(editor, (state, tx) => {
+  catch_up.answer(editor, (state, tx) => {
     _ = state.form(form)
     schedule.apply_due_changes(edit state, form, tx.now)
     newest_first = state.versions.all().under(form).reversed()
