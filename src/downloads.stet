@@ -120,6 +120,12 @@ fn make_offer(edit state: State, form: Str, file: Str, holder: Holder?, now: Mom
   // Every change that's due has taken effect, even if the answer is that there's no such file.
   claim state.is_up_to_date(form, now)
 
+  // Anyone may ask for this again and again, and every form's saves wait for it. So however large
+  // the form's changes are, it edits no more than the offered version's row.
+  claim identical(state, State { ..old state, versions: state.versions })
+  claim if succeeds { state.versions.differs_only_at(old state.versions, (form, result.id)) }
+  claim if fails { identical(state, old state) }
+
   // It offers the version that's then being served, and the grant is for that version.
   claim if succeeds {
     state.versions.row((form, result.id)) is some(saved)

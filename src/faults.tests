@@ -146,6 +146,23 @@ test "a withdrawal on a full store leaves room for a pending change, and its cle
   })
 }
 
+test "downloads that race to a change that's due all get the new version, and a promise if there's room" {
+  with_server(() => {
+    change = schedule_replacement()
+    is_full = each(false, true)
+    runtime.simulate_memory_shortage(is_full)
+    wait(11s)
+    replies = simulate(only: [], () => tasks.map_index(4, _ => download("w4/form.pdf")))
+    kept = report(change).text_at("new_versions.0")
+    for reply in replies {
+      expect reply.body == "new" and (is_full or scenes.max_age(reply) is not none)
+      if scenes.max_age(reply) is not none {
+        expect editor().get("/forms/w4/versions/{kept}").contains("valid_until")
+      }
+    }
+  })
+}
+
 test "whatever fails, a withdrawal that seems to have worked has been saved" {
   with_server(() => {
     set_reuse("w4", 60)
