@@ -99,6 +99,9 @@
   that a registered cache may keep, and a pending or canceled change cuts off none.
 - If the store is full or too busy to save a promise, the file is sent with `no-store`. So is every
   refusal.
+- While a change is due and unsaved, none of its form's files is promised. The first download of one
+  tries to save it, and that form's others wait for the outcome. After a failure they're sent with
+  `no-store`, and none tries again for 10 s. A 404 or a 410 saves nothing.
 - A range is only sent with `If-Range`. Copies are confirmed by their `ETag`, and never by date.
 - A request that's marked as a prefetch gets 403, since a download saves a promise.
 - Files are sent as attachments, and HTML or scripts as plain text.

@@ -121,6 +121,8 @@ of its files and 128 for each of their versions, and at least 2 KB. These limits
   for 500 forms that none holds. It isn't enough for 200 files that 100 caches hold. A request that
   doesn't fit gets 507, 503 or a 500 that says to check. Then raise the limit, or withdraw fewer
   forms at a time.
+- A change that's too large for a request to save is still served on time, with `no-store`. Each
+  download under way takes about 60 KB, so give a full store 512 MiB or more for 400 at once.
 - A withdrawal of several forms is still a release, of at most 500 forms and 1,000 files.
 - A form that has spent its padding gets it back within a minute of there being room. Until then, a
   withdrawal that includes it may get 507 if it saves over about 1 KB, as a long reason or more than
@@ -159,10 +161,15 @@ Two more are proved for every route, and not checked again:
   a cache may hold after it.
 
 **Proved of a download:**
-- Every change that's due takes effect first, in the order of their times. The download is then
-  offered the version that's being served, if there is one.
-- It's only granted a period once a promise that covers it has been saved, and whether or not it
-  turns out to be a 304. That promise ends by the form's next change, and the seconds that are worked
+- It's offered a version from the last change that's due to replace its file, whether or not that
+  has been saved, or else the version that's being served, if there is one. That such a change's
+  version is scheduled, and is of that file, is checked on every call. That it's the same one that
+  saving the change would serve is only tested.
+- Making the offer edits no more than that version's row, however large the changes that are due.
+  That saving those is only tried by one download at a time, and seldom after a failure, is only
+  tested, by timing bursts.
+- It's only granted a period once the changes that are due and a promise that covers it have been
+  saved, and whether or not it turns out to be a 304. That promise ends by the form's next change, and the seconds that are worked
   out from it don't outlast it.
 - The proofs stop where that version and the headers for that period are handed to `contents.send`,
   which only this route and the editors' preview call. The headers' text, that their seconds are

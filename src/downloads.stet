@@ -5,6 +5,7 @@ import server/http { Anyone, NoLimit, Request }
 import server/rules
 import server/saved_state
 import server/verbs { Verbs }
+import ./catch_up
 import ./circulation { Circulation, Holder, Promise }
 import ./contents
 import ./reuse { Grant }
@@ -69,7 +70,7 @@ fn may_finish(state: State, form: Str, offer: Offer, now: Moment) -> Bool {
   life = state.versions.get((form, offer.id))?.circulation else panic("a version is never removed")
   may_be_cleared = offer.grant?.holder is some(:cache(_))
     and (life.stage.has_ended()
-      or state.due_changes(form, now).any(change => change.files.has(offer.version.file)))
+      or schedule.due_replacement(state, form, offer.version.file, now) is not none)
   not was_withdrawn and not may_be_cleared
 }
 
@@ -86,10 +87,34 @@ fn holder_of(request: Request, form: Str, file: Str) -> Holder? {
 pub fn path_of(form: Str, file: Str) -> Text { "/files/{form}/{file}" }
 
 // What to send, and how often its file had been withdrawn by then. Without a grant, nobody may keep
-// it.
-data Offer { id: Text, version: Version, times_withdrawn: Int, grant: Grant? }
+// it. There's none while the form has an unsaved change, which has been `due_since` then.
+data Offer {
+  id: Text,
+  version: Version,
+  times_withdrawn: Int,
+  due_since: Moment?,
+  grant: Grant? = none,
+}
 
-fn save_offer(form: Str, file: Str, holder: Holder?) -> Offer {
+fn save_offer(form: Str, file: Name, holder: Holder?) -> Offer {
+  claim if succeeds {
+    any try_offer(offered_form, offered_file, _) returned made {
+      (offered_form, offered_file) == (form, file) and identical(made, result)
+    }
+  }
+
+  // It only goes round again for a change that has fallen due since the last try.
+  var tried: Moment? = none
+  loop {
+    offer = try_offer(form, file, holder)
+    since = offer.due_since else return offer
+    if tried == since { return offer }
+    catch_up.try_saving(form, since)
+    tried = since
+  }
+}
+
+fn try_offer(form: Str, file: Name, holder: Holder?) -> Offer {
   claim if succeeds {
     any make_offer(_, offered_form, offered_file, _, _) returned made {
       (offered_form, offered_file) == (form, file) and identical(made, result)
@@ -103,38 +128,44 @@ fn save_offer(form: Str, file: Str, holder: Holder?) -> Offer {
     }
   }
 
+  // Even an offer with no grant is made in a transaction, which sees a cancellation that's still
+  // being saved.
   database.change(rules.no_caller(), (state, tx) => {
-    claim state.is_up_to_date(form, tx.now)
-
     make_offer(edit state, form, file, holder, tx.now)
   }) catch error.Error { status: 503 | 507, .. } {
     // The store is full or busy. People still need their forms, so send one that nobody may keep.
     var unsaved = copy database.state().value
 
-    // allow(lost-edit): it only finds which version is due.
+    // allow(lost-edit): with no holder, it makes none.
     make_offer(edit unsaved, form, file, none, Clock.now())
   }
 }
 
-fn make_offer(edit state: State, form: Str, file: Str, holder: Holder?, now: Moment) -> Offer {
-  // Every change that's due has taken effect, even if the answer is that there's no such file.
-  claim state.is_up_to_date(form, now)
-
+fn make_offer(edit state: State, form: Str, file: Name, holder: Holder?, now: Moment) -> Offer {
   // Anyone may ask for this again and again, and every form's saves wait for it. So however large
   // the form's changes are, it edits no more than the offered version's row.
   claim identical(state, State { ..old state, versions: state.versions })
-  claim if succeeds { state.versions.differs_only_at(old state.versions, (form, result.id)) }
+  claim if succeeds {
+    state.versions.differs_only_at(old state.versions, (form, result.id))
+  }
+
   claim if fails { identical(state, old state) }
 
-  // It offers the version that's then being served, and the grant is for that version.
+  // It offers the version that's to be served, whether or not the changes that are due are saved.
   claim if succeeds {
-    state.versions.row((form, result.id)) is some(saved)
-      and saved.circulation.stage is :current
-      and saved.file == file
+    schedule.is_to_be_served(old state, form, file, result.id, now)
+      and state.versions.row((form, result.id)) is some(saved)
       and result.version.is_same_upload(saved)
-      and result.grant?.holder == holder
+  }
+
+  // Once they are, there's a grant, which is for that version.
+  claim if succeeds {
+    (result.due_since is none) == state.is_up_to_date(form, now)
+      and result.grant?.holder == if result.due_since is none { holder } else { none }
       and (result.grant is none
         or (result.grant is some(grant)
+          and state.versions.row((form, result.id)) is some(saved)
+          and saved.circulation.stage is :current
           and saved.circulation.has_promised(grant.holder, grant.until)))
   }
 
@@ -147,20 +178,20 @@ fn make_offer(edit state: State, form: Str, file: Str, holder: Holder?, now: Mom
     }
   }
 
-  // A file that's being served is never refused.
-  claim every id: Text {
-    if fails
-        and state.forms.row(form) is not none
-        and state.versions.row((form, id)) is some(version) {
-      version.file != file or version.circulation.stage is not :current
-    }
+  // A file that's being served, or is due to be, is never refused.
+  claim if fails and state.forms.row(form) is not none {
+    not state.serves(form, file) and not schedule.is_replacement_due(state, form, file, now)
   }
 
-  schedule.apply_due_changes(edit state, form, now)
-  (id, version) = state.current_version(form, file) else fail why_missing(state, form, file)
-  times_withdrawn = state.times_withdrawn(form, file)
-  promised = holder else return Offer { id, version, times_withdrawn, grant: none }
-  Offer { id, version, times_withdrawn, grant: promise(edit state, form, id, promised, now) }
+  (id, version) =
+    schedule.version_to_serve(state, form, file, now) else fail why_missing(state, form, file)
+  due_since = state.due_changes(form, now).map(((_, at)) => at).min()
+  var offer = Offer { id, version, times_withdrawn: state.times_withdrawn(form, file), due_since }
+  if due_since is none and holder is some(promised) {
+    offer.grant = promise(edit state, form, offer.id, promised, now)
+  }
+
+  offer
 }
 
 fn why_missing(state: State, form: Str, file: Str) -> error.Error {

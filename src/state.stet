@@ -76,9 +76,10 @@ pub VersionIndexes is store.Indexes<(Text, Text), Version> {
 // Words for other editors to read.
 pub type Remark = Text where not it.is_blank() and it.size <= 2000, "must be 1 to 2000 bytes"
 
-// From `at`, the form's `files` are served as `new_versions`. As it takes effect, it notes the
-// `old_versions` of those files that anyone may still be using. A withdrawal is a change that has a
-// `withdrawal_reason` and no new versions. A change that has a `release` is one of its parts.
+// From `at`, the form's `files` are served as `new_versions`, which are in the same order. As it
+// takes effect, it notes the `old_versions` of those files that anyone may still be using. A
+// withdrawal is a change that has a `withdrawal_reason` and no new versions. A change that has a
+// `release` is one of its parts.
 pub data Change {
   at: Moment,
   files: List<Name>,
@@ -89,7 +90,15 @@ pub data Change {
   release: Text? = none,
 }
 
-pub fn Change.is_due(self, now: Moment) -> Bool { @is_pending and @at <= now }
+pub spec fn Change.is_due(self, now: Moment) -> Bool { @is_pending and @at <= now }
+
+// The id of the version that this pending change will serve the file as.
+pub fn Change.version_of(self, file: Name) -> Text? {
+  claim (result is not none) == @files.has(file)
+  claim if result is some(id) { @new_versions.has(id) }
+
+  @new_versions[try @files.find(file)]
+}
 
 // Whether this is the `planned` change once it has taken effect.
 pub fn Change.is_applied(self, planned: Change) -> Bool {
@@ -243,30 +252,33 @@ pub fn State.pending_changes(self, form: Str) -> List<Change> {
   @changes.all_with_key(it => it.pending, form).values()
 }
 
-// The form's changes whose time has come, but that haven't been saved as having taken effect.
-pub fn State.due_changes(self, form: Str, now: Moment) -> List<Change> {
+// The ids and times of the form's changes that are due, but not saved as having taken effect.
+// Hundreds of downloads may ask at once, so no change is copied.
+pub fn State.due_changes(self, form: Str, now: Moment) -> List<(Text, Moment)> {
   claim every id: Text {
-    if @changes.row((form, id)) is some(change) and change.is_due(now) { result.has(change) }
+    if @changes.row((form, id)) is some(change) and change.is_due(now) {
+      result.has((id, change.at))
+    }
   }
 
-  claim every change in result {
-    change.is_due(now) and any id: Text { @changes.row((form, id)) == change }
+  claim every entry in result {
+    @changes.row((form, entry.0)) is some(change) and change.is_due(now) and change.at == entry.1
   }
 
-  // A download may ask this for each chunk, so the other changes aren't copied.
-  var due = List<Change>()
+  var due = List<(Text, Moment)>()
   for row in @changes.all_with_key(it => it.pending, form) {
     invariant every id: Text {
       if @changes.row((form, id)) is some(change) and change.is_due(now) {
-        due.has(change) or _rest.rows_left().has((form, id))
+        due.has((id, change.at)) or _rest.rows_left().has((form, id))
       }
     }
 
-    invariant every change in due {
-      change.is_due(now) and any id: Text { @changes.row((form, id)) == change }
+    invariant every entry in due {
+      @changes.row((form, entry.0)) is some(change) and change.is_due(now) and change.at == entry.1
     }
 
-    if row.read(change => change.is_due(now)) { due.push(row.value()) }
+    at = row.read(change => change.at)
+    if at <= now { due.push((row.key().1, at)) }
   }
 
   due

@@ -3,4 +3,4 @@
 from bursts import check_bursts
 from service import longest_name
 
-check_bursts(memory="256M", file_count=1000, name_of=longest_name)
+check_bursts(memory="512M", file_count=1000, name_of=longest_name)
