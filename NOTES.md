@@ -1,9 +1,9 @@
 # Notes
 
 ## Open questions
-- Should removing a cache that may still hold a copy be refused? The ticket's cases only remove one
-  whose copies have run out. For now it's removed, and by rule 3 its promises stand, though nobody
-  can clear them any more. That can hold up a report for a year, so clear a cache before removing it.
+- Should a report be given while a change that's due can't be saved, as on a full disk? For now it
+  is, by rule 24. If the clock is then set back before there's room, the old version is served again
+  until the change's time, though a report may have said `complete`.
 
 ## What must always hold
 1. Once a change is scheduled, no new reuse period for that form or its sheets extends beyond it.

@@ -43,8 +43,9 @@ Whoever runs it should know that:
   serves stale copies or miscounts their age, or for a clock that's wrong.
 - A withdrawal that can't be saved, as on a full disk, is refused, and its files are still sent until
   you make room and withdraw them again.
-- A removed cache can't be cleared, so a report waits for its copies to run out. If it may hold one
-  that has to go, clear it before you remove it.
+- A cache can be removed while it may hold a copy, but it can't be cleared after that, so a report
+  waits for its copies to run out, which can take a year. To retire one, replace its key and tell
+  nobody the new one, keep it registered until its copies have run out, and then remove it.
 - A key is taken as proof of who holds a copy, so copies fetched with a stolen key count as cleared
   with that cache, and a report can say `complete` while they're valid.
 - Only promises count as circulation, so a download that's under way may still deliver a version
