@@ -122,8 +122,9 @@ of its files and 128 for each of their versions, and at least 2 KB. These limits
   for 500 forms that none holds. It isn't enough for 200 files that 100 caches hold. A request that
   doesn't fit gets 507, 503 or a 500 that says to check. Then raise the limit, or withdraw fewer
   forms at a time.
-- A change that's too large for a request to save is still served on time, with `no-store`. Each
-  download under way takes about 60 KB, so give a full store 512 MiB or more for 400 at once.
+- A change that's too large for a request to save is still served on time, and its form's files are
+  sent with `no-store` until it has been saved. Each download under way takes about 60 KB, so give a
+  full store 512 MiB or more for 400 at once.
 - A withdrawal of several forms is still a release, of at most 500 forms and 1,000 files.
 - A form that has spent its padding gets it back within a minute of there being room. Until then, a
   withdrawal that includes it may get 507 if it saves over about 1 KB, as a long reason or more than
@@ -170,8 +171,8 @@ Two more are proved for every route, and not checked again:
   That saving those is only tried by one download at a time, and seldom after a failure, is only
   tested, by timing bursts.
 - It's only granted a period once the changes that are due and a promise that covers it have been
-  saved, and whether or not it turns out to be a 304. That promise ends by the form's next change, and the seconds that are worked
-  out from it don't outlast it.
+  saved, and whether or not it turns out to be a 304. That promise ends by the form's next change,
+  and the seconds that are worked out from it don't outlast it.
 - The proofs stop where that version and the headers for that period are handed to `contents.send`,
   which only this route and the editors' preview call. The headers' text, that their seconds are
   counted from the time of sending, telling which cache is asking, and sending the right bytes are
@@ -225,13 +226,15 @@ within its limits.
 **Only tested:** sign-in, that valid uploads, changes, releases, withdrawals and clearings of a
 release are accepted, that a change or a release has the versions and the time that were asked for,
 that a withdrawal stops no other files than those it names, which refusal a request gets, that a
-query is refused, the list of releases, and that no reply to an outsider depends on a draft or on what a pending change will
-publish. The tests compare the server with a plain model, and try crashes, a bad disk and races.
+query is refused, the list of releases, and that no reply to an outsider depends on a draft or on
+what a pending change will publish. The tests compare the server with a plain model, and try
+crashes, a bad disk and races.
 
 That the limits all hold at once is only tested too, and so is that removed caches don't make a form
-grow, and that a full store can withdraw a form. The padding's size comes from measuring the store.
-Its refill is only tested at startup.
+grow, and that a full store can save a change that's due, report on it, clear it and withdraw a
+form. The padding's size comes from measuring the store. Its refill is only tested at startup.
 
 The scripts in test/ run the built server on full forms, the largest release, a full store and data
-that's over the limits, and kill it while it schedules a release. slow/any_spread.py, which takes some
-minutes and isn't part of the gate, spreads a full form's versions over its files in drawn ways.
+that's over the limits, send it slow downloads and bursts of them, and kill it while it schedules a
+release. slow/any_spread.py, which takes some minutes and isn't part of the gate, spreads a full
+form's versions over its files in drawn ways.

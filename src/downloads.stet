@@ -87,7 +87,8 @@ fn holder_of(request: Request, form: Str, file: Str) -> Holder? {
 pub fn path_of(form: Str, file: Str) -> Text { "/files/{form}/{file}" }
 
 // What to send, and how often its file had been withdrawn by then. Without a grant, nobody may keep
-// it. There's none while the form has an unsaved change, which has been `due_since` then.
+// it. There's none while any of the form's changes is due and unsaved, and `due_since` is then the
+// earliest one's time.
 data Offer {
   id: Text,
   version: Version,

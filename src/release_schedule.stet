@@ -152,7 +152,7 @@ pub fn withdraw(edit state: State, id: Str, parts: [WithdrawnPart], reason: Rema
   state.releases.insert(id, Release { at: now })
   for done, part in parts {
     invariant every listed in parts { state.is_up_to_date(listed.form, now) }
-    invariant new_withdrawals_hold(state, old state)
+    invariant new_withdrawals_hold(state, old state)  // No later part serves a file again.
     invariant every i in 0..done { is_withdrawn(state, parts[i]) }
 
     spec earlier = state

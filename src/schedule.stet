@@ -2,8 +2,8 @@
 //
 // No timer makes a change. Whatever depends on a form's versions first calls `apply_due_changes`
 // in the same transaction, so it's never late. And since the result is saved, a clock that's set
-// back can't undo it. Only a download doesn't, since it can't afford to. It asks
-// `version_to_serve`.
+// back can't undo it. A download is the exception, since anyone can repeat one. It asks
+// `version_to_serve`, and has the changes saved apart from its own transaction, in catch_up.stet.
 import error
 import ./circulation { Holder, Promise, Stage }
 import ./state {
