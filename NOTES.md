@@ -1,9 +1,7 @@
 # Notes
 
 ## Open questions
-- Should a report be given while a change that's due can't be saved, as on a full disk? For now it
-  is, by rule 24. If the clock is then set back before there's room, the old version is served again
-  until the change's time, though a report may have said `complete`.
+None.
 
 ## What must always hold
 1. Once a change is scheduled, no new reuse period for that form or its sheets extends beyond it.
@@ -69,7 +67,9 @@
 - Every pending change counts as later than one that has taken effect, even if the clock was set
   back and it has an earlier time.
 - Setting the clock back never undoes a change that has been saved as having taken effect. One that
-  can't be saved, as on a full disk, is still served and reported on, so that one could be undone.
+  can't be saved, as on a full disk, is still served and reported on, since editors need to know
+  which caches to clear, and the clock is trusted. If it's set back before there's room, the old
+  version is served again until the change's time, though a report may have said `complete`.
 - For rule 21, each form keeps padding in memory, which grows with its versions. A withdrawal only
   spends it if the store would otherwise refuse. It's replaced within a minute of there being room.
 - For rule 24, each pending change keeps padding of its own, until it takes effect or is canceled.
