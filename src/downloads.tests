@@ -1,5 +1,5 @@
 import runtime
-import server/scenarios { TestClient, anonymous, wait, write }
+import server/scenarios { TestClient, anonymous, set_disk_fault, wait, write }
 import ./circulation { Stage }
 import ./state { Cache, Form }
 import ./scenes {
@@ -238,14 +238,8 @@ fn Delay.after(self, start: Moment) -> Moment {
 }
 
 fn Plan.carry_out(self, start: Moment) {
-  drafts = [add_draft("w4", if @is_of_sheet { "sheet.pdf" } else { "form.pdf" }, "new")]
-  timing = ",\"at\":\"{@delay.after(start)}\""
-  path = if @is_release {
-    "/releases/{scenes.post_release([("w4", drafts)], timing).text_at("id")}"
-  } else {
-    "/forms/w4/changes/{scenes.post_change("w4", drafts, timing).text_at("id")}"
-  }
-
+  draft = add_draft("w4", if @is_of_sheet { "sheet.pdf" } else { "form.pdf" }, "new")
+  path = schedule_draft(draft, @delay.after(start), @is_release)
   match @afterthought {
     :keep => {}
     :cancel => { expect editor().delete(path).status() == 204 }
@@ -285,6 +279,62 @@ test "a cache's download is cut off just if its file's replacement is due, whoev
     is_replaced = (earlier + meanwhile).any(plan => plan.replaces_form_soon())
     expect finish_slow_download()
       == if downloader is :cache and is_replaced { :cut_off } else { :whole }
+  })
+}
+
+// Schedules a replacement of one of w4's files, alone or as a release, and returns its path.
+fn schedule_draft(draft: Text, at: Moment, is_release: Bool) -> Text {
+  timing = ",\"at\":\"{at}\""
+  if is_release {
+    "/releases/{scenes.post_release([("w4", [draft])], timing).text_at("id")}"
+  } else {
+    "/forms/w4/changes/{scenes.post_change("w4", [draft], timing).text_at("id")}"
+  }
+}
+
+// Each save now takes 2 s, and the form is replaced by "new" during the next download's. Returns
+// the new version's ETag, and the replacement's path.
+fn replace_during_next_save(is_release: Bool = false) -> (Text, Text) {
+  draft = add_draft("w4", "form.pdf", "new")
+  second = scenes.align_clock()
+  path = schedule_draft(draft, second + 1s, is_release)
+  wait(second - now())
+  set_disk_fault(:slow(2s))
+  ("\"{draft}\"", path)
+}
+
+// Has w4 serve "old", and returns that version's ETag.
+fn publish_old() -> Text {
+  set_reuse("w4", 3600)
+  "\"{publish("w4", "form.pdf", "old").text_at("new_versions.0")}\""
+}
+
+test "a cache that asks just as the file is replaced gets the new version, and a saved period" {
+  with_server(() => {
+    old_tag = publish_old()
+    east = register_cache("east")
+    resuming = east.with_header("range", "bytes=1-").with_header("if-range", old_tag)
+    (new_tag, replacement) = replace_during_next_save(is_release: each(false, true))
+    reply = download("w4/form.pdf", if each(false, true) { resuming } else { east })
+    expect reply.status() == 200 and reply.body == "new" and reply.header("etag") == new_tag
+    expect scenes.max_age(reply) is some(3598..=3600)
+    period_end = now() + 1s * (scenes.max_age(reply) else panic("it has a period"))
+
+    expect editor().get(replacement).text_at("status") == "complete"
+    withdrawal = scenes.withdraw_files()
+    expect withdrawal.text_at("caches_to_clear.0.name") == "east"
+    expect withdrawal.json_at("caches_to_clear.0.paths") == `["/files/w4/form.pdf"]`
+    expect scenes.time_in(withdrawal, "caches_to_clear.0.valid_until") >= period_end
+  })
+}
+
+test "anyone else who asks just as the file is replaced gets the old version, for no time" {
+  with_server(() => {
+    _ = publish_old()
+    _ = replace_during_next_save()
+    reply = download("w4/form.pdf")
+    expect reply.status() == 200 and reply.body == "old"
+    expect reply.header("cache-control") == reusable(0)
   })
 }
 
