@@ -1,5 +1,5 @@
 import runtime
-import server/scenarios { TestClient, anonymous, set_disk_fault, wait, write }
+import server/scenarios { Reply, TestClient, anonymous, set_disk_fault, wait, write }
 import ./circulation { Stage }
 import ./state { Cache, Form }
 import ./scenes {
@@ -335,6 +335,65 @@ test "anyone else who asks just as the file is replaced gets the old version, fo
     reply = download("w4/form.pdf")
     expect reply.status() == 200 and reply.body == "old"
     expect reply.header("cache-control") == reusable(0)
+  })
+}
+
+type Asking = whole_file | headers_only | resuming_old(Resumed) | resuming_last(Resumed)
+
+// Where a range begins in a file of 70,000 bytes, whose second chunk begins at 65,536.
+table Resumed   | first: Int {
+  near_start    | 1
+  before_chunk  | 65_535
+  at_last_chunk | 65_536
+}
+
+fn Asking.ask(self, client: TestClient, old_tag: Str, last_tag: Str) -> Reply {
+  (tag, resumed) = match self {
+    :whole_file => return download("w4/form.pdf", client)
+    :headers_only => return client.call("HEAD", "/files/w4/form.pdf", "")
+    :resuming_old(resumed) => (old_tag, resumed)
+    :resuming_last(resumed) => (last_tag, resumed)
+  }
+
+  range = "bytes={resumed.first}-"
+  download("w4/form.pdf", client.with_header("if-range", tag).with_header("range", range))
+}
+
+// A replacement that falls due in the middle of a second, which is counted from the download.
+data Replacement { second: Second, is_release: Bool }
+type Second = Int where 0 <= it <= 8
+type Replacements = List<Replacement> where 1 <= it.size <= 4
+
+test "a cache gets what it would if it asked afterward, whatever is replaced while it waits" (
+  replacements: Replacements,
+  asking: Asking,
+  is_store_full: Bool,
+) {
+  set_time_limit(2m)
+  with_server(() => {
+    set_reuse("w4", 3600)
+    east = register_cache("east")
+    old_id = publish("w4", "form.pdf", "x".repeat(70_000)).text_at("new_versions.0")
+    drafts =
+      List.filled_by(replacements.size, i => add_draft("w4", "form.pdf", "{i}".repeat(70_000)))
+    (old_tag, last_tag) = ("\"{old_id}\"", "\"{drafts[drafts.size - 1]}\"")
+
+    start = scenes.align_clock() + 1s
+    for i, it in replacements {
+      _ = schedule_draft(drafts[i], start + 1s * it.second + 500ms + 1ms * i, it.is_release)
+    }
+
+    wait(start - now())
+    runtime.simulate_memory_shortage(is_store_full)
+    set_disk_fault(:slow(2s), optional: true)
+    reply = asking.ask(east, old_tag, last_tag)
+    set_disk_fault(:ok)
+
+    afterward = asking.ask(east, old_tag, last_tag)
+    expect reply.status() is 200 | 206
+    expect (reply.status(), reply.body) == (afterward.status(), afterward.body)
+    for name in ["etag", "content-length"] { expect reply.header(name) == afterward.header(name) }
+    expect is_store_full or scenes.max_age(reply) is not none
   })
 }
 
