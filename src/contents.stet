@@ -23,8 +23,8 @@ pub fn add(edit state: State, version_id: Str, content: [u8]) {
   }
 }
 
-// Sends the version, or the 304 or the range that the request asks for. The response is cut off
-// as soon as `may_go_on` is false.
+// Sends the version, or the 304 or the range that the request asks for, until `may_go_on` is false.
+// A response that has begun is then cut off. Otherwise this returns false, and `out` is unused.
 pub fn send(
   request: Request,
   edit out: http.Stream,
@@ -32,10 +32,15 @@ pub fn send(
   version: Version,
   headers: CacheHeaders,
   may_go_on: fn() -> Bool,
-) {
+) -> Bool {
   // Every way out, including a 304, sets those headers or ones that allow no reuse.
   claim before with_caching(_, used) { used == headers or used == reuse.no_reuse }
-  claim if succeeds { with_caching called }
+  claim if succeeds and result { with_caching called }
+
+  // No header or byte of this version is left to be mixed with another's.
+  claim if succeeds and not result {
+    http.Stream.send never called and http.Stream.send_with never called
+  }
 
   // A plain range could join the parts of two versions, so one is only sent with If-Range.
   takes_range = request.header("if-range") is not none
@@ -44,11 +49,15 @@ pub fn send(
   (first, upto) = match condition {
     :full => (0, Int(version.size))
     :partial(from, to) => (from, to)
-    :not_modified => return out.send(with_caching(condition.empty_response(current), headers))
-    :precondition_failed | :unsatisfiable => {
-      return out.send(with_caching(condition.empty_response(current), reuse.no_reuse))
+    :not_modified | :precondition_failed | :unsatisfiable => {
+      caching = if condition is :not_modified { headers } else { reuse.no_reuse }
+      out.send(with_caching(condition.empty_response(current), caching))
+      return true
     }
   }
+
+  var piece = read_piece(request, id, first, upto)
+  if not may_go_on() { return false }
 
   head = http.user_file_download(version.media_type, version.file, [])
     .header("etag", current.etag())
@@ -61,17 +70,32 @@ pub fn send(
       body.set_range(Size(first), Size(upto), version.size)
     }
 
-    for number in first / chunk_bytes..upto.ceil_div(chunk_bytes) {
-      chunk = database.read(request, state => state.chunks.get((id, number)))
-        else panic("a chunk is never removed")
-      if not may_go_on() {
-        fail error.new(410, "this version is no longer sent", code: "withdrawn")
-      }
+    body.add(piece)
+    while first + body.size_so_far < upto {
+      piece = read_piece(request, id, first + body.size_so_far, upto)
 
-      offset = number * chunk_bytes
-      body.add(chunk.bytes[max(first - offset, 0)..min(upto - offset, chunk.bytes.size)])
+      // The response has begun, so the client never sees this status.
+      if not may_go_on() { fail error.conflict("this version is no longer sent") }
+      body.add(piece)
     }
   })
+
+  true
+}
+
+// The version's next bytes, up to the end of a chunk or else `upto`. `send_with` holds a response
+// back until it has 64 KiB, so only the last piece is smaller than that.
+fn read_piece(request: Request, id: Str, first: Int, upto: Int) -> List<u8> {
+  end = min((first + chunk_bytes).round_up(chunk_bytes), upto)
+  var piece = List<u8>()
+  for number in first / chunk_bytes..end.ceil_div(chunk_bytes) {
+    chunk = database.read(request, state => state.chunks.get((id, number)))
+      else panic("a chunk is never removed")
+    offset = number * chunk_bytes
+    piece.extend(chunk.bytes[max(first - offset, 0)..min(end - offset, chunk.bytes.size)])
+  }
+
+  piece
 }
 
 fn with_caching(take response: http.Response, headers: CacheHeaders) -> http.Response {

@@ -33,18 +33,27 @@ fn send_file(_: Anyone<NoLimit>, edit out: http.Stream, form: Name, file: Name, 
     }
   }
 
-  // The request's conditions are only looked at afterward, so a 304 makes the same promise as
-  // a 200.
-  offer = save_offer(form, file, holder_of(request, form, file))
-  headers = reuse.headers_for(offer.grant, Clock.now())
-  contents.send(
-    request,
-    edit out,
-    offer.id,
-    offer.version,
-    headers,
-    () => may_finish(database.state(), form, offer, Clock.now()),
-  )
+  // It only goes round again if the version was replaced before any of the reply was sent. A cache
+  // is then answered as if it had just asked.
+  loop {
+    // The request's conditions are only looked at afterward, so a 304 makes the same promise as
+    // a 200.
+    offer = save_offer(form, file, holder_of(request, form, file))
+    headers = reuse.headers_for(offer.grant, Clock.now())
+    was_sent = contents.send(
+      request,
+      edit out,
+      offer.id,
+      offer.version,
+      headers,
+      () => may_finish(database.state(), form, offer, Clock.now()),
+    )
+
+    if was_sent { return }
+    if was_withdrawn(database.state(), form, offer) {
+      fail error.new(410, "this version is no longer sent", code: "withdrawn")
+    }
+  }
 }
 
 // A slow download mustn't deliver a withdrawn file, or refill a cache that has been cleared.
@@ -62,16 +71,19 @@ fn may_finish(state: State, form: Str, offer: Offer, now: Moment) -> Bool {
       }
   }
 
-  // A withdrawal only marks the version that's then served, which may be a later one than this.
-  was_withdrawn = state.times_withdrawn(form, offer.version.file) > offer.times_withdrawn
-
   // An editor may clear a cache by hand as soon as the version has ended, and only says so later.
   // They go by the change's time, whether or not anyone has asked about the form since.
   life = state.versions.get((form, offer.id))?.circulation else panic("a version is never removed")
   may_be_cleared = offer.grant?.holder is some(:cache(_))
     and (life.stage.has_ended()
       or schedule.due_replacement(state, form, offer.version.file, now) is not none)
-  not was_withdrawn and not may_be_cleared
+  not was_withdrawn(state, form, offer) and not may_be_cleared
+}
+
+// Whether the file has been withdrawn since the offer was made. A withdrawal only marks the version
+// that's then served, which may be a later one than the offer's.
+fn was_withdrawn(state: State, form: Str, offer: Offer) -> Bool {
+  state.times_withdrawn(form, offer.version.file) > offer.times_withdrawn
 }
 
 // Who would hold this download's promise, or none if it gets none.

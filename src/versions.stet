@@ -106,5 +106,5 @@ fn preview(_: SignedIn<Text>, edit out: http.Stream, form: Name, id: Str, reques
   claim before contents.send(_, _, _, _, headers, _) { headers == reuse.no_reuse }
 
   version = database.state().version(form, id)
-  contents.send(request, edit out, id, version, reuse.no_reuse, () => true)
+  _ = contents.send(request, edit out, id, version, reuse.no_reuse, () => true)
 }
