@@ -21,6 +21,15 @@ pub fn answer<T: Copy + Owned>(editor: SignedIn<Text>, question: saved_state.Edi
   }
 }
 
+// A transaction's time is in whole milliseconds, and a change's needn't be. So if one of the form's
+// has only just fallen due, this waits until a transaction would see that.
+pub fn wait_for_store_clock(form: Str) {
+  now = Clock.now()
+  if database.state().due_changes(form, now).any(((_, at)) => at > now.round_down(1ms)) {
+    _ = tasks.sleep(1ms)
+  }
+}
+
 const tries = rate.Rate { name: "due changes", n: 1, per: 10s }
 
 // Saves the form's changes that have been due `since` then, if it can, so that downloads can be

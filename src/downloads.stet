@@ -116,6 +116,8 @@ fn save_offer(form: Str, file: Name, holder: Holder?) -> Offer {
     }
   }
 
+  catch_up.wait_for_store_clock(form)
+
   // It only goes round again for a change that has fallen due since the last try.
   var tried: Moment? = none
   loop {
