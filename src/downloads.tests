@@ -328,6 +328,20 @@ test "a cache that asks just as the file is replaced gets the new version, and a
   })
 }
 
+test "a cache's copy isn't confirmed once it's been replaced, and the promise about it stands" {
+  with_server(() => {
+    old_tag = publish_old()
+    holder = register_cache("east").with_header("if-none-match", old_tag)
+    (new_tag, replacement) = replace_during_next_save()
+    reply = download("w4/form.pdf", holder)
+    expect reply.status() == 200 and reply.body == "new" and reply.header("etag") == new_tag
+
+    report = editor().get(replacement)
+    old_version = editor().get("/forms/w4/versions/{report.text_at("old_versions.0")}")
+    expect old_version.text_at("valid_until") == report.text_at("at")
+  })
+}
+
 test "anyone else who asks just as the file is replaced gets the old version, for no time" {
   with_server(() => {
     _ = publish_old()
