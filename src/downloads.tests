@@ -352,25 +352,27 @@ test "anyone else who asks just as the file is replaced gets the old version, fo
   })
 }
 
-type Asking = whole_file | headers_only | resuming_old(Resumed) | resuming_last(Resumed)
+type Asking = whole_file | headers_only | if_changed | if_unchanged | resuming(Resumed)
 
 // Where a range begins in a file of 70,000 bytes, whose second chunk begins at 65,536.
 table Resumed   | first: Int {
   near_start    | 1
   before_chunk  | 65_535
   at_last_chunk | 65_536
+  past_end      | 70_000
 }
 
-fn Asking.ask(self, client: TestClient, old_tag: Str, last_tag: Str) -> Reply {
-  (tag, resumed) = match self {
-    :whole_file => return download("w4/form.pdf", client)
-    :headers_only => return client.call("HEAD", "/files/w4/form.pdf", "")
-    :resuming_old(resumed) => (old_tag, resumed)
-    :resuming_last(resumed) => (last_tag, resumed)
+// `tag` is the ETag of the copy that the client has.
+fn Asking.ask(self, client: TestClient, tag: Str) -> Reply {
+  asker = match self {
+    :whole_file | :headers_only => client
+    :if_changed => client.with_header("if-none-match", tag)
+    :if_unchanged => client.with_header("if-match", tag)
+    :resuming(from) =>
+      client.with_header("if-range", tag).with_header("range", "bytes={from.first}-")
   }
 
-  range = "bytes={resumed.first}-"
-  download("w4/form.pdf", client.with_header("if-range", tag).with_header("range", range))
+  asker.call(if self is :headers_only { "HEAD" } else { "GET" }, "/files/w4/form.pdf", "")
 }
 
 // A replacement that falls due in the middle of a second, which is counted from the download.
@@ -381,6 +383,7 @@ type Replacements = List<Replacement> where 1 <= it.size <= 4
 test "a cache gets what it would if it asked afterward, whatever is replaced while it waits" (
   replacements: Replacements,
   asking: Asking,
+  has_old_tag: Bool,
   is_store_full: Bool,
 ) {
   set_time_limit(2m)
@@ -390,7 +393,7 @@ test "a cache gets what it would if it asked afterward, whatever is replaced whi
     old_id = publish("w4", "form.pdf", "x".repeat(70_000)).text_at("new_versions.0")
     drafts =
       List.filled_by(replacements.size, i => add_draft("w4", "form.pdf", "{i}".repeat(70_000)))
-    (old_tag, last_tag) = ("\"{old_id}\"", "\"{drafts[drafts.size - 1]}\"")
+    tag = "\"{if has_old_tag { old_id } else { drafts[drafts.size - 1] }}\""
 
     start = scenes.align_clock() + 1s
     for i, it in replacements {
@@ -400,13 +403,18 @@ test "a cache gets what it would if it asked afterward, whatever is replaced whi
     wait(start - now())
     runtime.simulate_memory_shortage(is_store_full)
     set_disk_fault(:slow(2s), optional: true)
-    reply = asking.ask(east, old_tag, last_tag)
+    reply = asking.ask(east, tag)
     set_disk_fault(:ok)
 
-    afterward = asking.ask(east, old_tag, last_tag)
-    expect reply.status() is 200 | 206
+    afterward = asking.ask(east, tag)
     expect (reply.status(), reply.body) == (afterward.status(), afterward.body)
-    for name in ["etag", "content-length"] { expect reply.header(name) == afterward.header(name) }
+    if reply.status() is 412 | 416 { return }
+
+    expect reply.status() is 200 | 206 | 304 and reply.header("etag") == afterward.header("etag")
+    if reply.status() != 304 {
+      expect reply.header("content-length") == afterward.header("content-length")
+    }
+
     expect is_store_full or scenes.max_age(reply) is not none
   })
 }
