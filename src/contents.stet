@@ -50,6 +50,7 @@ pub fn send(
     :full => (0, Int(version.size))
     :partial(from, to) => (from, to)
     :not_modified | :precondition_failed | :unsatisfiable => {
+      if not may_go_on() { return false }
       caching = if condition is :not_modified { headers } else { reuse.no_reuse }
       out.send(with_caching(condition.empty_response(current), caching))
       return true
