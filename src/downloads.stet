@@ -36,6 +36,9 @@ fn send_file(_: Anyone<NoLimit>, edit out: http.Stream, form: Name, file: Name, 
   // No reply begins unchecked, even one with no body.
   claim before contents.with_caching(_, _) { last may_finish returned true }
 
+  // A download that was stopped isn't left without a reply.
+  claim if succeeds { last contents.send returned true }
+
   // It only goes round again if the version was replaced before any of the reply was sent. A cache
   // is then answered as if it had just asked.
   loop {

@@ -1,4 +1,5 @@
 import runtime
+import tasks
 import server/scenarios { Reply, TestClient, anonymous, set_disk_fault, wait, write }
 import ./circulation { Stage }
 import ./state { Cache, Form }
@@ -339,6 +340,29 @@ test "a cache's copy isn't confirmed once it's been replaced, and the promise ab
     report = editor().get(replacement)
     old_version = editor().get("/forms/w4/versions/{report.text_at("old_versions.0")}")
     expect old_version.text_at("valid_until") == report.text_at("at")
+  })
+}
+
+test "a download that starts over is refused if its file or its cache has gone meanwhile" {
+  with_server(() => {
+    _ = publish_old()
+    east = register_cache("east")
+    _ = replace_during_next_save()
+    is_removal = each(false, true)
+    (_, reply) = tasks.all(
+      () => {
+        if is_removal { return scenes.remove_cache("east") }
+        wait(1500ms)
+        scenes.withdraw_files()
+      },
+      () => {
+        wait(300ms)
+        download("w4/form.pdf", east)
+      },
+    )
+
+    expect (reply.status(), reply.text_at("error"))
+      == if is_removal { (403, "unknown_cache_key") } else { (410, "withdrawn") }
   })
 }
 
