@@ -87,16 +87,21 @@ pub fn send(
 // The version's next bytes, up to the end of a chunk or else `upto`. `send_with` holds a response
 // back until it has 64 KiB, so only the last piece is smaller than that.
 fn read_piece(request: Request, id: Str, first: Int, upto: Int) -> List<u8> {
-  end = min((first + chunk_bytes).round_up(chunk_bytes), upto)
-  var piece = List<u8>()
-  for number in first / chunk_bytes..end.ceil_div(chunk_bytes) {
-    chunk = database.read(request, state => state.chunks.get((id, number)))
-      else panic("a chunk is never removed")
-    offset = number * chunk_bytes
-    piece.extend(chunk.bytes[max(first - offset, 0)..min(end - offset, chunk.bytes.size)])
+  number = first / chunk_bytes
+  var piece = read_chunk(request, id, number)
+  piece.remove_range(0, first % chunk_bytes)
+  if piece.size < min(chunk_bytes, upto - first) {
+    piece.append(read_chunk(request, id, number + 1))
   }
 
+  piece.truncate(upto - first)
   piece
+}
+
+fn read_chunk(request: Request, id: Str, number: Int) -> List<u8> {
+  chunk = database.read(request, state => state.chunks.get((id, number)))
+    else panic("a chunk is never removed")
+  chunk.bytes
 }
 
 fn with_caching(take response: http.Response, headers: CacheHeaders) -> http.Response {
