@@ -44,6 +44,9 @@ None.
 24. A change that falls due never keeps any form from being downloaded, reported on, cleared or
     withdrawn, even on a full store, if the request fits. A report, a list or a clearing doesn't use
     up the form's one withdrawal.
+25. A download gets 410 only if its file has been withdrawn. A replacement never causes one.
+26. No reply mixes two versions, in its bytes or its headers, and none refills a registered cache with
+    a version that has been replaced. Confirming its copy counts as refilling it.
 
 ## Other rules that a user would notice
 - A sheet that's kept as its own form isn't linked to the forms that use it. An editor lists the ones
@@ -92,11 +95,18 @@ None.
 - A registered cache that asks by any other address than the file's plain path, as with a query, is
   told not to keep the copy. A key that isn't known gets 403.
 - A promise belongs to the cache whose key was sent. A download whose key was accepted just
-  before its cache was removed still finishes, and its promise counts.
+  before its cache was removed still finishes, unless it has to start over, and its promise counts.
 - While a removed cache's copy may be valid, it counts in `public_copies_valid_until`, since no
   clearing reaches it.
-- Any download that's under way is cut off if its file is withdrawn. A replacement only cuts off one
-  that a registered cache may keep, and a pending or canceled change cuts off none.
+- Any download that's under way is stopped if its file is withdrawn. A replacement only stops one
+  that a registered cache may keep, and a pending or canceled change stops none.
+- A download that's stopped is cut off if its reply has begun. Otherwise a withdrawal gives it 410,
+  and after a replacement it's answered as if it had just asked, even if it was to be a 304, 412 or
+  416. Its key is checked again, and its promise about the old version stands.
+- A download starts over as often as it's overtaken, so it waits for as long as its file is replaced
+  faster than a promise can be saved.
+- If a change's time has a fraction of a millisecond, downloads go by that, but an editor's request
+  only sees the change as due from the next whole one.
 - If the store is full or too busy to save a promise, the file is sent with `no-store`. So is every
   refusal.
 - While a change is due and unsaved, none of its form's files is promised. The first download of one

@@ -53,8 +53,9 @@ Whoever runs it should know that:
 
 ## Routes
 Anyone may `GET` or `HEAD` `/files/:form/:file`, which is 410 while the file is withdrawn. A
-registered cache sends its key in `X-Cache-Key`, and reads its period from `CDN-Cache-Control`.
-`/healthz` is public too. The rest are for editors:
+registered cache sends its key in `X-Cache-Key`, and reads its period from `CDN-Cache-Control`. If the
+file is replaced before that reply begins, the cache gets the new version, and once it has begun, it's
+cut off. `/healthz` is public too. The rest are for editors:
 
 | Route | What it does |
 |-|-|
@@ -138,9 +139,9 @@ The proofs take the store's word for its tables, and say nothing of a request th
 share two gaps:
 - They know of copies only through saved promises and recorded clearings. If a download reaches a
   cache after it was cleared by hand, a report can say `complete` while that copy is valid. The check
-  before each chunk is proved to stop a copy that a registered cache may keep, once its version has
-  ended or its replacement is due. That the check is made, and then cuts the download off, is only
-  tested.
+  on a download is proved to stop a copy that a registered cache may keep, once its version has
+  ended or its replacement is due. That it's made again before each later piece of the file, and then
+  cuts the download off, is only tested.
 - "Accepted" means that a request isn't refused before it's saved. The save can still be refused, as
   on a full disk. A report is then made all the same, as if the changes that are due had been saved.
 
@@ -173,10 +174,14 @@ Two more are proved for every route, and not checked again:
 - It's only granted a period once the changes that are due and a promise that covers it have been
   saved, and whether or not it turns out to be a 304. That promise ends by the form's next change,
   and the seconds that are worked out from it don't outlast it.
-- The proofs stop where that version and the headers for that period are handed to `contents.send`,
-  which only this route and the editors' preview call. The headers' text, that their seconds are
-  counted from the time of sending, telling which cache is asking, and sending the right bytes are
-  only tested.
+- No reply about a version begins, even a 304, unless the latest check passed. A try that's stopped
+  before then has sent nothing, and the download goes on until one is sent or it's refused. That the
+  check is of that try's version and the present time, that a replacement never leads to a 410, and
+  that the next try gets the new version, are only tested.
+- Otherwise the proofs stop where that version and the headers for that period are handed to
+  `contents.send`, which only this route and the editors' preview call. The headers' text, that their
+  seconds are counted from the time of sending, telling which cache is asking, and sending the right
+  bytes are only tested.
 
 **Proved of a change's report,** which is only made once the changes that are due have taken effect:
 - Its old versions are exactly those that the change noted, or while it's pending, those of its
@@ -235,6 +240,6 @@ grow, and that a full store can save a change that's due, report on it, clear it
 form. The padding's size comes from measuring the store. Its refill is only tested at startup.
 
 The scripts in test/ run the built server on full forms, the largest release, a full store and data
-that's over the limits, send it slow downloads and bursts of them, and kill it while it schedules a
-release. slow/any_spread.py, which takes some minutes and isn't part of the gate, spreads a full
-form's versions over its files in drawn ways.
+that's over the limits, send it slow downloads and bursts of them, replace a file while a cache keeps
+asking for it, and kill it while it schedules a release. slow/any_spread.py, which takes some minutes
+and isn't part of the gate, spreads a full form's versions over its files in drawn ways.
