@@ -1,8 +1,8 @@
 import server/scenarios { Reply, TestClient, anonymous, count_writes_containing, kill, start, wait }
 import ./scenes {
-  align_clock, download, editor, mark_cleared, mark_release_cleared, max_age, publish,
-  register_cache, remove_cache, report, set_reuse, time_in, with_server, withdraw_files,
-  withdraw_forms,
+  add_draft, align_clock, download, editor, latest, mark_cleared, max_age, now, part_path,
+  post_clearing, publish, register_cache, remove_cache, schedule_at, set_reuse, time_in,
+  with_server, withdraw_files, withdraw_forms,
 }
 
 with scenarios
@@ -80,13 +80,12 @@ test "only an editor removes a cache, and it's then as unknown as one that was n
     expect remove_cache("north").status() == 404 and remove_cache("east").status() == 204
 
     release = withdraw_forms(`{"form":"w4"}`)
-    part = "/forms/w4/changes/{release.text_at("parts.0.id")}"
     for reply in [
       remove_cache("east"),
       editor().put("/caches/east", `{"how_to_clear":"Call Bo"}`),
       editor().post("/caches/east/key", ""),
-      mark_release_cleared(release, "east"),
-      editor().post("{part}/clearings", `{"cache":"east"}`),
+      mark_cleared(release, "east"),
+      post_clearing(part_path(release, 0), "east"),
     ] {
       expect reply.status() == 404 and reply.text_at("message") == "there's no such cache"
     }
@@ -108,12 +107,12 @@ test "removing a cache whose copy has run out changes no report" {
   with_two_caches((east, west) => {
     began = align_clock()
     _ = fetch(east)
-    wait(began + 3_999_500ms - scenes.now())
+    wait(began + 3_999_500ms - now())
     _ = fetch(west)
     withdrawal = withdraw_files()
     expect remove_cache("east").status() == 204
 
-    after = report(withdrawal)
+    after = latest(withdrawal)
     expect after.body == withdrawal.body and after.text_at("status") == "old_copies_remain"
     expect time_in(after, "reaches_everyone_at") == began + 7600s
     expect lists_only(after, "west", began + 7600s)
@@ -150,8 +149,8 @@ test "a removed cache's copy counts until it runs out, and a new cache of that n
     release = withdraw_forms(`{"form":"w4"}`)
     expect lists_only(release, "east", later + 60s)
 
-    cleared = mark_release_cleared(release, "east")
-    part = editor().get("/forms/w4/changes/{release.text_at("parts.0.id")}")
+    cleared = mark_cleared(release, "east")
+    part = editor().get(part_path(release, 0))
     for reply in [cleared, part] {
       expect reply.text_at("status") == "old_copies_remain"
       expect reply.json_at("caches_to_clear") == "[]"
@@ -159,10 +158,10 @@ test "a removed cache's copy counts until it runs out, and a new cache of that n
       expect time_in(reply, "public_copies_valid_until") == began + 3600s
     }
 
-    wait(began + 3599s - scenes.now())
-    expect report(part).text_at("status") == "old_copies_remain"
+    wait(began + 3599s - now())
+    expect latest(part).text_at("status") == "old_copies_remain"
     wait(1s)
-    expect report(part).text_at("status") == "complete"
+    expect latest(part).text_at("status") == "complete"
   })
 }
 
@@ -172,7 +171,7 @@ test "a cache that's cleared and then removed stays cleared" {
     withdrawal = withdraw_files()
     cleared = mark_cleared(withdrawal, "east")
     expect remove_cache("east").status() == 204
-    expect report(withdrawal).body == cleared.body and cleared.text_at("status") == "complete"
+    expect latest(withdrawal).body == cleared.body and cleared.text_at("status") == "complete"
   })
 }
 
@@ -183,7 +182,7 @@ test "a removed cache's copy still counts after more caches have come and gone t
     _ = remove_cache("east")
 
     // East's promise outlasts this change, so merging it mustn't count as making a new one.
-    _ = scenes.schedule_at("w4", [scenes.add_draft("w4", "sheet.pdf", "new")], began + 1000s)
+    _ = schedule_at("w4", [add_draft("w4", "sheet.pdf", "new")], began + 1000s)
     _ = fetch(west)
     for _ in 0..105 {
       expect max_age(fetch(register_cache("east"))) is not none

@@ -1,7 +1,8 @@
 import json
 import server/scenarios { anonymous, kill, move_clock, start, wait }
 import ./scenes {
-  add_draft, download, editor, now, post_change, publish, schedule_at, with_server, set_reuse,
+  add_draft, align_clock, download, editor, latest, now, post_change, publish, report_path,
+  schedule_at, set_reuse, time_in, with_server,
 }
 
 with scenarios
@@ -81,14 +82,14 @@ test "a change that's moved earlier still accounts for the promises made before"
   with_server(() => {
     set_reuse("w4", 100)
     _ = publish("w4", "form.pdf", "old")
-    began = scenes.align_clock()
+    began = align_clock()
     change = schedule_at("w4", [add_draft("w4", "form.pdf", "new")], began + 60s)
-    path = "/forms/w4/changes/{change.text_at("id")}"
+    path = report_path(change)
     _ = download("w4/form.pdf")
 
     expect editor().patch(path, `{"at":"2020-01-01T00:00:00Z"}`).status() == 400
     moved = editor().patch(path, json.object().put("at", began + 10s).finish())
-    expect scenes.time_in(moved, "reaches_everyone_at") == began + 60s
+    expect time_in(moved, "reaches_everyone_at") == began + 60s
     expect download("w4/form.pdf").header("cache-control").contains("max-age=10,")
 
     wait(11s)
@@ -104,7 +105,7 @@ test "a canceled change stops shortening periods, and its draft can be used agai
     _ = publish("w4", "form.pdf", "old")
     draft = add_draft("w4", "form.pdf", "new")
     change = schedule_at("w4", [draft], now() + 10s)
-    expect editor().delete("/forms/w4/changes/{change.text_at("id")}").status() == 204
+    expect editor().delete(report_path(change)).status() == 204
     expect download("w4/form.pdf").header("cache-control").contains("max-age=100,")
 
     wait(20s)
@@ -121,7 +122,7 @@ test "a change may be as far off as a date can be written" {
     change = post_change("w4", [draft], `,"at":"9999-12-31T23:59:59-23:00"`)
     kill()
     start([])
-    expect scenes.report(change).text_at("reaches_everyone_at") == "+010000-01-01T22:59:59.000Z"
+    expect latest(change).text_at("reaches_everyone_at") == "+010000-01-01T22:59:59.000Z"
     expect download("w4/form.pdf").header("cache-control").contains("max-age=100,")
   })
 }

@@ -4,7 +4,9 @@ import server/scenarios { Reply, TestClient, anonymous, set_disk_fault, wait, wr
 import ./circulation { Stage }
 import ./state { Cache, Form }
 import ./scenes {
-  add_draft, download, editor, now, publish, register_cache, schedule_at, set_reuse, with_server,
+  add_draft, align_clock, change_path, download, editor, latest, mark_cleared, max_age, now,
+  post_change, post_clearing, post_release, publish, register_cache, remove_cache, report_path,
+  schedule_at, set_reuse, time_in, with_server, withdraw_files,
 }
 
 with scenarios
@@ -102,8 +104,8 @@ test "a slow download only outlasts a replacement or a clearing if it isn't a re
     interruption = each(Interruption.all)
     _ = match interruption {
       :replacement => publish("w4", "form.pdf", "new")
-      :clearing => scenes.mark_cleared(publish("w4", "form.pdf", "new"), "edge")
-      :withdrawal => scenes.withdraw_files()
+      :clearing => mark_cleared(publish("w4", "form.pdf", "new"), "edge")
+      :withdrawal => withdraw_files()
     }
 
     is_cut_off = is_cache or interruption is :withdrawal
@@ -117,7 +119,7 @@ test "a withdrawal cuts off a download of a version that had already been replac
     _ = publish("w4", "form.pdf", large_content())
     begin_slow_download("w4/form.pdf", anonymous())
     _ = publish("w4", "form.pdf", "wrong too")
-    expect scenes.withdraw_files().status() == 201
+    expect withdraw_files().status() == 201
     expect finish_slow_download() is :cut_off
   })
 }
@@ -132,7 +134,7 @@ test "a cache that's been listed for clearing isn't refilled before that's recor
 
     // The editor clears the cache by hand here, and only then says so.
     ending = finish_slow_download()
-    expect scenes.mark_cleared(change, "edge").text_at("status") == "complete"
+    expect mark_cleared(change, "edge").text_at("status") == "complete"
     expect ending is :cut_off
   })
 }
@@ -143,7 +145,7 @@ test "a cache whose promise has run out isn't refilled after a clearing" {
     _ = publish("w4", "form.pdf", large_content())
     begin_slow_download("w4/form.pdf", register_cache("edge"))
     wait(2s)
-    expect scenes.mark_cleared(publish("w4", "form.pdf", "new"), "edge").status() == 200
+    expect mark_cleared(publish("w4", "form.pdf", "new"), "edge").status() == 200
     expect finish_slow_download() is :cut_off
   })
 }
@@ -153,17 +155,17 @@ test "a cache isn't refilled after a scheduled replacement that nobody has asked
     set_reuse("w4", 3600)
     _ = publish("w4", "form.pdf", large_content())
     east = register_cache("east")
-    second = scenes.align_clock()
+    second = align_clock()
     begin_slow_download("w4/form.pdf", east)
     change = schedule_at("w4", [add_draft("w4", "form.pdf", "new")], second + 2s)
     wait(2s)
     expect finish_slow_download() is :cut_off
 
-    report = scenes.report(change)
+    report = latest(change)
     expect report.text_at("status") == "old_copies_remain"
     expect report.json_at("caches_to_clear.0.paths") == `["/files/w4/form.pdf"]`
-    expect scenes.time_in(report, "caches_to_clear.0.valid_until") == second + 3600s
-    expect scenes.mark_cleared(change, "east").text_at("status") == "complete"
+    expect time_in(report, "caches_to_clear.0.valid_until") == second + 3600s
+    expect mark_cleared(change, "east").text_at("status") == "complete"
   })
 }
 
@@ -192,12 +194,12 @@ fn Step.perform(self) {
   reply = match self {
     :replace_form => publish("w4", "form.pdf", "new")
     :replace_sheet => publish("w4", "sheet.pdf", "new")
-    :withdraw_form => scenes.withdraw_files(["form.pdf"])
-    :withdraw_sheet => scenes.withdraw_files(["sheet.pdf"])
-    :withdraw_both => scenes.withdraw_files()
+    :withdraw_form => withdraw_files(["form.pdf"])
+    :withdraw_sheet => withdraw_files(["sheet.pdf"])
+    :withdraw_both => withdraw_files()
     :clear_latest_change => {
       id = editor().get("/forms/w4/changes").text_at("changes.0.id")
-      editor().post("/forms/w4/changes/{id}/clearings", `{"cache":"edge"}`)
+      post_clearing(change_path("w4", id), "edge")
     }
     :pause => return wait(3s)
   }
@@ -240,7 +242,7 @@ fn Delay.after(self, start: Moment) -> Moment {
 
 fn Plan.carry_out(self, start: Moment) {
   draft = add_draft("w4", if @is_of_sheet { "sheet.pdf" } else { "form.pdf" }, "new")
-  path = schedule_draft(draft, @delay.after(start), @is_release)
+  path = report_path(schedule_draft(draft, @delay.after(start), @is_release))
   match @afterthought {
     :keep => {}
     :cancel => { expect editor().delete(path).status() == 204 }
@@ -283,13 +285,13 @@ test "a cache's download is cut off just if its file's replacement is due, whoev
   })
 }
 
-// Schedules a replacement of one of w4's files, alone or as a release, and returns its path.
-fn schedule_draft(draft: Text, at: Moment, is_release: Bool) -> Text {
+// Schedules a replacement of one of w4's files, alone or as a release.
+fn schedule_draft(draft: Text, at: Moment, is_release: Bool) -> Reply {
   timing = ",\"at\":\"{at}\""
   if is_release {
-    "/releases/{scenes.post_release([("w4", [draft])], timing).text_at("id")}"
+    post_release([("w4", [draft])], timing)
   } else {
-    "/forms/w4/changes/{scenes.post_change("w4", [draft], timing).text_at("id")}"
+    post_change("w4", [draft], timing)
   }
 }
 
@@ -297,8 +299,8 @@ fn schedule_draft(draft: Text, at: Moment, is_release: Bool) -> Text {
 // the new version's ETag, and the replacement's path.
 fn replace_during_next_save(is_release: Bool = false) -> (Text, Text) {
   draft = add_draft("w4", "form.pdf", "new")
-  second = scenes.align_clock()
-  path = schedule_draft(draft, second + 1s, is_release)
+  second = align_clock()
+  path = report_path(schedule_draft(draft, second + 1s, is_release))
   wait(second - now())
   set_disk_fault(:slow(2s))
   ("\"{draft}\"", path)
@@ -318,14 +320,14 @@ test "a cache that asks just as the file is replaced gets the new version, and a
     (new_tag, replacement) = replace_during_next_save(is_release: each(false, true))
     reply = download("w4/form.pdf", if each(false, true) { resuming } else { east })
     expect reply.status() == 200 and reply.body == "new" and reply.header("etag") == new_tag
-    expect scenes.max_age(reply) is some(3598..=3600)
-    period_end = now() + 1s * (scenes.max_age(reply) else panic("it has a period"))
+    expect max_age(reply) is some(3598..=3600)
+    period_end = now() + 1s * (max_age(reply) else panic("it has a period"))
 
     expect editor().get(replacement).text_at("status") == "complete"
-    withdrawal = scenes.withdraw_files()
+    withdrawal = withdraw_files()
     expect withdrawal.text_at("caches_to_clear.0.name") == "east"
     expect withdrawal.json_at("caches_to_clear.0.paths") == `["/files/w4/form.pdf"]`
-    expect scenes.time_in(withdrawal, "caches_to_clear.0.valid_until") >= period_end
+    expect time_in(withdrawal, "caches_to_clear.0.valid_until") >= period_end
   })
 }
 
@@ -351,9 +353,9 @@ test "a download that starts over is refused if its file or its cache has gone m
     is_removal = each(false, true)
     (_, reply) = tasks.all(
       () => {
-        if is_removal { return scenes.remove_cache("east") }
+        if is_removal { return remove_cache("east") }
         wait(1500ms)
-        scenes.withdraw_files()
+        withdraw_files()
       },
       () => {
         wait(300ms)
@@ -419,9 +421,10 @@ test "a cache gets what it would if it asked afterward, whatever is replaced whi
       List.filled_by(replacements.size, i => add_draft("w4", "form.pdf", "{i}".repeat(70_000)))
     tag = "\"{if has_old_tag { old_id } else { drafts[drafts.size - 1] }}\""
 
-    start = scenes.align_clock() + 1s
+    start = align_clock() + 1s
     for i, it in replacements {
-      _ = schedule_draft(drafts[i], start + 1s * it.second + 500ms + 1ms * i, it.is_release)
+      at = start + 1s * it.second + 500ms + 1ms * i
+      expect schedule_draft(drafts[i], at, it.is_release).status() == 201
     }
 
     wait(start - now())
@@ -439,7 +442,7 @@ test "a cache gets what it would if it asked afterward, whatever is replaced whi
       expect reply.header("content-length") == afterward.header("content-length")
     }
 
-    expect is_store_full or scenes.max_age(reply) is not none
+    expect is_store_full or max_age(reply) is not none
   })
 }
 

@@ -5,8 +5,9 @@ import server/scenarios {
   TestClient, anonymous, move_clock, power_loss, set_disk_fault, start, wait,
 }
 import ./scenes {
-  add_draft, align_clock, download, editor, now, publish, register_cache, remove_cache, report,
-  schedule_at, set_reuse, time_in, with_server, withdraw_files,
+  add_draft, align_clock, download, editor, latest, mark_cleared, max_age, now, post_change,
+  publish, register_cache, remove_cache, schedule_at, set_reuse, time_in, with_server,
+  withdraw_files,
 }
 
 with scenarios
@@ -16,7 +17,7 @@ fn kept_until(client: TestClient) -> Moment? {
   asked_at = now()
   reply = download("w4/form.pdf", client)
   if reply.end is not :status(200) { return none }
-  asked_at + 1s * (try scenes.max_age(reply))
+  asked_at + 1s * (try max_age(reply))
 }
 
 test "whatever fails, each period that a downloader was told of is remembered" {
@@ -53,9 +54,9 @@ test "a download that races a new change either stops at it or is counted in its
       tasks.all(() => schedule_at("w4", [draft], began + 60s), () => download("w4/form.pdf"))
     })
 
-    outcome = (scenes.max_age(reply), time_in(change, "reaches_everyone_at") - began)
+    outcome = (max_age(reply), time_in(change, "reaches_everyone_at") - began)
     expect outcome == (some(60), 60s) or outcome == (some(3600), 3600s)
-    expect time_in(report(change), "reaches_everyone_at") - began == outcome.1
+    expect time_in(latest(change), "reaches_everyone_at") - began == outcome.1
   })
 }
 
@@ -81,7 +82,7 @@ test "whatever fails, a form and its sheet change together, and an acknowledged 
     set_reuse("w4", 60)
     for file in ["form.pdf", "sheet.pdf"] { _ = publish("w4", file, "old") }
     drafts = ["form.pdf", "sheet.pdf"].map(file => add_draft("w4", file, "new"))
-    change = simulate(() => scenes.post_change("w4", drafts, `,"immediately":true`))
+    change = simulate(() => post_change("w4", drafts, `,"immediately":true`))
     served = download("w4/form.pdf").body
     expect download("w4/sheet.pdf").body == served
     if change.end is :status(201) { expect served == "new" }
@@ -116,12 +117,12 @@ test "with a full disk, a change that's due is still reported on, and cleared on
     change = schedule_replacement()
     set_disk_fault(:full)
     wait(11s)
-    expect report(change).text_at("caches_to_clear.0.name") == "edge"
+    expect latest(change).text_at("caches_to_clear.0.name") == "edge"
     expect editor().get("/forms/w4/changes").json_at("changes.0.is_pending") == "false"
     expect editor().get("/forms/w4/versions").text_at("versions.0.stage") == "current"
-    expect scenes.mark_cleared(change, "edge").status() == 507
+    expect mark_cleared(change, "edge").status() == 507
     set_disk_fault(:ok)
-    expect scenes.mark_cleared(change, "edge").text_at("status") == "complete"
+    expect mark_cleared(change, "edge").text_at("status") == "complete"
   })
 }
 
@@ -130,7 +131,7 @@ test "a change that a full store has reported on isn't undone by setting the clo
     change = schedule_replacement()
     runtime.simulate_memory_shortage(true)
     wait(11s)
-    expect report(change).text_at("status") == "old_copies_remain"
+    expect latest(change).text_at("status") == "old_copies_remain"
     move_clock(-1h)
     expect download("w4/form.pdf").body == "new"
   })
@@ -142,7 +143,7 @@ test "a withdrawal on a full store leaves room for a pending change, and its cle
     runtime.simulate_memory_shortage(true)
     expect withdraw_files().status() == 201
     wait(11s)
-    expect scenes.mark_cleared(change, "edge").text_at("status") == "complete"
+    expect mark_cleared(change, "edge").text_at("status") == "complete"
   })
 }
 
@@ -153,10 +154,10 @@ test "downloads that race to a change that's due all get the new version, and a 
     runtime.simulate_memory_shortage(is_full)
     wait(11s)
     replies = simulate(only: [], () => tasks.map_index(4, _ => download("w4/form.pdf")))
-    kept = report(change).text_at("new_versions.0")
+    kept = latest(change).text_at("new_versions.0")
     for reply in replies {
-      expect reply.body == "new" and (is_full or scenes.max_age(reply) is not none)
-      if scenes.max_age(reply) is not none {
+      expect reply.body == "new" and (is_full or max_age(reply) is not none)
+      if max_age(reply) is not none {
         expect editor().get("/forms/w4/versions/{kept}").contains("valid_until")
       }
     }
@@ -215,7 +216,7 @@ test "a download that races its cache's removal is refused, or counted and never
 
     withdrawal = withdraw_files()
     expect removal == 204 and withdrawal.int_at("caches_to_clear.size") == 0
-    cleared = scenes.mark_cleared(withdrawal, "edge")
+    cleared = mark_cleared(withdrawal, "edge")
     expect (cleared.text_at("status") == "complete") == (until is none)
     if until is some(end) { expect end <= time_in(cleared, "public_copies_valid_until") }
   })
@@ -237,6 +238,6 @@ test "the time that saving a promise takes comes off its period" {
     _ = schedule_at("w4", [add_draft("w4", "form.pdf", "new")], at)
     set_disk_fault(:slow(2s))
     reply = download("w4/form.pdf")
-    expect scenes.max_age(reply) is some(seconds) and at - 1s < now() + 1s * seconds <= at
+    expect max_age(reply) is some(seconds) and at - 1s < now() + 1s * seconds <= at
   })
 }

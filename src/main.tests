@@ -5,8 +5,8 @@ import server/request_search
 import server/scenarios { Reply, TestClient, anonymous }
 import server/two_worlds { Worlds }
 import ./scenes {
-  add_draft, download, editor, mark_cleared, mark_release_cleared, now, post_release, publish,
-  register_cache, remove_cache, schedule_at, set_reuse, with_server, withdraw_files, withdraw_forms,
+  add_draft, download, editor, mark_cleared, now, post_release, publish, register_cache,
+  remove_cache, report_path, schedule_at, set_reuse, with_server, withdraw_files, withdraw_forms,
 }
 
 with scenarios
@@ -21,7 +21,7 @@ fn set_up(name: Str) -> Customer {
   _ = publish("w4", "form.pdf", "corrected")
   for i in 1..=2 {
     change = schedule_at("w4", [add_draft("w4", "{name}.pdf", "draft of {name}")], now() + 1h * i)
-    path = "/forms/w4/changes/{change.text_at("id")}"
+    path = report_path(change)
     _ = if i == 1 {
       editor().delete(path)
     } else {
@@ -41,7 +41,7 @@ fn use_releases(name: Str, edge: TestClient) {
   for i in 1..=2 {
     drafts: List<(Text, List<Text>)> =
       ["w4", "w9"].map(form => (copy form, [add_draft(form, "{name}-{i}.pdf", "draft of {name}")]))
-    path = "/releases/{post_release(drafts, `,"at":"2028-01-01T00:00:00Z"`).text_at("id")}"
+    path = report_path(post_release(drafts, `,"at":"2028-01-01T00:00:00Z"`))
     _ = editor().patch(path, `{"at":"2029-01-01T00:00:00Z"}`)
     _ = editor().delete("{path}/forms/w9")
     _ = editor().put("{path}/forms/w9", json.object().put("versions", drafts[1].1).finish())
@@ -49,7 +49,7 @@ fn use_releases(name: Str, edge: TestClient) {
   }
 
   _ = download("w4/form.pdf", edge)
-  _ = mark_release_cleared(withdraw_forms(`{"form":"w4"}`), edge.name)
+  _ = mark_cleared(withdraw_forms(`{"form":"w4"}`), edge.name)
   _ = post_release([("w4", [add_draft("w4", "form.pdf", "released")])], `,"immediately":true`)
 }
 
@@ -60,7 +60,7 @@ test "a guest is shown no draft, and a forged token signs nobody in" {
 
 // Has the outsiders make the requests that two_worlds can't make up by itself.
 fn pry(edit worlds: Worlds, outsiders: [TestClient], change: Reply) {
-  path = "/forms/w4/changes/{change.text_at("id")}"
+  path = report_path(change)
   for client in outsiders {
     for target in [path, "/releases/1"] { _ = (client.patch(target, "\{}"), client.delete(target)) }
     _ = client.put("/releases/1/forms/w4", `{"versions":["1"]}`)
@@ -113,7 +113,7 @@ test "every editors' route refuses a guest and a registered cache" {
   with_server(() => {
     set_reuse("w4", 60)
     change = publish("w4", "form.pdf", "published")
-    change_path = "/forms/w4/changes/{change.text_at("id")}"
+    change_path = report_path(change)
     version_path = "/forms/w4/versions/{change.text_at("new_versions.0")}"
     routes: List<(Text, Text)> = [
       ("GET", "/forms"),

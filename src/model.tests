@@ -62,11 +62,11 @@ data ModelChange {
 }
 
 fn ModelChange.form(self) -> Text { @files[0].form_name }
-fn ModelChange.path(self) -> Text { "/forms/{@form()}/changes/{@id}" }
+fn ModelChange.path(self) -> Text { scenes.change_path(@form(), @id) }
 
 // The id of the `number`th change in a reply, and that of its release.
 fn ids_in(reply: Reply, number: Int) -> (Text, Text?) {
-  if not reply.body.contains(`"parts"`) { return (reply.text_at("id"), none) }
+  if not scenes.is_about_release(reply) { return (reply.text_at("id"), none) }
   (reply.text_at("parts.{number}.id"), reply.text_at("id"))
 }
 
@@ -255,7 +255,7 @@ fn Model.move_release(edit self, timing: Timing, second: Moment) {
   release = @last_release(true) else return
   parts = @parts_of(release)
   @changes.retain(change => change.release != release)
-  reply = move_at("/releases/{release}", timing, second)
+  reply = move_at(scenes.release_path(release), timing, second)
   if @add_changes(reply, 200, parts.map(part => part.new_ids), timing, second) {
     expect @parts_of(release).map(part => part.id) == parts.map(part => part.id)
   } else {
@@ -268,7 +268,7 @@ fn Model.put_part(edit self, file: File) {
   at = @parts_of(release)[0].at
   new_ids = @upload([file])
   body = json.object().put("versions", new_ids.values()).finish()
-  reply = scenes.editor().put("/releases/{release}/forms/{file.form_name}", body)
+  reply = scenes.editor().put("{scenes.release_path(release)}/forms/{file.form_name}", body)
 
   i = @changes.find_where(change => change.release == release and change.form() == file.form_name)
   earlier = i.map(found => @changes.remove(found))
@@ -285,7 +285,7 @@ fn Model.put_part(edit self, file: File) {
 
 fn Model.take_out(edit self, form: Str) {
   release = @last_release(true) else return
-  status = scenes.editor().delete("/releases/{release}/forms/{form}").status()
+  status = scenes.editor().delete("{scenes.release_path(release)}/forms/{form}").status()
   i = @changes.find_where(change => change.release == release and change.form() == form) else {
     expect status == 404
     return
@@ -312,9 +312,7 @@ fn Model.clear(edit self, who: Client, back: Int) {
 }
 
 fn Model.clear_at(edit self, path: Str, changes: [ModelChange], who: Client) {
-  expect scenes.editor()
-      .post("{path}/clearings", json.object().put("cache", who.name).finish())
-      .status()
+  expect scenes.post_clearing(path, who.name).status()
     == if @registered.has(who) { 200 } else { 404 }
   if not @registered.has(who) { return }
   ids = changes.flat_map(change => change.replaced?.ids else [])
@@ -373,7 +371,7 @@ fn Model.take_step(edit self, step: Step, second: Moment) {
     :release(file, timing) => @release(file, timing, second)
     :move_release(timing) => @move_release(timing, second)
     :cancel_release => if @last_release(true) is some(release) {
-      expect scenes.editor().delete("/releases/{release}").status() == 204
+      expect scenes.editor().delete(scenes.release_path(release)).status() == 204
       @changes.retain(change => change.release != release)
     }
     :put_part(file) => @put_part(file)
@@ -381,7 +379,7 @@ fn Model.take_step(edit self, step: Step, second: Moment) {
     :withdraw_both_forms =>
       @withdraw([w4_files, [:guide]], scenes.withdraw_forms(`{"form":"w9"},{"form":"w4"}`))
     :clear_release(who) => if @last_release(false) is some(release) {
-      @clear_at("/releases/{release}", @parts_of(release), who)
+      @clear_at(scenes.release_path(release), @parts_of(release), who)
     }
     :set_reuse(seconds) => {
       scenes.set_reuse("w4", seconds)
@@ -409,7 +407,7 @@ fn Model.compare(self) {
 
   for change in @changes { @compare_report(change.path(), [change]) }
   for release in Set.of(@changes.filter_map(change => change.release)) {
-    @compare_report("/releases/{release}", @parts_of(release))
+    @compare_report(scenes.release_path(release), @parts_of(release))
   }
 }
 

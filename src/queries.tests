@@ -1,6 +1,7 @@
 import server/scenarios { Reply, anonymous }
 import ./scenes {
-  add_draft, download, editor, post_release, publish, register_cache, set_reuse, with_server,
+  add_draft, download, editor, post_change, post_release, publish, register_cache, report_path,
+  set_reuse, with_server,
 }
 
 with scenarios
@@ -35,7 +36,7 @@ test "a query doesn't cancel a whole release" {
     for form in ["w4", "w9"] { set_reuse(form, 3600) }
     drafts: List<(Text, List<Text>)> =
       ["w4", "w9"].map(form => (copy form, [add_draft(form, "form.pdf", "draft")]))
-    path = "/releases/{post_release(drafts, `,"at":"2099-01-01T00:00:00Z"`).text_at("id")}"
+    path = report_path(post_release(drafts, `,"at":"2099-01-01T00:00:00Z"`))
     expect is_refused_for_query(editor().delete("{path}?form=w4"))
 
     release = editor().get(path)
@@ -50,7 +51,7 @@ test "every request to change something is refused whole if it has a query" {
     set_reuse("w4", 3600)
     _ = register_cache("east")
     later = `,"at":"2099-01-01T00:00:00Z"`
-    change = scenes.post_change("w4", [add_draft("w4", "a.pdf", "draft")], later)
+    change = post_change("w4", [add_draft("w4", "a.pdf", "draft")], later)
     release = post_release([("w4", [add_draft("w4", "b.pdf", "draft")])], later)
     names: List<Text> = ["w4", "east", change.text_at("id"), release.text_at("id")]
 

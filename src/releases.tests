@@ -3,8 +3,9 @@ import tasks
 import server/scenarios { Reply, move_clock, power_loss, start, wait }
 import ./reports { CacheToClear }
 import ./scenes {
-  add_draft, align_clock, download, editor, mark_release_cleared, max_age, now, post_release,
-  publish, register_cache, schedule_at, set_reuse, time_in, with_server, withdraw_forms,
+  add_draft, align_clock, download, editor, latest, mark_cleared, max_age, now, part_path,
+  post_clearing, post_release, publish, register_cache, release_path, report_path, schedule_at,
+  set_reuse, time_in, with_server, withdraw_forms,
 }
 
 with scenarios
@@ -39,14 +40,6 @@ fn drafts_for(forms: [Text]) -> List<(Text, List<Text>)> {
 
 fn release_at(forms: [Text], at: Moment) -> Reply {
   post_release(drafts_for(forms), ",\"at\":\"{at}\"")
-}
-
-fn path_of(release: Reply) -> Text { "/releases/{release.text_at("id")}" }
-fn latest(release: Reply) -> Reply { editor().get(path_of(release)) }
-
-// The path of the release's `number`th part, as a change of its form.
-fn part_path(release: Reply, number: Int) -> Text {
-  "/forms/{release.text_at("parts.{number}.form")}/changes/{release.text_at("parts.{number}.id")}"
 }
 
 fn forms_of(release: Reply) -> List<Text> {
@@ -134,7 +127,7 @@ test "a part counts toward its form's pending changes" {
 
     // A part that's moved or edited isn't counted twice.
     id = editor().get("/releases").text_at("releases.1.id")
-    moved = move_to(editor().get("/releases/{id}"), at + 1h)
+    moved = move_to(editor().get(release_path(id)), at + 1h)
     expect put_in(moved, "misc", [add_draft("misc", "form.pdf", "right")]).status() == 200
   })
 }
@@ -251,14 +244,14 @@ test "releases are listed newest first, a page at a time" {
 }
 
 fn move_to(release: Reply, at: Moment) -> Reply {
-  editor().patch(path_of(release), json.object().put("at", at).finish())
+  editor().patch(report_path(release), json.object().put("at", at).finish())
 }
 
 test "a release is moved and canceled as a whole" {
   with_server(() => {
     began = set_up()
     release = release_at(["misc", "help"], began + 600s)
-    expect refusal(mark_release_cleared(release, "east")) == (409, "too_early")
+    expect refusal(mark_cleared(release, "east")) == (409, "too_early")
     moved = move_to(release, began + 900s)
     expect moved.status() == 200 and time_in(moved, "at") == began + 900s
     expect moved.json_at("parts") == release.json_at("parts")
@@ -266,8 +259,8 @@ test "a release is moved and canceled as a whole" {
       expect time_in(editor().get(part_path(release, i)), "at") == began + 900s
     }
 
-    expect editor().delete(path_of(release)).status() == 204
-    for path in [path_of(release), part_path(release, 0), part_path(release, 1)] {
+    expect editor().delete(report_path(release)).status() == 204
+    for path in [report_path(release), part_path(release, 0), part_path(release, 1)] {
       expect editor().get(path).status() == 404
     }
 
@@ -276,9 +269,9 @@ test "a release is moved and canceled as a whole" {
     }
 
     expect max_age(download(misc)) == 3600
-    expect editor().delete(path_of(release)).status() == 404
+    expect editor().delete(report_path(release)).status() == 404
     expect move_to(release, began + 900s).status() == 404
-    expect mark_release_cleared(release, "east").status() == 404
+    expect mark_cleared(release, "east").status() == 404
   })
 }
 
@@ -289,12 +282,12 @@ test "a release that can't be moved stays as it was" {
     _ = schedule_at("misc", [add_draft("misc", "sheet.pdf", "other")], began + 600s)
     _ = schedule_at("misc", [add_draft("misc", "form.pdf", "other")], began + 7200s)
     before = latest(release).body
-    clash = editor().patch(path_of(release), `{}`)
+    clash = editor().patch(report_path(release), `{}`)
     expect refusal(clash) == (409, "same_time") and names(clash, "misc")
     expect refusal(move_to(release, now() - 1s)) == (400, "in_the_past")
     expect latest(release).body == before
 
-    expect editor().patch(path_of(release), `{"immediately":true}`).status() == 200
+    expect editor().patch(report_path(release), `{"immediately":true}`).status() == 200
     expect download(misc).body == "new" and download(sheet).body == "new"
   })
 }
@@ -310,7 +303,7 @@ test "it's too late to move, edit or cancel a release that's due, even if the cl
 
     for reply in [
       move_to(release, now() + 2h),
-      editor().delete(path_of(release)),
+      editor().delete(report_path(release)),
       put_in(release, "help", [add_draft("help", "sheet.pdf", "right")]),
       put_in(release, "nec", [add_draft("nec", "form.pdf", "new")]),
       take_out(release, "help"),
@@ -324,11 +317,12 @@ test "it's too late to move, edit or cancel a release that's due, even if the cl
 }
 
 fn put_in(release: Reply, form: Str, versions: List<Text>) -> Reply {
-  editor().put("{path_of(release)}/forms/{form}", json.object().put("versions", versions).finish())
+  editor()
+    .put("{report_path(release)}/forms/{form}", json.object().put("versions", versions).finish())
 }
 
 fn take_out(release: Reply, form: Str) -> Reply {
-  editor().delete("{path_of(release)}/forms/{form}")
+  editor().delete("{report_path(release)}/forms/{form}")
 }
 
 test "parts are corrected, added and taken out, and the time stays" {
@@ -375,7 +369,7 @@ test "a part may keep its own versions, and stays as it was if its new ones are 
     expect refusal(take_out(release, "misc")) == (409, "last_part")
     expect latest(release).body == grown.body and stage_of("misc", own) == "scheduled"
 
-    _ = editor().delete(path_of(release))
+    _ = editor().delete(report_path(release))
     expect put_in(release, "misc", [own]).status() == 404
     expect take_out(release, "misc").status() == 404
   })
@@ -391,14 +385,14 @@ test "clearing a release clears each of its parts, and nothing else" {
     expect time_in(release, "reaches_everyone_at") == began + 7200s
     expect listed_caches(release) == [listing("east", [sheet, misc], began + 7200s), west]
 
-    expect mark_release_cleared(release, "unknown").status() == 404
-    cleared = mark_release_cleared(release, "east")
+    expect mark_cleared(release, "unknown").status() == 404
+    cleared = mark_cleared(release, "east")
     expect cleared.status() == 200 and listed_caches(cleared) == [west]
     expect editor().get(part_path(release, 1)).json_at("caches_to_clear") == "[]"
-    nec_report = editor().get("/forms/nec/changes/{ordinary.text_at("id")}")
+    nec_report = editor().get(report_path(ordinary, "nec"))
     expect nec_report.text_at("caches_to_clear.0.name") == "east"
 
-    help_report = editor().post("{part_path(release, 0)}/clearings", `{"cache":"west"}`)
+    help_report = post_clearing(part_path(release, 0), "west")
     expect help_report.text_at("status") == "complete"
     expect listed_caches(latest(release)).is_empty()
     expect time_in(latest(release), "reaches_everyone_at") == began + 3600s
@@ -444,7 +438,7 @@ test "several forms are withdrawn together or not at all, with a warning of what
     expect part.text_at("release") == withdrawal.text_at("id")
     expect part.text_at("withdrawal_reason") == "A misprint"
     expect editor().get("/releases").text_at("releases.0.id") == withdrawal.text_at("id")
-    expect refusal(editor().delete(path_of(withdrawal))) == (409, "too_late")
+    expect refusal(editor().delete(report_path(withdrawal))) == (409, "too_late")
   })
 }
 

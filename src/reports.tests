@@ -1,8 +1,8 @@
 import json
 import server/scenarios { Reply, anonymous, move_clock, power_loss, start, wait }
 import ./scenes {
-  add_draft, align_clock, download, editor, now, mark_cleared, post_change, register_cache,
-  withdraw_files, publish, report, schedule_at, set_reuse, time_in, with_server,
+  add_draft, align_clock, download, editor, latest, mark_cleared, now, post_change, publish,
+  register_cache, report_path, schedule_at, set_reuse, time_in, with_server, withdraw_files,
 }
 
 with scenarios
@@ -28,9 +28,9 @@ test "a change that comes before a promise ends only reaches everyone once it ha
     power_loss()
     start([])
     wait(began + 99s - now())
-    expect report(change).text_at("status") == "old_copies_remain" and not is_declared_out(first)
+    expect latest(change).text_at("status") == "old_copies_remain" and not is_declared_out(first)
     wait(1s)
-    expect report(change).text_at("status") == "complete" and is_declared_out(first)
+    expect latest(change).text_at("status") == "complete" and is_declared_out(first)
   })
 }
 
@@ -79,7 +79,7 @@ test "a change with no time waits until no copy of the form or its sheet is left
     wait(50s)
     _ = download("w4/form.pdf")
     expect time_in(change, "at") == began + 100s
-    expect time_in(report(change), "reaches_everyone_at") == began + 100s
+    expect time_in(latest(change), "reaches_everyone_at") == began + 100s
   })
 }
 
@@ -165,8 +165,6 @@ fn schedule_files(files: [Text], at: Moment) -> Reply {
   schedule_at("w4", files.map(file => add_draft("w4", file, "next year's")), at)
 }
 
-fn path_of(change: Reply) -> Text { "/forms/w4/changes/{change.text_at("id")}" }
-
 // Serves a form and its sheet. Then schedules the form in two hours, and both in one.
 fn schedule_two() -> (Reply, Reply) {
   set_reuse("w4", 100)
@@ -182,8 +180,8 @@ test "a report lists the pending changes that will replace its files afterward, 
     expect lists_later(withdrawal, [both, form_only])
     expect withdrawal.json_at("later_changes.0.files") == `["form.pdf","sheet.pdf"]`
     expect withdrawal.text_at("status") == "complete"
-    expect lists_later(both, [form_only]) and lists_later(report(both), [form_only])
-    expect report(form_only).json_at("later_changes") == "[]"
+    expect lists_later(both, [form_only]) and lists_later(latest(both), [form_only])
+    expect latest(form_only).json_at("later_changes") == "[]"
   })
 }
 
@@ -194,13 +192,13 @@ test "the later changes follow a change that's moved or canceled" {
     expect lists_later(withdrawal, [both])
 
     at = now() + 3h
-    moved = editor().patch(path_of(both), json.object().put("at", at).finish())
-    expect time_in(report(withdrawal), "later_changes.0.at") == at
-    expect lists_later(report(withdrawal), [moved]) and lists_later(moved, [])
-    expect lists_later(report(form_only), [moved])
+    moved = editor().patch(report_path(both), json.object().put("at", at).finish())
+    expect time_in(latest(withdrawal), "later_changes.0.at") == at
+    expect lists_later(latest(withdrawal), [moved]) and lists_later(moved, [])
+    expect lists_later(latest(form_only), [moved])
 
-    expect editor().delete(path_of(both)).status() == 204
-    expect lists_later(report(withdrawal), [])
+    expect editor().delete(report_path(both)).status() == 204
+    expect lists_later(latest(withdrawal), [])
   })
 }
 
@@ -213,7 +211,7 @@ test "a withdrawal and its correction both warn of a pending change, until that 
     for reply in replies { expect lists_later(reply, [pending]) }
 
     wait(1h)
-    for reply in replies { expect lists_later(report(reply), []) }
+    for reply in replies { expect lists_later(latest(reply), []) }
     expect download("w4/form.pdf").body == "next year's"
   })
 }
@@ -226,7 +224,7 @@ test "later changes that tie go in the order of their ids, and another form's ar
     expect schedule_at("w9", [add_draft("w9", "form.pdf", "other")], at).status() == 201
     first = schedule_files(["sheet.pdf"], at + 1h)
     second = schedule_files(["form.pdf"], at)
-    moved = editor().patch(path_of(first), json.object().put("at", at).finish())
+    moved = editor().patch(report_path(first), json.object().put("at", at).finish())
     expect first.text_at("id") < second.text_at("id")
     expect lists_later(withdraw_files(), [moved, second])
   })
@@ -239,6 +237,6 @@ test "a withdrawal warns of a change that's scheduled for before it, after the c
     withdrawal = withdraw_files()
     move_clock(-2h)
     pending = schedule_files(["form.pdf"], time_in(withdrawal, "at") - 1h)
-    expect lists_later(report(withdrawal), [pending])
+    expect lists_later(latest(withdrawal), [pending])
   })
 }

@@ -70,8 +70,24 @@ pub fn time_in(reply: Reply, path: Str) -> Moment {
   time.parse(reply.text_at(path)) else panic("not a time")
 }
 
-// The latest report on a change to the form w4, given an earlier one.
-pub fn report(change: Reply) -> Reply { editor().get("/forms/w4/changes/{change.text_at("id")}") }
+pub fn change_path(form: Str, id: Str) -> Text { "/forms/{form}/changes/{id}" }
+pub fn release_path(id: Str) -> Text { "/releases/{id}" }
+
+pub fn is_about_release(reply: Reply) -> Bool { reply.body.contains(`"parts"`) }
+
+// The path of the release that a report is about, or else of its change to the form.
+pub fn report_path(reply: Reply, form: Str = "w4") -> Text {
+  id = reply.text_at("id")
+  if is_about_release(reply) { release_path(id) } else { change_path(form, id) }
+}
+
+// The path of the release's `number`th part, as a change of its form.
+pub fn part_path(release: Reply, number: Int) -> Text {
+  change_path(release.text_at("parts.{number}.form"), release.text_at("parts.{number}.id"))
+}
+
+// The latest report on a release, or on a change to the form w4, given an earlier one.
+pub fn latest(earlier: Reply) -> Reply { editor().get(report_path(earlier)) }
 
 // Withdraws these files of the form w4, or with none, all of them.
 pub fn withdraw_files(files: List<Text>? = none) -> Reply {
@@ -84,14 +100,12 @@ pub fn withdraw_forms(forms: Str) -> Reply {
   editor().post("/withdrawals", "\{\"reason\":\"A misprint\",\"forms\":[{forms}]}")
 }
 
-pub fn mark_cleared(change: Reply, cache: Str) -> Reply {
-  body = json.object().put("cache", cache).finish()
-  editor().post("/forms/w4/changes/{change.text_at("id")}/clearings", body)
+pub fn post_clearing(path: Str, cache: Str) -> Reply {
+  editor().post("{path}/clearings", json.object().put("cache", cache).finish())
 }
 
-pub fn mark_release_cleared(release: Reply, cache: Str) -> Reply {
-  body = json.object().put("cache", cache).finish()
-  editor().post("/releases/{release.text_at("id")}/clearings", body)
+pub fn mark_cleared(report: Reply, cache: Str) -> Reply {
+  post_clearing(report_path(report), cache)
 }
 
 // The seconds for which a reply lets its downloader reuse it, or none if it may not be kept.

@@ -1,7 +1,7 @@
 import server/scenarios { anonymous, wait }
 import ./state { Form }
 import ./scenes {
-  add_draft, align_clock, download, now, publish, report, schedule_at, set_reuse, time_in,
+  add_draft, align_clock, download, latest, now, publish, schedule_at, set_reuse, time_in,
   with_server, withdraw_files,
 }
 
@@ -31,7 +31,7 @@ test "a withdrawal stops a form and its sheet at once, and says how long old cop
     _ = publish("w4", "form.pdf", "right")
     expect download("w4/form.pdf", holder).body == "right"
     wait(51s)
-    expect report(withdrawal).text_at("status") == "complete"
+    expect latest(withdrawal).text_at("status") == "complete"
   })
 }
 

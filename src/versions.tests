@@ -1,5 +1,5 @@
 import server/scenarios { anonymous, power_loss, start }
-import ./scenes { editor, set_reuse, add_draft, with_server }
+import ./scenes { add_draft, editor, set_reuse, with_server }
 
 with scenarios
 
