@@ -1,8 +1,8 @@
 import json
-import server/scenarios { anonymous, kill, move_clock, start, wait }
+import server/scenarios { Reply, anonymous, kill, move_clock, start, wait }
 import ./scenes {
-  add_draft, align_clock, download, editor, latest, now, post_change, publish, report_path,
-  schedule_at, set_reuse, time_in, with_server,
+  add_draft, align_clock, change_body, download, editor, latest, now, publish, report_path,
+  reschedule, schedule_at, set_reuse, time_in, with_server,
 }
 
 with scenarios
@@ -56,7 +56,8 @@ test "a change needs drafts of different files, and a free time that hasn't pass
     expect schedule_at("w4", [first, second], at).status() == 400
     expect schedule_at("w4", [first, first], at).status() == 400
     expect schedule_at("w4", [first], now() - 1s).text_at("error") == "in_the_past"
-    expect post_change("w4", [first], ",\"at\":\"{at}\",\"immediately\":true").status() == 400
+    both_timings = change_body([first], :at(at)).put("immediately", true).finish()
+    expect editor().post("/forms/w4/changes", both_timings).status() == 400
 
     expect schedule_at("w4", [first], at).status() == 201
     expect schedule_at("w4", [first], at + 1s).text_at("error") == "not_a_draft"
@@ -87,13 +88,13 @@ test "a change that's moved earlier still accounts for the promises made before"
     path = report_path(change)
     _ = download("w4/form.pdf")
 
-    expect editor().patch(path, `{"at":"2020-01-01T00:00:00Z"}`).status() == 400
-    moved = editor().patch(path, json.object().put("at", began + 10s).finish())
+    expect reschedule(path, :at(now() - 1h)).status() == 400
+    moved = reschedule(path, :at(began + 10s))
     expect time_in(moved, "reaches_everyone_at") == began + 60s
     expect download("w4/form.pdf").header("cache-control").contains("max-age=10,")
 
     wait(11s)
-    expect editor().patch(path, `{}`).text_at("error") == "too_late"
+    expect reschedule(path, :when_copies_expire).text_at("error") == "too_late"
     expect editor().delete(path).text_at("error") == "too_late"
     expect download("w4/form.pdf").body == "new"
   })
@@ -114,12 +115,17 @@ test "a canceled change stops shortening periods, and its draft can be used agai
   })
 }
 
+// For a test of how a time may be spelled.
+fn schedule_at_text(draft: Text, at: Str) -> Reply {
+  editor().post("/forms/w4/changes", json.object().put("versions", [draft]).put("at", at).finish())
+}
+
 test "a change may be as far off as a date can be written" {
   with_server(() => {
     set_reuse("w4", 100)
     _ = publish("w4", "form.pdf", "old")
     draft = add_draft("w4", "form.pdf", "new")
-    change = post_change("w4", [draft], `,"at":"9999-12-31T23:59:59-23:00"`)
+    change = schedule_at_text(draft, "9999-12-31T23:59:59-23:00")
     kill()
     start([])
     expect latest(change).text_at("reaches_everyone_at") == "+010000-01-01T22:59:59.000Z"

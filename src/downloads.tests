@@ -5,7 +5,7 @@ import ./circulation { Stage }
 import ./state { Cache, Form }
 import ./scenes {
   add_draft, align_clock, change_path, download, editor, latest, mark_cleared, max_age, now,
-  post_change, post_clearing, post_release, publish, register_cache, remove_cache, report_path,
+  post_clearing, post_release, publish, register_cache, remove_cache, report_path, reschedule,
   schedule_at, set_reuse, time_in, with_server, withdraw_files,
 }
 
@@ -247,7 +247,7 @@ fn Plan.carry_out(self, start: Moment) {
     :keep => {}
     :cancel => { expect editor().delete(path).status() == 204 }
     :move(delay) => {
-      expect editor().patch(path, "\{\"at\":\"{delay.after(start)}\"}").status() == 200
+      expect reschedule(path, :at(delay.after(start))).status() == 200
     }
   }
 }
@@ -287,12 +287,7 @@ test "a cache's download is cut off just if its file's replacement is due, whoev
 
 // Schedules a replacement of one of w4's files, alone or as a release.
 fn schedule_draft(draft: Text, at: Moment, is_release: Bool) -> Reply {
-  timing = ",\"at\":\"{at}\""
-  if is_release {
-    post_release([("w4", [draft])], timing)
-  } else {
-    post_change("w4", [draft], timing)
-  }
+  if is_release { post_release([("w4", [draft])], :at(at)) } else { schedule_at("w4", [draft], at) }
 }
 
 // Each save now takes 2 s, and the form is replaced by "new" during the next download's. Returns

@@ -82,7 +82,7 @@ test "whatever fails, a form and its sheet change together, and an acknowledged 
     set_reuse("w4", 60)
     for file in ["form.pdf", "sheet.pdf"] { _ = publish("w4", file, "old") }
     drafts = ["form.pdf", "sheet.pdf"].map(file => add_draft("w4", file, "new"))
-    change = simulate(() => post_change("w4", drafts, `,"immediately":true`))
+    change = simulate(() => post_change("w4", drafts, :immediately))
     served = download("w4/form.pdf").body
     expect download("w4/sheet.pdf").body == served
     if change.end is :status(201) { expect served == "new" }

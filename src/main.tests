@@ -6,10 +6,13 @@ import server/scenarios { Reply, TestClient, anonymous }
 import server/two_worlds { Worlds }
 import ./scenes {
   add_draft, download, editor, mark_cleared, now, post_release, publish, register_cache,
-  remove_cache, report_path, schedule_at, set_reuse, with_server, withdraw_files, withdraw_forms,
+  remove_cache, report_path, reschedule, schedule_at, set_reuse, with_server, withdraw_files,
+  withdraw_forms,
 }
 
 with scenarios
+
+const a_year = 24h * 365
 
 // All editors share everything, so each "customer" is just another round of their work.
 fn set_up(name: Str) -> Customer {
@@ -22,11 +25,7 @@ fn set_up(name: Str) -> Customer {
   for i in 1..=2 {
     change = schedule_at("w4", [add_draft("w4", "{name}.pdf", "draft of {name}")], now() + 1h * i)
     path = report_path(change)
-    _ = if i == 1 {
-      editor().delete(path)
-    } else {
-      editor().patch(path, `{"at":"2028-01-01T00:00:00Z"}`)
-    }
+    _ = if i == 1 { editor().delete(path) } else { reschedule(path, :at(now() + a_year)) }
   }
 
   use_releases(name, edge)
@@ -41,8 +40,8 @@ fn use_releases(name: Str, edge: TestClient) {
   for i in 1..=2 {
     drafts: List<(Text, List<Text>)> =
       ["w4", "w9"].map(form => (copy form, [add_draft(form, "{name}-{i}.pdf", "draft of {name}")]))
-    path = report_path(post_release(drafts, `,"at":"2028-01-01T00:00:00Z"`))
-    _ = editor().patch(path, `{"at":"2029-01-01T00:00:00Z"}`)
+    path = report_path(post_release(drafts, :at(now() + a_year)))
+    _ = reschedule(path, :at(now() + a_year * 2))
     _ = editor().delete("{path}/forms/w9")
     _ = editor().put("{path}/forms/w9", json.object().put("versions", drafts[1].1).finish())
     if i == 1 { _ = editor().delete(path) }
@@ -50,7 +49,7 @@ fn use_releases(name: Str, edge: TestClient) {
 
   _ = download("w4/form.pdf", edge)
   _ = mark_cleared(withdraw_forms(`{"form":"w4"}`), edge.name)
-  _ = post_release([("w4", [add_draft("w4", "form.pdf", "released")])], `,"immediately":true`)
+  _ = post_release([("w4", [add_draft("w4", "form.pdf", "released")])], :immediately)
 }
 
 test "a guest is shown no draft, and a forged token signs nobody in" {

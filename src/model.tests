@@ -7,6 +7,7 @@ import runtime
 import sim
 import server/scenarios { Reply, TestClient, anonymous, power_loss, start, wait }
 import ./scenes
+import ./schedule { Timing }
 
 table File | form_name: Str {
   form     | "w4"
@@ -19,7 +20,16 @@ const w4_files: List<File> = [:form, :sheet]
 type Client = public | east | west
 type Seconds = Int where 0 <= it <= 12
 
-type Timing = after(Seconds) | immediately | when_copies_expire
+// A step is drawn before its second is known, so it can't hold a `Timing`'s moment.
+type Delay = after(Seconds) | immediately | when_copies_expire
+
+fn Delay.from(self, second: Moment) -> Timing {
+  match self {
+    :after(seconds) => :at(second + 1s * seconds)
+    :immediately => :immediately
+    :when_copies_expire => :when_copies_expire
+  }
+}
 
 type Step =
   | download(File, Client)
@@ -29,7 +39,7 @@ type Step =
   | schedule_both(Seconds)
   | schedule_untimed(File)
   | schedule_both_untimed
-  | move(Timing)
+  | move(Delay)
   | cancel
   | publish(File)
   | withdraw(File)
@@ -38,8 +48,8 @@ type Step =
   | clear_earlier(Client)
   | remove_cache(Client)
   | register_cache(Client)
-  | release(File, Timing)
-  | move_release(Timing)
+  | release(File, Delay)
+  | move_release(Delay)
   | cancel_release
   | put_part(File)
   | take_out(File)
@@ -149,19 +159,10 @@ fn Model.download(edit self, file: File, holder: Client, client: TestClient, sec
   @handed_out.push(held)
 }
 
-// The members of a request's body that ask for this timing.
-fn Timing.members(self, second: Moment) -> List<Text> {
-  match self {
-    :after(delay) => ["\"at\":\"{second + 1s * delay}\""]
-    :immediately => [`"immediately":true`]
-    :when_copies_expire => []
-  }
-}
-
 // When a change to these files would be due, or none if it would take effect at once.
-fn Model.due_at(self, files: [File], timing: Timing, second: Moment) -> Moment? {
+fn Model.due_at(self, files: [File], timing: Timing) -> Moment? {
   match timing {
-    :after(delay) => second + 1s * delay
+    :at(time) => time
     :immediately => none
     :when_copies_expire => @copies_of(@ids_of(files)).map(held => held.until).max()
   }
@@ -182,7 +183,7 @@ fn Model.add_changes(
   second: Moment,
 ) -> Bool {
   all_files = drafts.flat_map(new_ids => new_ids.keys())
-  due_at = @due_at(all_files, timing, second)
+  due_at = @due_at(all_files, timing)
   clashes = @clashes(all_files, due_at)
   expect reply.status() == if clashes { 409 } else { status }
   if clashes { return false }
@@ -213,8 +214,7 @@ fn Model.upload(edit self, files: [File]) -> Map<File, Text> {
 
 fn Model.schedule(edit self, files: [File], timing: Timing, second: Moment) {
   new_ids = @upload(files)
-  members = timing.members(second).map(member => ",{member}").join("")
-  reply = scenes.post_change(files[0].form_name, new_ids.values(), members)
+  reply = scenes.post_change(files[0].form_name, new_ids.values(), timing)
   _ = @add_changes(reply, 201, [new_ids], timing, second)
 }
 
@@ -222,20 +222,15 @@ fn Model.schedule(edit self, files: [File], timing: Timing, second: Moment) {
 fn Model.release(edit self, file: File, timing: Timing, second: Moment) {
   files = Set.of([file, File.guide]).keys()
   drafts = files.map(each => @upload([each]))
-  members = timing.members(second).map(member => ",{member}").join("")
   listed: List<(Text, List<Text>)> = drafts.map(ids => (copy ids.keys()[0].form_name, ids.values()))
-  _ = @add_changes(scenes.post_release(listed, members), 201, drafts, timing, second)
-}
-
-fn move_at(path: Str, timing: Timing, second: Moment) -> Reply {
-  scenes.editor().patch(path, "\{{timing.members(second).join(",")}}")
+  _ = @add_changes(scenes.post_release(listed, timing), 201, drafts, timing, second)
 }
 
 // Moves the pending change that's due last, of those that aren't in a release.
 fn Model.move(edit self, timing: Timing, second: Moment) {
   i = @changes.find_last_where(each => each.replaced is none and each.release is none) else return
   change = @changes.remove(i)
-  reply = move_at(change.path(), timing, second)
+  reply = scenes.reschedule(change.path(), timing)
   if not @add_changes(reply, 200, [change.new_ids], timing, second) { @changes.push(change) }
 }
 
@@ -255,7 +250,7 @@ fn Model.move_release(edit self, timing: Timing, second: Moment) {
   release = @last_release(true) else return
   parts = @parts_of(release)
   @changes.retain(change => change.release != release)
-  reply = move_at(scenes.release_path(release), timing, second)
+  reply = scenes.reschedule(scenes.release_path(release), timing)
   if @add_changes(reply, 200, parts.map(part => part.new_ids), timing, second) {
     expect @parts_of(release).map(part => part.id) == parts.map(part => part.id)
   } else {
@@ -349,11 +344,11 @@ fn Model.take_step(edit self, step: Step, second: Moment) {
     :download_all => for file in File.all {
       for who in [Client.east, :west] { @download(file, who, @clients[Int(who)], second) }
     }
-    :schedule(file, delay) => @schedule([file], :after(delay), second)
-    :schedule_both(delay) => @schedule(w4_files, :after(delay), second)
+    :schedule(file, seconds) => @schedule([file], :at(second + 1s * seconds), second)
+    :schedule_both(seconds) => @schedule(w4_files, :at(second + 1s * seconds), second)
     :schedule_untimed(file) => @schedule([file], :when_copies_expire, second)
     :schedule_both_untimed => @schedule(w4_files, :when_copies_expire, second)
-    :move(timing) => @move(timing, second)
+    :move(delay) => @move(delay.from(second), second)
     :cancel => if @changes.find_where(change => change.replaced is none and change.release is none)
         is some(i) {
       expect scenes.editor().delete(@changes.remove(i).path()).status() == 204
@@ -368,8 +363,8 @@ fn Model.take_step(edit self, step: Step, second: Moment) {
     :clear_earlier(who) => @clear(who, 1)
     :remove_cache(who) => @remove_cache(who)
     :register_cache(who) => @register_cache(who)
-    :release(file, timing) => @release(file, timing, second)
-    :move_release(timing) => @move_release(timing, second)
+    :release(file, delay) => @release(file, delay.from(second), second)
+    :move_release(delay) => @move_release(delay.from(second), second)
     :cancel_release => if @last_release(true) is some(release) {
       expect scenes.editor().delete(scenes.release_path(release)).status() == 204
       @changes.retain(change => change.release != release)

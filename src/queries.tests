@@ -1,6 +1,6 @@
 import server/scenarios { Reply, anonymous }
 import ./scenes {
-  add_draft, download, editor, post_change, post_release, publish, register_cache, report_path,
+  add_draft, download, editor, now, post_change, post_release, publish, register_cache, report_path,
   set_reuse, with_server,
 }
 
@@ -36,7 +36,7 @@ test "a query doesn't cancel a whole release" {
     for form in ["w4", "w9"] { set_reuse(form, 3600) }
     drafts: List<(Text, List<Text>)> =
       ["w4", "w9"].map(form => (copy form, [add_draft(form, "form.pdf", "draft")]))
-    path = report_path(post_release(drafts, `,"at":"2099-01-01T00:00:00Z"`))
+    path = report_path(post_release(drafts, :at(now() + 24h)))
     expect is_refused_for_query(editor().delete("{path}?form=w4"))
 
     release = editor().get(path)
@@ -50,9 +50,8 @@ test "every request to change something is refused whole if it has a query" {
   with_server(() => {
     set_reuse("w4", 3600)
     _ = register_cache("east")
-    later = `,"at":"2099-01-01T00:00:00Z"`
-    change = post_change("w4", [add_draft("w4", "a.pdf", "draft")], later)
-    release = post_release([("w4", [add_draft("w4", "b.pdf", "draft")])], later)
+    change = post_change("w4", [add_draft("w4", "a.pdf", "draft")], :at(now() + 24h))
+    release = post_release([("w4", [add_draft("w4", "b.pdf", "draft")])], :at(now() + 24h))
     names: List<Text> = ["w4", "east", change.text_at("id"), release.text_at("id")]
 
     before = all_listed()

@@ -4,8 +4,8 @@ import server/scenarios { Reply, move_clock, power_loss, start, wait }
 import ./reports { CacheToClear }
 import ./scenes {
   add_draft, align_clock, download, editor, latest, mark_cleared, max_age, now, part_path,
-  post_clearing, post_release, publish, register_cache, release_path, report_path, schedule_at,
-  set_reuse, time_in, with_server, withdraw_forms,
+  post_clearing, post_release, publish, register_cache, release_body, release_path, report_path,
+  reschedule, schedule_at, set_reuse, time_in, with_server, withdraw_forms,
 }
 
 with scenarios
@@ -38,9 +38,7 @@ fn drafts_for(forms: [Text]) -> List<(Text, List<Text>)> {
   forms.map(form => (form, [add_draft(form, file_of(form), "new")]))
 }
 
-fn release_at(forms: [Text], at: Moment) -> Reply {
-  post_release(drafts_for(forms), ",\"at\":\"{at}\"")
-}
+fn release_at(forms: [Text], at: Moment) -> Reply { post_release(drafts_for(forms), :at(at)) }
 
 fn forms_of(release: Reply) -> List<Text> {
   List.filled_by(Size(release.int_at("parts.size")), i => release.text_at("parts.{i}.form"))
@@ -60,7 +58,7 @@ fn wait_until_just_before(second: Moment) { wait(second - 200ms - now()) }
 test "a release with no time waits for the last copy of any of its files" {
   with_server(() => {
     began = set_up()
-    release = post_release(drafts_for(["misc", "help"]), "")
+    release = post_release(drafts_for(["misc", "help"]), :when_copies_expire)
     expect release.status() == 201 and release.text_at("status") == "scheduled"
     expect time_in(release, "at") == began + 7200s
     expect time_in(release, "reaches_everyone_at") == began + 7200s
@@ -83,18 +81,19 @@ test "a release is refused whole if one part is, and names that part's form" {
     at = set_up() + 600s
     _ = schedule_at("nec", [add_draft("nec", "form.pdf", "other")], at)
     drafts = drafts_for(["misc", "nec", "help"])
-    refused = post_release(drafts, ",\"at\":\"{at}\"")
+    refused = post_release(drafts, :at(at))
     expect refusal(refused) == (409, "same_time") and names(refused, "nec")
     for (form, versions) in drafts { expect stage_of(form, versions[0]) == "draft" }
     expect editor().get("/releases").json_at("releases") == "[]"
     expect max_age(download(misc)) == 3600
 
-    late = post_release(drafts, ",\"at\":\"{now() - 1s}\"")
+    late = post_release(drafts, :at(now() - 1s))
     expect refusal(late) == (400, "in_the_past") and names(late, "misc")
-    expect post_release(drafts, ",\"at\":\"{at}\",\"immediately\":true").status() == 400
-    expect post_release([], "").status() == 400
+    both_timings = release_body(drafts, :at(at)).put("immediately", true).finish()
+    expect editor().post("/releases", both_timings).status() == 400
+    expect post_release([], :when_copies_expire).status() == 400
     expect release_at(["misc", "help", "misc"], at).status() == 400
-    empty = post_release([drafts[0], ("help", [])], "")
+    empty = post_release([drafts[0], ("help", [])], :when_copies_expire)
     expect empty.status() == 400 and names(empty, "help")
     expect editor().get("/releases/unknown").status() == 404
   })
@@ -106,10 +105,10 @@ test "the first part that's refused is named, even if that depends on a later pa
     _ = schedule_at("misc", [add_draft("misc", "form.pdf", "other")], began + 7200s)
     longest = "x".repeat(100)
     unknown: List<(Text, List<Text>)> = [(longest, ["unknown"])]
-    clash = post_release(drafts_for(["misc"]) + unknown + drafts_for(["help"]), "")
+    clash = post_release(drafts_for(["misc"]) + unknown + drafts_for(["help"]), :when_copies_expire)
     expect refusal(clash) == (409, "same_time") and names(clash, "misc")
 
-    missing = post_release(unknown + drafts_for(["misc", "help"]), "")
+    missing = post_release(unknown + drafts_for(["misc", "help"]), :when_copies_expire)
     expect refusal(missing) == (404, "not_found") and names(missing, longest)
   })
 }
@@ -127,7 +126,7 @@ test "a part counts toward its form's pending changes" {
 
     // A part that's moved or edited isn't counted twice.
     id = editor().get("/releases").text_at("releases.1.id")
-    moved = move_to(editor().get(release_path(id)), at + 1h)
+    moved = reschedule(release_path(id), :at(at + 1h))
     expect put_in(moved, "misc", [add_draft("misc", "form.pdf", "right")]).status() == 200
   })
 }
@@ -152,7 +151,7 @@ test "a part can't be moved or canceled through its form's route" {
   with_server(() => {
     path = part_path(release_at(["misc", "help"], set_up() + 600s), 1)
     wait(each(0s, 1h))
-    for reply in [editor().patch(path, `{"immediately":true}`), editor().delete(path)] {
+    for reply in [reschedule(path, :immediately), editor().delete(path)] {
       expect refusal(reply) == (409, "in_release")
     }
   })
@@ -167,7 +166,7 @@ fn listing(name: Str, files: [Str], valid_until: Moment) -> CacheToClear {
   CacheToClear { name, how_to_clear: "Purge {name}", paths, valid_until }
 }
 
-fn release_now(forms: [Text]) -> Reply { post_release(drafts_for(forms), `,"immediately":true`) }
+fn release_now(forms: [Text]) -> Reply { post_release(drafts_for(forms), :immediately) }
 
 test "a release lists each cache once, with its paths sorted and its last promise" {
   with_server(() => {
@@ -206,7 +205,7 @@ test "a release's later changes go by time, form and id" {
     ].map(((form, file, time)) => schedule_at(form, [add_draft(form, file, "later")], time))
 
     misc_drafts = ["form.pdf", "sheet.pdf"].map(file => add_draft("misc", file, "new"))
-    release = post_release([("misc", misc_drafts)] + drafts_for(["help"]), `,"immediately":true`)
+    release = post_release([("misc", misc_drafts)] + drafts_for(["help"]), :immediately)
     expect release.int_at("later_changes.size") == 4
     for i, (form, number) in [("misc", 1), ("misc", 2), ("help", 3), ("misc", 0)] {
       expect release.text_at("later_changes.{i}.form") == form
@@ -243,16 +242,12 @@ test "releases are listed newest first, a page at a time" {
   })
 }
 
-fn move_to(release: Reply, at: Moment) -> Reply {
-  editor().patch(report_path(release), json.object().put("at", at).finish())
-}
-
 test "a release is moved and canceled as a whole" {
   with_server(() => {
     began = set_up()
     release = release_at(["misc", "help"], began + 600s)
     expect refusal(mark_cleared(release, "east")) == (409, "too_early")
-    moved = move_to(release, began + 900s)
+    moved = reschedule(report_path(release), :at(began + 900s))
     expect moved.status() == 200 and time_in(moved, "at") == began + 900s
     expect moved.json_at("parts") == release.json_at("parts")
     for i in 0..2 {
@@ -270,7 +265,7 @@ test "a release is moved and canceled as a whole" {
 
     expect max_age(download(misc)) == 3600
     expect editor().delete(report_path(release)).status() == 404
-    expect move_to(release, began + 900s).status() == 404
+    expect reschedule(report_path(release), :at(began + 900s)).status() == 404
     expect mark_cleared(release, "east").status() == 404
   })
 }
@@ -282,12 +277,12 @@ test "a release that can't be moved stays as it was" {
     _ = schedule_at("misc", [add_draft("misc", "sheet.pdf", "other")], began + 600s)
     _ = schedule_at("misc", [add_draft("misc", "form.pdf", "other")], began + 7200s)
     before = latest(release).body
-    clash = editor().patch(report_path(release), `{}`)
+    clash = reschedule(report_path(release), :when_copies_expire)
     expect refusal(clash) == (409, "same_time") and names(clash, "misc")
-    expect refusal(move_to(release, now() - 1s)) == (400, "in_the_past")
+    expect refusal(reschedule(report_path(release), :at(now() - 1s))) == (400, "in_the_past")
     expect latest(release).body == before
 
-    expect editor().patch(report_path(release), `{"immediately":true}`).status() == 200
+    expect reschedule(report_path(release), :immediately).status() == 200
     expect download(misc).body == "new" and download(sheet).body == "new"
   })
 }
@@ -302,7 +297,7 @@ test "it's too late to move, edit or cancel a release that's due, even if the cl
     }
 
     for reply in [
-      move_to(release, now() + 2h),
+      reschedule(report_path(release), :at(now() + 2h)),
       editor().delete(report_path(release)),
       put_in(release, "help", [add_draft("help", "sheet.pdf", "right")]),
       put_in(release, "nec", [add_draft("nec", "form.pdf", "new")]),
@@ -463,7 +458,7 @@ test "whatever fails, a release's forms change together, and an acknowledged rel
   with_server(() => {
     at = set_up() + 24h
     drafts = drafts_for(all_forms)
-    release = simulate(() => post_release(drafts, ",\"at\":\"{at}\""))
+    release = simulate(() => post_release(drafts, :at(at)))
     power_loss()
     wait(48h)
     start([])
@@ -496,7 +491,7 @@ test "a part that's added while its release is moved gets the new time, and coun
     (moved, grown, reply) = simulate(
       only: [],
       () => tasks.all(
-        () => move_to(release, began + 900s),
+        () => reschedule(report_path(release), :at(began + 900s)),
         () => put_in(release, "nec", [draft]),
         () => download(nec),
       ),

@@ -2,7 +2,8 @@ import json
 import server/scenarios { Reply, anonymous, move_clock, power_loss, start, wait }
 import ./scenes {
   add_draft, align_clock, download, editor, latest, mark_cleared, now, post_change, publish,
-  register_cache, report_path, schedule_at, set_reuse, time_in, with_server, withdraw_files,
+  register_cache, report_path, reschedule, schedule_at, set_reuse, time_in, with_server,
+  withdraw_files,
 }
 
 with scenarios
@@ -74,8 +75,11 @@ test "a change with no time waits until no copy of the form or its sheet is left
     began = align_clock()
     _ = download("w4/sheet.pdf")
 
-    change =
-      post_change("w4", ["form.pdf", "sheet.pdf"].map(file => add_draft("w4", file, "new")), "")
+    change = post_change(
+      "w4",
+      ["form.pdf", "sheet.pdf"].map(file => add_draft("w4", file, "new")),
+      :when_copies_expire,
+    )
     wait(50s)
     _ = download("w4/form.pdf")
     expect time_in(change, "at") == began + 100s
@@ -192,7 +196,7 @@ test "the later changes follow a change that's moved or canceled" {
     expect lists_later(withdrawal, [both])
 
     at = now() + 3h
-    moved = editor().patch(report_path(both), json.object().put("at", at).finish())
+    moved = reschedule(report_path(both), :at(at))
     expect time_in(latest(withdrawal), "later_changes.0.at") == at
     expect lists_later(latest(withdrawal), [moved]) and lists_later(moved, [])
     expect lists_later(latest(form_only), [moved])
@@ -224,7 +228,7 @@ test "later changes that tie go in the order of their ids, and another form's ar
     expect schedule_at("w9", [add_draft("w9", "form.pdf", "other")], at).status() == 201
     first = schedule_files(["sheet.pdf"], at + 1h)
     second = schedule_files(["form.pdf"], at)
-    moved = editor().patch(report_path(first), json.object().put("at", at).finish())
+    moved = reschedule(report_path(first), :at(at))
     expect first.text_at("id") < second.text_at("id")
     expect lists_later(withdraw_files(), [moved, second])
   })

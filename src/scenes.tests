@@ -1,8 +1,9 @@
 // What the scenario tests share. They run the real server on a simulated network, disk and clock.
-import json
+import json { Json }
 import time
 import server/scenarios { Reply, TestClient, anonymous, as_user, checkpoint, wait }
 import ./main
+import ./schedule { Timing }
 
 pub fn with_server(scene: fn()) {
   tokens = "EDITOR_TOKENS=ann:token-of-the-editor-ann,bo:token-of-the-editor-bo"
@@ -24,24 +25,46 @@ pub fn add_draft(form: Str, file: Str, content: Str) -> Text {
 
 pub fn now() -> Moment { Clock.now().round_down(1ms) }
 
-// `timing` is any further members of the body, each after a comma.
-pub fn post_change(form: Str, drafts: [Text], timing: Str) -> Reply {
-  editor().post("/forms/{form}/changes", "\{\"versions\":{json.encode(copy drafts)}{timing}}")
+// The start of a request's body, which asks for this timing.
+fn timed_body(timing: Timing) -> json.Writer {
+  match timing {
+    :at(time) => json.object().put("at", time)
+    :immediately => json.object().put("immediately", true)
+    :when_copies_expire => json.object()
+  }
+}
+
+pub fn change_body(drafts: [Text], timing: Timing) -> json.Writer {
+  timed_body(timing).put("versions", copy drafts)
+}
+
+pub fn post_change(form: Str, drafts: [Text], timing: Timing) -> Reply {
+  editor().post("/forms/{form}/changes", change_body(drafts, timing).finish())
 }
 
 pub fn schedule_at(form: Str, drafts: [Text], at: Moment) -> Reply {
-  post_change(form, drafts, ",\"at\":\"{at}\"")
+  post_change(form, drafts, :at(at))
 }
 
-// Schedules each form's drafts as one release. `timing` is as for `post_change`.
-pub fn post_release(drafts: [(Text, List<Text>)], timing: Str) -> Reply {
-  forms = drafts.map(((form, ids)) => json.object().put("form", form).put("versions", ids).finish())
-  editor().post("/releases", "\{\"forms\":[{forms.join(",")}]{timing}}")
+data FormDrafts is Json { form: Text, versions: List<Text> }
+
+// `drafts` has each form's name and its versions.
+pub fn release_body(drafts: [(Text, List<Text>)], timing: Timing) -> json.Writer {
+  timed_body(timing).put("forms", drafts.map(((form, versions)) => FormDrafts { form, versions }))
+}
+
+pub fn post_release(drafts: [(Text, List<Text>)], timing: Timing) -> Reply {
+  editor().post("/releases", release_body(drafts, timing).finish())
+}
+
+// Moves the change or the release that has this path.
+pub fn reschedule(path: Str, timing: Timing) -> Reply {
+  editor().patch(path, timed_body(timing).finish())
 }
 
 // Uploads a version, and has it served at once.
 pub fn publish(form: Str, file: Str, content: Str) -> Reply {
-  reply = post_change(form, [add_draft(form, file, content)], `,"immediately":true`)
+  reply = post_change(form, [add_draft(form, file, content)], :immediately)
   expect reply.status() == 201
   reply
 }
