@@ -1,7 +1,7 @@
 import server/scenarios { Reply, TestClient, anonymous, count_writes_containing, kill, start, wait }
 import ./scenes {
   add_draft, align_clock, download, editor, latest, mark_cleared, max_age, now, part_path,
-  post_clearing, publish, register_cache, remove_cache, schedule_at, set_reuse, time_in,
+  post_clearing, publish_old, register_cache, remove_cache, schedule_at, set_reuse, time_in,
   with_server, withdraw_files, withdraw_forms,
 }
 
@@ -25,8 +25,7 @@ test "a cache is registered once, and its key is never stored or shown again" {
 
 test "caches are listed by name, whatever order they were registered in, and show no id" {
   with_server(() => {
-    set_reuse("w4", 60)
-    _ = publish("w4", "form.pdf", "old")
+    _ = publish_old(60)
     for name in ["west", "east"] { _ = download("w4/form.pdf", register_cache(name)) }
 
     expect editor().get("/caches").text_at("caches.0.name") == "east"
@@ -37,8 +36,7 @@ test "caches are listed by name, whatever order they were registered in, and sho
 // The form w4 serves form.pdf for an hour at a time. The scene is given the caches east and west.
 fn with_two_caches(scene: fn(TestClient, TestClient)) {
   with_server(() => {
-    set_reuse("w4", 3600)
-    _ = publish("w4", "form.pdf", "old")
+    _ = publish_old(3600)
     scene(register_cache("east"), register_cache("west"))
   })
 }

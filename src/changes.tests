@@ -1,16 +1,15 @@
 import json
 import server/scenarios { Reply, anonymous, kill, move_clock, start, wait }
 import ./scenes {
-  add_draft, align_clock, change_body, download, editor, latest, now, publish, report_path,
-  reschedule, schedule_at, set_reuse, time_in, with_server,
+  add_draft, align_clock, change_body, download, editor, latest, now, publish, publish_old,
+  report_path, reschedule, schedule_at, set_reuse, time_in, with_server,
 }
 
 with scenarios
 
 test "a form and its sheet change at the scheduled moment, even if the server was down" {
   with_server(() => {
-    set_reuse("w4", 60)
-    _ = publish("w4", "form.pdf", "old form")
+    _ = publish_old(60, "old form")
     drafts = [add_draft("w4", "form.pdf", "new form"), add_draft("w4", "sheet.pdf", "new sheet")]
     expect schedule_at("w4", drafts, now() + 10s).status() == 201
 
@@ -68,8 +67,7 @@ test "a change needs drafts of different files, and a free time that hasn't pass
 
 test "a resumed download never joins two versions" {
   with_server(() => {
-    set_reuse("w4", 60)
-    _ = publish("w4", "form.pdf", "old form")
+    _ = publish_old(60, "old form")
     ranged = anonymous().with_header("range", "bytes=4-")
     resuming = ranged.with_header("if-range", download("w4/form.pdf").header("etag"))
     expect download("w4/form.pdf", resuming).body == "form"
@@ -81,8 +79,7 @@ test "a resumed download never joins two versions" {
 
 test "a change that's moved earlier still accounts for the promises made before" {
   with_server(() => {
-    set_reuse("w4", 100)
-    _ = publish("w4", "form.pdf", "old")
+    _ = publish_old(100)
     began = align_clock()
     change = schedule_at("w4", [add_draft("w4", "form.pdf", "new")], began + 60s)
     path = report_path(change)
@@ -102,8 +99,7 @@ test "a change that's moved earlier still accounts for the promises made before"
 
 test "a canceled change stops shortening periods, and its draft can be used again" {
   with_server(() => {
-    set_reuse("w4", 100)
-    _ = publish("w4", "form.pdf", "old")
+    _ = publish_old(100)
     draft = add_draft("w4", "form.pdf", "new")
     change = schedule_at("w4", [draft], now() + 10s)
     expect editor().delete(report_path(change)).status() == 204
@@ -122,8 +118,7 @@ fn schedule_at_text(draft: Text, at: Str) -> Reply {
 
 test "a change may be as far off as a date can be written" {
   with_server(() => {
-    set_reuse("w4", 100)
-    _ = publish("w4", "form.pdf", "old")
+    _ = publish_old(100)
     draft = add_draft("w4", "form.pdf", "new")
     change = schedule_at_text(draft, "9999-12-31T23:59:59-23:00")
     kill()

@@ -1,13 +1,12 @@
 import server/scenarios { anonymous }
-import ./scenes { download, publish, set_reuse, with_server }
+import ./scenes { download, publish_old, with_server }
 
 with scenarios
 
 test "any range is sent exactly, within a chunk or across several" {
   with_server(() => {
     content = List.filled_by(25_000, i => i.zero_pad(6)).join("")
-    set_reuse("w4", 60)
-    _ = publish("w4", "form.pdf", content)
+    _ = publish_old(60, content)
     whole = download("w4/form.pdf")
     expect whole.body == content
 

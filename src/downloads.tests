@@ -2,11 +2,11 @@ import runtime
 import tasks
 import server/scenarios { Reply, TestClient, anonymous, set_disk_fault, wait, write }
 import ./circulation { Stage }
-import ./state { Cache, Form }
+import ./state { blank_version, Cache, Form }
 import ./scenes {
   add_draft, align_clock, change_path, download, editor, latest, mark_cleared, max_age, now,
-  post_clearing, post_release, publish, register_cache, remove_cache, report_path, reschedule,
-  schedule_at, set_reuse, time_in, with_server, withdraw_files,
+  post_clearing, post_release, publish, publish_old, register_cache, remove_cache, report_path,
+  reschedule, schedule_at, set_reuse, time_in, with_server, withdraw_files,
 }
 
 with scenarios
@@ -36,8 +36,7 @@ test "as a change approaches, a form's period shortens, and so does its sheet's"
 
 test "an unchanged copy is confirmed for the shortened period, and an old one isn't confirmed" {
   with_server(() => {
-    set_reuse("w4", 60)
-    _ = publish("w4", "form.pdf", "same")
+    _ = publish_old(60, "same")
     holder = anonymous().with_header("if-none-match", download("w4/form.pdf").header("etag"))
     expect schedule_at("w4", [add_draft("w4", "form.pdf", "same")], now() + 20_500ms).status()
       == 201
@@ -52,8 +51,7 @@ test "an unchanged copy is confirmed for the shortened period, and an old one is
 
 test "a registered cache may reuse a copy at the file's own path, and those behind it may not" {
   with_server(() => {
-    set_reuse("w4", 60)
-    _ = publish("w4", "form.pdf", "old")
+    _ = publish_old(60)
     edge = register_cache("edge")
     reply = download("w4/form.pdf", edge)
     expect reply.header("cdn-cache-control") == reusable(60)
@@ -95,8 +93,7 @@ type Interruption = replacement | clearing | withdrawal
 
 test "a slow download only outlasts a replacement or a clearing if it isn't a registered cache's" {
   with_server(() => {
-    set_reuse("w4", 60)
-    _ = publish("w4", "form.pdf", large_content())
+    _ = publish_old(60, large_content())
     edge = register_cache("edge")
     is_cache = each(false, true)
     begin_slow_download("w4/form.pdf", if is_cache { edge } else { anonymous() })
@@ -115,8 +112,7 @@ test "a slow download only outlasts a replacement or a clearing if it isn't a re
 
 test "a withdrawal cuts off a download of a version that had already been replaced" {
   with_server(() => {
-    set_reuse("w4", 60)
-    _ = publish("w4", "form.pdf", large_content())
+    _ = publish_old(60, large_content())
     begin_slow_download("w4/form.pdf", anonymous())
     _ = publish("w4", "form.pdf", "wrong too")
     expect withdraw_files().status() == 201
@@ -126,8 +122,7 @@ test "a withdrawal cuts off a download of a version that had already been replac
 
 test "a cache that's been listed for clearing isn't refilled before that's recorded" {
   with_server(() => {
-    set_reuse("w4", 60)
-    _ = publish("w4", "form.pdf", large_content())
+    _ = publish_old(60, large_content())
     begin_slow_download("w4/form.pdf", register_cache("edge"))
     change = publish("w4", "form.pdf", "new")
     expect change.text_at("caches_to_clear.0.name") == "edge"
@@ -141,8 +136,7 @@ test "a cache that's been listed for clearing isn't refilled before that's recor
 
 test "a cache whose promise has run out isn't refilled after a clearing" {
   with_server(() => {
-    set_reuse("w4", 1)
-    _ = publish("w4", "form.pdf", large_content())
+    _ = publish_old(1, large_content())
     begin_slow_download("w4/form.pdf", register_cache("edge"))
     wait(2s)
     expect mark_cleared(publish("w4", "form.pdf", "new"), "edge").status() == 200
@@ -152,8 +146,7 @@ test "a cache whose promise has run out isn't refilled after a clearing" {
 
 test "a cache isn't refilled after a scheduled replacement that nobody has asked about" {
   with_server(() => {
-    set_reuse("w4", 3600)
-    _ = publish("w4", "form.pdf", large_content())
+    _ = publish_old(3600, large_content())
     east = register_cache("east")
     second = align_clock()
     begin_slow_download("w4/form.pdf", east)
@@ -266,9 +259,8 @@ test "a cache's download is cut off just if its file's replacement is due, whoev
   set_time_limit(2m)
   downloader = each(Downloader.all)
   with_server(() => {
-    set_reuse("w4", 3600)
+    _ = (publish_old(3600, large_content()), publish("w4", "sheet.pdf", "old"))
     edge = register_cache("edge")
-    _ = (publish("w4", "form.pdf", large_content()), publish("w4", "sheet.pdf", "old"))
 
     // No two changes may replace a file at the same moment.
     start = now()
@@ -301,15 +293,12 @@ fn replace_during_next_save(is_release: Bool = false) -> (Text, Text) {
   ("\"{draft}\"", path)
 }
 
-// Has w4 serve "old", and returns that version's ETag.
-fn publish_old() -> Text {
-  set_reuse("w4", 3600)
-  "\"{publish("w4", "form.pdf", "old").text_at("new_versions.0")}\""
-}
+// The ETag of the version that a change published.
+fn tag_of(change: Reply) -> Text { "\"{change.text_at("new_versions.0")}\"" }
 
 test "a cache that asks just as the file is replaced gets the new version, and a saved period" {
   with_server(() => {
-    old_tag = publish_old()
+    old_tag = tag_of(publish_old(3600))
     east = register_cache("east")
     resuming = east.with_header("range", "bytes=1-").with_header("if-range", old_tag)
     (new_tag, replacement) = replace_during_next_save(is_release: each(false, true))
@@ -328,7 +317,7 @@ test "a cache that asks just as the file is replaced gets the new version, and a
 
 test "a cache's copy isn't confirmed once it's been replaced, and the promise about it stands" {
   with_server(() => {
-    old_tag = publish_old()
+    old_tag = tag_of(publish_old(3600))
     holder = register_cache("east").with_header("if-none-match", old_tag)
     (new_tag, replacement) = replace_during_next_save()
     reply = download("w4/form.pdf", holder)
@@ -342,7 +331,7 @@ test "a cache's copy isn't confirmed once it's been replaced, and the promise ab
 
 test "a download that starts over is refused if its file or its cache has gone meanwhile" {
   with_server(() => {
-    _ = publish_old()
+    _ = publish_old(3600)
     east = register_cache("east")
     _ = replace_during_next_save()
     is_removal = each(false, true)
@@ -365,7 +354,7 @@ test "a download that starts over is refused if its file or its cache has gone m
 
 test "anyone else who asks just as the file is replaced gets the old version, for no time" {
   with_server(() => {
-    _ = publish_old()
+    _ = publish_old(3600)
     _ = replace_during_next_save()
     reply = download("w4/form.pdf")
     expect reply.status() == 200 and reply.body == "old"
@@ -409,9 +398,8 @@ test "a cache gets what it would if it asked afterward, whatever is replaced whi
 ) {
   set_time_limit(2m)
   with_server(() => {
-    set_reuse("w4", 3600)
+    old_id = publish_old(3600, "x".repeat(70_000)).text_at("new_versions.0")
     east = register_cache("east")
-    old_id = publish("w4", "form.pdf", "x".repeat(70_000)).text_at("new_versions.0")
     drafts =
       List.filled_by(replacements.size, i => add_draft("w4", "form.pdf", "{i}".repeat(70_000)))
     tag = "\"{if has_old_tag { old_id } else { drafts[drafts.size - 1] }}\""
@@ -443,7 +431,7 @@ test "a cache gets what it would if it asked afterward, whatever is replaced whi
 
 test "a version keeps one promise for many removed caches, and loses none of their time" {
   var state = State {}
-  var version = Version { file: "form.pdf", media_type: "", size: 0, sha256: [0; 32] }
+  var version = blank_version()
   for stage in [Stage.scheduled, :current] { version.circulation.move_to(stage) }
   state.forms.put("w4", Form { reuse_seconds: 0 })
   state.versions.put(("w4", "1"), version)

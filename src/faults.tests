@@ -6,8 +6,8 @@ import server/scenarios {
 }
 import ./scenes {
   add_draft, align_clock, download, editor, latest, mark_cleared, max_age, now, post_change,
-  publish, register_cache, remove_cache, schedule_at, set_reuse, time_in, with_server,
-  withdraw_files,
+  publish_old, publish_old_with_sheet, register_cache, remove_cache, schedule_at, time_in,
+  with_server, withdraw_files,
 }
 
 with scenarios
@@ -23,8 +23,7 @@ fn kept_until(client: TestClient) -> Moment? {
 test "whatever fails, each period that a downloader was told of is remembered" {
   set_time_limit(2m)
   with_server(() => {
-    set_reuse("w4", 36_000)
-    _ = publish("w4", "form.pdf", "old")
+    _ = publish_old(36_000)
     edge = register_cache("edge")
     clients = [anonymous(), anonymous(), edge]
 
@@ -46,8 +45,7 @@ test "whatever fails, each period that a downloader was told of is remembered" {
 
 test "a download that races a new change either stops at it or is counted in its report" {
   with_server(() => {
-    set_reuse("w4", 3600)
-    _ = publish("w4", "form.pdf", "old")
+    _ = publish_old(3600)
     draft = add_draft("w4", "form.pdf", "new")
     began = align_clock()
     (change, reply) = simulate(only: [], () => {
@@ -62,8 +60,7 @@ test "a download that races a new change either stops at it or is counted in its
 
 test "a download that races a withdrawal is either refused or counted in its report" {
   with_server(() => {
-    set_reuse("w4", 3600)
-    _ = publish("w4", "form.pdf", "wrong")
+    _ = publish_old(3600, "wrong")
     edge = register_cache("edge")
     (withdrawal, reply) = simulate(
       only: [],
@@ -79,8 +76,7 @@ test "a download that races a withdrawal is either refused or counted in its rep
 
 test "whatever fails, a form and its sheet change together, and an acknowledged change is kept" {
   with_server(() => {
-    set_reuse("w4", 60)
-    for file in ["form.pdf", "sheet.pdf"] { _ = publish("w4", file, "old") }
+    publish_old_with_sheet(60)
     drafts = ["form.pdf", "sheet.pdf"].map(file => add_draft("w4", file, "new"))
     change = simulate(() => post_change("w4", drafts, :immediately))
     served = download("w4/form.pdf").body
@@ -91,8 +87,7 @@ test "whatever fails, a form and its sheet change together, and an acknowledged 
 
 test "with a full disk, the right version is still sent, and nobody may keep it" {
   with_server(() => {
-    set_reuse("w4", 60)
-    _ = publish("w4", "form.pdf", "old")
+    _ = publish_old(60)
     _ = schedule_at("w4", [add_draft("w4", "form.pdf", "new")], now() + 10s)
     set_disk_fault(:full)
     for content in ["old", "new"] {
@@ -106,8 +101,7 @@ test "with a full disk, the right version is still sent, and nobody may keep it"
 
 // Has a cache fetch the form, and schedules its replacement for 10 s later.
 fn schedule_replacement() -> scenarios.Reply {
-  set_reuse("w4", 3600)
-  _ = publish("w4", "form.pdf", "old")
+  _ = publish_old(3600)
   _ = download("w4/form.pdf", register_cache("edge"))
   schedule_at("w4", [add_draft("w4", "form.pdf", "new")], now() + 10s)
 }
@@ -166,8 +160,7 @@ test "downloads that race to a change that's due all get the new version, and a 
 
 test "whatever fails, a withdrawal that seems to have worked has been saved" {
   with_server(() => {
-    set_reuse("w4", 60)
-    _ = publish("w4", "form.pdf", "wrong")
+    _ = publish_old(60, "wrong")
     withdrawal = simulate(() => withdraw_files())
     power_loss()
     start([])
@@ -177,8 +170,7 @@ test "whatever fails, a withdrawal that seems to have worked has been saved" {
 
 test "with a full disk, a withdrawal is refused, and works once there's room" {
   with_server(() => {
-    set_reuse("w4", 60)
-    _ = publish("w4", "form.pdf", "wrong")
+    _ = publish_old(60, "wrong")
     set_disk_fault(:full)
     expect withdraw_files().status() == 507 and download("w4/form.pdf").body == "wrong"
     set_disk_fault(:ok)
@@ -188,8 +180,7 @@ test "with a full disk, a withdrawal is refused, and works once there's room" {
 
 test "whatever fails, a cache whose removal seems to have worked is gone, and no other is" {
   with_server(() => {
-    set_reuse("w4", 60)
-    _ = publish("w4", "form.pdf", "old")
+    _ = publish_old(60)
     (east, west) = (register_cache("east"), register_cache("west"))
     removal = simulate(() => remove_cache("east"))
     power_loss()
@@ -204,8 +195,7 @@ test "whatever fails, a cache whose removal seems to have worked is gone, and no
 
 test "a download that races its cache's removal is refused, or counted and never a new cache's" {
   with_server(() => {
-    set_reuse("w4", 3600)
-    _ = publish("w4", "form.pdf", "old")
+    _ = publish_old(3600)
     edge = register_cache("edge")
     (removal, until) = simulate(only: [], () => {
       tasks.all(
@@ -232,8 +222,7 @@ test "of two editors who remove one cache at once, one is told that it's gone" {
 
 test "the time that saving a promise takes comes off its period" {
   with_server(() => {
-    set_reuse("w4", 60)
-    _ = publish("w4", "form.pdf", "old")
+    _ = publish_old(60)
     at = now() + 20_500ms
     _ = schedule_at("w4", [add_draft("w4", "form.pdf", "new")], at)
     set_disk_fault(:slow(2s))

@@ -5,9 +5,9 @@ import server/request_search
 import server/scenarios { Reply, TestClient, anonymous }
 import server/two_worlds { Worlds }
 import ./scenes {
-  add_draft, download, editor, mark_cleared, now, post_release, publish, register_cache,
-  remove_cache, report_path, reschedule, schedule_at, set_reuse, with_server, withdraw_files,
-  withdraw_forms,
+  add_draft, download, editor, mark_cleared, now, post_release, publish, publish_old,
+  register_cache, remove_cache, report_path, reschedule, schedule_at, set_reuse, with_server,
+  withdraw_files, withdraw_forms,
 }
 
 with scenarios
@@ -16,9 +16,8 @@ const a_year = 24h * 365
 
 // All editors share everything, so each "customer" is just another round of their work.
 fn set_up(name: Str) -> Customer {
-  set_reuse("w4", 60)
+  _ = publish_old(60, "published")
   edge = register_cache(name)
-  _ = publish("w4", "form.pdf", "published")
   _ = (download("w4/form.pdf"), download("w4/form.pdf", edge))
   _ = mark_cleared(withdraw_files(), name)
   _ = publish("w4", "form.pdf", "corrected")
@@ -75,8 +74,7 @@ fn pry(edit worlds: Worlds, outsiders: [TestClient], change: Reply) {
 test "nobody but an editor can tell that there's a draft" {
   file = each("form.pdf", "embargoed.pdf")
   two_worlds.run(with_server, worlds => {
-    set_reuse("w4", 60)
-    published = publish("w4", "form.pdf", "published")
+    published = publish_old(60, "published")
     outsiders = [anonymous(), register_cache("edge")]
     _ = worlds.secretly(
       editor(),
@@ -90,8 +88,7 @@ test "nobody but an editor can tell that there's a draft" {
 // Shorter periods do tell everyone that a change is coming, and when.
 test "nobody but an editor can tell what a pending change will publish" {
   two_worlds.run(with_server, worlds => {
-    set_reuse("w4", 3600)
-    _ = publish("w4", "form.pdf", "published")
+    _ = publish_old(3600, "published")
     outsiders = [anonymous(), register_cache("edge")]
     at = now() + 30m
     change = worlds.secretly_either(
@@ -110,8 +107,7 @@ test "no sequence of requests breaks a rule" (seed: request_search.Seed) {
 
 test "every editors' route refuses a guest and a registered cache" {
   with_server(() => {
-    set_reuse("w4", 60)
-    change = publish("w4", "form.pdf", "published")
+    change = publish_old(60, "published")
     change_path = report_path(change)
     version_path = "/forms/w4/versions/{change.text_at("new_versions.0")}"
     routes: List<(Text, Text)> = [

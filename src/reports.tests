@@ -2,8 +2,8 @@ import json
 import server/scenarios { Reply, anonymous, move_clock, power_loss, start, wait }
 import ./scenes {
   add_draft, align_clock, download, editor, latest, mark_cleared, now, post_change, publish,
-  register_cache, report_path, reschedule, schedule_at, set_reuse, time_in, with_server,
-  withdraw_files,
+  publish_old, publish_old_with_sheet, register_cache, report_path, reschedule, schedule_at,
+  set_reuse, time_in, with_server, withdraw_files,
 }
 
 with scenarios
@@ -15,8 +15,7 @@ fn is_declared_out(published: Reply) -> Bool {
 
 test "a change that comes before a promise ends only reaches everyone once it has" {
   with_server(() => {
-    set_reuse("w4", 100)
-    first = publish("w4", "form.pdf", "old")
+    first = publish_old(100)
     began = align_clock()
     _ = download("w4/form.pdf")
     change = schedule_at("w4", [add_draft("w4", "form.pdf", "new")], began + 30s)
@@ -37,8 +36,7 @@ test "a change that comes before a promise ends only reaches everyone once it ha
 
 test "a 304, a HEAD and a range are each a new promise" {
   with_server(() => {
-    set_reuse("w4", 100)
-    _ = publish("w4", "form.pdf", "old")
+    _ = publish_old(100)
     tag = download("w4/form.pdf").header("etag")
     wait(50s)
     began = align_clock()
@@ -55,8 +53,7 @@ test "a 304, a HEAD and a range are each a new promise" {
 
 test "a replacement hasn't reached everyone while an even older version may be held" {
   with_server(() => {
-    set_reuse("w4", 100)
-    _ = publish("w4", "form.pdf", "first")
+    _ = publish_old(100, "first")
     began = align_clock()
     _ = download("w4/form.pdf")
     second = publish("w4", "form.pdf", "second")
@@ -68,8 +65,7 @@ test "a replacement hasn't reached everyone while an even older version may be h
 
 test "a change with no time waits until no copy of the form or its sheet is left" {
   with_server(() => {
-    set_reuse("w4", 100)
-    for file in ["form.pdf", "sheet.pdf"] { _ = publish("w4", file, "old") }
+    publish_old_with_sheet(100)
     _ = download("w4/form.pdf")
     wait(20s)
     began = align_clock()
@@ -89,8 +85,7 @@ test "a change with no time waits until no copy of the form or its sheet is left
 
 test "a version that's been declared out stays out if the clock is set back" {
   with_server(() => {
-    set_reuse("w4", 100)
-    first = publish("w4", "form.pdf", "old")
+    first = publish_old(100)
     _ = schedule_at("w4", [add_draft("w4", "form.pdf", "new")], now() + 10s)
     expect not is_declared_out(first)
     wait(10s)
@@ -102,8 +97,7 @@ test "a version that's been declared out stays out if the clock is set back" {
 
 test "a withdrawal lists the caches that hold a copy, and is complete once they're cleared" {
   with_server(() => {
-    set_reuse("w4", 100)
-    first = publish("w4", "form.pdf", "wrong")
+    first = publish_old(100, "wrong")
     _ = publish("w4", "sheet.pdf", "wrong")
     (east, west, _) = (register_cache("east"), register_cache("west"), register_cache("idle"))
     began = align_clock()
@@ -133,8 +127,7 @@ test "a withdrawal lists the caches that hold a copy, and is complete once they'
 
 test "clearing doesn't end a promise to the public, or one about a version that's still served" {
   with_server(() => {
-    set_reuse("w4", 100)
-    _ = publish("w4", "form.pdf", "old")
+    _ = publish_old(100)
     edge = register_cache("edge")
     began = align_clock()
     _ = (download("w4/form.pdf"), download("w4/form.pdf", edge))
@@ -171,8 +164,7 @@ fn schedule_files(files: [Text], at: Moment) -> Reply {
 
 // Serves a form and its sheet. Then schedules the form in two hours, and both in one.
 fn schedule_two() -> (Reply, Reply) {
-  set_reuse("w4", 100)
-  for file in ["form.pdf", "sheet.pdf"] { _ = publish("w4", file, "wrong") }
+  publish_old_with_sheet(100, "wrong")
   form_only = schedule_files(["form.pdf"], now() + 2h)
   (form_only, schedule_files(["form.pdf", "sheet.pdf"], now() + 1h))
 }
@@ -208,8 +200,7 @@ test "the later changes follow a change that's moved or canceled" {
 
 test "a withdrawal and its correction both warn of a pending change, until that takes effect" {
   with_server(() => {
-    set_reuse("w4", 100)
-    _ = publish("w4", "form.pdf", "wrong")
+    _ = publish_old(100, "wrong")
     pending = schedule_files(["form.pdf"], now() + 1h)
     replies = [withdraw_files(), publish("w4", "form.pdf", "right")]
     for reply in replies { expect lists_later(reply, [pending]) }
@@ -236,8 +227,7 @@ test "later changes that tie go in the order of their ids, and another form's ar
 
 test "a withdrawal warns of a change that's scheduled for before it, after the clock is set back" {
   with_server(() => {
-    set_reuse("w4", 100)
-    _ = publish("w4", "form.pdf", "wrong")
+    _ = publish_old(100, "wrong")
     withdrawal = withdraw_files()
     move_clock(-2h)
     pending = schedule_files(["form.pdf"], time_in(withdrawal, "at") - 1h)

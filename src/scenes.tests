@@ -69,6 +69,17 @@ pub fn publish(form: Str, file: Str, content: Str) -> Reply {
   reply
 }
 
+// How most scenes begin: the form w4 has this reuse period, and serves form.pdf.
+pub fn publish_old(reuse_seconds: Int, content: Str = "old") -> Reply {
+  set_reuse("w4", reuse_seconds)
+  publish("w4", "form.pdf", content)
+}
+
+// The same, and w4 serves sheet.pdf too.
+pub fn publish_old_with_sheet(reuse_seconds: Int, content: Str = "old") {
+  _ = (publish_old(reuse_seconds, content), publish("w4", "sheet.pdf", content))
+}
+
 pub fn download(path: Str, client: TestClient = anonymous()) -> Reply {
   client.get("/files/{path}")
 }

@@ -1,16 +1,15 @@
 import server/scenarios { anonymous, wait }
-import ./state { Form }
+import ./state { blank_version, Form }
 import ./scenes {
-  add_draft, align_clock, download, latest, now, publish, schedule_at, set_reuse, time_in,
-  with_server, withdraw_files,
+  add_draft, align_clock, download, latest, now, publish, publish_old_with_sheet, schedule_at,
+  set_reuse, time_in, with_server, withdraw_files,
 }
 
 with scenarios
 
 test "a withdrawal stops a form and its sheet at once, and says how long old copies may last" {
   with_server(() => {
-    set_reuse("w4", 100)
-    for file in ["form.pdf", "sheet.pdf"] { _ = publish("w4", file, "wrong") }
+    publish_old_with_sheet(100, "wrong")
     holder = anonymous().with_header("if-none-match", download("w4/form.pdf").header("etag"))
     wait(20s)
     began = align_clock()
@@ -67,15 +66,7 @@ test "a download is offered the version that applying the changes that are due w
     match step {
       :schedule(files, slot) => {
         names = Set.of(files).keys().map(file => Name(file.name))
-        for file in names {
-          state.versions.put(("w4", "{i}{file}"), Version {
-            file,
-            media_type: "",
-            size: 0,
-            sha256: [0; 32],
-          })
-        }
-
+        for file in names { state.versions.put(("w4", "{i}{file}"), blank_version(file)) }
         ids = names.map(file => "{i}{file}")
         add_change(edit state, "w4", "{i}", ids, :at(start + 1s * slot), start) catch e {
           expect e.code == "same_time"

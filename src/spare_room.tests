@@ -1,4 +1,4 @@
-import ./state { Change, Form, Version }
+import ./state { blank_version, Change, Form }
 
 // test/full_store.py shows that the room is enough, and that the server refills it.
 
@@ -15,8 +15,7 @@ fn add_forms(edit state: State) {
 }
 
 fn add_drafts(edit state: State) {
-  draft = Version { file: "form.pdf", media_type: "", size: 0, sha256: [0; 32] }
-  for i in 0..160 { state.versions.put(("w4", "{i}"), draft) }
+  for i in 0..160 { state.versions.put(("w4", "{i}"), blank_version()) }
 }
 
 fn schedule_at(edit state: State, second: Int) {

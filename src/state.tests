@@ -4,6 +4,11 @@ import ./circulation { Holder, Promise, Stage }
 
 fn at(seconds: Int) -> Moment { Moment.epoch() + 1s * seconds }
 
+// A draft with no content, for any test that builds a State by hand.
+pub fn blank_version(file: Name = "form.pdf") -> Version {
+  Version { file, media_type: "", size: 0, sha256: [0; 32] }
+}
+
 // A version that has been through these stages, and has promised `until` to each holder.
 fn version_after(
   stages: [Stage],
@@ -18,7 +23,7 @@ fn version_after(
     }
   }
 
-  Version { file: "form.pdf", media_type: "", size: 0, sha256: [0; 32], circulation: life }
+  Version { ..blank_version(), circulation: life }
 }
 
 const served: List<Stage> = [:scheduled, :current]
