@@ -1,4 +1,4 @@
-// Tests of every route. All but the last find the routes themselves, including any that's added.
+// Tests of every route. They find the routes themselves, including any that's added.
 import json
 import server/access_test { Customer }
 import server/request_search
@@ -105,44 +105,29 @@ test "no sequence of requests breaks a rule" (seed: request_search.Seed) {
   request_search.run(with_server, seed, set_up)
 }
 
+// A route that's added is taken to be for editors, unless it's listed here.
+const public_routes: List<Text> = ["/files/:form/:file", "/healthz"]
+
 test "every editors' route refuses a guest and a registered cache" {
   with_server(() => {
     change = publish_old(60, "published")
-    change_path = report_path(change)
-    version_path = "/forms/w4/versions/{change.text_at("new_versions.0")}"
-    routes: List<(Text, Text)> = [
-      ("GET", "/forms"),
-      ("PUT", "/forms/w4"),
-      ("POST", "/forms/w4/files/form.pdf"),
-      ("GET", "/forms/w4/versions"),
-      ("GET", version_path),
-      ("GET", "{version_path}/content"),
-      ("GET", "/forms/w4/changes"),
-      ("POST", "/forms/w4/changes"),
-      ("GET", change_path),
-      ("PATCH", change_path),
-      ("DELETE", change_path),
-      ("POST", "{change_path}/clearings"),
-      ("POST", "/forms/w4/withdrawals"),
-      ("GET", "/releases"),
-      ("POST", "/releases"),
-      ("POST", "/withdrawals"),
-      ("GET", "/releases/1"),
-      ("PATCH", "/releases/1"),
-      ("DELETE", "/releases/1"),
-      ("POST", "/releases/1/clearings"),
-      ("PUT", "/releases/1/forms/w4"),
-      ("DELETE", "/releases/1/forms/w4"),
-      ("GET", "/caches"),
-      ("POST", "/caches"),
-      ("PUT", "/caches/edge"),
-      ("DELETE", "/caches/edge"),
-      ("POST", "/caches/edge/key"),
+    edge = register_cache("edge")
+    names: List<Text> = [
+      "w4",
+      "form.pdf",
+      "edge",
+      change.text_at("id"),
+      change.text_at("new_versions.0"),
     ]
 
-    edge = register_cache("edge")
+    routes = scenarios.served_routes().filter(((_, pattern)) => not public_routes.has(pattern))
+    expect routes.size >= 27
     for client in [anonymous(), edge.with_header("authorization", "Bearer {edge.headers[0].1}")] {
-      for (method, path) in routes { expect client.call(method, path, "").status() == 401 }
+      for (method, pattern) in routes {
+        for path in scenarios.fill_in_path(pattern, names) {
+          expect client.call(method, path, "").status() == 401
+        }
+      }
     }
   })
 }
