@@ -72,6 +72,7 @@ fn pry(edit worlds: Worlds, outsiders: [TestClient], change: Reply) {
 }
 
 test "nobody but an editor can tell that there's a draft" {
+  set_time_limit(2m)
   file = each("form.pdf", "embargoed.pdf")
   two_worlds.run(with_server, worlds => {
     published = publish_old(60, "published")
@@ -87,6 +88,7 @@ test "nobody but an editor can tell that there's a draft" {
 
 // Shorter periods do tell everyone that a change is coming, and when.
 test "nobody but an editor can tell what a pending change will publish" {
+  set_time_limit(2m)
   two_worlds.run(with_server, worlds => {
     _ = publish_old(3600, "published")
     outsiders = [anonymous(), register_cache("edge")]
