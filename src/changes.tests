@@ -1,8 +1,8 @@
 import json
-import server/scenarios { Reply, anonymous, kill, move_clock, start, wait }
+import server/scenarios { Reply, kill, move_clock, start, wait }
 import ./scenes {
-  add_draft, align_clock, change_body, download, editor, latest, now, publish, publish_old,
-  report_path, reschedule, schedule_at, set_reuse, time_in, with_server,
+  add_draft, align_clock, change_body, download, editor, latest, now, publish_old, report_path,
+  reschedule, schedule_at, set_reuse, time_in, with_server,
 }
 
 with scenarios
@@ -62,18 +62,6 @@ test "a change needs drafts of different files, and a free time that hasn't pass
     expect schedule_at("w4", [first], at + 1s).text_at("error") == "not_a_draft"
     expect schedule_at("w4", [second], at).text_at("error") == "same_time"
     expect schedule_at("w4", [add_draft("w4", "sheet.pdf", "c")], at).status() == 201
-  })
-}
-
-test "a resumed download never joins two versions" {
-  with_server(() => {
-    _ = publish_old(60, "old form")
-    ranged = anonymous().with_header("range", "bytes=4-")
-    resuming = ranged.with_header("if-range", download("w4/form.pdf").header("etag"))
-    expect download("w4/form.pdf", resuming).body == "form"
-
-    _ = publish("w4", "form.pdf", "new form")
-    for client in [ranged, resuming] { expect download("w4/form.pdf", client).body == "new form" }
   })
 }
 

@@ -1,5 +1,5 @@
 import server/scenarios { anonymous }
-import ./scenes { download, publish_old, with_server }
+import ./scenes { download, publish, publish_old, with_server }
 
 with scenarios
 
@@ -23,5 +23,17 @@ test "any range is sent exactly, within a chunk or across several" {
       refusal = download("w4/form.pdf", client)
       expect refusal.status() == status and refusal.header("cdn-cache-control") == "no-store"
     }
+  })
+}
+
+test "a resumed download never joins two versions" {
+  with_server(() => {
+    _ = publish_old(60, "old form")
+    ranged = anonymous().with_header("range", "bytes=4-")
+    resuming = ranged.with_header("if-range", download("w4/form.pdf").header("etag"))
+    expect download("w4/form.pdf", resuming).body == "form"
+
+    _ = publish("w4", "form.pdf", "new form")
+    for client in [ranged, resuming] { expect download("w4/form.pdf", client).body == "new form" }
   })
 }
