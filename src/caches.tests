@@ -55,6 +55,20 @@ fn lists_only(reply: Reply, name: Str, until: Moment) -> Bool {
     and time_in(reply, "caches_to_clear.0.valid_until") == until
 }
 
+test "a cache whose key is replaced is still listed for its copy, and can be cleared of it" {
+  with_two_caches((east, _) => {
+    began = align_clock()
+    _ = fetch(east)
+    expect editor().post("/caches/east/key", "").status() == 200
+
+    withdrawal = withdraw_files()
+    expect lists_only(withdrawal, "east", began + 3600s)
+    expect not withdrawal.contains("public_copies_valid_until")
+    cleared = mark_cleared(withdrawal, "east")
+    expect cleared.status() == 200 and cleared.text_at("status") == "complete"
+  })
+}
+
 test "a removed cache isn't listed and its key is refused, even after a kill" {
   with_two_caches((east, west) => {
     expect remove_cache("east").status() == 204

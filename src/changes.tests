@@ -1,8 +1,8 @@
 import json
 import server/scenarios { Reply, kill, move_clock, start, wait }
 import ./scenes {
-  add_draft, align_clock, change_body, download, editor, latest, now, publish_old, report_path,
-  reschedule, schedule_at, set_reuse, time_in, with_server,
+  add_draft, align_clock, change_body, download, editor, latest, now, post_change, publish_old,
+  report_path, reschedule, schedule_at, set_reuse, time_in, with_server,
 }
 
 with scenarios
@@ -99,9 +99,40 @@ test "a canceled change stops shortening periods, and its draft can be used agai
   })
 }
 
+test "a correction needs a time of its own once a period has been cut short for a pending change" {
+  with_server(() => {
+    _ = publish_old(3600)
+    pending = schedule_at("w4", [add_draft("w4", "form.pdf", "new")], now() + 600s)
+    _ = download("w4/form.pdf")
+
+    fixed = add_draft("w4", "form.pdf", "fixed")
+    untimed = post_change("w4", [fixed], :when_copies_expire)
+    expect untimed.status() == 409 and untimed.text_at("error") == "same_time"
+
+    correction = post_change("w4", [fixed], :immediately)
+    expect correction.status() == 201 and correction.text_at("status") == "old_copies_remain"
+    expect correction.int_at("later_changes.size") == 1
+    expect correction.text_at("later_changes.0.id") == pending.text_at("id")
+    expect download("w4/form.pdf").body == "fixed"
+  })
+}
+
 // For a test of how a time may be spelled.
 fn schedule_at_text(draft: Text, at: Str) -> Reply {
   editor().post("/forms/w4/changes", json.object().put("versions", [draft]).put("at", at).finish())
+}
+
+test "a change's time needs an offset, and is reported in UTC" {
+  with_server(() => {
+    _ = publish_old(3600)
+    draft = add_draft("w4", "form.pdf", "new")
+    for at in ["2099-01-01", "2099-01-01T00:00:00"] {
+      expect schedule_at_text(draft, at).status() == 400
+    }
+
+    change = schedule_at_text(draft, "2099-01-01T00:00:00-05:00")
+    expect change.status() == 201 and change.text_at("at") == "2099-01-01T05:00:00.000Z"
+  })
 }
 
 test "a change may be as far off as a date can be written" {

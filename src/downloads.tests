@@ -69,6 +69,26 @@ test "a registered cache may reuse a copy at the file's own path, and those behi
   })
 }
 
+test "an empty cache key is refused, and a download with a wrong token counts as the public's" {
+  with_server(() => {
+    _ = (publish_old(3600), register_cache("east"))
+
+    // A test's client would leave an empty header out.
+    raw = "GET /files/w4/form.pdf HTTP/1.1\r\nhost: 127.0.0.1\r\nx-cache-key:\r\n\r\n"
+    refusal = write("raw", raw, 5s)[0]
+    expect refusal.status() == 403 and refusal.text_at("error") == "unknown_cache_key"
+
+    began = align_clock()
+    reply = download("w4/form.pdf", anonymous().with_header("authorization", "Bearer wrong"))
+    expect reply.status() == 200 and reply.body == "old"
+
+    withdrawal = withdraw_files()
+    expect withdrawal.text_at("status") == "old_copies_remain"
+    expect withdrawal.json_at("caches_to_clear") == "[]"
+    expect time_in(withdrawal, "public_copies_valid_until") == began + 3600s
+  })
+}
+
 // It's more than a connection's buffers hold, so the server has to wait for its reader.
 fn large_content() -> Text { "x".repeat(400_000) + "the end" }
 

@@ -1,7 +1,7 @@
 import server/scenarios { Reply, anonymous }
 import ./scenes {
-  add_draft, download, editor, now, post_change, post_release, publish, register_cache, report_path,
-  set_reuse, with_server,
+  add_draft, download, editor, now, post_change, post_release, publish, publish_old, register_cache,
+  report_path, set_reuse, with_server,
 }
 
 with scenarios
@@ -41,6 +41,19 @@ test "a query doesn't cancel a whole release" {
 
     release = editor().get(path)
     expect release.text_at("status") == "scheduled" and release.int_at("parts.size") == 2
+  })
+}
+
+test "a list refuses a bad limit and ignores an unknown name, and a 404 or a 405 comes first" {
+  with_server(() => {
+    _ = publish_old(3600)
+    set_reuse("w9", 3600)  // With one form, a limit of 1 would make no difference.
+    expect editor().get("/forms?limit=x").status() == 400
+    misspelled = editor().get("/forms?limt=1")
+    expect misspelled.status() == 200 and misspelled.body == editor().get("/forms").body
+
+    expect editor().post("/nothing?a=1", `{}`).status() == 404
+    expect editor().post("/forms?a=1", `{}`).status() == 405
   })
 }
 

@@ -1,8 +1,8 @@
 import server/scenarios { anonymous, wait }
 import ./state { blank_version, Form }
 import ./scenes {
-  add_draft, align_clock, download, latest, now, publish, publish_old_with_sheet, schedule_at,
-  set_reuse, time_in, with_server, withdraw_files,
+  add_draft, align_clock, download, latest, now, publish, publish_old, publish_old_with_sheet,
+  schedule_at, set_reuse, time_in, with_server, withdraw_files,
 }
 
 with scenarios
@@ -47,6 +47,23 @@ test "a withdrawal can name its files, and leaves a scheduled replacement in pla
     expect download("w4/form.pdf").body == "old" and download("w4/sheet.pdf").status() == 410
     wait(10s)
     expect download("w4/sheet.pdf").body == "new"
+  })
+}
+
+test "withdrawing a whole form doesn't warn of a pending change that only adds a file" {
+  with_server(() => {
+    _ = publish_old(3600)
+    at = now() + 2s
+    expect schedule_at("w4", [add_draft("w4", "new.pdf", "new")], at).status() == 201
+
+    withdrawal = withdraw_files()
+    expect withdrawal.status() == 201 and withdrawal.text_at("status") == "complete"
+    expect withdrawal.json_at("files") == `["form.pdf"]`
+    expect withdrawal.json_at("later_changes") == "[]"
+    expect download("w4/new.pdf").status() == 404
+
+    wait(at - now())
+    expect download("w4/new.pdf").status() == 200 and download("w4/form.pdf").status() == 410
   })
 }
 
