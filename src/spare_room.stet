@@ -14,8 +14,7 @@ import ./state { Change, database, Padding, State }
 // Padding is kept in pieces, so that adding to it doesn't rewrite it.
 const piece_bytes = 2048
 
-// These are about twice what the store was measured to count. test/full_store.py and
-// test/due_shapes.py try them.
+// These are about twice what the store was measured to count. test/full_store_*.py try them.
 const bytes_per_form = 4096  // for the longest reason, and the rest of the withdrawal's row
 const bytes_per_file_name = 256
 const bytes_per_version_id = 128

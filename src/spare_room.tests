@@ -1,6 +1,6 @@
 import ./state { blank_version, Change, Form }
 
-// test/full_store.py shows that the room is enough, and that the server refills it.
+// test/full_store_withdrawals.py shows that the room is enough, and that the server refills it.
 
 // Makes an edit as a save would, and returns how many pieces of padding w4 and its change have.
 fn pieces_after(edit state: State, make_edit: fn(edit State)) -> (Int, Int) {

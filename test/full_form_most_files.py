@@ -1,5 +1,5 @@
 #!/usr/bin/env python3
 """A full form of 2,000 files, with one version each."""
-from full_form import check_full_form
+from helpers.full_form import check_full_form
 
 check_full_form(published=[range(2000)])

@@ -4,7 +4,7 @@ import itertools
 import math
 import time
 
-from service import add_forms, call, edit, running, time_text, upload
+from helpers.service import add_forms, call, edit, running, time_text, upload
 
 
 def schedule(draft, at, is_release):

@@ -5,7 +5,7 @@ import json
 import os
 import time
 
-from service import (
+from helpers.service import (
     EDITOR, add_forms, call, edit, in_parallel, kill_and_restart, running, time_text, upload_parts,
 )
 

@@ -5,8 +5,8 @@ import os
 import socket
 import time
 
-from filling import add_fillers, overfill_store
-from service import (
+from .filling import add_fillers, overfill_store
+from .service import (
     MAX_CACHES, add_forms, edit, fetch_everywhere, in_parallel, running, time_text, upload,
 )
 

@@ -4,8 +4,8 @@ import datetime
 import os
 import time
 
-from filling import add_fillers, overfill_store
-from service import edit, fetch_everywhere, running, time_text, upload_parts
+from helpers.filling import add_fillers, overfill_store
+from helpers.service import edit, fetch_everywhere, running, time_text, upload_parts
 
 
 def schedule(forms, count):

@@ -5,8 +5,8 @@ import http.client
 import os
 import time
 
-from filling import add_fillers, overfill_store
-from service import edit, running, time_text, upload
+from helpers.filling import add_fillers, overfill_store
+from helpers.service import edit, running, time_text, upload
 
 SIZE = 20 << 20
 

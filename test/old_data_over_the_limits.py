@@ -7,7 +7,7 @@ versions of form.pdf, of which one is served and has been fetched by every cache
 import os
 import tarfile
 
-from service import EDITOR, call, edit, fetch_everywhere, kill_and_restart, running, upload
+from helpers.service import EDITOR, call, edit, fetch_everywhere, kill_and_restart, running, upload
 
 
 def all_versions():

@@ -1,5 +1,5 @@
 #!/usr/bin/env python3
 """Sends bursts of downloads once a change of 1,000 files that 100 caches hold is due."""
-from bursts import check_bursts
+from helpers.bursts import check_bursts
 
 check_bursts(memory="1G", file_count=1000, name_of=str)

@@ -3,7 +3,7 @@
 import os
 import time
 
-from service import (
+from helpers.service import (
     LONGEST_REMARK, MAX_CACHES, MAX_FILE_BYTES, MAX_PENDING, MAX_VERSIONS, call, edit, in_parallel,
     kill_and_restart, longest_name, running, time_text, upload,
 )

@@ -3,8 +3,8 @@
 import os
 import time
 
-from filling import add_fillers, overfill_store
-from service import (
+from helpers.filling import add_fillers, overfill_store
+from helpers.service import (
     add_forms, call, edit, in_parallel, kill_and_restart, longest_name, running, time_text, upload,
 )
 

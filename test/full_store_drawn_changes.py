@@ -4,8 +4,8 @@ import os
 import random
 import time
 
-from filling import add_fillers, overfill_store
-from service import (
+from helpers.filling import add_fillers, overfill_store
+from helpers.service import (
     LONGEST_REMARK, add_forms, call, edit, fetch_everywhere, in_parallel, kill_and_restart,
     longest_name, running, time_text, upload,
 )

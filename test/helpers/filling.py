@@ -2,7 +2,7 @@
 import itertools
 import json
 
-from service import EDITOR, LONGEST_REMARK, add_forms, call, edit, upload_parts
+from .service import EDITOR, LONGEST_REMARK, add_forms, call, edit, upload_parts
 
 FILLERS = [f"filler-{n}" for n in range(20)]
 extra_forms = (f"extra-{n}" for n in itertools.count())

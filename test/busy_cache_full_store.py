@@ -2,9 +2,9 @@
 """Replaces a small file again and again under a busy cache, once the store is full."""
 import os
 
-from filling import add_fillers, overfill_store
-from replacing import check_replacements
-from service import running
+from helpers.filling import add_fillers, overfill_store
+from helpers.replacing import check_replacements
+from helpers.service import running
 
 os.environ["STET_MEMORY"] = "320M"
 with running():

@@ -2,7 +2,7 @@
 """Takes a release just past each of its limits, by each route that can make one larger."""
 import time
 
-from service import (
+from helpers.service import (
     MAX_RELEASE_FILES, MAX_RELEASE_FORMS, add_forms, call, edit, running, time_text, upload_parts,
 )
 

@@ -7,7 +7,7 @@ import threading
 import time
 from concurrent.futures import ThreadPoolExecutor
 
-from service import edit, time_text, upload
+from .service import edit, time_text, upload
 
 COUNT, GAP = 60, 0.25
 Download = collections.namedtuple("Download", "began ended status tag body")

@@ -3,8 +3,8 @@
 import time
 from concurrent.futures import ThreadPoolExecutor
 
-from full_form import register_every_cache
-from service import (
+from helpers.full_form import register_every_cache
+from helpers.service import (
     EDITOR, LONGEST_REMARK, MAX_RELEASE_FILES, MAX_RELEASE_FORMS, add_forms, call, edit,
     fetch_paths_everywhere, kill_and_restart, longest_name, running, upload_parts,
 )

@@ -1,4 +1,4 @@
-"""What the scripts share. They run the built server on real sockets and files."""
+"""Runs the built server on real sockets and files, and calls it."""
 import contextlib
 import datetime
 import http.client

@@ -1,7 +1,7 @@
 """Takes a form to every limit at once, with the longest names and remarks."""
 import time
 
-from service import (
+from .service import (
     EDITOR, LONGEST_REMARK, MAX_CACHES, MAX_PENDING, MAX_VERSIONS, call, edit, fetch_everywhere,
     in_parallel, longest_name, running, time_text, upload,
 )

@@ -4,8 +4,8 @@ import json
 import os
 import time
 
-from filling import add_fillers, fill_store, withdrawal
-from service import (
+from helpers.filling import add_fillers, fill_store, withdrawal
+from helpers.service import (
     EDITOR, LONGEST_REMARK, MAX_PENDING, MAX_VERSIONS, add_forms, call, edit, fetch_everywhere,
     in_parallel, kill_and_restart, longest_name, running, time_text, upload, upload_parts,
 )

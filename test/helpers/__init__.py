@@ -1,0 +1,1 @@
+"""What the scripts in test/ and slow/ share. Nothing here runs by itself."""
