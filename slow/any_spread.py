@@ -10,7 +10,7 @@ import tempfile
 
 sys.path.insert(0, os.path.join(os.path.dirname(os.path.abspath(__file__)), "..", "test"))
 from helpers.full_form import check_full_form
-from helpers.service import MAX_PENDING, MAX_VERSIONS
+from helpers.steps import MAX_PENDING, MAX_VERSIONS
 
 
 def draw_changes(rng, file_count, version_count, sizes):

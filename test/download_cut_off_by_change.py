@@ -6,13 +6,17 @@ import os
 import time
 
 from helpers.filling import add_fillers, overfill_store
-from helpers.service import edit, running, time_text, upload
+from helpers.service import connect, edit, running
+from helpers.steps import (
+    WHEN_COPIES_EXPIRE, add_change, add_forms, register_cache, report_path, schedule,
+    schedule_either, upload_drafts, wait_until_due,
+)
 
 SIZE = 20 << 20
 
 
 def begin(form, headers):
-    connection = http.client.HTTPConnection("127.0.0.1", os.environ["PORT"], timeout=120)
+    connection = connect()
     connection.request("GET", f"/files/{form}/form.pdf", headers=headers)
     response = connection.getresponse()
     assert "max-age" in response.headers["cdn-cache-control"]
@@ -27,31 +31,27 @@ def is_whole(response):
 
 
 def check(form, is_release, meanwhile):
-    edit("PUT", f"/forms/{form}", 200, {"reuse_seconds": 3600})
-    old = upload(form, "form.pdf", b"x" * SIZE)["id"]
-    edit("POST", f"/forms/{form}/changes", 201, {"versions": [old]})
-    drafts = {"versions": [upload(form, "form.pdf")["id"]]}
+    add_forms([form], 3600)
+    add_change(form, ["form.pdf"], WHEN_COPIES_EXPIRE, b"x" * SIZE)
+    drafts = upload_drafts(form, ["form.pdf"])
     east, public = begin(form, {"x-cache-key": key}), begin(form, {})
 
-    due = time.time() + 5
-    path = "/releases" if is_release else f"/forms/{form}/changes"
-    body = {"forms": [{"form": form, **drafts}]} if is_release else drafts
-    change = edit("POST", path, 201, {**body, "at": time_text(due)})
+    change = schedule_either(form, drafts, time.time() + 5, is_release)
     meanwhile()
-    time.sleep(max(due + 0.1 - time.time(), 0))
+    wait_until_due(change)
     assert not is_whole(east) and is_whole(public)
 
-    cleared = edit("POST", f"{path}/{change['id']}/clearings", 200, {"cache": "east"})
+    cleared = edit("POST", f"{report_path(change, form)}/clearings", 200, {"cache": "east"})
     assert cleared["caches_to_clear"] == []
 
 
 def check_slow_reader(form):
     """What east has read of the old version isn't followed by any of the new."""
-    edit("PUT", f"/forms/{form}", 200, {"reuse_seconds": 3600})
-    old, new = (upload(form, "form.pdf", byte * SIZE)["id"] for byte in [b"o", b"n"])
-    edit("POST", f"/forms/{form}/changes", 201, {"versions": [old]})
+    add_forms([form], 3600)
+    add_change(form, ["form.pdf"], WHEN_COPIES_EXPIRE, b"o" * SIZE)
+    drafts = upload_drafts(form, ["form.pdf"], b"n" * SIZE)
     east, began = begin(form, {"x-cache-key": key}), time.time()
-    edit("POST", f"/forms/{form}/changes", 201, {"versions": [new], "at": time_text(began + 2)})
+    schedule(form, drafts, began + 2)
 
     received = bytearray()
     with contextlib.suppress(ConnectionResetError):
@@ -67,7 +67,7 @@ def check_slow_reader(form):
 os.environ["STET_MEMORY"] = "320M"
 with running():
     add_fillers()
-    key = edit("POST", "/caches", 201, {"name": "east", "how_to_clear": "Ask"})["key"]
+    key = register_cache("east")
     check_slow_reader("w7")
     check("w4", is_release=False, meanwhile=lambda: None)
     check("w9", is_release=True, meanwhile=lambda: None)

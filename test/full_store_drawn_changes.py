@@ -5,9 +5,10 @@ import random
 import time
 
 from helpers.filling import add_fillers, overfill_store
-from helpers.service import (
-    LONGEST_REMARK, add_forms, call, edit, fetch_everywhere, in_parallel, kill_and_restart,
-    longest_name, running, time_text, upload,
+from helpers.service import call, edit, kill_and_restart, running
+from helpers.steps import (
+    IMMEDIATELY, LONGEST_REMARK, add_change, add_forms, fetch_everywhere, longest_name,
+    register_cache, report_path, schedule, upload_drafts, wait_until_due,
 )
 
 draw = random.Random(os.environ.get("SEED", "1"))
@@ -25,27 +26,16 @@ class Form:
 
         add_forms([self.name])
         for _ in range(draw.randint(1, 3) if self.held else 0):
-            self.add_change(self.held, {"immediately": True})
+            add_change(self.name, self.held, IMMEDIATELY)
             fetch_everywhere(self.name, self.held, {name: keys[name] for name in self.caches})
         if self.held and draw.random() < 0.3:
             self.withdraw(some_of(self.held))
 
         listed = [draw.choice([files, some_of(files)]) for _ in range(draw.randint(1, 3))]
-        drafts = [self.upload(each) for each in listed]
-        self.due = time.time() + 10
-        self.changes = [
-            self.schedule(ids, {"at": time_text(self.due - i / 100)}) for i, ids in enumerate(drafts)
-        ]
+        drafts = [upload_drafts(self.name, each) for each in listed]
+        due = time.time() + 10
+        self.changes = [schedule(self.name, ids, due - i / 100) for i, ids in enumerate(drafts)]
         self.files = set(self.held).union(*listed)
-
-    def upload(self, files):
-        return in_parallel(lambda file: upload(self.name, file)["id"], files)
-
-    def schedule(self, drafts, timing):
-        return edit("POST", f"/forms/{self.name}/changes", 201, {"versions": drafts, **timing})
-
-    def add_change(self, files, timing):
-        self.schedule(self.upload(files), timing)
 
     def withdraw(self, files=None):
         body = {"reason": LONGEST_REMARK, "files": files}
@@ -53,7 +43,7 @@ class Form:
 
     def check_report(self):
         for change in self.changes:
-            report = edit("GET", self.path_of(change), 200)
+            report = edit("GET", report_path(change, self.name), 200)
             holders = self.caches if set(change["files"]) & set(self.held) else []
             assert [cache["name"] for cache in report["caches_to_clear"]] == sorted(holders)
             assert report["status"] == ("old_copies_remain" if holders else "complete")
@@ -68,13 +58,11 @@ class Form:
 
     def check_clearings(self):
         for change in self.changes:
+            path = report_path(change, self.name)
             for cache in self.caches:
                 overfill_store()
-                report = edit("POST", f"{self.path_of(change)}/clearings", 200, {"cache": cache})
+                report = edit("POST", f"{path}/clearings", 200, {"cache": cache})
             assert report["status"] == "complete"
-
-    def path_of(self, change):
-        return f"/forms/{self.name}/changes/{change['id']}"
 
     def check_withdrawal(self):
         self.withdraw()
@@ -89,10 +77,7 @@ def some_of(items):
 os.environ["STET_MEMORY"] = "320M"
 with running():
     add_fillers()
-    keys = {
-        name: edit("POST", "/caches", 201, {"name": name, "how_to_clear": "Ask"})["key"]
-        for name in ["east", "north", "west"]
-    }
+    keys = {name: register_cache(name) for name in ["east", "north", "west"]}
 
     # Rows that were read back from the disk may take other sizes than those that were just saved.
     forms = [Form(number) for number in range(20)]
@@ -101,7 +86,7 @@ with running():
 
     # A change isn't saved until its form is asked about, so filling the store may outlast its time.
     overfill_store()
-    time.sleep(max(forms[-1].due + 0.1 - time.time(), 0))
+    wait_until_due(forms[-1].changes[0])  # It's the last to fall due.
     for form in forms:
         checks = [form.check_changes, form.check_versions, form.check_report, form.check_clearings]
         for check in [check for check in checks if draw.random() < 0.3] + [form.check_withdrawal]:

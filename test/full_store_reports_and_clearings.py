@@ -1,36 +1,36 @@
 #!/usr/bin/env python3
 """Reports on and clears changes and a release that fell due on a full store."""
-import datetime
 import os
 import time
 
 from helpers.filling import add_fillers, overfill_store
-from helpers.service import edit, fetch_everywhere, running, time_text, upload_parts
+from helpers.service import edit, running
+from helpers.steps import (
+    WHEN_COPIES_EXPIRE, add_forms, fetch_everywhere, register_cache, report_path, schedule,
+    schedule_release, upload_parts, wait_until_due,
+)
 
 
-def schedule(forms, count):
+def set_up(forms, count):
     """Has east fetch that many files of each form, and schedules new versions of them all."""
     files = [f"f{n}" for n in range(count)]
-    for form in forms:
-        edit("PUT", f"/forms/{form}", 200, {"reuse_seconds": 3600})
-    edit("POST", "/releases", 201, {"forms": upload_parts(forms, files)})
+    add_forms(forms, 3600)
+    schedule_release(upload_parts(forms, files), WHEN_COPIES_EXPIRE)
     for form in forms:
         fetch_everywhere(form, files, {"east": key})
 
-    parts, at = upload_parts(forms, files), time_text(time.time() + 10)
+    parts, at = upload_parts(forms, files), time.time() + 10
     if len(forms) == 1:
-        path, body = f"/forms/{forms[0]}/changes", {"versions": parts[0]["versions"], "at": at}
-    else:
-        path, body = "/releases", {"forms": parts, "at": at}
-    return forms, files, path, edit("POST", path, 201, body)
+        return forms, files, schedule(forms[0], parts[0]["versions"], at)
+    return forms, files, schedule_release(parts, at)
 
 
-def check(forms, files, path, scheduled):
+def check(forms, files, scheduled):
     overfill_store()
-    due = datetime.datetime.fromisoformat(scheduled["at"].replace("Z", "+00:00")).timestamp()
-    time.sleep(max(due + 0.1 - time.time(), 0))
+    wait_until_due(scheduled)
 
-    report = edit("GET", f"{path}/{scheduled['id']}", 200)
+    path = report_path(scheduled, forms[0])
+    report = edit("GET", path, 200)
     assert report["status"] == "old_copies_remain"
     assert report["reaches_everyone_at"] == scheduled["reaches_everyone_at"] > scheduled["at"]
     [cache] = report["caches_to_clear"]
@@ -44,7 +44,7 @@ def check(forms, files, path, scheduled):
         assert [v["stage"] for v in versions] == ["current"] * len(files) + ["replaced"] * len(files)
 
     overfill_store()
-    cleared = edit("POST", f"{path}/{scheduled['id']}/clearings", 200, {"cache": "east"})
+    cleared = edit("POST", f"{path}/clearings", 200, {"cache": "east"})
     assert cleared["status"] == "complete"
     for form in forms:
         overfill_store()
@@ -54,9 +54,9 @@ def check(forms, files, path, scheduled):
 os.environ["STET_MEMORY"] = "256M"
 with running():
     add_fillers()
-    key = edit("POST", "/caches", 201, {"name": "east", "how_to_clear": "Ask"})["key"]
+    key = register_cache("east")
     cases = [
-        schedule([f"{name}-{count}" for name in names], count)
+        set_up([f"{name}-{count}" for name in names], count)
         for names in [["w4"], ["w2", "w9"]]
         for count in [2, 50]
     ]

@@ -4,9 +4,8 @@ import os
 import time
 
 from helpers.filling import add_fillers, overfill_store
-from helpers.service import (
-    add_forms, call, edit, in_parallel, kill_and_restart, longest_name, running, time_text, upload,
-)
+from helpers.service import call, edit, kill_and_restart, running
+from helpers.steps import add_forms, longest_name, schedule, upload_drafts, wait_until_due
 
 
 def check_withdrawn():
@@ -21,14 +20,13 @@ with running():
     add_fillers()
     add_forms(files_of)
     for form, files in files_of.items():
-        drafts = in_parallel(lambda file: upload(form, file)["id"], files)
-        due = time.time() + 10
-        edit("POST", f"/forms/{form}/changes", 201, {"versions": drafts, "at": time_text(due)})
+        drafts = upload_drafts(form, files)
+        last_change = schedule(form, drafts, time.time() + 10)
 
     # A change isn't saved until its form is asked about, so filling the store may outlast its time.
     for form in files_of:
         overfill_store()
-        time.sleep(max(due + 0.1 - time.time(), 0))
+        wait_until_due(last_change)
         edit("POST", f"/forms/{form}/withdrawals", 201, {"reason": "x" * 2000})
 
     check_withdrawn()

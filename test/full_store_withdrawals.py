@@ -5,9 +5,11 @@ import os
 import time
 
 from helpers.filling import add_fillers, fill_store, withdrawal
-from helpers.service import (
-    EDITOR, LONGEST_REMARK, MAX_PENDING, MAX_VERSIONS, add_forms, call, edit, fetch_everywhere,
-    in_parallel, kill_and_restart, longest_name, running, time_text, upload, upload_parts,
+from helpers.service import EDITOR, call, edit, kill_and_restart, running
+from helpers.steps import (
+    IMMEDIATELY, LONGEST_REMARK, MAX_PENDING, MAX_VERSIONS, WHEN_COPIES_EXPIRE, add_change,
+    add_forms, fetch_everywhere, longest_name, register_cache, schedule_release, upload_parts,
+    wait_until_due,
 )
 
 files_of = {}
@@ -15,14 +17,8 @@ files_of = {}
 
 def publish(forms, files=("form.pdf", "sheet.pdf")):
     add_forms(forms)
-    edit("POST", "/releases", 201, {"forms": upload_parts(forms, files)})
+    schedule_release(upload_parts(forms, files), WHEN_COPIES_EXPIRE)
     files_of.update({form: files for form in forms})
-
-
-def add_change(form, files, timing):
-    drafts = in_parallel(lambda file: upload(form, file)["id"], files)
-    edit("POST", f"/forms/{form}/changes", 201, {"versions": drafts, **timing})
-    files_of[form] = files
 
 
 def check_withdrawal(*forms):
@@ -43,7 +39,7 @@ def check_withdrawal(*forms):
 # A request to a full store may use 1/72 of this, which is enough for the widest form.
 os.environ["STET_MEMORY"] = "640M"
 with running():
-    key = edit("POST", "/caches", 201, {"name": "edge", "how_to_clear": "Ask"})["key"]
+    key = register_cache("edge")
     many = [f"w{n}" for n in range(300)]
     add_fillers()
     publish(many)
@@ -54,15 +50,17 @@ with running():
 
     widest, deepest = longest_name("widest"), longest_name("deepest")
     add_forms([widest, deepest])
-    add_change(widest, [longest_name(n) for n in range(MAX_VERSIONS)], {"immediately": True})
+    files_of[widest] = [longest_name(n) for n in range(MAX_VERSIONS)]
+    files_of[deepest] = ["form.pdf"]
+    add_change(widest, files_of[widest], IMMEDIATELY)
 
     # The withdrawal will have to apply 100 changes, which each list 130 old versions.
     for _ in range(130):
-        add_change(deepest, ["form.pdf"], {"immediately": True})
+        add_change(deepest, ["form.pdf"], IMMEDIATELY)
         fetch_everywhere(deepest, ["form.pdf"], {"edge": key})
     due = time.time() + 30
     for i in range(MAX_PENDING):
-        add_change(deepest, ["form.pdf"], {"at": time_text(due + i / 1000)})
+        last_change = add_change(deepest, ["form.pdf"], due + i / 1000)
 
     # A withdrawal from before the store fills doesn't use up the form's turn.
     early = {"reason": "A misprint", "forms": [{"form": "twice", "files": ["f0"]}]}
@@ -70,7 +68,7 @@ with running():
     for forms in [["twice"], ["first"], ["second"], ["third", "fourth"], many, [widest]]:
         check_withdrawal(*forms)
 
-    time.sleep(max(due + 0.2 - time.time(), 0))
+    wait_until_due(last_change)
     check_withdrawal(deepest)
     fill_store()
     call("DELETE", "/caches/edge", 204, headers=EDITOR)

@@ -3,58 +3,54 @@
 import os
 import time
 
-from helpers.service import (
-    LONGEST_REMARK, MAX_CACHES, MAX_FILE_BYTES, MAX_PENDING, MAX_VERSIONS, call, edit, in_parallel,
-    kill_and_restart, longest_name, running, time_text, upload,
+from helpers.service import call, edit, in_parallel, kill_and_restart, running
+from helpers.steps import (
+    IMMEDIATELY, LONGEST_REMARK, MAX_CACHES, MAX_FILE_BYTES, MAX_PENDING, MAX_VERSIONS,
+    WHEN_COPIES_EXPIRE, add_change, add_forms, longest_name, register_every_cache, report_path,
+    schedule, upload, upload_drafts, wait_until_due,
 )
 
 
 def largest_file():
     content = os.urandom(MAX_FILE_BYTES)
-    edit("PUT", "/forms/big", 200, {"reuse_seconds": 31_536_000})
+    add_forms(["big"], 31_536_000)
     upload("big", "form.pdf", content + b"x", 413)
-    edit("POST", "/forms/big/changes", 201, {"versions": [upload("big", "form.pdf", content)["id"]]})
+    add_change("big", ["form.pdf"], WHEN_COPIES_EXPIRE, content)
     response, received = call("GET", "/files/big/form.pdf", 200)
     assert received == content and response.headers["content-type"] == "application/pdf"
     assert "public, max-age=3153" in response.headers["cache-control"]
 
 
 def most_caches():
-    def register(number, status=201):
-        return edit("POST", "/caches", status, {"name": f"c{number}", "how_to_clear": "x" * 2000})
-
-    def fetch(cache):
+    def fetch(key):
         for file in files:
-            call("GET", f"/files/popular/{file}", 200, headers={"x-cache-key": cache["key"]})
+            call("GET", f"/files/popular/{file}", 200, headers={"x-cache-key": key})
 
     files = ["form.pdf", "sheet.pdf"]
-    edit("PUT", "/forms/popular", 200, {"reuse_seconds": 3600})
-    drafts = [upload("popular", file)["id"] for file in files]
-    edit("POST", "/forms/popular/changes", 201, {"versions": drafts})
-    in_parallel(fetch, in_parallel(register, range(MAX_CACHES)))
-    assert register(MAX_CACHES, 409)["error"] == "too_many_caches"
+    add_forms(["popular"], 3600)
+    add_change("popular", files, WHEN_COPIES_EXPIRE)
+    in_parallel(fetch, register_every_cache("c{}".format, "x" * 2000).values())
 
     kill_and_restart()
     report = edit("POST", "/forms/popular/withdrawals", 201, {"reason": "A misprint"})
     assert len(report["caches_to_clear"]) == MAX_CACHES
-    path = f"/forms/popular/changes/{report['id']}/clearings"
+    path = report_path(report, "popular") + "/clearings"
     assert len(edit("POST", path, 200, {"cache": "c7"})["caches_to_clear"]) == MAX_CACHES - 1
 
 
 def most_versions():
     """Every version is scheduled for one moment, so a single download has to apply them all."""
-    edit("PUT", "/forms/wide", 200, {"reuse_seconds": 3600})
-    spare, *drafts = in_parallel(lambda n: upload("wide", f"f{n}")["id"], range(MAX_VERSIONS))
+    add_forms(["wide"], 3600)
+    spare, *drafts = upload_drafts("wide", [f"f{n}" for n in range(MAX_VERSIONS)])
     assert upload("wide", "extra", status=409)["error"] == "too_many_versions"
     upload("popular", "extra")  # Another form still has room.
 
     at = time.time() + 15
-    at_text = time_text(at)
     for i in range(MAX_PENDING):
-        edit("POST", "/forms/wide/changes", 201, {"versions": drafts[i::MAX_PENDING], "at": at_text})
-    edit("POST", "/forms/wide/changes", 409, {"versions": [spare], "at": at_text})
+        change = schedule("wide", drafts[i::MAX_PENDING], at)
+    schedule("wide", [spare], at, status=409)
 
-    time.sleep(max(at - time.time(), 0) + 0.1)
+    wait_until_due(change)
     response, _ = call("GET", "/files/wide/f1", 200)
     assert "max-age" in response.headers["cache-control"]
     report = edit("POST", "/forms/wide/withdrawals", 201, {"reason": "All wrong"})
@@ -64,9 +60,8 @@ def most_versions():
 def longest_requests():
     """One change lists all of a form's drafts, and one withdrawal names all their files."""
     files = [longest_name(n) for n in range(MAX_VERSIONS)]
-    edit("PUT", "/forms/long", 200, {"reuse_seconds": 3600})
-    drafts = in_parallel(lambda file: upload("long", file)["id"], files)
-    edit("POST", "/forms/long/changes", 201, {"versions": drafts, "immediately": True})
+    add_forms(["long"], 3600)
+    add_change("long", files, IMMEDIATELY)
     edit("POST", "/forms/long/withdrawals", 201, {"reason": LONGEST_REMARK, "files": files})
     call("GET", f"/files/long/{files[-1]}", 410)
 

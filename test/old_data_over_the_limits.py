@@ -7,7 +7,10 @@ versions of form.pdf, of which one is served and has been fetched by every cache
 import os
 import tarfile
 
-from helpers.service import EDITOR, call, edit, fetch_everywhere, kill_and_restart, running, upload
+from helpers.service import EDITOR, call, edit, kill_and_restart, running
+from helpers.steps import (
+    add_forms, check_no_room_for_cache, fetch_everywhere, register_cache, report_path, upload,
+)
 
 
 def all_versions():
@@ -29,13 +32,12 @@ with running():
 
     [change] = edit("GET", "/forms/w4/changes", 200)["changes"]
     assert "release" not in change
-    assert "release" not in edit("GET", f"/forms/w4/changes/{change['id']}", 200)
+    assert "release" not in edit("GET", report_path(change, "w4"), 200)
     assert edit("GET", "/releases", 200)["releases"] == []
 
-    refusal = edit("POST", "/caches", 409, {"name": "extra", "how_to_clear": "Ask"})
-    assert refusal["error"] == "too_many_caches"
+    check_no_room_for_cache()
     assert upload("w4", "form.pdf", status=409)["error"] == "too_many_versions"
-    edit("PUT", "/forms/w9", 200, {"reuse_seconds": 60})
+    add_forms(["w9"], 60)
     upload("w9", "form.pdf")
 
     # The saved promises run out one day, so every cache takes a new one.
@@ -54,11 +56,11 @@ with running():
 
     # A cache from before they had ids is removed, and its name makes a new one, which holds nothing.
     call("DELETE", "/caches/c0", 204, headers=EDITOR)
-    edit("POST", "/caches", 409, {"name": "c0", "how_to_clear": "Ask"})  # There are still 100.
+    check_no_room_for_cache("c0")  # There are still 100.
     path = f"/releases/{release['id']}"
     edit("POST", f"{path}/clearings", 200, {"cache": "c1"})
     call("DELETE", "/caches/c1", 204, headers=EDITOR)
-    edit("POST", "/caches", 201, {"name": "c0", "how_to_clear": "Ask"})
+    register_cache("c0")
     kill_and_restart()
     call("GET", "/files/w4/form.pdf", 403, headers={"x-cache-key": keys["c0"]})
     report = edit("POST", f"{path}/clearings", 200, {"cache": "c0"})

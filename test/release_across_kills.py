@@ -1,12 +1,11 @@
 #!/usr/bin/env python3
 """Kills the built server while it schedules a release of 300 forms, and again once it has."""
-import http.client
 import json
-import os
 import time
 
-from helpers.service import (
-    EDITOR, add_forms, call, edit, in_parallel, kill_and_restart, running, time_text, upload_parts,
+from helpers.service import EDITOR, call, connect, edit, in_parallel, kill_and_restart, running
+from helpers.steps import (
+    FAR_OFF, WHEN_COPIES_EXPIRE, add_forms, schedule_release, timing, upload_parts,
 )
 
 forms = [f"w{n}" for n in range(300)]
@@ -19,8 +18,8 @@ def pending_releases(form):
 
 def kill_while_scheduling(parts, delay):
     """Checks that all of the release was saved or none, and leaves none."""
-    connection = http.client.HTTPConnection("127.0.0.1", os.environ["PORT"])
-    body = json.dumps({"forms": parts, "at": "2099-01-01T00:00:00Z"})
+    connection = connect()
+    body = json.dumps({"forms": parts, **timing(FAR_OFF)})
     connection.request("POST", "/releases", body, EDITOR)
     time.sleep(delay)
     kill_and_restart()
@@ -35,13 +34,13 @@ def kill_while_scheduling(parts, delay):
 
 with running():
     add_forms(forms)
-    edit("POST", "/releases", 201, {"forms": upload_parts(forms, ["form.pdf"], b"old")})
+    schedule_release(upload_parts(forms, ["form.pdf"], b"old"), WHEN_COPIES_EXPIRE)
     parts = upload_parts(forms, ["form.pdf"], b"new")
     for delay in [0, 0.002, 0.004, 0.006, 0.008, 0.012, 0.025, 0.1]:
         kill_while_scheduling(parts, delay)
 
     due = time.time() + 5
-    edit("POST", "/releases", 201, {"forms": parts, "at": time_text(due)})
+    schedule_release(parts, due)
     kill_and_restart(not_before=due)
     for form in forms:
         assert call("GET", f"/files/{form}/form.pdf", 200)[1] == b"new"

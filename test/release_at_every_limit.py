@@ -3,10 +3,11 @@
 import time
 from concurrent.futures import ThreadPoolExecutor
 
-from helpers.full_form import register_every_cache
-from helpers.service import (
-    EDITOR, LONGEST_REMARK, MAX_RELEASE_FILES, MAX_RELEASE_FORMS, add_forms, call, edit,
-    fetch_paths_everywhere, kill_and_restart, longest_name, running, upload_parts,
+from helpers.service import EDITOR, call, edit, kill_and_restart, running
+from helpers.steps import (
+    FAR_OFF, IMMEDIATELY, LONGEST_REMARK, MAX_RELEASE_FILES, MAX_RELEASE_FORMS, WHEN_COPIES_EXPIRE,
+    add_forms, fetch_paths_everywhere, longest_name, register_every_cache, report_path,
+    schedule_release, timing, upload_parts,
 )
 
 forms = [longest_name(n) for n in range(MAX_RELEASE_FORMS)]
@@ -38,17 +39,17 @@ with running():
     keys = register_every_cache()
     names = sorted(keys)
     add_forms(forms + ["other"])
-    edit("POST", "/releases", 201, {"forms": upload_parts(["other"], ["form.pdf"])})
-    edit("POST", "/releases", 201, {"forms": upload_parts(forms, files)})
+    schedule_release(upload_parts(["other"], ["form.pdf"]), WHEN_COPIES_EXPIRE)
+    schedule_release(upload_parts(forms, files), WHEN_COPIES_EXPIRE)
     fetch_paths_everywhere(paths, keys)
 
-    body = {"forms": upload_parts(forms, files), "immediately": True}
+    body = {"forms": upload_parts(forms, files), **timing(IMMEDIATELY)}
     check_listed(while_downloading("POST", "/releases", 201, body), names)
     fetch_paths_everywhere(paths, keys)
 
     # With no time, this waits a day for the copies of 2,000 old versions.
     pending = while_downloading("POST", "/releases", 201, {"forms": upload_parts(forms, files)})
-    while_downloading("PATCH", f"/releases/{pending['id']}", 200, {"at": "2099-01-01T00:00:00Z"})
+    while_downloading("PATCH", f"/releases/{pending['id']}", 200, timing(FAR_OFF))
 
     body = {"reason": LONGEST_REMARK, "forms": [{"form": form, "files": files} for form in forms]}
     report = while_downloading("POST", "/withdrawals", 201, body)
@@ -64,7 +65,7 @@ with running():
 
     # A part is still reported on and cleared alone.
     part = report["parts"][0]
-    clearings = f"/forms/{part['form']}/changes/{part['id']}/clearings"
+    clearings = report_path(part, part["form"]) + "/clearings"
     alone = edit("POST", clearings, 200, {"cache": names[1]})
     assert len(alone["old_versions"]) == 2 * len(files)
     assert [cache["name"] for cache in alone["caches_to_clear"]] == names[2:]

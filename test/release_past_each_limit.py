@@ -2,11 +2,11 @@
 """Takes a release just past each of its limits, by each route that can make one larger."""
 import time
 
-from helpers.service import (
-    MAX_RELEASE_FILES, MAX_RELEASE_FORMS, add_forms, call, edit, running, time_text, upload_parts,
+from helpers.service import call, edit, running
+from helpers.steps import (
+    FAR_OFF, IMMEDIATELY, MAX_RELEASE_FILES, MAX_RELEASE_FORMS, add_forms, schedule_release, timing,
+    upload_parts, wait_until_due,
 )
-
-FAR_OFF = "2099-01-01T00:00:00Z"
 
 
 def check_too_large(method, path, body):
@@ -15,16 +15,14 @@ def check_too_large(method, path, body):
 
 def check_release(parts, extra):
     """`parts` are at a limit, so `extra` only fits in place of one of them. Publishes them all."""
-    check_too_large("POST", "/releases", {"forms": parts + [extra], "at": FAR_OFF})
-    path = "/releases/" + edit("POST", "/releases", 201, {"forms": parts, "at": FAR_OFF})["id"]
+    check_too_large("POST", "/releases", {"forms": parts + [extra], **timing(FAR_OFF)})
+    path = "/releases/" + schedule_release(parts, FAR_OFF)["id"]
     check_too_large("PUT", f"{path}/forms/{extra['form']}", {"versions": extra["versions"]})
     edit("PUT", f"{path}/forms/{parts[0]['form']}", 200, {"versions": parts[0]["versions"]})
-    edit("PATCH", path, 200, {"immediately": True})
+    edit("PATCH", path, 200, timing(IMMEDIATELY))
 
     # Nothing applies this change until a withdrawal has to count its file.
-    due = time.time() + 2
-    edit("POST", "/releases", 201, {"forms": [extra], "at": time_text(due)})
-    time.sleep(max(due + 0.1 - time.time(), 0))
+    wait_until_due(schedule_release([extra], time.time() + 2))
 
 
 def withdrawal(forms):

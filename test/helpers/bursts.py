@@ -6,8 +6,10 @@ import socket
 import time
 
 from .filling import add_fillers, overfill_store
-from .service import (
-    MAX_CACHES, add_forms, edit, fetch_everywhere, in_parallel, running, time_text, upload,
+from .service import running
+from .steps import (
+    IMMEDIATELY, add_change, add_forms, fetch_everywhere, register_every_cache, schedule,
+    upload_drafts, wait_until_due,
 )
 
 
@@ -18,11 +20,11 @@ def check_bursts(memory, file_count, name_of):
     with running():
         add_fillers()
         add_forms([form, "other"])
-        add_change("other", ["form.pdf"], b"other", 0)
-        add_change(form, files, b"old", 0)
-        fetch_everywhere(form, files, dict(map(register, range(MAX_CACHES))))
-        add_change(form, files, b"new", 5)
-        time.sleep(5.1)
+        add_change("other", ["form.pdf"], IMMEDIATELY, b"other")
+        add_change(form, files, IMMEDIATELY, b"old")
+        fetch_everywhere(form, files, register_every_cache("c{}".format, "Ask"))
+        drafts = upload_drafts(form, files, b"new")
+        wait_until_due(schedule(form, drafts, time.time() + 5))
 
         # A 404 saves nothing, so the change is still due when the store has been filled.
         for _ in range(2):
@@ -30,17 +32,6 @@ def check_bursts(memory, file_count, name_of):
         overfill_store()
         for _ in range(2):
             assert set(burst(f"/files/{form}/{files[-1]}")) == {(200, b"new")}
-
-
-def register(number):
-    cache = edit("POST", "/caches", 201, {"name": f"c{number}", "how_to_clear": "Ask"})
-    return cache["name"], cache["key"]
-
-
-def add_change(form, files, content, delay):
-    drafts = in_parallel(lambda file: upload(form, file, content)["id"], files)
-    timing = {"at": time_text(time.time() + delay)} if delay else {"immediately": True}
-    edit("POST", f"/forms/{form}/changes", 201, {"versions": drafts, **timing})
 
 
 def burst(path):

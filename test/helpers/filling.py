@@ -2,7 +2,8 @@
 import itertools
 import json
 
-from .service import EDITOR, LONGEST_REMARK, add_forms, call, edit, upload_parts
+from .service import EDITOR, call
+from .steps import LONGEST_REMARK, WHEN_COPIES_EXPIRE, add_forms, schedule_release, upload_parts
 
 FILLERS = [f"filler-{n}" for n in range(20)]
 extra_forms = (f"extra-{n}" for n in itertools.count())
@@ -10,7 +11,7 @@ extra_forms = (f"extra-{n}" for n in itertools.count())
 
 def add_fillers():
     add_forms(FILLERS)
-    edit("POST", "/releases", 201, {"forms": upload_parts(FILLERS, ["form.pdf", "sheet.pdf"])})
+    schedule_release(upload_parts(FILLERS, ["form.pdf", "sheet.pdf"]), WHEN_COPIES_EXPIRE)
 
 
 def withdrawal(forms):

@@ -1,9 +1,10 @@
 """Takes a form to every limit at once, with the longest names and remarks."""
 import time
 
-from .service import (
-    EDITOR, LONGEST_REMARK, MAX_CACHES, MAX_PENDING, MAX_VERSIONS, call, edit, fetch_everywhere,
-    in_parallel, longest_name, running, time_text, upload,
+from .service import EDITOR, call, edit, running
+from .steps import (
+    IMMEDIATELY, LONGEST_REMARK, MAX_PENDING, MAX_VERSIONS, add_change, add_forms, fetch_everywhere,
+    longest_name, register_every_cache, report_path, upload, wait_until_due,
 )
 
 FORM = longest_name("form")
@@ -18,25 +19,25 @@ def check_full_form(published, pending=(), names_files=False, downloads_first=Tr
     """
     assert sum(map(len, [*published, *pending])) == MAX_VERSIONS and len(pending) <= MAX_PENDING
     with running():
-        edit("PUT", f"/forms/{FORM}", 200, {"reuse_seconds": 86_400})
+        add_forms([FORM])
         keys = register_every_cache()
 
         held = set()
         for numbers in published:
-            report = add_change(numbers, b"old", {"immediately": True})
+            report = add_change(FORM, map(longest_name, numbers), IMMEDIATELY, b"old")
             fetch_everywhere(FORM, report["files"], keys)
             held.update(report["new_versions"])
 
-        due = time.time() + 5 + len(pending) / 4 if pending else 0
+        due = time.time() + 5 + len(pending) / 4
         latest = {}
         for i, numbers in enumerate(pending):
             content = f"new {i}".encode()
-            report = add_change(numbers, content, {"at": time_text(due + i / 1000)})
+            report = add_change(FORM, map(longest_name, numbers), due + i / 1000, content)
             for file, id in zip(report["files"], report["new_versions"]):
                 latest[file] = (content, id)
 
         assert upload(FORM, "extra", status=409)["error"] == "too_many_versions"
-        time.sleep(max(due + 0.2 - time.time(), 0))
+        wait_until_due(report)
         if downloads_first:
             for file, (content, _) in latest.items():
                 assert call("GET", f"/files/{FORM}/{file}", 200)[1] == content
@@ -46,22 +47,6 @@ def check_full_form(published, pending=(), names_files=False, downloads_first=Tr
         assert set(report["old_versions"]) == held | {id for _, id in latest.values()}
         for listing in ["changes", "versions"]:
             assert edit("GET", f"/forms/{FORM}/{listing}?limit=200", 200)[listing]
-
-
-def register_every_cache():
-    """Returns each cache's key by its name."""
-
-    def register(name, status):
-        return edit("POST", "/caches", status, {"name": name, "how_to_clear": LONGEST_REMARK})
-
-    keys = {name: register(name, 201)["key"] for name in map(longest_name, range(MAX_CACHES))}
-    assert register("extra", 409)["error"] == "too_many_caches"
-    return keys
-
-
-def add_change(numbers, content, timing):
-    drafts = in_parallel(lambda n: upload(FORM, longest_name(n), content)["id"], numbers)
-    return edit("POST", f"/forms/{FORM}/changes", 201, {"versions": drafts, **timing})
 
 
 def check_withdrawal(held_files, all_files, keys, names_files):
@@ -81,7 +66,7 @@ def check_withdrawal(held_files, all_files, keys, names_files):
     for file in all_files:
         call("GET", f"/files/{FORM}/{file}", 410)
 
-    change = f"/forms/{FORM}/changes/{report['id']}"
+    change = report_path(report, FORM)
     check_listed(edit("POST", f"{change}/clearings", 200, {"cache": names[0]}), names[1:])
     check_listed(edit("GET", change, 200), names[1:])
 

@@ -2,12 +2,12 @@
 import collections
 import http.client
 import json
-import os
 import threading
 import time
 from concurrent.futures import ThreadPoolExecutor
 
-from .service import edit, time_text, upload
+from .service import connect, edit, sleep_until
+from .steps import IMMEDIATELY, add_forms, register_cache, report_path, schedule, timing, upload
 
 COUNT, GAP = 60, 0.25
 Download = collections.namedtuple("Download", "began ended status tag body")
@@ -15,25 +15,22 @@ Download = collections.namedtuple("Download", "began ended status tag body")
 
 def check_replacements(form, connections, is_scheduled, size=2000, once_scheduled=lambda: None):
     """The form is withdrawn after the last one, while the cache goes on asking."""
-    edit("PUT", f"/forms/{form}", 200, {"reuse_seconds": 3600})
-    key = edit("POST", "/caches", 201, {"name": f"east-{form}", "how_to_clear": "Ask"})["key"]
+    add_forms([form], 3600)
+    key = register_cache(f"east-{form}")
     contents = [b"%04d" % n * (size // 4) for n in range(COUNT + 1)]
     ids = [upload(form, "form.pdf", content)["id"] for content in contents]
 
-    def replace(id, **timing):
-        return edit("POST", f"/forms/{form}/changes", 201, {"versions": [id], **timing})["id"]
-
-    replace(ids[0], immediately=True)
+    schedule(form, ids[:1], IMMEDIATELY)
     changes = []
     if is_scheduled:
         # They're moved to their real times afterward, since this may take any time.
-        changes = [replace(id, at=time_text(time.time() + 3600)) for id in ids[1:]]
+        changes = [schedule(form, [id], time.time() + 3600) for id in ids[1:]]
         once_scheduled()
 
     start = time.time() + (3 if is_scheduled else GAP)
     replaced_at = [start + n * GAP for n in range(COUNT)]
     for change, at in zip(changes, replaced_at):
-        edit("PATCH", f"/forms/{form}/changes/{change}", 200, {"at": time_text(at)})
+        edit("PATCH", report_path(change, form), 200, timing(at))
     sleep_until(start - GAP)
 
     stop = threading.Event()
@@ -43,7 +40,7 @@ def check_replacements(form, connections, is_scheduled, size=2000, once_schedule
             for n, id in enumerate(ids[1:]):
                 sleep_until(replaced_at[n])
                 if not is_scheduled:
-                    replace(id, immediately=True)
+                    schedule(form, [id], IMMEDIATELY)
                     replaced_at[n] = time.time()
 
             time.sleep(GAP)
@@ -77,7 +74,7 @@ def check_replacements(form, connections, is_scheduled, size=2000, once_schedule
 
 def download_until(stop, form, key):
     """A download's body is None if it was cut off."""
-    connection = http.client.HTTPConnection("127.0.0.1", os.environ["PORT"], timeout=120)
+    connection = connect()
     downloads = []
     while not stop.is_set():
         began = time.time()
@@ -91,7 +88,3 @@ def download_until(stop, form, key):
         tag = response.headers["etag"]
         downloads.append(Download(began, time.time(), response.status, tag, body))
     return downloads
-
-
-def sleep_until(moment):
-    time.sleep(max(moment - time.time(), 0))
