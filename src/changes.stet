@@ -97,7 +97,7 @@ fn withdraw_and_report(
     if succeeds
         and state.versions.row((form, version_id)) is some(version)
         and schedule.covers(new.files, version.file)
-        and version.circulation.stage is not :draft | :scheduled {
+        and version.circulation.stage.has_been_published() {
       version.circulation.is_out_of_circulation(result.reaches_everyone_at)
         and (result.status is not :complete or version.circulation.is_out_of_circulation(now))
         and reports.lists_copies_of(result.caches_to_clear, state, form, version, now)
@@ -110,7 +110,7 @@ fn withdraw_and_report(
       if succeeds
           and state.versions.row((form, version_id)) is some(version)
           and schedule.covers(new.files, version.file)
-          and version.circulation.stage is not :draft | :scheduled
+          and version.circulation.stage.has_been_published()
           and state.changes.row((form, pending_id)) is some(pending)
           and pending.is_pending
           and pending.files.has(version.file) {

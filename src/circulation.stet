@@ -3,7 +3,19 @@ import server/store
 
 pub type Stage = draft | scheduled | current | replaced | withdrawn
 
-pub fn Stage.has_ended(self) -> Bool { self is :replaced | :withdrawn }
+// The code, its claims and the store's rules all call these two, so only their own claims would
+// notice a mistake in one.
+pub fn Stage.has_been_published(self) -> Bool {
+  claim result == (self is :current | :replaced | :withdrawn)
+
+  self is not :draft | :scheduled
+}
+
+pub fn Stage.has_ended(self) -> Bool {
+  claim result == (self is not :draft | :scheduled | :current)
+
+  self is :replaced | :withdrawn
+}
 
 table may_move(from: Stage, to: Stage) -> Bool {
   :draft     | :scheduled              => true
@@ -112,9 +124,7 @@ pub fn Circulation.may_be_held_after(self, moment: Moment) -> Bool {
 }
 
 pub fn Circulation.is_out_of_circulation(self, now: Moment) -> Bool {
-  claim result
-    == (@stage is :replaced | :withdrawn
-      and every _, promise in @promises { promise.ends() <= now })
+  claim result == (@stage.has_ended() and every _, promise in @promises { promise.ends() <= now })
 
   @stage.has_ended() and not @may_be_held_after(now)
 }

@@ -149,7 +149,7 @@ pub fn withdraw(
     if succeeds
         and state.versions.row((form, version_id)) is some(version)
         and covers(named, version.file)
-        and version.circulation.stage is not :draft | :scheduled {
+        and version.circulation.stage.has_been_published() {
       state.changes.row((form, id)) is some(change) and change.files.has(version.file)
     }
   }
@@ -164,7 +164,7 @@ pub fn withdraw(
   prove every old_id: Text {
     if state.versions.row((form, old_id)) is some(version)
         and covers(named, version.file)
-        and version.circulation.stage is not :draft | :scheduled {
+        and version.circulation.stage.has_been_published() {
       files.has(version.file)
     }
   }
@@ -189,7 +189,7 @@ pub spec fn covers(named: List<Name>?, file: Str) -> Bool {
 pub fn published_files(state: State, form: Str) -> Set<Name> {
   claim every id: Text {
     if state.versions.row((form, id)) is some(version)
-        and version.circulation.stage is not :draft | :scheduled {
+        and version.circulation.stage.has_been_published() {
       result.has(version.file)
     }
   }
@@ -198,13 +198,13 @@ pub fn published_files(state: State, form: Str) -> Set<Name> {
   for row in state.versions.all().under(form) {
     invariant every id: Text {
       if state.versions.row((form, id)) is some(version)
-          and version.circulation.stage is not :draft | :scheduled {
+          and version.circulation.stage.has_been_published() {
         files.has(version.file) or _rest.rows_left().has((form, id))
       }
     }
 
     version = row.value()
-    if version.circulation.stage is not :draft | :scheduled { files.add(version.file) }
+    if version.circulation.stage.has_been_published() { files.add(version.file) }
   }
 
   files
@@ -440,7 +440,7 @@ pub fn apply_due_changes(edit state: State, form: Str, now: Moment) {
     invariant only_changes_move_versions(old state, state)
     invariant if (old state).is_up_to_date(form, now) { identical(state, old state) }
     invariant every i in 0..done {
-      state.changes.row(in_order[i].0) is some(saved) and not (saved.is_pending and saved.at <= now)
+      state.changes.row(in_order[i].0) is some(saved) and not saved.is_due(now)
     }
 
     if change.at <= now {
@@ -560,10 +560,10 @@ spec fn only_moved_stages(after: State, before: State) -> Bool {
     match (before.versions.row(key), after.versions.row(key)) {
       (some(earlier), some(later)) => later.is_same_upload(earlier)
         and identical(earlier.circulation.promises, later.circulation.promises)
-        and (earlier.circulation.stage is not :replaced | :withdrawn
+        and (not earlier.circulation.stage.has_ended()
           or earlier.circulation.stage == later.circulation.stage)
         and (earlier.circulation.stage is not :current
-          or later.circulation.stage is not :draft | :scheduled)
+          or later.circulation.stage.has_been_published())
       (none, none) => true
       else => false
     }
@@ -573,8 +573,7 @@ spec fn only_moved_stages(after: State, before: State) -> Bool {
 // No version has been published or ended.
 spec fn only_moved_drafts(after: State, before: State) -> Bool {
   every key: (Text, Text) {
-    if after.versions.row(key) is some(later)
-        and later.circulation.stage is not :draft | :scheduled {
+    if after.versions.row(key) is some(later) and later.circulation.stage.has_been_published() {
       before.versions.row(key)?.circulation.stage == later.circulation.stage
     }
   }
@@ -601,8 +600,7 @@ spec fn only_applied_due_changes(after: State, before: State, form: Str, now: Mo
     match (before.changes.row(key), after.changes.row(key)) {
       (some(earlier), some(later)) => later == earlier
         or (key.0 == form
-          and earlier.is_pending
-          and earlier.at <= now
+          and earlier.is_due(now)
           and later.is_applied(earlier)
           and has_had_effect(after, before, form, later))
       (none, none) => true
@@ -615,7 +613,7 @@ spec fn only_applied_due_changes(after: State, before: State, form: Str, now: Mo
 spec fn has_had_effect(after: State, before: State, form: Str, change: Change) -> Bool {
   (every id in change.new_versions {
     after.versions.row((form, id)) is some(version)
-      and version.circulation.stage is not :draft | :scheduled
+      and version.circulation.stage.has_been_published()
   }) and accounts_for_old_versions(before, after, form, change)
 }
 

@@ -90,6 +90,7 @@ pub data Change {
   release: Text? = none,
 }
 
+// Only claims use this. The code compares the times itself, so that one slip can't change both.
 pub spec fn Change.is_due(self, now: Moment) -> Bool { @is_pending and @at <= now }
 
 // The id of the version that this pending change will serve the file as.
@@ -299,7 +300,7 @@ pub spec fn State.promise_to(self, holder: Holder, version_key: (Text, Text)) ->
 // None of the form's changes is due and yet to take effect.
 pub spec fn State.is_up_to_date(self, form: Str, now: Moment) -> Bool {
   every id: Text {
-    if @changes.row((form, id)) is some(change) and change.is_pending { change.at > now }
+    if @changes.row((form, id)) is some(change) { not change.is_due(now) }
   }
 }
 
@@ -356,7 +357,7 @@ pub State is saved_state.Stored {
     never_served_again = versions.all_changes(before.versions, (_, old_row, new_row) => {
       earlier = old_row else return true
       later = new_row else return false
-      earlier.circulation.stage is not :replaced | :withdrawn
+      not earlier.circulation.stage.has_ended()
         or later.circulation.stage == earlier.circulation.stage
     })
 
@@ -367,7 +368,7 @@ pub State is saved_state.Stored {
     // Going back to a draft would take it off the site with no change, and so with no report.
     never_unpublished = versions.all_changes(before.versions, (_, old_row, new_row) => {
       old_row?.circulation.stage != :current
-        or new_row?.circulation.stage is some(:current | :replaced | :withdrawn)
+        or (new_row is some(later) and later.circulation.stage.has_been_published())
     })
 
     kept_never_unpublished =
@@ -423,8 +424,7 @@ pub State is saved_state.Stored {
     changed_together = changes.all_changes(before.changes, ((form, _), _, new_row) => {
       change = new_row else return true
       change.is_pending or change.new_versions.all(id => {
-        versions.get((form, id)) is some(version)
-          and version.circulation.stage is not :draft | :scheduled
+        versions.get((form, id)) is some(version) and version.circulation.stage.has_been_published()
       })
     })
 
@@ -487,7 +487,7 @@ pub State is saved_state.Stored {
           or (old_row is some(earlier) and earlier.circulation.promises.get(holder) == promise)
           or (holder is :cache(id)
             and caches.has(id)
-            and later.circulation.stage is :replaced | :withdrawn
+            and later.circulation.stage.has_ended()
             and promise.cleared_at == tx.now)
       })
     })
@@ -551,7 +551,8 @@ pub spec fn accounts_for_old_versions(
   every id: Text {
     if before.versions.row((form, id)) is some(earlier) and change.files.has(earlier.file) {
       (earlier.circulation.stage is not :current
-          or after.versions.row((form, id))?.circulation.stage is some(:replaced | :withdrawn))
+          or (after.versions.row((form, id)) is some(later)
+            and later.circulation.stage.has_ended()))
         and (change.old_versions.has(id) or not earlier.circulation.may_be_held_after(change.at))
     }
   }
@@ -562,7 +563,7 @@ pub spec fn accounts_for_old_versions(
 pub spec fn only_changes_move_versions(before: State, after: State) -> Bool {
   every key: (Text, Text) {
     if after.versions.row(key) is some(later)
-        and later.circulation.stage is not :draft | :scheduled
+        and later.circulation.stage.has_been_published()
         and before.versions.row(key)?.circulation.stage != later.circulation.stage {
       any id: Text {
         after.changes.row((key.0, id)) is some(change)
