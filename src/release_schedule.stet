@@ -4,7 +4,10 @@
 // about. So a request about one form never has to touch the rest of a release, however large that
 // is.
 import error
-import ./schedule { adds_no_withdrawal, follows_in_turn, follows_schedule, Timing }
+import ./schedule { Timing }
+import ./schedule_terms {
+  adds_no_withdrawal, follows_in_turn, follows_schedule, is_same_or_applied,
+}
 import ./state { max_release_files, max_release_forms, Name, Release, Remark, State }
 
 // The drafts that one form is to serve, as the change `id`.
@@ -223,7 +226,7 @@ spec fn keeps_rules(after: State, before: State, now: Moment) -> Bool {
 
 spec fn only_applied(after: State, before: State) -> Bool {
   every key: (Text, Text) {
-    schedule.is_same_or_applied(after.changes.row(key), before.changes.row(key))
+    is_same_or_applied(after.changes.row(key), before.changes.row(key))
   }
 }
 
