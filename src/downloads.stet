@@ -9,7 +9,7 @@ import ./catch_up
 import ./circulation { Circulation, Holder, Promise }
 import ./contents
 import ./reuse { Grant }
-import ./schedule
+import ./serving
 import ./state { database, max_caches, Name, State, Version }
 
 pub fn add_routes(edit router: http.Router<Text>) {
@@ -82,7 +82,7 @@ fn may_finish(state: State, form: Str, offer: Offer, now: Moment) -> Bool {
   life = state.versions.get((form, offer.id))?.circulation else panic("a version is never removed")
   may_be_cleared = offer.grant?.holder is some(:cache(_))
     and (life.stage.has_ended()
-      or schedule.due_replacement(state, form, offer.version.file, now) is not none)
+      or serving.due_replacement(state, form, offer.version.file, now) is not none)
   not was_withdrawn(state, form, offer) and not may_be_cleared
 }
 
@@ -174,7 +174,7 @@ fn make_offer(edit state: State, form: Str, file: Name, holder: Holder?, now: Mo
 
   // It offers the version that's to be served, whether or not the changes that are due are saved.
   claim if succeeds {
-    schedule.is_to_be_served(old state, form, file, result.id, now)
+    serving.is_to_be_served(old state, form, file, result.id, now)
       and state.versions.row((form, result.id)) is some(saved)
       and result.version.is_same_upload(saved)
   }
@@ -201,11 +201,11 @@ fn make_offer(edit state: State, form: Str, file: Name, holder: Holder?, now: Mo
 
   // A file that's being served, or is due to be, is never refused.
   claim if fails and state.forms.row(form) is not none {
-    not state.serves(form, file) and not schedule.is_replacement_due(state, form, file, now)
+    not state.serves(form, file) and not serving.is_replacement_due(state, form, file, now)
   }
 
   (id, version) =
-    schedule.version_to_serve(state, form, file, now) else fail why_missing(state, form, file)
+    serving.version_to_serve(state, form, file, now) else fail why_missing(state, form, file)
   due_since = state.due_changes(form, now).map(((_, at)) => at).min()
   var offer = Offer { id, version, times_withdrawn: state.times_withdrawn(form, file), due_since }
   if due_since is none and holder is some(promised) {
