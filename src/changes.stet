@@ -4,11 +4,13 @@ import json { Json }
 import server/http { Request, Response, SignedIn }
 import server/verbs { Verbs }
 import ./catch_up
+import ./clearings
 import ./forms { WantedPage }
 import ./reports { ChangeReport }
 import ./schedule { Timing }
 import ./spare_room
 import ./state { database, Name, Remark, State }
+import ./withdrawals
 
 // Naming all of a full form's files takes over 200 KB, and more if the JSON is indented.
 pub const max_list_bytes = 1 << 20
@@ -96,7 +98,7 @@ fn withdraw_and_report(
   claim every version_id: Text {
     if succeeds
         and state.versions.row((form, version_id)) is some(version)
-        and schedule.covers(new.files, version.file)
+        and withdrawals.covers(new.files, version.file)
         and version.circulation.stage.has_been_published() {
       version.circulation.is_out_of_circulation(result.reaches_everyone_at)
         and (result.status is not :complete or version.circulation.is_out_of_circulation(now))
@@ -109,7 +111,7 @@ fn withdraw_and_report(
     every pending_id: Text {
       if succeeds
           and state.versions.row((form, version_id)) is some(version)
-          and schedule.covers(new.files, version.file)
+          and withdrawals.covers(new.files, version.file)
           and version.circulation.stage.has_been_published()
           and state.changes.row((form, pending_id)) is some(pending)
           and pending.is_pending
@@ -119,7 +121,7 @@ fn withdraw_and_report(
     }
   }
 
-  schedule.withdraw(edit state, form, id, new.files, new.reason, now)
+  withdrawals.withdraw(edit state, form, id, new.files, new.reason, now)
   reports.report_on(state, form, id, now)
 }
 
@@ -132,7 +134,7 @@ fn record_clearing(
   id: Str,
   clearing: Clearing,
 ) -> Response {
-  claim before schedule.record_clearing(state, cleared_form, change_id, cache_id, _) {
+  claim before clearings.record_clearing(state, cleared_form, change_id, cache_id, _) {
     cleared_form == form and change_id == id and state.is_cache_named(cache_id, clearing.cache)
   }
 
@@ -140,7 +142,7 @@ fn record_clearing(
     tx.allow_when_full()  // It may follow an emergency.
     _ = state.change(form, id)
     cache_id = state.cache_id(clearing.cache)
-    schedule.record_clearing(edit state, form, id, cache_id, tx.now)
+    clearings.record_clearing(edit state, form, id, cache_id, tx.now)
     http.json_of(200, reports.report_on(state, form, id, tx.now))
   })
 }

@@ -11,21 +11,21 @@ import server/saved_state_disk
 import ./caches
 import ./changes
 import ./circulation
+import ./clearings
 import ./contents
 import ./downloads
 import ./forms
 import ./queries
 import ./release_schedule
 import ./releases
-import ./schedule
 import ./spare_room
 import ./state { database }
 import ./versions
 
 // No other route can end a promise early, so the claims on these functions cover every clearing.
-claim never uses circulation.Circulation.clear except [schedule.record_clearing]
+claim never uses circulation.Circulation.clear except [clearings.record_clearing]
 
-claim never uses schedule.record_clearing except [
+claim never uses clearings.record_clearing except [
   changes.record_clearing,
   release_schedule.record_clearing,
 ]

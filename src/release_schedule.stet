@@ -4,11 +4,13 @@
 // about. So a request about one form never has to touch the rest of a release, however large that
 // is.
 import error
+import ./clearings
 import ./schedule { Timing }
 import ./schedule_terms {
   adds_no_withdrawal, follows_in_turn, follows_schedule, is_same_or_applied,
 }
 import ./state { max_release_files, max_release_forms, Name, Release, Remark, State }
+import ./withdrawals
 
 // The drafts that one form is to serve, as the change `id`.
 pub data NewPart { form: Text, id: Text, versions: List<Text> }
@@ -148,7 +150,7 @@ pub fn withdraw(edit state: State, id: Str, parts: [WithdrawnPart], reason: Rema
   apply_due_changes(edit state, parts.map(part => part.form), now)  // One may publish another file.
   var file_count = 0
   for part in parts {
-    file_count += Set.of(part.files else schedule.published_files(state, part.form).keys()).size
+    file_count += Set.of(part.files else withdrawals.published_files(state, part.form).keys()).size
     check_size(parts.size, file_count)
   }
 
@@ -159,7 +161,7 @@ pub fn withdraw(edit state: State, id: Str, parts: [WithdrawnPart], reason: Rema
     invariant every i in 0..done { is_withdrawn(state, parts[i]) }
 
     spec earlier = state
-    schedule.withdraw(edit state, part.form, part.id, part.files, reason, now, id) catch e {
+    withdrawals.withdraw(edit state, part.form, part.id, part.files, reason, now, id) catch e {
       fail naming(part.form, e)
     }
 
@@ -184,7 +186,7 @@ pub fn record_clearing(edit state: State, id: Str, cache_id: Str, now: Moment) {
     invariant only_cleared(state, old state, keys[..done], cache_id, now)
     invariant done == 0 or state.caches.row(cache_id) is not none
 
-    schedule.record_clearing(edit state, form, part_id, cache_id, now)
+    clearings.record_clearing(edit state, form, part_id, cache_id, now)
   }
 }
 
@@ -232,7 +234,7 @@ spec fn only_applied(after: State, before: State) -> Bool {
 
 spec fn is_withdrawn(state: State, part: WithdrawnPart) -> Bool {
   every file: Text {
-    if schedule.covers(part.files, file) { not state.serves(part.form, file) }
+    if withdrawals.covers(part.files, file) { not state.serves(part.form, file) }
   }
 }
 

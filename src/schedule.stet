@@ -5,14 +5,12 @@
 // back can't undo it. A download is the exception, since anyone can repeat one. It asks
 // `serving.version_to_serve`, and catch_up.stet saves the changes apart from its transaction.
 import error
-import ./circulation { Holder, Promise, Stage }
+import ./circulation { Stage }
 import ./schedule_terms {
   adds_no_withdrawal, follows_schedule, has_had_effect, only_applied_due_changes, only_edited,
-  only_moved_drafts, only_moved_stages, only_moved_versions_of, publishes_nothing,
+  only_moved_drafts, only_moved_stages, only_moved_versions_of,
 }
-import ./state {
-  accounts_for_old_versions, Change, Name, only_changes_move_versions, Remark, State,
-}
+import ./state { Change, Name, only_changes_move_versions, State }
 
 // Every download looks at all of its form's pending changes.
 const max_pending_changes = 100
@@ -101,170 +99,6 @@ pub fn cancel_change(
 
   state.changes.remove((form, id))
   change.new_versions
-}
-
-// Stops serving the `named` files, or else all of the form's, as the change `id`. A file that's
-// already withdrawn may be named, so that an editor who comes second gets the same facts.
-pub fn withdraw(
-  edit state: State,
-  form: Str,
-  id: Str,
-  named: List<Name>?,
-  reason: Remark,
-  now: Moment,
-  release: Text? = none,
-) {
-  claim state.is_up_to_date(form, now)
-
-  claim if succeeds {
-    follows_schedule(state, old state, now) and only_edited(state, old state, form, id)
-  }
-
-  claim if succeeds and (old state).is_up_to_date(form, now) { publishes_nothing(state, old state) }
-
-  claim if succeeds {
-    (old state).changes.row((form, id)) is none
-      and state.changes.row((form, id)) is some(change)
-      and change.release == release
-      and every file in change.files { not state.serves(form, file) }
-  }
-
-  // None of those files is served any longer.
-  claim every file: Text {
-    if succeeds and covers(named, file) { not state.serves(form, file) }
-  }
-
-  // Each of their versions that a cache may hold is one of the withdrawal's old versions.
-  claim if succeeds {
-    state.changes.row((form, id)) is some(change)
-      and change.at == now
-      and not change.is_pending
-      and every old_id: Text {
-        if state.versions.row((form, old_id)) is some(version)
-            and covers(named, version.file)
-            and version.circulation.stage.has_ended()
-            and version.circulation.may_be_held_after(now) {
-          change.old_versions.has(old_id)
-        }
-      }
-  }
-
-  // Its files include each of those that has been published.
-  claim every version_id: Text {
-    if succeeds
-        and state.versions.row((form, version_id)) is some(version)
-        and covers(named, version.file)
-        and version.circulation.stage.has_been_published() {
-      state.changes.row((form, id)) is some(change) and change.files.has(version.file)
-    }
-  }
-
-  apply_due_changes(edit state, form, now)
-  published = published_files(state, form)
-  files = Set.of(named else published.keys())
-  if files.is_empty() or not published.has_all(files) {
-    fail error.not_found("only a file that's been published can be withdrawn")
-  }
-
-  prove every old_id: Text {
-    if state.versions.row((form, old_id)) is some(version)
-        and covers(named, version.file)
-        and version.circulation.stage.has_been_published() {
-      files.has(version.file)
-    }
-  }
-
-  change = Change {
-    at: now,
-    files: files.keys(),
-    new_versions: [],
-    withdrawal_reason: reason,
-    release,
-  }
-
-  applied = take_effect(edit state, form, change)
-  state.changes.insert((form, id), applied)
-}
-
-// Whether a withdrawal of the `named` files, or else of all, takes in this file.
-pub spec fn covers(named: List<Name>?, file: Str) -> Bool {
-  named is none or (named is some(files) and files.any(name => name == file))
-}
-
-pub fn published_files(state: State, form: Str) -> Set<Name> {
-  claim every id: Text {
-    if state.versions.row((form, id)) is some(version)
-        and version.circulation.stage.has_been_published() {
-      result.has(version.file)
-    }
-  }
-
-  var files = Set<Name>()
-  for row in state.versions.all().under(form) {
-    invariant every id: Text {
-      if state.versions.row((form, id)) is some(version)
-          and version.circulation.stage.has_been_published() {
-        files.has(version.file) or _rest.rows_left().has((form, id))
-      }
-    }
-
-    version = row.value()
-    if version.circulation.stage.has_been_published() { files.add(version.file) }
-  }
-
-  files
-}
-
-// Records that the cache has been cleared of the change's old versions.
-pub fn record_clearing(edit state: State, form: Str, id: Str, cache_id: Str, now: Moment) {
-  claim state.is_up_to_date(form, now)
-
-  claim if succeeds and (old state).is_up_to_date(form, now) {
-    identical(state.changes, (old state).changes)
-      and state.changes.row((form, id)) is some(change)
-      and only_cleared(state, old state, form, change.old_versions, cache_id, now)
-  }
-
-  // It's accepted for any registered cache, once the change has taken effect.
-  claim succeeds
-    == (state.caches.row(cache_id) is not none
-      and state.changes.row((form, id)) is some(change)
-      and not change.is_pending)
-
-  // It ends that cache's promises about those versions, as of now, and touches no other promise.
-  claim every key: (Text, Text) {
-    every holder: Holder {
-      if succeeds and state.changes.row((form, id)) is some(change) {
-        is_named = key.0 == form and change.old_versions.has(key.1) and holder == :cache(cache_id)
-        if is_named
-            and (old state).promise_to(holder, key) is some(promise)
-            and promise.ends() > now {
-          state.promise_to(holder, key) == Promise { until: promise.until, cleared_at: now }
-        } else {
-          state.promise_to(holder, key) == (old state).promise_to(holder, key)
-        }
-      }
-    }
-  }
-
-  apply_due_changes(edit state, form, now)
-  change = state.change(form, id)
-  _ = state.cache(cache_id)
-  if change.is_pending {
-    fail error.conflict(
-      "until the change, the cache would fetch the old version again",
-      code: "too_early",
-    )
-  }
-
-  spec up_to_date = state
-  for done, old_id in change.old_versions {
-    invariant only_cleared(state, up_to_date, form, change.old_versions[..done], cache_id, now)
-
-    was_found =
-      state.versions.update((form, old_id), version => version.circulation.clear(cache_id, now))
-    if not was_found { panic("a version is never removed") }
-  }
 }
 
 fn files_of_drafts(state: State, form: Str, version_ids: [Text]) -> List<Name> {
@@ -376,7 +210,7 @@ pub fn apply_due_changes(edit state: State, form: Str, now: Moment) {
 }
 
 // Replaces or withdraws the change's files, and returns the change as it's to be saved.
-fn take_effect(edit state: State, form: Str, change: Change) -> Change {
+pub fn take_effect(edit state: State, form: Str, change: Change) -> Change {
   // Changes take effect in the order of their times, or an older version would be left on top.
   proved require every id: Text {
     if state.changes.row((form, id)) is some(other) and other.is_pending { change.at <= other.at }
@@ -425,28 +259,4 @@ fn move_version(edit state: State, form: Str, id: Str, stage: Stage) {
 
   was_found = state.versions.update((form, id), version => version.circulation.move_to(stage))
   if not was_found { panic("a version is never removed") }
-}
-
-// The versions in `ids` have been cleared from the cache, and the rest are as they were.
-pub spec fn only_cleared(
-  after: State,
-  before: State,
-  form: Str,
-  ids: [Text],
-  cache_id: Str,
-  now: Moment,
-) -> Bool {
-  every key: (Text, Text) {
-    match (before.versions.row(key), after.versions.row(key)) {
-      (some(earlier), some(later)) => if key.0 == form and ids.has(key.1) {
-        later.is_same_upload(earlier)
-          and later.circulation.stage.has_ended()
-          and later.circulation.is_cleared(earlier.circulation, cache_id, now)
-      } else {
-        identical(later, earlier)
-      }
-      (none, none) => true
-      else => false
-    }
-  }
 }

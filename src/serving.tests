@@ -1,5 +1,6 @@
 import ./schedule
 import ./state { blank_version, Form }
+import ./withdrawals
 
 type Slot = Int where 0 <= it <= 5
 type File = a | b | c
@@ -23,7 +24,7 @@ test "a download is offered the version that applying the changes that are due w
           expect e.code == "same_time"
         }
       }
-      :withdraw(file) => schedule.withdraw(
+      :withdraw(file) => withdrawals.withdraw(
         edit state,
         "w4",
         "{i}",

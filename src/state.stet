@@ -498,7 +498,8 @@ pub State is saved_state.Stored {
     )
     proved require kept_rightly_cleared
 
-    // A rule can't see which cache and change were named. For that, see `schedule.record_clearing`.
+    // A rule can't see which cache and change were named. For that, see
+    // `clearings.record_clearing`.
     tx.guard_rule(
       "a clearing is of one cache, and of one change's or one release's old versions",
       after.is_one_clearing(cleared_between(before, after)),
