@@ -1,5 +1,6 @@
 // A download service for forms, which remembers how long it has let caches keep each file.
-// NOTES.md lists what must always hold, and `State.rules` in state.stet holds every route to it.
+// NOTES.md lists what must always hold, and `State.rules` in state/rules.stet holds every route to
+// it.
 import cores
 import settings
 import system
