@@ -1,9 +1,8 @@
 // What editors are told about a change: when it reaches everyone, and which caches to clear.
 import json { Json }
 import ./circulation { Circulation, Holder, Promise }
-import ./downloads
 import ./schedule
-import ./state { Change, Name, State, Version }
+import ./state { Change, download_path, Name, State, Version }
 
 pub type Status = scheduled | old_copies_remain | complete
 
@@ -260,7 +259,7 @@ pub spec fn lists_copies_of(
     if holder is :cache(id) and state.is_registered(holder) and promise.ends() > now {
       any entry in entries {
         entry.id == id
-          and entry.paths.has(downloads.path_of(form, version.file))
+          and entry.paths.has(download_path(form, version.file))
           and entry.valid_until >= promise.ends()
       }
     }
@@ -321,7 +320,7 @@ data Holding { cache_id: Text, file: Name, until: Moment }
 
 spec fn CacheToClear.covers(self, form: Str, holding: Holding) -> Bool {
   @id == holding.cache_id
-    and @paths.has(downloads.path_of(form, holding.file))
+    and @paths.has(download_path(form, holding.file))
     and @valid_until >= holding.until
 }
 
@@ -364,7 +363,7 @@ fn describe_cache(state: State, form: Str, id: Str, holdings: [Holding]) -> Cach
     how_to_clear: cache.how_to_clear,
     paths: Set.of(holdings.map(holding => holding.file))
       .keys()
-      .map(file => downloads.path_of(form, file)),
+      .map(file => download_path(form, file)),
     valid_until: holdings.map(holding => holding.until).max() else panic("a group is never empty"),
   }
 }

@@ -21,6 +21,9 @@ fn is_name(text: Str) -> Bool {
     and text.bytes.all(byte => name_bytes.has(byte))
 }
 
+// Where anyone downloads the file, and so the path that a cache is cleared of.
+pub fn download_path(form: Str, file: Str) -> Text { "/files/{form}/{file}" }
+
 // HTTP's caches treat a year as the longest useful period.
 pub type ReuseSeconds = Int where 0 <= it <= 31_536_000
 
