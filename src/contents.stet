@@ -23,8 +23,11 @@ pub fn add(edit state: State, version_id: Str, content: [u8]) {
   }
 }
 
+// After `not_begun`, the stream is unused, and can take another reply.
+pub type Outcome = sent | not_begun
+
 // Sends the version, or the 304 or the range that the request asks for, until `may_go_on` is false.
-// A response that has begun is then cut off. Otherwise this returns false, and `out` is unused.
+// A response that has begun by then is cut off.
 pub fn send(
   request: Request,
   edit out: http.Stream,
@@ -32,13 +35,13 @@ pub fn send(
   version: Version,
   headers: CacheHeaders,
   may_go_on: fn() -> Bool,
-) -> Bool {
+) -> Outcome {
   // Every way out, including a 304, sets those headers or ones that allow no reuse.
   claim before with_caching(_, used) { used == headers or used == reuse.no_reuse }
-  claim if succeeds and result { with_caching called }
+  claim if succeeds and result is :sent { with_caching called }
 
   // No header or byte of this version is left to be mixed with another's.
-  claim if succeeds and not result {
+  claim if succeeds and result is :not_begun {
     http.Stream.send never called and http.Stream.send_with never called
   }
 
@@ -50,15 +53,15 @@ pub fn send(
     :full => (0, Int(version.size))
     :partial(from, to) => (from, to)
     :not_modified | :precondition_failed | :unsatisfiable => {
-      if not may_go_on() { return false }
+      if not may_go_on() { return :not_begun }
       caching = if condition is :not_modified { headers } else { reuse.no_reuse }
       out.send(with_caching(condition.empty_response(current), caching))
-      return true
+      return :sent
     }
   }
 
   var piece = read_piece(request, id, first, upto)
-  if not may_go_on() { return false }
+  if not may_go_on() { return :not_begun }
 
   head = http.user_file_download(version.media_type, version.file, [])
     .header("etag", current.etag())
@@ -81,7 +84,7 @@ pub fn send(
     }
   })
 
-  true
+  :sent
 }
 
 // The version's next bytes, up to the end of a chunk or else `upto`. `send_with` holds a response

@@ -1,4 +1,7 @@
 // The public route, which sends the current version of a file and promises a period of reuse.
+//
+// offers.stet chooses the version and saves the promise, reuse.stet turns that into headers, and
+// contents.stet sends the bytes. This checks all along that the version may still be sent.
 import error
 import sha256
 import server/http { Anyone, NoLimit, Request }
@@ -22,7 +25,7 @@ pub fn add_routes(edit router: http.Router<Text>) {
 fn send_file(_: Anyone<NoLimit>, edit out: http.Stream, form: Name, file: Name, request: Request) {
   // Nothing is sent but the offered version, with the headers for its grant.
   claim before contents.send(_, _, id, version, sent_headers, _) {
-    any offers.save_offer(offered_form, offered_file, _) returned offered {
+    any offers.offer_after_catching_up(offered_form, offered_file, _) returned offered {
       (offered_form, offered_file, offered.id) == (form, file, id)
         and identical(offered.version, version)
         and any reuse.headers_for(grant, _) returned made {
@@ -35,16 +38,16 @@ fn send_file(_: Anyone<NoLimit>, edit out: http.Stream, form: Name, file: Name, 
   claim before contents.with_caching(_, _) { last may_finish returned true }
 
   // A download that was stopped isn't left without a reply.
-  claim if succeeds { last contents.send returned true }
+  claim if succeeds { last contents.send returned :sent }
 
   // It only goes round again if the version was replaced before any of the reply was sent. A cache
   // is then answered as if it had just asked.
   loop {
     // The request's conditions are only looked at afterward, so a 304 makes the same promise as
     // a 200.
-    offer = offers.save_offer(form, file, holder_of(request, form, file))
+    offer = offers.offer_after_catching_up(form, file, holder_of(request, form, file))
     headers = reuse.headers_for(offer.grant, Clock.now())
-    was_sent = contents.send(
+    outcome = contents.send(
       request,
       edit out,
       offer.id,
@@ -53,7 +56,7 @@ fn send_file(_: Anyone<NoLimit>, edit out: http.Stream, form: Name, file: Name, 
       () => may_finish(database.state(), form, offer, Clock.now()),
     )
 
-    if was_sent { return }
+    if outcome is :sent { return }
     if was_withdrawn(database.state(), form, offer) {
       fail error.new(410, "this version is no longer sent", code: "withdrawn")
     }
@@ -67,10 +70,8 @@ fn may_finish(state: State, form: Str, offer: Offer, now: Moment) -> Bool {
     state.versions.row((form, offer.id)) is some(version)
       and not version.circulation.stage.has_ended()
       and every id: Text {
-        if state.changes.row((form, id)) is some(change)
-            and change.is_pending
-            and change.files.has(offer.version.file) {
-          now < change.at
+        if state.changes.row((form, id)) is some(change) and change.files.has(offer.version.file) {
+          not change.is_due(now)
         }
       }
   }

@@ -1,4 +1,8 @@
-// Deciding what a download is sent, and saving its promise first.
+// Deciding what a download is sent, and saving its promise first. Each step calls the next:
+// - `offer_after_catching_up` gets the form's due changes saved, since nothing is promised until
+//   then.
+// - `offer_even_if_unsaved` runs the transaction, and does without a promise if that's refused.
+// - `offer_in_state` chooses the version and makes the promise. It doesn't wait or try again.
 import error
 import server/rules
 import server/saved_state
@@ -20,9 +24,10 @@ pub data Offer {
   grant: Grant? = none,
 }
 
-pub fn save_offer(form: Str, file: Name, holder: Holder?) -> Offer {
+// If a change is due and unsaved, this has it saved and asks again, to get an offer with a grant.
+pub fn offer_after_catching_up(form: Str, file: Name, holder: Holder?) -> Offer {
   claim if succeeds {
-    any try_offer(offered_form, offered_file, _) returned made {
+    any offer_even_if_unsaved(offered_form, offered_file, _) returned made {
       (offered_form, offered_file) == (form, file) and identical(made, result)
     }
   }
@@ -32,7 +37,7 @@ pub fn save_offer(form: Str, file: Name, holder: Holder?) -> Offer {
   // It only goes round again for a change that has fallen due since the last try.
   var tried: Moment? = none
   loop {
-    offer = try_offer(form, file, holder)
+    offer = offer_even_if_unsaved(form, file, holder)
     since = offer.due_since else return offer
     if tried == since { return offer }
     catch_up.try_saving(form, since)
@@ -40,9 +45,10 @@ pub fn save_offer(form: Str, file: Name, holder: Holder?) -> Offer {
   }
 }
 
-fn try_offer(form: Str, file: Name, holder: Holder?) -> Offer {
+// If the store is full or busy, people still need their forms, so this offers one with no grant.
+fn offer_even_if_unsaved(form: Str, file: Name, holder: Holder?) -> Offer {
   claim if succeeds {
-    any make_offer(_, offered_form, offered_file, _, _) returned made {
+    any offer_in_state(_, offered_form, offered_file, _, _) returned made {
       (offered_form, offered_file) == (form, file) and identical(made, result)
     }
   }
@@ -57,17 +63,16 @@ fn try_offer(form: Str, file: Name, holder: Holder?) -> Offer {
   // Even an offer with no grant is made in a transaction, which sees a cancellation that's still
   // being saved.
   database.change(rules.no_caller(), (state, tx) => {
-    make_offer(edit state, form, file, holder, tx.now)
+    offer_in_state(edit state, form, file, holder, tx.now)
   }) catch error.Error { status: 503 | 507, .. } {
-    // The store is full or busy. People still need their forms, so send one that nobody may keep.
     var unsaved = copy database.state().value
 
     // allow(lost-edit): with no holder, it makes none.
-    make_offer(edit unsaved, form, file, none, Clock.now())
+    offer_in_state(edit unsaved, form, file, none, Clock.now())
   }
 }
 
-fn make_offer(edit state: State, form: Str, file: Name, holder: Holder?, now: Moment) -> Offer {
+fn offer_in_state(edit state: State, form: Str, file: Name, holder: Holder?, now: Moment) -> Offer {
   // Anyone may ask for this again and again, and every form's saves wait for it. So however large
   // the form's changes are, it edits no more than the offered version's row.
   claim identical(state, State { ..old state, versions: state.versions })

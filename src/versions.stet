@@ -106,5 +106,6 @@ fn preview(_: SignedIn<Text>, edit out: http.Stream, form: Name, id: Str, reques
   claim before contents.send(_, _, _, _, headers, _) { headers == reuse.no_reuse }
 
   version = database.state().version(form, id)
-  _ = contents.send(request, edit out, id, version, reuse.no_reuse, () => true)
+  :sent = contents.send(request, edit out, id, version, reuse.no_reuse, () => true)
+    else panic("nothing stops a preview")
 }
