@@ -9,6 +9,7 @@ import tasks
 import server/http { Request, Response, SignedIn }
 import server/rules
 import server/saved_state
+import ./edited_rows
 import ./state { Change, database, Padding, State }
 
 // Padding is kept in pieces, so that adding to it doesn't rewrite it.
@@ -79,23 +80,18 @@ fn set_aside(edit state: State, form: Str) {
 // that takes effect or is canceled gives its room up in that save.
 pub fn keep_up(before: State, edit after: State) {
   var grown = Set<Text>(), settled = List<(Text, Text)>()
-  _ = after.forms.all_changes(before.forms, (form, old_row, _) => {
+  edited_rows.for_each(before.forms, after.forms, (form, old_row, _) => {
     if old_row is none { grown.add(form) }
-    true
   })
 
   if after.versions.size() > before.versions.size() {
-    _ = after.versions.all_changes(before.versions, ((form, _), _, _) => {
-      grown.add(form)
-      true
-    })
+    edited_rows.for_each(before.versions, after.versions, ((form, _), _, _) => grown.add(form))
   }
 
-  _ = after.changes.all_changes(before.changes, ((form, id), old_row, new_row) => {
+  edited_rows.for_each(before.changes, after.changes, ((form, id), old_row, new_row) => {
     if old_row?.is_pending == true and new_row?.is_pending != true { settled.push((form, id)) }
-    change = new_row else return true
+    change = new_row else return
     if change.withdrawal_reason is none and old_row?.files != change.files { grown.add(form) }
-    true
   })
 
   for (form, id) in settled { give_up_room(edit after, form, id) }

@@ -6,6 +6,7 @@ import error
 import server/saved_state { Tx }
 import server/store
 import ./circulation { Circulation, Holder, Promise }
+import ./edited_rows
 import ./spare_room as room
 
 // The name of a form, a file or a cache. It needs no escaping, so it has one spelling in a path.

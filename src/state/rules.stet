@@ -154,19 +154,12 @@ inline fn publish_together(before: State, after: State, edit tx: Tx) {
 // taking effect doesn't count, so that a download never has to read the other forms' parts.
 fn edited_releases(before: State, after: State) -> Set<Text> {
   var ids = Set<Text>()
-  _ = after.releases.all_changes(before.releases, (id, _, _) => {
-    ids.add(id)
-    true
-  })
-
-  _ = after.changes.all_changes(before.changes, (_, old_row, new_row) => {
-    if old_row is some(earlier) and new_row is some(later) and later.is_applied(earlier) {
-      return true
-    }
+  edited_rows.for_each(before.releases, after.releases, (id, _, _) => ids.add(id))
+  edited_rows.for_each(before.changes, after.changes, (_, old_row, new_row) => {
+    if old_row is some(earlier) and new_row is some(later) and later.is_applied(earlier) { return }
 
     if old_row?.release is some(id) { ids.add(id) }
     if new_row?.release is some(id) { ids.add(id) }
-    true
   })
 
   ids
@@ -239,15 +232,13 @@ data ClearedPromise { form: Text, version_id: Text, holder: Holder }
 
 fn cleared_between(before: State, after: State) -> List<ClearedPromise> {
   var cleared = List<ClearedPromise>()
-  _ = after.versions.all_changes(before.versions, ((form, version_id), old_row, new_row) => {
-    later = new_row else return true
+  edited_rows.for_each(before.versions, after.versions, ((form, version_id), old_row, new_row) => {
+    later = new_row else return
     for holder, promise in later.circulation.promises {
       if promise.cleared_at is not none and old_row?.circulation.promises.get(holder) != promise {
         cleared.push(ClearedPromise { form, version_id, holder })
       }
     }
-
-    true
   })
 
   cleared
