@@ -4,6 +4,8 @@
 // A full store only saves a change that adds about 1 KB more than it removes, even in an emergency.
 // So each form keeps more padding than its withdrawal could add, and that takes the padding's
 // place. Each pending change keeps its own in the same way, so that neither uses up the other's.
+part spare_room/earlier_layouts
+
 import error
 import tasks
 import server/http { Request, Response, SignedIn }
@@ -24,14 +26,17 @@ const bytes_per_served_file = 768  // for its entry in an index, which has the f
 // Padding's owner is a form, or one of its pending changes. No name has a colon.
 fn owner_of_change(form: Str, id: Str) -> Text { "{form}:{id}" }
 
-// A form's first piece keeps the key that it had when it was the only one, since converting the
-// keys would take memory that a full store doesn't have. No name has a slash.
+// An owner's pieces are numbered from 0. No name has a slash.
 fn key_of(owner: Str, number: Int) -> Text {
-  if number == 0 { owner } else { "{owner}/{number}" }
+  if number == 0 { single_piece_key(owner) } else { "{owner}/{number}" }
 }
 
 fn pieces_kept(state: State, owner: Str) -> Int {
-  if state.spare_room.has(owner) { 1 + state.spare_room.count_prefix("{owner}/") } else { 0 }
+  if state.spare_room.has(single_piece_key(owner)) {
+    1 + state.spare_room.count_prefix("{owner}/")
+  } else {
+    0
+  }
 }
 
 fn set_pieces(edit state: State, owner: Str, count: Int) {
@@ -94,18 +99,12 @@ pub fn keep_up(before: State, edit after: State) {
     if change.withdrawal_reason is none and old_row?.files != change.files { grown.add(form) }
   })
 
-  for (form, id) in settled { give_up_room(edit after, form, id) }
-  for form in grown { set_aside(edit after, form) }
-}
-
-fn give_up_room(edit state: State, form: Str, change_id: Str) {
-  set_pieces(edit state, owner_of_change(form, change_id), 0)
-
-  // An earlier program kept its changes' room with the form's, and a full store can't move it.
-  needed = pieces_to_withdraw(state, form)
-  if pieces_kept(state, form) > needed and state.changes.count_by(it => it.pending, form) == 0 {
-    set_pieces(edit state, form, needed)
+  for (form, id) in settled {
+    set_pieces(edit after, owner_of_change(form, id), 0)
+    give_up_pooled_room(edit after, form)
   }
+
+  for form in grown { set_aside(edit after, form) }
 }
 
 // Saves a withdrawal of these forms. Their padding is only spent if the store refuses it otherwise,

@@ -75,3 +75,11 @@ test "the room that an earlier program kept for a change is moved by a refill, o
 
   expect pieces_after(edit state, take_effect) == (32, 0)
 }
+
+test "the single piece that the first layout kept under a form's name still counts, and is spent" {
+  var state = State {}
+  state.spare_room.put("w4", Padding { bytes: [0] })
+  expect pieces_kept(state, "w4") == 1
+  spend(edit state, ["w4"])
+  expect state.spare_room.size() == 0
+}
