@@ -1,61 +1,119 @@
 # When Old Forms Stop Circulating
 
-An HTTP download service that remembers how long it has allowed outside caches to keep each file,
-and calculates when a replacement will have reached everyone.
+When an agency changes a form, outside caches may go on handing out the old one. This is an HTTP
+download service that tells each downloader how long a copy may be reused, and remembers that
+*promise*. So it can tell editors when a new version will have reached everyone, and in an emergency,
+which caches they have to clear by hand.
 
 A *form* is a group of files: the form itself and its instruction sheets. Editors upload drafts, and
-schedule a *change* that serves some of them from one moment on. As it approaches, all of the form's
-files are sent with shorter reuse periods. A *release* has one change, a *part*, in each of several
-forms, all with one time, so a sheet that many forms share can be a form of its own. NOTES.md has the
-rules.
+schedule a *change* that serves some of them from one moment on. As that moment approaches, all of the
+form's files are sent with shorter reuse periods. A *withdrawal* is a change that stops serving files
+at once.
 
-## Running it
+A *release* changes several forms at one moment, and its change in each is called a *part*. A sheet
+that many forms share can be a form of its own. It isn't linked to them, so an editor lists the forms
+that have to change with it in each release.
 
-    stet build
-    EDITOR_TOKENS=ann:[REDACTED] tmp/main
+## Try it
+Build the server, and start it with a token for one editor.
 
+```sh
+stet build
+EDITOR_TOKENS=ann:[REDACTED] tmp/main
+```
+
+In another shell, publish a form and its sheet, which may be reused for an hour.
+
+```sh
+api() { curl -sS -w '\n' -H 'Authorization: Bearer [REDACTED]' "127.0.0.1:8080$@"; }
+field() { grep -o "\"$1\":\"[^\"]*" | head -n 1 | cut -d'"' -f4; }
+upload() { api /forms/w4/files/$1 -H 'Content-Type: text/plain' --data-binary "$2" | field id; }
+
+api /forms/w4 -X PUT --json '{"reuse_seconds": 3600}'
+form=$(upload form.txt 'This year')
+sheet=$(upload sheet.txt 'How to fill it in')
+api /forms/w4/changes --json "{\"versions\": [\"$form\", \"$sheet\"]}"
+```
+
+The last reply is the change's report. Its `status` is already `complete`, since nobody has an older
+copy. Now register a cache, and download the form as that cache would.
+
+```sh
+key=$(api /caches --json '{"name": "edge", "how_to_clear": "Call the CDN desk"}' | field key)
+curl -si -w '\n' -H "X-Cache-Key: $key" 127.0.0.1:8080/files/w4/form.txt
+```
+
+It gets `This year`, with `cdn-cache-control: public, max-age=3600, must-revalidate`. Next, schedule
+a replacement without giving a time.
+
+```sh
+api /forms/w4/changes --json "{\"versions\": [\"$(upload form.txt 'Next year')\"]}"
+```
+
+This report says `scheduled`. Its `at` and its `reaches_everyone_at` are both an hour after that
+download, when the cache's copy runs out, and no later download is given a period that goes past them.
+
+Suppose that this year's form turns out to be wrong. Withdraw it, and read the report.
+
+```sh
+id=$(api /forms/w4/withdrawals --json '{"reason": "A misprint"}' | field id)
+api /forms/w4/changes/$id
+```
+
+Downloads now get 410. The report tells you which cache to clear, and warns that the replacement is
+still to come. These are its main fields, though your times and ids will differ:
+
+```json
+{
+  "status": "old_copies_remain",
+  "at": "2027-01-09T19:32:33.851Z",
+  "reaches_everyone_at": "2027-01-09T20:32:32.000Z",
+  "caches_to_clear": [{"name": "edge", "how_to_clear": "Call the CDN desk",
+    "paths": ["/files/w4/form.txt"], "valid_until": "2027-01-09T20:32:32.000Z"}],
+  "later_changes": [{"id": "0664a822…", "at": "2027-01-09T20:32:32.000Z", "files": ["form.txt"]}]
+}
+```
+
+Once you've had that cache cleared, say so. The report then says `complete`, and lists no cache.
+
+```sh
+api /forms/w4/changes/$id/clearings --json '{"cache": "edge"}'
+```
+
+## Before you rely on it
 `EDITOR_TOKENS` lists `name:token` pairs, with commas between them. `HOST`, `PORT` and `DATA` default
-to 127.0.0.1, 8080 and data/, and `HOSTS` lists the names that it answers to. In another shell:
+to 127.0.0.1, 8080 and data/, and `HOSTS` lists the names that the server answers to. Give it at least
+1 GiB of memory.
 
-    api() { curl -sS -H 'Authorization: Bearer [REDACTED]' "127.0.0.1:8080$@"; }
-    upload() { api /forms/w4/files/$1 -H 'Content-Type: text/plain' --data-binary "$2" | cut -d'"' -f4; }
-
-    # Publish a form and its sheet, which may be reused for an hour.
-    api /forms/w4 -X PUT --json '{"reuse_seconds": 3600}'
-    api /forms/w4/changes --json "{\"versions\": [\"$(upload form.txt 2027)\", \"$(upload sheet.txt help)\"]}"
-
-    # Register a cache, and download as it would.
-    key=$(api /caches --json '{"name": "edge", "how_to_clear": "Call the CDN desk"}' | cut -d'"' -f12)
-    curl -si -H "X-Cache-Key: $key" 127.0.0.1:8080/files/w4/form.txt
-
-    # Schedule next year's form.
-    api /forms/w4/changes --json "{\"versions\": [\"$(upload form.txt next)\"], \"at\": \"2099-01-01T00:00:00Z\"}"
-
-    # Withdraw this year's. Clear the listed cache by hand, and then say so.
-    id=$(api /forms/w4/withdrawals --json '{"reason": "A misprint"}' | cut -d'"' -f4)
-    api /forms/w4/changes/$id
-    api /forms/w4/changes/$id/clearings --json '{"cache": "edge"}'
-
-Whoever runs it should know that:
-- Those behind a registered cache are told to ask it each time, but a second CDN there would read
+A report can only be as good as what the service knows:
+- It trusts HTTP's rules and the machine's clock. It makes no allowance for a cache that serves stale
+  copies or miscounts their age, or for a clock that's wrong.
+- Those behind a registered cache are told to ask it each time. But a second CDN there would read
   `CDN-Cache-Control` too, and has to be cleared with it.
-- HTTP's rules and the machine's clock are trusted, so a report makes no allowance for a cache that
-  serves stale copies or miscounts their age, or for a clock that's wrong.
-- A withdrawal that can't be saved, as on a full disk, is refused, and its files are still sent until
-  you make room and withdraw them again.
-- A cache can be removed while it may hold a copy, but it can't be cleared after that, so a report
-  waits for its copies to run out, which can take a year. To retire one, replace its key and tell
-  nobody the new one, keep it registered until its copies have run out, and then remove it.
-- A key is taken as proof of who holds a copy, so copies fetched with a stolen key count as cleared
-  with that cache, and a report can say `complete` while they're valid.
+- A key is taken as proof of who holds a copy, even after that key is replaced. So copies fetched with
+  a stolen key count as cleared with that cache, and a report can say `complete` while they're valid.
 - Only promises count as circulation, so a download that's under way may still deliver a version
   after it's been declared out.
+
+Editors should know these things too:
+- An upload is kept as it was sent, even if it's multipart or compressed. Send the file's own bytes,
+  as `curl --data-binary` does and `curl -F` doesn't.
+- A withdrawal or a correction leaves pending changes in place, since one may be due by law. Its
+  report warns of those that will replace its files. But withdrawing a whole form doesn't warn of a
+  pending change that only adds a file with a new name.
+- A correction with no time gets 409 `same_time` once a copy's period has been cut short for a pending
+  change of that file. Give it a time, or `immediately`.
+- A cache can be removed while it may hold a copy, but it can't be cleared after that. A report then
+  waits for its copies to run out, which can take a year. To retire a cache, replace its key and tell
+  nobody the new one, wait until its copies have run out, and then remove it.
+- On a full disk, a withdrawal is refused with 507, and its files are still sent until you make room
+  and withdraw them again. Recording a clearing or removing a cache may get 507 too.
 
 ## Routes
 Anyone may `GET` or `HEAD` `/files/:form/:file`, which is 410 while the file is withdrawn. A
 registered cache sends its key in `X-Cache-Key`, and reads its period from `CDN-Cache-Control`. If the
-file is replaced before that reply begins, the cache gets the new version, and once it has begun, it's
-cut off. `/healthz` is public too. The rest are for editors:
+file is replaced before that reply begins, the cache gets the new version, and if the reply has begun,
+it's cut off. `/healthz` is public too. The rest are for editors:
 
 | Route | What it does |
 |-|-|
@@ -78,27 +136,30 @@ cut off. `/healthz` is public too. The rest are for editors:
 | `DELETE /caches/:cache` | Removes the cache. Its key stops working, and its name and its place are free |
 
 A `POST`, `PUT`, `PATCH` or `DELETE` takes its options in the body. With a query it gets 400
-`unknown_name`, as for a misspelled field, and changes nothing. A bare `?` is no query.
+`unknown_name`, as for a misspelled field, and changes nothing. A bare `?` is no query. A time needs
+an offset or a `Z`, as in `2099-01-01T00:00:00Z`. The lists of forms, versions, changes and releases
+take `limit`, and `from`, which is the last page's `next`.
 
-A change's report has:
-- `status`: `scheduled`, `old_copies_remain` or `complete`.
-- `reaches_everyone_at`: the latest moment that an old copy may still be valid.
-- `caches_to_clear`: once it has taken effect, each registered cache that may hold one, and its `paths`.
-- `public_copies_valid_until`: the end of the promises that no clearing reaches, if there were any.
-  Those are the public's, and a removed cache's until they run out.
-- `later_changes`: the `id`, `at` and `files` of each pending change that will replace any of its
-  files afterward, earliest first. One of those would undo a withdrawal or a correction.
+A change's report has these fields:
 
-A part has its `release` wherever it's shown. A release's report has those five fields for all its
-parts together, with each cache once and each later change's `form`, and lists the `parts`. A request
-about a release is all or nothing. If a part is refused, the message begins with its form's name.
+| Field | What it says |
+|-|-|
+| `status` | `scheduled`, `old_copies_remain` or `complete` |
+| `reaches_everyone_at` | The latest moment that an old copy may still be valid |
+| `caches_to_clear` | Once the change has taken effect, each registered cache that may hold an old copy, and its `paths` |
+| `public_copies_valid_until` | The end of the promises that no clearing reaches, if there were any. Those are the public's, and a removed cache's until they run out |
+| `later_changes` | The `id`, `at` and `files` of each pending change that will replace any of its files afterward, earliest first. One of those would undo a withdrawal or a correction |
 
-Lists of forms, versions, changes and releases take `limit`, and `from`, which is the last page's
-`next`. A file may be 50 MiB and a reuse period a year. A form may have 2,000 versions and 100 pending
-changes, and there may be 100 caches. Those all hold at once. Data that's already over them is kept,
-and can't grow further past them, though a form with millions of promises may be too large to change.
-A request about a full form or release takes up to about 200 MiB on top of the stored data, so give
-the server at least 1 GiB.
+A release's report has those five fields for all its parts together, with each cache once and each
+later change's `form`, and it lists the `parts`. A part has its `release` wherever it's shown. A
+request about a release is all or nothing. If a part is refused, the message begins with its form's
+name.
+
+## Limits
+A file may be 50 MiB, and a reuse period a year. A form may have 2,000 versions and 100 pending
+changes, and there may be 100 caches. Those limits all hold at once. Data that's already over them is
+kept, and can't grow further past them, though a form with millions of promises may be too large to
+change. A request about a full form or release takes up to about 200 MiB on top of the stored data.
 
 A release may have 500 forms and 1,000 files. With the longest names, 100 caches and 2,000 old
 versions, a request about one takes about a second. With a longer history it may be refused, and then
@@ -113,133 +174,122 @@ changes nothing:
   its save, the reply is a 500 that says to check whether it was done.
 
 ### A full store
-Once the data takes three quarters of the memory limit (`STET_MEMORY`), adding to it gets 507. Each
-form can still be withdrawn once, alone or with others, whatever the reason and however many files it
-has. For that it keeps 4 KB of padding in memory, and 384 bytes for each version. Changes still take
-effect on time, and can be reported on and cleared. For that a pending change keeps 768 bytes for each
-of its files and 128 for each of their versions, and at least 2 KB. These limits are left:
+The store is full once its data takes three quarters of the memory limit, `STET_MEMORY`. Adding to it
+then gets 507, and a download whose promise can't be saved is sent with `no-store`.
+
+The server keeps padding in memory for the work that can't wait. So each form can still be withdrawn
+once, alone or with others, whatever the reason and however many files it has. That takes 4 KB for the
+form, and 384 bytes for each version. Changes also still take effect on time, and can be reported on
+and cleared. That takes 768 bytes for each of a pending change's files and 128 for each of their
+versions, and at least 2 KB. These limits are left:
 - The request itself has to fit, and a full store gives one about 1/72 of the limit. At 1 GiB that's
   enough for 2,000 files with the longest names and 5 caches, for 100 files that 100 caches hold, or
-  for 500 forms that none holds. It isn't enough for 200 files that 100 caches hold. A request that
+  for 500 forms that none holds. It may not be for 200 files that 100 caches hold. A request that
   doesn't fit gets 507, 503 or a 500 that says to check. Then raise the limit, or withdraw fewer
   forms at a time.
-- A change that's too large for a request to save is still served on time, and its form's files are
-  sent with `no-store` until it has been saved. Each download under way takes about 60 KB, so give a
-  full store 512 MiB or more for 400 at once.
+- A form's second withdrawal may get 507, alone or with others, if it saves over about 1 KB, as a long
+  reason or more than a few files do. The form gets its padding back within a minute of there being
+  room.
 - A withdrawal of several forms is still a release, of at most 500 forms and 1,000 files.
-- A form that has spent its padding gets it back within a minute of there being room. Until then, a
-  withdrawal that includes it may get 507 if it saves over about 1 KB, as a long reason or more than
-  a few files do.
-- Earlier programs kept less padding. The rest is set aside just after this one starts, which takes
-  room, and until then a withdrawal or a clearing may get 507. So if the store is nearly full, raise
-  the limit before you upgrade.
+- Moving a large change may get 507.
+- A change that's too large for a request to save is still served on time, and its form's files are
+  sent with `no-store` until it has been saved.
+- Each download that's under way takes about 60 KB, so give a full store 512 MiB or more for 400 at
+  once.
+- Earlier versions of this program kept less padding. The rest is set aside just after this one
+  starts, which takes room, and until then a withdrawal or a clearing may get 507. So if the store is
+  nearly full, raise the limit before you upgrade.
 
-## What's proved, and what's tested
-The proofs take the store's word for its tables, and say nothing of a request that panics. They also
-share two gaps:
-- They know of copies only through saved promises and recorded clearings. If a download reaches a
-  cache after it was cleared by hand, a report can say `complete` while that copy is valid. The check
-  on a download is proved to stop a copy that a registered cache may keep, once its version has
-  ended or its replacement is due. That it's made again before each later piece of the file, and then
-  cuts the download off, is only tested.
-- "Accepted" means that a request isn't refused before it's saved. The save can still be refused, as
-  on a full disk. A report is then made all the same, as if the changes that are due had been saved.
+## What's proved, and what's only tested
+The service's three main rules are proved, for every input:
+- Once a change is scheduled, no new promise about that form's files extends beyond it.
+- A download is only granted a period once a promise that covers it has been saved, even if it turns
+  out to confirm an unchanged copy.
+- A version is never declared out of circulation while it's served, or while an uncleared promise
+  about it remains.
 
-**Proved of everything that any route saves,** and checked again at each save:
-- A version keeps its name, type, size and hash, and its stored bytes are never edited or removed.
-- A new promise is only saved for a version that's being served, and ends by its form's next change.
-- No saved promise is dropped or shortened, except by clearing a registered cache of an ended
-  version, as of the moment that's recorded. Removed caches' promises about a version may be merged
-  into one, which lasts as long as any of them did, and isn't a new promise.
-- A served version never becomes a draft, and one that's been replaced or withdrawn stays that way.
-- A change never takes effect early. When it does, all its new versions have been published, and
-  from then on it's never edited or removed.
+The proofs take the store's word for its tables, and say nothing of a request that panics. They know
+of copies only through saved promises and recorded clearings. So if a download reached a cache after
+it was cleared by hand, a report could say `complete` while that copy was valid.
+
+### Stored data
+No route can break these rules. That's proved, and each save checks them again.
+- A version stays as it was uploaded. Once it's served it never becomes a draft, and once it's
+  replaced or withdrawn it stays that way.
+- A new promise is only saved for a version that's being served. It's never dropped or shortened,
+  except by clearing a registered cache of an ended version. Removed caches' promises may be merged
+  into one that lasts as long.
+- A change never takes effect early, publishes all its versions when it does, and is fixed from then
+  on. Every part has its release's time.
 - A withdrawal leaves none of its files being served to new downloads.
 - No cache is added past the 100th, and no version past a form's 2,000th.
-- Every part has its release's time.
 
-Two more are proved for every route, and not checked again:
-- A version only starts or stops being served through a change that takes effect in the same save.
-- That change ends the versions that its files were served as, and notes as an old version each that
-  a cache may hold after it.
+It's also proved that a version only starts or stops being served through a change, which notes every
+old version that a cache may still hold.
 
-**Proved of a download:**
-- It's offered a version from the last change that's due to replace its file, whether or not that
-  has been saved, or else the version that's being served, if there is one. That such a change's
-  version is scheduled, and is of that file, is checked on every call. That it's the same one that
-  saving the change would serve is only tested.
-- Making the offer edits no more than that version's row, however large the changes that are due.
-  That saving those is only tried by one download at a time, and seldom after a failure, is only
-  tested, by timing bursts.
-- It's only granted a period once the changes that are due and a promise that covers it have been
-  saved, and whether or not it turns out to be a 304. That promise ends by the form's next change,
-  and the seconds that are worked out from it don't outlast it.
-- No reply about a version begins, even a 304, unless the latest check passed. A try that's stopped
-  before then has sent nothing, and the download goes on until one is sent or it's refused. That the
-  check is of that try's version and the present time, that a replacement never leads to a 410, and
-  that the next try gets the new version, are only tested.
-- Otherwise the proofs stop where that version and the headers for that period are handed to
-  `contents.send`, which only this route and the editors' preview call. The headers' text, that their
-  seconds are counted from the time of sending, telling which cache is asking, and sending the right
-  bytes are only tested.
+Some rules are checked at each save, but aren't proved. Only editors publish, withdraw, clear or
+remove anything. One save clears only one cache, for one change or release. A release has one part in
+each of its forms, is within its limits, and is fixed once any part is due.
 
-**Proved of a change's report,** which is only made once the changes that are due have taken effect:
-- Its old versions are exactly those that the change noted, or while it's pending, those of its
-  files that are served or may be held after it.
-- `reaches_everyone_at` is the end of their last promise, or the change's own time if that's later.
-  `public_copies_valid_until` is the end of their last promise that's to the public, or to a removed
-  cache and still running.
-- It's `complete` exactly when the change has taken effect and each of them is out of circulation.
-  That means that it has ended, and each of its promises has run out or been cleared.
-- Once the change has taken effect, `caches_to_clear` has just the registered caches that may hold
-  one, each with its name, the end of its last promise and every path that it may hold.
-- `later_changes` has just the form's pending changes that share a file with it and, if it's pending
-  too, have a later time. Each has its own time and all its files, and the earliest is first.
-- The reply to a withdrawal accounts for every version that those files have ever been served as,
-  and lists every pending change that will replace one of them.
-- The proofs stop at the report's fields. Its JSON, the spelling of a path, `how_to_clear`, the order
-  of later changes that tie, that two pending changes never replace a file at the same moment, and
-  that nothing is listed twice and no path needlessly, are only tested.
+### Downloads
+It's proved that a download is offered the version from the last change that's due to replace its
+file, or else the one that's being served, and that the seconds worked out for it don't outlast its
+promise. No reply about a version begins unless the latest check passed, and that check stops a copy
+that a registered cache may keep once its version has ended or its replacement is due. That a due
+change's version is scheduled, and is of the right file, is checked on every call.
 
-**Proved of a clearing:** it's accepted for any registered cache once the change has taken effect.
-It ends the named cache's promises about the named change's old versions, and touches no other
-promise. Clearing a release does the same for the old versions of all its parts. No other route
-clears one.
+The sending itself is only tested. That covers the bytes and the headers, which cache is asking, and
+that the check and the period use the right version and the present time. It also covers cutting off
+a download that's under way, and that a replacement leads to the new version and never to a 410.
 
-**Proved of removing a cache:** it's accepted exactly when a cache has that name. It removes that
-cache, and changes no other cache and no promise. These are only tested: that the route removes the
-name it was given and does nothing else, that the key is then refused, even after a crash, and that a
-new cache with that name takes over none of its promises.
+### Reports
+It's proved that a report is only made once the changes that are due have taken effect, though a full
+disk may keep that from being saved. A change's report is proved to have exactly the right old
+versions, `status`, `reaches_everyone_at` and `public_copies_valid_until`, and to list just the right
+caches and later changes, with none of their paths or files left out. The reply to a form's withdrawal
+accounts for every version that its files have ever been served as.
 
-**Proved of a release,** besides all that's proved of its parts as changes:
-- Its report is only made once the changes that are due in its forms have taken effect.
-- It's `scheduled` exactly when every part is pending. Otherwise it's `complete` exactly when every
-  part has taken effect and each of their old versions is out of circulation.
-- No old copy is valid from `reaches_everyone_at` on. Those that no clearing reaches have run out by
-  `public_copies_valid_until`.
-- `caches_to_clear` misses no registered cache or path of a part that has taken effect, and
-  `later_changes` misses no change that will replace one of its files afterward.
-- A withdrawal of several forms leaves none of the files that it was given being served.
-- That those times are no later than they need be, that the lists have nothing more and are in order,
-  each listed cache's name, and the report's other fields are only tested.
+A release's report is proved to have the right `status`, times that are never too early, and lists
+that leave out no later change, and no cache or path of a part that has taken effect. That it says no
+more than it should, its order and its other fields are only tested. For either report, so are the
+JSON, the spelling of a path, `how_to_clear`, and that nothing is listed twice or needlessly.
 
-**Checked at each save, and not proved as a rule:** that only editors publish, withdraw, clear or
-remove a cache, that one save clears only one cache, of one change's or one release's old versions,
-that a release is fixed once any part is due, and that it has one part in each of its forms and is
-within its limits.
+### Withdrawing, clearing and removing
+It's proved that a withdrawal, of one form or of several, stops every file that it was given. That it
+stops no others is only tested.
 
-**Only tested:** sign-in, that valid uploads, changes, releases, withdrawals and clearings of a
-release are accepted, that a change or a release has the versions and the time that were asked for,
-that a withdrawal stops no other files than those it names, which refusal a request gets, that a
-query is refused, the list of releases, and that no reply to an outsider depends on a draft or on
-what a pending change will publish. The tests compare the server with a plain model, and try
-crashes, a bad disk and races.
+It's proved that a clearing ends the named cache's promises about the old versions of that change or
+release, that it touches no other promise, and that no other route clears one. Once a change has taken
+effect, its clearing is accepted for any registered cache, if it can be saved.
 
-That the limits all hold at once is only tested too, and so is that removed caches don't make a form
-grow, and that a full store can save a change that's due, report on it, clear it and withdraw a
-form. The padding's size comes from measuring the store. Its refill is only tested at startup.
+It's proved that removing a cache changes no other cache and no promise. It's only tested that the
+route removes the one that was named and does nothing else, that its key is then refused even after a
+crash, and that a new cache with its name takes over none of its promises.
 
-The scripts in test/ run the built server on full forms, the largest release, a full store and data
-that's over the limits, send it slow downloads and bursts of them, replace a file while a cache keeps
-asking for it, and kill it while it schedules a release. slow/any_spread.py, which takes some minutes
-and isn't part of the gate, spreads a full form's versions over its files in drawn ways.
+### Everything else is only tested
+That includes signing in, and that no reply to an outsider depends on a draft or on what a pending
+change will publish. It includes that valid requests are accepted, with the versions and the time that
+were asked for, and which refusal the others get. It also includes that the limits all hold at once,
+and that a full store can save a change that's due, report on it, clear it and withdraw a form. The
+padding's size comes from measuring the store, and its refill is only tested at startup.
+
+## Working on it
+NOTES.md has the rules that the program has to follow. Before a change lands, run:
+
+    stet prove --thorough
+    stet test --thorough --scripts
+
+| To find | Look in src/ at |
+|-|-|
+| The stored types, their lookups, and the rules for every save | state.stet and state/ |
+| A version's stages and promises | circulation.stet |
+| The editors' routes | forms.stet, versions.stet, changes.stet, releases.stet and caches.stet |
+| What those do | schedule.stet, withdrawals.stet, clearings.stet and release_schedule.stet |
+| Reports | reports.stet and release_reports.stet |
+| A download | downloads.stet, whose first lines say where it goes next |
+| The padding for a full store | spare_room.stet |
+
+The .tests files run the server on a simulated network, disk and clock, with the helpers in
+scenes.tests. They compare it with a plain model, and try crashes, a bad disk and races. Each script
+in test/ runs the built server, at its limits, on a full store, on old data or under load, with the
+helpers in test/helpers/. slow/any_spread.py takes some minutes, so it's only run by hand.
